@@ -1,0 +1,56 @@
+// Who is calling, and which rows they may reach. A handler's first parameter is one of the callers
+// here, and its statements take each table from a function that asks for such a caller.
+
+import error
+import json { Json }
+import keys
+import sql { Row }
+import server/auth
+import server/http { SignedIn }
+import server/tables
+import server/verbs { NoDatabase }
+
+// ## Callers
+
+// The library knows a role by its position here. No role includes another.
+pub type Role = scheduler | partner | compliance | admin
+pub Role is Json
+pub Role is Row
+
+// Accounts are numbered from 1, so this is nobody else's id.
+const admin_id: Str = "0"
+
+pub fn sign_in(request: http.SignInRequest, admin_token: keys.Key) -> auth.SignIn<Text> {
+  proof = auth.verify_key("ADMIN_TOKEN", request.bearer(), admin_token) catch e {
+    return auth.key_unavailable(e)
+  }
+
+  auth.by_proof_lookup(proof, _ => :found(copy admin_id, Int(Role.admin)))
+}
+
+fn role_among(caller: SignedIn<Text>, allowed: [Role]) -> Role {
+  allowed.first_where(role => Int(role) == caller.role) else fail error.forbidden()
+}
+
+// Manages accounts.
+pub check Admin {}
+
+pub Admin is verbs.Caller<Text> {
+  checks = ["admin"]
+
+  fn admit(take by: SignedIn<Text>, _given: (), edit _tx: NoDatabase) -> Admin {
+    _ = role_among(by, [:admin])
+    Admin {}
+  }
+}
+
+// ## Tables
+
+pub type Accounts {}
+
+Accounts is tables.Shared {
+  name = "account"
+  fixed = ["role"]
+}
+
+pub fn Admin.accounts(self) -> sql.Writable<Accounts, sql.Everyone> { Accounts.rows() }
