@@ -1,0 +1,41 @@
+// What a promise forbids. Each function here is about one person's work.
+import ./competition { Stake, compete, rival_days }
+import ./spans { Span, covers }
+
+// A century is longer than any career.
+pub type WaitingDays = Int where 0 <= it <= 36_500
+
+// Days of work for a client, whether done, booked or only proposed.
+pub data Work {
+  days: Span,
+  waiting_days: WaitingDays?,   // None if the client was promised nothing.
+  stakes: Frozen<List<Stake>>,  // The client's.
+}
+
+// A promise covers the work itself, and the wait that follows its last day.
+pub spec fn is_promised(work: Work, day: Int) -> Bool {
+  work.waiting_days is some(wait) and work.days.first <= day <= work.days.last + wait
+}
+
+// Whether doing `other` on this day breaks the promise that came with `promised`.
+pub spec fn breaks(other: Work, promised: Work, day: Int) -> Bool {
+  other.days.first <= day <= other.days.last
+    and is_promised(promised, day)
+    and compete(promised.stakes, other.stakes, day)
+}
+
+fn Work.promised_days(self) -> Span? {
+  Span { first: @days.first, last: @days.last + try @waiting_days }
+}
+
+// Returns the first day, on or after `since`, on which `other` breaks the promise of `promised`.
+pub fn first_breach(other: Work, promised: Work, since: Int) -> Int? {
+  claim if result is some(day) { day >= since and breaks(other, promised, day) }
+  claim every day: Int {
+    if day >= since and breaks(other, promised, day) { result is some(first) and first <= day }
+  }
+
+  exposed = Span { first: max(other.days.first, since), last: other.days.last }
+  during = (try promised.promised_days()).overlap(exposed)
+  rival_days(promised.stakes, other.stakes, during).map(span => span.first).min()
+}
