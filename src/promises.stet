@@ -1,6 +1,6 @@
 // What a promise forbids. Each function here is about one person's work.
 import ./competition { Stake, compete, rival_days }
-import ./spans { Span, covers }
+import ./spans { Span }
 
 // A century is longer than any career.
 pub type WaitingDays = Int where 0 <= it <= 36_500
@@ -10,7 +10,7 @@ pub data Work {
   days: Span,
   waiting_days: WaitingDays?,   // None if the client was promised nothing.
   stakes: Frozen<List<Stake>>,  // The client's.
-}
+} where days.first <= days.last
 
 // A promise covers the work itself, and the wait that follows its last day.
 pub spec fn is_promised(work: Work, day: Int) -> Bool {
@@ -24,7 +24,12 @@ pub spec fn breaks(other: Work, promised: Work, day: Int) -> Bool {
     and compete(promised.stakes, other.stakes, day)
 }
 
-fn Work.promised_days(self) -> Span? {
+// Whether one person can't do both, because either breaks the other's promise.
+pub spec fn clash(one: Work, other: Work) -> Bool {
+  any day: Int { breaks(one, other, day) or breaks(other, one, day) }
+}
+
+pub fn Work.promised_days(self) -> Span? {
   Span { first: @days.first, last: @days.last + try @waiting_days }
 }
 

@@ -1,8 +1,4 @@
-// Work for the only company in this group, which is in market 1 from day `entered` on.
-fn work(group: Int, first: Int, last: Int, waiting_days: WaitingDays?, entered: Int = 0) -> Work {
-  stakes = [Stake { group, market: 1, days: Span { first: entered, last: 1_000_000 } }]
-  Work { days: Span { first, last }, waiting_days, stakes: Frozen.of(stakes) }
-}
+import ./samples { work }
 
 test "a promise covers the work and exactly the days of its wait" {
   promised = work(1, 10, 12, 30)

@@ -1,0 +1,122 @@
+// Whether a person is free for some work, and if they aren't, when they will be. A person's
+// schedule is their confirmed work, both past and future.
+import json { Json }
+import ./competition { compete, rival_days }
+import ./promises { Work, breaks, clash, first_breach, is_promised }
+import ./spans { Span, covers, first_gap }
+
+pub data Booked { booking_id: Int, engagement_id: Int, work: Work }
+
+// Whose promise would be broken: that of the work in the schedule, or that of the proposed work.
+pub type Reason = earlier_promise | own_promise
+pub Reason is Json
+
+pub data Obstacle { reason: Reason, booking_id: Int, engagement_id: Int, day: Int }
+
+pub spec fn is_free(proposed: Work, schedule: [Booked]) -> Bool {
+  every booked in schedule { not clash(proposed, booked.work) }
+}
+
+// Returns what stops this work from being booked.
+pub fn obstacles(proposed: Work, schedule: [Booked]) -> List<Obstacle> {
+  claim result.is_empty() == is_free(proposed, schedule)
+
+  var found = List<Obstacle>()
+  for at, booked in schedule {
+    invariant found.is_empty() == is_free(proposed, schedule[..at])
+
+    Booked { booking_id, engagement_id, work } = booked
+    if first_breach(proposed, work, proposed.days.first) is some(day) {
+      found.push(Obstacle { reason: :earlier_promise, booking_id, engagement_id, day })
+    }
+
+    if first_breach(work, proposed, proposed.days.first) is some(day) {
+      found.push(Obstacle { reason: :own_promise, booking_id, engagement_id, day })
+    }
+  }
+
+  found
+}
+
+// Whether the two would clash if all of `proposed` were put off by this many days.
+pub spec fn clash_after(delay: Int, proposed: Work, other: Work) -> Bool {
+  any day: Int {
+    compete(proposed.stakes, other.stakes, day)
+      and ((proposed.days.first <= day - delay <= proposed.days.last and is_promised(other, day))
+        or (other.days.first <= day <= other.days.last and is_promised(proposed, day - delay)))
+  }
+}
+
+// Returns the delays that would move part of `moving` onto a day of `fixed` when the clients
+// compete.
+fn delays_onto(moving: Span, fixed: Span, proposed: Work, other: Work) -> List<Span> {
+  require moving.first <= moving.last
+  claim every delay: Int {
+    covers(result, delay) == any day: Int {
+      compete(proposed.stakes, other.stakes, day)
+        and fixed.first <= day <= fixed.last
+        and moving.first <= day - delay <= moving.last
+    }
+  }
+
+  rivalry = rival_days(proposed.stakes, other.stakes, fixed)
+
+  // The first day that's in both is the one that the claim asks for.
+  prove every delay: Int {
+    every days in rivalry {
+      if days.first - moving.last <= delay <= days.last - moving.first {
+        covers(rivalry, max(days.first, moving.first + delay))
+      }
+    }
+  }
+
+  rivalry.map(days => Span { first: days.first - moving.last, last: days.last - moving.first })
+}
+
+fn barred_delays(proposed: Work, other: Work) -> List<Span> {
+  claim every delay: Int { covers(result, delay) == clash_after(delay, proposed, other) }
+
+  var barred = List<Span>()
+  if other.promised_days() is some(promised) {
+    barred += delays_onto(proposed.days, promised, proposed, other)
+  }
+
+  if proposed.promised_days() is some(promised) {
+    barred += delays_onto(promised, other.days, proposed, other)
+  }
+
+  barred
+}
+
+// Returns the fewest days by which the work has to be put off before it can be booked. That may be
+// past several bookings, if the work and its own wait don't fit between them.
+pub fn shortest_delay(proposed: Work, schedule: [Booked]) -> Int {
+  claim result >= 0 and every booked in schedule { not clash_after(result, proposed, booked.work) }
+  claim every delay in 0..result {
+    any booked in schedule { clash_after(delay, proposed, booked.work) }
+  }
+
+  var barred = List<Span>()
+  for at, booked in schedule {
+    invariant every delay: Int {
+      covers(barred, delay)
+        == any done in schedule[..at] { clash_after(delay, proposed, done.work) }
+    }
+
+    barred += barred_delays(proposed, booked.work)
+  }
+
+  first_gap(barred, 0)
+}
+
+// Nobody is told a day on which they'd then be refused, or is kept waiting when they needn't be.
+pub proof fn the_day_given_is_the_first(proposed: Work, later: Work, schedule: [Booked]) {
+  require later.stakes == proposed.stakes and later.waiting_days == proposed.waiting_days
+  require later.days.last - proposed.days.last == later.days.first - proposed.days.first
+
+  spec delay = later.days.first - proposed.days.first
+  claim if delay == shortest_delay(proposed, schedule) { obstacles(later, schedule).is_empty() }
+  claim if 0 <= delay < shortest_delay(proposed, schedule) {
+    not obstacles(later, schedule).is_empty()
+  }
+}
