@@ -54,6 +54,30 @@ pub Admin is verbs.Caller<Text> {
   }
 }
 
+// Keeps the records of companies, their owners and their markets.
+pub check Compliance {}
+
+pub Compliance is verbs.Caller<Text> {
+  checks = ["compliance"]
+
+  fn admit(take by: SignedIn<Text>, _given: (), edit _tx: NoDatabase) -> Compliance {
+    _ = role_among(by, [:compliance])
+    Compliance {}
+  }
+}
+
+// May know who every client is.
+pub check Insider {}
+
+pub Insider is verbs.Caller<Text> {
+  checks = ["partner or compliance"]
+
+  fn admit(take by: SignedIn<Text>, _given: (), edit _tx: NoDatabase) -> Insider {
+    _ = role_among(by, [:partner, :compliance])
+    Insider {}
+  }
+}
+
 // ## Tables
 
 pub type Accounts {}
@@ -64,3 +88,15 @@ Accounts is tables.Shared {
 }
 
 pub fn Admin.accounts(self) -> sql.Writable<Accounts, sql.Everyone> { Accounts.rows() }
+
+pub type Companies {}
+Companies is tables.Shared { name = "company" }
+
+pub fn Compliance.companies(self) -> sql.Writable<Companies, sql.Everyone> { Companies.rows() }
+pub fn Insider.companies(self) -> sql.Rows<Companies> { Companies.rows().read_only() }
+
+pub type Markets {}
+Markets is tables.Shared { name = "market" }
+
+pub fn Compliance.markets(self) -> sql.Writable<Markets, sql.Everyone> { Markets.rows() }
+pub fn Insider.markets(self) -> sql.Rows<Markets> { Markets.rows().read_only() }

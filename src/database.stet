@@ -20,5 +20,18 @@ pub Migrations is db.Schema {
           token_hash bytea unique)
         """,
     ),
+    db.step(
+      "create_company_and_market",
+      """
+        create table company (
+          id bigserial primary key,
+          name text not null,
+          name_key text not null unique);
+        create table market (
+          id bigserial primary key,
+          name text not null,
+          name_key text not null unique)
+        """,
+    ),
   ]
 }

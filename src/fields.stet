@@ -7,6 +7,9 @@ import server/owned
 pub type Name = Text
   where not unicode.trim(it).is_empty() and it.char_count() <= 200, "must have 1 to 200 characters"
 
+pub data NewName is Json { name: Name }
+pub data Named is Json, Row { id: Int, name: Text }
+
 // The reply to a request that adds a row.
 pub data Added is Json, Row { id: Int }
 

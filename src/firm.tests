@@ -29,3 +29,27 @@ pub fn add_account(name: Str, role: Str) -> (Int, TestClient) {
   id = admin().post("/accounts", body).int_at("id")
   (id, with_token(name, admin().post("/accounts/{id}/token", "").text_at("token")))
 }
+
+// One person in each role.
+pub data Firm {
+  partner: TestClient,
+  compliance: TestClient,
+  scheduler: TestClient,
+  scheduler_id: Int,
+}
+
+pub fn Firm.new() -> Firm {
+  (scheduler_id, scheduler) = add_account("Sam", "scheduler")
+  Firm {
+    partner: add_account("Pat", "partner").1,
+    compliance: add_account("Cam", "compliance").1,
+    scheduler,
+    scheduler_id,
+  }
+}
+
+fn named(name: Str) -> Text { json.object().put("name", name).finish() }
+
+pub fn Firm.add_company(self, name: Str) -> Int {
+  @compliance.post("/companies", named(name)).int_at("id")
+}

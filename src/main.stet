@@ -10,10 +10,12 @@ import server/db { Db }
 import server/http
 import ./access
 import ./accounts
+import ./companies
 import ./database
 
 fn add_routes(edit router: http.Router<Text>) {
   accounts.add_routes(edit router)
+  companies.add_routes(edit router)
   router.health("/healthz", () => true)
 }
 
