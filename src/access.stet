@@ -100,3 +100,21 @@ Markets is tables.Shared { name = "market" }
 
 pub fn Compliance.markets(self) -> sql.Writable<Markets, sql.Everyone> { Markets.rows() }
 pub fn Insider.markets(self) -> sql.Rows<Markets> { Markets.rows().read_only() }
+
+pub type Ownerships {}
+Ownerships is tables.Shared { name = "ownership" }
+
+pub fn Compliance.ownerships(self) -> sql.Writable<Ownerships, sql.Everyone> { Ownerships.rows() }
+pub fn Insider.ownerships(self) -> sql.Rows<Ownerships> { Ownerships.rows().read_only() }
+
+// The markets that companies are in.
+pub type Presences {}
+Presences is tables.Shared { name = "presence" }
+
+pub fn Compliance.presences(self) -> sql.Writable<Presences, sql.Everyone> { Presences.rows() }
+pub fn Insider.presences(self) -> sql.Rows<Presences> { Presences.rows().read_only() }
+
+// ## Rows for the rules
+// These ask for no caller, so package.stet lets only facts.stet use them.
+
+pub fn ownerships_for_rules() -> sql.Rows<Ownerships> { Ownerships.rows().read_only() }

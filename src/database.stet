@@ -33,5 +33,21 @@ pub Migrations is db.Schema {
           name_key text not null unique)
         """,
     ),
+    db.step(
+      "create_ownership_and_presence",
+      """
+        create table ownership (
+          company_id bigint not null references company,
+          since date not null,
+          owner_id bigint references company,
+          primary key (company_id, since));
+        create index ownership_by_owner on ownership (owner_id);
+        create table presence (
+          company_id bigint not null references company,
+          since date not null,
+          market_ids bigint[] not null,
+          primary key (company_id, since))
+        """,
+    ),
   ]
 }

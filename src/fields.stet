@@ -1,6 +1,8 @@
 // Types that several routes read or send.
+import error
 import json { Json }
 import sql { Row }
+import time { Date }
 import unicode
 import server/owned
 
@@ -15,3 +17,10 @@ pub data Added is Json, Row { id: Int }
 
 // Reads a list's `after` and `limit` from the query string.
 pub type Paging = owned.Wanted<100>
+
+// Postgres has no year 0.
+pub type Day = Date where it.year >= 1
+
+pub fn invalid(field: Literal, problem: Literal) -> error.Error {
+  error.with_field(error.bad_request("{field} {problem}"), field)
+}

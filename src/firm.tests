@@ -3,7 +3,7 @@
 import json
 import keys { FakeKeys }
 import server/db { Schema }
-import server/scenarios { TestClient, as_user }
+import server/scenarios { Reply, TestClient, as_user }
 import server/test_db
 import ./database
 import ./main
@@ -52,4 +52,17 @@ fn named(name: Str) -> Text { json.object().put("name", name).finish() }
 
 pub fn Firm.add_company(self, name: Str) -> Int {
   @compliance.post("/companies", named(name)).int_at("id")
+}
+
+pub fn Firm.add_market(self, name: Str) -> Int {
+  @compliance.post("/markets", named(name)).int_at("id")
+}
+
+pub fn Firm.set_owner(self, company: Int, since: Str, owner: Int?) -> Reply {
+  @compliance.put("/companies/{company}/owners/{since}", "\{\"owner_id\":{json.encode(owner)}}")
+}
+
+pub fn Firm.set_markets(self, company: Int, since: Str, markets: List<Int>) -> Reply {
+  body = json.object().put("market_ids", markets).finish()
+  @compliance.put("/companies/{company}/markets/{since}", body)
 }

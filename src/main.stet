@@ -11,11 +11,13 @@ import server/http
 import ./access
 import ./accounts
 import ./companies
+import ./records
 import ./database
 
 fn add_routes(edit router: http.Router<Text>) {
   accounts.add_routes(edit router)
   companies.add_routes(edit router)
+  records.add_routes(edit router)
   router.health("/healthz", () => true)
 }
 

@@ -1,0 +1,71 @@
+import keys
+import tasks
+import server/scenarios
+import ./firm { Firm, with_server }
+
+with scenarios
+with Keys, keys.KeyChecks = firm.fake_keys()
+
+test "a company's owners are listed by day, and a record can be replaced or removed" {
+  with_server(() => {
+    staff = Firm()
+    (acme, bolt) = (staff.add_company("Acme"), staff.add_company("Bolt"))
+    owners = "/companies/{acme}/owners"
+    expect staff.set_owner(acme, "2028-01-01", bolt).status() == 204
+    expect staff.set_owner(acme, "2028-01-01", none).status() == 204
+    expect staff.set_owner(acme, "1899-05-01", bolt).status() == 204
+    expect staff.partner.get(owners).json_at("items")
+      == `[{"since":"1899-05-01","owner_id":2},{"since":"2028-01-01","owner_id":null}]`
+
+    expect staff.compliance.delete("{owners}/2028-01-01").status() == 204
+    expect staff.compliance.delete("{owners}/2028-01-01").status() == 404
+    expect staff.partner.get(owners).int_at("items.size") == 1
+
+    expect staff.compliance.put("{owners}/2028-01-01", "\{}").text_at("field") == "owner_id"
+    expect staff.set_owner(acme, "2028-01-01", 99).text_at("field") == "owner_id"
+    expect staff.set_owner(99, "2028-01-01", bolt).status() == 404
+    expect staff.set_owner(acme, "0000-01-01", bolt).status() == 404
+  })
+}
+
+test "a company never owns itself, though two may own each other at different times" {
+  with_server(() => {
+    staff = Firm()
+    (acme, bolt) = (staff.add_company("Acme"), staff.add_company("Bolt"))
+    expect staff.set_owner(acme, "2020-01-01", acme).text_at("code") == "ownership_loop"
+    expect staff.set_owner(acme, "2025-01-01", bolt).status() == 204
+    expect staff.set_owner(bolt, "2020-01-01", acme).text_at("code") == "ownership_loop"
+
+    expect staff.set_owner(acme, "2026-01-01", none).status() == 204
+    expect staff.set_owner(bolt, "2026-01-01", acme).status() == 204
+    expect staff.compliance.delete("/companies/{acme}/owners/2026-01-01").status() == 409
+    expect staff.partner.get("/companies/{acme}/owners").int_at("items.size") == 2
+  })
+}
+
+test "two records that arrive at once can't make a loop" {
+  with_server(() => {
+    staff = Firm()
+    ids = [staff.add_company("Acme"), staff.add_company("Bolt")]
+    statuses = tasks.map_index(2, i => staff.set_owner(ids[i], "2025-01-01", ids[1 - i]).status())
+    expect statuses.sorted() == [204, 409]
+  })
+}
+
+test "a company's markets are listed by day, and have to exist" {
+  with_server(() => {
+    staff = Firm()
+    (acme, air, rail) =
+      (staff.add_company("Acme"), staff.add_market("Air"), staff.add_market("Rail"))
+    markets = "/companies/{acme}/markets"
+    expect staff.set_markets(acme, "2026-01-01", []).status() == 204
+    expect staff.set_markets(acme, "2020-01-01", [rail, air, rail]).status() == 204
+    expect staff.set_markets(acme, "2020-01-01", [air, 99]).text_at("field") == "market_ids"
+    expect staff.partner.get(markets).json_at("items")
+      == `[{"since":"2020-01-01","market_ids":[1,2]},{"since":"2026-01-01","market_ids":[]}]`
+
+    expect staff.compliance.put("{markets}/2020-01-01", "\{}").status() == 400
+    expect staff.compliance.delete("{markets}/2026-01-01").status() == 204
+    expect staff.partner.get(markets).int_at("items.size") == 1
+  })
+}
