@@ -78,6 +78,36 @@ pub Insider is verbs.Caller<Text> {
   }
 }
 
+// Enters people, engagements, promises and actual work.
+pub check Partner {}
+
+pub Partner is verbs.Caller<Text> {
+  checks = ["partner"]
+
+  fn admit(take by: SignedIn<Text>, _given: (), edit _tx: NoDatabase) -> Partner {
+    _ = role_among(by, [:partner])
+    Partner {}
+  }
+}
+
+// May look at engagements and check teams. Which engagements depends on the role.
+pub check Viewer { account_id: Int, pub readonly role: Role }
+
+fn viewer_among(caller: SignedIn<Text>, allowed: [Role]) -> Viewer {
+  Viewer {
+    account_id: caller.id.to_int() else panic("sign_in only gives numbers as ids"),
+    role: role_among(caller, allowed),
+  }
+}
+
+pub Viewer is verbs.Caller<Text> {
+  checks = ["scheduler, partner or compliance"]
+
+  fn admit(take by: SignedIn<Text>, _given: (), edit _tx: NoDatabase) -> Viewer {
+    viewer_among(by, [:scheduler, :partner, :compliance])
+  }
+}
+
 // ## Tables
 
 pub type Accounts {}
@@ -113,6 +143,12 @@ Presences is tables.Shared { name = "presence" }
 
 pub fn Compliance.presences(self) -> sql.Writable<Presences, sql.Everyone> { Presences.rows() }
 pub fn Insider.presences(self) -> sql.Rows<Presences> { Presences.rows().read_only() }
+
+pub type People {}
+People is tables.Shared { name = "person" }
+
+pub fn Partner.people(self) -> sql.Writable<People, sql.Everyone> { People.rows() }
+pub fn Viewer.people(self) -> sql.Rows<People> { People.rows().read_only() }
 
 // ## Rows for the rules
 // These ask for no caller, so package.stet lets only facts.stet use them.

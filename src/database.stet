@@ -49,5 +49,11 @@ pub Migrations is db.Schema {
           primary key (company_id, since))
         """,
     ),
+    db.step(
+      "create_person",
+      """
+        create table person (id bigserial primary key, name text not null)
+        """,
+    ),
   ]
 }

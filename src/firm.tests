@@ -66,3 +66,7 @@ pub fn Firm.set_markets(self, company: Int, since: Str, markets: List<Int>) -> R
   body = json.object().put("market_ids", markets).finish()
   @compliance.put("/companies/{company}/markets/{since}", body)
 }
+
+pub fn Firm.add_person(self, name: Str) -> Int {
+  @partner.post("/people", named(name)).int_at("id")
+}

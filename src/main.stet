@@ -12,12 +12,14 @@ import ./access
 import ./accounts
 import ./companies
 import ./records
+import ./people
 import ./database
 
 fn add_routes(edit router: http.Router<Text>) {
   accounts.add_routes(edit router)
   companies.add_routes(edit router)
   records.add_routes(edit router)
+  people.add_routes(edit router)
   router.health("/healthz", () => true)
 }
 
