@@ -17,6 +17,8 @@ pub type Role = scheduler | partner | compliance | admin
 pub Role is Json
 pub Role is Row
 
+pub fn Role.knows_every_client(self) -> Bool { self is :partner | :compliance }
+
 // Accounts are numbered from 1, so this is nobody else's id.
 const admin_id: Str = "0"
 
@@ -119,11 +121,21 @@ Accounts is tables.Shared {
 
 pub fn Admin.accounts(self) -> sql.Writable<Accounts, sql.Everyone> { Accounts.rows() }
 
+pub fn Partner.schedulers(self) -> sql.Rows<Accounts> {
+  Accounts.rows().where("role = 'scheduler'").read_only()
+}
+
 pub type Companies {}
 Companies is tables.Shared { name = "company" }
 
 pub fn Compliance.companies(self) -> sql.Writable<Companies, sql.Everyone> { Companies.rows() }
 pub fn Insider.companies(self) -> sql.Rows<Companies> { Companies.rows().read_only() }
+
+pub fn Partner.companies(self) -> sql.Rows<Companies> { Companies.rows().read_only() }
+
+pub fn Viewer.clients(self) -> sql.Rows<Companies> {
+  Companies.rows().where("id in (select client_id from {@engagements()})").read_only()
+}
 
 pub type Markets {}
 Markets is tables.Shared { name = "market" }
@@ -149,6 +161,22 @@ People is tables.Shared { name = "person" }
 
 pub fn Partner.people(self) -> sql.Writable<People, sql.Everyone> { People.rows() }
 pub fn Viewer.people(self) -> sql.Rows<People> { People.rows().read_only() }
+
+pub type Engagements {}
+
+Engagements is tables.Shared {
+  name = "engagement"
+  fixed = ["client_id"]
+}
+
+pub fn Partner.engagements(self) -> sql.Writable<Engagements, sql.Everyone> { Engagements.rows() }
+
+// A scheduler who could read every engagement could tell from its days whose promise was in the
+// way.
+pub fn Viewer.engagements(self) -> sql.Rows<Engagements> {
+  if @role.knows_every_client() { return Engagements.rows().read_only() }
+  Engagements.rows().where("scheduler_id = {@account_id}").read_only()
+}
 
 // ## Rows for the rules
 // These ask for no caller, so package.stet lets only facts.stet use them.

@@ -55,5 +55,21 @@ pub Migrations is db.Schema {
         create table person (id bigserial primary key, name text not null)
         """,
     ),
+    db.step(
+      "create_engagement",
+      """
+        create table engagement (
+          id bigserial primary key,
+          client_id bigint not null references company,
+          title text not null,
+          first_day date not null,
+          last_day date not null check (last_day >= first_day),
+          waiting_days integer check (waiting_days between 0 and 36500),
+          scheduler_id bigint references account,
+          is_open boolean not null default true);
+        create index engagement_by_scheduler on engagement (scheduler_id, id);
+        create index engagement_by_client on engagement (client_id)
+        """,
+    ),
   ]
 }

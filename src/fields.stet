@@ -5,6 +5,7 @@ import sql { Row }
 import time { Date }
 import unicode
 import server/owned
+import ./spans { Span }
 
 pub type Name = Text
   where not unicode.trim(it).is_empty() and it.char_count() <= 200, "must have 1 to 200 characters"
@@ -23,4 +24,16 @@ pub type Day = Date where it.year >= 1
 
 pub fn invalid(field: Literal, problem: Literal) -> error.Error {
   error.with_field(error.bad_request("{field} {problem}"), field)
+}
+
+// Reads a request's `first_day` and `last_day`.
+pub fn span_of(first_day: Date, last_day: Date) -> Span {
+  claim succeeds == (first_day.day_number() <= last_day.day_number())
+  claim if succeeds {
+    result == Span { first: first_day.day_number(), last: last_day.day_number() }
+  }
+
+  days = Span { first: first_day.day_number(), last: last_day.day_number() }
+  if days.is_empty() { fail invalid("last_day", "is before first_day") }
+  days
 }

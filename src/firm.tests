@@ -70,3 +70,21 @@ pub fn Firm.set_markets(self, company: Int, since: Str, markets: List<Int>) -> R
 pub fn Firm.add_person(self, name: Str) -> Int {
   @partner.post("/people", named(name)).int_at("id")
 }
+
+// Adds an engagement that belongs to the firm's scheduler.
+pub fn Firm.add_engagement(
+  self,
+  client: Int,
+  waiting_days: Int?,
+  first_day: Str = "2027-03-01",
+  last_day: Str = "2027-03-01",
+) -> Int {
+  body = json.object()
+    .put("client_id", client)
+    .put("title", "Workshop")
+    .put("first_day", first_day)
+    .put("last_day", last_day)
+    .raw("waiting_days", json.encode(waiting_days))
+    .put("scheduler_id", @scheduler_id)
+  @partner.post("/engagements", body.finish()).int_at("id")
+}

@@ -13,6 +13,7 @@ import ./accounts
 import ./companies
 import ./records
 import ./people
+import ./engagements
 import ./database
 
 fn add_routes(edit router: http.Router<Text>) {
@@ -20,6 +21,7 @@ fn add_routes(edit router: http.Router<Text>) {
   companies.add_routes(edit router)
   records.add_routes(edit router)
   people.add_routes(edit router)
+  engagements.add_routes(edit router)
   router.health("/healthz", () => true)
 }
 
