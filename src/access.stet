@@ -178,6 +178,19 @@ pub fn Viewer.engagements(self) -> sql.Rows<Engagements> {
   Engagements.rows().where("scheduler_id = {@account_id}").read_only()
 }
 
+pub type Bookings {}
+
+Bookings is tables.Shared {
+  name = "booking"
+  fixed = ["engagement_id", "person_id"]
+}
+
+pub fn Partner.bookings(self) -> sql.Writable<Bookings, sql.Everyone> { Bookings.rows() }
+
+pub fn Viewer.bookings(self) -> sql.Rows<Bookings> {
+  Bookings.rows().where("engagement_id in (select id from {@engagements()})").read_only()
+}
+
 // ## Rows for the rules
 // These ask for no caller, so package.stet lets only facts.stet use them.
 

@@ -71,5 +71,19 @@ pub Migrations is db.Schema {
         create index engagement_by_client on engagement (client_id)
         """,
     ),
+    db.step(
+      "create_booking",
+      """
+        create table booking (
+          id bigserial primary key,
+          engagement_id bigint not null references engagement,
+          person_id bigint not null references person,
+          first_day date not null,
+          last_day date not null check (last_day >= first_day),
+          status text not null check (status in ('booked', 'worked', 'canceled')));
+        create index booking_by_person on booking (person_id, id);
+        create index booking_by_engagement on booking (engagement_id, id)
+        """,
+    ),
   ]
 }

@@ -26,6 +26,9 @@ pub fn invalid(field: Literal, problem: Literal) -> error.Error {
   error.with_field(error.bad_request("{field} {problem}"), field)
 }
 
+// In UTC, so that every copy of the server agrees.
+pub fn today() -> Date { time.date(Clock.now()) }
+
 // Reads a request's `first_day` and `last_day`.
 pub fn span_of(first_day: Date, last_day: Date) -> Span {
   claim succeeds == (first_day.day_number() <= last_day.day_number())

@@ -88,3 +88,12 @@ pub fn Firm.add_engagement(
     .put("scheduler_id", @scheduler_id)
   @partner.post("/engagements", body.finish()).int_at("id")
 }
+
+fn days(first_day: Str, last_day: Str) -> json.Writer {
+  json.object().put("first_day", first_day).put("last_day", last_day)
+}
+
+pub fn Firm.add_work(self, engagement: Int, person: Int, first_day: Str, last_day: Str) -> Reply {
+  body = days(first_day, last_day).put("person_id", person).finish()
+  @partner.post("/engagements/{engagement}/work", body)
+}

@@ -14,6 +14,8 @@ import ./companies
 import ./records
 import ./people
 import ./engagements
+import ./bookings
+import ./work
 import ./database
 
 fn add_routes(edit router: http.Router<Text>) {
@@ -22,6 +24,8 @@ fn add_routes(edit router: http.Router<Text>) {
   records.add_routes(edit router)
   people.add_routes(edit router)
   engagements.add_routes(edit router)
+  bookings.add_routes(edit router)
+  work.add_routes(edit router)
   router.health("/healthz", () => true)
 }
 

@@ -1,0 +1,43 @@
+// Partners record the days that people actually worked, which is what a waiting period runs from.
+// These are facts, and aren't refused for breaking a promise.
+import error
+import json { Json }
+import time { Date }
+import server/db { Tx }
+import server/http { Created }
+import server/row
+import server/verbs { Verbs }
+import ./access { Partner }
+import ./fields { Added, Day, Named }
+
+pub fn add_routes(edit router: http.Router<Text>) {
+  router.change("POST /engagements/:id/work", add_unbooked_work)
+}
+
+// Future days have to be booked, so that they're checked.
+fn check_worked_days(first_day: Date, last_day: Date, today: Date) {
+  claim succeeds == (first_day.day_number() <= last_day.day_number() <= today.day_number())
+
+  if fields.span_of(first_day, last_day).last > today.day_number() {
+    fail fields.invalid("last_day", "is in the future, so that work has to be booked")
+  }
+}
+
+data UnbookedWork is Json { person_id: Int, first_day: Day, last_day: Day }
+
+// For work that had no booking, such as that from before the firm used this service.
+fn add_unbooked_work(partner: Partner, edit tx: Tx, id: Int, work: UnbookedWork) -> Created<Added> {
+  _ = error.found(tx.one<Int>("select id from {partner.engagements()} where id = {id}"))
+  _ = error.check_field(
+    "person_id",
+    tx.find<Named>(partner.people(), work.person_id),
+    "isn't a person",
+  )
+  check_worked_days(work.first_day, work.last_day, fields.today())
+  added = tx.execute_one<Added>("""
+    insert into {partner.bookings()} (engagement_id, person_id, first_day, last_day, status)
+    values ({id}, {work.person_id}, {work.first_day}, {work.last_day}, 'worked')
+    returning id
+    """)
+  Created(row.required(added))
+}
