@@ -8,4 +8,7 @@ limits src/main.stet
   // One file says which rows a statement can reach.
   only src/access may use server/tables
   only src/facts may use src/access.ownerships_for_rules
+  only src/facts may use src/access.presences_for_rules
+  only src/facts may use src/access.engagements_for_rules
+  only src/facts may use src/access.bookings_for_rules
   nobody may use db.unchecked

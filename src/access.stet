@@ -195,3 +195,6 @@ pub fn Viewer.bookings(self) -> sql.Rows<Bookings> {
 // These ask for no caller, so package.stet lets only facts.stet use them.
 
 pub fn ownerships_for_rules() -> sql.Rows<Ownerships> { Ownerships.rows().read_only() }
+pub fn presences_for_rules() -> sql.Rows<Presences> { Presences.rows().read_only() }
+pub fn engagements_for_rules() -> sql.Rows<Engagements> { Engagements.rows().read_only() }
+pub fn bookings_for_rules() -> sql.Rows<Bookings> { Bookings.rows().read_only() }

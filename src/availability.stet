@@ -7,6 +7,11 @@ import ./spans { Span, covers, first_gap }
 
 pub data Booked { booking_id: Int, engagement_id: Int, work: Work }
 
+pub data Member { person_id: Int, schedule: List<Booked> }
+
+// The same work for each member of a team.
+pub data Proposal { work: Work, team: List<Member> }
+
 // Whose promise would be broken: that of the work in the schedule, or that of the proposed work.
 pub type Reason = earlier_promise | own_promise
 pub Reason is Json

@@ -4,7 +4,11 @@ import sql { Row }
 import time { Date }
 import server/db { Tx }
 import ./access { Ownerships }
+import ./availability { Booked, Member }
+import ./competition { Stake }
+import ./promises { WaitingDays, Work }
 import ./register { Dated, Register }
+import ./spans { Span }
 
 // Leaves out the records that were replaced by this day.
 fn ownerships_since(day: Date) -> sql.Rows<Ownerships> {
@@ -27,6 +31,17 @@ fn with_owners(edit tx: Tx, company_ids: [Int], since: Date) -> List<Int> {
     """)
 }
 
+// Returns these companies, and all that they own on or after this day.
+fn with_subsidiaries(edit tx: Tx, company_ids: [Int], since: Date) -> List<Int> {
+  tx.all<Int>("""
+    with recursive below (id) as (
+      select unnest({company_ids}::bigint[])
+      union
+      select company_id from below join {ownerships_since(since)} on owner_id = below.id)
+    select id from below
+    """)
+}
+
 data OwnerRow is Row { company_id: Int, since: Date, owner_id: Int? }
 
 fn owner_records(edit tx: Tx, company_ids: [Int], since: Date) -> List<Dated<Int?>> {
@@ -44,4 +59,61 @@ fn owner_records(edit tx: Tx, company_ids: [Int], since: Date) -> List<Dated<Int
 pub fn has_loop_above(edit tx: Tx, company_id: Int, since: Date) -> Bool {
   chain = with_owners(edit tx, [company_id], since)
   Register(since.day_number(), owner_records(edit tx, chain, since), []).has_loop_above(company_id)
+}
+
+data MarketRow is Row { company_id: Int, since: Date, market_ids: List<Int> }
+
+fn market_records(edit tx: Tx, company_ids: [Int]) -> List<Dated<List<Int>>> {
+  rows = tx.all<MarketRow>(
+    "select * from {access.presences_for_rules()} where company_id = any({company_ids})"
+  )
+  rows.map(row => Dated {
+    company_id: row.company_id,
+    since: row.since.day_number(),
+    value: row.market_ids,
+  })
+}
+
+// Returns each client's stakes, from this day on.
+pub fn stakes_of(edit tx: Tx, client_ids: [Int], since: Date) -> Map<Int, Frozen<List<Stake>>> {
+  clients = Set.of(client_ids).keys()
+  family = with_subsidiaries(edit tx, with_owners(edit tx, clients, since), since)
+  owners = owner_records(edit tx, family, since)
+  var register = Register(since.day_number(), owners, market_records(edit tx, family))
+  Map.of(clients, id => (id, Frozen.of(register.stakes(id))))
+}
+
+data WorkRow is Row { client_id: Int, first_day: Date, last_day: Date, waiting_days: WaitingDays? }
+
+fn WorkRow.with_stakes(self, stakes: Map<Int, Frozen<List<Stake>>>) -> Work {
+  Work {
+    days: Span { first: @first_day.day_number(), last: @last_day.day_number() },
+    waiting_days: @waiting_days,
+    stakes: stakes[@client_id],
+  }
+}
+
+data BookingRow is Row { id: Int, engagement_id: Int, person_id: Int, work: WorkRow }
+
+// Returns each person's confirmed work, leaving out any whose wait was over before this day.
+pub fn schedules(edit tx: Tx, person_ids: [Int], since: Date) -> List<Member> {
+  rows = tx.all<BookingRow>("""
+    select booking.id, engagement_id, person_id, client_id, booking.first_day, booking.last_day, waiting_days
+    from {access.bookings_for_rules()} join {access.engagements_for_rules()} on engagement.id = engagement_id
+    where person_id = any({person_ids}) and status <> 'canceled'
+      and booking.last_day + coalesce(waiting_days, 0) >= {since}
+    order by booking.id
+    """)
+  stakes = stakes_of(edit tx, rows.map(row => row.work.client_id), since)
+  var by_person = Map.of(person_ids, id => (id, List<Booked>()))
+  for row in rows {
+    work = row.work.with_stakes(stakes)
+    by_person[row.person_id].push(Booked {
+      booking_id: row.id,
+      engagement_id: row.engagement_id,
+      work,
+    })
+  }
+
+  by_person.map((person_id, schedule) => Member { person_id, schedule })
 }

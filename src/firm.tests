@@ -97,3 +97,45 @@ pub fn Firm.add_work(self, engagement: Int, person: Int, first_day: Str, last_da
   body = days(first_day, last_day).put("person_id", person).finish()
   @partner.post("/engagements/{engagement}/work", body)
 }
+
+fn team(people: List<Int>, first_day: Str, last_day: Str) -> Text {
+  days(first_day, last_day).put("person_ids", people).finish()
+}
+
+pub fn check(
+  by: TestClient,
+  engagement: Int,
+  people: List<Int>,
+  first_day: Str,
+  last_day: Str,
+) -> Reply {
+  by.post("/engagements/{engagement}/check", team(people, first_day, last_day))
+}
+
+// When a person could do one day's work, at the earliest on this day.
+pub fn Firm.free_from(self, engagement: Int, person: Int, day: Str) -> Text {
+  check(@scheduler, engagement, [person], day, day).text_at("team.0.free_from")
+}
+
+// A firm with two workshop leaders. Acme and Bolt are airlines, and Corn sells food.
+pub data Airlines { staff: Firm, air: Int, acme: Int, bolt: Int, corn: Int, ann: Int, bo: Int }
+
+pub fn Airlines.new() -> Airlines {
+  staff = Firm()
+  (air, food) = (staff.add_market("Air"), staff.add_market("Food"))
+  (acme, bolt, corn) =
+    (staff.add_company("Acme"), staff.add_company("Bolt"), staff.add_company("Corn"))
+  for (company, market) in [(acme, air), (bolt, air), (corn, food)] {
+    expect staff.set_markets(company, "2000-01-01", [market]).status() == 204
+  }
+
+  Airlines {
+    air,
+    acme,
+    bolt,
+    corn,
+    ann: staff.add_person("Ann"),
+    bo: staff.add_person("Bo"),
+    staff,
+  }
+}

@@ -16,6 +16,7 @@ import ./people
 import ./engagements
 import ./bookings
 import ./work
+import ./teams
 import ./database
 
 fn add_routes(edit router: http.Router<Text>) {
@@ -26,6 +27,7 @@ fn add_routes(edit router: http.Router<Text>) {
   engagements.add_routes(edit router)
   bookings.add_routes(edit router)
   work.add_routes(edit router)
+  teams.add_routes(edit router)
   router.health("/healthz", () => true)
 }
 

@@ -1,0 +1,90 @@
+import keys
+import server/scenarios
+import ./firm { Airlines, with_server }
+
+with scenarios
+with Keys, keys.KeyChecks = firm.fake_keys()
+
+test "a check says who is free and when the others will be, and tells only insiders why" {
+  with_server(() => {
+    Airlines { staff, acme, bolt, ann, bo, .. } = Airlines()
+    (past, next) = (staff.add_engagement(acme, 30), staff.add_engagement(bolt, 30))
+    _ = staff.add_work(past, ann, "2027-02-10", "2027-02-12")
+
+    expect firm.check(staff.scheduler, next, [bo, ann], "2027-03-05", "2027-03-06").json_at("team")
+      == `[{"person_id":2,"is_free":true,"free_from":"2027-03-05"},`
+        + `{"person_id":1,"is_free":false,"free_from":"2027-03-15"}]`
+    for insider in [staff.partner, staff.compliance] {
+      report = firm.check(insider, next, [bo, ann], "2027-03-05", "2027-03-06")
+      expect report.json_at("can_book") == "false"
+      expect report.json_at("team.1.obstacles")
+        == `[{"reason":"earlier_promise","booking_id":1,"engagement_id":1,"day":"2027-03-05"}]`
+    }
+
+    expect firm.check(staff.scheduler, next, [bo, ann], "2027-03-15", "2027-03-16")
+        .json_at("can_book")
+      == "true"
+    expect firm.check(staff.scheduler, past, [ann], "2027-03-05", "2027-03-06").json_at("can_book")
+      == "true"
+  })
+}
+
+test "a promise that ends today still holds today" {
+  with_server(() => {
+    Airlines { staff, acme, bolt, ann, .. } = Airlines()
+    _ = staff.add_work(staff.add_engagement(acme, 28), ann, "2027-02-01", "2027-02-01")
+    expect staff.free_from(staff.add_engagement(bolt, none), ann, "2027-03-01") == "2027-03-02"
+  })
+}
+
+test "a promise follows acquisitions and changes of industry" {
+  with_server(() => {
+    Airlines { staff, acme, bolt, corn, ann, air, .. } = Airlines()
+    _ = staff.add_work(staff.add_engagement(acme, 365), ann, "2027-02-01", "2027-02-01")
+    (holding, for_corn) = (staff.add_company("Holding"), staff.add_engagement(corn, none))
+    expect staff.free_from(for_corn, ann, "2027-04-01") == "2027-04-01"
+
+    // Corn becomes the sister of an airline, until that's sold.
+    _ = staff.set_owner(corn, "2020-01-01", holding)
+    _ = staff.set_owner(bolt, "2027-04-01", holding)
+    expect staff.free_from(for_corn, ann, "2027-03-31") == "2027-03-31"
+    expect staff.free_from(for_corn, ann, "2027-04-01") == "2028-02-02"
+    _ = staff.set_owner(bolt, "2027-06-01", none)
+    expect staff.free_from(for_corn, ann, "2027-04-01") == "2027-06-01"
+
+    // Then it becomes an airline itself, until it buys the client.
+    _ = staff.set_markets(corn, "2027-05-01", [air])
+    expect staff.free_from(for_corn, ann, "2027-04-01") == "2028-02-02"
+    _ = staff.set_owner(acme, "2027-09-01", corn)
+    expect staff.free_from(for_corn, ann, "2027-04-01") == "2027-09-01"
+  })
+}
+
+test "a check warns of a client that's in no market" {
+  with_server(() => {
+    Airlines { staff, acme, ann, .. } = Airlines()
+    engagement = staff.add_engagement(acme, 30)
+    _ = staff.set_markets(acme, "2027-03-06", [])
+    expect firm.check(staff.partner, engagement, [ann], "2027-03-04", "2027-03-05")
+        .json_at("warnings")
+      == "[]"
+    expect firm.check(staff.partner, engagement, [ann], "2027-03-04", "2027-03-06")
+        .json_at("warnings")
+      == `["client_has_no_market"]`
+  })
+}
+
+test "a check needs real people, days to come, and an open engagement of the caller's" {
+  with_server(() => {
+    Airlines { staff, acme, ann, .. } = Airlines()
+    (id, day) = (staff.add_engagement(acme, 30), "2027-03-01")
+    expect firm.check(staff.partner, id, [], day, day).text_at("field") == "person_ids"
+    expect firm.check(staff.partner, id, [ann, ann], day, day).text_at("field") == "person_ids"
+    expect firm.check(staff.partner, id, [ann, 99], day, day).text_at("field") == "person_ids"
+    expect firm.check(staff.partner, id, [ann], "2027-02-28", day).text_at("field") == "first_day"
+    expect firm.check(staff.partner, id, [ann], day, "2027-02-28").text_at("field") == "last_day"
+    expect firm.check(firm.add_account("Sol", "scheduler").1, id, [ann], day, day).status() == 404
+    _ = staff.partner.patch("/engagements/{id}", `{"is_open":false}`)
+    expect firm.check(staff.partner, id, [ann], day, day).text_at("code") == "closed"
+  })
+}
