@@ -110,6 +110,17 @@ pub Viewer is verbs.Caller<Text> {
   }
 }
 
+// May book teams and cancel bookings, on the engagements that they can see.
+pub check Booker { pub readonly viewer: Viewer }
+
+pub Booker is verbs.Caller<Text> {
+  checks = ["scheduler or partner"]
+
+  fn admit(take by: SignedIn<Text>, _given: (), edit _tx: NoDatabase) -> Booker {
+    Booker { viewer: viewer_among(by, [:scheduler, :partner]) }
+  }
+}
+
 // ## Tables
 
 pub type Accounts {}
@@ -189,6 +200,10 @@ pub fn Partner.bookings(self) -> sql.Writable<Bookings, sql.Everyone> { Bookings
 
 pub fn Viewer.bookings(self) -> sql.Rows<Bookings> {
   Bookings.rows().where("engagement_id in (select id from {@engagements()})").read_only()
+}
+
+pub fn Booker.bookings(self) -> sql.Writable<Bookings, sql.Everyone> {
+  Bookings.rows().restrict_to("engagement_id in (select id from {@viewer.engagements()})")
 }
 
 // ## Rows for the rules

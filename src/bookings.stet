@@ -2,13 +2,19 @@
 import json { Json }
 import sql { Row }
 import time { Date }
-import server/db { Page }
+import server/db { Page, Tx }
 import server/http
 import server/verbs { Verbs }
-import ./access { Viewer }
+import ./access { Booker, Role, Viewer }
+import ./availability { Proposal, is_free }
 import ./fields { Paging }
+import ./reports { MemberReport }
+import ./teams { Team }
 
-pub fn add_routes(edit router: http.Router<Text>) { router.read("GET /bookings", list_bookings) }
+pub fn add_routes(edit router: http.Router<Text>) {
+  router.change("POST /engagements/:id/bookings", book)
+  router.read("GET /bookings", list_bookings)
+}
 
 // Once a booking is `worked`, its days are the actual ones.
 type Status = booked | worked | canceled
@@ -22,6 +28,53 @@ data Booking is Json, Row {
   first_day: Date,
   last_day: Date,
   status: Status,
+}
+
+data Refusal is Json { error: Literal, code: Literal, team: List<MemberReport> }
+
+fn refusal(proposal: Proposal, role: Role) -> Refusal? {
+  claim (result is none)
+    == every member in proposal.team { is_free(proposal.work, member.schedule) }
+  claim if role == :scheduler and result is some(refused) {
+    every report in refused.team { report.obstacles is none }
+  }
+
+  team = reports.on_team(proposal, role)
+  if team.all(member => member.is_free) { return none }
+  Refusal { error: "That booking would break a promise.", code: "cooling_off", team }
+}
+
+data Confirmed is Json { bookings: List<Booking> }
+type Outcome = confirmed(Confirmed) | refused(Refusal)
+
+Outcome is http.Reply {
+  fn respond(take self) -> http.Response {
+    match self {
+      :confirmed(confirmed) => http.json(201, json.encode(confirmed))
+      :refused(refused) => http.json(409, json.encode(refused))
+    }
+  }
+}
+
+// Books the whole team, or none of it. The transaction is serializable, so the schedules that were
+// judged are still the current ones when it commits.
+fn book(booker: Booker, edit tx: Tx, id: Int, team: Team) -> Outcome {
+  proposal = teams.propose(edit tx, booker.viewer, id, team, fields.today())
+  if refusal(proposal, booker.viewer.role) is some(refused) { return :refused(refused) }
+  :confirmed(Confirmed { bookings: save(edit tx, booker, id, proposal) })
+}
+
+fn save(edit tx: Tx, booker: Booker, engagement_id: Int, proposal: Proposal) -> List<Booking> {
+  proved require every member in proposal.team { is_free(proposal.work, member.schedule) }
+
+  first_day = Date.from_day_number(proposal.work.days.first)
+  last_day = Date.from_day_number(proposal.work.days.last)
+  person_ids = proposal.team.map(member => member.person_id)
+  tx.execute_all<Booking>("""
+    insert into {booker.bookings()} (engagement_id, person_id, first_day, last_day, status)
+    select {engagement_id}, unnest({person_ids}::bigint[]), {first_day}::date, {last_day}::date, 'booked'
+    returning *
+    """)
 }
 
 data Filter is http.Query { engagement_id: Int? = none, person_id: Int? = none }

@@ -139,3 +139,18 @@ pub fn Airlines.new() -> Airlines {
     staff,
   }
 }
+
+pub fn book(
+  by: TestClient,
+  engagement: Int,
+  people: List<Int>,
+  first_day: Str,
+  last_day: Str,
+) -> Reply {
+  by.post("/engagements/{engagement}/bookings", team(people, first_day, last_day))
+}
+
+// Has the scheduler book one person, and returns the booking's id.
+pub fn Firm.book_one(self, engagement: Int, person: Int, first_day: Str, last_day: Str) -> Int {
+  book(@scheduler, engagement, [person], first_day, last_day).int_at("bookings.0.id")
+}

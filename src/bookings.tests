@@ -1,0 +1,83 @@
+import keys
+import tasks
+import server/scenarios
+import ./firm { Airlines, with_server }
+
+with scenarios
+with Keys, keys.KeyChecks = firm.fake_keys()
+
+test "a team is refused whole if one of them would break an earlier promise" {
+  with_server(() => {
+    Airlines { staff, acme, bolt, ann, bo, .. } = Airlines()
+    (first, second) = (staff.add_engagement(acme, 30), staff.add_engagement(bolt, none))
+    _ = staff.book_one(first, ann, "2027-03-01", "2027-03-02")
+
+    refused = firm.book(staff.scheduler, second, [bo, ann], "2027-04-01", "2027-04-02")
+    expect refused.status() == 409
+    expect refused.body
+      == `{"error":"That booking would break a promise.","code":"cooling_off","team":[`
+        + `{"person_id":2,"is_free":true,"free_from":"2027-04-01"},`
+        + `{"person_id":1,"is_free":false,"free_from":"2027-04-02"}]}`
+    expect staff.partner.get("/bookings").int_at("items.size") == 1
+
+    booked = firm.book(staff.scheduler, second, [bo, ann], "2027-04-02", "2027-04-03")
+    expect booked.status() == 201 and booked.int_at("bookings.size") == 2
+    expect booked.json_at("bookings.1")
+      == `{"id":3,"engagement_id":2,"person_id":1,"first_day":"2027-04-02",`
+        + `"last_day":"2027-04-03","status":"booked"}`
+  })
+}
+
+test "a booking is refused if confirmed work would break its own promise" {
+  with_server(() => {
+    Airlines { staff, acme, bolt, corn, ann, .. } = Airlines()
+    (early, late) = (staff.add_engagement(acme, 30), staff.add_engagement(bolt, none))
+    _ = staff.book_one(late, ann, "2027-05-01", "2027-05-02")
+    _ = staff.book_one(staff.add_engagement(corn, 30), ann, "2027-04-10", "2027-04-10")
+
+    refused = firm.book(staff.partner, early, [ann], "2027-04-01", "2027-04-01")
+    expect refused.status() == 409 and refused.text_at("team.0.free_from") == "2027-05-03"
+    expect refused.json_at("team.0.obstacles")
+      == `[{"reason":"own_promise","booking_id":1,"engagement_id":2,"day":"2027-05-01"}]`
+    expect firm.book(staff.partner, early, [ann], "2027-03-31", "2027-03-31").status() == 201
+  })
+}
+
+test "a wait that outlasts the calendar has no day to give" {
+  with_server(() => {
+    Airlines { staff, acme, bolt, ann, .. } = Airlines()
+    _ = staff.book_one(staff.add_engagement(acme, 36_500), ann, "2027-03-01", "9999-12-31")
+    refused = firm.book(
+      staff.scheduler,
+      staff.add_engagement(bolt, 36_500),
+      [ann],
+      "9999-12-31",
+      "9999-12-31",
+    )
+    expect refused.json_at("team.0") == `{"person_id":1,"is_free":false,"free_from":null}`
+  })
+}
+
+test "of several bookings for competitors that arrive at once, one client's get through" {
+  with_server(() => {
+    Airlines { staff, acme, bolt, ann, .. } = Airlines()
+    ids = [staff.add_engagement(acme, 30), staff.add_engagement(bolt, 30)]
+    statuses = tasks.map_index(4, i => {
+      day = "2027-04-0{i + 1}"
+      firm.book(staff.scheduler, ids[i % 2], [ann], day, day).status()
+    })
+
+    expect statuses == [201, 409, 201, 409] or statuses == [409, 201, 409, 201]
+  })
+}
+
+test "a retry doesn't book twice, even if a reply is lost" {
+  with_server(() => {
+    Airlines { staff, acme, ann, .. } = Airlines()
+    (id, day) = (staff.add_engagement(acme, 30), "2027-04-01")
+    retrying = staff.scheduler.with_header("idempotency-key", "k")
+    _ = simulate(only: [:lost_reply], () => firm.book(retrying, id, [ann], day, day))
+    expect firm.book(retrying, id, [ann], day, day).int_at("bookings.size") == 1
+    expect staff.partner.get("/bookings").int_at("items.size") == 1
+  })
+}
