@@ -13,7 +13,7 @@ SPEC.md leaves these open. Each has the answer that the service gives today.
 ## Rules that must always hold
 1. Nobody is booked to serve a competitor of a client while a promise to that client covers them.
 2. Nobody is booked under a promise that their confirmed work would break, even if two bookings arrive at once.
-3. A waiting period runs from the person's last day of actual work, and work that was done can't be canceled away.
+3. A waiting period runs from the person's last day of actual work, and only a partner can change that once the work has begun.
 4. A promise follows its client, and its client's competitors, through acquisitions and changes of market.
 5. Someone who is said to be free can be booked, and the day given for anyone else is the first on which they could start.
 6. A refusal never tells a scheduler who the other client is.

@@ -1,4 +1,5 @@
 // A booking is one person's days on an engagement.
+import error
 import json { Json }
 import sql { Row }
 import time { Date }
@@ -13,6 +14,7 @@ import ./teams { Team }
 
 pub fn add_routes(edit router: http.Router<Text>) {
   router.change("POST /engagements/:id/bookings", book)
+  router.change("POST /bookings/:id/cancel", cancel)
   router.read("GET /bookings", list_bookings)
 }
 
@@ -75,6 +77,27 @@ fn save(edit tx: Tx, booker: Booker, engagement_id: Int, proposal: Proposal) -> 
     select {engagement_id}, unnest({person_ids}::bigint[]), {first_day}::date, {last_day}::date, 'booked'
     returning *
     """)
+}
+
+// From its first day on, the person may have heard the client's plans.
+fn Booking.may_have_begun(self, today: Date) -> Bool {
+  match @status {
+    :booked => @first_day <= today
+    :worked => true
+    :canceled => false
+  }
+}
+
+fn cancel(booker: Booker, edit tx: Tx, id: Int) {
+  booking = error.found(tx.find<Booking>(booker.bookings(), id))
+  if booking.may_have_begun(fields.today()) {
+    fail error.conflict(
+      "That work has begun, so a partner has to record what was done.",
+      code: "begun",
+    )
+  }
+
+  tx.save(booker.bookings(), booking, Booking { ..booking, status: :canceled })
 }
 
 data Filter is http.Query { engagement_id: Int? = none, person_id: Int? = none }

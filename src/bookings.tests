@@ -81,3 +81,21 @@ test "a retry doesn't book twice, even if a reply is lost" {
     expect staff.partner.get("/bookings").int_at("items.size") == 1
   })
 }
+
+test "canceling frees a person, but not once the work may have begun" {
+  with_server(() => {
+    Airlines { staff, acme, bolt, ann, bo, .. } = Airlines()
+    (engagement, rival) = (staff.add_engagement(acme, 30), staff.add_engagement(bolt, none))
+    tomorrow = "/bookings/{staff.book_one(engagement, ann, "2027-03-02", "2027-03-02")}/cancel"
+    expect firm.add_account("Sol", "scheduler").1.post(tomorrow, "").status() == 404
+    expect staff.scheduler.post(tomorrow, "").status() == 204
+    expect staff.scheduler.post(tomorrow, "").status() == 204
+    expect staff.free_from(rival, ann, "2027-03-02") == "2027-03-02"
+
+    today = staff.book_one(engagement, bo, "2027-03-01", "2027-03-01")
+    expect staff.scheduler.post("/bookings/{today}/cancel", "").text_at("code") == "begun"
+    _ = staff.record_work(today, "2027-03-01", "2027-03-01")
+    expect staff.partner.post("/bookings/{today}/cancel", "").text_at("code") == "begun"
+    expect staff.free_from(rival, bo, "2027-03-02") == "2027-04-01"
+  })
+}

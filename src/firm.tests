@@ -154,3 +154,14 @@ pub fn book(
 pub fn Firm.book_one(self, engagement: Int, person: Int, first_day: Str, last_day: Str) -> Int {
   book(@scheduler, engagement, [person], first_day, last_day).int_at("bookings.0.id")
 }
+
+pub fn Firm.record_work(self, booking: Int, first_day: Str, last_day: Str) -> Reply {
+  @partner.put("/bookings/{booking}/work", days(first_day, last_day).finish())
+}
+
+// Time passes quickest while the server is off.
+pub fn skip_days(count: Int) {
+  scenarios.kill()
+  scenarios.wait(24h * count)
+  scenarios.start([])
+}

@@ -11,6 +11,8 @@ import ./access { Partner }
 import ./fields { Added, Day, Named }
 
 pub fn add_routes(edit router: http.Router<Text>) {
+  router.change("PUT /bookings/:id/work", record_work)
+  router.change("DELETE /bookings/:id/work", record_no_work)
   router.change("POST /engagements/:id/work", add_unbooked_work)
 }
 
@@ -21,6 +23,23 @@ fn check_worked_days(first_day: Date, last_day: Date, today: Date) {
   if fields.span_of(first_day, last_day).last > today.day_number() {
     fail fields.invalid("last_day", "is in the future, so that work has to be booked")
   }
+}
+
+data WorkedDays is Json { first_day: Day, last_day: Day }
+
+// These days replace the booked ones, so this also ends a booking early.
+fn record_work(partner: Partner, edit tx: Tx, id: Int, days: WorkedDays) {
+  check_worked_days(days.first_day, days.last_day, fields.today())
+  tx.must_change("""
+    update {partner.bookings()}
+    set first_day = {days.first_day}, last_day = {days.last_day}, status = 'worked'
+    where id = {id}
+    """)
+}
+
+// The person never worked on it, so they have no waiting period.
+fn record_no_work(partner: Partner, edit tx: Tx, id: Int) {
+  tx.must_change("update {partner.bookings()} set status = 'canceled' where id = {id}")
 }
 
 data UnbookedWork is Json { person_id: Int, first_day: Day, last_day: Day }

@@ -1,6 +1,6 @@
 import keys
 import server/scenarios
-import ./firm { Firm, with_server }
+import ./firm { Airlines, Firm, with_server }
 
 with scenarios
 with Keys, keys.KeyChecks = firm.fake_keys()
@@ -34,5 +34,25 @@ test "a scheduler only sees the work on their own engagements" {
     _ = staff.add_work(engagement, ann, "2027-02-20", "2027-02-21")
     expect staff.scheduler.get("/bookings").int_at("items.size") == 1
     expect firm.add_account("Sol", "scheduler").1.get("/bookings").int_at("items.size") == 0
+  })
+}
+
+test "the wait runs from the last day of actual work, whether that's early or late" {
+  with_server(() => {
+    Airlines { staff, acme, bolt, ann, .. } = Airlines()
+    booking = staff.book_one(staff.add_engagement(acme, 30), ann, "2027-03-02", "2027-03-10")
+    rival = staff.add_engagement(bolt, none)
+    expect staff.record_work(booking, "2027-03-02", "2027-03-03").text_at("field") == "last_day"
+
+    firm.skip_days(20)
+    expect staff.free_from(rival, ann, "2027-03-21") == "2027-04-10"
+    expect staff.record_work(booking, "2027-03-02", "2027-03-03").status() == 204
+    expect staff.free_from(rival, ann, "2027-03-21") == "2027-04-03"
+    expect staff.record_work(booking, "2027-03-02", "2027-03-20").status() == 204
+    expect staff.free_from(rival, ann, "2027-03-21") == "2027-04-20"
+
+    expect staff.partner.delete("/bookings/{booking}/work").status() == 204
+    expect staff.free_from(rival, ann, "2027-03-21") == "2027-03-21"
+    expect staff.record_work(99, "2027-03-02", "2027-03-03").status() == 404
   })
 }
