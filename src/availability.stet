@@ -2,7 +2,7 @@
 // schedule is their confirmed work, both past and future.
 import json { Json }
 import ./competition { compete, rival_days }
-import ./promises { Work, breaks, clash, first_breach, is_promised }
+import ./promises { Work, breaks, clash, clashes, first_breach, is_promised }
 import ./spans { Span, covers, first_gap }
 
 pub data Booked { booking_id: Int, engagement_id: Int, work: Work }
@@ -124,4 +124,11 @@ pub proof fn the_day_given_is_the_first(proposed: Work, later: Work, schedule: [
   claim if 0 <= delay < shortest_delay(proposed, schedule) {
     not obstacles(later, schedule).is_empty()
   }
+}
+
+// Whether booking `proposed` would take away an opportunity that the person could have had.
+pub fn closes_off(proposed: Work, opportunity: Work, schedule: [Booked]) -> Bool {
+  claim result == (is_free(opportunity, schedule) and clash(opportunity, proposed))
+
+  clashes(opportunity, proposed) and not schedule.any(booked => clashes(opportunity, booked.work))
 }

@@ -30,3 +30,14 @@ test "someone with no work is free" {
   expect obstacles(work(2, 20, 22, 30), []).is_empty()
   expect shortest_delay(work(2, 20, 22, 30), []) == 0
 }
+
+test "an opportunity is closed off by either promise, unless it was already out of reach" {
+  expect closes_off(work(1, 20, 22, 30), work(2, 52, 52, none), [])
+  expect not closes_off(work(1, 20, 22, 30), work(2, 53, 53, none), [])
+  expect closes_off(work(1, 20, 22, none), work(2, 10, 10, 10), [])
+  expect not closes_off(
+    work(1, 20, 22, 30),
+    work(2, 52, 52, none),
+    schedule_of([work(3, 1, 1, 90)]),
+  )
+}

@@ -85,5 +85,6 @@ pub Migrations is db.Schema {
         create index booking_by_engagement on booking (engagement_id, id)
         """,
     ),
+    db.step("index_open_engagements", "create index on engagement (last_day) where is_open"),
   ]
 }

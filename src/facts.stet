@@ -117,3 +117,20 @@ pub fn schedules(edit tx: Tx, person_ids: [Int], since: Date) -> List<Member> {
 
   by_person.map((person_id, schedule) => Member { person_id, schedule })
 }
+
+pub data Opportunity { engagement_id: Int, work: Work }
+data OpportunityRow is Row { id: Int, work: WorkRow }
+
+// Returns the open engagements that nobody is booked on, with the days that they have left.
+pub fn opportunities(edit tx: Tx, today: Date) -> List<Opportunity> {
+  rows = tx.all<OpportunityRow>("""
+    select id, client_id, greatest(first_day, {today}) as first_day, last_day, waiting_days
+    from {access.engagements_for_rules()}
+    where is_open and last_day >= {today} and not exists (
+      select 1 from {access.bookings_for_rules()}
+      where engagement_id = engagement.id and status <> 'canceled')
+    order by first_day, id
+    """)
+  stakes = stakes_of(edit tx, rows.map(row => row.work.client_id), today)
+  rows.map(row => Opportunity { engagement_id: row.id, work: row.work.with_stakes(stakes) })
+}

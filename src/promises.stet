@@ -44,3 +44,10 @@ pub fn first_breach(other: Work, promised: Work, since: Int) -> Int? {
   during = (try promised.promised_days()).overlap(exposed)
   rival_days(promised.stakes, other.stakes, during).map(span => span.first).min()
 }
+
+pub fn clashes(one: Work, other: Work) -> Bool {
+  claim result == clash(one, other)
+
+  first_breach(one, other, one.days.first) is not none
+    or first_breach(other, one, other.days.first) is not none
+}

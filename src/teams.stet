@@ -7,8 +7,8 @@ import server/db { Tx }
 import server/http
 import server/verbs { Verbs }
 import ./access { Viewer }
-import ./availability { Proposal }
-import ./facts
+import ./availability { Proposal, closes_off }
+import ./facts { Opportunity }
 import ./fields { Day }
 import ./promises { WaitingDays, Work }
 import ./reports { MemberReport }
@@ -55,7 +55,38 @@ pub fn propose(
 // A client that's in no market has no competitors, so its records are probably missing.
 type Warning = client_has_no_market
 
-data Report is Json { can_book: Bool, team: List<MemberReport>, warnings: List<Warning> }
+// It doesn't name the client, and a scheduler can't look up an engagement that isn't theirs.
+data ClosedOff is Json {
+  engagement_id: Int,
+  first_day: Date,
+  last_day: Date,
+  person_ids: List<Int>,
+}
+
+data Report is Json {
+  can_book: Bool,
+  team: List<MemberReport>,
+  closes_off: List<ClosedOff>,
+  warnings: List<Warning>,
+}
+
+fn closed_off(proposal: Proposal, opportunity: Opportunity) -> ClosedOff? {
+  losers = proposal.team.filter_map(member => {
+    if closes_off(proposal.work, opportunity.work, member.schedule) {
+      member.person_id
+    } else {
+      none
+    }
+  })
+
+  if losers.is_empty() { return none }
+  ClosedOff {
+    engagement_id: opportunity.engagement_id,
+    first_day: Date.from_day_number(opportunity.work.days.first),
+    last_day: Date.from_day_number(opportunity.work.days.last),
+    person_ids: losers,
+  }
+}
 
 fn warnings(work: Work) -> List<Warning> {
   first_without = first_gap(work.stakes.map(stake => stake.days), work.days.first)
@@ -63,11 +94,14 @@ fn warnings(work: Work) -> List<Warning> {
 }
 
 fn check_team(viewer: Viewer, edit tx: Tx, id: Int, team: Team) -> Report {
-  proposal = propose(edit tx, viewer, id, team, fields.today())
+  today = fields.today()
+  proposal = propose(edit tx, viewer, id, team, today)
   members = reports.on_team(proposal, viewer.role)
   Report {
     can_book: members.all(member => member.is_free),
     team: members,
+    closes_off: facts.opportunities(edit tx, today)
+      .filter_map(opportunity => closed_off(proposal, opportunity)),
     warnings: warnings(proposal.work),
   }
 }

@@ -88,3 +88,34 @@ test "a check needs real people, days to come, and an open engagement of the cal
     expect firm.check(staff.partner, id, [ann], day, day).text_at("code") == "closed"
   })
 }
+
+test "a check lists the opportunities that it would close off, and for whom" {
+  with_server(() => {
+    Airlines { staff, acme, bolt, corn, ann, bo, .. } = Airlines()
+    id = staff.add_engagement(acme, 30, "2027-04-01", "2027-04-01")
+    after = staff.add_engagement(bolt, none, "2027-05-01", "2027-05-02")
+    under_way = staff.add_engagement(bolt, 60, "2027-02-01", "2027-03-02")
+
+    // These are too late, already over, not a competitor's, closed, and staffed.
+    _ = staff.add_engagement(bolt, none, "2027-05-02", "2027-05-02")
+    _ = staff.add_engagement(bolt, 90, "2027-02-01", "2027-02-28")
+    _ = staff.add_engagement(corn, 90, "2027-04-02", "2027-04-02")
+    closed = staff.add_engagement(bolt, none, "2027-04-02", "2027-04-02")
+    _ = staff.partner.patch("/engagements/{closed}", `{"is_open":false}`)
+    staffed = staff.add_engagement(bolt, none, "2027-04-02", "2027-04-02")
+    booking = staff.book_one(staffed, staff.add_person("Cy"), "2027-04-02", "2027-04-02")
+
+    // Bo is already kept from Bolt until the middle of March.
+    _ = staff.add_work(staff.add_engagement(acme, 30), bo, "2027-02-15", "2027-02-15")
+
+    expect firm.check(staff.scheduler, id, [ann, bo], "2027-04-01", "2027-04-01")
+        .json_at("closes_off")
+      == `[{"engagement_id":3,"first_day":"2027-03-01","last_day":"2027-03-02","person_ids":[1]},`
+        + `{"engagement_id":2,"first_day":"2027-05-01","last_day":"2027-05-02","person_ids":[1,2]}]`
+
+    _ = staff.scheduler.post("/bookings/{booking}/cancel", "")
+    report = firm.check(staff.scheduler, id, [ann], "2027-04-01", "2027-04-01")
+    expect [0, 1, 2].map(at => report.int_at("closes_off.{at}.engagement_id"))
+      == [under_way, staffed, after]
+  })
+}
