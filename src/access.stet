@@ -171,6 +171,7 @@ pub type People {}
 People is tables.Shared { name = "person" }
 
 pub fn Partner.people(self) -> sql.Writable<People, sql.Everyone> { People.rows() }
+pub fn Insider.people(self) -> sql.Rows<People> { People.rows().read_only() }
 pub fn Viewer.people(self) -> sql.Rows<People> { People.rows().read_only() }
 
 pub type Engagements {}

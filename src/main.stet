@@ -17,6 +17,7 @@ import ./engagements
 import ./bookings
 import ./work
 import ./teams
+import ./breaches
 import ./database
 
 fn add_routes(edit router: http.Router<Text>) {
@@ -28,6 +29,7 @@ fn add_routes(edit router: http.Router<Text>) {
   bookings.add_routes(edit router)
   work.add_routes(edit router)
   teams.add_routes(edit router)
+  breaches.add_routes(edit router)
   router.health("/healthz", () => true)
 }
 
