@@ -165,3 +165,8 @@ pub fn skip_days(count: Int) {
   scenarios.wait(24h * count)
   scenarios.start([])
 }
+
+pub fn Firm.set_promise(self, engagement: Int, waiting_days: Int?) -> Reply {
+  body = json.object().raw("waiting_days", json.encode(waiting_days)).finish()
+  @partner.put("/engagements/{engagement}/promise", body)
+}

@@ -18,6 +18,7 @@ import ./bookings
 import ./work
 import ./teams
 import ./breaches
+import ./amendments
 import ./database
 
 fn add_routes(edit router: http.Router<Text>) {
@@ -30,6 +31,7 @@ fn add_routes(edit router: http.Router<Text>) {
   work.add_routes(edit router)
   teams.add_routes(edit router)
   breaches.add_routes(edit router)
+  amendments.add_routes(edit router)
   router.health("/healthz", () => true)
 }
 

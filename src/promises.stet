@@ -51,3 +51,21 @@ pub fn clashes(one: Work, other: Work) -> Bool {
   first_breach(one, other, one.days.first) is not none
     or first_breach(other, one, other.days.first) is not none
 }
+
+// Returns the first day on which `other` breaks the amended promise, and didn't break the current
+// one.
+pub fn first_new_breach(other: Work, current: Work, amended: Work) -> Int? {
+  proved require amended.days == current.days and amended.stakes == current.stakes
+  claim if result is some(day) {
+    breaks(other, amended, day) and not breaks(other, current, day)
+  }
+
+  claim every day: Int {
+    if breaks(other, amended, day) and not breaks(other, current, day) {
+      result is some(first) and first <= day
+    }
+  }
+
+  since = if current.promised_days() is some(days) { days.last + 1 } else { current.days.first }
+  first_breach(other, amended, since)
+}
