@@ -43,3 +43,69 @@ pub fn Records.compete(self, one: Int, other: Int, day: Int) -> Bool {
   @top(one, day) != @top(other, day)
     and @group_markets(one, day).has_any(@group_markets(other, day))
 }
+
+pub data Engagement { client: Int, first: Int, last: Int, wait: Int? }
+pub data Job { engagement: Int, person: Int, first: Int, last: Int, is_canceled: Bool = false }
+
+// Engagements and jobs are numbered from 1, as the server's are.
+pub data Books {
+  records: Records = Records {},
+  engagements: List<Engagement> = [],
+  jobs: List<Job> = [],
+}
+
+// The days on which `other` breaks the promise that came with `promised`.
+pub fn Books.breach_days(self, promised: Job, other: Job) -> List<Int> {
+  if promised.person != other.person or promised.is_canceled or other.is_canceled { return [] }
+  (ours, theirs) = (@engagements[promised.engagement - 1], @engagements[other.engagement - 1])
+  wait = ours.wait else return []
+  List.filled_by(other.last - other.first + 1, at => other.first + at).filter(day => {
+    promised.first <= day <= promised.last + wait
+      and @records.compete(ours.client, theirs.client, day)
+  })
+}
+
+fn Books.clash(self, one: Job, other: Job) -> Bool {
+  not @breach_days(one, other).is_empty() or not @breach_days(other, one).is_empty()
+}
+
+pub fn Books.allows(self, job: Job) -> Bool { not @jobs.any(other => @clash(job, other)) }
+
+pub fn Books.free_from(self, job: Job) -> Int {
+  var moved = job
+  while not @allows(moved) {
+    moved = Job { ..moved, first: moved.first + 1, last: moved.last + 1 }
+  }
+
+  moved.first
+}
+
+// The engagements with nobody on them that the person could do now, and couldn't after this job.
+pub fn Books.closed_off(self, job: Job, today: Int) -> List<Int> {
+  List.filled_by(@engagements.size, at => at + 1).filter(id => {
+    engagement = @engagements[id - 1]
+    chance = Job {
+      engagement: id,
+      person: job.person,
+      first: max(engagement.first, today),
+      last: engagement.last,
+    }
+
+    engagement.last >= today
+      and @jobs.all(other => other.engagement != id or other.is_canceled)
+      and @allows(chance)
+      and @clash(chance, job)
+  })
+}
+
+// Each is the job whose promise is broken, the job that breaks it, and a day on which it does.
+pub fn Books.breaches(self) -> List<(Int, Int, Int)> {
+  var found = List<(Int, Int, Int)>()
+  for i, promised in @jobs {
+    for j, other in @jobs {
+      found += @breach_days(promised, other).map(day => (i + 1, j + 1, day))
+    }
+  }
+
+  found
+}
