@@ -10,8 +10,8 @@ with scenarios
 with Keys, keys.KeyChecks = firm.fake_keys()
 
 // There are few of each, so that the steps run into one another.
-const company_count = 5
-const market_count = 2
+const company_count = 6
+const market_count = 3
 const person_count = 2
 
 // Day 0 is the day on which the scene starts.
@@ -38,7 +38,7 @@ fn Play.job(edit self, earliest: Int, spread: Int) -> Job {
 }
 
 fn Play.set_markets(edit self, company: Int, day: Int) {
-  ids = List.filled_by(@id_up_to(2), _ => @id_up_to(market_count))
+  ids = List.filled_by(@rng.below(3), _ => @id_up_to(market_count))
   expect @staff.set_markets(company, date(day), ids).status() == 204
   @books.records.markets[(company, day)] = ids
 }
@@ -146,7 +146,7 @@ fn Play.step(edit self) {
 
 test "the server agrees with a model that looks at one day at a time" {
   set_time_limit(5m)
-  seed = each(0..12)
+  seed = each(0..20)
   with_server(() => {
     var play = Play { staff: Firm(), rng: random.new(seed) }
     for id in 1..=market_count { _ = play.staff.add_market("Market {id}") }
@@ -155,10 +155,11 @@ test "the server agrees with a model that looks at one day at a time" {
       play.set_markets(play.staff.add_company("Company {id}"), -30)
     }
 
+    for _ in 0..3 { play.set_owner(play.id_up_to(company_count), -30) }
     for _ in 0..4 { play.add_engagement() }
     play.add_past_work()
 
     for _ in 0..60 { play.step() }
-    for since in [-30, play.today] { play.compare_breaches(since) }
+    for since in -10..play.today + 15 { play.compare_breaches(since) }
   })
 }

@@ -60,6 +60,16 @@ test "a promise follows acquisitions and changes of industry" {
   })
 }
 
+test "an owner counts up to the day before it sells" {
+  with_server(() => {
+    Airlines { staff, acme, bolt, corn, ann, .. } = Airlines()
+    _ = staff.add_work(staff.add_engagement(acme, 365), ann, "2027-02-01", "2027-02-01")
+    _ = staff.set_owner(corn, "2020-01-01", bolt)
+    _ = staff.set_owner(corn, "2027-03-02", none)
+    expect staff.free_from(staff.add_engagement(corn, none), ann, "2027-03-01") == "2027-03-02"
+  })
+}
+
 test "a check warns of a client that's in no market" {
   with_server(() => {
     Airlines { staff, acme, ann, .. } = Airlines()
