@@ -116,7 +116,7 @@ pub fn shortest_delay(proposed: Work, schedule: [Booked]) -> Int {
 
 // Nobody is told a day on which they'd then be refused, or is kept waiting when they needn't be.
 pub proof fn the_day_given_is_the_first(proposed: Work, later: Work, schedule: [Booked]) {
-  require later.stakes == proposed.stakes and later.waiting_days == proposed.waiting_days
+  require identical(later.stakes, proposed.stakes) and later.waiting_days == proposed.waiting_days
   require later.days.last - proposed.days.last == later.days.first - proposed.days.first
 
   spec delay = later.days.first - proposed.days.first
@@ -126,9 +126,22 @@ pub proof fn the_day_given_is_the_first(proposed: Work, later: Work, schedule: [
   }
 }
 
-// Whether booking `proposed` would take away an opportunity that the person could have had.
-pub fn closes_off(proposed: Work, opportunity: Work, schedule: [Booked]) -> Bool {
-  claim result == (is_free(opportunity, schedule) and clash(opportunity, proposed))
+// Returns the members who could take an opportunity now, and couldn't once the proposal is booked.
+pub fn Proposal.closes_off(self, opportunity: Work) -> List<Int> {
+  claim every id: Int {
+    result.has(id)
+      == (clash(opportunity, @work) and any member in @team {
+        member.person_id == id and is_free(opportunity, member.schedule)
+      })
+  }
 
-  clashes(opportunity, proposed) and not schedule.any(booked => clashes(opportunity, booked.work))
+  var person_ids = List<Int>()
+  if not clashes(opportunity, @work) { return person_ids }
+  for member in @team {
+    if not member.schedule.any(booked => clashes(opportunity, booked.work)) {
+      person_ids.push(member.person_id)
+    }
+  }
+
+  person_ids
 }

@@ -31,6 +31,11 @@ test "someone with no work is free" {
   expect shortest_delay(work(2, 20, 22, 30), []) == 0
 }
 
+fn closes_off(proposed: Work, opportunity: Work, schedule: List<Booked>) -> Bool {
+  proposal = Proposal { work: proposed, team: [Member { person_id: 1, schedule }] }
+  proposal.closes_off(opportunity) == [1]
+}
+
 test "an opportunity is closed off by either promise, unless it was already out of reach" {
   expect closes_off(work(1, 20, 22, 30), work(2, 52, 52, none), [])
   expect not closes_off(work(1, 20, 22, 30), work(2, 53, 53, none), [])

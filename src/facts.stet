@@ -5,7 +5,7 @@ import time { Date }
 import server/db { Tx }
 import ./access { Ownerships }
 import ./availability { Booked, Member }
-import ./competition { Stake }
+import ./competition { Stakes }
 import ./promises { WaitingDays, Work }
 import ./register { Dated, Register }
 import ./spans { Span }
@@ -20,13 +20,15 @@ fn ownerships_since(day: Date) -> sql.Rows<Ownerships> {
     """)
 }
 
-// Returns these companies, and all that own them on or after this day.
+// Returns these companies, and all that own them on or after this day. With a join in place of the
+// array, Postgres may scan the whole table for each level of owners.
 fn with_owners(edit tx: Tx, company_ids: [Int], since: Date) -> List<Int> {
   tx.all<Int>("""
     with recursive above (id) as (
       select unnest({company_ids}::bigint[])
       union
-      select owner_id from above join {ownerships_since(since)} on company_id = above.id)
+      select unnest(array(select owner_id from {ownerships_since(since)} where company_id = above.id))
+      from above)
     select id from above where id is not null
     """)
 }
@@ -37,7 +39,8 @@ fn with_subsidiaries(edit tx: Tx, company_ids: [Int], since: Date) -> List<Int> 
     with recursive below (id) as (
       select unnest({company_ids}::bigint[])
       union
-      select company_id from below join {ownerships_since(since)} on owner_id = below.id)
+      select unnest(array(select company_id from {ownerships_since(since)} where owner_id = below.id))
+      from below)
     select id from below
     """)
 }
@@ -75,17 +78,17 @@ fn market_records(edit tx: Tx, company_ids: [Int]) -> List<Dated<List<Int>>> {
 }
 
 // Returns each client's stakes, from this day on.
-pub fn stakes_of(edit tx: Tx, client_ids: [Int], since: Date) -> Map<Int, Frozen<List<Stake>>> {
+pub fn stakes_of(edit tx: Tx, client_ids: [Int], since: Date) -> Map<Int, Frozen<Stakes>> {
   clients = Set.of(client_ids).keys()
   family = with_subsidiaries(edit tx, with_owners(edit tx, clients, since), since)
   owners = owner_records(edit tx, family, since)
   var register = Register(since.day_number(), owners, market_records(edit tx, family))
-  Map.of(clients, id => (id, Frozen.of(register.stakes(id))))
+  Map.of(clients, id => (id, register.stakes(id)))
 }
 
 data WorkRow is Row { client_id: Int, first_day: Date, last_day: Date, waiting_days: WaitingDays? }
 
-fn WorkRow.with_stakes(self, stakes: Map<Int, Frozen<List<Stake>>>) -> Work {
+fn WorkRow.with_stakes(self, stakes: Map<Int, Frozen<Stakes>>) -> Work {
   Work {
     days: Span { first: @first_day.day_number(), last: @last_day.day_number() },
     waiting_days: @waiting_days,

@@ -27,11 +27,16 @@ fn add_routes(edit router: http.Router<Text>) {
   records.add_routes(edit router)
   people.add_routes(edit router)
   engagements.add_routes(edit router)
-  bookings.add_routes(edit router)
   work.add_routes(edit router)
-  teams.add_routes(edit router)
-  breaches.add_routes(edit router)
-  amendments.add_routes(edit router)
+
+  // These may compare hundreds of people's work, which can outlast the usual quarter of a second.
+  router.with(http.Options { cpu: 5s }, group => {
+    teams.add_routes(edit group)
+    bookings.add_routes(edit group)
+    amendments.add_routes(edit group)
+    breaches.add_routes(edit group)
+  })
+
   router.health("/healthz", () => true)
 }
 

@@ -1,6 +1,6 @@
 // What a promise forbids. Each function here is about one person's work.
-import ./competition { Stake, compete, rival_days }
-import ./spans { Span }
+import ./competition { Stakes, compete, rival_days }
+import ./spans { Span, covers }
 
 // A century is longer than any career.
 pub type WaitingDays = Int where 0 <= it <= 36_500
@@ -8,8 +8,8 @@ pub type WaitingDays = Int where 0 <= it <= 36_500
 // Days of work for a client, whether done, booked or only proposed.
 pub data Work {
   days: Span,
-  waiting_days: WaitingDays?,   // None if the client was promised nothing.
-  stakes: Frozen<List<Stake>>,  // The client's.
+  waiting_days: WaitingDays?,  // None if the client was promised nothing.
+  stakes: Frozen<Stakes>,      // The client's.
 } where days.first <= days.last
 
 // A promise covers the work itself, and the wait that follows its last day.
@@ -42,7 +42,9 @@ pub fn first_breach(other: Work, promised: Work, since: Int) -> Int? {
 
   exposed = Span { first: max(other.days.first, since), last: other.days.last }
   during = (try promised.promised_days()).overlap(exposed)
-  rival_days(promised.stakes, other.stakes, during).map(span => span.first).min()
+  rivalry = rival_days(promised.stakes, other.stakes, during)
+  prove every span in rivalry { covers(rivalry, span.first) }
+  rivalry.map(span => span.first).min()
 }
 
 pub fn clashes(one: Work, other: Work) -> Bool {
@@ -55,7 +57,7 @@ pub fn clashes(one: Work, other: Work) -> Bool {
 // Returns the first day on which `other` breaks the amended promise, and didn't break the current
 // one.
 pub fn first_new_breach(other: Work, current: Work, amended: Work) -> Int? {
-  proved require amended.days == current.days and amended.stakes == current.stakes
+  proved require amended.days == current.days and identical(amended.stakes, current.stakes)
   claim if result is some(day) {
     breaks(other, amended, day) and not breaks(other, current, day)
   }

@@ -1,7 +1,7 @@
 // Follows dated records of ownership and markets, to find a company's stakes. A record holds from
 // its day until the company's next record of that kind. Before its first, a company has no owner
 // and is in no market.
-import ./competition { Stake }
+import ./competition { Stake, Stakes }
 import ./spans { Span }
 
 pub data Dated<T> { company_id: Int, since: Int, value: T }
@@ -19,7 +19,10 @@ pub type Register {
   owners: Map<Int, List<Period<Int?>>>,
   subsidiaries: Map<Int, List<Link>>,
   markets: Map<Int, List<Period<List<Int>>>>,
-  group_markets: Map<Int, List<Link>> = Map(),  // Kept, since many clients may share a large group.
+
+  // These are kept once they've been worked out, since many clients may share a large group.
+  group_markets: Map<Int, List<Link>> = Map(),
+  stakes_by_groups: Map<List<Link>, Frozen<Stakes>> = Map(),
 }
 
 // Returns each company's periods in order, which cover all time.
@@ -119,17 +122,23 @@ fn merged(links: [Link]) -> List<Link> {
   joined
 }
 
-pub fn Register.stakes(edit self, company_id: Int) -> List<Stake> {
-  var stakes = List<Stake>()
-  for group in @groups_of(company_id) else panic("no loop of owners is ever saved") {
+fn Register.stakes_in(edit self, groups: [Link]) -> Stakes {
+  var stakes: Stakes = Map()
+  for group in groups {
     if not @group_markets.has(group.id) { @group_markets[group.id] = @markets_under(group.id) }
     for market in @group_markets[group.id] {
       days = market.days.overlap(group.days)
       if not days.is_empty() {
-        stakes.push(Stake { group: group.id, market: market.id, days })
+        stakes.get_or_insert(market.id, []).push(Stake { group: group.id, days })
       }
     }
   }
 
   stakes
+}
+
+pub fn Register.stakes(edit self, company_id: Int) -> Frozen<Stakes> {
+  groups = @groups_of(company_id) else panic("no loop of owners is ever saved")
+  if not @stakes_by_groups.has(groups) { @stakes_by_groups[groups] = Frozen.of(@stakes_in(groups)) }
+  @stakes_by_groups[groups]
 }

@@ -1,4 +1,4 @@
-import ./competition { Stake }
+import ./competition { Stake, Stakes }
 import ./promises { WaitingDays, Work }
 import ./spans { Span }
 
@@ -10,6 +10,7 @@ pub fn work(
   waiting_days: WaitingDays?,
   entered: Int = 0,
 ) -> Work {
-  stakes = [Stake { group, market: 1, days: Span { first: entered, last: 1_000_000 } }]
+  stakes: Stakes =
+    Map.of_pairs([(1, [Stake { group, days: Span { first: entered, last: 1_000_000 } }])])
   Work { days: Span { first, last }, waiting_days, stakes: Frozen.of(stakes) }
 }

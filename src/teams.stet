@@ -2,12 +2,13 @@
 import error
 import json { Json }
 import sql { Row }
+import tasks
 import time { Date }
 import server/db { Tx }
 import server/http
 import server/verbs { Verbs }
 import ./access { Viewer }
-import ./availability { Proposal, closes_off }
+import ./availability { Proposal }
 import ./facts { Opportunity }
 import ./fields { Day }
 import ./promises { WaitingDays, Work }
@@ -71,14 +72,7 @@ data Report is Json {
 }
 
 fn closed_off(proposal: Proposal, opportunity: Opportunity) -> ClosedOff? {
-  losers = proposal.team.filter_map(member => {
-    if closes_off(proposal.work, opportunity.work, member.schedule) {
-      member.person_id
-    } else {
-      none
-    }
-  })
-
+  losers = proposal.closes_off(opportunity.work)
   if losers.is_empty() { return none }
   ClosedOff {
     engagement_id: opportunity.engagement_id,
@@ -89,7 +83,10 @@ fn closed_off(proposal: Proposal, opportunity: Opportunity) -> ClosedOff? {
 }
 
 fn warnings(work: Work) -> List<Warning> {
-  first_without = first_gap(work.stakes.map(stake => stake.days), work.days.first)
+  first_without = first_gap(
+    work.stakes.values().flat_map(stakes => stakes.map(stake => stake.days)),
+    work.days.first,
+  )
   if work.days.has(first_without) { [:client_has_no_market] } else { [] }
 }
 
@@ -97,11 +94,18 @@ fn check_team(viewer: Viewer, edit tx: Tx, id: Int, team: Team) -> Report {
   today = fields.today()
   proposal = propose(edit tx, viewer, id, team, today)
   members = reports.on_team(proposal, viewer.role)
+  var closes_off = List<ClosedOff>()
+  for opportunity in facts.opportunities(edit tx, today) {
+    if closed_off(proposal, opportunity) is some(lost) { closes_off.push(lost) }
+
+    // There may be thousands, and other requests share this core.
+    if not tasks.yield_now() { fail error.stopped("the check was canceled") }
+  }
+
   Report {
     can_book: members.all(member => member.is_free),
     team: members,
-    closes_off: facts.opportunities(edit tx, today)
-      .filter_map(opportunity => closed_off(proposal, opportunity)),
+    closes_off,
     warnings: warnings(proposal.work),
   }
 }

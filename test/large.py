@@ -1,0 +1,79 @@
+#!/usr/bin/env python3
+"""Sends the largest requests to a large firm's service, and prints how long each takes."""
+import datetime
+import os
+import subprocess
+import sys
+import time
+
+sys.dont_write_bytecode = True
+from support.service import call, running, token_for
+
+# Companies 1 to 5,000 are one group, which is in 200 markets, and so are 5,001 to 10,000. The next
+# 1,000 are a chain of owners. Each of 2,000 people has 100 bookings, over ten years and the next.
+FIRM = """
+insert into market (name, name_key) select n, n from generate_series(1, 10000) n;
+insert into company (name, name_key) select n, n from generate_series(1, 50000) n;
+insert into presence select n, '2000-01-01', array[n % 200 + 1] from generate_series(1, 50000) n;
+insert into presence select n, current_date + n % 700, array[n % 199 + 1]
+  from generate_series(1, 50000, 10) n;
+insert into ownership select n, current_date + 300 - n % 5000, (n - 1) / 5000 * 5000 + 1
+  from generate_series(1, 10000) n where n % 5000 <> 1;
+insert into ownership select n, '2000-01-01', n - 1 from generate_series(10002, 11000) n;
+insert into person (name) select n from generate_series(1, 2000) n;
+insert into engagement (client_id, title, first_day, last_day, waiting_days)
+  select n * 7919 % 50000 + 1, n, current_date + 365 - n % 4000, current_date + 367 - n % 4000, 365
+  from generate_series(1, 40000) n;
+insert into booking (engagement_id, person_id, first_day, last_day, status)
+  select id, (id * 31 + seat * 401) % 2000 + 1, first_day, last_day, 'booked'
+  from engagement, generate_series(1, 5) seat;
+insert into engagement (client_id, title, first_day, last_day, waiting_days)
+  select n * 7907 % 50000 + 1, n, current_date + n % 365, current_date + n % 365, 365
+  from generate_series(1, 3000) n;
+analyze market, company, presence, ownership, person, engagement, booking
+"""
+
+port = int(os.environ["PORT"])
+
+
+def timed(what, expected, token, method, path, body=None):
+    began = time.monotonic()
+    status, reply = call(port, token, method, path, body)
+    print(f"{time.monotonic() - began:6.2f} s  {what}", flush=True)
+    assert status == expected, (what, status, reply)
+    return reply
+
+
+def in_days(count):
+    day = str(datetime.date.today() + datetime.timedelta(days=count))
+    return {"first_day": day, "last_day": day}
+
+
+with running(port):
+    subprocess.run(["psql", os.environ["DATABASE_URL"], "-q", "-c", FIRM], check=True)
+    partner, compliance = token_for(port, "partner"), token_for(port, "compliance")
+    everyone = list(range(1, 201))
+
+    timed("a loop through 1,000 owners", 409, compliance, "PUT",
+          "/companies/10001/owners/2001-01-01", {"owner_id": 11000})
+    timed("a company in 10,000 markets", 204, compliance, "PUT",
+          "/companies/20000/markets/2001-01-01", {"market_ids": list(range(1, 10001))})
+
+    for kind, client in [("a small client", 30001), ("a conglomerate", 7), ("every market", 20000)]:
+        new = {"client_id": client, "title": kind, "waiting_days": 36500, **in_days(10)}
+        path = "/engagements/%d" % timed("an engagement", 201, partner, "POST", "/engagements", new)["id"]
+        timed(f"checking 5 for {kind}", 200, partner, "POST", f"{path}/check",
+              {"person_ids": everyone[:5], **in_days(10)})
+        team = {"person_ids": everyone, **in_days(10)}
+        report = timed(f"checking 200 for {kind}", 200, partner, "POST", f"{path}/check", team)
+        assert len(report["team"]) == 200 and not report["can_book"]
+        timed(f"refusing 200 for {kind}", 409, partner, "POST", f"{path}/bookings", team)
+
+    timed("booking 200", 201, partner, "POST", f"{path}/bookings", {"person_ids": everyone, **in_days(900)})
+    timed("a promise over 200", 204, partner, "PUT", f"{path}/promise", {"waiting_days": 36499})
+    assert timed("breaches", 200, compliance, "GET", "/breaches")["items"]
+    assert timed("past breaches", 200, compliance, "GET", "/breaches?since=0001-01-01")["items"]
+    assert timed("a search with no breaches", 200, compliance, "GET", f"/breaches?since={in_days(800)['last_day']}") == {
+        "items": [], "next": None}
+    for path in ["/engagements", "/bookings?person_id=7", "/companies?name=4999"]:
+        timed(path, 200, partner, "GET", path)
