@@ -145,3 +145,17 @@ pub fn Proposal.closes_off(self, opportunity: Work) -> List<Int> {
 
   person_ids
 }
+
+// Which of two bookings is entered first makes no difference to whether both can stand.
+pub proof fn order_of_entry_is_no_loophole(one: Booked, other: Booked) {
+  claim obstacles(one.work, [other]).is_empty() == obstacles(other.work, [one]).is_empty()
+}
+
+// A client never loses protection because the work ran longer, or because more was promised.
+pub proof fn more_never_frees_anyone(proposed: Work, less: Booked, more: Booked) {
+  require identical(more.work.stakes, less.work.stakes)
+  require more.work.days.first <= less.work.days.first
+    and more.work.days.last >= less.work.days.last
+  require (more.work.waiting_days else -1) >= (less.work.waiting_days else -1)
+  claim obstacles(proposed, [less]).is_empty() or not obstacles(proposed, [more]).is_empty()
+}
