@@ -37,9 +37,7 @@ data Refusal is Json { error: Literal, code: Literal, team: List<MemberReport> }
 fn refusal(proposal: Proposal, role: Role) -> Refusal? {
   claim (result is none)
     == every member in proposal.team { is_free(proposal.work, member.schedule) }
-  claim if role == :scheduler and result is some(refused) {
-    every report in refused.team { report.obstacles is none }
-  }
+  claim if result is some(refused) { refused.team == reports.on_team(proposal, role) }
 
   team = reports.on_team(proposal, role)
   if team.all(member => member.is_free) { return none }
@@ -61,6 +59,17 @@ Outcome is http.Reply {
 // Books the whole team, or none of it. The transaction is serializable, so the schedules that were
 // judged are still the current ones when it commits.
 fn book(booker: Booker, edit tx: Tx, id: Int, team: Team) -> Outcome {
+  claim if succeeds {
+    any teams.propose(_, _, _, _, _) returned proposal {
+      (result is :confirmed(_))
+        == every member in proposal.team { is_free(proposal.work, member.schedule) }
+    }
+  }
+
+  claim if succeeds and booker.viewer.role == :scheduler and result is :refused(refused) {
+    every report in refused.team { report.obstacles is none }
+  }
+
   proposal = teams.propose(edit tx, booker.viewer, id, team, fields.today())
   if refusal(proposal, booker.viewer.role) is some(refused) { return :refused(refused) }
   :confirmed(Confirmed { bookings: save(edit tx, booker, id, proposal) })

@@ -10,16 +10,16 @@ import server/db { Db }
 import server/http
 import ./access
 import ./accounts
-import ./companies
-import ./records
-import ./people
-import ./engagements
-import ./bookings
-import ./work
-import ./teams
-import ./breaches
 import ./amendments
+import ./bookings
+import ./breaches
+import ./companies
 import ./database
+import ./engagements
+import ./people
+import ./records
+import ./teams
+import ./work
 
 fn add_routes(edit router: http.Router<Text>) {
   accounts.add_routes(edit router)

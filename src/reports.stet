@@ -61,6 +61,8 @@ pub fn on_team(proposal: Proposal, role: Role) -> List<MemberReport> {
   claim every at, member in proposal.team {
     result[at].person_id == member.person_id
       and result[at].is_free == is_free(proposal.work, member.schedule)
+      and result[at].free_from
+        == date_of(proposal.work.days.first + shortest_delay(proposal.work, member.schedule))
   }
 
   claim if role == :scheduler {

@@ -91,6 +91,10 @@ fn warnings(work: Work) -> List<Warning> {
 }
 
 fn check_team(viewer: Viewer, edit tx: Tx, id: Int, team: Team) -> Report {
+  claim if succeeds and viewer.role == :scheduler {
+    every report in result.team { report.obstacles is none }
+  }
+
   today = fields.today()
   proposal = propose(edit tx, viewer, id, team, today)
   members = reports.on_team(proposal, viewer.role)
