@@ -36,8 +36,7 @@ fn breaches_of(member: Member, since: Int) -> List<Breach> {
 
 // `after` is the last page's `next`, which is a person's id.
 data Wanted is http.Query { since: Day? = none, after: Int = 0 }
-data BreachPage { items: List<Breach>, next: Int? }
-BreachPage is Json { writes_null = true }
+data BreachPage is Json { items: List<Breach>, next: Int? }
 
 const page_size = 100
 const people_per_read = 50

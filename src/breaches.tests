@@ -10,7 +10,7 @@ test "an acquisition that puts a booking in breach is listed until that's settle
     Airlines { staff, acme, bolt, corn, ann, .. } = Airlines()
     _ = staff.book_one(staff.add_engagement(acme, 90), ann, "2027-03-01", "2027-03-02")
     later = staff.book_one(staff.add_engagement(corn, none), ann, "2027-04-01", "2027-04-09")
-    expect staff.compliance.get("/breaches").body == `{"items":[],"next":null}`
+    expect staff.compliance.get("/breaches").body == `{"items":[]}`
 
     expect staff.set_owner(bolt, "2027-04-05", corn).status() == 204
     expect staff.compliance.get("/breaches").json_at("items")
@@ -48,6 +48,6 @@ test "pages of breaches miss nobody" {
     first = staff.compliance.get("/breaches")
     second = staff.compliance.get("/breaches?after={first.int_at("next")}")
     expect first.int_at("items.size") == 100 and second.int_at("items.size") == 20
-    expect second.int_at("items.0.person_id") == people[100] and second.json_at("next") == "null"
+    expect second.int_at("items.0.person_id") == people[100] and not second.body.contains("next")
   })
 }

@@ -73,7 +73,7 @@ with running(port):
     timed("a promise over 200", 204, partner, "PUT", f"{path}/promise", {"waiting_days": 36499})
     assert timed("breaches", 200, compliance, "GET", "/breaches")["items"]
     assert timed("past breaches", 200, compliance, "GET", "/breaches?since=0001-01-01")["items"]
-    assert timed("a search with no breaches", 200, compliance, "GET", f"/breaches?since={in_days(800)['last_day']}") == {
-        "items": [], "next": None}
+    none_left = f"/breaches?since={in_days(800)['last_day']}"
+    assert timed("a search with no breaches", 200, compliance, "GET", none_left) == {"items": []}
     for path in ["/engagements", "/bookings?person_id=7", "/companies?name=4999"]:
         timed(path, 200, partner, "GET", path)
