@@ -18,3 +18,21 @@ SPEC.md leaves these open. Each has the answer that the service gives today.
 5. Someone who is said to be free can be booked, and the day given for anyone else is the first on which they could start.
 6. A refusal never tells a scheduler who the other client is.
 7. Only partners change engagements, promises and actual work, and only compliance staff change ownership and markets.
+
+## Other rules
+- Days are calendar dates, both ends count, and today is the date in UTC.
+- A promise covers the work itself, and `waiting_days` days after its last day. So 0 only forbids a competitor's work during the booking.
+- A company has one owner at a time, and can never come to own itself. Before its first records, it's independent and in no market. Records may be dated in the past or the future.
+- Two companies, or two markets, can't have names that differ only in case or in spaces at the ends.
+- A check or a booking starts today or later, and needn't keep to the engagement's expected days. Actual work ends today or earlier.
+- "Free" is only about promises. A person may have overlapping bookings, since this isn't their calendar.
+- Recording actual work replaces all of the booked days, so doing it midway ends the booking.
+- A booking's days don't change otherwise. To move it, cancel it and book again.
+- An opportunity is an open engagement whose last day isn't past, and that nobody is booked on or has worked on. It's judged on the expected days that it has left, and doesn't block a booking.
+- A check lists what would be closed off for every proposed person, even one who isn't free.
+- A closed engagement takes no checks or bookings. Its bookings and its promise still stand.
+- A partner may shorten or withdraw a promise at any time. Lengthening one is refused only for breaches on the days that it adds, including past days.
+- Partners and compliance staff are shown which bookings are in a person's way. A scheduler isn't, even for their own engagements, and sees only the id and days of an opportunity.
+- `free_from` is null if it would be after the year 9999.
+- An account's role never changes. An admin sees no clients, but can make an account in any role.
+- A team has up to 200 people, a wait up to 36,500 days, a name or a title up to 200 characters, and a body up to 64 KiB.

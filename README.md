@@ -1,3 +1,84 @@
 # Cooling off between clients
 
-An HTTP service on Postgres that keeps workshop leaders away from a recent client's competitors. SPEC.md describes it, and NOTES.md has its rules.
+An HTTP service on Postgres that keeps workshop leaders away from a recent client's competitors. Partners enter engagements and promises, compliance staff keep dated records of ownership and markets, and schedulers check and book teams. NOTES.md says who counts as a competitor, and has the other rules.
+
+## Running it
+Postgres 14 or later has to be installed. This builds the service, and runs it on a development database:
+
+    export ADMIN_TOKEN=$(openssl rand -hex 16)
+    stet build
+    kit/bin/with-database tmp/main &
+
+In production, set `DATABASE_URL` and `ADMIN_TOKEN`, and run the program itself. It listens on `HOST` and `PORT` (127.0.0.1:8080), and `HOSTS` lists the names that it answers to. Any number of copies can share a database.
+
+Once it's ready, this sets up two airlines, books Ann for one, and tries to book her for the other. It needs curl and jq.
+
+    api() { curl -s -X "$2" "127.0.0.1:8080$3" -H "Authorization: Bearer $1" ${4:+--json} ${4:+"$4"}; echo; }
+    hire() {
+      id=$(api $ADMIN_TOKEN POST /accounts "{\"name\": \"$1\", \"role\": \"$2\"}" | jq .id)
+      api $ADMIN_TOKEN POST /accounts/$id/token | jq -r .token
+    }
+    SAM=$(hire Sam scheduler); PAT=$(hire Pat partner); CAM=$(hire Cam compliance)
+
+    api $CAM POST /markets '{"name": "Airlines"}'
+    api $CAM POST /companies '{"name": "Acme Air"}'
+    api $CAM POST /companies '{"name": "Bolt Air"}'
+    api $CAM PUT /companies/1/markets/2000-01-01 '{"market_ids": [1]}'
+    api $CAM PUT /companies/2/markets/2000-01-01 '{"market_ids": [1]}'
+
+    api $PAT POST /people '{"name": "Ann"}'
+    api $PAT POST /engagements '{"client_id": 1, "title": "Routes", "waiting_days": 90,
+      "first_day": "2040-03-05", "last_day": "2040-03-06"}'
+    api $PAT POST /engagements '{"client_id": 2, "title": "Fares", "waiting_days": 30,
+      "first_day": "2040-04-02", "last_day": "2040-04-03", "scheduler_id": 1}'
+
+    TEAM='{"person_ids": [1], "first_day": "2040-03-05", "last_day": "2040-03-06"}'
+    api $PAT POST /engagements/1/check "$TEAM"
+    api $PAT POST /engagements/1/bookings "$TEAM"
+    api $SAM POST /engagements/2/bookings '{"person_ids": [1], "first_day": "2040-04-02", "last_day": "2040-04-03"}'
+
+The check finds Ann free, and shows that booking her closes off the second engagement. Sam is then refused, and isn't told for whom:
+
+    {"can_book":true,"team":[{"person_id":1,"is_free":true,"free_from":"2040-03-05","obstacles":[]}],"closes_off":[{"engagement_id":2,"first_day":"2040-04-02","last_day":"2040-04-03","person_ids":[1]}],"warnings":[]}
+    {"error":"That booking would break a promise.","code":"cooling_off","team":[{"person_id":1,"is_free":false,"free_from":"2040-06-05"}]}
+
+## Routes
+The roles are **a**dmin, **c**ompliance, **p**artner and **s**cheduler. A scheduler only reaches the engagements whose `scheduler_id` is theirs, and the bookings on those.
+
+| Route | Who | Body, or what it does |
+|-|-|-|
+| `POST`, `GET /accounts` | a | `name`, `role` |
+| `POST`, `DELETE /accounts/:id/token` | a | Replaces or revokes the account's bearer token |
+| `POST /companies`, `POST /markets` | c | `name` |
+| `PUT`, `DELETE /companies/:id/owners/:since` | c | `owner_id` from that day on, or null for independent |
+| `PUT`, `DELETE /companies/:id/markets/:since` | c | All of its own `market_ids` from that day on |
+| `GET /companies?name=`, `/markets`, `/companies/:id/owners`, `/companies/:id/markets` | c p | Lists them |
+| `POST /people` | p | `name` of a workshop leader |
+| `GET /schedulers` | p | Lists those whom an engagement can be handed to |
+| `POST /engagements` | p | `client_id`, `title`, the expected `first_day` and `last_day`, `waiting_days` (null for no promise), and optionally `scheduler_id` |
+| `PATCH /engagements/:id` | p | Any of `title`, `first_day`, `last_day`, `scheduler_id`, `is_open` |
+| `PUT /engagements/:id/promise` | p | `waiting_days`. It's 409 if confirmed work would break the new promise |
+| `POST /engagements/:id/check` | c p s | `person_ids`, `first_day`, `last_day`. Says who is free, when the others will be and what would be closed off. It saves nothing |
+| `POST /engagements/:id/bookings` | p s | The same body. Books the whole team, or is 409 `cooling_off` |
+| `POST /bookings/:id/cancel` | p s | Cancels a booking before its first day |
+| `PUT /bookings/:id/work` | p | The `first_day` and `last_day` actually worked. `DELETE` records that no work was done |
+| `POST /engagements/:id/work` | p | `person_id`, `first_day`, `last_day` of past work that had no booking |
+| `GET /people`, `/engagements`, `/engagements/:id`, `/bookings?engagement_id=&person_id=` | c p s | Shows them |
+| `GET /breaches?since=` | c p | Confirmed work that breaks a promise on or after that day, which is today by default |
+
+A list has `items`, and `next` if there may be more. Pass that as `?after=` for the following page. A write that's repeated with the same `Idempotency-Key` header is done once. `GET /healthz` needs no token.
+
+## What's proved, and what's tested
+These are proved, given a person's confirmed work and each client's groups and markets by day:
+- The booking route saves a team only if none of them would break an earlier promise, or has confirmed work that would break the new one. It gives a `cooling_off` refusal in no other case.
+- A person's `free_from` is the first day, from the one proposed, on which work of the same length would be accepted.
+- A person is counted as losing an opportunity exactly when they could take it now, and couldn't after the booking.
+- The order in which two bookings are entered makes no difference, and longer work or a longer promise never frees anyone.
+- What a scheduler is told about a person in a check or a refusal depends only on how long that person has to wait.
+
+These are only tested:
+- Working out groups and markets from the dated records, reading the right rows, and writing the replies. The whole server is compared with a plain day-by-day model, over random histories.
+- That actual work replaces the booked days, and the rules for canceling, changing a promise and listing breaches.
+- That requests which arrive at once can't break a promise together. This rests on serializable transactions, and test/race.py tries it on two copies of the server.
+- Each route's roles, and that no route tells a scheduler which of two clients a promise was made to.
+- Speed. In test/large.py, with 50,000 companies, 200,000 bookings and 3,000 opportunities, a check of 200 people takes under a second.
