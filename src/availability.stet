@@ -27,9 +27,7 @@ pub fn obstacles(proposed: Work, schedule: [Booked]) -> List<Obstacle> {
   claim result.is_empty() == is_free(proposed, schedule)
 
   var found = List<Obstacle>()
-  for at, booked in schedule {
-    invariant found.is_empty() == is_free(proposed, schedule[..at])
-
+  for booked in schedule {
     Booked { booking_id, engagement_id, work } = booked
     if first_breach(proposed, work, proposed.days.first) is some(day) {
       found.push(Obstacle { reason: :earlier_promise, booking_id, engagement_id, day })

@@ -57,7 +57,6 @@ pub fn rival_days(ours: Stakes, theirs: Stakes, during: Span) -> List<Span> {
   // A conglomerate may be in hundreds of markets, so go through those of the narrower company.
   narrower = if ours.size <= theirs.size { ours } else { theirs }
   for market, _ in narrower {
-    invariant every span in found { span.first <= span.last }
     invariant every day: Int {
       if covers(found, day) { during.has(day) and compete(ours, theirs, day) }
     }

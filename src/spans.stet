@@ -26,7 +26,7 @@ pub fn first_gap(spans: [Span], from: Int) -> Int {
   var gap = from
   for at, span in sorted {
     invariant gap >= from and every passed in sorted[..at] { passed.last < gap }
-    invariant every day in from..gap { covers(spans, day) }
+    invariant every day in from..gap { covers(spans, day) }  // No free day has been skipped.
 
     if span.first > gap { break }
     gap = max(gap, span.last + 1)
