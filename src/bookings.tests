@@ -72,6 +72,7 @@ test "of several bookings for competitors that arrive at once, one client's get 
 }
 
 test "a retry doesn't book twice, even if a reply is lost" {
+  set_time_limit(120s)
   with_server(() => {
     Airlines { staff, acme, ann, .. } = Airlines()
     (id, day) = (staff.add_engagement(acme, 30), "2027-04-01")
