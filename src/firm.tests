@@ -98,7 +98,7 @@ pub fn Firm.add_work(self, engagement: Int, person: Int, first_day: Str, last_da
   @partner.post("/engagements/{engagement}/work", body)
 }
 
-fn team(people: List<Int>, first_day: Str, last_day: Str) -> Text {
+pub fn team(people: List<Int>, first_day: Str, last_day: Str) -> Text {
   days(first_day, last_day).put("person_ids", people).finish()
 }
 

@@ -1,8 +1,9 @@
 // Plays random histories on the real server and on the plain model, and compares their answers.
+import json
 import keys
 import random { Rng }
 import time { Date }
-import server/scenarios
+import server/scenarios { Reply, TestClient }
 import ./firm { Firm, with_server }
 import ./model { Books, Engagement, Job }
 
@@ -12,7 +13,7 @@ with Keys, keys.KeyChecks = firm.fake_keys()
 // There are few of each, so that the steps run into one another.
 const company_count = 6
 const market_count = 3
-const person_count = 2
+const person_count = 3
 
 // Day 0 is the day on which the scene starts.
 fn date(day: Int) -> Text {
@@ -65,25 +66,99 @@ fn Play.add_engagement(edit self) {
   @books.engagements.push(new)
 }
 
-fn Play.check_and_book(edit self) {
-  job = @job(@today, 15)
-  (first, last) = (date(job.first), date(job.last))
-  report = firm.check(@staff.scheduler, job.engagement, [job.person], first, last)
-  expect report.json_at("can_book") == "{@books.allows(job)}"
-  expect report.text_at("team.0.free_from") == date(@books.free_from(job))
-  closed = List.filled_by(
-    report.int_at("closes_off.size"),
-    at => report.int_at("closes_off.{at}.engagement_id"),
-  )
-  expect closed.sorted() == @books.closed_off(job, @today)
+fn list(items: [Text]) -> Text { "[{items.join(",")}]" }
 
-  status = firm.book(@staff.scheduler, job.engagement, [job.person], first, last).status()
-  expect status == if @books.allows(job) { 201 } else { 409 }
-  if status == 201 { @books.jobs.push(job) }
+// What a check or a refusal should say of the person who would do this job.
+fn Play.member_report(self, job: Job, is_insider: Bool) -> Text {
+  report = json.object()
+    .put("person_id", job.person)
+    .put("is_free", @books.allows(job))
+    .put("free_from", date(@books.free_from(job)))
+  if not is_insider { return report.finish() }
+
+  obstacles = @books.obstacles(job).map(((reason, id, day)) => {
+    json.object()
+      .put("reason", reason)
+      .put("booking_id", id)
+      .put("engagement_id", @books.jobs[id - 1].engagement)
+      .put("day", date(day))
+      .finish()
+  })
+
+  report.raw("obstacles", list(obstacles)).finish()
+}
+
+fn Play.closed_off(self, team: [Job]) -> List<Text> {
+  @books.opportunities(team[0].person, @today).filter_map(chance => {
+    losers = team.filter(job => @books.closes_off(job, Job { ..chance, person: job.person }))
+    if losers.is_empty() { return none }
+    json.object()
+      .put("engagement_id", chance.engagement)
+      .put("first_day", date(chance.first))
+      .put("last_day", date(chance.last))
+      .put("person_ids", losers.map(job => job.person))
+      .finish()
+  })
+}
+
+// The bookings from this id on, as the server should show them.
+fn Play.bookings_from(self, first_id: Int) -> Text {
+  list(List.filled_by(@books.jobs.size + 1 - first_id, at => {
+    job = @books.jobs[first_id + at - 1]
+    json.object()
+      .put("id", first_id + at)
+      .put("engagement_id", job.engagement)
+      .put("person_id", job.person)
+      .put("first_day", date(job.first))
+      .put("last_day", date(job.last))
+      .put("status", job.status.name)
+      .finish()
+  }))
+}
+
+// The same job for some of the people, in any order.
+fn Play.team(edit self) -> List<Job> {
+  var people = List.filled_by(person_count, at => at + 1)
+  @rng.shuffle(edit people)
+  job = @job(@today, 15)
+  people[..@id_up_to(person_count)].map(person => Job { ..job, person })
+}
+
+fn Play.ask(self, route: Str, team: [Job], by: TestClient) -> Reply {
+  body = firm.team(team.map(job => job.person), date(team[0].first), date(team[0].last))
+  by.post("/engagements/{team[0].engagement}/{route}", body)
+}
+
+fn Play.check(edit self, team: [Job]) {
+  caller = @rng.below(3)
+  report = @ask("check", team, [@staff.scheduler, @staff.partner, @staff.compliance][caller])
+  expect report.body
+    == json.object()
+      .put("can_book", team.all(job => @books.allows(job)))
+      .raw("team", list(team.map(job => @member_report(job, is_insider: caller > 0))))
+      .raw("closes_off", list(@closed_off(team)))
+      .raw(
+        "warnings",
+        if @books.lacks_a_market(team[0]) { `["client_has_no_market"]` } else { "[]" },
+      )
+      .finish()
+}
+
+fn Play.book(edit self, team: [Job]) {
+  is_insider = @rng.below(2) == 0
+  reply = @ask("bookings", team, if is_insider { @staff.partner } else { @staff.scheduler })
+  if team.all(job => @books.allows(job)) {
+    first_id = @books.jobs.size + 1
+    @books.jobs.extend(team)
+    expect reply.status() == 201 and reply.json_at("bookings") == @bookings_from(first_id)
+  } else {
+    expect reply.status() == 409
+    expect reply.json_at("team") == list(team.map(job => @member_report(job, is_insider)))
+  }
 }
 
 fn Play.add_past_work(edit self) {
-  job = @job(@today - 8, 7)
+  job = Job { ..@job(@today - 8, 7), status: :worked }
   expect @staff.add_work(job.engagement, job.person, date(job.first), date(job.last)).status()
     == 201
   @books.jobs.push(job)
@@ -92,14 +167,14 @@ fn Play.add_past_work(edit self) {
 fn Play.record_work(edit self, id: Int) {
   Job { first, last, .. } = @job(@today - 4, 3)
   expect @staff.record_work(id, date(first), date(last)).status() == 204
-  @books.jobs[id - 1] = Job { ..@books.jobs[id - 1], first, last, is_canceled: false }
+  @books.jobs[id - 1] = Job { ..@books.jobs[id - 1], first, last, status: :worked }
 }
 
 fn Play.cancel(edit self, id: Int) {
-  has_begun = @books.jobs[id - 1].first <= @today and not @books.jobs[id - 1].is_canceled
+  has_begun = @books.jobs[id - 1].first <= @today and @books.jobs[id - 1].status != :canceled
   expect @staff.scheduler.post("/bookings/{id}/cancel", "").status()
     == if has_begun { 409 } else { 204 }
-  if not has_begun { @books.jobs[id - 1].is_canceled = true }
+  if not has_begun { @books.jobs[id - 1].status = :canceled }
 }
 
 fn Play.change_promise(edit self) {
@@ -140,7 +215,11 @@ fn Play.step(edit self) {
       firm.skip_days(3)
       @today += 3
     }
-    else => @check_and_book()
+    else => {
+      team = @team()
+      @check(team)
+      @book(team)
+    }
   }
 }
 
@@ -160,6 +239,7 @@ test "the server agrees with a model that looks at one day at a time" {
     play.add_past_work()
 
     for _ in 0..60 { play.step() }
+    expect play.staff.partner.get("/bookings?limit=100").json_at("items") == play.bookings_from(1)
     for since in -10..play.today + 15 { play.compare_breaches(since) }
   })
 }

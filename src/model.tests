@@ -45,7 +45,8 @@ pub fn Records.compete(self, one: Int, other: Int, day: Int) -> Bool {
 }
 
 pub data Engagement { client: Int, first: Int, last: Int, wait: Int? }
-pub data Job { engagement: Int, person: Int, first: Int, last: Int, is_canceled: Bool = false }
+pub type Status = booked | worked | canceled
+pub data Job { engagement: Int, person: Int, first: Int, last: Int, status: Status = :booked }
 
 // Engagements and jobs are numbered from 1, as the server's are.
 pub data Books {
@@ -56,7 +57,7 @@ pub data Books {
 
 // The days on which `other` breaks the promise that came with `promised`.
 pub fn Books.breach_days(self, promised: Job, other: Job) -> List<Int> {
-  if promised.person != other.person or promised.is_canceled or other.is_canceled { return [] }
+  if promised.person != other.person or [promised.status, other.status].has(:canceled) { return [] }
   (ours, theirs) = (@engagements[promised.engagement - 1], @engagements[other.engagement - 1])
   wait = ours.wait else return []
   List.filled_by(other.last - other.first + 1, at => other.first + at).filter(day => {
@@ -80,22 +81,47 @@ pub fn Books.free_from(self, job: Job) -> Int {
   moved.first
 }
 
-// The engagements with nobody on them that the person could do now, and couldn't after this job.
-pub fn Books.closed_off(self, job: Job, today: Int) -> List<Int> {
-  List.filled_by(@engagements.size, at => at + 1).filter(id => {
-    engagement = @engagements[id - 1]
-    chance = Job {
-      engagement: id,
-      person: job.person,
-      first: max(engagement.first, today),
-      last: engagement.last,
+// Each is whose promise would be broken, the job that's in the way, and the first day of the
+// breach.
+pub fn Books.obstacles(self, job: Job) -> List<(Text, Int, Int)> {
+  var found = List<(Text, Int, Int)>()
+  for at, other in @jobs {
+    if @breach_days(other, job).first() is some(day) {
+      found.push(("earlier_promise", at + 1, day))
     }
 
-    engagement.last >= today
-      and @jobs.all(other => other.engagement != id or other.is_canceled)
-      and @allows(chance)
-      and @clash(chance, job)
-  })
+    if @breach_days(job, other).first() is some(day) { found.push(("own_promise", at + 1, day)) }
+  }
+
+  found
+}
+
+// The jobs that this person would have on the engagements that nobody is on, soonest first.
+pub fn Books.opportunities(self, person: Int, today: Int) -> List<Job> {
+  var found = List<Job>()
+  for at, engagement in @engagements {
+    is_staffed = @jobs.any(job => job.engagement == at + 1 and job.status != :canceled)
+    if engagement.last < today or is_staffed { continue }
+    found.push(Job {
+      engagement: at + 1,
+      person,
+      first: max(engagement.first, today),
+      last: engagement.last,
+    })
+  }
+
+  found.sorted_by(job => job.first)
+}
+
+pub fn Books.closes_off(self, job: Job, opportunity: Job) -> Bool {
+  var after = copy self
+  after.jobs.push(job)
+  @allows(opportunity) and not after.allows(opportunity)
+}
+
+pub fn Books.lacks_a_market(self, job: Job) -> Bool {
+  client = @engagements[job.engagement - 1].client
+  any day in job.first..=job.last { @records.group_markets(client, day).is_empty() }
 }
 
 // Each is the job whose promise is broken, the job that breaks it, and a day on which it does.
