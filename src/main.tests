@@ -5,7 +5,7 @@ import random { Rng }
 import time { Date }
 import server/scenarios { Reply, TestClient }
 import ./firm { Firm, with_server }
-import ./model { Books, Engagement, Job }
+import ./model { Books, Engagement, Job, Records }
 
 with scenarios
 with Keys, keys.KeyChecks = firm.fake_keys()
@@ -44,13 +44,29 @@ fn Play.set_markets(edit self, company: Int, day: Int) {
   @books.records.markets[(company, day)] = ids
 }
 
+fn Play.remove_markets(edit self) {
+  (company, day) = @rng.choice(@books.records.markets.keys()) else return
+  expect @staff.compliance.delete("/companies/{company}/markets/{date(day)}").status() == 204
+  _ = @books.records.markets.swap_remove((company, day))
+}
+
+fn Play.keep_unless_looped(edit self, changed: Records, reply: Reply) {
+  expect reply.status() == if changed.has_loop() { 409 } else { 204 }
+  if not changed.has_loop() { @books.records = changed }
+}
+
 fn Play.set_owner(edit self, company: Int, day: Int) {
   owner: Int? = if @rng.below(3) == 0 { none } else { @id_up_to(company_count) }
   var changed = copy @books.records
   changed.owners[(company, day)] = owner
-  expect @staff.set_owner(company, date(day), owner).status()
-    == if changed.has_loop() { 409 } else { 204 }
-  if not changed.has_loop() { @books.records = changed }
+  @keep_unless_looped(changed, @staff.set_owner(company, date(day), owner))
+}
+
+fn Play.remove_owner(edit self) {
+  (company, day) = @rng.choice(@books.records.owners.keys()) else return
+  var changed = copy @books.records
+  _ = changed.owners.swap_remove((company, day))
+  @keep_unless_looped(changed, @staff.compliance.delete("/companies/{company}/owners/{date(day)}"))
 }
 
 fn Play.add_engagement(edit self) {
@@ -64,6 +80,16 @@ fn Play.add_engagement(edit self) {
 
   _ = @staff.add_engagement(new.client, new.wait, date(new.first), date(new.last))
   @books.engagements.push(new)
+}
+
+// Moves an engagement's expected days, and may close or reopen it. Its bookings stay as they are.
+fn Play.edit_engagement(edit self) {
+  (id, first) = (@id_up_to(@books.engagements.size), @today + @rng.below(20) - 2)
+  (last, is_open) = (first + @rng.below(4), @rng.below(2) == 0)
+  body =
+    json.object().put("first_day", date(first)).put("last_day", date(last)).put("is_open", is_open)
+  expect @staff.partner.patch("/engagements/{id}", body.finish()).status() == 204
+  @books.engagements[id - 1] = Engagement { ..@books.engagements[id - 1], first, last, is_open }
 }
 
 fn list(items: [Text]) -> Text { "[{items.join(",")}]" }
@@ -157,6 +183,18 @@ fn Play.book(edit self, team: [Job]) {
   }
 }
 
+fn Play.check_and_book(edit self) {
+  team = @team()
+  if @books.engagements[team[0].engagement - 1].is_open {
+    @check(team)
+    @book(team)
+  } else {
+    for route in ["check", "bookings"] {
+      expect @ask(route, team, @staff.partner).text_at("code") == "closed"
+    }
+  }
+}
+
 fn Play.add_past_work(edit self) {
   job = Job { ..@job(@today - 8, 7), status: :worked }
   expect @staff.add_work(job.engagement, job.person, date(job.first), date(job.last)).status()
@@ -170,10 +208,15 @@ fn Play.record_work(edit self, id: Int) {
   @books.jobs[id - 1] = Job { ..@books.jobs[id - 1], first, last, status: :worked }
 }
 
+fn Play.record_no_work(edit self, id: Int) {
+  expect @staff.partner.delete("/bookings/{id}/work").status() == 204
+  @books.jobs[id - 1].status = :canceled
+}
+
 fn Play.cancel(edit self, id: Int) {
   has_begun = @books.jobs[id - 1].first <= @today and @books.jobs[id - 1].status != :canceled
-  expect @staff.scheduler.post("/bookings/{id}/cancel", "").status()
-    == if has_begun { 409 } else { 204 }
+  by = if @rng.below(2) == 0 { @staff.partner } else { @staff.scheduler }
+  expect by.post("/bookings/{id}/cancel", "").status() == if has_begun { 409 } else { 204 }
   if not has_begun { @books.jobs[id - 1].status = :canceled }
 }
 
@@ -203,23 +246,23 @@ fn Play.compare_breaches(self, since: Int) {
 
 fn Play.step(edit self) {
   (company, day) = (@id_up_to(company_count), @today + @rng.below(20) - 6)
-  match @rng.below(16) {
-    0 => @set_markets(company, day)
-    1..=3 => @set_owner(company, day)
-    4 | 5 => @add_engagement()
-    6 => @add_past_work()
-    7 => @record_work(@id_up_to(@books.jobs.size))
-    8 => @cancel(@id_up_to(@books.jobs.size))
-    9 => @change_promise()
-    10 => {
+  match @rng.below(24) {
+    0 | 1 => @set_markets(company, day)
+    2 => @remove_markets()
+    3..=5 => @set_owner(company, day)
+    6 => @remove_owner()
+    7..=9 => @add_engagement()
+    10 => @edit_engagement()
+    11 => @add_past_work()
+    12 => @record_work(@id_up_to(@books.jobs.size))
+    13 => @record_no_work(@id_up_to(@books.jobs.size))
+    14 => @cancel(@id_up_to(@books.jobs.size))
+    15 => @change_promise()
+    16 => {
       firm.skip_days(3)
       @today += 3
     }
-    else => {
-      team = @team()
-      @check(team)
-      @book(team)
-    }
+    else => @check_and_book()
   }
 }
 
@@ -238,7 +281,7 @@ test "the server agrees with a model that looks at one day at a time" {
     for _ in 0..4 { play.add_engagement() }
     play.add_past_work()
 
-    for _ in 0..60 { play.step() }
+    for _ in 0..90 { play.step() }
     expect play.staff.partner.get("/bookings?limit=100").json_at("items") == play.bookings_from(1)
     for since in -10..play.today + 15 { play.compare_breaches(since) }
   })

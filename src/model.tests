@@ -44,7 +44,7 @@ pub fn Records.compete(self, one: Int, other: Int, day: Int) -> Bool {
     and @group_markets(one, day).has_any(@group_markets(other, day))
 }
 
-pub data Engagement { client: Int, first: Int, last: Int, wait: Int? }
+pub data Engagement { client: Int, first: Int, last: Int, wait: Int?, is_open: Bool = true }
 pub type Status = booked | worked | canceled
 pub data Job { engagement: Int, person: Int, first: Int, last: Int, status: Status = :booked }
 
@@ -96,12 +96,12 @@ pub fn Books.obstacles(self, job: Job) -> List<(Text, Int, Int)> {
   found
 }
 
-// The jobs that this person would have on the engagements that nobody is on, soonest first.
+// The jobs that this person would have on the open engagements that nobody is on, soonest first.
 pub fn Books.opportunities(self, person: Int, today: Int) -> List<Job> {
   var found = List<Job>()
   for at, engagement in @engagements {
     is_staffed = @jobs.any(job => job.engagement == at + 1 and job.status != :canceled)
-    if engagement.last < today or is_staffed { continue }
+    if not engagement.is_open or engagement.last < today or is_staffed { continue }
     found.push(Job {
       engagement: at + 1,
       person,
