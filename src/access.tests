@@ -1,7 +1,8 @@
+import json
 import keys
-import server/scenarios { anonymous }
+import server/scenarios { Reply, anonymous }
 import server/two_worlds
-import ./firm { Airlines, admin, with_server }
+import ./firm { Airlines, Firm, admin, with_server }
 
 with scenarios
 with Keys, keys.KeyChecks = firm.fake_keys()
@@ -85,5 +86,93 @@ test "nothing tells a scheduler which client a promise was made to" {
     expect firm.book(staff.scheduler, own, [ann], "2027-06-10", "2027-06-11").status() == 409
     expect firm.book(staff.scheduler, own, [ann], "2027-05-20", "2027-05-21").status() == 409
     expect firm.book(staff.scheduler, other, [ann], "2027-06-10", "2027-06-11").status() == 404
+  })
+}
+
+// Adds an engagement that isn't any scheduler's.
+fn add_hidden_engagement(staff: Firm, client: Int) -> Reply {
+  body = json.object()
+    .put("client_id", client)
+    .put("title", "For {client}")
+    .put("first_day", "2027-04-01")
+    .put("last_day", "2027-04-02")
+    .put("waiting_days", 60)
+  staff.partner.post("/engagements", body.finish())
+}
+
+test "nothing tells a scheduler whether a client competes itself or through its group" {
+  set_time_limit(5m)
+  two_worlds.run(with_server, worlds => {
+    Airlines { staff, acme, bolt, corn, ann, bo, air, .. } = Airlines()
+
+    // Bolt competes with Acme as an airline. It competes with Corn because each has a sister in
+    // rail, though Corn's changes on the way.
+    rail = staff.add_market("Rail")
+    [ours, theirs, east, west, north] = ["Ours", "Theirs", "East", "West", "North"].map(
+      name => staff.add_company(name)
+    ) else panic("there are five")
+    for company in [east, west, north] { _ = staff.set_markets(company, "2000-01-01", [rail]) }
+    for (company, owner) in [(bolt, ours), (east, ours), (corn, theirs), (west, theirs)] {
+      _ = staff.set_owner(company, "2010-01-01", owner)
+    }
+
+    _ = staff.set_owner(west, "2027-03-20", none)
+    _ = staff.set_owner(north, "2027-03-20", corn)
+    _ = staff.set_markets(acme, "2027-03-25", [air, rail])
+
+    own = staff.add_engagement(bolt, 30)
+    other = worlds
+      .secretly_either(
+        owner: staff.partner,
+        outsiders: [staff.scheduler],
+        () => add_hidden_engagement(staff, acme),
+        () => add_hidden_engagement(staff, corn),
+      )
+      .int_at("id")
+
+    // Ann's work had no booking. Bo's overruns, and he's booked again for later.
+    report = firm.check(staff.scheduler, own, [ann, bo], "2027-03-10", "2027-03-11")
+    expect report.json_at("closes_off.0.person_ids") == "[1,2]"
+    _ = staff.add_work(other, ann, "2027-02-01", "2027-02-02")
+    booking =
+      firm.book(staff.partner, other, [bo], "2027-03-01", "2027-03-01").int_at("bookings.0.id")
+    _ = firm.book(staff.partner, other, [bo], "2027-07-01", "2027-07-01")
+    scenarios.move_clock(24h * 3)
+    _ = staff.record_work(booking, "2027-03-01", "2027-03-04")
+
+    for (day, free_from) in [("2027-03-10", "2027-05-04"), ("2027-06-10", "2027-08-31")] {
+      expect firm.check(staff.scheduler, own, [ann, bo], day, day).status() == 200
+      expect firm.book(staff.scheduler, own, [ann, bo], day, day).text_at("team.1.free_from")
+        == free_from
+    }
+
+    expect staff.scheduler.post("/bookings/{booking}/cancel", "").status() == 404
+  })
+}
+
+test "nothing tells a scheduler which purchase has made a client a competitor" {
+  set_time_limit(5m)
+  two_worlds.run(with_server, worlds => {
+    Airlines { staff, acme, bolt, corn, ann, air, .. } = Airlines()
+    dart = staff.add_company("Dart")
+    _ = staff.set_markets(dart, "2000-01-01", [air])
+    own = staff.add_engagement(bolt, 30)
+    _ = staff.add_work(
+      add_hidden_engagement(staff, corn).int_at("id"),
+      ann,
+      "2027-02-20",
+      "2027-02-21",
+    )
+    _ = worlds.secretly_either(
+      owner: staff.compliance,
+      outsiders: [staff.scheduler],
+      () => staff.set_owner(corn, "2027-03-15", acme),
+      () => staff.set_owner(dart, "2027-03-15", corn),
+    )
+    worlds.also_get(["/companies/{corn}/owners"])
+
+    expect staff.free_from(own, ann, "2027-03-15") == "2027-04-23"
+    expect firm.book(staff.scheduler, own, [ann], "2027-03-14", "2027-03-15").status() == 409
+    expect firm.book(staff.scheduler, own, [ann], "2027-03-13", "2027-03-14").status() == 201
   })
 }

@@ -179,7 +179,12 @@ fn Play.book(edit self, team: [Job]) {
     expect reply.status() == 201 and reply.json_at("bookings") == @bookings_from(first_id)
   } else {
     expect reply.status() == 409
-    expect reply.json_at("team") == list(team.map(job => @member_report(job, is_insider)))
+    expect reply.body
+      == json.object()
+        .put("error", "That booking would break a promise.")
+        .put("code", "cooling_off")
+        .raw("team", list(team.map(job => @member_report(job, is_insider))))
+        .finish()
   }
 }
 
