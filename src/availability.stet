@@ -2,7 +2,7 @@
 // schedule is their confirmed work, both past and future.
 import json { Json }
 import ./competition { compete, rival_days }
-import ./promises { Work, breaks, clash, clashes, first_breach, is_promised }
+import ./promises { Work, breaks, clash, clashes, first_breach, first_breaks, is_promised }
 import ./spans { Span, covers, first_gap }
 
 pub data Booked { booking_id: Int, engagement_id: Int, work: Work }
@@ -22,12 +22,30 @@ pub spec fn is_free(proposed: Work, schedule: [Booked]) -> Bool {
   every booked in schedule { not clash(proposed, booked.work) }
 }
 
+// Whether the obstacle names this booking, a promise that would be broken, and the first day of
+// that.
+spec fn is_posed_by(obstacle: Obstacle, proposed: Work, booked: Booked) -> Bool {
+  obstacle.booking_id == booked.booking_id
+    and obstacle.engagement_id == booked.engagement_id
+    and match obstacle.reason {
+      :earlier_promise => first_breaks(proposed, booked.work, proposed.days.first, obstacle.day)
+      :own_promise => first_breaks(booked.work, proposed, booked.work.days.first, obstacle.day)
+    }
+}
+
 // Returns what stops this work from being booked.
 pub fn obstacles(proposed: Work, schedule: [Booked]) -> List<Obstacle> {
   claim result.is_empty() == is_free(proposed, schedule)
+  claim every obstacle: Obstacle {
+    result.has(obstacle) == any booked in schedule { is_posed_by(obstacle, proposed, booked) }
+  }
 
   var found = List<Obstacle>()
-  for booked in schedule {
+  for at, booked in schedule {
+    invariant every obstacle: Obstacle {
+      found.has(obstacle) == any done in schedule[..at] { is_posed_by(obstacle, proposed, done) }
+    }
+
     Booked { booking_id, engagement_id, work } = booked
     if first_breach(proposed, work, proposed.days.first) is some(day) {
       found.push(Obstacle { reason: :earlier_promise, booking_id, engagement_id, day })

@@ -24,6 +24,13 @@ pub spec fn breaks(other: Work, promised: Work, day: Int) -> Bool {
     and compete(promised.stakes, other.stakes, day)
 }
 
+// Whether this is the first day, on or after `since`, on which `other` breaks that promise.
+pub spec fn first_breaks(other: Work, promised: Work, since: Int, day: Int) -> Bool {
+  day >= since
+    and breaks(other, promised, day)
+    and every earlier in since..day { not breaks(other, promised, earlier) }
+}
+
 // Whether one person can't do both, because either breaks the other's promise.
 pub spec fn clash(one: Work, other: Work) -> Bool {
   any day: Int { breaks(one, other, day) or breaks(other, one, day) }
@@ -39,6 +46,8 @@ pub fn first_breach(other: Work, promised: Work, since: Int) -> Int? {
   claim every day: Int {
     if day >= since and breaks(other, promised, day) { result is some(first) and first <= day }
   }
+
+  claim every day: Int { (result == day) == first_breaks(other, promised, since, day) }
 
   exposed = Span { first: max(other.days.first, since), last: other.days.last }
   during = (try promised.promised_days()).overlap(exposed)

@@ -2,7 +2,7 @@
 import json { Json }
 import time { Date }
 import ./access { Role }
-import ./availability { Member, Proposal, Reason, is_free, obstacles, shortest_delay }
+import ./availability { Member, Obstacle, Proposal, Reason, is_free, obstacles, shortest_delay }
 import ./promises { Work }
 
 pub data ObstacleReport is Json { reason: Reason, booking_id: Int, engagement_id: Int, day: Date }
@@ -26,6 +26,17 @@ fn date_of(day: Int) -> Date? {
   Date.from_day_number(try time.DayNumber.of(day))
 }
 
+spec fn shows(report: MemberReport, found: [Obstacle]) -> Bool {
+  report.obstacles is some(some(shown))
+    and shown.size == found.size
+    and every at, obstacle in found {
+      shown[at].reason == obstacle.reason
+        and shown[at].booking_id == obstacle.booking_id
+        and shown[at].engagement_id == obstacle.engagement_id
+        and shown[at].day.day_number() == obstacle.day
+    }
+}
+
 fn on_member(proposed: Work, member: Member, role: Role) -> MemberReport {
   claim result.is_free == is_free(proposed, member.schedule)
   claim result.free_from == date_of(proposed.days.first + shortest_delay(proposed, member.schedule))
@@ -39,6 +50,8 @@ fn on_member(proposed: Work, member: Member, role: Role) -> MemberReport {
       obstacles: none,
     }
   }
+
+  claim if role is :partner | :compliance { shows(result, obstacles(proposed, member.schedule)) }
 
   found = obstacles(proposed, member.schedule)
   shown = found.map(obstacle => ObstacleReport {
@@ -65,6 +78,7 @@ pub fn on_team(proposal: Proposal, role: Role) -> List<MemberReport> {
         == date_of(proposal.work.days.first + shortest_delay(proposal.work, member.schedule))
   }
 
+  claim every at, member in proposal.team { result[at] == on_member(proposal.work, member, role) }
   claim if role == :scheduler {
     every report in result { report.obstacles is none }
   }
