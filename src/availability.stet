@@ -142,14 +142,20 @@ pub proof fn the_day_given_is_the_first(proposed: Work, later: Work, schedule: [
   }
 }
 
-// Returns the members who could take an opportunity now, and couldn't once the proposal is booked.
-pub fn Proposal.closes_off(self, opportunity: Work) -> List<Int> {
-  claim every id: Int {
-    result.has(id)
-      == (clash(opportunity, @work) and any member in @team {
-        member.person_id == id and is_free(opportunity, member.schedule)
-      })
+pub spec fn Proposal.is_allowed(self) -> Bool {
+  every member in @team { is_free(@work, member.schedule) }
+}
+
+// Whether this member could take an opportunity now, and couldn't once the proposal is booked.
+pub spec fn Proposal.costs(self, person_id: Int, opportunity: Work) -> Bool {
+  clash(opportunity, @work) and any member in @team {
+    member.person_id == person_id and is_free(opportunity, member.schedule)
   }
+}
+
+// Returns the members who would lose an opportunity.
+pub fn Proposal.closes_off(self, opportunity: Work) -> List<Int> {
+  claim every id: Int { result.has(id) == @costs(id, opportunity) }
 
   var person_ids = List<Int>()
   if not clashes(opportunity, @work) { return person_ids }

@@ -71,7 +71,38 @@ data Report is Json {
   warnings: List<Warning>,
 }
 
+// Whether `lost` has this opportunity's id and days, and just the people who would lose it.
+spec fn tells_of(lost: ClosedOff, proposal: Proposal, opportunity: Opportunity) -> Bool {
+  lost.engagement_id == opportunity.engagement_id
+    and lost.first_day.day_number() == opportunity.work.days.first
+    and lost.last_day.day_number() == opportunity.work.days.last
+    and not lost.person_ids.is_empty()
+    and every id: Int {
+      lost.person_ids.has(id) == proposal.costs(id, opportunity.work)
+    }
+}
+
+// Whether the list has every opportunity that someone would lose, and nothing else.
+spec fn lists_losses(
+  listed: [ClosedOff],
+  proposal: Proposal,
+  opportunities: [Opportunity],
+) -> Bool {
+  (every lost in listed {
+    any opportunity in opportunities { tells_of(lost, proposal, opportunity) }
+  })
+    and every opportunity in opportunities {
+      (every id: Int { not proposal.costs(id, opportunity.work) })
+        or any lost in listed { tells_of(lost, proposal, opportunity) }
+    }
+}
+
 fn closed_off(proposal: Proposal, opportunity: Opportunity) -> ClosedOff? {
+  claim match result {
+    some(lost) => tells_of(lost, proposal, opportunity)
+    none => every id: Int { not proposal.costs(id, opportunity.work) }
+  }
+
   losers = proposal.closes_off(opportunity.work)
   if losers.is_empty() { return none }
   ClosedOff {
@@ -82,7 +113,29 @@ fn closed_off(proposal: Proposal, opportunity: Opportunity) -> ClosedOff? {
   }
 }
 
+fn losses(proposal: Proposal, opportunities: [Opportunity]) -> List<ClosedOff> {
+  claim if succeeds { lists_losses(result, proposal, opportunities) }
+
+  var listed = List<ClosedOff>()
+  for at, opportunity in opportunities {
+    invariant lists_losses(listed, proposal, opportunities[..at])
+
+    if closed_off(proposal, opportunity) is some(lost) { listed.push(lost) }
+
+    // There may be thousands, and other requests share this core.
+    if not tasks.yield_now() { fail error.stopped("the check was canceled") }
+  }
+
+  listed
+}
+
 fn warnings(work: Work) -> List<Warning> {
+  claim result.is_empty() == every day in work.days.first..=work.days.last {
+    any _, stakes in work.stakes {
+      any stake in stakes { stake.days.has(day) }
+    }
+  }
+
   first_without = first_gap(
     work.stakes.values().flat_map(stakes => stakes.map(stake => stake.days)),
     work.days.first,
@@ -91,6 +144,20 @@ fn warnings(work: Work) -> List<Warning> {
 }
 
 fn check_team(viewer: Viewer, edit tx: Tx, id: Int, team: Team) -> Report {
+  claim if succeeds {
+    any propose(_, _, engagement_id, asked, day) returned proposal {
+      engagement_id == id
+        and asked == team
+        and fields.today returned day
+        and result.can_book == proposal.is_allowed()
+        and result.team == reports.on_team(proposal, viewer.role)
+        and result.warnings == warnings(proposal.work)
+        and any facts.opportunities(_, from) returned opportunities {
+          from == day and lists_losses(result.closes_off, proposal, opportunities)
+        }
+    }
+  }
+
   claim if succeeds and viewer.role == :scheduler {
     every report in result.team { report.obstacles is none }
   }
@@ -98,18 +165,10 @@ fn check_team(viewer: Viewer, edit tx: Tx, id: Int, team: Team) -> Report {
   today = fields.today()
   proposal = propose(edit tx, viewer, id, team, today)
   members = reports.on_team(proposal, viewer.role)
-  var closes_off = List<ClosedOff>()
-  for opportunity in facts.opportunities(edit tx, today) {
-    if closed_off(proposal, opportunity) is some(lost) { closes_off.push(lost) }
-
-    // There may be thousands, and other requests share this core.
-    if not tasks.yield_now() { fail error.stopped("the check was canceled") }
-  }
-
   Report {
     can_book: members.all(member => member.is_free),
     team: members,
-    closes_off,
+    closes_off: losses(proposal, facts.opportunities(edit tx, today)),
     warnings: warnings(proposal.work),
   }
 }
