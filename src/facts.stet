@@ -88,7 +88,17 @@ pub fn stakes_of(edit tx: Tx, client_ids: [Int], since: Date) -> Map<Int, Frozen
 
 data WorkRow is Row { client_id: Int, first_day: Date, last_day: Date, waiting_days: WaitingDays? }
 
+spec fn is_work_of(work: Work, row: WorkRow, stakes: Map<Int, Frozen<Stakes>>) -> Bool {
+  work.days.first == row.first_day.day_number()
+    and work.days.last == row.last_day.day_number()
+    and work.waiting_days == row.waiting_days
+    and stakes.has(row.client_id)
+    and identical(work.stakes, stakes[row.client_id])
+}
+
 fn WorkRow.with_stakes(self, stakes: Map<Int, Frozen<Stakes>>) -> Work {
+  claim is_work_of(result, self, stakes)
+
   Work {
     days: Span { first: @first_day.day_number(), last: @last_day.day_number() },
     waiting_days: @waiting_days,
@@ -98,8 +108,55 @@ fn WorkRow.with_stakes(self, stakes: Map<Int, Frozen<Stakes>>) -> Work {
 
 data BookingRow is Row { id: Int, engagement_id: Int, person_id: Int, work: WorkRow }
 
+spec fn is_read_from(booked: Booked, row: BookingRow, stakes: Map<Int, Frozen<Stakes>>) -> Bool {
+  booked.booking_id == row.id
+    and booked.engagement_id == row.engagement_id
+    and is_work_of(booked.work, row.work, stakes)
+}
+
+// Whether each member has their own rows, with none left out.
+spec fn are_read_from(
+  members: [Member],
+  rows: [BookingRow],
+  stakes: Map<Int, Frozen<Stakes>>,
+) -> Bool {
+  every member in members {
+    own = rows.filter(row => row.person_id == member.person_id)
+    member.schedule.size == own.size
+      and every at, row in own { is_read_from(member.schedule[at], row, stakes) }
+  }
+}
+
+fn members_of(
+  person_ids: [Int],
+  rows: [BookingRow],
+  stakes: Map<Int, Frozen<Stakes>>,
+) -> List<Member> {
+  claim result.map(member => member.person_id) == person_ids
+  claim are_read_from(result, rows, stakes)
+
+  by_person = rows.group_by(row => row.person_id)
+  person_ids.map(person_id => Member {
+    person_id,
+    schedule: (by_person.get(person_id) else []).map(row => Booked {
+      booking_id: row.id,
+      engagement_id: row.engagement_id,
+      work: row.work.with_stakes(stakes),
+    }),
+  })
+}
+
 // Returns each person's confirmed work, leaving out any whose wait was over before this day.
 pub fn schedules(edit tx: Tx, person_ids: [Int], since: Date) -> List<Member> {
+  claim if succeeds { result.map(member => member.person_id) == person_ids }
+  claim if succeeds {
+    any Tx.all<BookingRow> returned rows {
+      any stakes_of(_, _, from) returned stakes {
+        from == since and are_read_from(result, rows, stakes)
+      }
+    }
+  }
+
   rows = tx.all<BookingRow>("""
     select booking.id, engagement_id, person_id, client_id, booking.first_day, booking.last_day, waiting_days
     from {access.bookings_for_rules()} join {access.engagements_for_rules()} on engagement.id = engagement_id
@@ -107,18 +164,7 @@ pub fn schedules(edit tx: Tx, person_ids: [Int], since: Date) -> List<Member> {
       and booking.last_day + coalesce(waiting_days, 0) >= {since}
     order by booking.id
     """)
-  stakes = stakes_of(edit tx, rows.map(row => row.work.client_id), since)
-  var by_person = Map.of(person_ids, id => (id, List<Booked>()))
-  for row in rows {
-    work = row.work.with_stakes(stakes)
-    by_person[row.person_id].push(Booked {
-      booking_id: row.id,
-      engagement_id: row.engagement_id,
-      work,
-    })
-  }
-
-  by_person.map((person_id, schedule) => Member { person_id, schedule })
+  members_of(person_ids, rows, stakes_of(edit tx, rows.map(row => row.work.client_id), since))
 }
 
 pub data Opportunity { engagement_id: Int, work: Work }
@@ -126,6 +172,16 @@ data OpportunityRow is Row { id: Int, work: WorkRow }
 
 // Returns the open engagements that nobody is booked on, with the days that they have left.
 pub fn opportunities(edit tx: Tx, today: Date) -> List<Opportunity> {
+  claim if succeeds {
+    any Tx.all<OpportunityRow> returned rows {
+      any stakes_of(_, _, from) returned stakes {
+        from == today and result.size == rows.size and every at, row in rows {
+          result[at].engagement_id == row.id and is_work_of(result[at].work, row.work, stakes)
+        }
+      }
+    }
+  }
+
   rows = tx.all<OpportunityRow>("""
     select id, client_id, greatest(first_day, {today}) as first_day, last_day, waiting_days
     from {access.engagements_for_rules()}

@@ -25,6 +25,10 @@ pub data Team is Json { person_ids: PersonIds, first_day: Day, last_day: Day }
 
 data Terms is Row { id: Int, client_id: Int, waiting_days: WaitingDays?, is_open: Bool }
 
+fn terms_of(edit tx: Tx, viewer: Viewer, engagement_id: Int) -> Terms {
+  error.found(tx.find<Terms>(viewer.engagements(), engagement_id))
+}
+
 // Tests what the caller sent, and reads all that the rules need to judge it.
 pub fn propose(
   edit tx: Tx,
@@ -33,7 +37,36 @@ pub fn propose(
   team: Team,
   today: Date,
 ) -> Proposal {
-  terms = error.found(tx.find<Terms>(viewer.engagements(), engagement_id))
+  // It has the people and the days that were asked for.
+  claim if succeeds {
+    result.team.map(member => member.person_id) == team.person_ids
+      and result.work.days.first == team.first_day.day_number()
+      and result.work.days.last == team.last_day.day_number()
+      and result.work.days.first >= today.day_number()
+  }
+
+  // It has that engagement's promise, and its client's stakes.
+  claim if succeeds {
+    any terms_of(_, _, id) returned terms {
+      id == engagement_id
+        and terms.is_open
+        and result.work.waiting_days == terms.waiting_days
+        and any facts.stakes_of(_, _, since) returned stakes {
+          since == today
+            and stakes.has(terms.client_id)
+            and identical(result.work.stakes, stakes[terms.client_id])
+        }
+    }
+  }
+
+  // It has all of their work that could still matter.
+  claim if succeeds {
+    any facts.schedules(_, _, since) returned members {
+      since == today and identical(result.team, members)
+    }
+  }
+
+  terms = terms_of(edit tx, viewer, engagement_id)
   if not terms.is_open {
     fail error.conflict("The engagement is closed.", code: "closed")
   }
