@@ -3,11 +3,11 @@ import error
 import json { Json }
 import sql { Row }
 import time { Date }
-import server/db { Page, Tx }
+import server/db { Db, Page, Tx }
 import server/http
 import server/verbs { Verbs }
 import ./access { Booker, Role, Viewer }
-import ./availability { Proposal, is_free }
+import ./availability { Proposal }
 import ./fields { Paging }
 import ./reports { MemberReport }
 import ./teams { Team }
@@ -35,8 +35,7 @@ data Booking is Json, Row {
 data Refusal is Json { error: Literal, code: Literal, team: List<MemberReport> }
 
 fn refusal(proposal: Proposal, role: Role) -> Refusal? {
-  claim (result is none)
-    == every member in proposal.team { is_free(proposal.work, member.schedule) }
+  claim (result is none) == proposal.is_allowed()
   claim if result is some(refused) { refused.team == reports.on_team(proposal, role) }
 
   team = reports.on_team(proposal, role)
@@ -56,15 +55,37 @@ Outcome is http.Reply {
   }
 }
 
+// Whether these book each of the team once, on this engagement and for the team's days.
+spec fn are_for(saved: [Booking], engagement_id: Int, team: Team) -> Bool {
+  is_permutation(saved.map(booking => booking.person_id), team.person_ids)
+    and every booking in saved {
+      booking.engagement_id == engagement_id
+        and booking.first_day.day_number() == team.first_day.day_number()
+        and booking.last_day.day_number() == team.last_day.day_number()
+        and booking.status == :booked
+    }
+}
+
 // Books the whole team, or none of it. The transaction is serializable, so the schedules that were
 // judged are still the current ones when it commits.
 fn book(booker: Booker, edit tx: Tx, id: Int, team: Team) -> Outcome {
   claim if succeeds {
-    any teams.propose(_, _, _, _, _) returned proposal {
-      (result is :confirmed(_))
-        == every member in proposal.team { is_free(proposal.work, member.schedule) }
+    any teams.propose(_, _, engagement_id, asked, day) returned proposal {
+      engagement_id == id and asked == team and fields.today returned day and match result {
+        :confirmed(confirmed) => proposal.is_allowed() and are_for(confirmed.bookings, id, team)
+        :refused(refused) => not proposal.is_allowed()
+          and refused.team == reports.on_team(proposal, booker.viewer.role)
+      }
     }
   }
+
+  // A refusal is committed like any other reply, so it mustn't follow a write.
+  claim if succeeds {
+    save.calls.size == if result is :confirmed(_) { 1 } else { 0 }
+  }
+
+  claim if succeeds and result is :confirmed(confirmed) { save returned confirmed.bookings }
+  claim never uses Db.write except [save]
 
   claim if succeeds and booker.viewer.role == :scheduler and result is :refused(refused) {
     every report in refused.team { report.obstacles is none }
@@ -76,16 +97,25 @@ fn book(booker: Booker, edit tx: Tx, id: Int, team: Team) -> Outcome {
 }
 
 fn save(edit tx: Tx, booker: Booker, engagement_id: Int, proposal: Proposal) -> List<Booking> {
-  proved require every member in proposal.team { is_free(proposal.work, member.schedule) }
+  proved require proposal.is_allowed()
 
   first_day = Date.from_day_number(proposal.work.days.first)
   last_day = Date.from_day_number(proposal.work.days.last)
   person_ids = proposal.team.map(member => member.person_id)
-  tx.execute_all<Booking>("""
+  saved = tx.execute_all<Booking>("""
     insert into {booker.bookings()} (engagement_id, person_id, first_day, last_day, status)
     select {engagement_id}, unnest({person_ids}::bigint[]), {first_day}::date, {last_day}::date, 'booked'
     returning *
     """)
+
+  // A proof can't see what a statement does, so look at the rows before they're committed.
+  is_as_judged = saved.map(booking => booking.person_id).sorted() == person_ids.sorted()
+    and saved.all(
+      booking => booking
+        == Booking { ..booking, engagement_id, first_day, last_day, status: :booked }
+    )
+  if not is_as_judged { panic("the saved rows are the ones that were judged") }
+  saved
 }
 
 // From its first day on, the person may have heard the client's plans.

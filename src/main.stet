@@ -21,6 +21,13 @@ import ./records
 import ./teams
 import ./work
 
+// Whichever route saves a team, it was judged for that engagement in the same transaction.
+claim before bookings.save(_, _, engagement_id, proposal) inside db.change {
+  any teams.propose(_, _, id, _, _) returned judged {
+    id == engagement_id and identical(judged, proposal)
+  }
+}
+
 fn add_routes(edit router: http.Router<Text>) {
   accounts.add_routes(edit router)
   companies.add_routes(edit router)
