@@ -6,7 +6,7 @@ import time { Date }
 import server/db { Db, Page, Tx }
 import server/http
 import server/verbs { Verbs }
-import ./access { Booker, Role, Viewer }
+import ./access { Booker, Bookings, Role, Viewer }
 import ./availability { Proposal }
 import ./fields { Paging }
 import ./reports { MemberReport }
@@ -127,7 +127,32 @@ fn Booking.may_have_begun(self, today: Date) -> Bool {
   }
 }
 
+// Whether work is on record, or the first booked day has come.
+spec fn has_begun(booking: Booking, today: Date) -> Bool {
+  booking.status == :worked
+    or (booking.status == :booked and booking.first_day.day_number() <= today.day_number())
+}
+
 fn cancel(booker: Booker, edit tx: Tx, id: Int) {
+  // It never wipes out a wait that may be owed, and changes nothing but the status.
+  claim before Tx.save<Bookings, sql.Everyone, Booking>(_, _, was, now) {
+    Tx.find<Booking> returned some(was)
+      and (any fields.today returned today { not has_begun(was, today) })
+      and now == Booking { ..was, status: :canceled }
+  }
+
+  claim never uses Db.write except [Tx.save]
+
+  // Any other booking that the caller can reach is canceled.
+  claim if succeeds { Tx.save called }
+  claim if fails {
+    Tx.find<Booking> failed _
+      or Tx.find<Booking> returned none
+      or any Tx.find<Booking> returned some(booking) {
+        any fields.today returned today { has_begun(booking, today) }
+      }
+  }
+
   booking = error.found(tx.find<Booking>(booker.bookings(), id))
   if booking.may_have_begun(fields.today()) {
     fail error.conflict(

@@ -28,6 +28,17 @@ claim before bookings.save(_, _, engagement_id, proposal) inside db.change {
   }
 }
 
+// These are the only ways to write a booking. A scheduler can only add one that has been judged, or
+// cancel one that hasn't begun, and a partner's other writes only record the past.
+claim never uses access.Booker.bookings except [bookings.save, bookings.cancel]
+
+claim never uses access.Partner.bookings except [
+  work.record_work,
+  work.record_no_work,
+  work.add_unbooked_work,
+  amendments.team_schedules,
+]
+
 fn add_routes(edit router: http.Router<Text>) {
   accounts.add_routes(edit router)
   companies.add_routes(edit router)
