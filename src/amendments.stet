@@ -2,14 +2,14 @@
 import error
 import json { Json }
 import time { Date }
-import server/db { Tx }
+import server/db { Db, Tx }
 import server/http
 import server/verbs { Verbs }
 import ./access { Partner }
-import ./availability { Member }
+import ./availability { Booked, Member }
 import ./breaches { Breach }
 import ./facts
-import ./promises { WaitingDays, Work, first_new_breach }
+import ./promises { WaitingDays, Work, breaks, first_new_breach }
 
 pub fn add_routes(edit router: http.Router<Text>) {
   router.change("PUT /engagements/:id/promise", change_promise)
@@ -19,17 +19,65 @@ pub fn add_routes(edit router: http.Router<Text>) {
 data NewPromise is Json { waiting_days: WaitingDays?? }
 data Refusal is Json { error: Literal, code: Literal, breaches: List<Breach> }
 
+// Whether `other` would break the promise on this day with this wait, and doesn't with the current
+// one.
+spec fn newly_breaks(other: Work, promised: Work, waiting_days: WaitingDays?, day: Int) -> Bool {
+  breaks(other, Work { ..promised, waiting_days }, day) and not breaks(other, promised, day)
+}
+
+// Whether the engagement could have this wait without any of the member's work newly breaking it.
+spec fn can_keep(member: Member, engagement_id: Int, waiting_days: WaitingDays?) -> Bool {
+  every promised in member.schedule {
+    promised.engagement_id != engagement_id or every other in member.schedule {
+      every day: Int {
+        not newly_breaks(other.work, promised.work, waiting_days, day)
+      }
+    }
+  }
+}
+
+fn new_breaches_of(promised: Booked, member: Member, waiting_days: WaitingDays?) -> List<Breach> {
+  // Each one is real.
+  claim every breach in result {
+    any other in member.schedule {
+      breach.names(member.person_id, promised, other)
+        and newly_breaks(other.work, promised.work, waiting_days, breach.day.day_number())
+    }
+  }
+
+  // None is left out, or is dated after its first day.
+  claim every other in member.schedule {
+    every day: Int {
+      if newly_breaks(other.work, promised.work, waiting_days, day) {
+        any breach in result {
+          breach.names(member.person_id, promised, other) and breach.day.day_number() <= day
+        }
+      }
+    }
+  }
+
+  amended = Work { ..copy promised.work, waiting_days }
+  var found = List<Breach>()
+  for other in member.schedule {
+    day = first_new_breach(other.work, promised.work, amended) else continue
+    found.push(Breach(member.person_id, day, promised, other))
+  }
+
+  found
+}
+
 fn new_breaches(member: Member, engagement_id: Int, waiting_days: WaitingDays?) -> List<Breach> {
-  member.schedule.filter(booked => booked.engagement_id == engagement_id).flat_map(promised => {
-    amended = Work { ..copy promised.work, waiting_days }
-    member.schedule.filter_map(other => {
-      Breach(
-        member.person_id,
-        try first_new_breach(other.work, promised.work, amended),
-        promised,
-        other,
-      )
-    })
+  claim result.is_empty() == can_keep(member, engagement_id, waiting_days)
+  claim every breach: Breach {
+    result.has(breach) == any promised in member.schedule {
+      promised.engagement_id == engagement_id
+        and new_breaches_of(promised, member, waiting_days).has(breach)
+    }
+  }
+
+  member.schedule.flat_map(promised => {
+    if promised.engagement_id != engagement_id { return [] }
+    new_breaches_of(promised, member, waiting_days)
   })
 }
 
@@ -46,6 +94,19 @@ fn team_schedules(edit tx: Tx, partner: Partner, id: Int) -> List<Member> {
 
 // As with a booking, a promise can't be made if confirmed work would break it.
 fn change_promise(partner: Partner, edit tx: Tx, id: Int, new: NewPromise) -> http.Response {
+  claim if succeeds {
+    new.waiting_days is some(wait) and any team_schedules(_, _, engagement_id) returned team {
+      engagement_id == id
+        and if every member in team { can_keep(member, id, wait) } {
+          result.status == 204 and Tx.must_change called
+        } else {
+          result.status == 409 and Tx.must_change never called
+        }
+    }
+  }
+
+  claim never uses Db.write except [Tx.must_change]
+
   waiting_days = error.check_field("waiting_days", new.waiting_days, "is needed, but may be null")
   breaches =
     team_schedules(edit tx, partner, id).flat_map(member => new_breaches(member, id, waiting_days))

@@ -9,7 +9,7 @@ import ./access { Insider }
 import ./availability { Booked, Member }
 import ./facts
 import ./fields { Day }
-import ./promises { breaks, first_breach }
+import ./promises { breaks, first_breach, first_breaks }
 
 pub fn add_routes(edit router: http.Router<Text>) { router.query("GET /breaches", list_breaches) }
 
@@ -18,7 +18,17 @@ pub data Party is Json { booking_id: Int, engagement_id: Int }
 // From `day` on, the person's work on `broken_by` breaks the promise that came with `promised`.
 pub data Breach is Json { person_id: Int, day: Date, promised: Party, broken_by: Party }
 
+pub spec fn Breach.names(self, person_id: Int, promised: Booked, broken_by: Booked) -> Bool {
+  @person_id == person_id
+    and @promised.booking_id == promised.booking_id
+    and @promised.engagement_id == promised.engagement_id
+    and @broken_by.booking_id == broken_by.booking_id
+    and @broken_by.engagement_id == broken_by.engagement_id
+}
+
 pub fn Breach.new(person_id: Int, day: Int, promised: Booked, broken_by: Booked) -> Breach {
+  claim result.names(person_id, promised, broken_by) and result.day.day_number() == day
+
   Breach {
     person_id,
     day: Date.from_day_number(day),
@@ -28,6 +38,31 @@ pub fn Breach.new(person_id: Int, day: Int, promised: Booked, broken_by: Booked)
 }
 
 fn breaches_of(member: Member, since: Int) -> List<Breach> {
+  // Each one is real, and has its first day.
+  claim every breach in result {
+    any promised in member.schedule {
+      any other in member.schedule {
+        breach.names(member.person_id, promised, other)
+          and first_breaks(other.work, promised.work, since, breach.day.day_number())
+      }
+    }
+  }
+
+  // None is left out. Work on one engagement is for one client, so it isn't compared.
+  claim every promised in member.schedule {
+    every other in member.schedule {
+      every day: Int {
+        if other.engagement_id != promised.engagement_id
+            and day >= since
+            and breaks(other.work, promised.work, day) {
+          any breach in result {
+            breach.names(member.person_id, promised, other) and breach.day.day_number() <= day
+          }
+        }
+      }
+    }
+  }
+
   member.schedule.flat_map(promised => member.schedule.filter_map(other => {
     if other.engagement_id == promised.engagement_id { return none }
     Breach(member.person_id, try first_breach(other.work, promised.work, since), promised, other)
