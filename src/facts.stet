@@ -6,8 +6,9 @@ import server/db { Tx }
 import ./access { Ownerships }
 import ./availability { Booked, Member }
 import ./competition { Stakes }
+import ./history { Dated }
 import ./promises { WaitingDays, Work }
-import ./register { Dated, Register }
+import ./register { Register }
 import ./spans { Span }
 
 // Leaves out the records that were replaced by this day.

@@ -2,9 +2,8 @@
 // its day until the company's next record of that kind. Before its first, a company has no owner
 // and is in no market.
 import ./competition { Stake, Stakes }
+import ./history { Dated, last_begun, value_on }
 import ./spans { Span }
-
-pub data Dated<T> { company_id: Int, since: Int, value: T }
 
 // These are far outside the calendar.
 const all_time = Span { first: -1_000_000_000, last: 1_000_000_000 }
@@ -25,10 +24,55 @@ pub type Register {
   stakes_by_groups: Map<List<Link>, Frozen<Stakes>> = Map(),
 }
 
+// Whether some period has this day, and each that does has this value.
+spec fn gives<T: Copy + Equal>(periods: [Period<T>], day: Int, value: T) -> Bool {
+  (any period in periods { period.days.first <= day <= period.days.last })
+    and every period in periods {
+      if period.days.first <= day <= period.days.last { period.value == value }
+    }
+}
+
 // Returns each company's periods in order, which cover all time.
-fn periods_of<T: Copy + Owned>(records: [Dated<T>], at_first: T) -> Map<Int, List<Period<T>>> {
+fn periods_of<T: Copy + Owned + Equal>(
+  records: [Dated<T>],
+  at_first: T,
+) -> Map<Int, List<Period<T>>> {
+  claim every company_id: Int {
+    every day in all_time.first..=all_time.last {
+      value = value_on(records, company_id, day, at_first)
+      if result.has(company_id) { gives(result[company_id], day, value) } else { value == at_first }
+    }
+  }
+
+  sorted = records.sorted_by(record => record.since)
+  prove every company_id: Int {
+    every day: Int {
+      value_on(records, company_id, day, at_first) == last_begun(sorted, company_id, day, at_first)
+    }
+  }
+
   var by_company = Map<Int, List<Period<T>>>()
-  for record in records.sorted_by(record => record.since) {
+  for at, record in sorted {
+    invariant every company_id: Int {
+      every day in all_time.first..=all_time.last {
+        value = last_begun(sorted[..at], company_id, day, at_first)
+        if by_company.has(company_id) {
+          gives(by_company[company_id], day, value)
+        } else {
+          value == at_first
+        }
+      }
+    }
+
+    // A company's last period is the only one that's still open, so the next record cuts just that.
+    invariant every _, periods in by_company {
+      periods.size > 0
+        and periods[periods.size - 1].days.last == all_time.last
+        and every later in sorted[at..] {
+          every earlier in periods[..periods.size - 1] { earlier.days.last < later.since }
+        }
+    }
+
     edit periods =
       by_company.get_or_insert(record.company_id, [Period { days: all_time, value: at_first }])
     periods[periods.size - 1].days.last = record.since - 1

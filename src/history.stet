@@ -1,0 +1,46 @@
+// What the dated records mean, for one day at a time. This is the standard that register.stet is
+// proved against, so it's written to be obvious, and none of it is built.
+
+// A record holds from its day until the company's next record of that kind.
+pub data Dated<T> { company_id: Int, since: Int, value: T }
+
+spec fn Dated.has_begun<T>(self, company_id: Int, day: Int) -> Bool {
+  @company_id == company_id and @since <= day
+}
+
+// Returns the value in the last of the company's records that has begun by this day.
+pub spec fn last_begun<T: Copy + Equal>(
+  records: [Dated<T>],
+  company_id: Int,
+  day: Int,
+  at_first: T,
+) -> T {
+  claim (result == at_first and every record in records { not record.has_begun(company_id, day) })
+    or any at, record in records {
+      record.has_begun(company_id, day)
+        and result == record.value
+        and every later in at + 1..records.size { not records[later].has_begun(company_id, day) }
+    }
+
+  last = records.last() else return at_first
+  if last.has_begun(company_id, day) { return last.value }
+  last_begun(records[..records.size - 1], company_id, day, at_first)
+}
+
+pub spec fn value_on<T: Copy + Equal>(
+  records: [Dated<T>],
+  company_id: Int,
+  day: Int,
+  at_first: T,
+) -> T {
+  // It's that of the latest record which has begun, whatever their order in the list. The tables
+  // allow a company one record a day, so there's no tie.
+  claim (result == at_first and every record in records { not record.has_begun(company_id, day) })
+    or any latest in records {
+      latest.has_begun(company_id, day) and result == latest.value and every other in records {
+        not other.has_begun(company_id, day) or other.since <= latest.since
+      }
+    }
+
+  last_begun(records.sorted_by(record => record.since), company_id, day, at_first)
+}
