@@ -1,5 +1,6 @@
 // What the dated records mean, for one day at a time. This is the standard that register.stet is
 // proved against, so it's written to be obvious, and none of it is built.
+part chains
 
 // A record holds from its day until the company's next record of that kind.
 pub data Dated<T> { company_id: Int, since: Int, value: T }
@@ -43,4 +44,37 @@ pub spec fn value_on<T: Copy + Equal>(
     }
 
   last_begun(records.sorted_by(record => record.since), company_id, day, at_first)
+}
+
+pub data History { owners: List<Dated<Int?>>, markets: List<Dated<List<Int>>> }
+
+// Before its first records, a company has no owner and is in no market.
+pub spec fn History.owner(self, company_id: Int, day: Int) -> Int? {
+  opaque
+  value_on<Int?>(@owners, company_id, day, none)
+}
+
+// Returns the company that's this many owners up, or none if the chain ends below that.
+pub spec fn History.above(self, company_id: Int, levels: Int, day: Int) -> Int? {
+  if levels <= 0 { return company_id }
+  @owner(try @above(company_id, levels - 1, day), day)
+}
+
+pub spec data Levels { count: Int }
+
+// Whether a company is `top`, or is owned by it through any number of others.
+pub spec fn History.is_under(self, company_id: Int, top: Int, day: Int) -> Bool {
+  any levels: Levels {
+    levels.count >= 0 and @above(company_id, levels.count, day) == top
+  }
+}
+
+// A group goes by the id of its ultimate owner.
+pub spec fn History.is_in_group(self, company_id: Int, group: Int, day: Int) -> Bool {
+  @is_under(company_id, group, day) and @owner(group, day) is none
+}
+
+// It has none if its owners go round in a loop.
+pub spec fn History.has_group(self, company_id: Int, day: Int) -> Bool {
+  any group: Int { @is_in_group(company_id, group, day) }
 }

@@ -1,8 +1,9 @@
 // Follows dated records of ownership and markets, to find a company's stakes. A record holds from
 // its day until the company's next record of that kind. Before its first, a company has no owner
 // and is in no market.
+import time { DayNumber }
 import ./competition { Stake, Stakes }
-import ./history { Dated, last_begun, value_on }
+import ./history { Dated, History, Levels, last_begun, value_on }
 import ./spans { Span }
 
 // These are far outside the calendar.
@@ -12,9 +13,31 @@ const all_time = Span { first: -1_000_000_000, last: 1_000_000_000 }
 data Link { id: Int, days: Span }
 data Period<T> { days: Span, value: T }
 
+spec fn is_linked(links: [Link], id: Int, day: Int) -> Bool {
+  any link in links { link.id == id and link.days.first <= day <= link.days.last }
+}
+
+// Whether each link has some days, and all of them are in this span.
+spec fn are_within(links: [Link], span: Span) -> Bool {
+  every link in links { span.first <= link.days.first <= link.days.last <= span.last }
+}
+
+// Adds a link, unless it has no days.
+fn add_link(edit links: List<Link>, id: Int, days: Span) {
+  claim every other: Int {
+    every day: Int {
+      is_linked(links, other, day)
+        == (is_linked(old links, other, day) or (other == id and days.has(day)))
+    }
+  }
+
+  if not days.is_empty() { links.push(Link { id, days }) }
+}
+
 // It only answers for the days in `known`, so it needs no record that was replaced before them.
 pub type Register {
-  known: Span,
+  pub readonly history: ProofOnly<History>,
+  pub readonly known: Span,
   owners: Map<Int, List<Period<Int?>>>,
   subsidiaries: Map<Int, List<Link>>,
   markets: Map<Int, List<Period<List<Int>>>>,
@@ -22,6 +45,17 @@ pub type Register {
   // These are kept once they've been worked out, since many clients may share a large group.
   group_markets: Map<Int, List<Link>> = Map(),
   stakes_by_groups: Map<List<Link>, Frozen<Stakes>> = Map(),
+}
+  claim @known.first <= @known.last
+  claim has_owners(@owners, @history, @known)
+
+spec fn has_owners(owners: Map<Int, List<Period<Int?>>>, history: History, known: Span) -> Bool {
+  every company_id: Int {
+    every day in known.first..=known.last {
+      owner = history.owner(company_id, day)
+      if owners.has(company_id) { gives(owners[company_id], day, owner) } else { owner is none }
+    }
+  }
 }
 
 // Whether some period has this day, and each that does has this value.
@@ -82,7 +116,14 @@ fn periods_of<T: Copy + Owned + Equal>(
   by_company
 }
 
-pub fn Register.new(since: Int, owners: [Dated<Int?>], markets: [Dated<List<Int>>]) -> Register {
+pub fn Register.new(
+  since: DayNumber,
+  owners: [Dated<Int?>],
+  markets: [Dated<List<Int>>],
+) -> Register {
+  claim identical(result.history.owners, owners) and identical(result.history.markets, markets)
+  claim every day: DayNumber { result.known.has(day) == (day >= since) }
+
   owner_periods = periods_of<Int?>(owners, none)
   var subsidiaries = Map<Int, List<Link>>()
   for company_id, periods in owner_periods {
@@ -93,6 +134,7 @@ pub fn Register.new(since: Int, owners: [Dated<Int?>], markets: [Dated<List<Int>
   }
 
   Register {
+    history: proof_only(History { owners, markets }),
     known: Span { ..all_time, first: since },
     owners: owner_periods,
     subsidiaries,
@@ -100,37 +142,182 @@ pub fn Register.new(since: Int, owners: [Dated<Int?>], markets: [Dated<List<Int>
   }
 }
 
-// Returns the company's ultimate owners, or none if on some day its owners go round in a loop.
-fn Register.groups_of(self, company_id: Int) -> List<Link>? {
-  var groups = List<Link>(), level: List<Link> = [Link { id: company_id, days: @known }]
+// Splits a company's days between its owners, and `groups` for those on which it has none.
+fn Register.climb(self, link: Link, edit above: List<Link>, edit groups: List<Link>) {
+  claim every day in @known.first..=@known.last {
+    every id: Int {
+      is_linked(above, id, day)
+        == (is_linked(old above, id, day)
+          or (link.days.has(day) and @history.owner(link.id, day) == id))
+    }
+  }
 
-  // Without a loop, a chain passes each owned company once at most.
-  for _ in 0..=@owners.size {
-    var above = List<Link>()
-    for link in level {
-      periods = @owners.get(link.id) else {
-        groups.push(link)
-        continue
-      }
+  claim every day in @known.first..=@known.last {
+    every id: Int {
+      is_linked(groups, id, day)
+        == (is_linked(old groups, id, day)
+          or (id == link.id and link.days.has(day) and @history.owner(id, day) is none))
+    }
+  }
 
-      for period in periods {
-        days = period.days.overlap(link.days)
-        if days.is_empty() { continue }
-        match period.value {
-          some(owner_id) => above.push(Link { id: owner_id, days })
-          none => groups.push(Link { id: link.id, days })
-        }
+  claim if are_within([link], @known) and are_within(old above, @known) {
+    are_within(above, @known)
+  }
+
+  periods = @owners.get(link.id) else return add_link(edit groups, link.id, link.days)
+  for at, period in periods {
+    invariant if are_within([link], @known) and are_within(old above, @known) {
+      are_within(above, @known)
+    }
+
+    invariant every day: Int {
+      every id: Int {
+        is_linked(above, id, day)
+          == (is_linked(old above, id, day)
+            or (link.days.has(day)
+              and any done in periods[..at] { done.days.has(day) and done.value == id }))
       }
     }
 
-    if above.is_empty() { return groups }
-    level = above
+    invariant every day: Int {
+      every id: Int {
+        is_linked(groups, id, day)
+          == (is_linked(old groups, id, day)
+            or (id == link.id
+              and link.days.has(day)
+              and any done in periods[..at] { done.days.has(day) and done.value is none }))
+      }
+    }
+
+    days = period.days.overlap(link.days)
+    match period.value {
+      some(owner_id) => add_link(edit above, owner_id, days)
+      none => add_link(edit groups, link.id, days)
+    }
+  }
+}
+
+// Returns the owners of the companies in `level`, and adds those that have none to `groups`.
+fn Register.owners_of(self, level: [Link], edit groups: List<Link>) -> List<Link> {
+  claim every day in @known.first..=@known.last {
+    every id: Int {
+      is_linked(result, id, day) == any below: Int {
+        is_linked(level, below, day) and @history.owner(below, day) == id
+      }
+    }
   }
 
+  claim every day in @known.first..=@known.last {
+    every id: Int {
+      is_linked(groups, id, day)
+        == (is_linked(old groups, id, day)
+          or (is_linked(level, id, day) and @history.owner(id, day) is none))
+    }
+  }
+
+  claim if are_within(level, @known) { are_within(result, @known) }
+
+  var above = List<Link>()
+  for at, link in level {
+    invariant if are_within(level, @known) { are_within(above, @known) }
+    invariant every day in @known.first..=@known.last {
+      every id: Int {
+        is_linked(above, id, day)
+          == any done in level[..at] { done.days.has(day) and @history.owner(done.id, day) == id }
+      }
+    }
+
+    invariant every day in @known.first..=@known.last {
+      every id: Int {
+        is_linked(groups, id, day)
+          == (is_linked(old groups, id, day)
+            or (is_linked(level[..at], id, day) and @history.owner(id, day) is none))
+      }
+    }
+
+    @climb(link, edit above, edit groups)
+  }
+
+  above
+}
+
+// Returns the company's ultimate owners, or none if on some day its owners go round in a loop.
+fn Register.groups_of(self, company_id: Int) -> List<Link>? {
+  claim if result is some(groups) {
+    every day in @known.first..=@known.last {
+      (any group: Int { is_linked(groups, group, day) }) and every group: Int {
+        is_linked(groups, group, day) == @history.is_in_group(company_id, group, day)
+      }
+    }
+  }
+
+  claim if result is none {
+    any day in @known.first..=@known.last { not @history.has_group(company_id, day) }
+  }
+
+  var groups = List<Link>(), level: List<Link> = [Link { id: company_id, days: @known }]
+
+  // Without a loop, a chain passes each owned company once at most.
+  for depth in 0..@owners.size + 1 {
+    invariant not level.is_empty() and are_within(level, @known)
+    invariant every day in @known.first..=@known.last {
+      every id: Int {
+        is_linked(level, id, day) == (@history.above(company_id, depth, day) == id)
+      }
+    }
+
+    invariant every day in @known.first..=@known.last {
+      every id: Int {
+        is_linked(groups, id, day)
+          == (@history.owner(id, day) is none
+            and any lower in 0..depth { @history.above(company_id, lower, day) == id })
+      }
+    }
+
+    invariant every day in @known.first..=@known.last {
+      @history.above(company_id, depth, day) is not none
+        or any id: Int { is_linked(groups, id, day) }
+    }
+
+    level = @owners_of(level, edit groups)
+    prove every day in @known.first..=@known.last {
+      if @history.above(company_id, depth + 1, day) is some(id) { is_linked(level, id, day) }
+    }
+
+    if level.is_empty() {
+      prove every day in @known.first..=@known.last {
+        @history.above(company_id, depth + 1, day) is none
+      }
+
+      prove every day in @known.first..=@known.last {
+        every id: Int {
+          @history.is_under(company_id, id, day)
+            == any lower in 0..depth + 1 { @history.above(company_id, lower, day) == id }
+        }
+      } by {
+        history.chain_ends(@history, company_id, depth + 1, id, day)
+      }
+
+      return groups
+    }
+  }
+
+  spec stuck = level[0]
+  prove is_linked(level, stuck.id, stuck.days.first)
+  proof history.long_chain_is_a_loop(
+    @history,
+    company_id,
+    @owners.entry_list().map(entry => entry.key),
+    stuck.days.first,
+  )
   none
 }
 
-pub fn Register.has_loop_above(self, company_id: Int) -> Bool { @groups_of(company_id) is none }
+pub fn Register.has_loop_above(self, company_id: Int) -> Bool {
+  claim result == any day in @known.first..=@known.last { not @history.has_group(company_id, day) }
+
+  @groups_of(company_id) is none
+}
 
 // Returns the markets that a company is in, itself or through any that it owns.
 fn Register.markets_under(self, top: Int) -> List<Link> {
