@@ -81,3 +81,51 @@ proof fn chain_repeats(
   require history.above(company_id, low, day) == history.above(company_id, high, day)
   claim history.above(company_id, low + more, day) == history.above(company_id, high + more, day)
 }
+
+pub proof fn reaches_through_subsidiaries(history: History, top: Int, market: Int, day: Int) {
+  claim history.reaches(top, market, day)
+    == (history.own_markets(top, day).has(market) or any subsidiary: Int {
+      history.owner(subsidiary, day) == top and history.reaches(subsidiary, market, day)
+    })
+
+  prove every member: Int {
+    history.is_under(member, top, day)
+      == (member == top or any subsidiary: Int {
+        history.owner(subsidiary, day) == top and history.is_under(member, subsidiary, day)
+      })
+  } by {
+    is_under_a_subsidiary(history, member, top, day)
+  }
+}
+
+proof fn is_under_a_subsidiary(history: History, member: Int, top: Int, day: Int) {
+  claim history.is_under(member, top, day)
+    == (member == top or any subsidiary: Int {
+      history.owner(subsidiary, day) == top and history.is_under(member, subsidiary, day)
+    })
+
+  is_under_by(history, member, Levels { count: 0 }, member, day)
+  prove every levels: Levels {
+    if levels.count > 0 and history.above(member, levels.count - 1, day) is some(subsidiary) {
+      history.is_under(member, subsidiary, day)
+    }
+  } by {
+    is_under_by(
+      history,
+      member,
+      Levels { count: levels.count - 1 },
+      history.above(member, levels.count - 1, day) else member,
+      day,
+    )
+  }
+
+  prove every levels: Levels {
+    if levels.count >= 0
+        and history.above(member, levels.count, day) is some(subsidiary)
+        and history.owner(subsidiary, day) == top {
+      history.is_under(member, top, day)
+    }
+  } by {
+    is_under_by(history, member, Levels { count: levels.count + 1 }, top, day)
+  }
+}

@@ -78,3 +78,17 @@ pub spec fn History.is_in_group(self, company_id: Int, group: Int, day: Int) -> 
 pub spec fn History.has_group(self, company_id: Int, day: Int) -> Bool {
   any group: Int { @is_in_group(company_id, group, day) }
 }
+
+// The company's own markets, and not those of its subsidiaries.
+pub spec fn History.own_markets(self, company_id: Int, day: Int) -> List<Int> {
+  opaque
+  value_on<List<Int>>(@markets, company_id, day, [])
+}
+
+// Whether a company is in a market, itself or through any that it owns.
+pub spec fn History.reaches(self, top: Int, market: Int, day: Int) -> Bool {
+  opaque
+  any member: Int {
+    @is_under(member, top, day) and @own_markets(member, day).has(market)
+  }
+}

@@ -48,12 +48,51 @@ pub type Register {
 }
   claim @known.first <= @known.last
   claim has_owners(@owners, @history, @known)
+  claim has_subsidiaries(@subsidiaries, @history, @known)
+  claim has_markets(@markets, @history, @known)
 
 spec fn has_owners(owners: Map<Int, List<Period<Int?>>>, history: History, known: Span) -> Bool {
   every company_id: Int {
     every day in known.first..=known.last {
       owner = history.owner(company_id, day)
       if owners.has(company_id) { gives(owners[company_id], day, owner) } else { owner is none }
+    }
+  }
+}
+
+spec fn has_subsidiaries(
+  subsidiaries: Map<Int, List<Link>>,
+  history: History,
+  known: Span,
+) -> Bool {
+  every owner_id: Int {
+    every company_id: Int {
+      every day in known.first..=known.last {
+        lists(subsidiaries, owner_id, company_id, day)
+          == (history.owner(company_id, day) == owner_id)
+      }
+    }
+  }
+}
+
+spec fn has_markets(
+  markets: Map<Int, List<Period<List<Int>>>>,
+  history: History,
+  known: Span,
+) -> Bool {
+  every company_id: Int {
+    every day in known.first..=known.last {
+      own = history.own_markets(company_id, day)
+      if markets.has(company_id) { gives(markets[company_id], day, own) } else { own.is_empty() }
+    }
+  }
+}
+
+// Whether these are just the markets that a company reaches.
+spec fn are_markets_under(links: [Link], top: Int, history: History, known: Span) -> Bool {
+  every market: Int {
+    every day in known.first..=known.last {
+      is_linked(links, market, day) == history.reaches(top, market, day)
     }
   }
 }
@@ -116,6 +155,81 @@ fn periods_of<T: Copy + Owned + Equal>(
   by_company
 }
 
+spec fn is_owned(periods: [Period<Int?>], owner_id: Int, day: Int) -> Bool {
+  any period in periods {
+    period.value == owner_id and period.days.first <= day <= period.days.last
+  }
+}
+
+spec fn lists(
+  subsidiaries: Map<Int, List<Link>>,
+  owner_id: Int,
+  company_id: Int,
+  day: Int,
+) -> Bool {
+  subsidiaries.has(owner_id) and is_linked(subsidiaries[owner_id], company_id, day)
+}
+
+fn add_subsidiary(
+  edit subsidiaries: Map<Int, List<Link>>,
+  company_id: Int,
+  periods: [Period<Int?>],
+) {
+  claim every owner_id: Int {
+    every id: Int {
+      every day: Int {
+        lists(subsidiaries, owner_id, id, day)
+          == (lists(old subsidiaries, owner_id, id, day)
+            or (id == company_id and is_owned(periods, owner_id, day)))
+      }
+    }
+  }
+
+  for at, period in periods {
+    invariant every owner_id: Int {
+      every id: Int {
+        every day: Int {
+          lists(subsidiaries, owner_id, id, day)
+            == (lists(old subsidiaries, owner_id, id, day)
+              or (id == company_id and is_owned(periods[..at], owner_id, day)))
+        }
+      }
+    }
+
+    add_link(
+      edit subsidiaries.get_or_insert(period.value else continue, []),
+      company_id,
+      period.days,
+    )
+  }
+}
+
+fn subsidiaries_of(owners: Map<Int, List<Period<Int?>>>) -> Map<Int, List<Link>> {
+  claim every owner_id: Int {
+    every id: Int {
+      every day: Int {
+        lists(result, owner_id, id, day) == (owners.has(id) and is_owned(owners[id], owner_id, day))
+      }
+    }
+  }
+
+  var subsidiaries = Map<Int, List<Link>>()
+  for company_id, periods in owners {
+    invariant every owner_id: Int {
+      every id: Int {
+        every day: Int {
+          lists(subsidiaries, owner_id, id, day)
+            == (owners.has(id) and not _rest.has(id) and is_owned(owners[id], owner_id, day))
+        }
+      }
+    }
+
+    add_subsidiary(edit subsidiaries, company_id, periods)
+  }
+
+  subsidiaries
+}
+
 pub fn Register.new(
   since: DayNumber,
   owners: [Dated<Int?>],
@@ -125,19 +239,11 @@ pub fn Register.new(
   claim every day: DayNumber { result.known.has(day) == (day >= since) }
 
   owner_periods = periods_of<Int?>(owners, none)
-  var subsidiaries = Map<Int, List<Link>>()
-  for company_id, periods in owner_periods {
-    for period in periods {
-      owner_id = period.value else continue
-      subsidiaries.get_or_insert(owner_id, []).push(Link { id: company_id, days: period.days })
-    }
-  }
-
   Register {
     history: proof_only(History { owners, markets }),
     known: Span { ..all_time, first: since },
+    subsidiaries: subsidiaries_of(owner_periods),
     owners: owner_periods,
-    subsidiaries,
     markets: periods_of<List<Int>>(markets, []),
   }
 }
@@ -319,19 +425,95 @@ pub fn Register.has_loop_above(self, company_id: Int) -> Bool {
   @groups_of(company_id) is none
 }
 
-// Returns the markets that a company is in, itself or through any that it owns.
-fn Register.markets_under(self, top: Int) -> List<Link> {
-  var found = List<Link>(), pending: List<Link> = [Link { id: top, days: @known }]
-  while pending.pop() is some(member) {
-    for period in @markets.get(member.id) else [] {
-      days = period.days.overlap(member.days)
-      if not days.is_empty() { found += period.value.map(id => Link { id, days }) }
+fn Register.add_own_markets(self, member: Link, edit found: List<Link>) {
+  claim every day in @known.first..=@known.last {
+    every market: Int {
+      is_linked(found, market, day)
+        == (is_linked(old found, market, day)
+          or (member.days.has(day) and @history.own_markets(member.id, day).has(market)))
+    }
+  }
+
+  periods = @markets.get(member.id) else return
+  for at, period in periods {
+    invariant every day: Int {
+      every market: Int {
+        is_linked(found, market, day)
+          == (is_linked(old found, market, day)
+            or (member.days.has(day)
+              and any done in periods[..at] { done.days.has(day) and done.value.has(market) }))
+      }
     }
 
-    for subsidiary in @subsidiaries.get(member.id) else [] {
-      days = subsidiary.days.overlap(member.days)
-      if not days.is_empty() { pending.push(Link { id: subsidiary.id, days }) }
+    days = period.days.overlap(member.days)
+    if not days.is_empty() { found += period.value.map(id => Link { id, days }) }
+  }
+}
+
+fn Register.add_subsidiaries(self, member: Link, edit pending: List<Link>) {
+  claim every day in @known.first..=@known.last {
+    every id: Int {
+      is_linked(pending, id, day)
+        == (is_linked(old pending, id, day)
+          or (member.days.has(day) and @history.owner(id, day) == member.id))
     }
+  }
+
+  subsidiaries = @subsidiaries.get(member.id) else return
+  for at, subsidiary in subsidiaries {
+    invariant every day: Int {
+      every id: Int {
+        is_linked(pending, id, day)
+          == (is_linked(old pending, id, day)
+            or (member.days.has(day) and is_linked(subsidiaries[..at], id, day)))
+      }
+    }
+
+    add_link(edit pending, subsidiary.id, subsidiary.days.overlap(member.days))
+  }
+}
+
+spec fn any_reaches(members: [Link], history: History, market: Int, day: Int) -> Bool {
+  any id: Int {
+    is_linked(members, id, day) and history.reaches(id, market, day)
+  }
+}
+
+// Returns the markets that a company is in, itself or through any that it owns.
+fn Register.markets_under(self, top: Int) -> List<Link> {
+  claim are_markets_under(result, top, @history, @known)
+
+  var found = List<Link>(), pending: List<Link> = [Link { id: top, days: @known }]
+  while not pending.is_empty() {
+    invariant every day in @known.first..=@known.last {
+      every market: Int {
+        @history.reaches(top, market, day)
+          == (is_linked(found, market, day) or any_reaches(pending, @history, market, day))
+      }
+    }
+
+    spec waiting = pending
+    member = pending.remove(pending.size - 1)
+    prove every day: Int {
+      every id: Int {
+        is_linked(waiting, id, day)
+          == (is_linked(pending, id, day) or (id == member.id and member.days.has(day)))
+      }
+    }
+
+    prove every day: Int {
+      every market: Int {
+        @history.reaches(member.id, market, day)
+          == (@history.own_markets(member.id, day).has(market) or any id: Int {
+            @history.owner(id, day) == member.id and @history.reaches(id, market, day)
+          })
+      }
+    } by {
+      history.reaches_through_subsidiaries(@history, member.id, market, day)
+    }
+
+    @add_own_markets(member, edit found)
+    @add_subsidiaries(member, edit pending)
   }
 
   merged(found)
@@ -339,8 +521,24 @@ fn Register.markets_under(self, top: Int) -> List<Link> {
 
 // Joins the links to one id whose days overlap or touch.
 fn merged(links: [Link]) -> List<Link> {
+  claim every id: Int {
+    every day: Int { is_linked(result, id, day) == is_linked(links, id, day) }
+  }
+
+  sorted = links.sorted_by(link => (link.id, link.days.first))
   var joined = List<Link>()
-  for link in links.sorted_by(link => (link.id, link.days.first)) {
+  for at, link in sorted {
+    invariant every id: Int {
+      every day: Int {
+        is_linked(joined, id, day) == is_linked(sorted[..at], id, day)
+      }
+    }
+
+    // So a link that's joined to the last one never begins before it.
+    invariant if joined.last() is some(last) {
+      every later in sorted[at..] { later.id != last.id or last.days.first <= later.days.first }
+    }
+
     if edit joined.last() is some(last)
         and last.id == link.id
         and link.days.first <= last.days.last + 1 {
