@@ -129,3 +129,70 @@ proof fn is_under_a_subsidiary(history: History, member: Int, top: Int, day: Int
     is_under_by(history, member, Levels { count: levels.count + 1 }, top, day)
   }
 }
+
+proof fn chain_joins(
+  history: History,
+  company_id: Int,
+  levels: Int,
+  owner_id: Int,
+  more: Int,
+  day: Int,
+) {
+  require levels >= 0, more >= 0, history.above(company_id, levels, day) == owner_id
+  claim history.above(company_id, levels + more, day) == history.above(owner_id, more, day)
+}
+
+proof fn owner_shares_the_group(
+  history: History,
+  company_id: Int,
+  owner_id: Int,
+  group: Int,
+  day: Int,
+) {
+  require history.is_under(company_id, owner_id, day), history.is_in_group(company_id, group, day)
+  claim history.is_in_group(owner_id, group, day)
+
+  prove every low: Levels {
+    every high: Levels {
+      if low.count >= 0
+          and high.count >= 0
+          and history.above(company_id, low.count, day) == owner_id
+          and history.above(company_id, high.count, day) == group {
+        history.is_under(owner_id, group, day)
+      }
+    }
+  } by {
+    if high.count < low.count {
+      stays_ended(history, company_id, high.count + 1, low.count, day)
+    }
+
+    chain_joins(history, company_id, low.count, owner_id, high.count - low.count, day)
+    is_under_by(history, owner_id, Levels { count: high.count - low.count }, group, day)
+  }
+}
+
+proof fn has_one_group(history: History, company_id: Int, day: Int) {
+  claim every one: Int {
+    every other: Int {
+      if history.is_in_group(company_id, one, day) and history.is_in_group(company_id, other, day) {
+        one == other
+      }
+    }
+  } by {
+    owner_shares_the_group(history, company_id, one, other, day)
+    chain_ends(history, one, 1, other, day)
+  }
+}
+
+proof fn stakes_are_real(history: History, stakes: Stakes, company_id: Int, day: Int) {
+  require history.are_stakes_of(stakes, company_id, day)
+  claim every market, held in stakes {
+    every stake in held {
+      if stake.days.first <= day <= stake.days.last {
+        has_stake(stakes, market, stake.group, day)
+          and history.is_in_group(company_id, stake.group, day)
+          and history.reaches(stake.group, market, day)
+      }
+    }
+  }
+}

@@ -8,6 +8,12 @@ pub data Stake { group: Int, days: Span }
 // A company's stakes, by the market's id.
 pub type Stakes = Map<Int, List<Stake>>
 
+pub spec fn has_stake(stakes: Stakes, market: Int, group: Int, day: Int) -> Bool {
+  stakes.has(market) and any stake in stakes[market] {
+    stake.group == group and stake.days.first <= day <= stake.days.last
+  }
+}
+
 spec fn compete_in_market(ours: [Stake], theirs: [Stake], day: Int) -> Bool {
   any our in ours {
     any their in theirs {

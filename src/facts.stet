@@ -1,12 +1,12 @@
 // Reads what the rules need. They need other clients' rows whoever is asking, so nothing that's
 // returned here may be sent to a scheduler as it is.
 import sql { Row }
-import time { Date }
+import time { Date, DayNumber }
 import server/db { Tx }
 import ./access { Ownerships }
 import ./availability { Booked, Member }
 import ./competition { Stakes }
-import ./history { Dated }
+import ./history { Dated, History }
 import ./promises { WaitingDays, Work }
 import ./register { Register }
 import ./spans { Span }
@@ -61,6 +61,14 @@ fn owner_records(edit tx: Tx, company_ids: [Int], since: Date) -> List<Dated<Int
 
 // Whether a company's owners go round in a loop, on this day or a later one.
 pub fn has_loop_above(edit tx: Tx, company_id: Int, since: Date) -> Bool {
+  claim if succeeds {
+    any owner_records(_, _, _) returned owners {
+      result or every day: DayNumber {
+        day < since.day_number() or History { owners, markets: [] }.has_group(company_id, day)
+      }
+    }
+  }
+
   chain = with_owners(edit tx, [company_id], since)
   Register(since.day_number(), owner_records(edit tx, chain, since), []).has_loop_above(company_id)
 }
@@ -80,11 +88,24 @@ fn market_records(edit tx: Tx, company_ids: [Int]) -> List<Dated<List<Int>>> {
 
 // Returns each client's stakes, from this day on.
 pub fn stakes_of(edit tx: Tx, client_ids: [Int], since: Date) -> Map<Int, Frozen<Stakes>> {
+  claim if succeeds {
+    any owner_records(_, _, _) returned owners {
+      any market_records(_, _) returned markets {
+        every id in client_ids {
+          result.has(id) and every day: DayNumber {
+            day < since.day_number()
+              or History { owners, markets }.are_stakes_of(result[id], id, day)
+          }
+        }
+      }
+    }
+  }
+
   clients = Set.of(client_ids).keys()
   family = with_subsidiaries(edit tx, with_owners(edit tx, clients, since), since)
   owners = owner_records(edit tx, family, since)
   var register = Register(since.day_number(), owners, market_records(edit tx, family))
-  Map.of(clients, id => (id, register.stakes(id)))
+  register.stakes_of_each(clients)
 }
 
 data WorkRow is Row { client_id: Int, first_day: Date, last_day: Date, waiting_days: WaitingDays? }

@@ -2,6 +2,8 @@
 // proved against, so it's written to be obvious, and none of it is built.
 part chains
 
+import ./competition { Stakes, compete, has_stake }
+
 // A record holds from its day until the company's next record of that kind.
 pub data Dated<T> { company_id: Int, since: Int, value: T }
 
@@ -91,4 +93,87 @@ pub spec fn History.reaches(self, top: Int, market: Int, day: Int) -> Bool {
   any member: Int {
     @is_under(member, top, day) and @own_markets(member, day).has(market)
   }
+}
+
+// Two companies compete if they're in different groups, and both groups are in one market.
+pub spec fn History.are_rivals(self, one: Int, other: Int, day: Int) -> Bool {
+  any ours: Int {
+    any theirs: Int {
+      @is_in_group(one, ours, day)
+        and @is_in_group(other, theirs, day)
+        and ours != theirs
+        and any market: Int {
+          @reaches(ours, market, day) and @reaches(theirs, market, day)
+        }
+    }
+  }
+}
+
+// Whether the stakes have the company's group in each of that group's markets, and nothing else.
+pub spec fn History.are_stakes_of(self, stakes: Stakes, company_id: Int, day: Int) -> Bool {
+  every market: Int {
+    every group: Int {
+      has_stake(stakes, market, group, day)
+        == (@is_in_group(company_id, group, day) and @reaches(group, market, day))
+    }
+  }
+}
+
+// The rules about promises only look at stakes. This carries them over to the records.
+pub proof fn stakes_show_who_competes(
+  history: History,
+  one: Int,
+  other: Int,
+  ours: Stakes,
+  theirs: Stakes,
+  day: Int,
+) {
+  require history.are_stakes_of(ours, one, day), history.are_stakes_of(theirs, other, day)
+  claim compete(ours, theirs, day) == history.are_rivals(one, other, day)
+
+  stakes_are_real(history, ours, one, day)
+  stakes_are_real(history, theirs, other, day)
+}
+
+// Nobody is kept from a client by a promise to that same client, or to one with the same owner.
+pub proof fn one_group_never_competes(
+  history: History,
+  one: Int,
+  other: Int,
+  owner_id: Int,
+  day: Int,
+) {
+  require history.is_under(one, owner_id, day), history.is_under(other, owner_id, day)
+  claim not history.are_rivals(one, other, day)
+
+  prove every group: Int {
+    if history.is_in_group(one, group, day) { history.is_in_group(owner_id, group, day) }
+  } by {
+    owner_shares_the_group(history, one, owner_id, group, day)
+  }
+
+  prove every group: Int {
+    if history.is_in_group(other, group, day) { history.is_in_group(owner_id, group, day) }
+  } by {
+    owner_shares_the_group(history, other, owner_id, group, day)
+  }
+
+  has_one_group(history, owner_id, day)
+}
+
+// A client stays protected whoever buys it or its competitor, as long as the buyers differ.
+pub proof fn a_sale_is_no_way_out(
+  history: History,
+  client: Int,
+  rival: Int,
+  market: Int,
+  day: Int,
+) {
+  require history.own_markets(client, day).has(market), history.own_markets(rival, day).has(market)
+  require history.has_group(client, day), history.has_group(rival, day)
+  require every id: Int {
+    not (history.is_under(client, id, day) and history.is_under(rival, id, day))
+  }
+
+  claim history.are_rivals(client, rival, day)
 }

@@ -2,7 +2,7 @@
 // its day until the company's next record of that kind. Before its first, a company has no owner
 // and is in no market.
 import time { DayNumber }
-import ./competition { Stake, Stakes }
+import ./competition { Stake, Stakes, has_stake }
 import ./history { Dated, History, Levels, last_begun, value_on }
 import ./spans { Span }
 
@@ -50,6 +50,11 @@ pub type Register {
   claim has_owners(@owners, @history, @known)
   claim has_subsidiaries(@subsidiaries, @history, @known)
   claim has_markets(@markets, @history, @known)
+  // What has been kept is never wrong.
+  claim every top, links in @group_markets { are_markets_under(links, top, @history, @known) }
+  claim every groups, stakes in @stakes_by_groups {
+    are_stakes_in(stakes, groups, @history, @known)
+  }
 
 spec fn has_owners(owners: Map<Int, List<Period<Int?>>>, history: History, known: Span) -> Bool {
   every company_id: Int {
@@ -93,6 +98,17 @@ spec fn are_markets_under(links: [Link], top: Int, history: History, known: Span
   every market: Int {
     every day in known.first..=known.last {
       is_linked(links, market, day) == history.reaches(top, market, day)
+    }
+  }
+}
+
+spec fn are_stakes_in(stakes: Stakes, groups: [Link], history: History, known: Span) -> Bool {
+  every day in known.first..=known.last {
+    every market: Int {
+      every group: Int {
+        has_stake(stakes, market, group, day)
+          == (is_linked(groups, group, day) and history.reaches(group, market, day))
+      }
     }
   }
 }
@@ -551,23 +567,75 @@ fn merged(links: [Link]) -> List<Link> {
   joined
 }
 
-fn Register.stakes_in(edit self, groups: [Link]) -> Stakes {
-  var stakes: Stakes = Map()
-  for group in groups {
-    if not @group_markets.has(group.id) { @group_markets[group.id] = @markets_under(group.id) }
-    for market in @group_markets[group.id] {
-      days = market.days.overlap(group.days)
-      if not days.is_empty() {
-        stakes.get_or_insert(market.id, []).push(Stake { group: group.id, days })
+fn add_stakes(edit stakes: Stakes, group: Link, markets: [Link]) {
+  claim every day: Int {
+    every market: Int {
+      every id: Int {
+        has_stake(stakes, market, id, day)
+          == (has_stake(old stakes, market, id, day)
+            or (id == group.id and group.days.has(day) and is_linked(markets, market, day)))
       }
     }
+  }
+
+  for at, link in markets {
+    invariant every day: Int {
+      every market: Int {
+        every id: Int {
+          has_stake(stakes, market, id, day)
+            == (has_stake(old stakes, market, id, day)
+              or (id == group.id and group.days.has(day) and is_linked(markets[..at], market, day)))
+        }
+      }
+    }
+
+    days = link.days.overlap(group.days)
+    if not days.is_empty() {
+      stakes.get_or_insert(link.id, []).push(Stake { group: group.id, days })
+    }
+  }
+}
+
+fn Register.stakes_in(edit self, groups: [Link]) -> Stakes {
+  claim are_stakes_in(result, groups, @history, @known)
+
+  var stakes: Stakes = Map()
+  for at, group in groups {
+    invariant are_stakes_in(stakes, groups[..at], @history, @known)
+
+    if not @group_markets.has(group.id) { @group_markets[group.id] = @markets_under(group.id) }
+    add_stakes(edit stakes, group, @group_markets[group.id])
   }
 
   stakes
 }
 
-pub fn Register.stakes(edit self, company_id: Int) -> Frozen<Stakes> {
+fn Register.stakes(edit self, company_id: Int) -> Frozen<Stakes> {
+  claim identical(@history, old @history) and @known == old @known
+  claim every day in @known.first..=@known.last { @history.are_stakes_of(result, company_id, day) }
+
   groups = @groups_of(company_id) else panic("no loop of owners is ever saved")
   if not @stakes_by_groups.has(groups) { @stakes_by_groups[groups] = Frozen.of(@stakes_in(groups)) }
   @stakes_by_groups[groups]
+}
+
+pub fn Register.stakes_of_each(edit self, company_ids: [Int]) -> Map<Int, Frozen<Stakes>> {
+  claim identical(@history, old @history) and @known == old @known
+  claim every id in company_ids {
+    result.has(id)
+      and every day in @known.first..=@known.last { @history.are_stakes_of(result[id], id, day) }
+  }
+
+  var found = Map<Int, Frozen<Stakes>>()
+  for at, company_id in company_ids {
+    invariant identical(@history, old @history) and @known == old @known
+    invariant every id in company_ids[..at] {
+      found.has(id)
+        and every day in @known.first..=@known.last { @history.are_stakes_of(found[id], id, day) }
+    }
+
+    found[company_id] = @stakes(company_id)
+  }
+
+  found
 }
