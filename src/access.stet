@@ -51,6 +51,8 @@ pub Admin is verbs.Caller<Text> {
   checks = ["admin"]
 
   fn admit(take by: SignedIn<Text>, _given: (), edit _tx: NoDatabase) -> Admin {
+    claim succeeds == (by.role == Int(Role.admin))
+
     _ = role_among(by, [:admin])
     Admin {}
   }
@@ -63,6 +65,8 @@ pub Compliance is verbs.Caller<Text> {
   checks = ["compliance"]
 
   fn admit(take by: SignedIn<Text>, _given: (), edit _tx: NoDatabase) -> Compliance {
+    claim succeeds == (by.role == Int(Role.compliance))
+
     _ = role_among(by, [:compliance])
     Compliance {}
   }
@@ -75,6 +79,8 @@ pub Insider is verbs.Caller<Text> {
   checks = ["partner or compliance"]
 
   fn admit(take by: SignedIn<Text>, _given: (), edit _tx: NoDatabase) -> Insider {
+    claim succeeds == (by.role == Int(Role.partner) or by.role == Int(Role.compliance))
+
     _ = role_among(by, [:partner, :compliance])
     Insider {}
   }
@@ -87,6 +93,8 @@ pub Partner is verbs.Caller<Text> {
   checks = ["partner"]
 
   fn admit(take by: SignedIn<Text>, _given: (), edit _tx: NoDatabase) -> Partner {
+    claim succeeds == (by.role == Int(Role.partner))
+
     _ = role_among(by, [:partner])
     Partner {}
   }
@@ -106,6 +114,12 @@ pub Viewer is verbs.Caller<Text> {
   checks = ["scheduler, partner or compliance"]
 
   fn admit(take by: SignedIn<Text>, _given: (), edit _tx: NoDatabase) -> Viewer {
+    claim succeeds
+      == (by.role == Int(Role.scheduler)
+        or by.role == Int(Role.partner)
+        or by.role == Int(Role.compliance))
+    claim if succeeds { Int(result.role) == by.role }
+
     viewer_among(by, [:scheduler, :partner, :compliance])
   }
 }
@@ -117,6 +131,9 @@ pub Booker is verbs.Caller<Text> {
   checks = ["scheduler or partner"]
 
   fn admit(take by: SignedIn<Text>, _given: (), edit _tx: NoDatabase) -> Booker {
+    claim succeeds == (by.role == Int(Role.scheduler) or by.role == Int(Role.partner))
+    claim if succeeds { Int(result.viewer.role) == by.role }
+
     Booker { viewer: viewer_among(by, [:scheduler, :partner]) }
   }
 }
