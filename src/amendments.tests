@@ -50,3 +50,17 @@ test "a longer promise and a competitor's booking that arrive at once aren't bot
     expect statuses == [204, 409] or statuses == [409, 201]
   })
 }
+
+test "a promise can't be lengthened if any of its team would break it, whenever they began" {
+  with_server(() => {
+    Airlines { staff, acme, bolt, ann, bo, .. } = Airlines()
+    id = staff.add_engagement(acme, 0)
+    _ = staff.book_one(id, ann, "2027-06-01", "2027-06-01")
+    _ = staff.book_one(id, bo, "2027-04-01", "2027-04-01")
+    _ = staff.book_one(staff.add_engagement(bolt, none), bo, "2027-04-10", "2027-04-12")
+
+    expect staff.set_promise(id, 30).json_at("breaches")
+      == `[{"person_id":2,"day":"2027-04-10","promised":{"booking_id":2,"engagement_id":1},`
+        + `"broken_by":{"booking_id":3,"engagement_id":2}}]`
+  })
+}

@@ -100,3 +100,21 @@ test "canceling frees a person, but not once the work may have begun" {
     expect staff.free_from(rival, bo, "2027-03-02") == "2027-04-01"
   })
 }
+
+test "a cancel that arrives with a record of actual work doesn't wipe that out" {
+  with_server(() => {
+    Airlines { staff, acme, bolt, ann, .. } = Airlines()
+    booking = staff.book_one(staff.add_engagement(acme, 30), ann, "2027-03-10", "2027-03-10")
+    canceler = each(0, 1)
+    statuses = tasks.map_index(2, i => {
+      if i == canceler {
+        return staff.scheduler.post("/bookings/{booking}/cancel", "").status()
+      }
+
+      staff.record_work(booking, "2027-03-01", "2027-03-01").status()
+    })
+
+    expect statuses[1 - canceler] == 204 and statuses[canceler] is 204 | 409
+    expect staff.free_from(staff.add_engagement(bolt, none), ann, "2027-03-01") == "2027-04-01"
+  })
+}
