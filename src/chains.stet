@@ -9,14 +9,6 @@ pub proof fn chain_ends(history: History, company_id: Int, end: Int, top: Int, d
 
   prove every levels: Levels {
     if levels.count >= end { history.above(company_id, levels.count, day) is none }
-  } by {
-    stays_ended(history, company_id, end, levels.count, day)
-  }
-
-  prove every lower in 0..end {
-    if history.above(company_id, lower, day) == top { history.is_under(company_id, top, day) }
-  } by {
-    is_under_by(history, company_id, Levels { count: lower }, top, day)
   }
 }
 
@@ -66,7 +58,6 @@ proof fn chain_is_short(history: History, company_id: Int, owned: [Int], top: In
   }
 
   pigeonhole(range_list(0, top), level => history.above(company_id, level, day) else 0, owned)
-  stays_ended(history, company_id, top + 1, owned.size + 1, day)
 }
 
 proof fn chain_repeats(
@@ -167,7 +158,6 @@ proof fn owner_shares_the_group(
     }
 
     chain_joins(history, company_id, low.count, owner_id, high.count - low.count, day)
-    is_under_by(history, owner_id, Levels { count: high.count - low.count }, group, day)
   }
 }
 

@@ -131,6 +131,7 @@ pub proof fn stakes_show_who_competes(
   require history.are_stakes_of(ours, one, day), history.are_stakes_of(theirs, other, day)
   claim compete(ours, theirs, day) == history.are_rivals(one, other, day)
 
+  // On both sides, each stake's group is the company's own, and is in that market.
   stakes_are_real(history, ours, one, day)
   stakes_are_real(history, theirs, other, day)
 }
@@ -146,12 +147,14 @@ pub proof fn one_group_never_competes(
   require history.is_under(one, owner_id, day), history.is_under(other, owner_id, day)
   claim not history.are_rivals(one, other, day)
 
+  // The first company's group is the owner's.
   prove every group: Int {
     if history.is_in_group(one, group, day) { history.is_in_group(owner_id, group, day) }
   } by {
     owner_shares_the_group(history, one, owner_id, group, day)
   }
 
+  // So is the second's, and the owner has only one.
   prove every group: Int {
     if history.is_in_group(other, group, day) { history.is_in_group(owner_id, group, day) }
   } by {

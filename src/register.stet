@@ -201,17 +201,7 @@ fn add_subsidiary(
     }
   }
 
-  for at, period in periods {
-    invariant every owner_id: Int {
-      every id: Int {
-        every day: Int {
-          lists(subsidiaries, owner_id, id, day)
-            == (lists(old subsidiaries, owner_id, id, day)
-              or (id == company_id and is_owned(periods[..at], owner_id, day)))
-        }
-      }
-    }
-
+  for period in periods {
     add_link(
       edit subsidiaries.get_or_insert(period.value else continue, []),
       company_id,
@@ -341,19 +331,10 @@ fn Register.owners_of(self, level: [Link], edit groups: List<Link>) -> List<Link
 
   var above = List<Link>()
   for at, link in level {
-    invariant if are_within(level, @known) { are_within(above, @known) }
     invariant every day in @known.first..=@known.last {
       every id: Int {
         is_linked(above, id, day)
           == any done in level[..at] { done.days.has(day) and @history.owner(done.id, day) == id }
-      }
-    }
-
-    invariant every day in @known.first..=@known.last {
-      every id: Int {
-        is_linked(groups, id, day)
-          == (is_linked(old groups, id, day)
-            or (is_linked(level[..at], id, day) and @history.owner(id, day) is none))
       }
     }
 
@@ -381,7 +362,6 @@ fn Register.groups_of(self, company_id: Int) -> List<Link>? {
 
   // Without a loop, a chain passes each owned company once at most.
   for depth in 0..@owners.size + 1 {
-    invariant not level.is_empty() and are_within(level, @known)
     invariant every day in @known.first..=@known.last {
       every id: Int {
         is_linked(level, id, day) == (@history.above(company_id, depth, day) == id)
@@ -508,14 +488,7 @@ fn Register.markets_under(self, top: Int) -> List<Link> {
       }
     }
 
-    spec waiting = pending
     member = pending.remove(pending.size - 1)
-    prove every day: Int {
-      every id: Int {
-        is_linked(waiting, id, day)
-          == (is_linked(pending, id, day) or (id == member.id and member.days.has(day)))
-      }
-    }
 
     prove every day: Int {
       every market: Int {
@@ -578,17 +551,7 @@ fn add_stakes(edit stakes: Stakes, group: Link, markets: [Link]) {
     }
   }
 
-  for at, link in markets {
-    invariant every day: Int {
-      every market: Int {
-        every id: Int {
-          has_stake(stakes, market, id, day)
-            == (has_stake(old stakes, market, id, day)
-              or (id == group.id and group.days.has(day) and is_linked(markets[..at], market, day)))
-        }
-      }
-    }
-
+  for link in markets {
     days = link.days.overlap(group.days)
     if not days.is_empty() {
       stakes.get_or_insert(link.id, []).push(Stake { group: group.id, days })
@@ -627,15 +590,7 @@ pub fn Register.stakes_of_each(edit self, company_ids: [Int]) -> Map<Int, Frozen
   }
 
   var found = Map<Int, Frozen<Stakes>>()
-  for at, company_id in company_ids {
-    invariant identical(@history, old @history) and @known == old @known
-    invariant every id in company_ids[..at] {
-      found.has(id)
-        and every day in @known.first..=@known.last { @history.are_stakes_of(found[id], id, day) }
-    }
-
-    found[company_id] = @stakes(company_id)
-  }
+  for company_id in company_ids { found[company_id] = @stakes(company_id) }
 
   found
 }

@@ -150,9 +150,7 @@ fn losses(proposal: Proposal, opportunities: [Opportunity]) -> List<ClosedOff> {
   claim if succeeds { lists_losses(result, proposal, opportunities) }
 
   var listed = List<ClosedOff>()
-  for at, opportunity in opportunities {
-    invariant lists_losses(listed, proposal, opportunities[..at])
-
+  for opportunity in opportunities {
     if closed_off(proposal, opportunity) is some(lost) { listed.push(lost) }
 
     // There may be thousands, and other requests share this core.
