@@ -7,7 +7,7 @@ import server/http
 import server/verbs { Verbs }
 import ./access { Partner }
 import ./availability { Booked, Member }
-import ./breaches { Breach }
+import ./breaches { Breach, max_listed }
 import ./facts
 import ./promises { WaitingDays, Work, breaks, first_new_breach }
 
@@ -17,7 +17,9 @@ pub fn add_routes(edit router: http.Router<Text>) {
 
 // A null withdraws the promise.
 data NewPromise is Json { waiting_days: WaitingDays?? }
-data Refusal is Json { error: Literal, code: Literal, breaches: List<Breach> }
+
+type Refusal is Json { error: Literal, code: Literal, breaches: List<Breach> }
+  claim @breaches.size <= max_listed
 
 // Whether `other` would break the promise on this day with this wait, and doesn't with the current
 // one.

@@ -18,6 +18,9 @@ pub data Party is Json { booking_id: Int, engagement_id: Int }
 // From `day` on, the person's work on `broken_by` breaks the promise that came with `promised`.
 pub data Breach is Json { person_id: Int, day: Date, promised: Party, broken_by: Party }
 
+// There can be a breach for each pair of a person's bookings, so no reply lists more than this.
+pub const max_listed = 100
+
 pub spec fn Breach.names(self, person_id: Int, promised: Booked, broken_by: Booked) -> Bool {
   @person_id == person_id
     and @promised.booking_id == promised.booking_id
@@ -71,12 +74,13 @@ fn breaches_of(member: Member, since: Int) -> List<Breach> {
 
 // `after` is the last page's `next`, which is a person's id.
 data Wanted is http.Query { since: Day? = none, after: Int = 0 }
-data BreachPage is Json { items: List<Breach>, next: Int? }
 
-const page_size = 100
+type BreachPage is Json { items: List<Breach>, next: Int? }
+  claim @items.size <= max_listed
+
 const people_per_read = 50
 
-// A page ends between two people, so it may have more than `page_size`. It's only empty if there
+// A page ends between two people, so it may have more than `max_listed`. It's only empty if there
 // are no more breaches.
 fn list_breaches(insider: Insider, edit tx: Tx, wanted: Wanted) -> BreachPage {
   since = wanted.since else fields.today()
@@ -88,7 +92,7 @@ fn list_breaches(insider: Insider, edit tx: Tx, wanted: Wanted) -> BreachPage {
     after = ids.last() else return BreachPage { items, next: none }
     for member in facts.schedules(edit tx, ids, since) {
       items += breaches_of(member, since.day_number())
-      if items.size >= page_size { return BreachPage { items, next: member.person_id } }
+      if items.size >= max_listed { return BreachPage { items, next: member.person_id } }
     }
   }
 }

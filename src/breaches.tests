@@ -1,6 +1,6 @@
 import keys
-import server/scenarios
-import ./firm { Airlines, with_server }
+import server/scenarios { Reply }
+import ./firm { Airlines, Firm, with_server }
 
 with scenarios
 with Keys, keys.KeyChecks = firm.fake_keys()
@@ -50,4 +50,55 @@ test "pages of breaches miss nobody" {
     expect first.int_at("items.size") == 100 and second.int_at("items.size") == 20
     expect second.int_at("items.0.person_id") == people[100] and not second.body.contains("next")
   })
+}
+
+test "pages list each breach once, 100 at a time, however they're spread over people and bookings" {
+  set_time_limit(120s)
+
+  // The number of people, and how often each is booked for Acme and for Corn.
+  (size, for_acme, for_corn) = each((1, 1, 105), (1, 105, 1), (1, 10, 10), (2, 11, 11), (9, 3, 7))
+  with_server(() => {
+    Airlines { staff, acme, bolt, corn, .. } = Airlines()
+    people = List.filled_by(size, at => at).map(at => staff.add_person("Leader {at}"))
+    promised = book_often(staff, staff.add_engagement(acme, 90), people, for_acme)
+    later = staff.add_engagement(corn, none)
+    breaking = book_often(staff, later, people, for_corn)
+    _ = staff.set_owner(corn, "2027-03-01", bolt)
+
+    var expected = List<(Int, Int, Int)>()
+    for (person, id) in promised.sorted() {
+      expected += breaking.filter(other => other.0 == person).map(other => (person, id, other.1))
+    }
+
+    var page = staff.compliance.get("/breaches")
+    for chunk in expected.chunks(100) {
+      expect pairs_in(page, "items") == chunk
+      if chunk.size == 100 {
+        page = staff.compliance.get("/breaches?after={page.text_at("next")}")
+      }
+    }
+
+    expect page.int_at("items.size") == expected.size % 100 and not page.body.contains("next")
+
+    // A promise to Corn would be broken by the same pairs, the other way round.
+    reversed = expected.map(((person, one, other)) => (person, other, one)).sorted()
+    expect pairs_in(staff.set_promise(later, 0), "breaches") == reversed[..100]
+  })
+}
+
+// Returns the person and the id of each booking.
+fn book_often(staff: Firm, engagement: Int, people: List<Int>, times: Int) -> List<(Int, Int)> {
+  var booked = List<(Int, Int)>()
+  for _ in 0..times {
+    reply = firm.book(staff.scheduler, engagement, people, "2027-04-01", "2027-04-01")
+    for at, person in people { booked.push((person, reply.int_at("bookings.{at}.id"))) }
+  }
+
+  booked
+}
+
+// Returns each breach's person, the booking whose promise is broken, and the one that breaks it.
+fn pairs_in(reply: Reply, list: Str) -> List<(Int, Int, Int)> {
+  found = json.decode<List<Breach>>(reply.json_at(list))
+  found.map(breach => (breach.person_id, breach.promised.booking_id, breach.broken_by.booking_id))
 }
