@@ -57,14 +57,14 @@ The roles are **a**dmin, **c**ompliance, **p**artner and **s**cheduler. A schedu
 | `GET /schedulers` | p | Lists those whom an engagement can be handed to |
 | `POST /engagements` | p | `client_id`, `title`, the expected `first_day` and `last_day`, `waiting_days` (null for no promise), and optionally `scheduler_id` |
 | `PATCH /engagements/:id` | p | Any of `title`, `first_day`, `last_day`, `scheduler_id`, `is_open` |
-| `PUT /engagements/:id/promise` | p | `waiting_days`. It's 409 if confirmed work would break the new promise |
+| `PUT /engagements/:id/promise` | p | `waiting_days`. It's 409, with the first 100 `breaches`, if confirmed work would break the new promise |
 | `POST /engagements/:id/check` | c p s | `person_ids`, `first_day`, `last_day`. Says who is free, when the others will be and what would be closed off. It saves nothing |
 | `POST /engagements/:id/bookings` | p s | The same body. Books the whole team, or is 409 `cooling_off` |
 | `POST /bookings/:id/cancel` | p s | Cancels a booking before its first day |
 | `PUT /bookings/:id/work` | p | The `first_day` and `last_day` actually worked. `DELETE` records that no work was done |
 | `POST /engagements/:id/work` | p | `person_id`, `first_day`, `last_day` of past work that had no booking |
 | `GET /people`, `/engagements`, `/engagements/:id`, `/bookings?engagement_id=&person_id=` | c p s | Shows them |
-| `GET /breaches?since=` | c p | Confirmed work that breaks a promise on or after that day, which is today by default |
+| `GET /breaches?since=` | c p | Confirmed work that breaks a promise on or after that day, which is today by default, 100 to a page |
 
 A list has `items`, and `next` if there may be more. Pass that as `?after=` for the following page. A write that's repeated with the same `Idempotency-Key` header is done once. `GET /healthz` needs no token.
 
@@ -89,7 +89,8 @@ A proof can't see what a SQL statement does. So these hold for whichever rows th
 - Once a booking is found, canceling it is refused exactly when it has been worked, or is booked and its first day has come. Otherwise only its status is changed.
 - Only booking and canceling use a scheduler's right to write bookings. A record of actual work that ends after today is refused.
 - A change of promise is accepted exactly when it puts none of the work that was read for its team newly in breach.
-- The breaches that are found for a person are real and have their first day, and none between two engagements is missed.
+- The breaches that are found for a person are real and have their first day, and none between two engagements is missed. If a page fills, the rest of theirs come after its last one, provided that their bookings were read in order of id.
+- No page or refused promise lists more than 100 breaches.
 - Each kind of caller, such as `Partner`, lets in just its own roles.
 
 This is checked at run time, on every booking: the rows that the insert returns have the engagement, people and days that were judged. If they don't, the request panics and is rolled back.

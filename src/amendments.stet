@@ -38,25 +38,40 @@ spec fn can_keep(member: Member, engagement_id: Int, waiting_days: WaitingDays?)
   }
 }
 
-fn new_breaches_of(promised: Booked, member: Member, waiting_days: WaitingDays?) -> List<Breach> {
-  // Each one is real.
-  claim every breach in result {
-    any other in member.schedule {
-      breach.names(member.person_id, promised, other)
-        and newly_breaks(other.work, promised.work, waiting_days, breach.day.day_number())
-    }
+// Whether this wait would add that breach of one booking's promise.
+spec fn is_new(
+  breach: Breach,
+  promised: Booked,
+  member: Member,
+  waiting_days: WaitingDays?,
+) -> Bool {
+  any other in member.schedule {
+    breach.names(member.person_id, promised, other)
+      and newly_breaks(other.work, promised.work, waiting_days, breach.day.day_number())
   }
+}
 
-  // None is left out, or is dated after its first day.
-  claim every other in member.schedule {
+// Whether none of those that it would add is left out, or is dated after its first day.
+spec fn has_all_new(
+  listed: [Breach],
+  promised: Booked,
+  member: Member,
+  waiting_days: WaitingDays?,
+) -> Bool {
+  every other in member.schedule {
     every day: Int {
       if newly_breaks(other.work, promised.work, waiting_days, day) {
-        any breach in result {
+        any breach in listed {
           breach.names(member.person_id, promised, other) and breach.day.day_number() <= day
         }
       }
     }
   }
+}
+
+fn new_breaches_of(promised: Booked, member: Member, waiting_days: WaitingDays?) -> List<Breach> {
+  claim every breach in result { is_new(breach, promised, member, waiting_days) }
+  claim has_all_new(result, promised, member, waiting_days)
 
   amended = Work { ..copy promised.work, waiting_days }
   var found = List<Breach>()
@@ -68,19 +83,37 @@ fn new_breaches_of(promised: Booked, member: Member, waiting_days: WaitingDays?)
   found
 }
 
-fn new_breaches(member: Member, engagement_id: Int, waiting_days: WaitingDays?) -> List<Breach> {
-  claim result.is_empty() == can_keep(member, engagement_id, waiting_days)
-  claim every breach: Breach {
-    result.has(breach) == any promised in member.schedule {
-      promised.engagement_id == engagement_id
-        and new_breaches_of(promised, member, waiting_days).has(breach)
+// Returns the first of the breaches that this wait would add.
+fn new_breaches(team: [Member], engagement_id: Int, waiting_days: WaitingDays?) -> List<Breach> {
+  claim result.is_empty() == every member in team { can_keep(member, engagement_id, waiting_days) }
+  claim result.size <= max_listed
+
+  // Each one is real.
+  claim every breach in result {
+    any member in team {
+      any promised in member.schedule {
+        promised.engagement_id == engagement_id and is_new(breach, promised, member, waiting_days)
+      }
     }
   }
 
-  member.schedule.flat_map(promised => {
-    if promised.engagement_id != engagement_id { return [] }
-    new_breaches_of(promised, member, waiting_days)
-  })
+  // None is left out while there's room.
+  claim result.size == max_listed or every member in team {
+    every promised in member.schedule {
+      promised.engagement_id != engagement_id or has_all_new(result, promised, member, waiting_days)
+    }
+  }
+
+  var found = List<Breach>()
+  for member in team {
+    for promised in member.schedule {
+      if promised.engagement_id != engagement_id { continue }
+      found += new_breaches_of(promised, member, waiting_days)
+      if found.size >= max_listed { return found[..max_listed] }
+    }
+  }
+
+  found
 }
 
 // Returns the confirmed work of everyone on the engagement, from when any of them began on it.
@@ -110,8 +143,7 @@ fn change_promise(partner: Partner, edit tx: Tx, id: Int, new: NewPromise) -> ht
   claim never uses Db.write except [Tx.must_change]
 
   waiting_days = error.check_field("waiting_days", new.waiting_days, "is needed, but may be null")
-  breaches =
-    team_schedules(edit tx, partner, id).flat_map(member => new_breaches(member, id, waiting_days))
+  breaches = new_breaches(team_schedules(edit tx, partner, id), id, waiting_days)
   if not breaches.is_empty() {
     refusal = Refusal {
       error: "Confirmed work would break that promise.",

@@ -40,59 +40,159 @@ pub fn Breach.new(person_id: Int, day: Int, promised: Booked, broken_by: Booked)
   }
 }
 
-fn breaches_of(member: Member, since: Int) -> List<Breach> {
-  // Each one is real, and has its first day.
-  claim every breach in result {
-    any promised in member.schedule {
-      any other in member.schedule {
-        breach.names(member.person_id, promised, other)
-          and first_breaks(other.work, promised.work, since, breach.day.day_number())
-      }
-    }
-  }
+// Breaches are listed in this order.
+data Place { person_id: Int, promised_id: Int, broken_by_id: Int }
+Place is Ordered
 
-  // None is left out. Work on one engagement is for one client, so it isn't compared.
-  claim every promised in member.schedule {
-    every other in member.schedule {
-      every day: Int {
-        if other.engagement_id != promised.engagement_id
-            and day >= since
-            and breaks(other.work, promised.work, day) {
-          any breach in result {
-            breach.names(member.person_id, promised, other) and breach.day.day_number() <= day
-          }
-        }
-      }
-    }
-  }
-
-  member.schedule.flat_map(promised => member.schedule.filter_map(other => {
-    if other.engagement_id == promised.engagement_id { return none }
-    Breach(member.person_id, try first_breach(other.work, promised.work, since), promised, other)
-  }))
+Place is Shown {
+  fn text(self) -> Text { "{@person_id}.{@promised_id}.{@broken_by_id}" }
 }
 
-// `after` is the last page's `next`, which is a person's id.
-data Wanted is http.Query { since: Day? = none, after: Int = 0 }
+Place is FromText {
+  misfit = "has to be the value of next from an earlier page"
 
-type BreachPage is Json { items: List<Breach>, next: Int? }
+  fn read(text: Str) -> Place? {
+    [person, promised, broken_by] = text.split('.').list() else return none
+    Place {
+      person_id: try person.to_int(),
+      promised_id: try promised.to_int(),
+      broken_by_id: try broken_by.to_int(),
+    }
+  }
+}
+
+// Ids are numbered from 1.
+const start = Place { person_id: 0, promised_id: 0, broken_by_id: 0 }
+
+fn Breach.place(self) -> Place {
+  Place {
+    person_id: @person_id,
+    promised_id: @promised.booking_id,
+    broken_by_id: @broken_by.booking_id,
+  }
+}
+
+// Whether some of the member's work does break this promise, first on the breach's day.
+spec fn Breach.is_real(self, promised: Booked, member: Member, since: Int) -> Bool {
+  any other in member.schedule {
+    @names(member.person_id, promised, other)
+      and first_breaks(other.work, promised.work, since, @day.day_number())
+  }
+}
+
+// Work on one engagement is for one client, so it isn't compared.
+spec fn is_broken_by(promised: Booked, other: Booked, since: Int) -> Bool {
+  other.engagement_id != promised.engagement_id
+    and any day: Int { day >= since and breaks(other.work, promised.work, day) }
+}
+
+spec fn is_by_id(schedule: [Booked]) -> Bool {
+  every at, booked in schedule {
+    every earlier in 0..at { schedule[earlier].booking_id < booked.booking_id }
+  }
+}
+
+spec fn are_in_order(breaches: [Breach]) -> Bool {
+  every at, breach in breaches {
+    every earlier in 0..at { breaches[earlier].place() < breach.place() }
+  }
+}
+
+fn breaches_of(promised: Booked, member: Member, since: Int) -> List<Breach> {
+  claim every breach in result { breach.is_real(promised, member, since) }
+  claim every other in member.schedule {
+    if is_broken_by(promised, other, since) {
+      any breach in result { breach.names(member.person_id, promised, other) }
+    }
+  }
+
+  claim if is_by_id(member.schedule) { are_in_order(result) }
+
+  var found = List<Breach>()
+  for at, other in member.schedule {
+    invariant every breach in found {
+      any done in 0..at {
+        breach.broken_by.booking_id == member.schedule[done].booking_id
+      }
+    }
+
+    if other.engagement_id == promised.engagement_id { continue }
+    day = first_breach(other.work, promised.work, since) else continue
+    found.push(Breach(member.person_id, day, promised, other))
+  }
+
+  found
+}
+
+// Returns as many of the member's breaches after this place as there's room for. They're in order,
+// because a schedule is read in the order of its ids.
+fn breaches_after(after: Place, member: Member, since: Int, room: Size) -> List<Breach> {
+  claim result.size <= room
+  claim every breach in result {
+    breach.place() > after
+      and any promised in member.schedule { breach.is_real(promised, member, since) }
+  }
+
+  // One is only left out if there's no room, and then it's still to come after those listed.
+  claim every promised in member.schedule {
+    every other in member.schedule {
+      place = Place {
+        person_id: member.person_id,
+        promised_id: promised.booking_id,
+        broken_by_id: other.booking_id,
+      }
+
+      if place > after and is_broken_by(promised, other, since) {
+        (any breach in result { breach.names(member.person_id, promised, other) })
+          or (result.size == room
+            and (not is_by_id(member.schedule)
+              or every breach in result { breach.place() < place }))
+      }
+    }
+  }
+
+  var found = List<Breach>()
+  for at, promised in member.schedule {
+    invariant every breach in found {
+      breach.person_id == member.person_id and any done in 0..at {
+        breach.promised.booking_id == member.schedule[done].booking_id
+      }
+    }
+
+    invariant if is_by_id(member.schedule) { are_in_order(found) }
+
+    if (member.person_id, promised.booking_id) < (after.person_id, after.promised_id) { continue }
+    found += breaches_of(promised, member, since).filter(breach => breach.place() > after)
+    if found.size >= room { return found[..room] }
+  }
+
+  found
+}
+
+// `after` is the last page's `next`.
+data Wanted is http.Query { since: Day? = none, after: Place? = none }
+
+type BreachPage is Json { items: List<Breach>, next: Place? }
   claim @items.size <= max_listed
 
 const people_per_read = 50
 
-// A page ends between two people, so it may have more than `max_listed`. It's only empty if there
-// are no more breaches.
+// Every page but the last is full.
 fn list_breaches(insider: Insider, edit tx: Tx, wanted: Wanted) -> BreachPage {
-  since = wanted.since else fields.today()
-  var items = List<Breach>(), after = wanted.after
+  (since, after) = (wanted.since else fields.today(), wanted.after else start)
+  var items = List<Breach>(), first_id = after.person_id
   loop {
     ids = tx.all<Int>(
-      "select id from {insider.people()} where id > {after} order by id limit {people_per_read}"
+      "select id from {insider.people()} where id >= {first_id} order by id limit {people_per_read}"
     )
-    after = ids.last() else return BreachPage { items, next: none }
+    last_id = ids.last() else return BreachPage { items, next: none }
     for member in facts.schedules(edit tx, ids, since) {
-      items += breaches_of(member, since.day_number())
-      if items.size >= max_listed { return BreachPage { items, next: member.person_id } }
+      items += breaches_after(after, member, since.day_number(), max_listed - items.size)
+      if items.size == max_listed {
+        return BreachPage { next: items[max_listed - 1].place(), items }
+      }
     }
+
+    first_id = last_id + 1
   }
 }

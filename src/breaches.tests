@@ -46,9 +46,18 @@ test "pages of breaches miss nobody" {
 
     _ = staff.set_owner(corn, "2027-03-01", bolt)
     first = staff.compliance.get("/breaches")
-    second = staff.compliance.get("/breaches?after={first.int_at("next")}")
+    second = staff.compliance.get("/breaches?after={first.text_at("next")}")
     expect first.int_at("items.size") == 100 and second.int_at("items.size") == 20
     expect second.int_at("items.0.person_id") == people[100] and not second.body.contains("next")
+  })
+}
+
+test "a page of breaches starts after a place, or at the beginning" {
+  with_server(() => {
+    staff = Firm()
+    for (after, status) in [("", 200), ("1.2.3", 200), ("1", 400), ("1.2.x", 400)] {
+      expect staff.compliance.get("/breaches?after={after}").status() == status
+    }
   })
 }
 
