@@ -29,6 +29,8 @@ with running(port):
     subprocess.run(["psql", os.environ["DATABASE_URL"], "-q", "-c", FIRM], check=True)
     partner, compliance = token_for(port, "partner"), token_for(port, "compliance")
 
+    ok(port, partner, "PUT", "/engagements/1/promise", {"waiting_days": 60})
+
     # Once Bolt owns Corn, each booking for Corn breaks each promise to Acme.
     ok(port, compliance, "PUT", "/companies/3/owners/2000-01-01", {"owner_id": 2})
     page = ok(port, compliance, "GET", "/breaches")
