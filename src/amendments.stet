@@ -9,7 +9,7 @@ import ./access { Partner }
 import ./availability { Booked, Member }
 import ./breaches { Breach, max_listed }
 import ./facts
-import ./promises { WaitingDays, Work, breaks, first_new_breach }
+import ./promises { WaitingDays, Work, breaks, first_new_breach, is_promised }
 
 pub fn add_routes(edit router: http.Router<Text>) {
   router.change("PUT /engagements/:id/promise", change_promise)
@@ -83,6 +83,13 @@ fn new_breaches_of(promised: Booked, member: Member, waiting_days: WaitingDays?)
   found
 }
 
+spec fn lengthens(member: Member, engagement_id: Int, waiting_days: WaitingDays?) -> Bool {
+  waiting_days is some(wait) and any promised in member.schedule {
+    promised.engagement_id == engagement_id
+      and not is_promised(promised.work, promised.work.days.last + wait)
+  }
+}
+
 // Returns the first of the breaches that this wait would add.
 fn new_breaches(team: [Member], engagement_id: Int, waiting_days: WaitingDays?) -> List<Breach> {
   claim result.is_empty() == every member in team { can_keep(member, engagement_id, waiting_days) }
@@ -102,6 +109,11 @@ fn new_breaches(team: [Member], engagement_id: Int, waiting_days: WaitingDays?) 
     every promised in member.schedule {
       promised.engagement_id != engagement_id or has_all_new(result, promised, member, waiting_days)
     }
+  }
+
+  // Unless the wait grows, no work is compared, so a full schedule can't hold up the change.
+  claim if every member in team { not lengthens(member, engagement_id, waiting_days) } {
+    result.is_empty() and promises.first_breach never called
   }
 
   var found = List<Breach>()
