@@ -73,6 +73,9 @@ fn new_breaches_of(promised: Booked, member: Member, waiting_days: WaitingDays?)
   claim every breach in result { is_new(breach, promised, member, waiting_days) }
   claim has_all_new(result, promised, member, waiting_days)
 
+  wait = waiting_days else return []
+  if promised.work.waiting_days is some(current) and wait <= current { return [] }
+
   amended = Work { ..copy promised.work, waiting_days }
   var found = List<Breach>()
   for other in member.schedule {
