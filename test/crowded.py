@@ -1,8 +1,14 @@
 #!/usr/bin/env python3
 """One person has so many bookings that no reply could hold every pair of them."""
+import contextlib
+import http.client
+import json
 import os
+import select
 import subprocess
 import sys
+import time
+import urllib.request
 
 sys.dont_write_bytecode = True
 from support.service import call, ok, running, token_for
@@ -25,11 +31,25 @@ analyze engagement, booking
 
 port = int(os.environ["PORT"])
 
+
+def stays_healthy_during(token, method, path, body=None):
+    """Probes the server until it answers this request, or has worked on it for three seconds."""
+    with contextlib.closing(http.client.HTTPConnection("127.0.0.1", port)) as caller:
+        headers = {"authorization": f"Bearer {token}", "content-type": "application/json"}
+        caller.request(method, path, body and json.dumps(body), headers)
+        deadline = time.monotonic() + 3
+        while time.monotonic() < deadline and not select.select([caller.sock], [], [], 0.1)[0]:
+            # This fails with 503 once any core has been held up for a second.
+            urllib.request.urlopen(f"http://127.0.0.1:{port}/healthz", timeout=2).close()
+
+
 with running(port):
     subprocess.run(["psql", os.environ["DATABASE_URL"], "-q", "-c", FIRM], check=True)
     partner, compliance = token_for(port, "partner"), token_for(port, "compliance")
 
     ok(port, partner, "PUT", "/engagements/1/promise", {"waiting_days": 60})
+
+    stays_healthy_during(compliance, "GET", "/breaches")
 
     # Once Bolt owns Corn, each booking for Corn breaks each promise to Acme.
     ok(port, compliance, "PUT", "/companies/3/owners/2000-01-01", {"owner_id": 2})
