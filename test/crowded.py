@@ -1,6 +1,7 @@
 #!/usr/bin/env python3
 """One person has so many bookings that no reply could hold every pair of them."""
 import contextlib
+import datetime
 import http.client
 import json
 import os
@@ -49,8 +50,6 @@ with running(port):
 
     ok(port, partner, "PUT", "/engagements/1/promise", {"waiting_days": 60})
 
-    stays_healthy_during(compliance, "GET", "/breaches")
-
     # Once Bolt owns Corn, each booking for Corn breaks each promise to Acme.
     ok(port, compliance, "PUT", "/companies/3/owners/2000-01-01", {"owner_id": 2})
     page = ok(port, compliance, "GET", "/breaches")
@@ -59,3 +58,12 @@ with running(port):
 
     status, refusal = call(port, partner, "PUT", "/engagements/2/promise", {"waiting_days": 30})
     assert status == 409 and len(refusal["breaches"]) == 100, (status, refusal)
+
+    # These are all the routes that read a schedule. Without the sale, none has a breach to stop at.
+    ok(port, compliance, "DELETE", "/companies/3/owners/2000-01-01")
+    day = str(datetime.date.today() + datetime.timedelta(days=500))
+    team = {"person_ids": [1, 2], "first_day": day, "last_day": day}
+    stays_healthy_during(partner, "POST", "/engagements/1/check", team)
+    stays_healthy_during(partner, "POST", "/engagements/1/bookings", team)
+    stays_healthy_during(compliance, "GET", "/breaches")
+    stays_healthy_during(partner, "PUT", "/engagements/1/promise", {"waiting_days": 120})
