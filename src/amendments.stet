@@ -10,6 +10,7 @@ import ./availability { Booked, Member }
 import ./breaches { Breach, max_listed }
 import ./facts
 import ./promises { WaitingDays, Work, breaks, first_new_breach, is_promised }
+import ./turns { Turn }
 
 pub fn add_routes(edit router: http.Router<Text>) {
   router.change("PUT /engagements/:id/promise", change_promise)
@@ -94,37 +95,53 @@ spec fn lengthens(member: Member, engagement_id: Int, waiting_days: WaitingDays?
 }
 
 // Returns the first of the breaches that this wait would add.
-fn new_breaches(team: [Member], engagement_id: Int, waiting_days: WaitingDays?) -> List<Breach> {
-  claim result.is_empty() == every member in team { can_keep(member, engagement_id, waiting_days) }
-  claim result.size <= max_listed
+fn new_breaches(
+  edit tx: Tx,
+  team: [Member],
+  engagement_id: Int,
+  waiting_days: WaitingDays?,
+) -> List<Breach> {
+  claim if succeeds {
+    result.is_empty() == every member in team { can_keep(member, engagement_id, waiting_days) }
+  }
+
+  claim if succeeds { result.size <= max_listed } else { Turn.give_way_if_over failed _ }
 
   // Each one is real.
-  claim every breach in result {
-    any member in team {
-      any promised in member.schedule {
-        promised.engagement_id == engagement_id and is_new(breach, promised, member, waiting_days)
+  claim if succeeds {
+    every breach in result {
+      any member in team {
+        any promised in member.schedule {
+          promised.engagement_id == engagement_id and is_new(breach, promised, member, waiting_days)
+        }
       }
     }
   }
 
   // None is left out while there's room.
-  claim result.size == max_listed or every member in team {
-    every promised in member.schedule {
-      promised.engagement_id != engagement_id or has_all_new(result, promised, member, waiting_days)
+  claim if succeeds {
+    result.size == max_listed or every member in team {
+      every promised in member.schedule {
+        promised.engagement_id != engagement_id
+          or has_all_new(result, promised, member, waiting_days)
+      }
     }
   }
 
   // Unless the wait grows, no work is compared, so a full schedule can't hold up the change.
-  claim if every member in team { not lengthens(member, engagement_id, waiting_days) } {
-    result.is_empty() and promises.first_breach never called
+  claim if succeeds {
+    if every member in team { not lengthens(member, engagement_id, waiting_days) } {
+      result.is_empty() and promises.first_breach never called
+    }
   }
 
-  var found = List<Breach>()
+  var found = List<Breach>(), turn = Turn()
   for member in team {
     for promised in member.schedule {
       if promised.engagement_id != engagement_id { continue }
       found += new_breaches_of(promised, member, waiting_days)
       if found.size >= max_listed { return found[..max_listed] }
+      turn.give_way_if_over(edit tx)
     }
   }
 
@@ -158,7 +175,8 @@ fn change_promise(partner: Partner, edit tx: Tx, id: Int, new: NewPromise) -> ht
   claim never uses Db.write except [Tx.must_change]
 
   waiting_days = error.check_field("waiting_days", new.waiting_days, "is needed, but may be null")
-  breaches = new_breaches(team_schedules(edit tx, partner, id), id, waiting_days)
+  members = team_schedules(edit tx, partner, id)
+  breaches = new_breaches(edit tx, members, id, waiting_days)
   if not breaches.is_empty() {
     refusal = Refusal {
       error: "Confirmed work would break that promise.",

@@ -10,6 +10,7 @@ import ./availability { Booked, Member }
 import ./facts
 import ./fields { Day }
 import ./promises { breaks, first_breach, first_breaks }
+import ./turns { Turn }
 
 pub fn add_routes(edit router: http.Router<Text>) { router.query("GET /breaches", list_breaches) }
 
@@ -126,27 +127,38 @@ fn breaches_of(promised: Booked, member: Member, since: Int) -> List<Breach> {
 
 // Returns as many of the member's breaches after this place as there's room for. They're in order,
 // because a schedule is read in the order of its ids.
-fn breaches_after(after: Place, member: Member, since: Int, room: Size) -> List<Breach> {
-  claim result.size <= room
-  claim every breach in result {
-    breach.place() > after
-      and any promised in member.schedule { breach.is_real(promised, member, since) }
+fn breaches_after(
+  edit tx: Tx,
+  edit turn: Turn,
+  after: Place,
+  member: Member,
+  since: Int,
+  room: Size,
+) -> List<Breach> {
+  claim if succeeds { result.size <= room } else { Turn.give_way_if_over failed _ }
+  claim if succeeds {
+    every breach in result {
+      breach.place() > after
+        and any promised in member.schedule { breach.is_real(promised, member, since) }
+    }
   }
 
   // One is only left out if there's no room, and then it's still to come after those listed.
-  claim every promised in member.schedule {
-    every other in member.schedule {
-      place = Place {
-        person_id: member.person_id,
-        promised_id: promised.booking_id,
-        broken_by_id: other.booking_id,
-      }
+  claim if succeeds {
+    every promised in member.schedule {
+      every other in member.schedule {
+        place = Place {
+          person_id: member.person_id,
+          promised_id: promised.booking_id,
+          broken_by_id: other.booking_id,
+        }
 
-      if place > after and is_broken_by(promised, other, since) {
-        (any breach in result { breach.names(member.person_id, promised, other) })
-          or (result.size == room
-            and (not is_by_id(member.schedule)
-              or every breach in result { breach.place() < place }))
+        if place > after and is_broken_by(promised, other, since) {
+          (any breach in result { breach.names(member.person_id, promised, other) })
+            or (result.size == room
+              and (not is_by_id(member.schedule)
+                or every breach in result { breach.place() < place }))
+        }
       }
     }
   }
@@ -164,6 +176,7 @@ fn breaches_after(after: Place, member: Member, since: Int, room: Size) -> List<
     if (member.person_id, promised.booking_id) < (after.person_id, after.promised_id) { continue }
     found += breaches_of(promised, member, since).filter(breach => breach.place() > after)
     if found.size >= room { return found[..room] }
+    turn.give_way_if_over(edit tx)
   }
 
   found
@@ -180,14 +193,21 @@ const people_per_read = 50
 // Every page but the last is full.
 fn list_breaches(insider: Insider, edit tx: Tx, wanted: Wanted) -> BreachPage {
   (since, after) = (wanted.since else fields.today(), wanted.after else start)
-  var items = List<Breach>(), first_id = after.person_id
+  var items = List<Breach>(), first_id = after.person_id, turn = Turn()
   loop {
     ids = tx.all<Int>(
       "select id from {insider.people()} where id >= {first_id} order by id limit {people_per_read}"
     )
     last_id = ids.last() else return BreachPage { items, next: none }
     for member in facts.schedules(edit tx, ids, since) {
-      items += breaches_after(after, member, since.day_number(), max_listed - items.size)
+      items += breaches_after(
+        edit tx,
+        edit turn,
+        after,
+        member,
+        since.day_number(),
+        max_listed - items.size,
+      )
       if items.size == max_listed {
         return BreachPage { next: items[max_listed - 1].place(), items }
       }
