@@ -79,7 +79,9 @@ fn book(booker: Booker, edit tx: Tx, id: Int, team: Team) -> Outcome {
     }
   }
 
-  // A refusal is committed like any other reply, so it mustn't follow a write.
+  claim if fails { teams.propose failed _ or save failed _ }
+
+  // A team is saved once, and not at all if it's refused.
   claim if succeeds {
     save.calls.size == if result is :confirmed(_) { 1 } else { 0 }
   }
@@ -139,6 +141,10 @@ fn cancel(booker: Booker, edit tx: Tx, id: Int) {
     Tx.find<Booking> returned some(was)
       and (any fields.today returned today { not has_begun(was, today) })
       and now == Booking { ..was, status: :canceled }
+  }
+
+  claim before Tx.find<Booking, sql.Writable<Bookings, sql.Everyone>, Int>(_, _, wanted) {
+    wanted == id
   }
 
   claim never uses Db.write except [Tx.save]

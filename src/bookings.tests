@@ -118,3 +118,19 @@ test "a cancel that arrives with a record of actual work doesn't wipe that out" 
     expect staff.free_from(staff.add_engagement(bolt, none), ann, "2027-03-01") == "2027-04-01"
   })
 }
+
+test "while the database is down, nobody is called free, booked or signed out" {
+  with_server(() => {
+    Airlines { staff, acme, ann, .. } = Airlines()
+    (id, day) = (staff.add_engagement(acme, 30), "2027-04-01")
+    scenarios.set_peer("sql", :down)
+    expect firm.check(staff.scheduler, id, [ann], day, day).status() == 503
+    expect firm.book(staff.scheduler, id, [ann], day, day).status() == 503
+    expect staff.compliance.get("/breaches").status() == 503
+
+    scenarios.set_peer("sql", :ok)
+    scenarios.wait(10s)
+    expect staff.partner.get("/bookings").int_at("items.size") == 0
+    expect firm.book(staff.scheduler, id, [ann], day, day).status() == 201
+  })
+}

@@ -63,8 +63,15 @@ fn owner_records(edit tx: Tx, company_ids: [Int], since: Date) -> List<Dated<Int
 pub fn has_loop_above(edit tx: Tx, company_id: Int, since: Date) -> Bool {
   claim if succeeds {
     any owner_records(_, _, _) returned owners {
-      result or every day: DayNumber {
-        day < since.day_number() or History { owners, markets: [] }.has_group(company_id, day)
+      records = History { owners, markets: [] }
+      if result {
+        any day: Int {
+          day >= since.day_number() and not records.has_group(company_id, day)
+        }
+      } else {
+        every day: DayNumber {
+          day < since.day_number() or records.has_group(company_id, day)
+        }
       }
     }
   }

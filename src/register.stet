@@ -93,6 +93,7 @@ pub fn Register.new(
   markets: [Dated<List<Int>>],
 ) -> Register {
   claim identical(result.history.owners, owners) and identical(result.history.markets, markets)
+  claim result.known.first == since
   claim every day: DayNumber { result.known.has(day) == (day >= since) }
 
   owner_periods = periods_of<Int?>(owners, none)

@@ -26,6 +26,12 @@ pub data Team is Json { person_ids: PersonIds, first_day: Day, last_day: Day }
 data Terms is Row { id: Int, client_id: Int, waiting_days: WaitingDays?, is_open: Bool }
 
 fn terms_of(edit tx: Tx, viewer: Viewer, engagement_id: Int) -> Terms {
+  claim if succeeds {
+    any Tx.find<Terms, sql.Rows<access.Engagements>, Int>(_, _, id) returned some(found) {
+      id == engagement_id and found == result
+    }
+  }
+
   error.found(tx.find<Terms>(viewer.engagements(), engagement_id))
 }
 
@@ -64,6 +70,17 @@ pub fn propose(
     any facts.schedules(_, _, since) returned members {
       since == today and identical(result.team, members)
     }
+  }
+
+  // It fails only if a read does, or for something that's wrong with the request.
+  claim if fails {
+    terms_of failed _
+      or Tx.all<Int> failed _
+      or facts.stakes_of failed _
+      or facts.schedules failed _
+      or (any terms_of returned terms { not terms.is_open })
+      or not (today.day_number() <= team.first_day.day_number() <= team.last_day.day_number())
+      or any Tx.all<Int> returned known { known.size != team.person_ids.size }
   }
 
   terms = terms_of(edit tx, viewer, engagement_id)

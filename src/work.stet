@@ -34,6 +34,7 @@ data WorkedDays is Json { first_day: Day, last_day: Day }
 // These days replace the booked ones, so this also ends a booking early.
 fn record_work(partner: Partner, edit tx: Tx, id: Int, days: WorkedDays) {
   claim before Tx.must_change(_, _) { is_no_later_than_today(days.last_day) }
+  claim if succeeds { is_no_later_than_today(days.last_day) }
 
   check_worked_days(days.first_day, days.last_day, fields.today())
   tx.must_change("""
@@ -53,6 +54,7 @@ data UnbookedWork is Json { person_id: Int, first_day: Day, last_day: Day }
 // For work that had no booking, such as that from before the firm used this service.
 fn add_unbooked_work(partner: Partner, edit tx: Tx, id: Int, work: UnbookedWork) -> Created<Added> {
   claim before Tx.execute_one(_, _) { is_no_later_than_today(work.last_day) }
+  claim if succeeds { is_no_later_than_today(work.last_day) }
 
   _ = error.found(tx.one<Int>("select id from {partner.engagements()} where id = {id}"))
   _ = error.check_field(
