@@ -1,14 +1,19 @@
 # Notes
 
 ## Open questions
-SPEC.md leaves these open. Each has the answer that the service gives today.
+SPEC.md leaves these open. Each has the answer that the service gives today, and then the alternative.
 
-1. **Who is a competitor?** A company's *group* is its ultimate owner and all that this owns. Two companies compete on a day if they're in different groups, and both groups are in one market. So a conglomerate's markets count for every one of its companies, and sister companies never compete.
-2. **On which day is that judged?** On each day of the later work. A promise therefore covers a market that the client enters during the wait, and stops covering one that the client has left or sold.
-3. **What if nobody records the actual work?** The booked days stand in for it. An overrun only lengthens the wait once a partner records it.
-4. **What if a new fact puts confirmed work in breach?** An acquisition, a change of market or a record of actual work is never refused for that, and cancels nothing. The breach is listed for partners and compliance staff to settle.
-5. **What if a client has no market on record?** It has no competitors, so nothing is refused. A check warns of it.
-6. **Is someone free between two bookings for one client?** Yes, once the first one's wait is over. Each booking has its own waiting period.
+1. **Who is a competitor?** A company's *group* is its ultimate owner and all that this owns. Two companies compete on a day if they're in different groups, and both groups are in one market. So a conglomerate's markets count for every one of its companies, and sister companies never compete. If a competitor buys the client, the client's leaders may serve that competitor from the day of the sale. The wait could instead run to its end.
+2. **On which day is that judged?** On each day of the later work. A promise therefore covers a market that the client enters during the wait, and stops covering one that the client has left or sold. So once a holding company sells its airline, its promise no longer protects that airline. It could also cover whoever was a competitor during the work.
+3. **What if nobody records the actual work?** The booked days stand in for it. An overrun only lengthens the wait once a partner records it. The person could instead be held until there's a record.
+4. **What if a new fact puts confirmed work in breach?** An acquisition, a change of market or a record of actual work is never refused for that, and cancels nothing. The breach is listed for partners and compliance staff to settle. Nobody is alerted, and one whose days are already past only shows if they ask with an earlier `since`. The reply to the new record could name its breaches.
+5. **What if a client has no market on record?** It has no competitors, so nothing is refused. Only a check of that client's own engagement warns of it. A booking doesn't, and nor does a check of its leaders for someone else. A promise could be refused until its client has a market.
+6. **Is someone free between two bookings for one client?** Yes, once the first one's wait is over. Each booking has its own waiting period, so later work for that client under no promise doesn't restart it either. The wait could instead run from their last work of any kind for the client.
+7. **Does a record of actual work mean that the booking is finished?** Yes. It replaces all of the booked days, even those still to come. So a partner who records the first week of a long booking, or a day of preparation for a later one, frees the person for a competitor on days that were confirmed, and no breach is listed. The days to come could be kept unless the partner says that the work has ended.
+8. **May a scheduler see exact days?** Yes. They're never shown the other client, but `free_from` can be the day on which it's sold or leaves a market, which may be public news. A scheduler who once had an engagement can also recognize its id in `closes_off`. They could be given just the end of the wait, and a count of opportunities.
+9. **Is a partly staffed engagement still an opportunity?** No. It leaves `closes_off` once anyone is booked on it or has worked on it, even if it needs more people. It could count until it's closed.
+10. **May one partner take back a promise?** Yes, they may shorten or withdraw any promise at any time. Its breaches then leave the list, even past ones, and the old terms aren't kept. That could need compliance staff, or leave a history.
+11. **Is there a limit on a person's bookings?** No, and the same days can be booked twice on one engagement. Each copy then has to be canceled or have its work recorded. Listing breaches and lengthening a promise compare every pair of a person's bookings, so a scheduler who sent thousands could make those run out of time. Copies could be refused, and each person's bookings capped.
 
 ## Rules that must always hold
 1. Nobody is booked to serve a competitor of a client while a promise to that client covers them.
@@ -23,15 +28,14 @@ SPEC.md leaves these open. Each has the answer that the service gives today.
 - Days are calendar dates, both ends count, and today is the date in UTC.
 - A promise covers the work itself, and `waiting_days` days after its last day. So 0 only forbids a competitor's work during the booking.
 - A company has one owner at a time, and can never come to own itself. Before its first records, it's independent and in no market. Records may be dated in the past or the future.
-- Two companies, or two markets, can't have names that differ only in case or in spaces at the ends.
+- Two companies, or two markets, can't have names that differ only in case or in spaces at the ends. Spaces inside a name count, and so do invisible characters.
 - A check or a booking starts today or later, and needn't keep to the engagement's expected days. Actual work ends today or earlier.
 - "Free" is only about promises. A person may have overlapping bookings, since this isn't their calendar.
-- Recording actual work replaces all of the booked days, so doing it midway ends the booking.
-- A booking's days don't change otherwise. To move it, cancel it and book again.
+- A booking's days only change by a record of actual work. To move it, cancel it and book again.
 - An opportunity is an open engagement whose last day isn't past, and that nobody is booked on or has worked on. It's judged on the expected days that it has left, and doesn't block a booking.
 - A check lists what would be closed off for every proposed person, even one who isn't free.
 - A closed engagement takes no checks or bookings. Its bookings and its promise still stand.
-- A partner may shorten or withdraw a promise at any time. Lengthening one is refused only for breaches on the days that it adds, including past days.
+- Lengthening a promise is refused only for breaches on the days that it adds, including past days.
 - Partners and compliance staff are shown which bookings are in a person's way. A scheduler isn't, even for their own engagements, and sees only the id and days of an opportunity.
 - `free_from` is null if it would be after the year 9999.
 - An account's role never changes. An admin sees no clients, but can make an account in any role.

@@ -69,7 +69,7 @@ The roles are **a**dmin, **c**ompliance, **p**artner and **s**cheduler. A schedu
 A list has `items`, and `next` if there may be more. Pass that as `?after=` for the following page. A write that's repeated with the same `Idempotency-Key` header is done once. `GET /healthz` needs no token.
 
 ## What's proved, and what's tested
-A proof can't see what a SQL statement does. So these hold for whichever rows the database returned, and they stop short of the statements and the JSON. They cover the calls that return, and don't rule out a panic, which gets 500 and saves nothing.
+A proof can't see what a SQL statement does. So these hold for whichever rows the database returned and whichever day was taken as today, and they stop short of the statements and the JSON. They cover the calls that return, and don't rule out a panic, which gets 500 and saves nothing.
 
 **Who competes** (src/history.stet defines it, for one day at a time)
 - On each day that the records were read for, two clients compete exactly when those records put them in different groups that share a market. That follows chains of owners of any length, and covers the register's caches.
@@ -78,7 +78,7 @@ A proof can't see what a SQL statement does. So these hold for whichever rows th
 
 **Checks and bookings**
 - What's judged is the people and days that were asked for, with the promise and the client that were read for that engagement. Each person's schedule has all of the bookings that were read for them, and nobody else's.
-- The booking route saves a team only if none of them would break an earlier promise, or has confirmed work that would break the new one. It gives a `cooling_off` refusal in no other case, and then writes no booking. Judging and saving are in one transaction.
+- The booking route saves a team only if none of them would break an earlier promise, or has confirmed work that would break the new one. It gives a `cooling_off` refusal in no other case, and then writes no booking. It only fails for a closed engagement, for days or people that aren't valid, or because a read or the save did. Judging and saving are in one transaction.
 - A check's `can_book` and `is_free` follow the same rule. A person's `free_from` is the first day, from the one proposed, on which work of the same length would break no promise.
 - Partners and compliance staff are shown every obstacle and no false one, each with the right reason, booking and first day.
 - Of the opportunities that were read, `closes_off` has just those that someone could take now and couldn't after the booking, with just those people. The warning is given exactly when the client's group is in no market on one of the days.
@@ -88,7 +88,7 @@ A proof can't see what a SQL statement does. So these hold for whichever rows th
 **Later changes**
 - Once a booking is found, canceling it is refused exactly when it has been worked, or is booked and its first day has come. Otherwise only its status is changed.
 - Only booking and canceling use a scheduler's right to write bookings. A record of actual work that ends after today is refused.
-- A change of promise is accepted exactly when it puts none of the work that was read for its team newly in breach.
+- A change of promise is accepted exactly when it puts none of the work that was read for its team newly in breach. A wait that doesn't grow is accepted without comparing any work.
 - The breaches that are found for a person are real and have their first day, and none between two engagements is missed. If a page fills, the rest of theirs come after its last one, provided that their bookings were read in order of id.
 - No page or refused promise lists more than 100 breaches.
 - Each kind of caller, such as `Partner`, lets in just its own roles.
@@ -96,8 +96,9 @@ A proof can't see what a SQL statement does. So these hold for whichever rows th
 This is checked at run time, on every booking: the rows that the insert returns have the engagement, people and days that were judged. If they don't, the request panics and is rolled back.
 
 These are only tested:
-- The SQL and the JSON. That includes which records, bookings and opportunities are read, that actual work replaces the booked days, that a loop of owners is refused, and gathering breaches into pages and refusals. Random histories compare the whole server's replies and bookings with a plain day-by-day model. They check and book teams in each role that may, add and remove records, edit and close engagements, change promises, cancel, and record work or that there was none.
+- The SQL and the JSON. That includes which records, bookings and opportunities are read, that actual work replaces the booked days, that the promise which is saved is the one that was judged, that a loop of owners is refused, and gathering breaches into pages and refusals. Random histories compare the whole server's replies and bookings with a plain day-by-day model. They check and book teams in each role that may, add and remove records, edit and close engagements, change promises, cancel, and record work or that there was none.
 - That requests which arrive at once can't break a promise together. This rests on serializable transactions, and test/race.py tries it on two copies of the server.
 - Signing in, which kind of caller each route takes, and which rows a scheduler reaches.
 - That no route tells a scheduler who another client is. Their replies are compared between worlds that differ in the client, in whether it competes itself or through its group, and in which purchase made it a competitor. How long a reply takes isn't compared.
-- Speed, which test/large.py prints but sets no target for. With 50,000 companies, 200,000 bookings and 3,000 opportunities, a check of 200 people takes about a second.
+- Speed, which test/large.py prints but sets no target for. With 50,000 companies, 200,000 bookings and 3,000 opportunities, a check of 200 people takes about a second. Measured by hand, a search of such a firm that finds no breaches takes about five, or ten if it goes back ten years.
+- That a very full schedule doesn't hold up other callers. test/crowded.py gives one person 30,000 bookings.
