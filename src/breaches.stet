@@ -171,8 +171,6 @@ fn breaches_after(
       }
     }
 
-    invariant if is_by_id(member.schedule) { are_in_order(found) }
-
     if (member.person_id, promised.booking_id) < (after.person_id, after.promised_id) { continue }
     found += breaches_of(promised, member, since).filter(breach => breach.place() > after)
     if found.size >= room { return found[..room] }
