@@ -2,6 +2,7 @@
 // clock. The clock starts on 2027-03-01.
 import json
 import keys { FakeKeys }
+import time { Date }
 import server/db { Schema }
 import server/scenarios { Reply, TestClient, as_user }
 import server/test_db
@@ -16,6 +17,11 @@ pub fn fake_keys() -> FakeKeys {
 }
 
 pub fn with_server(scene: fn()) { test_db.run(main.main, database.Migrations.steps, scene) }
+
+// Day 0 is the day on which the scene starts.
+pub fn date(day: Int) -> Text {
+  "{Date { year: 2027, month: 3, day: 1 }.plus_days(day) else panic("it's near 2027")}"
+}
 
 pub fn with_token(name: Str, token: Str) -> TestClient {
   as_user(name).with_header("authorization", "Bearer {token}")
@@ -112,9 +118,9 @@ pub fn check(
   by.post("/engagements/{engagement}/check", team(people, first_day, last_day))
 }
 
-// When a person could do one day's work, at the earliest on this day.
-pub fn Firm.free_from(self, engagement: Int, person: Int, day: Str) -> Text {
-  check(@scheduler, engagement, [person], day, day).text_at("team.0.free_from")
+// When a person could start work of this length, which is one day unless `last_day` is given.
+pub fn Firm.free_from(self, engagement: Int, person: Int, day: Str, last_day: Str? = none) -> Text {
+  check(@scheduler, engagement, [person], day, last_day else day).text_at("team.0.free_from")
 }
 
 // A firm with two workshop leaders. Acme and Bolt are airlines, and Corn sells food.
@@ -155,8 +161,16 @@ pub fn Firm.book_one(self, engagement: Int, person: Int, first_day: Str, last_da
   book(@scheduler, engagement, [person], first_day, last_day).int_at("bookings.0.id")
 }
 
-pub fn Firm.record_work(self, booking: Int, first_day: Str, last_day: Str) -> Reply {
-  @partner.put("/bookings/{booking}/work", days(first_day, last_day).finish())
+pub fn Firm.record_work(
+  self,
+  booking: Int,
+  first_day: Str,
+  last_day: Str,
+  is_finished: Bool? = none,
+) -> Reply {
+  var body = days(first_day, last_day)
+  if is_finished is some(said) { body = body.put("is_finished", said) }
+  @partner.put("/bookings/{booking}/work", body.finish())
 }
 
 // Time passes quickest while the server is off.

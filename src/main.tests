@@ -2,9 +2,8 @@
 import json
 import keys
 import random { Rng }
-import time { Date }
 import server/scenarios { Reply, TestClient }
-import ./firm { Firm, with_server }
+import ./firm { Firm, date, with_server }
 import ./model { Books, Engagement, Job, Records }
 
 with scenarios
@@ -14,11 +13,6 @@ with Keys, keys.KeyChecks = firm.fake_keys()
 const company_count = 6
 const market_count = 3
 const person_count = 3
-
-// Day 0 is the day on which the scene starts.
-fn date(day: Int) -> Text {
-  "{Date { year: 2027, month: 3, day: 1 }.plus_days(day) else panic("it's near 2027")}"
-}
 
 type Play { staff: Firm, rng: Rng, books: Books = Books {}, today: Int = 0 }
 

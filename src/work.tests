@@ -1,6 +1,6 @@
 import keys
 import server/scenarios
-import ./firm { Airlines, Firm, with_server }
+import ./firm { Airlines, Firm, date, with_server }
 
 with scenarios
 with Keys, keys.KeyChecks = firm.fake_keys()
@@ -54,5 +54,68 @@ test "the wait runs from the last day of actual work, whether that's early or la
     expect staff.partner.delete("/bookings/{booking}/work").status() == 204
     expect staff.free_from(rival, ann, "2027-03-21") == "2027-03-21"
     expect staff.record_work(99, "2027-03-02", "2027-03-03").status() == 404
+  })
+}
+
+// The status and the days of the firm's first booking.
+fn first_booking(staff: Firm) -> List<Text> {
+  listed = staff.partner.get("/bookings")
+  ["status", "first_day", "last_day"].map(field => listed.text_at("items.0.{field}"))
+}
+
+test "a record of preparation doesn't wipe out the workshop" {
+  with_server(() => {
+    Airlines { staff, acme, bolt, ann, .. } = Airlines()
+    (engagement, rival) = (staff.add_engagement(acme, 30), staff.add_engagement(bolt, none))
+    booking = staff.book_one(engagement, ann, date(40), date(41))
+
+    refused = staff.record_work(booking, date(-1), date(-1))
+    expect refused.status() == 409 and refused.text_at("code") == "days_to_come"
+    expect refused.contains("is_finished") and refused.contains("unbooked work")
+    expect staff.record_work(booking, date(-1), date(-1), is_finished: false).body == refused.body
+    expect first_booking(staff) == ["booked", date(40), date(41)]
+    expect staff.free_from(rival, ann, date(40), date(41)) == date(72)
+
+    expect staff.add_work(engagement, ann, date(-1), date(-1)).status() == 201
+    expect staff.free_from(rival, ann, date(40), date(41)) == date(72)
+  })
+}
+
+test "a booking only ends early if a partner says that the work has ended" {
+  with_server(() => {
+    Airlines { staff, acme, bolt, ann, .. } = Airlines()
+    booking = staff.book_one(staff.add_engagement(acme, 30), ann, date(0), date(20))
+    rival = staff.add_engagement(bolt, none)
+    expect staff.record_work(booking, date(0), date(0)).text_at("code") == "days_to_come"
+    expect staff.free_from(rival, ann, date(35), date(36)) == date(51)
+    expect staff.record_work(booking, date(0), date(1)).status() == 400
+    expect staff.record_work(booking, date(0), date(1), is_finished: true).status() == 400
+    expect staff.record_work(99, date(0), date(1)).status() == 400
+
+    expect staff.record_work(booking, date(0), date(0), is_finished: true).status() == 204
+    expect first_booking(staff) == ["worked", date(0), date(0)]
+    expect staff.free_from(rival, ann, date(10), date(11)) == date(31)
+    expect staff.record_work(booking, date(-1), date(0)).status() == 204
+    expect first_booking(staff) == ["worked", date(-1), date(0)]
+  })
+}
+
+test "a booking's last day is still to come until that day is over" {
+  with_server(() => {
+    Airlines { staff, acme, ann, bo, .. } = Airlines()
+    engagement = staff.add_engagement(acme, 30)
+    anns = staff.book_one(engagement, ann, date(0), date(0))
+    bos = staff.book_one(engagement, bo, date(0), date(0))
+    expect staff.record_work(anns, date(0), date(0)).status() == 204
+    expect staff.record_work(bos, date(-1), date(-1)).text_at("code") == "days_to_come"
+    for said in [`"yes"`, "null"] {
+      body = `{"first_day":"2027-02-28","last_day":"2027-02-28","is_finished":SAID}`
+      expect staff.partner.put("/bookings/{bos}/work", body.replace("SAID", said)).status() == 400
+    }
+
+    // Ann's is no longer booked, so this is a correction.
+    expect staff.record_work(anns, date(-1), date(-1)).status() == 204
+    firm.skip_days(1)
+    expect staff.record_work(bos, date(-1), date(-1)).status() == 204
   })
 }
