@@ -19,11 +19,11 @@ pub fn add_routes(edit router: http.Router<Text>) {
 }
 
 // Once a booking is `worked`, its days are the actual ones.
-type Status = booked | worked | canceled
-Status is Json
-Status is Row
+pub type Status = booked | worked | canceled
+pub Status is Json
+pub Status is Row
 
-data Booking is Json, Row {
+pub data Booking is Json, Row {
   id: Int,
   engagement_id: Int,
   person_id: Int,

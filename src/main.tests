@@ -203,8 +203,15 @@ fn Play.add_past_work(edit self) {
 
 fn Play.record_work(edit self, id: Int) {
   Job { first, last, .. } = @job(@today - 4, 3)
-  expect @staff.record_work(id, date(first), date(last)).status() == 204
-  @books.jobs[id - 1] = Job { ..@books.jobs[id - 1], first, last, status: :worked }
+  recorded = Job { ..@books.jobs[id - 1], first, last, status: :worked }
+  is_finished: Bool? = if @rng.below(3) == 0 { none } else { @rng.below(2) == 0 }
+  reply = @staff.record_work(id, date(first), date(last), is_finished)
+  if is_finished != true and @books.jobs[id - 1].loses_a_day_to(recorded, @today) {
+    expect reply.status() == 409 and reply.text_at("code") == "days_to_come"
+  } else {
+    expect reply.status() == 204
+    @books.jobs[id - 1] = recorded
+  }
 }
 
 fn Play.record_no_work(edit self, id: Int) {

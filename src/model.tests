@@ -124,6 +124,13 @@ pub fn Books.lacks_a_market(self, job: Job) -> Bool {
   any day in job.first..=job.last { @records.group_markets(client, day).is_empty() }
 }
 
+// Whether `recorded` lacks a day that this job has confirmed, today or later.
+pub fn Job.loses_a_day_to(self, recorded: Job, today: Int) -> Bool {
+  @status == :booked and any day in @first..=@last {
+    day >= today and not (recorded.first <= day <= recorded.last)
+  }
+}
+
 // Each is the job whose promise is broken, the job that breaks it, and a day on which it does.
 pub fn Books.breaches(self) -> List<(Int, Int, Int)> {
   var found = List<(Int, Int, Int)>()

@@ -2,12 +2,14 @@
 // These are facts, and aren't refused for breaking a promise.
 import error
 import json { Json }
+import sql
 import time { Date }
 import server/db { Tx }
 import server/http { Created }
 import server/row
 import server/verbs { Verbs }
-import ./access { Partner }
+import ./access { Bookings, Partner }
+import ./bookings { Booking }
 import ./fields { Added, Day, Named }
 
 pub fn add_routes(edit router: http.Router<Text>) {
@@ -29,12 +31,30 @@ spec fn is_no_later_than_today(day: Date) -> Bool {
   any fields.today returned today { day.day_number() <= today.day_number() }
 }
 
-data WorkedDays is Json { first_day: Day, last_day: Day }
+data WorkedDays is Json { first_day: Day, last_day: Day, is_finished: Bool = false }
+
+// Whether these days include each one that the booking has confirmed, from today on.
+spec fn keeps_days_to_come(days: WorkedDays, booking: Booking, today: Date) -> Bool {
+  booking.status != :booked
+    or every day in booking.first_day.day_number()..=booking.last_day.day_number() {
+      day < today.day_number() or days.first_day.day_number() <= day <= days.last_day.day_number()
+    }
+}
 
 // These days replace the booked ones, so this also ends a booking early.
 fn record_work(partner: Partner, edit tx: Tx, id: Int, days: WorkedDays) {
   claim before Tx.must_change(_, _) { is_no_later_than_today(days.last_day) }
   claim if succeeds { is_no_later_than_today(days.last_day) }
+
+  // It releases no confirmed day that's still to come, unless the partner says that the work has
+  // ended.
+  claim if succeeds and not days.is_finished {
+    any Tx.find<Booking, sql.Writable<Bookings, sql.Everyone>, Int>(_, _, wanted) returned some(
+      booking
+    ) {
+      wanted == id and any fields.today returned today { keeps_days_to_come(days, booking, today) }
+    }
+  }
 
   check_worked_days(days.first_day, days.last_day, fields.today())
   tx.must_change("""
