@@ -9,7 +9,6 @@ SPEC.md leaves these open. Each has the answer that the service gives today, and
 4. **What if a new fact puts confirmed work in breach?** An acquisition, a change of market or a record of actual work is never refused for that, and cancels nothing. The breach is listed for partners and compliance staff to settle. Nobody is alerted, and one whose days are already past only shows if they ask with an earlier `since`. The reply to the new record could name its breaches.
 5. **What if a client has no market on record?** It has no competitors, so nothing is refused. Only a check of that client's own engagement warns of it. A booking doesn't, and nor does a check of its leaders for someone else. A promise could be refused until its client has a market.
 6. **Is someone free between two bookings for one client?** Yes, once the first one's wait is over. Each booking has its own waiting period, so later work for that client under no promise doesn't restart it either. The wait could instead run from their last work of any kind for the client.
-7. **Does a record of actual work mean that the booking is finished?** Yes. It replaces all of the booked days, even those still to come. So a partner who records the first week of a long booking, or a day of preparation for a later one, frees the person for a competitor on days that were confirmed, and no breach is listed. The days to come could be kept unless the partner says that the work has ended.
 8. **May a scheduler see exact days?** Yes. They're never shown the other client, but `free_from` can be the day on which it's sold or leaves a market, which may be public news. A scheduler who once had an engagement can also recognize its id in `closes_off`. They could be given just the end of the wait, and a count of opportunities.
 9. **Is a partly staffed engagement still an opportunity?** No. It leaves `closes_off` once anyone is booked on it or has worked on it, even if it needs more people. It could count until it's closed.
 10. **May one partner take back a promise?** Yes, they may shorten or withdraw any promise at any time. Its breaches then leave the list, even past ones, and the old terms aren't kept. That could need compliance staff, or leave a history.
@@ -23,6 +22,7 @@ SPEC.md leaves these open. Each has the answer that the service gives today, and
 5. Someone who is said to be free can be booked, and the day given for anyone else is the first on which they could start.
 6. A refusal never tells a scheduler who the other client is.
 7. Only partners change engagements, promises and actual work, and only compliance staff change ownership and markets.
+8. A record of work never releases confirmed days that are still to come, unless a partner says that the work has ended or that none was done.
 
 ## Other rules
 - Days are calendar dates, both ends count, and today is the date in UTC.
@@ -32,6 +32,7 @@ SPEC.md leaves these open. Each has the answer that the service gives today, and
 - A check or a booking starts today or later, and needn't keep to the engagement's expected days. Actual work ends today or earlier.
 - "Free" is only about promises. A person may have overlapping bookings, since this isn't their calendar.
 - A booking's days only change by a record of actual work. To move it, cancel it and book again.
+- A record of actual work replaces all of a booking's days. It needs `is_finished` if the booking is still `booked`, and its last day is today or later, and also after the recorded last day. A 400 or a 404 comes before that refusal.
 - An opportunity is an open engagement whose last day isn't past, and that nobody is booked on or has worked on. It's judged on the expected days that it has left, and doesn't block a booking.
 - A check lists what would be closed off for every proposed person, even one who isn't free.
 - A closed engagement takes no checks or bookings. Its bookings and its promise still stand.

@@ -61,7 +61,7 @@ The roles are **a**dmin, **c**ompliance, **p**artner and **s**cheduler. A schedu
 | `POST /engagements/:id/check` | c p s | `person_ids`, `first_day`, `last_day`. Says who is free, when the others will be and what would be closed off. It saves nothing |
 | `POST /engagements/:id/bookings` | p s | The same body. Books the whole team, or is 409 `cooling_off` |
 | `POST /bookings/:id/cancel` | p s | Cancels a booking before its first day |
-| `PUT /bookings/:id/work` | p | The `first_day` and `last_day` actually worked. `DELETE` records that no work was done |
+| `PUT /bookings/:id/work` | p | The `first_day` and `last_day` actually worked. If that would release booked days from today on, it's 409 `days_to_come` unless `is_finished` is true. `DELETE` records that no work was done |
 | `POST /engagements/:id/work` | p | `person_id`, `first_day`, `last_day` of past work that had no booking |
 | `GET /people`, `/engagements`, `/engagements/:id`, `/bookings?engagement_id=&person_id=` | c p s | Shows them |
 | `GET /breaches?since=` | c p | Confirmed work that breaks a promise on or after that day, which is today by default, 100 to a page |
@@ -88,6 +88,7 @@ A proof can't see what a SQL statement does. So these hold for whichever rows th
 **Later changes**
 - Once a booking is found, canceling it is refused exactly when it has been worked, or is booked and its first day has come. Otherwise only its status is changed.
 - Only booking and canceling use a scheduler's right to write bookings. A record of actual work that ends after today is refused.
+- Once a booking is found, a record of valid days on it is refused exactly when it would release a booked day from today on, and doesn't say that the work has ended. Otherwise the booking is saved as worked, with the days that were sent.
 - A change of promise is accepted exactly when it puts none of the work that was read for its team newly in breach. A wait that doesn't grow is accepted without comparing any work.
 - The breaches that are found for a person are real and have their first day, and none between two engagements is missed. If a page fills, the rest of theirs come after its last one, provided that their bookings were read in order of id.
 - No page or refused promise lists more than 100 breaches.
@@ -96,7 +97,7 @@ A proof can't see what a SQL statement does. So these hold for whichever rows th
 This is checked at run time, on every booking: the rows that the insert returns have the engagement, people and days that were judged. If they don't, the request panics and is rolled back.
 
 These are only tested:
-- The SQL and the JSON. That includes which records, bookings and opportunities are read, that actual work replaces the booked days, that the promise which is saved is the one that was judged, that a loop of owners is refused, and gathering breaches into pages and refusals. Random histories compare the whole server's replies and bookings with a plain day-by-day model. They check and book teams in each role that may, add and remove records, edit and close engagements, change promises, cancel, and record work or that there was none.
+- The SQL and the JSON. That includes which records, bookings and opportunities are read, that the promise which is saved is the one that was judged, that a loop of owners is refused, and gathering breaches into pages and refusals. Random histories compare the whole server's replies and bookings with a plain day-by-day model. They check and book teams in each role that may, add and remove records, edit and close engagements, change promises, cancel, and record work or that there was none.
 - That requests which arrive at once can't break a promise together. This rests on serializable transactions, and test/race.py tries it on two copies of the server.
 - Signing in, which kind of caller each route takes, and which rows a scheduler reaches.
 - That no route tells a scheduler who another client is. Their replies are compared between worlds that differ in the client, in whether it competes itself or through its group, and in which purchase made it a competitor. How long a reply takes isn't compared.

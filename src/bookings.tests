@@ -111,7 +111,7 @@ test "a cancel that arrives with a record of actual work doesn't wipe that out" 
         return staff.scheduler.post("/bookings/{booking}/cancel", "").status()
       }
 
-      staff.record_work(booking, "2027-03-01", "2027-03-01").status()
+      staff.record_work(booking, "2027-03-01", "2027-03-01", is_finished: true).status()
     })
 
     expect statuses[1 - canceler] == 204 and statuses[canceler] is 204 | 409

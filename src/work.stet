@@ -4,7 +4,7 @@ import error
 import json { Json }
 import sql
 import time { Date }
-import server/db { Tx }
+import server/db { Db, Tx }
 import server/http { Created }
 import server/row
 import server/verbs { Verbs }
@@ -41,27 +41,58 @@ spec fn keeps_days_to_come(days: WorkedDays, booking: Booking, today: Date) -> B
     }
 }
 
-// These days replace the booked ones, so this also ends a booking early.
-fn record_work(partner: Partner, edit tx: Tx, id: Int, days: WorkedDays) {
-  claim before Tx.must_change(_, _) { is_no_later_than_today(days.last_day) }
-  claim if succeeds { is_no_later_than_today(days.last_day) }
+// Whether the booking has confirmed days, today or later, that come after this one.
+fn has_days_to_come(booking: Booking, after: Date, today: Date) -> Bool {
+  booking.status == :booked and booking.last_day >= today and booking.last_day > after
+}
 
+// These days replace the booked ones, so with `is_finished` this also ends a booking early.
+fn record_work(partner: Partner, edit tx: Tx, id: Int, days: WorkedDays) {
   // It releases no confirmed day that's still to come, unless the partner says that the work has
   // ended.
-  claim if succeeds and not days.is_finished {
-    any Tx.find<Booking, sql.Writable<Bookings, sql.Everyone>, Int>(_, _, wanted) returned some(
-      booking
-    ) {
-      wanted == id and any fields.today returned today { keeps_days_to_come(days, booking, today) }
-    }
+  claim before Tx.save<Bookings, sql.Everyone, Booking>(_, _, was, _) {
+    days.is_finished or any fields.today returned today { keeps_days_to_come(days, was, today) }
   }
 
-  check_worked_days(days.first_day, days.last_day, fields.today())
-  tx.must_change("""
-    update {partner.bookings()}
-    set first_day = {days.first_day}, last_day = {days.last_day}, status = 'worked'
-    where id = {id}
-    """)
+  // It saves the days that were sent, on the booking that was asked for.
+  claim before Tx.save<Bookings, sql.Everyone, Booking>(_, _, was, now) {
+    Tx.find<Booking> returned some(was)
+      and is_no_later_than_today(days.last_day)
+      and now
+        == Booking { ..was, first_day: days.first_day, last_day: days.last_day, status: :worked }
+  }
+
+  claim before Tx.find<Booking, sql.Writable<Bookings, sql.Everyone>, Int>(_, _, wanted) {
+    wanted == id
+  }
+
+  claim never uses Db.write except [Tx.save]
+  claim if succeeds { Tx.save called and is_no_later_than_today(days.last_day) }
+
+  // No other record of valid days is refused.
+  claim if fails {
+    check_worked_days failed _
+      or Tx.find<Booking> failed _
+      or Tx.find<Booking> returned none
+      or any Tx.find<Booking> returned some(booking) {
+        not days.is_finished and booking.status == :booked and any fields.today returned today {
+          booking.last_day.day_number() >= max(today.day_number(), days.last_day.day_number() + 1)
+        }
+      }
+  }
+
+  WorkedDays { first_day, last_day, is_finished } = days
+  today = fields.today()
+  check_worked_days(first_day, last_day, today)
+  booking = error.found(tx.find<Booking>(partner.bookings(), id))
+  if has_days_to_come(booking, last_day, today) and not is_finished {
+    fail error.conflict(
+      "That booking has days to come. If the work has ended, send is_finished as true. Otherwise enter the days so far as unbooked work.",
+      code: "days_to_come",
+    )
+  }
+
+  tx.save(partner.bookings(), booking, Booking { ..booking, first_day, last_day, status: :worked })
 }
 
 // The person never worked on it, so they have no waiting period.
