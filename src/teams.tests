@@ -1,6 +1,6 @@
 import keys
 import server/scenarios
-import ./firm { Airlines, with_server }
+import ./firm { Airlines, date, with_server }
 
 with scenarios
 with Keys, keys.KeyChecks = firm.fake_keys()
@@ -81,6 +81,75 @@ test "a check warns of a client that's in no market" {
     expect firm.check(staff.partner, engagement, [ann], "2027-03-04", "2027-03-06")
         .json_at("warnings")
       == `["client_has_no_market"]`
+  })
+}
+
+test "nobody is checked or booked for a client until compliance has recorded its markets" {
+  with_server(() => {
+    Airlines { staff, acme, ann, air, .. } = Airlines()
+    _ = staff.add_work(staff.add_engagement(acme, 30), ann, date(-5), date(-3))
+    nova = staff.add_company("Nova")
+    (id, stranger) =
+      (staff.add_engagement(nova, each(none, 30)), firm.add_account("Sol", "scheduler").1)
+    team = firm.team([ann], date(11), date(12))
+
+    // A record that begins after the first day is no better than none.
+    for has_later_record in [false, true] {
+      if has_later_record { _ = staff.set_markets(nova, date(12), [air]) }
+      for path in ["/engagements/{id}/check", "/engagements/{id}/bookings"] {
+        for caller in [staff.partner, staff.scheduler] {
+          refused = caller.post(path, team)
+          expect refused.status() == 409 and refused.text_at("code") == "unclassified_client"
+          expect refused.text_at("error")
+            == "Compliance staff have to record the client's markets first."
+        }
+
+        expect stranger.post(path, team).status() == 404
+        expect staff.partner.post(path, firm.team([99], date(11), date(12))).status() == 400
+        expect staff.partner.post(path, firm.team([ann], date(-1), date(12))).status() == 400
+      }
+    }
+
+    cooling = firm.book(staff.scheduler, id, [ann], date(12), date(13))
+    expect cooling.status() == 409 and cooling.text_at("code") == "cooling_off"
+    expect cooling.text_at("team.0.free_from") == date(28)
+    expect staff.partner.get("/bookings?engagement_id={id}").int_at("items.size") == 0
+  })
+}
+
+test "a client needs a markets record of its own, which may be empty" {
+  with_server(() => {
+    Airlines { staff, acme, ann, .. } = Airlines()
+    cub = staff.add_company("Cub")
+    _ = if each(true, false) {
+      staff.set_owner(cub, "2000-01-01", acme)
+    } else {
+      staff.set_owner(acme, "2000-01-01", cub)
+    }
+
+    id = staff.add_engagement(cub, 30)
+    expect firm.check(staff.compliance, id, [ann], date(11), date(12)).text_at("code")
+      == "unclassified_client"
+    _ = staff.partner.patch("/engagements/{id}", `{"is_open":false}`)
+    expect firm.check(staff.compliance, id, [ann], date(11), date(12)).text_at("code") == "closed"
+    _ = staff.partner.patch("/engagements/{id}", `{"is_open":true}`)
+    expect staff.add_work(id, ann, date(-5), date(-3)).status() == 201
+
+    _ = staff.set_markets(cub, "2000-01-01", [])
+    report = firm.check(staff.compliance, id, [ann], date(11), date(12))
+    expect report.status() == 200 and report.json_at("warnings") == "[]"
+  })
+}
+
+test "a client that compliance has put in no market can be booked, with a warning" {
+  with_server(() => {
+    Airlines { staff, ann, .. } = Airlines()
+    solo = staff.add_company("Solo")
+    _ = staff.set_markets(solo, "2000-01-01", [])
+    id = staff.add_engagement(solo, 30)
+    report = firm.check(staff.scheduler, id, [ann], date(11), date(12))
+    expect report.status() == 200 and report.json_at("warnings") == `["client_has_no_market"]`
+    expect firm.book(staff.scheduler, id, [ann], date(11), date(12)).status() == 201
   })
 }
 
