@@ -16,6 +16,7 @@ import ./breaches
 import ./companies
 import ./database
 import ./engagements
+import ./facts
 import ./people
 import ./records
 import ./teams
@@ -25,6 +26,18 @@ import ./work
 claim before bookings.save(_, _, engagement_id, proposal) inside db.change {
   any teams.propose(_, _, id, _, _) returned judged {
     id == engagement_id and identical(judged, proposal)
+  }
+}
+
+// Nobody is booked for a client until it has a markets record of its own, which has begun by their
+// first day.
+claim before bookings.save(_, _, engagement_id, proposal) inside db.change {
+  any teams.terms_of(_, _, id) returned terms {
+    id == engagement_id and any facts.market_records returned records {
+      any record in records {
+        record.company_id == terms.client_id and record.since <= proposal.work.days.first
+      }
+    }
   }
 }
 

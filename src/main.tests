@@ -182,15 +182,24 @@ fn Play.book(edit self, team: [Job]) {
   }
 }
 
+fn Play.expect_refusal(self, team: [Job], code: Str) {
+  for route in ["check", "bookings"] {
+    for caller in [@staff.partner, @staff.scheduler] {
+      reply = @ask(route, team, caller)
+      expect reply.status() == 409 and reply.text_at("code") == code
+    }
+  }
+}
+
 fn Play.check_and_book(edit self) {
   team = @team()
-  if @books.engagements[team[0].engagement - 1].is_open {
+  if not @books.engagements[team[0].engagement - 1].is_open {
+    @expect_refusal(team, "closed")
+  } else if not @books.is_classified(team[0]) {
+    @expect_refusal(team, "unclassified_client")
+  } else {
     @check(team)
     @book(team)
-  } else {
-    for route in ["check", "bookings"] {
-      expect @ask(route, team, @staff.partner).text_at("code") == "closed"
-    }
   }
 }
 
@@ -280,7 +289,9 @@ test "the server agrees with a model that looks at one day at a time" {
     for id in 1..=market_count { _ = play.staff.add_market("Market {id}") }
     for id in 1..=person_count { _ = play.staff.add_person("Leader {id}") }
     for id in 1..=company_count {
-      play.set_markets(play.staff.add_company("Company {id}"), -30)
+      // One company's first record falls among the days that teams are booked for.
+      since = if id == 1 { play.rng.below(15) } else { -30 }
+      play.set_markets(play.staff.add_company("Company {id}"), since)
     }
 
     for _ in 0..3 { play.set_owner(play.id_up_to(company_count), -30) }

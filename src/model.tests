@@ -119,6 +119,11 @@ pub fn Books.closes_off(self, job: Job, opportunity: Job) -> Bool {
   @allows(opportunity) and not after.allows(opportunity)
 }
 
+// Whether compliance has said which markets the client itself is in on the job's first day.
+pub fn Books.is_classified(self, job: Job) -> Bool {
+  latest(@records.markets, @engagements[job.engagement - 1].client, job.first) is not none
+}
+
 pub fn Books.lacks_a_market(self, job: Job) -> Bool {
   client = @engagements[job.engagement - 1].client
   any day in job.first..=job.last { @records.group_markets(client, day).is_empty() }
