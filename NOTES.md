@@ -7,7 +7,6 @@ SPEC.md leaves these open. Each has the answer that the service gives today, and
 2. **On which day is that judged?** On each day of the later work. A promise therefore covers a market that the client enters during the wait, and stops covering one that the client has left or sold. So once a holding company sells its airline, its promise no longer protects that airline. It could also cover whoever was a competitor during the work.
 3. **What if nobody records the actual work?** The booked days stand in for it. An overrun only lengthens the wait once a partner records it. The person could instead be held until there's a record.
 4. **What if a new fact puts confirmed work in breach?** An acquisition, a change of market or a record of actual work is never refused for that, and cancels nothing. The breach is listed for partners and compliance staff to settle. Nobody is alerted, and one whose days are already past only shows if they ask with an earlier `since`. The reply to the new record could name its breaches.
-5. **What if a client has no market on record?** It has no competitors, so nothing is refused. Only a check of that client's own engagement warns of it. A booking doesn't, and nor does a check of its leaders for someone else. A promise could be refused until its client has a market.
 6. **Is someone free between two bookings for one client?** Yes, once the first one's wait is over. Each booking has its own waiting period, so later work for that client under no promise doesn't restart it either. The wait could instead run from their last work of any kind for the client.
 8. **May a scheduler see exact days?** Yes. They're never shown the other client, but `free_from` can be the day on which it's sold or leaves a market, which may be public news. A scheduler who once had an engagement can also recognize its id in `closes_off`. They could be given just the end of the wait, and a count of opportunities.
 9. **Is a partly staffed engagement still an opportunity?** No. It leaves `closes_off` once anyone is booked on it or has worked on it, even if it needs more people. It could count until it's closed.
@@ -23,6 +22,7 @@ SPEC.md leaves these open. Each has the answer that the service gives today, and
 6. A refusal never tells a scheduler who the other client is.
 7. Only partners change engagements, promises and actual work, and only compliance staff change ownership and markets.
 8. A record of work never releases confirmed days that are still to come, unless a partner says that the work has ended or that none was done.
+9. Nobody is booked for a client before compliance has recorded its markets.
 
 ## Other rules
 - Days are calendar dates, both ends count, and today is the date in UTC.
@@ -30,6 +30,7 @@ SPEC.md leaves these open. Each has the answer that the service gives today, and
 - A company has one owner at a time, and can never come to own itself. Before its first records, it's independent and in no market. Records may be dated in the past or the future.
 - Two companies, or two markets, can't have names that differ only in case or in spaces at the ends. Spaces inside a name count, and so do invisible characters.
 - A check or a booking starts today or later, and needn't keep to the engagement's expected days. Actual work ends today or earlier.
+- A check or a booking needs a markets record of the client's own, dated on or before the proposed first day. An empty list counts, and a record of its owner or of a subsidiary doesn't. That refusal comes after 400, 404 and `closed`, and before `cooling_off`. Engagements, records of work and `closes_off` need no such record, and deleting one cancels nothing.
 - "Free" is only about promises. A person may have overlapping bookings, since this isn't their calendar.
 - A booking's days only change by a record of actual work. To move it, cancel it and book again.
 - A record of actual work replaces all of a booking's days. It needs `is_finished` if the booking is still `booked`, and its last day is today or later, and also after the recorded last day. A 400 or a 404 comes before that refusal.

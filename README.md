@@ -66,6 +66,8 @@ The roles are **a**dmin, **c**ompliance, **p**artner and **s**cheduler. A schedu
 | `GET /people`, `/engagements`, `/engagements/:id`, `/bookings?engagement_id=&person_id=` | c p s | Shows them |
 | `GET /breaches?since=` | c p | Confirmed work that breaks a promise on or after that day, which is today by default, 100 to a page |
 
+A check or a booking is 409 `unclassified_client` until compliance staff have recorded the client's own markets, from the proposed first day or earlier. That doesn't cover everything: past work for a client whose group is in no market still protects nobody. Only a check of that client's own engagement warns of it, with `client_has_no_market`.
+
 A list has `items`, and `next` if there may be more. Pass that as `?after=` for the following page. A write that's repeated with the same `Idempotency-Key` header is done once. `GET /healthz` needs no token.
 
 ## What's proved, and what's tested
@@ -78,7 +80,8 @@ A proof can't see what a SQL statement does. So these hold for whichever rows th
 
 **Checks and bookings**
 - What's judged is the people and days that were asked for, with the promise and the client that were read for that engagement. Each person's schedule has all of the bookings that were read for them, and nobody else's.
-- The booking route saves a team only if none of them would break an earlier promise, or has confirmed work that would break the new one. It gives a `cooling_off` refusal in no other case, and then writes no booking. It only fails for a closed engagement, for days or people that aren't valid, or because a read or the save did. Judging and saving are in one transaction.
+- The booking route saves a team only if none of them would break an earlier promise, or has confirmed work that would break the new one. It gives a `cooling_off` refusal in no other case, and then writes no booking. It only fails for a closed engagement, for a client with no markets record by the first day, for days or people that aren't valid, or because a read or the save did. Judging and saving are in one transaction.
+- No team is saved, and no check is answered, unless a markets record of the client's own was read that's dated on or before the first day.
 - A check's `can_book` and `is_free` follow the same rule. A person's `free_from` is the first day, from the one proposed, on which work of the same length would break no promise.
 - Partners and compliance staff are shown every obstacle and no false one, each with the right reason, booking and first day.
 - Of the opportunities that were read, `closes_off` has just those that someone could take now and couldn't after the booking, with just those people. The warning is given exactly when the client's group is in no market on one of the days.

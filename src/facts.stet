@@ -93,6 +93,21 @@ fn market_records(edit tx: Tx, company_ids: [Int]) -> List<Dated<List<Int>>> {
   })
 }
 
+// Whether the company has a markets record of its own by this day, even one that lists no markets.
+pub fn is_classified(edit tx: Tx, company_id: Int, day: Date) -> Bool {
+  claim if succeeds {
+    any market_records(_, asked) returned records {
+      asked == [company_id]
+        and result == any record in records {
+          record.company_id == company_id and record.since <= day.day_number()
+        }
+    }
+  }
+
+  records = market_records(edit tx, [company_id])
+  records.any(record => record.company_id == company_id and record.since <= day.day_number())
+}
+
 // Returns each client's stakes, from this day on.
 pub fn stakes_of(edit tx: Tx, client_ids: [Int], since: Date) -> Map<Int, Frozen<Stakes>> {
   claim if succeeds {

@@ -51,11 +51,12 @@ pub fn propose(
       and result.work.days.first >= today.day_number()
   }
 
-  // It has that engagement's promise, and its client's stakes.
+  // It has that engagement's promise and its client's stakes, and that client has been classified.
   claim if succeeds {
     any terms_of(_, _, id) returned terms {
       id == engagement_id
         and terms.is_open
+        and facts.is_classified(_, terms.client_id, team.first_day) returned true
         and result.work.waiting_days == terms.waiting_days
         and any facts.stakes_of(_, _, since) returned stakes {
           since == today
@@ -72,13 +73,16 @@ pub fn propose(
     }
   }
 
-  // It fails only if a read does, or for something that's wrong with the request.
+  // It fails only if a read does, or for something that's wrong with the request or its client.
   claim if fails {
     terms_of failed _
       or Tx.all<Int> failed _
+      or facts.is_classified failed _
       or facts.stakes_of failed _
       or facts.schedules failed _
-      or (any terms_of returned terms { not terms.is_open })
+      or (any terms_of returned terms {
+        not terms.is_open or facts.is_classified(_, terms.client_id, team.first_day) returned false
+      })
       or not (today.day_number() <= team.first_day.day_number() <= team.last_day.day_number())
       or any Tx.all<Int> returned known { known.size != team.person_ids.size }
   }
@@ -96,6 +100,14 @@ pub fn propose(
     fail fields.invalid("person_ids", "has an id twice, or one that isn't a person's")
   }
 
+  // With no record it would be nobody's competitor, and so get past every promise.
+  if not facts.is_classified(edit tx, terms.client_id, team.first_day) {
+    fail error.conflict(
+      "Compliance staff have to record the client's markets first.",
+      code: "unclassified_client",
+    )
+  }
+
   stakes = facts.stakes_of(edit tx, [terms.client_id], today)[terms.client_id]
   Proposal {
     work: Work { days, waiting_days: terms.waiting_days, stakes },
@@ -103,7 +115,7 @@ pub fn propose(
   }
 }
 
-// A client that's in no market has no competitors, so its records are probably missing.
+// A client that's in no market has no competitors, so a promise to it protects nothing.
 type Warning = client_has_no_market
 
 // It doesn't name the client, and a scheduler can't look up an engagement that isn't theirs.
