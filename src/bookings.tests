@@ -1,7 +1,8 @@
 import keys
 import tasks
 import server/scenarios
-import ./firm { Airlines, with_server }
+import server/test_db
+import ./firm { Airlines, date, with_server }
 
 with scenarios
 with Keys, keys.KeyChecks = firm.fake_keys()
@@ -80,6 +81,66 @@ test "a retry doesn't book twice, even if a reply is lost" {
     _ = simulate(only: [:lost_reply], () => firm.book(retrying, id, [ann], day, day))
     expect firm.book(retrying, id, [ann], day, day).int_at("bookings.size") == 1
     expect staff.partner.get("/bookings").int_at("items.size") == 1
+  })
+}
+
+test "a booking that's sent twice is saved once, so one cancel frees the person" {
+  with_server(() => {
+    Airlines { staff, acme, bolt, ann, bo, .. } = Airlines()
+    (id, rival) = (staff.add_engagement(acme, 30), staff.add_engagement(bolt, none))
+    first = staff.book_one(id, ann, date(10), date(11))
+
+    team: List<Int> = if each(true, false) { [ann, bo] } else { [bo, ann] }
+    again = firm.book(staff.scheduler, id, team, date(10), date(11))
+    expect again.status() == 201 and again.int_at("bookings.size") == 2
+    for at, person in team {
+      expect again.int_at("bookings.{at}.person_id") == person
+      expect (again.int_at("bookings.{at}.id") == first) == (person == ann)
+    }
+
+    expect staff.partner.get("/bookings?engagement_id={id}").int_at("items.size") == 2
+
+    expect staff.scheduler.post("/bookings/{first}/cancel", "").status() == 204
+    expect staff.free_from(rival, ann, date(20), date(21)) == date(20)
+    expect staff.book_one(id, ann, date(10), date(11)) == 3
+    expect staff.book_one(id, ann, date(10), date(12)) == 4
+  })
+}
+
+test "identical bookings that arrive at once are saved once" {
+  with_server(() => {
+    Airlines { staff, acme, ann, .. } = Airlines()
+    id = staff.add_engagement(acme, 30)
+    replies = tasks.map_index(8, _ => firm.book(staff.scheduler, id, [ann], date(10), date(11)))
+
+    saved = staff.partner.get("/bookings")
+    expect saved.int_at("items.size") == 1
+    for reply in replies {
+      expect reply.status() == 201 and reply.json_at("bookings") == saved.json_at("items")
+    }
+  })
+}
+
+test "copies that are already saved stay, and sending one again gives the first" {
+  with_server(() => {
+    Airlines { staff, acme, ann, .. } = Airlines()
+    id = staff.add_engagement(acme, 30)
+    scenarios.kill()
+
+    // The higher id is stored first.
+    with db.Pool = db.new_pool(), db.Db = test_db.of_scene() {
+      db.transaction(tx => tx.execute("""
+        insert into booking (id, engagement_id, person_id, first_day, last_day, status)
+        select unnest(array[9, 8]), {id}, {ann}, '2027-03-11', '2027-03-12', 'booked'
+        """))
+    }
+
+    scenarios.start([])
+    expect staff.partner.get("/bookings").int_at("items.size") == 2
+    again = firm.book(staff.scheduler, id, [ann], date(10), date(11))
+    expect again.status() == 201 and again.int_at("bookings.size") == 1
+    expect again.int_at("bookings.0.id") == 8
+    expect staff.partner.get("/bookings").int_at("items.size") == 2
   })
 }
 
