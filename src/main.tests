@@ -121,12 +121,12 @@ fn Play.closed_off(self, team: [Job]) -> List<Text> {
   })
 }
 
-// The bookings from this id on, as the server should show them.
-fn Play.bookings_from(self, first_id: Int) -> Text {
-  list(List.filled_by(@books.jobs.size + 1 - first_id, at => {
-    job = @books.jobs[first_id + at - 1]
+// These bookings, as the server should show them.
+fn Play.bookings(self, ids: [Int]) -> Text {
+  list(ids.map(id => {
+    job = @books.jobs[id - 1]
     json.object()
-      .put("id", first_id + at)
+      .put("id", id)
       .put("engagement_id", job.engagement)
       .put("person_id", job.person)
       .put("first_day", date(job.first))
@@ -136,11 +136,22 @@ fn Play.bookings_from(self, first_id: Int) -> Text {
   }))
 }
 
+// A job that was booked before, and may have been canceled since, or one that differs in one way.
+fn Play.repeated_job(edit self) -> Job? {
+  earlier = try @rng.choice(@books.jobs.filter(job => job.first >= @today))
+  job = Job { ..earlier, status: :booked }
+  match @rng.below(6) {
+    0 => Job { ..job, first: job.last }
+    1 => Job { ..job, last: job.last + 1 }
+    2 => Job { ..job, engagement: @id_up_to(@books.engagements.size) }
+    else => job
+  }
+}
+
 // The same job for some of the people, in any order.
-fn Play.team(edit self) -> List<Job> {
+fn Play.team(edit self, job: Job) -> List<Job> {
   var people = List.filled_by(person_count, at => at + 1)
   @rng.shuffle(edit people)
-  job = @job(@today, 15)
   people[..@id_up_to(person_count)].map(person => Job { ..job, person })
 }
 
@@ -168,9 +179,8 @@ fn Play.book(edit self, team: [Job]) {
   is_insider = @rng.below(2) == 0
   reply = @ask("bookings", team, if is_insider { @staff.partner } else { @staff.scheduler })
   if team.all(job => @books.allows(job)) {
-    first_id = @books.jobs.size + 1
-    @books.jobs.extend(team)
-    expect reply.status() == 201 and reply.json_at("bookings") == @bookings_from(first_id)
+    ids = team.map(job => @books.book(job))
+    expect reply.status() == 201 and reply.json_at("bookings") == @bookings(ids)
   } else {
     expect reply.status() == 409
     expect reply.body
@@ -191,8 +201,8 @@ fn Play.expect_refusal(self, team: [Job], code: Str) {
   }
 }
 
-fn Play.check_and_book(edit self) {
-  team = @team()
+fn Play.check_and_book(edit self, job: Job) {
+  team = @team(job)
   if not @books.engagements[team[0].engagement - 1].is_open {
     @expect_refusal(team, "closed")
   } else if not @books.is_classified(team[0]) {
@@ -261,7 +271,7 @@ fn Play.compare_breaches(self, since: Int) {
 
 fn Play.step(edit self) {
   (company, day) = (@id_up_to(company_count), @today + @rng.below(20) - 6)
-  match @rng.below(24) {
+  match @rng.below(28) {
     0 | 1 => @set_markets(company, day)
     2 => @remove_markets()
     3..=5 => @set_owner(company, day)
@@ -277,7 +287,8 @@ fn Play.step(edit self) {
       firm.skip_days(3)
       @today += 3
     }
-    else => @check_and_book()
+    17..=20 => if @repeated_job() is some(job) { @check_and_book(job) }
+    else => @check_and_book(@job(@today, 15))
   }
 }
 
@@ -298,8 +309,9 @@ test "the server agrees with a model that looks at one day at a time" {
     for _ in 0..4 { play.add_engagement() }
     play.add_past_work()
 
-    for _ in 0..90 { play.step() }
-    expect play.staff.partner.get("/bookings?limit=100").json_at("items") == play.bookings_from(1)
+    for _ in 0..105 { play.step() }
+    ids = List.filled_by(play.books.jobs.size, at => at + 1)
+    expect play.staff.partner.get("/bookings?limit=100").json_at("items") == play.bookings(ids)
     for since in -10..play.today + 15 { play.compare_breaches(since) }
   })
 }

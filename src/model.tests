@@ -72,6 +72,13 @@ fn Books.clash(self, one: Job, other: Job) -> Bool {
 
 pub fn Books.allows(self, job: Job) -> Bool { not @jobs.any(other => @clash(job, other)) }
 
+// Returns the id of the job, which is only added if it isn't there yet.
+pub fn Books.book(edit self, job: Job) -> Int {
+  if @jobs.find(job) is some(at) { return at + 1 }
+  @jobs.push(job)
+  @jobs.size
+}
+
 pub fn Books.free_from(self, job: Job) -> Int {
   var moved = job
   while not @allows(moved) {

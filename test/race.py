@@ -1,5 +1,5 @@
 #!/usr/bin/env python3
-"""Two copies of the server book the same people for competitors, all at once."""
+"""Two copies of the server book the same people at once, for competitors and then for one client."""
 import datetime
 import os
 import sys
@@ -37,3 +37,22 @@ with running(ports[0]), running(ports[1]):
     booked = ok(port, partner, "GET", "/bookings?limit=100")["items"]
     assert sorted(booking["person_id"] for booking in booked) == people
     assert ok(port, compliance, "GET", "/breaches")["items"] == []
+
+    # Eight teams ask for the same days at once. They're identical in even rounds, and overlap in odd.
+    def book_team(team, days, at):
+        path = f"/engagements/{engagements[0]}/bookings"
+        return ok(ports[at % 2], partner, "POST", path, {"person_ids": team, **days})["bookings"]
+
+    replied = {}
+    with ThreadPoolExecutor(8) as pool:
+        for turn in range(10):
+            later = str(datetime.date.today() + datetime.timedelta(days=500 + turn))
+            teams = [people[at * (turn % 2):][:3] for at in range(8)]
+            days = {"first_day": later, "last_day": later}
+            for team, bookings in zip(teams, pool.map(book_team, teams, [days] * 8, range(8))):
+                assert [booking["person_id"] for booking in bookings] == team
+                for booking in bookings:
+                    assert replied.setdefault((booking["person_id"], later), booking) == booking, booking
+
+    saved = ok(port, partner, "GET", "/bookings?limit=100")["items"][len(booked):]
+    assert saved == sorted(replied.values(), key=lambda booking: booking["id"])
