@@ -11,7 +11,6 @@ SPEC.md leaves these open. Each has the answer that the service gives today, and
 8. **May a scheduler see exact days?** Yes. They're never shown the other client, but `free_from` can be the day on which it's sold or leaves a market, which may be public news. A scheduler who once had an engagement can also recognize its id in `closes_off`. They could be given just the end of the wait, and a count of opportunities.
 9. **Is a partly staffed engagement still an opportunity?** No. It leaves `closes_off` once anyone is booked on it or has worked on it, even if it needs more people. It could count until it's closed.
 10. **May one partner take back a promise?** Yes, they may shorten or withdraw any promise at any time. Its breaches then leave the list, even past ones, and the old terms aren't kept. That could need compliance staff, or leave a history.
-11. **Is there a limit on a person's bookings?** No, and the same days can be booked twice on one engagement. Each copy then has to be canceled or have its work recorded. Listing breaches and lengthening a promise compare every pair of a person's bookings, so a scheduler who sent thousands could make those run out of time. Copies could be refused, and each person's bookings capped.
 
 ## Rules that must always hold
 1. Nobody is booked to serve a competitor of a client while a promise to that client covers them.
@@ -23,6 +22,7 @@ SPEC.md leaves these open. Each has the answer that the service gives today, and
 7. Only partners change engagements, promises and actual work, and only compliance staff change ownership and markets.
 8. A record of work never releases confirmed days that are still to come, unless a partner says that the work has ended or that none was done.
 9. Nobody is booked for a client before compliance has recorded its markets.
+10. Sending a booking again never adds a copy, even if both arrive at once.
 
 ## Other rules
 - Days are calendar dates, both ends count, and today is the date in UTC.
@@ -32,6 +32,8 @@ SPEC.md leaves these open. Each has the answer that the service gives today, and
 - A check or a booking starts today or later, and needn't keep to the engagement's expected days. Actual work ends today or earlier.
 - A check or a booking needs a markets record of the client's own, dated on or before the proposed first day. An empty list counts, and a record of its owner or of a subsidiary doesn't. That refusal comes after 400, 404 and `closed`, and before `cooling_off`. Engagements, records of work and `closes_off` need no such record, and deleting one cancels nothing.
 - "Free" is only about promises. A person may have overlapping bookings, since this isn't their calendar.
+- A booking that's sent again is judged afresh. If it's accepted, someone who has a `booked` booking on that engagement, with exactly those first and last days, keeps it and gets no other. Different days make a new booking, and so do the days of one that's canceled or worked. Copies that are already saved stay, and the reply lists the one with the lowest id.
+- There's no cap on a person's bookings.
 - A booking's days only change by a record of actual work. To move it, cancel it and book again.
 - A record of actual work replaces all of a booking's days. It needs `is_finished` if the booking is still `booked`, and its last day is today or later, and also after the recorded last day. A 400 or a 404 comes before that refusal.
 - An opportunity is an open engagement whose last day isn't past, and that nobody is booked on or has worked on. It's judged on the expected days that it has left, and doesn't block a booking.

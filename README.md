@@ -59,7 +59,7 @@ The roles are **a**dmin, **c**ompliance, **p**artner and **s**cheduler. A schedu
 | `PATCH /engagements/:id` | p | Any of `title`, `first_day`, `last_day`, `scheduler_id`, `is_open` |
 | `PUT /engagements/:id/promise` | p | `waiting_days`. It's 409, with the first 100 `breaches`, if confirmed work would break the new promise |
 | `POST /engagements/:id/check` | c p s | `person_ids`, `first_day`, `last_day`. Says who is free, when the others will be and what would be closed off. It saves nothing |
-| `POST /engagements/:id/bookings` | p s | The same body. Books the whole team, or is 409 `cooling_off` |
+| `POST /engagements/:id/bookings` | p s | The same body. Books the whole team, or is 409 `cooling_off`. For anyone who already has that very booking, the 201 lists it, and no copy is made |
 | `POST /bookings/:id/cancel` | p s | Cancels a booking before its first day |
 | `PUT /bookings/:id/work` | p | The `first_day` and `last_day` actually worked. If that would release booked days from today on, it's 409 `days_to_come` unless `is_finished` is true. `DELETE` records that no work was done |
 | `POST /engagements/:id/work` | p | `person_id`, `first_day`, `last_day` of past work that had no booking |
@@ -97,11 +97,11 @@ A proof can't see what a SQL statement does. So these hold for whichever rows th
 - No page or refused promise lists more than 100 breaches.
 - Each kind of caller, such as `Partner`, lets in just its own roles.
 
-This is checked at run time, on every booking: the rows that the insert returns have the engagement, people and days that were judged. If they don't, the request panics and is rolled back.
+This is checked at run time, on every booking: the bookings that were found and those that the insert returns have the engagement and days that were judged, and between them have each person just once. If they don't, the request panics and is rolled back.
 
 These are only tested:
-- The SQL and the JSON. That includes which records, bookings and opportunities are read, that the promise which is saved is the one that was judged, that a loop of owners is refused, and gathering breaches into pages and refusals. Random histories compare the whole server's replies and bookings with a plain day-by-day model. They check and book teams in each role that may, add and remove records, edit and close engagements, change promises, cancel, and record work or that there was none.
-- That requests which arrive at once can't break a promise together. This rests on serializable transactions, and test/race.py tries it on two copies of the server.
+- The SQL and the JSON. That includes which records, bookings and opportunities are read, that the promise which is saved is the one that was judged, that a loop of owners is refused, finding the bookings that a team already has, and gathering breaches into pages and refusals. Random histories compare the whole server's replies and bookings with a plain day-by-day model. They check and book teams in each role that may, send bookings again, add and remove records, edit and close engagements, change promises, cancel, and record work or that there was none.
+- That requests which arrive at once can't break a promise together, or save a booking twice. This rests on serializable transactions, and test/race.py tries it on two copies of the server.
 - Signing in, which kind of caller each route takes, and which rows a scheduler reaches.
 - That no route tells a scheduler who another client is. Their replies are compared between worlds that differ in the client, in whether it competes itself or through its group, and in which purchase made it a competitor. How long a reply takes isn't compared.
 - Speed, which test/large.py prints but sets no target for. With 50,000 companies, 200,000 bookings and 3,000 opportunities, a check of 200 people takes about a second. Measured by hand, a search of such a firm that finds no breaches takes about five, or ten if it goes back ten years.

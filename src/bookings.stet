@@ -55,15 +55,14 @@ Outcome is http.Reply {
   }
 }
 
-// Whether these book each of the team once, on this engagement and for the team's days.
+// Whether these book each of the team in turn, on this engagement and for the team's days.
 spec fn are_for(saved: [Booking], engagement_id: Int, team: Team) -> Bool {
-  is_permutation(saved.map(booking => booking.person_id), team.person_ids)
-    and every booking in saved {
-      booking.engagement_id == engagement_id
-        and booking.first_day.day_number() == team.first_day.day_number()
-        and booking.last_day.day_number() == team.last_day.day_number()
-        and booking.status == :booked
-    }
+  saved.map(booking => booking.person_id) == team.person_ids and every booking in saved {
+    booking.engagement_id == engagement_id
+      and booking.first_day.day_number() == team.first_day.day_number()
+      and booking.last_day.day_number() == team.last_day.day_number()
+      and booking.status == :booked
+  }
 }
 
 // Books the whole team, or none of it. The transaction is serializable, so the schedules that were
@@ -98,20 +97,34 @@ fn book(booker: Booker, edit tx: Tx, id: Int, team: Team) -> Outcome {
   :confirmed(Confirmed { bookings: save(edit tx, booker, id, proposal) })
 }
 
+// Returns each member's booking, in the team's order. Anyone who already has this one keeps it.
 fn save(edit tx: Tx, booker: Booker, engagement_id: Int, proposal: Proposal) -> List<Booking> {
   proved require proposal.is_allowed()
 
   first_day = Date.from_day_number(proposal.work.days.first)
   last_day = Date.from_day_number(proposal.work.days.last)
   person_ids = proposal.team.map(member => member.person_id)
-  saved = tx.execute_all<Booking>("""
+
+  // A database may hold copies, so no unique index can do this. Being serializable keeps two
+  // requests from both finding nothing.
+  existing = tx.all<Booking>("""
+    select distinct on (person_id) * from {booker.bookings()}
+    where engagement_id = {engagement_id} and person_id = any({person_ids})
+      and first_day = {first_day} and last_day = {last_day} and status = 'booked'
+    order by person_id, id
+    """)
+  unbooked = person_ids.filter(id => not existing.any(booking => booking.person_id == id))
+  added = tx.execute_all<Booking>("""
     insert into {booker.bookings()} (engagement_id, person_id, first_day, last_day, status)
-    select {engagement_id}, unnest({person_ids}::bigint[]), {first_day}::date, {last_day}::date, 'booked'
+    select {engagement_id}, unnest({unbooked}::bigint[]), {first_day}::date, {last_day}::date, 'booked'
     returning *
     """)
+  saved = (existing + added).sorted_by(
+    booking => person_ids.find(booking.person_id) else panic("each row is a member's")
+  )
 
   // A proof can't see what a statement does, so look at the rows before they're committed.
-  is_as_judged = saved.map(booking => booking.person_id).sorted() == person_ids.sorted()
+  is_as_judged = saved.map(booking => booking.person_id) == person_ids
     and saved.all(
       booking => booking
         == Booking { ..booking, engagement_id, first_day, last_day, status: :booked }

@@ -107,6 +107,22 @@ test "a booking that's sent twice is saved once, so one cancel frees the person"
   })
 }
 
+test "a booking that's sent again is judged again, and work that's done isn't a copy" {
+  with_server(() => {
+    Airlines { staff, acme, bolt, corn, ann, bo, .. } = Airlines()
+    (id, for_corn) = (staff.add_engagement(acme, 30), staff.add_engagement(corn, none))
+    worked = staff.book_one(id, bo, date(0), date(0))
+    _ = staff.record_work(worked, date(0), date(0))
+    expect staff.book_one(id, bo, date(0), date(0)) != worked
+
+    _ = staff.book_one(id, ann, date(10), date(11))
+    _ = staff.book_one(for_corn, ann, date(20), date(21))
+    _ = staff.set_owner(corn, date(0), bolt)
+    expect firm.book(staff.scheduler, id, [ann], date(10), date(11)).text_at("code")
+      == "cooling_off"
+  })
+}
+
 test "identical bookings that arrive at once are saved once" {
   with_server(() => {
     Airlines { staff, acme, ann, .. } = Airlines()

@@ -1,6 +1,6 @@
 import keys
 import server/scenarios { Reply }
-import ./firm { Airlines, Firm, with_server }
+import ./firm { Airlines, Firm, date, with_server }
 
 with scenarios
 with Keys, keys.KeyChecks = firm.fake_keys()
@@ -95,11 +95,12 @@ test "pages list each breach once, 100 at a time, however they're spread over pe
   })
 }
 
-// Returns the person and the id of each booking.
+// Returns the person and the id of each booking. They all begin on one day, and end on different
+// ones.
 fn book_often(staff: Firm, engagement: Int, people: List<Int>, times: Int) -> List<(Int, Int)> {
   var booked = List<(Int, Int)>()
-  for _ in 0..times {
-    reply = firm.book(staff.scheduler, engagement, people, "2027-04-01", "2027-04-01")
+  for extra_days in 0..times {
+    reply = firm.book(staff.scheduler, engagement, people, date(31), date(31 + extra_days))
     for at, person in people { booked.push((person, reply.int_at("bookings.{at}.id"))) }
   }
 

@@ -15,7 +15,7 @@ sys.dont_write_bytecode = True
 from support.service import call, ok, running, token_for
 
 # Acme and Bolt are airlines. Ann is booked 15,000 times for Acme, and as often for Corn, during the
-# wait that Acme was promised. Bo is booked once for each. A scheduler could have made all of these.
+# wait that Acme was promised. Bo is booked once for each. Ann's are copies, which a database may hold.
 FIRM = """
 insert into market (name, name_key) values ('Air', 'air');
 insert into company (name, name_key) values ('Acme', 'acme'), ('Bolt', 'bolt'), ('Corn', 'corn');
@@ -49,6 +49,10 @@ with running(port):
     partner, compliance = token_for(port, "partner"), token_for(port, "compliance")
 
     ok(port, partner, "PUT", "/engagements/1/promise", {"waiting_days": 60})
+
+    [first] = ok(port, partner, "GET", "/bookings?engagement_id=1&person_id=1&limit=1")["items"]
+    again = {"person_ids": [1], "first_day": first["first_day"], "last_day": first["last_day"]}
+    assert ok(port, partner, "POST", "/engagements/1/bookings", again)["bookings"] == [first]
 
     # Once Bolt owns Corn, each booking for Corn breaks each promise to Acme.
     ok(port, compliance, "PUT", "/companies/3/owners/2000-01-01", {"owner_id": 2})

@@ -69,7 +69,11 @@ with running(port):
         assert len(report["team"]) == 200 and not report["can_book"]
         timed(f"refusing 200 for {kind}", 409, partner, "POST", f"{path}/bookings", team)
 
-    timed("booking 200", 201, partner, "POST", f"{path}/bookings", {"person_ids": everyone, **in_days(900)})
+    team = {"person_ids": everyone, **in_days(900)}
+    booked = timed("booking 200", 201, partner, "POST", f"{path}/bookings", team)
+    assert timed("booking them again", 201, partner, "POST", f"{path}/bookings", team) == booked
+    timed("recording work", 204, partner, "PUT", f"/bookings/{booked['bookings'][0]['id']}/work",
+          {"is_finished": True, **in_days(-1)})
     timed("a promise over 200", 204, partner, "PUT", f"{path}/promise", {"waiting_days": 36499})
     assert timed("breaches", 200, compliance, "GET", "/breaches")["items"]
     assert timed("past breaches", 200, compliance, "GET", "/breaches?since=0001-01-01")["items"]
