@@ -1,16 +1,7 @@
 # Notes
 
 ## Open questions
-SPEC.md leaves these open. Each has the answer that the service gives today, and then the alternative.
-
-1. **Who is a competitor?** A company's *group* is its ultimate owner and all that this owns. Two companies compete on a day if they're in different groups, and both groups are in one market. So a conglomerate's markets count for every one of its companies, and sister companies never compete. If a competitor buys the client, the client's leaders may serve that competitor from the day of the sale. The wait could instead run to its end.
-2. **On which day is that judged?** On each day of the later work. A promise therefore covers a market that the client enters during the wait, and stops covering one that the client has left or sold. So once a holding company sells its airline, its promise no longer protects that airline. It could also cover whoever was a competitor during the work.
-3. **What if nobody records the actual work?** The booked days stand in for it. An overrun only lengthens the wait once a partner records it. The person could instead be held until there's a record.
-4. **What if a new fact puts confirmed work in breach?** An acquisition, a change of market or a record of actual work is never refused for that, and cancels nothing. The breach is listed for partners and compliance staff to settle. Nobody is alerted, and one whose days are already past only shows if they ask with an earlier `since`. The reply to the new record could name its breaches.
-6. **Is someone free between two bookings for one client?** Yes, once the first one's wait is over. Each booking has its own waiting period, so later work for that client under no promise doesn't restart it either. The wait could instead run from their last work of any kind for the client.
-8. **May a scheduler see exact days?** Yes. They're never shown the other client, but `free_from` can be the day on which it's sold or leaves a market, which may be public news. A scheduler who once had an engagement can also recognize its id in `closes_off`. They could be given just the end of the wait, and a count of opportunities.
-9. **Is a partly staffed engagement still an opportunity?** No. It leaves `closes_off` once anyone is booked on it or has worked on it, even if it needs more people. It could count until it's closed.
-10. **May one partner take back a promise?** Yes, they may shorten or withdraw any promise at any time. Its breaches then leave the list, even past ones, and the old terms aren't kept. That could need compliance staff, or leave a history.
+1. **Is unbooked work that's sent twice one record?** Today it's two, unless both have the same `Idempotency-Key`. So a partner who entered it by mistake has to take back each copy before the person is free. It could be saved once, as a booking is.
 
 ## Rules that must always hold
 1. Nobody is booked to serve a competitor of a client while a promise to that client covers them.
@@ -26,7 +17,12 @@ SPEC.md leaves these open. Each has the answer that the service gives today, and
 
 ## Other rules
 - Days are calendar dates, both ends count, and today is the date in UTC.
+- A company's *group* is its ultimate owner and all that this owns. Two companies compete on a day if they're in different groups, and both groups are in one market. So a conglomerate's markets count for every one of its companies, and sister companies never compete. If a competitor buys the client, the client's leaders may serve that competitor from the day of the sale.
+- Who competes is judged on each day of the later work. A promise therefore covers a market that the client enters during the wait, and stops covering one that the client has left or sold. So once a holding company sells its airline, its promise no longer protects that airline.
 - A promise covers the work itself, and `waiting_days` days after its last day. So 0 only forbids a competitor's work during the booking.
+- Each booking has its own waiting period. So someone is free between two bookings for one client once the first one's wait is over, and later work for that client under no promise doesn't restart it.
+- Until actual work is recorded, the booked days stand in for it. An overrun only lengthens the wait once a partner records it.
+- An acquisition, a change of market or a record of actual work is never refused for putting confirmed work in breach, and cancels nothing. The breach is listed for partners and compliance staff to settle. Nobody is alerted, and one whose days are already past only shows if they ask with an earlier `since`.
 - A company has one owner at a time, and can never come to own itself. Before its first records, it's independent and in no market. Records may be dated in the past or the future.
 - Two companies, or two markets, can't have names that differ only in case or in spaces at the ends. Spaces inside a name count, and so do invisible characters.
 - A check or a booking starts today or later, and needn't keep to the engagement's expected days. Actual work ends today or earlier.
@@ -36,11 +32,12 @@ SPEC.md leaves these open. Each has the answer that the service gives today, and
 - There's no cap on a person's bookings.
 - A booking's days only change by a record of actual work. To move it, cancel it and book again.
 - A record of actual work replaces all of a booking's days. It needs `is_finished` if the booking is still `booked`, and its last day is today or later, and also after the recorded last day. A 400 or a 404 comes before that refusal.
-- An opportunity is an open engagement whose last day isn't past, and that nobody is booked on or has worked on. It's judged on the expected days that it has left, and doesn't block a booking.
+- An opportunity is an open engagement whose last day isn't past, and that nobody is booked on or has worked on. So one that's partly staffed isn't in `closes_off`, even if it needs more people. It's judged on the expected days that it has left, and doesn't block a booking.
 - A check lists what would be closed off for every proposed person, even one who isn't free.
 - A closed engagement takes no checks or bookings. Its bookings and its promise still stand.
 - Lengthening a promise is refused only for breaches on the days that it adds, including past days.
-- Partners and compliance staff are shown which bookings are in a person's way. A scheduler isn't, even for their own engagements, and sees only the id and days of an opportunity.
+- Any partner may shorten or withdraw any promise at any time. Its breaches then leave the list, even past ones, and the old terms aren't kept.
+- Partners and compliance staff are shown which bookings are in a person's way. A scheduler isn't, even for their own engagements, and sees only the id and days of an opportunity. Those days and `free_from` are exact, and a scheduler who once had an engagement can recognize its id in `closes_off`.
 - `free_from` is null if it would be after the year 9999.
 - An account's role never changes. An admin sees no clients, but can make an account in any role.
 - A team has up to 200 people, a wait up to 36,500 days, a name or a title up to 200 characters, and a body up to 64 KiB.

@@ -68,6 +68,8 @@ The roles are **a**dmin, **c**ompliance, **p**artner and **s**cheduler. A schedu
 
 A check or a booking is 409 `unclassified_client` until compliance staff have recorded the client's own markets, from the proposed first day or earlier. That doesn't cover everything: past work for a client whose group is in no market still protects nobody. Only a check of that client's own engagement warns of it, with `client_has_no_market`.
 
+A scheduler is never shown the other client, but is given exact days. So `free_from` can fall on the day of a publicly known sale, or on the day that a company leaves a market, from which they might guess who it is.
+
 A list has `items`, and `next` if there may be more. Pass that as `?after=` for the following page. A write that's repeated with the same `Idempotency-Key` header is done once. `GET /healthz` needs no token.
 
 ## What's proved, and what's tested
@@ -105,4 +107,4 @@ These are only tested:
 - Signing in, which kind of caller each route takes, and which rows a scheduler reaches.
 - That no route tells a scheduler who another client is. Their replies are compared between worlds that differ in the client, in whether it competes itself or through its group, and in which purchase made it a competitor. How long a reply takes isn't compared.
 - Speed, which test/large.py prints but sets no target for. With 50,000 companies, 200,000 bookings and 3,000 opportunities, a check of 200 people takes about a second. Measured by hand, a search of such a firm that finds no breaches takes about five, or ten if it goes back ten years.
-- That a very full schedule doesn't hold up other callers. test/crowded.py gives one person 30,000 bookings.
+- That a very full schedule doesn't hold up other callers. test/crowded.py gives one person 30,000 bookings. Listing breaches and lengthening a promise compare every pair of a person's bookings, which takes five to seven seconds for that many, and can run out of time for more.
