@@ -1,10 +1,10 @@
 # Notes
 
 ## Open questions
-1. **Is unbooked work that's sent twice one record?** Today it's two, unless both have the same `Idempotency-Key`. So a partner who entered it by mistake has to take back each copy before the person is free. It could be saved once, as a booking is.
+1. **Is a second breach on the same day a new one?** Say that Ann has two bookings on one engagement, and her work for a rival already falls in the later one's wait. A longer wait would put it in the earlier one's too. Today that change is refused, since each booking has its own waiting period, and `GET /breaches` would gain an entry. It could be accepted, since that work already breaks the engagement's terms on that day.
 
 ## Rules that must always hold
-1. Nobody is booked to serve a competitor of a client while a promise to that client covers them.
+1. Nobody is booked to serve a competitor of a client while a promise to that client covers them, unless a waiver excuses it. If the promise has a scope, that says who the competitors are.
 2. Nobody is booked under a promise that their confirmed work would break, even if two bookings arrive at once.
 3. A waiting period runs from the person's last day of actual work, and only a partner can change that once the work has begun.
 4. A promise follows its client, and its client's competitors, through acquisitions and changes of market.
@@ -14,11 +14,19 @@
 8. A record of work never releases confirmed days that are still to come, unless a partner says that the work has ended or that none was done.
 9. Nobody is booked for a client before compliance has recorded its markets.
 10. Sending a booking again never adds a copy, even if both arrive at once.
+11. A waiver excuses only its person, for its company, on its days, from its engagement's promise.
+12. No change of promise or withdrawal of a waiver puts confirmed work newly in breach, even if a booking arrives at once.
+13. A scheduler is never shown a scope or a waiver.
 
 ## Other rules
 - Days are calendar dates, both ends count, and today is the date in UTC.
 - A company's *group* is its ultimate owner and all that this owns. Two companies compete on a day if they're in different groups, and both groups are in one market. So a conglomerate's markets count for every one of its companies, and sister companies never compete. If a competitor buys the client, the client's leaders may serve that competitor from the day of the sale.
-- Who competes is judged on each day of the later work. A promise therefore covers a market that the client enters during the wait, and stops covering one that the client has left or sold. So once a holding company sells its airline, its promise no longer protects that airline.
+- Who competes is judged on each day of the later work. A promise with no scope therefore covers a market that the client enters during the wait, and stops covering one that the client has left or sold. So once a holding company sells its airline, such a promise no longer protects that airline.
+- A scope replaces that test, for its own promise alone. On each day, it forbids work for any company outside the client's group whose own group is in a listed market or includes a named rival. The client's markets don't matter, and a null wait still forbids nothing.
+- A waiver doesn't excuse work for the rest of its company's group, or lift any other promise, even one to the same client or the one that comes with the excused work. Several waivers add up, so `free_from` may fall inside them, with later days barred again.
+- A waiver's days may be past, its engagement closed, and its person not yet booked. It stands through any change of promise. Once it's withdrawn, it excuses no day, even a past one.
+- A waiver that's sent again, with the same person, company and days as one that stands on that engagement, gets that one's id, and the first `agreed_by` is kept. A withdrawn one isn't revived.
+- Unbooked work is saved once. If the person already has a `worked` booking on that engagement with exactly those days, the reply has the lowest such id. Copies that are already saved stay.
 - A promise covers the work itself, and `waiting_days` days after its last day. So 0 only forbids a competitor's work during the booking.
 - Each booking has its own waiting period. So someone is free between two bookings for one client once the first one's wait is over, and later work for that client under no promise doesn't restart it.
 - Until actual work is recorded, the booked days stand in for it. An overrun only lengthens the wait once a partner records it.
@@ -35,9 +43,9 @@
 - An opportunity is an open engagement whose last day isn't past, and that nobody is booked on or has worked on. So one that's partly staffed isn't in `closes_off`, even if it needs more people. It's judged on the expected days that it has left, and doesn't block a booking.
 - A check lists what would be closed off for every proposed person, even one who isn't free.
 - A closed engagement takes no checks or bookings. Its bookings and its promise still stand.
-- Lengthening a promise is refused only for breaches on the days that it adds, including past days.
+- A change of promise, or the withdrawal of a waiver, is refused exactly when confirmed work would then break a booking's promise on a day, past or future, on which it doesn't now. Each breach has the first such day. So a shorter wait can be refused if its scope is wider.
 - Any partner may shorten or withdraw any promise at any time. Its breaches then leave the list, even past ones, and the old terms aren't kept.
 - Partners and compliance staff are shown which bookings are in a person's way. A scheduler isn't, even for their own engagements, and sees only the id and days of an opportunity. Those days and `free_from` are exact, and a scheduler who once had an engagement can recognize its id in `closes_off`.
 - `free_from` is null if it would be after the year 9999.
 - An account's role never changes. An admin sees no clients, but can make an account in any role.
-- A team has up to 200 people, a wait up to 36,500 days, a name or a title up to 200 characters, and a body up to 64 KiB.
+- A team has up to 200 people, a scope up to 200 markets and 200 rivals, a wait up to 36,500 days, a name or a title up to 200 characters, and a body up to 64 KiB.
