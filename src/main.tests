@@ -213,11 +213,16 @@ fn Play.check_and_book(edit self, job: Job) {
   }
 }
 
+// It may repeat days that were worked, only booked, or canceled.
 fn Play.add_past_work(edit self) {
-  job = Job { ..@job(@today - 8, 7), status: :worked }
-  expect @staff.add_work(job.engagement, job.person, date(job.first), date(job.last)).status()
-    == 201
-  @books.jobs.push(job)
+  fresh = @job(@today - 8, 7)
+  earlier = @rng.choice(@books.jobs.filter(job => job.last <= @today)) else fresh
+  for days in [fresh, earlier] {
+    job = Job { ..days, status: :worked }
+    reply = @staff.add_work(job.engagement, job.person, date(job.first), date(job.last))
+    id = @books.book(job)
+    expect reply.status() == 201 and reply.int_at("id") == id
+  }
 }
 
 fn Play.record_work(edit self, id: Int) {

@@ -114,6 +114,16 @@ fn add_unbooked_work(partner: Partner, edit tx: Tx, id: Int, work: UnbookedWork)
     "isn't a person",
   )
   check_worked_days(work.first_day, work.last_day, fields.today())
+
+  // As with a booking, a database may hold copies, so no unique index can do this.
+  existing = tx.one<Added>("""
+    select id from {partner.bookings()}
+    where engagement_id = {id} and person_id = {work.person_id}
+      and first_day = {work.first_day} and last_day = {work.last_day} and status = 'worked'
+    order by id limit 1
+    """)
+  if existing is some(saved) { return Created(saved) }
+
   added = tx.execute_one<Added>("""
     insert into {partner.bookings()} (engagement_id, person_id, first_day, last_day, status)
     values ({id}, {work.person_id}, {work.first_day}, {work.last_day}, 'worked')

@@ -1,4 +1,5 @@
 import keys
+import tasks
 import server/scenarios
 import ./firm { Airlines, Firm, date, with_server }
 
@@ -23,6 +24,37 @@ test "work that had no booking can be recorded up to today" {
         + `"last_day":"2027-03-01","status":"worked"}]`
     expect staff.compliance.get("/bookings?person_id=99").int_at("items.size") == 0
     expect staff.compliance.get("/bookings?engagement_id=99").int_at("items.size") == 0
+  })
+}
+
+test "unbooked work is saved once, even if it's sent several times at once" {
+  with_server(() => {
+    Airlines { staff, acme, ann, bo, .. } = Airlines()
+    (id, other) = (staff.add_engagement(acme, 30), staff.add_engagement(acme, 30))
+    replies = tasks.map_index(3, _ => staff.add_work(id, ann, date(-2), date(-1)))
+    first = staff.partner.get("/bookings").int_at("items.0.id")
+    expect replies.all(reply => reply.status() == 201 and reply.int_at("id") == first)
+
+    // Work that differs in any way is saved, and so is work that was taken back.
+    _ = staff.add_work(id, ann, date(-3), date(-1))
+    _ = staff.add_work(id, ann, date(-2), date(0))
+    _ = staff.add_work(id, bo, date(-2), date(-1))
+    _ = staff.add_work(other, ann, date(-2), date(-1))
+    _ = staff.partner.delete("/bookings/{first}/work")
+    _ = staff.add_work(id, ann, date(-2), date(-1))
+    expect staff.partner.get("/bookings").int_at("items.size") == 6
+  })
+}
+
+test "a booking isn't a copy of unbooked work until it's worked, and copies give the lowest id" {
+  with_server(() => {
+    Airlines { staff, acme, ann, .. } = Airlines()
+    id = staff.add_engagement(acme, 30)
+    booking = staff.book_one(id, ann, date(0), date(0))
+    expect staff.add_work(id, ann, date(0), date(0)).int_at("id") == booking + 1
+    _ = staff.record_work(booking, date(0), date(0))
+    expect staff.add_work(id, ann, date(0), date(0)).int_at("id") == booking
+    expect staff.partner.get("/bookings").int_at("items.size") == 2
   })
 }
 
