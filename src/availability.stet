@@ -62,7 +62,7 @@ pub fn obstacles(proposed: Work, schedule: [Booked]) -> List<Obstacle> {
 // Whether the two would clash if all of `proposed` were put off by this many days.
 pub spec fn clash_after(delay: Int, proposed: Work, other: Work) -> Bool {
   any day: Int {
-    compete(proposed.stakes, other.stakes, day)
+    compete(proposed.client.stakes, other.client.stakes, day)
       and ((proposed.days.first <= day - delay <= proposed.days.last and is_promised(other, day))
         or (other.days.first <= day <= other.days.last and is_promised(proposed, day - delay)))
   }
@@ -74,13 +74,13 @@ fn delays_onto(moving: Span, fixed: Span, proposed: Work, other: Work) -> List<S
   require moving.first <= moving.last
   claim every delay: Int {
     covers(result, delay) == any day: Int {
-      compete(proposed.stakes, other.stakes, day)
+      compete(proposed.client.stakes, other.client.stakes, day)
         and fixed.first <= day <= fixed.last
         and moving.first <= day - delay <= moving.last
     }
   }
 
-  rivalry = rival_days(proposed.stakes, other.stakes, fixed)
+  rivalry = rival_days(proposed.client.stakes, other.client.stakes, fixed)
 
   // The first day that's in both is the one that the claim asks for.
   prove every delay: Int {
@@ -132,7 +132,7 @@ pub fn shortest_delay(proposed: Work, schedule: [Booked]) -> Int {
 
 // Nobody is told a day on which they'd then be refused, or is kept waiting when they needn't be.
 pub proof fn the_day_given_is_the_first(proposed: Work, later: Work, schedule: [Booked]) {
-  require identical(later.stakes, proposed.stakes) and later.waiting_days == proposed.waiting_days
+  require identical(later.client, proposed.client) and later.waiting_days == proposed.waiting_days
   require later.days.last - proposed.days.last == later.days.first - proposed.days.first
 
   spec delay = later.days.first - proposed.days.first
@@ -175,7 +175,7 @@ pub proof fn order_of_entry_is_no_loophole(one: Booked, other: Booked) {
 
 // A client never loses protection because the work ran longer, or because more was promised.
 pub proof fn more_never_frees_anyone(proposed: Work, less: Booked, more: Booked) {
-  require identical(more.work.stakes, less.work.stakes)
+  require identical(more.work.client, less.work.client)
   require more.work.days.first <= less.work.days.first
     and more.work.days.last >= less.work.days.last
   require (more.work.waiting_days else -1) >= (less.work.waiting_days else -1)

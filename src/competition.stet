@@ -1,12 +1,20 @@
 // When two companies compete.
 import ./spans { Span, covers }
 
-// On these days, a company belongs to this group, and the group is in some market. A group goes by
-// the id of the company at its top.
+// On these days, a company belongs to this group. A group goes by the id of the company at its top.
 pub data Stake { group: Int, days: Span }
 
-// A company's stakes, by the market's id.
+// For each market's id, a company's stakes on the days when its group is in that market.
 pub type Stakes = Map<Int, List<Stake>>
+
+// `groups` covers every day, whether or not the group is in a market.
+pub data Client { id: Int, groups: List<Stake>, stakes: Frozen<Stakes> }
+
+pub spec fn names_group(stakes: [Stake], group: Int, day: Int) -> Bool {
+  any stake in stakes {
+    stake.group == group and stake.days.first <= day <= stake.days.last
+  }
+}
 
 pub spec fn has_stake(stakes: Stakes, market: Int, group: Int, day: Int) -> Bool {
   stakes.has(market) and any stake in stakes[market] {

@@ -5,7 +5,7 @@ import time { Date, DayNumber }
 import server/db { Tx }
 import ./access { Ownerships }
 import ./availability { Booked, Member }
-import ./competition { Stakes }
+import ./competition { Client }
 import ./history { Dated, History }
 import ./promises { WaitingDays, Work }
 import ./register { Register }
@@ -108,15 +108,14 @@ pub fn is_classified(edit tx: Tx, company_id: Int, day: Date) -> Bool {
   records.any(record => record.company_id == company_id and record.since <= day.day_number())
 }
 
-// Returns each client's stakes, from this day on.
-pub fn stakes_of(edit tx: Tx, client_ids: [Int], since: Date) -> Map<Int, Frozen<Stakes>> {
+// Returns each client's groups and stakes, from this day on.
+pub fn clients_of(edit tx: Tx, client_ids: [Int], since: Date) -> Map<Int, Frozen<Client>> {
   claim if succeeds {
     any owner_records(_, _, _) returned owners {
       any market_records(_, _) returned markets {
         every id in client_ids {
           result.has(id) and every day: DayNumber {
-            day < since.day_number()
-              or History { owners, markets }.are_stakes_of(result[id], id, day)
+            day < since.day_number() or History { owners, markets }.describes(result[id], id, day)
           }
         }
       }
@@ -127,57 +126,57 @@ pub fn stakes_of(edit tx: Tx, client_ids: [Int], since: Date) -> Map<Int, Frozen
   family = with_subsidiaries(edit tx, with_owners(edit tx, clients, since), since)
   owners = owner_records(edit tx, family, since)
   var register = Register(since.day_number(), owners, market_records(edit tx, family))
-  register.stakes_of_each(clients)
+  register.clients(clients)
 }
 
 data WorkRow is Row { client_id: Int, first_day: Date, last_day: Date, waiting_days: WaitingDays? }
 
-spec fn is_work_of(work: Work, row: WorkRow, stakes: Map<Int, Frozen<Stakes>>) -> Bool {
+spec fn is_work_of(work: Work, row: WorkRow, clients: Map<Int, Frozen<Client>>) -> Bool {
   work.days.first == row.first_day.day_number()
     and work.days.last == row.last_day.day_number()
     and work.waiting_days == row.waiting_days
-    and stakes.has(row.client_id)
-    and identical(work.stakes, stakes[row.client_id])
+    and clients.has(row.client_id)
+    and identical(work.client, clients[row.client_id])
 }
 
-fn WorkRow.with_stakes(self, stakes: Map<Int, Frozen<Stakes>>) -> Work {
-  claim is_work_of(result, self, stakes)
+fn WorkRow.with_client(self, clients: Map<Int, Frozen<Client>>) -> Work {
+  claim is_work_of(result, self, clients)
 
   Work {
     days: Span { first: @first_day.day_number(), last: @last_day.day_number() },
     waiting_days: @waiting_days,
-    stakes: stakes[@client_id],
+    client: clients[@client_id],
   }
 }
 
 data BookingRow is Row { id: Int, engagement_id: Int, person_id: Int, work: WorkRow }
 
-spec fn is_read_from(booked: Booked, row: BookingRow, stakes: Map<Int, Frozen<Stakes>>) -> Bool {
+spec fn is_read_from(booked: Booked, row: BookingRow, clients: Map<Int, Frozen<Client>>) -> Bool {
   booked.booking_id == row.id
     and booked.engagement_id == row.engagement_id
-    and is_work_of(booked.work, row.work, stakes)
+    and is_work_of(booked.work, row.work, clients)
 }
 
 // Whether each member has their own rows, with none left out.
 spec fn are_read_from(
   members: [Member],
   rows: [BookingRow],
-  stakes: Map<Int, Frozen<Stakes>>,
+  clients: Map<Int, Frozen<Client>>,
 ) -> Bool {
   every member in members {
     own = rows.filter(row => row.person_id == member.person_id)
     member.schedule.size == own.size
-      and every at, row in own { is_read_from(member.schedule[at], row, stakes) }
+      and every at, row in own { is_read_from(member.schedule[at], row, clients) }
   }
 }
 
 fn members_of(
   person_ids: [Int],
   rows: [BookingRow],
-  stakes: Map<Int, Frozen<Stakes>>,
+  clients: Map<Int, Frozen<Client>>,
 ) -> List<Member> {
   claim result.map(member => member.person_id) == person_ids
-  claim are_read_from(result, rows, stakes)
+  claim are_read_from(result, rows, clients)
 
   by_person = rows.group_by(row => row.person_id)
   person_ids.map(person_id => Member {
@@ -185,7 +184,7 @@ fn members_of(
     schedule: (by_person.get(person_id) else []).map(row => Booked {
       booking_id: row.id,
       engagement_id: row.engagement_id,
-      work: row.work.with_stakes(stakes),
+      work: row.work.with_client(clients),
     }),
   })
 }
@@ -195,8 +194,8 @@ pub fn schedules(edit tx: Tx, person_ids: [Int], since: Date) -> List<Member> {
   claim if succeeds { result.map(member => member.person_id) == person_ids }
   claim if succeeds {
     any Tx.all<BookingRow> returned rows {
-      any stakes_of(_, _, from) returned stakes {
-        from == since and are_read_from(result, rows, stakes)
+      any clients_of(_, _, from) returned clients {
+        from == since and are_read_from(result, rows, clients)
       }
     }
   }
@@ -208,7 +207,7 @@ pub fn schedules(edit tx: Tx, person_ids: [Int], since: Date) -> List<Member> {
       and booking.last_day + coalesce(waiting_days, 0) >= {since}
     order by booking.id
     """)
-  members_of(person_ids, rows, stakes_of(edit tx, rows.map(row => row.work.client_id), since))
+  members_of(person_ids, rows, clients_of(edit tx, rows.map(row => row.work.client_id), since))
 }
 
 pub data Opportunity { engagement_id: Int, work: Work }
@@ -218,9 +217,9 @@ data OpportunityRow is Row { id: Int, work: WorkRow }
 pub fn opportunities(edit tx: Tx, today: Date) -> List<Opportunity> {
   claim if succeeds {
     any Tx.all<OpportunityRow> returned rows {
-      any stakes_of(_, _, from) returned stakes {
+      any clients_of(_, _, from) returned clients {
         from == today and result.size == rows.size and every at, row in rows {
-          result[at].engagement_id == row.id and is_work_of(result[at].work, row.work, stakes)
+          result[at].engagement_id == row.id and is_work_of(result[at].work, row.work, clients)
         }
       }
     }
@@ -234,6 +233,6 @@ pub fn opportunities(edit tx: Tx, today: Date) -> List<Opportunity> {
       where engagement_id = engagement.id and status <> 'canceled')
     order by first_day, id
     """)
-  stakes = stakes_of(edit tx, rows.map(row => row.work.client_id), today)
-  rows.map(row => Opportunity { engagement_id: row.id, work: row.work.with_stakes(stakes) })
+  clients = clients_of(edit tx, rows.map(row => row.work.client_id), today)
+  rows.map(row => Opportunity { engagement_id: row.id, work: row.work.with_client(clients) })
 }

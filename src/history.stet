@@ -2,7 +2,7 @@
 // proved against, so it's written to be obvious, and none of it is built.
 part chains
 
-import ./competition { Stakes, compete, has_stake }
+import ./competition { Client, Stake, Stakes, compete, has_stake, names_group }
 
 // A record holds from its day until the company's next record of that kind.
 pub data Dated<T> { company_id: Int, since: Int, value: T }
@@ -117,6 +117,18 @@ pub spec fn History.are_stakes_of(self, stakes: Stakes, company_id: Int, day: In
         == (@is_in_group(company_id, group, day) and @reaches(group, market, day))
     }
   }
+}
+
+pub spec fn History.are_groups_of(self, groups: [Stake], company_id: Int, day: Int) -> Bool {
+  every group: Int {
+    names_group(groups, group, day) == @is_in_group(company_id, group, day)
+  }
+}
+
+pub spec fn History.describes(self, client: Client, company_id: Int, day: Int) -> Bool {
+  client.id == company_id
+    and @are_groups_of(client.groups, company_id, day)
+    and @are_stakes_of(client.stakes, company_id, day)
 }
 
 // The rules about promises only look at stakes. This carries them over to the records.

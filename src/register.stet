@@ -4,7 +4,7 @@
 part register/links, register/periods, register/groups, register/markets
 
 import time { DayNumber }
-import ./competition { Stake, Stakes, has_stake }
+import ./competition { Client, Stake, Stakes, has_stake, names_group }
 import ./history { Dated, History, last_begun, value_on }
 import ./spans { Span }
 
@@ -139,24 +139,34 @@ fn Register.stakes_in(edit self, groups: [Link]) -> Stakes {
   stakes
 }
 
-fn Register.stakes(edit self, company_id: Int) -> Frozen<Stakes> {
-  claim identical(@history, old @history) and @known == old @known
-  claim every day in @known.first..=@known.last { @history.are_stakes_of(result, company_id, day) }
+fn as_stakes(groups: [Link]) -> List<Stake> {
+  claim every group: Int {
+    every day: Int {
+      names_group(result, group, day) == is_linked(groups, group, day)
+    }
+  }
 
-  groups = @groups_of(company_id) else panic("no loop of owners is ever saved")
-  if not @stakes_by_groups.has(groups) { @stakes_by_groups[groups] = Frozen.of(@stakes_in(groups)) }
-  @stakes_by_groups[groups]
+  groups.map(link => Stake { group: link.id, days: link.days })
 }
 
-pub fn Register.stakes_of_each(edit self, company_ids: [Int]) -> Map<Int, Frozen<Stakes>> {
+fn Register.client(edit self, id: Int) -> Client {
+  claim identical(@history, old @history) and @known == old @known
+  claim every day in @known.first..=@known.last { @history.describes(result, id, day) }
+
+  groups = @groups_of(id) else panic("no loop of owners is ever saved")
+  if not @stakes_by_groups.has(groups) { @stakes_by_groups[groups] = Frozen.of(@stakes_in(groups)) }
+  Client { id, groups: as_stakes(groups), stakes: @stakes_by_groups[groups] }
+}
+
+pub fn Register.clients(edit self, company_ids: [Int]) -> Map<Int, Frozen<Client>> {
   claim identical(@history, old @history) and @known == old @known
   claim every id in company_ids {
     result.has(id)
-      and every day in @known.first..=@known.last { @history.are_stakes_of(result[id], id, day) }
+      and every day in @known.first..=@known.last { @history.describes(result[id], id, day) }
   }
 
-  var found = Map<Int, Frozen<Stakes>>()
-  for company_id in company_ids { found[company_id] = @stakes(company_id) }
+  var found = Map<Int, Frozen<Client>>()
+  for company_id in company_ids { found[company_id] = Frozen.of(@client(company_id)) }
 
   found
 }

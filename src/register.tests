@@ -12,7 +12,11 @@ fn register_of(records: Records, since: Int) -> Register {
 
 fn days_competing(records: Records, one: Int, other: Int, since: Int = 0) -> List<Int> {
   var register = register_of(records, since)
-  spans = rival_days(register.stakes(one), register.stakes(other), Span { first: 0, last: 9 })
+  spans = rival_days(register.client(one).stakes, register.client(other).stakes, Span {
+    first: 0,
+    last: 9,
+  })
+
   List.filled_by(10, day => day).filter(day => spans.any(span => span.has(day)))
 }
 

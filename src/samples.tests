@@ -1,4 +1,4 @@
-import ./competition { Stake, Stakes }
+import ./competition { Client, Stake, Stakes }
 import ./promises { WaitingDays, Work }
 import ./spans { Span }
 
@@ -12,5 +12,7 @@ pub fn work(
 ) -> Work {
   stakes: Stakes =
     Map.of_pairs([(1, [Stake { group, days: Span { first: entered, last: 1_000_000 } }])])
-  Work { days: Span { first, last }, waiting_days, stakes: Frozen.of(stakes) }
+  groups: List<Stake> = [Stake { group, days: Span { first: 0, last: 1_000_000 } }]
+  client = Frozen.of(Client { id: group, groups, stakes: Frozen.of(stakes) })
+  Work { days: Span { first, last }, waiting_days, client }
 }

@@ -58,10 +58,10 @@ pub fn propose(
         and terms.is_open
         and facts.is_classified(_, terms.client_id, team.first_day) returned true
         and result.work.waiting_days == terms.waiting_days
-        and any facts.stakes_of(_, _, since) returned stakes {
+        and any facts.clients_of(_, _, since) returned clients {
           since == today
-            and stakes.has(terms.client_id)
-            and identical(result.work.stakes, stakes[terms.client_id])
+            and clients.has(terms.client_id)
+            and identical(result.work.client, clients[terms.client_id])
         }
     }
   }
@@ -78,7 +78,7 @@ pub fn propose(
     terms_of failed _
       or Tx.all<Int> failed _
       or facts.is_classified failed _
-      or facts.stakes_of failed _
+      or facts.clients_of failed _
       or facts.schedules failed _
       or (any terms_of returned terms {
         not terms.is_open or facts.is_classified(_, terms.client_id, team.first_day) returned false
@@ -108,9 +108,9 @@ pub fn propose(
     )
   }
 
-  stakes = facts.stakes_of(edit tx, [terms.client_id], today)[terms.client_id]
+  client = facts.clients_of(edit tx, [terms.client_id], today)[terms.client_id]
   Proposal {
-    work: Work { days, waiting_days: terms.waiting_days, stakes },
+    work: Work { days, waiting_days: terms.waiting_days, client },
     team: facts.schedules(edit tx, team.person_ids, today),
   }
 }
@@ -191,13 +191,13 @@ fn losses(proposal: Proposal, opportunities: [Opportunity]) -> List<ClosedOff> {
 
 fn warnings(work: Work) -> List<Warning> {
   claim result.is_empty() == every day in work.days.first..=work.days.last {
-    any _, stakes in work.stakes {
+    any _, stakes in work.client.stakes {
       any stake in stakes { stake.days.has(day) }
     }
   }
 
   first_without = first_gap(
-    work.stakes.values().flat_map(stakes => stakes.map(stake => stake.days)),
+    work.client.stakes.values().flat_map(stakes => stakes.map(stake => stake.days)),
     work.days.first,
   )
   if work.days.has(first_without) { [:client_has_no_market] } else { [] }
