@@ -22,7 +22,7 @@ pub spec fn has_stake(stakes: Stakes, market: Int, group: Int, day: Int) -> Bool
   }
 }
 
-spec fn compete_in_market(ours: [Stake], theirs: [Stake], day: Int) -> Bool {
+spec fn are_apart(ours: [Stake], theirs: [Stake], day: Int) -> Bool {
   any our in ours {
     any their in theirs {
       our.group != their.group
@@ -35,13 +35,13 @@ spec fn compete_in_market(ours: [Stake], theirs: [Stake], day: Int) -> Bool {
 // Whether the companies that have these stakes are in one market, and in different groups.
 pub spec fn compete(ours: Stakes, theirs: Stakes, day: Int) -> Bool {
   any market: Int {
-    ours.has(market) and theirs.has(market) and compete_in_market(ours[market], theirs[market], day)
+    ours.has(market) and theirs.has(market) and are_apart(ours[market], theirs[market], day)
   }
 }
 
-fn rival_days_in_market(ours: [Stake], theirs: [Stake], during: Span) -> List<Span> {
+fn days_apart(ours: [Stake], theirs: [Stake], during: Span) -> List<Span> {
   claim every day: Int {
-    covers(result, day) == (during.has(day) and compete_in_market(ours, theirs, day))
+    covers(result, day) == (during.has(day) and are_apart(ours, theirs, day))
   }
 
   claim every span in result { span.first <= span.last }
@@ -81,18 +81,83 @@ pub fn rival_days(ours: Stakes, theirs: Stakes, during: Span) -> List<Span> {
             and theirs.has(done)
             and not _rest.has(done)
             and during.has(day)
-            and compete_in_market(ours[done], theirs[done], day) {
+            and are_apart(ours[done], theirs[done], day) {
           covers(found, day)
         }
       }
     }
 
-    found += rival_days_in_market(
-      ours.get(market) else continue,
-      theirs.get(market) else continue,
-      during,
-    )
+    found += days_apart(ours.get(market) else continue, theirs.get(market) else continue, during)
   }
 
   found
+}
+
+// Whom a contract names. A rival is kept as its groups, since the rest of a group counts with it.
+pub data Scope { market_ids: Set<Int>, rival_groups: List<Stake> }
+
+// Whether the company is in this group, and that's in a listed market or includes a named rival.
+pub spec fn Scope.takes_in(self, other: Client, group: Int, day: Int) -> Bool {
+  (any market: Int {
+    @market_ids.has(market) and has_stake(other.stakes, market, group, day)
+  }) or (names_group(other.groups, group, day) and names_group(@rival_groups, group, day))
+}
+
+// Returns the company's stakes on the days when the scope takes in its group.
+fn Scope.stakes_of(self, other: Client) -> List<Stake> {
+  claim every group: Int {
+    every day: Int {
+      names_group(result, group, day) == @takes_in(other, group, day)
+    }
+  }
+
+  var found = List<Stake>()
+
+  // Either may have hundreds of markets, so go through those of the narrower.
+  if @market_ids.size <= other.stakes.size {
+    for market in @market_ids { found += other.stakes.get(market) else continue }
+  } else {
+    for market, stakes in other.stakes {
+      if @market_ids.has(market) { found += stakes }
+    }
+  }
+
+  for own in other.groups {
+    for rival in @rival_groups {
+      if rival.group == own.group {
+        found.push(Stake { ..own, days: own.days.overlap(rival.days) })
+      }
+    }
+  }
+
+  found
+}
+
+// Whether a promise to `client` is about `other` on this day. A scope replaces the usual test.
+pub spec fn is_off_limits(client: Client, scope: Frozen<Scope>?, other: Client, day: Int) -> Bool {
+  named = scope else return compete(client.stakes, other.stakes, day)
+  any ours: Int {
+    any theirs: Int {
+      names_group(client.groups, ours, day)
+        and ours != theirs
+        and named.takes_in(other, theirs, day)
+    }
+  }
+}
+
+pub fn off_limits_days(
+  client: Client,
+  scope: Frozen<Scope>?,
+  other: Client,
+  during: Span,
+) -> List<Span> {
+  claim every day: Int {
+    covers(result, day) == (during.has(day) and is_off_limits(client, scope, other, day))
+  }
+
+  claim every span in result { span.first <= span.last }
+
+  if during.is_empty() { return [] }
+  named = scope else return rival_days(client.stakes, other.stakes, during)
+  days_apart(client.groups, named.stakes_of(other), during)
 }

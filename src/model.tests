@@ -44,6 +44,16 @@ pub fn Records.compete(self, one: Int, other: Int, day: Int) -> Bool {
     and @group_markets(one, day).has_any(@group_markets(other, day))
 }
 
+pub data Scope { market_ids: List<Int>, rival_ids: List<Int> }
+
+// Whether a promise to the client, with this scope, forbids work for the other company.
+pub fn Records.forbids(self, client: Int, scope: Scope?, other: Int, day: Int) -> Bool {
+  named = scope else return @compete(client, other, day)
+  @top(client, day) != @top(other, day)
+    and (named.market_ids.any(market => @group_markets(other, day).has(market))
+      or named.rival_ids.any(rival => @top(rival, day) == @top(other, day)))
+}
+
 pub data Engagement { client: Int, first: Int, last: Int, wait: Int?, is_open: Bool = true }
 pub type Status = booked | worked | canceled
 pub data Job { engagement: Int, person: Int, first: Int, last: Int, status: Status = :booked }

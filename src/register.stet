@@ -170,3 +170,18 @@ pub fn Register.clients(edit self, company_ids: [Int]) -> Map<Int, Frozen<Client
 
   found
 }
+
+// Returns just each company's groups, for which no record of markets is needed.
+pub fn Register.groups_of_each(self, company_ids: [Int]) -> Map<Int, List<Stake>> {
+  claim every id in company_ids {
+    result.has(id)
+      and every day in @known.first..=@known.last { @history.are_groups_of(result[id], id, day) }
+  }
+
+  var found = Map<Int, List<Stake>>()
+  for id in company_ids {
+    found[id] = as_stakes(@groups_of(id) else panic("no loop of owners is ever saved"))
+  }
+
+  found
+}

@@ -1,5 +1,5 @@
 import random
-import ./competition { rival_days }
+import ./competition { Scope, off_limits_days }
 import ./model { Records }
 
 fn register_of(records: Records, since: Int) -> Register {
@@ -10,13 +10,21 @@ fn register_of(records: Records, since: Int) -> Register {
   )
 }
 
-fn days_competing(records: Records, one: Int, other: Int, since: Int = 0) -> List<Int> {
+fn days_competing(
+  records: Records,
+  one: Int,
+  other: Int,
+  since: Int = 0,
+  scope: model.Scope? = none,
+) -> List<Int> {
   var register = register_of(records, since)
-  spans = rival_days(register.client(one).stakes, register.client(other).stakes, Span {
-    first: 0,
-    last: 9,
-  })
+  named = scope.map(ids => Frozen.of(Scope {
+    market_ids: Set.of(ids.market_ids),
+    rival_groups: register.groups_of_each(ids.rival_ids).values().flat_map(groups => groups),
+  }))
 
+  spans =
+    off_limits_days(register.client(one), named, register.client(other), Span { first: 0, last: 9 })
   List.filled_by(10, day => day).filter(day => spans.any(span => span.has(day)))
 }
 
@@ -54,6 +62,15 @@ test "a market counts through a long chain of owners" {
   expect days_competing(records, 1, 3) == [9]
 }
 
+test "a named rival is off limits with its group, until it joins the client's" {
+  var records = Records {}
+  records.owners[(2, 3)] = 3
+  records.owners[(3, 6)] = 1
+  scope = model.Scope { market_ids: [], rival_ids: [2] }
+  expect days_competing(records, 1, 2, scope: scope) == [0, 1, 2, 3, 4, 5]
+  expect days_competing(records, 1, 3, scope: scope) == [3, 4, 5]
+}
+
 // A generated list would seldom have enough records about the same few companies.
 test "the register agrees with looking up each day" (seed: u32) {
   var rng = random.new(seed), records = Records {}
@@ -71,7 +88,16 @@ test "the register agrees with looking up each day" (seed: u32) {
   }
 
   (one, since) = (rng.below(5), rng.below(4))
+  scope = model.Scope {
+    market_ids: List.filled_by(rng.below(3), _ => rng.below(3)),
+    rival_ids: List.filled_by(rng.below(3), _ => rng.below(5)),
+  }
+
   for other in 0..5 {
+    expect days_competing(records, one, other, since, scope)
+      == List
+        .filled_by(10, day => day)
+        .filter(day => day >= since and records.forbids(one, scope, other, day))
     expect days_competing(records, one, other, since) == List
       .filled_by(10, day => day)
       .filter(day => day >= since and records.compete(one, other, day))
