@@ -169,6 +169,7 @@ pub type Markets {}
 Markets is tables.Shared { name = "market" }
 
 pub fn Compliance.markets(self) -> sql.Writable<Markets, sql.Everyone> { Markets.rows() }
+pub fn Partner.markets(self) -> sql.Rows<Markets> { Markets.rows().read_only() }
 pub fn Insider.markets(self) -> sql.Rows<Markets> { Markets.rows().read_only() }
 
 pub type Ownerships {}

@@ -1,7 +1,7 @@
 // Whether a person is free for some work, and if they aren't, when they will be. A person's
 // schedule is their confirmed work, both past and future.
 import json { Json }
-import ./competition { compete, rival_days }
+import ./competition { is_off_limits, off_limits_days }
 import ./promises { Work, breaks, clash, clashes, first_breach, first_breaks, is_promised }
 import ./spans { Span, covers, first_gap }
 
@@ -62,25 +62,28 @@ pub fn obstacles(proposed: Work, schedule: [Booked]) -> List<Obstacle> {
 // Whether the two would clash if all of `proposed` were put off by this many days.
 pub spec fn clash_after(delay: Int, proposed: Work, other: Work) -> Bool {
   any day: Int {
-    compete(proposed.client.stakes, other.client.stakes, day)
-      and ((proposed.days.first <= day - delay <= proposed.days.last and is_promised(other, day))
-        or (other.days.first <= day <= other.days.last and is_promised(proposed, day - delay)))
+    (proposed.days.first <= day - delay <= proposed.days.last
+        and is_promised(other, day)
+        and is_off_limits(other.client, other.scope, proposed.client, day))
+      or (other.days.first <= day <= other.days.last
+        and is_promised(proposed, day - delay)
+        and is_off_limits(proposed.client, proposed.scope, other.client, day))
   }
 }
 
-// Returns the delays that would move part of `moving` onto a day of `fixed` when the clients
-// compete.
-fn delays_onto(moving: Span, fixed: Span, proposed: Work, other: Work) -> List<Span> {
+// Returns the delays that would move part of `moving` onto a day of `fixed` when the terms of
+// `promised` rule out the client of `other`.
+fn delays_onto(moving: Span, fixed: Span, other: Work, promised: Work) -> List<Span> {
   require moving.first <= moving.last
   claim every delay: Int {
     covers(result, delay) == any day: Int {
-      compete(proposed.client.stakes, other.client.stakes, day)
+      is_off_limits(promised.client, promised.scope, other.client, day)
         and fixed.first <= day <= fixed.last
         and moving.first <= day - delay <= moving.last
     }
   }
 
-  rivalry = rival_days(proposed.client.stakes, other.client.stakes, fixed)
+  rivalry = off_limits_days(promised.client, promised.scope, other.client, fixed)
 
   // The first day that's in both is the one that the claim asks for.
   prove every delay: Int {
@@ -103,7 +106,7 @@ fn barred_delays(proposed: Work, other: Work) -> List<Span> {
   }
 
   if proposed.promised_days() is some(promised) {
-    barred += delays_onto(promised, other.days, proposed, other)
+    barred += delays_onto(promised, other.days, other, proposed)
   }
 
   barred
@@ -132,7 +135,7 @@ pub fn shortest_delay(proposed: Work, schedule: [Booked]) -> Int {
 
 // Nobody is told a day on which they'd then be refused, or is kept waiting when they needn't be.
 pub proof fn the_day_given_is_the_first(proposed: Work, later: Work, schedule: [Booked]) {
-  require identical(later.client, proposed.client) and later.waiting_days == proposed.waiting_days
+  require identical(later, Work { ..proposed, days: later.days })
   require later.days.last - proposed.days.last == later.days.first - proposed.days.first
 
   spec delay = later.days.first - proposed.days.first
@@ -176,6 +179,7 @@ pub proof fn order_of_entry_is_no_loophole(one: Booked, other: Booked) {
 // A client never loses protection because the work ran longer, or because more was promised.
 pub proof fn more_never_frees_anyone(proposed: Work, less: Booked, more: Booked) {
   require identical(more.work.client, less.work.client)
+    and identical(more.work.scope, less.work.scope)
   require more.work.days.first <= less.work.days.first
     and more.work.days.last >= less.work.days.last
   require (more.work.waiting_days else -1) >= (less.work.waiting_days else -1)

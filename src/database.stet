@@ -86,5 +86,14 @@ pub Migrations is db.Schema {
         """,
     ),
     db.step("index_open_engagements", "create index on engagement (last_day) where is_open"),
+    // An older build would book work that a scope forbids, so it must not start.
+    db.step(
+      "add_engagement_scope",
+      """
+        alter table engagement
+          add column market_ids bigint[] not null default array[]::bigint[],
+          add column rival_ids bigint[] not null default array[]::bigint[]
+        """,
+    ).block_rollback(),
   ]
 }

@@ -1,5 +1,6 @@
 // Partners enter engagements, and hand each to a scheduler.
 import error
+import format
 import json { Json }
 import sql { Row }
 import time { Date }
@@ -7,9 +8,10 @@ import server/db { Page, Tx }
 import server/http { Created }
 import server/row
 import server/verbs { Verbs }
-import ./access { Partner, Viewer }
+import ./access { Partner, Role, Viewer }
 import ./fields { Added, Day, Name, Named, Paging }
 import ./promises { WaitingDays }
+import ./scopes { ScopeIds }
 
 pub fn add_routes(edit router: http.Router<Text>) {
   router.change("POST /engagements", add_engagement)
@@ -25,6 +27,7 @@ data NewEngagement is Json {
   first_day: Day,
   last_day: Day,
   waiting_days: WaitingDays??,  // It has to be sent, so that a promise isn't left out by accident.
+  scope: ScopeIds? = none,
   scheduler_id: Int? = none,
 }
 
@@ -37,9 +40,12 @@ fn add_engagement(partner: Partner, edit tx: Tx, new: NewEngagement) -> Created<
     "isn't a company",
   )
   check_scheduler(edit tx, partner, new.scheduler_id)
+  scope = scopes.checked(edit tx, partner, new.client_id, new.scope)
   Created(row.required(tx.execute_one<Added>("""
-    insert into {partner.engagements()} (client_id, title, first_day, last_day, waiting_days, scheduler_id)
-    values ({new.client_id}, {new.title}, {new.first_day}, {new.last_day}, {waiting_days}, {new.scheduler_id})
+    insert into {partner.engagements()}
+      (client_id, title, first_day, last_day, waiting_days, scheduler_id, market_ids, rival_ids)
+    values ({new.client_id}, {new.title}, {new.first_day}, {new.last_day}, {waiting_days}, {new.scheduler_id},
+      {scope.market_ids}::bigint[], {scope.rival_ids}::bigint[])
     returning id
     """)))
 }
@@ -87,15 +93,39 @@ data Engagement is Row {
 
 Engagement is Json { writes_null = true }
 
-fn list_engagements(viewer: Viewer, paging: Paging) -> Page<Engagement> {
-  db.page<Engagement>(with_client_names(viewer), "id", paging.page())
+data EngagementRow is Row { engagement: Engagement, scope: ScopeIds }
+
+data EngagementView {
+  engagement: format.Flat<Engagement>,
+  scope: ScopeIds??,  // Left out for a scheduler, since it may name other clients.
 }
 
-fn show_engagement(viewer: Viewer, id: Int) -> Engagement {
-  error.found(db.find<Engagement>(with_client_names(viewer), id))
+EngagementView is Json { writes_null = true }
+
+fn EngagementRow.view(self, role: Role) -> EngagementView {
+  scope: ScopeIds? = if @scope.is_empty() { none } else { @scope }
+  EngagementView {
+    engagement: format.Flat(@engagement),
+    scope: if role.knows_every_client() { some(scope) } else { none },
+  }
 }
 
-fn with_client_names(viewer: Viewer) -> sql.Rows<Engagement> {
+fn list_engagements(viewer: Viewer, paging: Paging) -> Page<EngagementView> {
+  claim if succeeds and viewer.role == :scheduler {
+    every shown in result.items { shown.scope is none }
+  }
+
+  page = db.page<EngagementRow>(with_client_names(viewer), "id", paging.page())
+  Page { items: page.items.map(found => found.view(viewer.role)), next: page.next }
+}
+
+fn show_engagement(viewer: Viewer, id: Int) -> EngagementView {
+  claim if succeeds and viewer.role == :scheduler { result.scope is none }
+
+  error.found(db.find<EngagementRow>(with_client_names(viewer), id)).view(viewer.role)
+}
+
+fn with_client_names(viewer: Viewer) -> sql.Rows<EngagementRow> {
   """
     select engagement.*, company.name as client_name
     from {viewer.engagements()} join {viewer.clients()} on company.id = engagement.client_id

@@ -13,7 +13,7 @@ test "an engagement needs a client, days in order, and a word on its promise" {
     id = staff.partner.post("/engagements", body).int_at("id")
     expect staff.compliance.get("/engagements/{id}").body
       == `{"id":1,"client_id":1,"client_name":"Acme","title":"Plan","first_day":"2027-04-01",`
-        + `"last_day":"2027-04-02","waiting_days":90,"scheduler_id":null,"is_open":true}`
+        + `"last_day":"2027-04-02","waiting_days":90,"scheduler_id":null,"is_open":true,"scope":null}`
 
     for (good, bad, field) in [
       (`"client_id":1`, `"client_id":2`, "client_id"),

@@ -5,10 +5,11 @@ import time { Date, DayNumber }
 import server/db { Tx }
 import ./access { Ownerships }
 import ./availability { Booked, Member }
-import ./competition { Client }
+import ./competition { Client, Scope, Stake }
 import ./history { Dated, History }
 import ./promises { WaitingDays, Work }
 import ./register { Register }
+import ./scopes { ScopeIds }
 import ./spans { Span }
 
 // Leaves out the records that were replaced by this day.
@@ -129,62 +130,152 @@ pub fn clients_of(edit tx: Tx, client_ids: [Int], since: Date) -> Map<Int, Froze
   register.clients(clients)
 }
 
-data WorkRow is Row { client_id: Int, first_day: Date, last_day: Date, waiting_days: WaitingDays? }
+fn scope_from(ids: ScopeIds, groups: Map<Int, List<Stake>>) -> Scope {
+  Scope {
+    market_ids: Set.of(ids.market_ids),
+    rival_groups: ids.rival_ids.flat_map(id => groups[id]),
+  }
+}
 
-spec fn is_work_of(work: Work, row: WorkRow, clients: Map<Int, Frozen<Client>>) -> Bool {
+// Follows each scope's rivals through their groups, from this day on.
+pub fn resolve_scopes(edit tx: Tx, named: [ScopeIds], since: Date) -> List<Frozen<Scope>> {
+  claim if succeeds {
+    result.size == named.size
+      and (named.is_empty() or any owner_records(_, _, _) returned owners {
+        every at, ids in named {
+          every day: DayNumber {
+            day < since.day_number()
+              or History { owners, markets: [] }.is_scope_of(
+                result[at],
+                ids.market_ids,
+                ids.rival_ids,
+                day,
+              )
+          }
+        }
+      })
+  }
+
+  if named.is_empty() { return [] }
+
+  var rivals = Set<Int>()
+  for ids in named { rivals.extend(ids.rival_ids) }
+
+  owners = owner_records(edit tx, with_owners(edit tx, rivals.keys(), since), since)
+  groups = Register(since.day_number(), owners, []).groups_of_each(rivals.keys())
+  named.map(ids => Frozen.of(scope_from(ids, groups)))
+}
+
+data ScopeRow is Row { id: Int, named: ScopeIds }
+
+// Returns the scope of each of these engagements that has one.
+fn scopes_of(edit tx: Tx, engagement_ids: [Int], since: Date) -> Map<Int, Frozen<Scope>> {
+  claim if succeeds {
+    any Tx.all<ScopeRow> returned rows {
+      any resolve_scopes(_, named, from) returned resolved {
+        from == since
+          and named == rows.map(row => row.named)
+          and resolved.size == rows.size
+          and (every row in rows { result.has(row.id) })
+          and every id, scope in result {
+            any at, row in rows { row.id == id and identical(scope, resolved[at]) }
+          }
+      }
+    }
+  }
+
+  rows = tx.all<ScopeRow>("""
+    select id, market_ids, rival_ids from {access.engagements_for_rules()}
+    where id = any({engagement_ids}) and (cardinality(market_ids) > 0 or cardinality(rival_ids) > 0)
+    """)
+  resolved = resolve_scopes(edit tx, rows.map(row => row.named), since)
+  var found = Map<Int, Frozen<Scope>>()
+  for at, row in rows { found[row.id] = resolved[at] }
+
+  found
+}
+
+pub data WorkRow is Row {
+  engagement_id: Int,
+  client_id: Int,
+  first_day: Date,
+  last_day: Date,
+  waiting_days: WaitingDays?,
+}
+
+// What many rows of work may share. Clients are by their own ids, and the rest by engagement.
+pub data Background { clients: Map<Int, Frozen<Client>>, scopes: Map<Int, Frozen<Scope>> }
+
+pub fn background_of(edit tx: Tx, rows: [WorkRow], since: Date) -> Background {
+  claim if succeeds {
+    any clients_of(_, _, from) returned clients {
+      from == since and identical(result.clients, clients)
+    }
+  }
+
+  claim if succeeds {
+    any scopes_of(_, ids, from) returned found {
+      from == since
+        and identical(result.scopes, found)
+        and every row in rows { ids.has(row.engagement_id) }
+    }
+  }
+
+  engagement_ids = Set.of(rows.map(row => row.engagement_id)).keys()
+  Background {
+    clients: clients_of(edit tx, rows.map(row => row.client_id), since),
+    scopes: scopes_of(edit tx, engagement_ids, since),
+  }
+}
+
+pub spec fn is_work_of(work: Work, row: WorkRow, background: Background) -> Bool {
   work.days.first == row.first_day.day_number()
     and work.days.last == row.last_day.day_number()
     and work.waiting_days == row.waiting_days
-    and clients.has(row.client_id)
-    and identical(work.client, clients[row.client_id])
+    and background.clients.has(row.client_id)
+    and identical(work.client, background.clients[row.client_id])
+    and identical(work.scope, background.scopes.get(row.engagement_id))
 }
 
-fn WorkRow.with_client(self, clients: Map<Int, Frozen<Client>>) -> Work {
-  claim is_work_of(result, self, clients)
+pub fn WorkRow.against(self, background: Background) -> Work {
+  claim is_work_of(result, self, background)
 
   Work {
     days: Span { first: @first_day.day_number(), last: @last_day.day_number() },
     waiting_days: @waiting_days,
-    client: clients[@client_id],
+    client: background.clients[@client_id],
+    scope: background.scopes.get(@engagement_id),
   }
 }
 
-data BookingRow is Row { id: Int, engagement_id: Int, person_id: Int, work: WorkRow }
+data BookingRow is Row { id: Int, person_id: Int, work: WorkRow }
 
-spec fn is_read_from(booked: Booked, row: BookingRow, clients: Map<Int, Frozen<Client>>) -> Bool {
+spec fn is_read_from(booked: Booked, row: BookingRow, background: Background) -> Bool {
   booked.booking_id == row.id
-    and booked.engagement_id == row.engagement_id
-    and is_work_of(booked.work, row.work, clients)
+    and booked.engagement_id == row.work.engagement_id
+    and is_work_of(booked.work, row.work, background)
 }
 
 // Whether each member has their own rows, with none left out.
-spec fn are_read_from(
-  members: [Member],
-  rows: [BookingRow],
-  clients: Map<Int, Frozen<Client>>,
-) -> Bool {
+spec fn are_read_from(members: [Member], rows: [BookingRow], background: Background) -> Bool {
   every member in members {
     own = rows.filter(row => row.person_id == member.person_id)
     member.schedule.size == own.size
-      and every at, row in own { is_read_from(member.schedule[at], row, clients) }
+      and every at, row in own { is_read_from(member.schedule[at], row, background) }
   }
 }
 
-fn members_of(
-  person_ids: [Int],
-  rows: [BookingRow],
-  clients: Map<Int, Frozen<Client>>,
-) -> List<Member> {
+fn members_of(person_ids: [Int], rows: [BookingRow], background: Background) -> List<Member> {
   claim result.map(member => member.person_id) == person_ids
-  claim are_read_from(result, rows, clients)
+  claim are_read_from(result, rows, background)
 
   by_person = rows.group_by(row => row.person_id)
   person_ids.map(person_id => Member {
     person_id,
     schedule: (by_person.get(person_id) else []).map(row => Booked {
       booking_id: row.id,
-      engagement_id: row.engagement_id,
-      work: row.work.with_client(clients),
+      engagement_id: row.work.engagement_id,
+      work: row.work.against(background),
     }),
   })
 }
@@ -194,8 +285,10 @@ pub fn schedules(edit tx: Tx, person_ids: [Int], since: Date) -> List<Member> {
   claim if succeeds { result.map(member => member.person_id) == person_ids }
   claim if succeeds {
     any Tx.all<BookingRow> returned rows {
-      any clients_of(_, _, from) returned clients {
-        from == since and are_read_from(result, rows, clients)
+      any background_of(_, asked, from) returned background {
+        from == since
+          and asked == rows.map(row => row.work)
+          and are_read_from(result, rows, background)
       }
     }
   }
@@ -207,32 +300,32 @@ pub fn schedules(edit tx: Tx, person_ids: [Int], since: Date) -> List<Member> {
       and booking.last_day + coalesce(waiting_days, 0) >= {since}
     order by booking.id
     """)
-  members_of(person_ids, rows, clients_of(edit tx, rows.map(row => row.work.client_id), since))
+  members_of(person_ids, rows, background_of(edit tx, rows.map(row => row.work), since))
 }
 
 pub data Opportunity { engagement_id: Int, work: Work }
-data OpportunityRow is Row { id: Int, work: WorkRow }
 
 // Returns the open engagements that nobody is booked on, with the days that they have left.
 pub fn opportunities(edit tx: Tx, today: Date) -> List<Opportunity> {
   claim if succeeds {
-    any Tx.all<OpportunityRow> returned rows {
-      any clients_of(_, _, from) returned clients {
-        from == today and result.size == rows.size and every at, row in rows {
-          result[at].engagement_id == row.id and is_work_of(result[at].work, row.work, clients)
+    any Tx.all<WorkRow> returned rows {
+      any background_of(_, asked, from) returned background {
+        from == today and asked == rows and result.size == rows.size and every at, row in rows {
+          result[at].engagement_id == row.engagement_id
+            and is_work_of(result[at].work, row, background)
         }
       }
     }
   }
 
-  rows = tx.all<OpportunityRow>("""
-    select id, client_id, greatest(first_day, {today}) as first_day, last_day, waiting_days
+  rows = tx.all<WorkRow>("""
+    select id as engagement_id, client_id, greatest(first_day, {today}) as first_day, last_day, waiting_days
     from {access.engagements_for_rules()}
     where is_open and last_day >= {today} and not exists (
       select 1 from {access.bookings_for_rules()}
       where engagement_id = engagement.id and status <> 'canceled')
     order by first_day, id
     """)
-  clients = clients_of(edit tx, rows.map(row => row.work.client_id), today)
-  rows.map(row => Opportunity { engagement_id: row.id, work: row.work.with_client(clients) })
+  background = background_of(edit tx, rows, today)
+  rows.map(row => Opportunity { engagement_id: row.engagement_id, work: row.against(background) })
 }

@@ -77,21 +77,27 @@ pub fn Firm.add_person(self, name: Str) -> Int {
   @partner.post("/people", named(name)).int_at("id")
 }
 
-// Adds an engagement that belongs to the firm's scheduler.
+pub fn scope_of(markets: List<Int> = [], rivals: List<Int> = []) -> Text {
+  json.object().put("market_ids", markets).put("rival_ids", rivals).finish()
+}
+
+// Adds an engagement that belongs to the firm's scheduler. The scope is JSON.
 pub fn Firm.add_engagement(
   self,
   client: Int,
   waiting_days: Int?,
   first_day: Str = "2027-03-01",
   last_day: Str = "2027-03-01",
+  scope: Str? = none,
 ) -> Int {
-  body = json.object()
+  var body = json.object()
     .put("client_id", client)
     .put("title", "Workshop")
     .put("first_day", first_day)
     .put("last_day", last_day)
     .raw("waiting_days", json.encode(waiting_days))
     .put("scheduler_id", @scheduler_id)
+  if scope is some(sent) { body = body.raw("scope", sent) }
   @partner.post("/engagements", body.finish()).int_at("id")
 }
 
@@ -102,6 +108,13 @@ fn days(first_day: Str, last_day: Str) -> json.Writer {
 pub fn Firm.add_work(self, engagement: Int, person: Int, first_day: Str, last_day: Str) -> Reply {
   body = days(first_day, last_day).put("person_id", person).finish()
   @partner.post("/engagements/{engagement}/work", body)
+}
+
+// Records work on days -5 to -3 of a new engagement, whose wait ends on day 27. Returns its id.
+pub fn Firm.has_served(self, person: Int, client: Int, scope: Str? = none) -> Int {
+  id = @add_engagement(client, 30, scope: scope)
+  expect @add_work(id, person, date(-5), date(-3)).status() == 201
+  id
 }
 
 pub fn team(people: List<Int>, first_day: Str, last_day: Str) -> Text {
@@ -121,6 +134,11 @@ pub fn check(
 // When a person could start work of this length, which is one day unless `last_day` is given.
 pub fn Firm.free_from(self, engagement: Int, person: Int, day: Str, last_day: Str? = none) -> Text {
   check(@scheduler, engagement, [person], day, last_day else day).text_at("team.0.free_from")
+}
+
+// The same, for a new engagement that has no promise.
+pub fn Firm.free_for(self, client: Int, person: Int, first: Int, last: Int) -> Text {
+  @free_from(@add_engagement(client, none), person, date(first), date(last))
 }
 
 // A firm with two workshop leaders. Acme and Bolt are airlines, and Corn sells food.

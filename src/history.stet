@@ -2,7 +2,7 @@
 // proved against, so it's written to be obvious, and none of it is built.
 part chains
 
-import ./competition { Client, Stake, Stakes, compete, has_stake, names_group }
+import ./competition { Client, Scope, Stake, Stakes, compete, has_stake, names_group }
 
 // A record holds from its day until the company's next record of that kind.
 pub data Dated<T> { company_id: Int, since: Int, value: T }
@@ -129,6 +129,21 @@ pub spec fn History.describes(self, client: Client, company_id: Int, day: Int) -
   client.id == company_id
     and @are_groups_of(client.groups, company_id, day)
     and @are_stakes_of(client.stakes, company_id, day)
+}
+
+// Whether the scope has just these markets, and just the groups of these rivals.
+pub spec fn History.is_scope_of(
+  self,
+  scope: Scope,
+  market_ids: [Int],
+  rival_ids: [Int],
+  day: Int,
+) -> Bool {
+  (every market: Int { scope.market_ids.has(market) == market_ids.has(market) })
+    and every group: Int {
+      names_group(scope.rival_groups, group, day)
+        == any rival in rival_ids { @is_in_group(rival, group, day) }
+    }
 }
 
 // The rules about promises only look at stakes. This carries them over to the records.

@@ -4,7 +4,7 @@ import keys
 import random { Rng }
 import server/scenarios { Reply, TestClient }
 import ./firm { Firm, date, with_server }
-import ./model { Books, Engagement, Job, Records }
+import ./model { Books, Engagement, Job, Records, Scope }
 
 with scenarios
 with Keys, keys.KeyChecks = firm.fake_keys()
@@ -20,6 +20,24 @@ fn Play.id_up_to(edit self, count: Int) -> Int { @rng.below(count) + 1 }
 
 fn Play.wait(edit self) -> Int? {
   if @rng.below(5) == 0 { none } else { @rng.below(12) }
+}
+
+fn Play.ids_up_to(edit self, count: Int) -> List<Int> {
+  var ids = List.filled_by(count, at => at + 1)
+  @rng.shuffle(edit ids)
+  ids[..@rng.below(count)]
+}
+
+fn Play.scope(edit self, client: Int) -> Scope? {
+  market_ids = @ids_up_to(market_count)
+  rival_ids = @ids_up_to(company_count).filter(id => id != client)
+  if @rng.below(2) == 0 or (market_ids.is_empty() and rival_ids.is_empty()) { return none }
+  Scope { market_ids, rival_ids }
+}
+
+fn scope_json(scope: Scope?) -> Text {
+  named = scope else return "null"
+  firm.scope_of(named.market_ids, named.rival_ids)
 }
 
 fn Play.job(edit self, earliest: Int, spread: Int) -> Job {
@@ -64,15 +82,22 @@ fn Play.remove_owner(edit self) {
 }
 
 fn Play.add_engagement(edit self) {
-  first = @today + @rng.below(20) - 2
+  (client, first) = (@id_up_to(company_count), @today + @rng.below(20) - 2)
   new = Engagement {
-    client: @id_up_to(company_count),
+    client,
     first,
     last: first + @rng.below(4),
     wait: @wait(),
+    scope: @scope(client),
   }
 
-  _ = @staff.add_engagement(new.client, new.wait, date(new.first), date(new.last))
+  _ = @staff.add_engagement(
+    new.client,
+    new.wait,
+    date(new.first),
+    date(new.last),
+    scope_json(new.scope),
+  )
   @books.engagements.push(new)
 }
 
@@ -259,8 +284,9 @@ fn Play.change_promise(edit self) {
   if is_kept { @books = changed }
 }
 
-fn Play.compare_breaches(self, since: Int) {
-  listed = @staff.compliance.get("/breaches?since={date(since)}")
+// Returns the breaches on this page and those after it.
+fn Play.listed_breaches(self, since: Int, after: Str = "") -> List<(Int, Int, Text)> {
+  listed = @staff.compliance.get("/breaches?since={date(since)}&after={after}")
   found = List.filled_by(
     listed.int_at("items.size"),
     at => (
@@ -269,6 +295,12 @@ fn Play.compare_breaches(self, since: Int) {
       listed.text_at("items.{at}.day"),
     ),
   )
+  if not listed.contains("next") { return found }
+  found + @listed_breaches(since, listed.text_at("next"))
+}
+
+fn Play.compare_breaches(self, since: Int) {
+  found = @listed_breaches(since)
   var expected = @books.breaches().filter(breach => breach.2 >= since)
   expected.dedup_by(breach => (breach.0, breach.1))
   expect found.sorted() == expected.map(breach => (breach.0, breach.1, date(breach.2)))

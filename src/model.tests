@@ -54,7 +54,15 @@ pub fn Records.forbids(self, client: Int, scope: Scope?, other: Int, day: Int) -
       or named.rival_ids.any(rival => @top(rival, day) == @top(other, day)))
 }
 
-pub data Engagement { client: Int, first: Int, last: Int, wait: Int?, is_open: Bool = true }
+pub data Engagement {
+  client: Int,
+  first: Int,
+  last: Int,
+  wait: Int?,
+  scope: Scope?,
+  is_open: Bool = true,
+}
+
 pub type Status = booked | worked | canceled
 pub data Job { engagement: Int, person: Int, first: Int, last: Int, status: Status = :booked }
 
@@ -72,7 +80,7 @@ pub fn Books.breach_days(self, promised: Job, other: Job) -> List<Int> {
   wait = ours.wait else return []
   List.filled_by(other.last - other.first + 1, at => other.first + at).filter(day => {
     promised.first <= day <= promised.last + wait
-      and @records.compete(ours.client, theirs.client, day)
+      and @records.forbids(ours.client, ours.scope, theirs.client, day)
   })
 }
 

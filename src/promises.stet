@@ -1,5 +1,5 @@
 // What a promise forbids. Each function here is about one person's work.
-import ./competition { Client, compete, rival_days }
+import ./competition { Client, Scope, is_off_limits, off_limits_days }
 import ./spans { Span, covers }
 
 // A century is longer than any career.
@@ -10,6 +10,7 @@ pub data Work {
   days: Span,
   waiting_days: WaitingDays?,  // None if the client was promised nothing.
   client: Frozen<Client>,
+  scope: Frozen<Scope>?,  // None if the promise is about whoever competes with the client.
 } where days.first <= days.last
 
 // A promise covers the work itself, and the wait that follows its last day.
@@ -21,7 +22,7 @@ pub spec fn is_promised(work: Work, day: Int) -> Bool {
 pub spec fn breaks(other: Work, promised: Work, day: Int) -> Bool {
   other.days.first <= day <= other.days.last
     and is_promised(promised, day)
-    and compete(promised.client.stakes, other.client.stakes, day)
+    and is_off_limits(promised.client, promised.scope, other.client, day)
 }
 
 // Whether this is the first day, on or after `since`, on which `other` breaks that promise.
@@ -51,7 +52,7 @@ pub fn first_breach(other: Work, promised: Work, since: Int) -> Int? {
 
   exposed = Span { first: max(other.days.first, since), last: other.days.last }
   during = (try promised.promised_days()).overlap(exposed)
-  rivalry = rival_days(promised.client.stakes, other.client.stakes, during)
+  rivalry = off_limits_days(promised.client, promised.scope, other.client, during)
   prove every span in rivalry { covers(rivalry, span.first) }
   rivalry.map(span => span.first).min()
 }
@@ -67,6 +68,7 @@ pub fn clashes(one: Work, other: Work) -> Bool {
 // one.
 pub fn first_new_breach(other: Work, current: Work, amended: Work) -> Int? {
   proved require amended.days == current.days and identical(amended.client, current.client)
+  proved require identical(amended.scope, current.scope)
   claim if result is some(day) {
     breaks(other, amended, day) and not breaks(other, current, day)
   }

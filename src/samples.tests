@@ -14,5 +14,5 @@ pub fn work(
     Map.of_pairs([(1, [Stake { group, days: Span { first: entered, last: 1_000_000 } }])])
   groups: List<Stake> = [Stake { group, days: Span { first: 0, last: 1_000_000 } }]
   client = Frozen.of(Client { id: group, groups, stakes: Frozen.of(stakes) })
-  Work { days: Span { first, last }, waiting_days, client }
+  Work { days: Span { first, last }, waiting_days, client, scope: none }
 }

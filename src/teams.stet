@@ -9,7 +9,7 @@ import server/http
 import server/verbs { Verbs }
 import ./access { Viewer }
 import ./availability { Proposal }
-import ./facts { Opportunity }
+import ./facts { Opportunity, WorkRow }
 import ./fields { Day }
 import ./promises { WaitingDays, Work }
 import ./reports { MemberReport }
@@ -57,11 +57,13 @@ pub fn propose(
       id == engagement_id
         and terms.is_open
         and facts.is_classified(_, terms.client_id, team.first_day) returned true
-        and result.work.waiting_days == terms.waiting_days
-        and any facts.clients_of(_, _, since) returned clients {
+        and any facts.background_of(_, rows, since) returned background {
           since == today
-            and clients.has(terms.client_id)
-            and identical(result.work.client, clients[terms.client_id])
+            and rows.size == 1
+            and rows[0].engagement_id == id
+            and rows[0].client_id == terms.client_id
+            and rows[0].waiting_days == terms.waiting_days
+            and facts.is_work_of(result.work, rows[0], background)
         }
     }
   }
@@ -92,7 +94,7 @@ pub fn propose(
     fail error.conflict("The engagement is closed.", code: "closed")
   }
 
-  days = fields.span_of(team.first_day, team.last_day)
+  _ = fields.span_of(team.first_day, team.last_day)
   if team.first_day < today { fail fields.invalid("first_day", "is in the past") }
 
   known = tx.all<Int>("select id from {viewer.people()} where id = any({team.person_ids})")
@@ -108,9 +110,16 @@ pub fn propose(
     )
   }
 
-  client = facts.clients_of(edit tx, [terms.client_id], today)[terms.client_id]
+  row = WorkRow {
+    engagement_id,
+    client_id: terms.client_id,
+    first_day: team.first_day,
+    last_day: team.last_day,
+    waiting_days: terms.waiting_days,
+  }
+
   Proposal {
-    work: Work { days, waiting_days: terms.waiting_days, client },
+    work: row.against(facts.background_of(edit tx, [row], today)),
     team: facts.schedules(edit tx, team.person_ids, today),
   }
 }
