@@ -1,67 +1,76 @@
 // Partners change a promise after its engagement has been entered.
 import error
 import json { Json }
+import sql
 import time { Date }
 import server/db { Db, Tx }
 import server/http
 import server/verbs { Verbs }
-import ./access { Partner }
+import ./access { Engagements, Partner }
 import ./availability { Booked, Member }
 import ./breaches { Breach, max_listed }
+import ./competition { Scope, is_no_wider }
 import ./facts
+import ./fields
 import ./promises { WaitingDays, Work, breaks, first_new_breach, is_promised }
+import ./scopes { ScopeIds }
 import ./turns { Turn }
 
 pub fn add_routes(edit router: http.Router<Text>) {
   router.change("PUT /engagements/:id/promise", change_promise)
 }
 
-// A null withdraws the promise.
-data NewPromise is Json { waiting_days: WaitingDays?? }
+// A null wait withdraws the promise. A scope that's left out stays as it is.
+data NewPromise is Json { waiting_days: WaitingDays??, scope: ScopeIds?? }
 
 type Refusal is Json { error: Literal, code: Literal, breaches: List<Breach> }
   claim @breaches.size <= max_listed
 
-// Whether `other` would break the promise on this day with this wait, and doesn't with the current
-// one.
-spec fn newly_breaks(other: Work, promised: Work, waiting_days: WaitingDays?, day: Int) -> Bool {
-  breaks(other, Work { ..promised, waiting_days }, day) and not breaks(other, promised, day)
+// What a partner would change about an engagement's promise.
+type Change = wait(WaitingDays?) | wait_and_scope(WaitingDays?, Frozen<Scope>?)
+
+fn Change.applied_to(self, work: Work) -> Work {
+  match self {
+    :wait(waiting_days) => Work { ..copy work, waiting_days }
+    :wait_and_scope(waiting_days, scope) => Work { ..copy work, waiting_days, scope }
+  }
 }
 
-// Whether the engagement could have this wait without any of the member's work newly breaking it.
-spec fn can_keep(member: Member, engagement_id: Int, waiting_days: WaitingDays?) -> Bool {
+// Whether it could forbid more on a day that the promise already covers.
+fn Change.may_widen(self, work: Work) -> Bool {
+  match self {
+    :wait(_) => false
+    :wait_and_scope(_, scope) => not is_no_wider(scope, work.scope)
+  }
+}
+
+// Whether `other` would break the promise on this day after the change, and doesn't now.
+spec fn newly_breaks(other: Work, promised: Work, change: Change, day: Int) -> Bool {
+  breaks(other, change.applied_to(promised), day) and not breaks(other, promised, day)
+}
+
+// Whether the engagement could have this change without any of the member's work newly breaking it.
+spec fn can_keep(member: Member, engagement_id: Int, change: Change) -> Bool {
   every promised in member.schedule {
     promised.engagement_id != engagement_id or every other in member.schedule {
-      every day: Int {
-        not newly_breaks(other.work, promised.work, waiting_days, day)
-      }
+      every day: Int { not newly_breaks(other.work, promised.work, change, day) }
     }
   }
 }
 
-// Whether this wait would add that breach of one booking's promise.
-spec fn is_new(
-  breach: Breach,
-  promised: Booked,
-  member: Member,
-  waiting_days: WaitingDays?,
-) -> Bool {
+// Whether this change would add that breach of one booking's promise.
+spec fn is_new(breach: Breach, promised: Booked, member: Member, change: Change) -> Bool {
   any other in member.schedule {
     breach.names(member.person_id, promised, other)
-      and newly_breaks(other.work, promised.work, waiting_days, breach.day.day_number())
+      and newly_breaks(other.work, promised.work, change, breach.day.day_number())
   }
 }
 
 // Whether none of those that it would add is left out, or is dated after its first day.
-spec fn has_all_new(
-  listed: [Breach],
-  promised: Booked,
-  member: Member,
-  waiting_days: WaitingDays?,
-) -> Bool {
+spec fn has_all_new(listed: [Breach], promised: Booked, member: Member, change: Change) -> Bool {
   every other in member.schedule {
     every day: Int {
-      if newly_breaks(other.work, promised.work, waiting_days, day) {
+      if newly_breaks(other.work, promised.work, change, day) {
         any breach in listed {
           breach.names(member.person_id, promised, other) and breach.day.day_number() <= day
         }
@@ -70,39 +79,42 @@ spec fn has_all_new(
   }
 }
 
-fn new_breaches_of(promised: Booked, member: Member, waiting_days: WaitingDays?) -> List<Breach> {
-  claim every breach in result { is_new(breach, promised, member, waiting_days) }
-  claim has_all_new(result, promised, member, waiting_days)
+fn new_breaches_of(promised: Booked, member: Member, change: Change) -> List<Breach> {
+  claim every breach in result { is_new(breach, promised, member, change) }
+  claim has_all_new(result, promised, member, change)
 
-  wait = waiting_days else return []
-  if promised.work.waiting_days is some(current) and wait <= current { return [] }
+  amended = change.applied_to(promised.work)
 
-  amended = Work { ..copy promised.work, waiting_days }
+  // These are the only days on which it could forbid more.
+  var at_risk = amended.promised_days() else return []
+  if not change.may_widen(promised.work) and promised.work.promised_days() is some(covered) {
+    at_risk.first = covered.last + 1
+  }
+
+  if at_risk.is_empty() { return [] }
+
   var found = List<Breach>()
   for other in member.schedule {
-    day = first_new_breach(other.work, promised.work, amended) else continue
+    day = first_new_breach(other.work, promised.work, amended, at_risk.first) else continue
     found.push(Breach(member.person_id, day, promised, other))
   }
 
   found
 }
 
-spec fn lengthens(member: Member, engagement_id: Int, waiting_days: WaitingDays?) -> Bool {
-  waiting_days is some(wait) and any promised in member.schedule {
+spec fn lengthens_or_widens(member: Member, engagement_id: Int, change: Change) -> Bool {
+  any promised in member.schedule {
     promised.engagement_id == engagement_id
-      and not is_promised(promised.work, promised.work.days.last + wait)
+      and change.applied_to(promised.work).waiting_days is some(wait)
+      and (change.may_widen(promised.work)
+        or not is_promised(promised.work, promised.work.days.last + wait))
   }
 }
 
-// Returns the first of the breaches that this wait would add.
-fn new_breaches(
-  edit tx: Tx,
-  team: [Member],
-  engagement_id: Int,
-  waiting_days: WaitingDays?,
-) -> List<Breach> {
+// Returns the first of the breaches that this change would add.
+fn new_breaches(edit tx: Tx, team: [Member], engagement_id: Int, change: Change) -> List<Breach> {
   claim if succeeds {
-    result.is_empty() == every member in team { can_keep(member, engagement_id, waiting_days) }
+    result.is_empty() == every member in team { can_keep(member, engagement_id, change) }
   }
 
   claim if succeeds { result.size <= max_listed } else { Turn.give_way_if_over failed _ }
@@ -112,7 +124,7 @@ fn new_breaches(
     every breach in result {
       any member in team {
         any promised in member.schedule {
-          promised.engagement_id == engagement_id and is_new(breach, promised, member, waiting_days)
+          promised.engagement_id == engagement_id and is_new(breach, promised, member, change)
         }
       }
     }
@@ -122,16 +134,15 @@ fn new_breaches(
   claim if succeeds {
     result.size == max_listed or every member in team {
       every promised in member.schedule {
-        promised.engagement_id != engagement_id
-          or has_all_new(result, promised, member, waiting_days)
+        promised.engagement_id != engagement_id or has_all_new(result, promised, member, change)
       }
     }
   }
 
-  // Unless the wait grows, no work is compared, so a full schedule can't hold up the change.
+  // Unless the promise grows, no work is compared, so a full schedule can't hold up the change.
   claim if succeeds {
-    if every member in team { not lengthens(member, engagement_id, waiting_days) } {
-      result.is_empty() and promises.first_breach never called
+    if every member in team { not lengthens_or_widens(member, engagement_id, change) } {
+      result.is_empty() and competition.off_limits_days never called
     }
   }
 
@@ -139,7 +150,7 @@ fn new_breaches(
   for member in team {
     for promised in member.schedule {
       if promised.engagement_id != engagement_id { continue }
-      found += new_breaches_of(promised, member, waiting_days)
+      found += new_breaches_of(promised, member, change)
       if found.size >= max_listed { return found[..max_listed] }
       turn.give_way_if_over(edit tx)
     }
@@ -148,35 +159,73 @@ fn new_breaches(
   found
 }
 
-// Returns the confirmed work of everyone on the engagement, from when any of them began on it.
-fn team_schedules(edit tx: Tx, partner: Partner, id: Int) -> List<Member> {
+// Returns the confirmed work of everyone on the engagement, and the day that it's read from, which
+// is when any of them began on it.
+fn team_schedules(edit tx: Tx, partner: Partner, id: Int) -> (List<Member>, Date) {
   rows = partner.bookings().where("engagement_id = {id} and status <> 'canceled'")
-  since = tx.one<Date>("select first_day from {rows} order by first_day limit 1") else return []
-  facts.schedules(
-    edit tx,
-    tx.all<Int>("select distinct person_id from {rows} order by person_id"),
-    since,
-  )
+  since = tx.one<Date>("select first_day from {rows} order by first_day limit 1")
+    else return ([], fields.today())
+  person_ids = tx.all<Int>("select distinct person_id from {rows} order by person_id")
+  (facts.schedules(edit tx, person_ids, since), since)
+}
+
+type Columns = sql.Assign<Engagements, sql.Everyone>
+
+// Tests the scope if one was sent, and returns the change, with the columns that save it.
+fn read_change(
+  edit tx: Tx,
+  partner: Partner,
+  id: Int,
+  waiting_days: WaitingDays?,
+  scope: ScopeIds??,
+  since: Date,
+) -> (Change, Columns) {
+  var columns: Columns = "waiting_days = {waiting_days}"
+  sent = scope else return (:wait(waiting_days), columns)
+
+  client_id =
+    error.found(tx.one<Int>("select client_id from {partner.engagements()} where id = {id}"))
+  ids = scopes.checked(edit tx, partner, client_id, sent)
+  columns.add("market_ids = {ids.market_ids}::bigint[], rival_ids = {ids.rival_ids}::bigint[]")
+  named = sent else return (:wait_and_scope(waiting_days, none), columns)
+  (:wait_and_scope(waiting_days, facts.resolve_scopes(edit tx, [named], since)[0]), columns)
+}
+
+// Whether the change has the wait that was sent, and the scope if there was one.
+spec fn is_asked_for(change: Change, new: NewPromise, since: Date) -> Bool {
+  match change {
+    :wait(wait) => new.waiting_days == some(wait) and new.scope is none
+    :wait_and_scope(wait, none) => new.waiting_days == some(wait) and new.scope is some(none)
+    :wait_and_scope(wait, some(scope)) => new.waiting_days == some(wait)
+      and new.scope is some(some(ids))
+      and any facts.resolve_scopes(_, named, from) returned resolved {
+        named == [ids] and from == since and resolved.size == 1 and identical(scope, resolved[0])
+      }
+  }
 }
 
 // As with a booking, a promise can't be made if confirmed work would break it.
 fn change_promise(partner: Partner, edit tx: Tx, id: Int, new: NewPromise) -> http.Response {
   claim if succeeds {
-    new.waiting_days is some(wait) and any team_schedules(_, _, engagement_id) returned team {
-      engagement_id == id
-        and if every member in team { can_keep(member, id, wait) } {
-          result.status == 204 and Tx.must_change called
-        } else {
-          result.status == 409 and Tx.must_change never called
-        }
+    any team_schedules(_, _, engagement_id) returned found {
+      any read_change returned asked {
+        engagement_id == id
+          and is_asked_for(asked.0, new, found.1)
+          and if every member in found.0 { can_keep(member, id, asked.0) } {
+            result.status == 204 and Tx.must_change called
+          } else {
+            result.status == 409 and Tx.must_change never called
+          }
+      }
     }
   }
 
   claim never uses Db.write except [Tx.must_change]
 
   waiting_days = error.check_field("waiting_days", new.waiting_days, "is needed, but may be null")
-  members = team_schedules(edit tx, partner, id)
-  breaches = new_breaches(edit tx, members, id, waiting_days)
+  (members, since) = team_schedules(edit tx, partner, id)
+  (change, columns) = read_change(edit tx, partner, id, waiting_days, new.scope, since)
+  breaches = new_breaches(edit tx, members, id, change)
   if not breaches.is_empty() {
     refusal = Refusal {
       error: "Confirmed work would break that promise.",
@@ -187,6 +236,6 @@ fn change_promise(partner: Partner, edit tx: Tx, id: Int, new: NewPromise) -> ht
     return http.json(409, json.encode(refusal))
   }
 
-  tx.must_change("update {partner.engagements()} set waiting_days = {waiting_days} where id = {id}")
+  tx.must_change("update {partner.engagements()} set {columns} where id = {id}")
   http.empty(204)
 }

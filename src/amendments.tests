@@ -1,7 +1,7 @@
 import keys
 import tasks
 import server/scenarios
-import ./firm { Airlines, with_server }
+import ./firm { Airlines, date, scope_of, with_server }
 
 with scenarios
 with Keys, keys.KeyChecks = firm.fake_keys()
@@ -62,5 +62,74 @@ test "a promise can't be lengthened if any of its team would break it, whenever 
     expect staff.set_promise(id, 30).json_at("breaches")
       == `[{"person_id":2,"day":"2027-04-10","promised":{"booking_id":2,"engagement_id":1},`
         + `"broken_by":{"booking_id":3,"engagement_id":2}}]`
+  })
+}
+
+test "a wider scope is refused if confirmed work would break it, even with a shorter wait" {
+  with_server(() => {
+    Airlines { staff, air, acme, bolt, corn, ann, .. } = Airlines()
+    id = staff.has_served(ann, acme, scope_of(rivals: [corn]))
+    _ = staff.book_one(staff.add_engagement(bolt, none), ann, date(11), date(12))
+
+    for refused in [staff.set_promise(id, 30, "null"), staff.set_promise(id, 14, scope_of([air]))] {
+      expect refused.status() == 409 and refused.text_at("code") == "cooling_off"
+      expect refused.int_at("breaches.size") == 1 and refused.text_at("breaches.0.day") == date(11)
+    }
+
+    expect staff.partner.get("/engagements/{id}").json_at("scope") == scope_of(rivals: [corn])
+    expect staff.set_promise(id, 13, scope_of([air])).status() == 204
+    expect staff.set_promise(id, 5).status() == 204
+    for scope in [
+      scope_of(),
+      `{"market_ids":[1]}`,
+      scope_of([air, air]),
+      scope_of(rivals: [99]),
+      scope_of(rivals: [acme]),
+    ] {
+      expect staff.set_promise(id, 5, scope).status() == 400
+    }
+
+    expect staff.partner.get("/engagements/{id}").json_at("scope") == scope_of([air])
+    expect staff.set_promise(id, 5, "null").status() == 204
+    expect staff.partner.get("/engagements/{id}").json_at("scope") == "null"
+    expect staff.set_promise(99, 5, scope_of([air])).status() == 404
+  })
+}
+
+test "work that's in breach on some days can't be put in breach on others" {
+  with_server(() => {
+    Airlines { staff, acme, bolt, corn, ann, .. } = Airlines()
+    id = staff.has_served(ann, acme)
+    _ = staff.add_work(staff.add_engagement(corn, none), ann, date(-2), date(0))
+    _ = staff.set_owner(corn, date(-2), bolt)
+    _ = staff.set_owner(corn, date(-1), none)
+    expect staff.set_promise(id, 30, scope_of(rivals: [corn])).text_at("breaches.0.day") == date(-1)
+    expect staff.set_promise(id, 1, scope_of(rivals: [corn])).status() == 204
+  })
+}
+
+test "work that breaks one booking's promise can't be made to break another's" {
+  with_server(() => {
+    Airlines { staff, acme, bolt, ann, .. } = Airlines()
+    id = staff.has_served(ann, acme)
+    _ = staff.add_work(id, ann, date(-50), date(-50))
+    _ = staff.add_work(staff.add_engagement(bolt, none), ann, date(0), date(0))
+    expect [50, 49].map(days => staff.set_promise(id, days).status()) == [409, 204]
+  })
+}
+
+test "a wider scope and a booking inside it that arrive at once aren't both accepted" {
+  with_server(() => {
+    Airlines { staff, acme, corn, ann, .. } = Airlines()
+    (id, rival) = (staff.has_served(ann, acme), staff.add_engagement(corn, none))
+    statuses = tasks.map_index(2, i => {
+      if i == 0 {
+        return staff.set_promise(id, 30, scope_of(rivals: [corn])).status()
+      }
+
+      firm.book(staff.scheduler, rival, [ann], date(11), date(12)).status()
+    })
+
+    expect statuses == [204, 409] or statuses == [409, 201]
   })
 }

@@ -145,6 +145,15 @@ pub spec fn is_off_limits(client: Client, scope: Frozen<Scope>?, other: Client, 
   }
 }
 
+// Whether a scope names nothing that the current one doesn't. Having none can't be compared with
+// having one.
+pub fn is_no_wider(scope: Frozen<Scope>?, current: Frozen<Scope>?) -> Bool {
+  new = scope else return current is none
+  current is some(named)
+    and named.market_ids.has_all(new.market_ids)
+    and new.rival_groups.all(stake => named.rival_groups.has(stake))
+}
+
 pub fn off_limits_days(
   client: Client,
   scope: Frozen<Scope>?,

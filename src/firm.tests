@@ -198,7 +198,8 @@ pub fn skip_days(count: Int) {
   scenarios.start([])
 }
 
-pub fn Firm.set_promise(self, engagement: Int, waiting_days: Int?) -> Reply {
-  body = json.object().raw("waiting_days", json.encode(waiting_days)).finish()
-  @partner.put("/engagements/{engagement}/promise", body)
+pub fn Firm.set_promise(self, engagement: Int, waiting_days: Int?, scope: Str? = none) -> Reply {
+  var body = json.object().raw("waiting_days", json.encode(waiting_days))
+  if scope is some(sent) { body = body.raw("scope", sent) }
+  @partner.put("/engagements/{engagement}/promise", body.finish())
 }

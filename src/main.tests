@@ -275,40 +275,63 @@ fn Play.cancel(edit self, id: Int) {
   if not has_begun { @books.jobs[id - 1].status = :canceled }
 }
 
+fn breaches_in(reply: Reply, field: Str) -> List<(Int, Int, Text)> {
+  List.filled_by(
+    reply.int_at("{field}.size"),
+    at => (
+      reply.int_at("{field}.{at}.promised.booking_id"),
+      reply.int_at("{field}.{at}.broken_by.booking_id"),
+      reply.text_at("{field}.{at}.day"),
+    ),
+  )
+}
+
+// Keeps the first day for each pair of jobs.
+fn first_days(take breaches: List<(Int, Int, Int)>) -> List<(Int, Int, Text)> {
+  breaches.dedup_by(breach => (breach.0, breach.1))
+  breaches.map(breach => (breach.0, breach.1, date(breach.2)))
+}
+
+fn Play.keep_unless_breached(edit self, changed: Books, reply: Reply) {
+  current = Set.of(@books.breaches())
+  added = first_days(changed.breaches().filter(breach => not current.has(breach)))
+  if added.is_empty() {
+    expect reply.status() == 204
+    @books = changed
+  } else {
+    expect reply.status() == 409 and breaches_in(reply, "breaches").sorted() == added
+  }
+}
+
 fn Play.change_promise(edit self) {
   (id, wait) = (@id_up_to(@books.engagements.size), @wait())
   var changed = copy @books
   changed.engagements[id - 1].wait = wait
-  is_kept = Set.of(@books.breaches()).has_all(Set.of(changed.breaches()))
-  expect @staff.set_promise(id, wait).status() == if is_kept { 204 } else { 409 }
-  if is_kept { @books = changed }
+  if @rng.below(3) == 0 {
+    return @keep_unless_breached(changed, @staff.set_promise(id, wait))
+  }
+
+  scope = @scope(changed.engagements[id - 1].client)
+  changed.engagements[id - 1].scope = scope
+  @keep_unless_breached(changed, @staff.set_promise(id, wait, scope_json(scope)))
 }
 
 // Returns the breaches on this page and those after it.
 fn Play.listed_breaches(self, since: Int, after: Str = "") -> List<(Int, Int, Text)> {
   listed = @staff.compliance.get("/breaches?since={date(since)}&after={after}")
-  found = List.filled_by(
-    listed.int_at("items.size"),
-    at => (
-      listed.int_at("items.{at}.promised.booking_id"),
-      listed.int_at("items.{at}.broken_by.booking_id"),
-      listed.text_at("items.{at}.day"),
-    ),
-  )
+  found = breaches_in(listed, "items")
   if not listed.contains("next") { return found }
   found + @listed_breaches(since, listed.text_at("next"))
 }
 
 fn Play.compare_breaches(self, since: Int) {
-  found = @listed_breaches(since)
-  var expected = @books.breaches().filter(breach => breach.2 >= since)
-  expected.dedup_by(breach => (breach.0, breach.1))
-  expect found.sorted() == expected.map(breach => (breach.0, breach.1, date(breach.2)))
+  expect @listed_breaches(since).sorted()
+    == first_days(@books.breaches().filter(breach => breach.2 >= since))
 }
 
 fn Play.step(edit self) {
   (company, day) = (@id_up_to(company_count), @today + @rng.below(20) - 6)
-  match @rng.below(28) {
+  match @rng.below(30) {
     0 | 1 => @set_markets(company, day)
     2 => @remove_markets()
     3..=5 => @set_owner(company, day)
@@ -319,7 +342,7 @@ fn Play.step(edit self) {
     12 => @record_work(@id_up_to(@books.jobs.size))
     13 => @record_no_work(@id_up_to(@books.jobs.size))
     14 => @cancel(@id_up_to(@books.jobs.size))
-    15 => @change_promise()
+    15 | 21 | 22 => @change_promise()
     16 => {
       firm.skip_days(3)
       @today += 3
@@ -346,7 +369,7 @@ test "the server agrees with a model that looks at one day at a time" {
     for _ in 0..4 { play.add_engagement() }
     play.add_past_work()
 
-    for _ in 0..105 { play.step() }
+    for _ in 0..113 { play.step() }
     ids = List.filled_by(play.books.jobs.size, at => at + 1)
     expect play.staff.partner.get("/bookings?limit=100").json_at("items") == play.bookings(ids)
     for since in -10..play.today + 15 { play.compare_breaches(since) }

@@ -1,6 +1,6 @@
 // What a promise forbids. Each function here is about one person's work.
 import ./competition { Client, Scope, is_off_limits, off_limits_days }
-import ./spans { Span, covers }
+import ./spans { Span, covers, earliest, without }
 
 // A century is longer than any career.
 pub type WaitingDays = Int where 0 <= it <= 36_500
@@ -41,6 +41,18 @@ pub fn Work.promised_days(self) -> Span? {
   Span { first: @days.first, last: @days.last + try @waiting_days }
 }
 
+fn breach_days(other: Work, promised: Work, since: Int) -> List<Span> {
+  claim every day: Int {
+    covers(result, day) == (day >= since and breaks(other, promised, day))
+  }
+
+  claim every span in result { span.first <= span.last }
+
+  exposed = Span { first: max(other.days.first, since), last: other.days.last }
+  covered = promised.promised_days() else return []
+  off_limits_days(promised.client, promised.scope, other.client, covered.overlap(exposed))
+}
+
 // Returns the first day, on or after `since`, on which `other` breaks the promise of `promised`.
 pub fn first_breach(other: Work, promised: Work, since: Int) -> Int? {
   claim if result is some(day) { day >= since and breaks(other, promised, day) }
@@ -50,11 +62,7 @@ pub fn first_breach(other: Work, promised: Work, since: Int) -> Int? {
 
   claim every day: Int { (result == day) == first_breaks(other, promised, since, day) }
 
-  exposed = Span { first: max(other.days.first, since), last: other.days.last }
-  during = (try promised.promised_days()).overlap(exposed)
-  rivalry = off_limits_days(promised.client, promised.scope, other.client, during)
-  prove every span in rivalry { covers(rivalry, span.first) }
-  rivalry.map(span => span.first).min()
+  earliest(breach_days(other, promised, since))
 }
 
 pub fn clashes(one: Work, other: Work) -> Bool {
@@ -64,21 +72,20 @@ pub fn clashes(one: Work, other: Work) -> Bool {
     or first_breach(other, one, other.days.first) is not none
 }
 
-// Returns the first day on which `other` breaks the amended promise, and didn't break the current
-// one.
-pub fn first_new_breach(other: Work, current: Work, amended: Work) -> Int? {
-  proved require amended.days == current.days and identical(amended.client, current.client)
-  proved require identical(amended.scope, current.scope)
+// Returns the first day, on or after `since`, on which `other` breaks the amended promise, and
+// didn't break the current one.
+pub fn first_new_breach(other: Work, current: Work, amended: Work, since: Int) -> Int? {
   claim if result is some(day) {
     breaks(other, amended, day) and not breaks(other, current, day)
   }
 
   claim every day: Int {
-    if breaks(other, amended, day) and not breaks(other, current, day) {
+    if day >= since and breaks(other, amended, day) and not breaks(other, current, day) {
       result is some(first) and first <= day
     }
   }
 
-  since = if current.promised_days() is some(days) { days.last + 1 } else { current.days.first }
-  first_breach(other, amended, since)
+  broken = breach_days(other, amended, since)
+  if broken.is_empty() { return none }
+  earliest(without(broken, breach_days(other, current, since)))
 }

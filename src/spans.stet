@@ -34,3 +34,55 @@ pub fn first_gap(spans: [Span], from: Int) -> Int {
 
   gap
 }
+
+// Returns the days of `span` that are in none of the holes.
+fn gaps_in(span: Span, holes: [Span]) -> List<Span> {
+  proved require every at, hole in holes {
+    every earlier in 0..at { holes[earlier].first <= hole.first }
+  }
+
+  claim every day: Int {
+    covers(result, day) == (span.has(day) and not covers(holes, day))
+  }
+
+  claim every gap in result { gap.first <= gap.last }
+
+  var gaps = List<Span>(), from = span.first
+  for at, hole in holes {
+    invariant from >= span.first and every passed in holes[..at] { passed.last < from }
+    invariant every day: Int {
+      covers(gaps, day) == (span.has(day) and day < from and not covers(holes, day))
+    }
+
+    if hole.first > span.last { break }
+    if hole.first > from { gaps.push(Span { first: from, last: hole.first - 1 }) }
+    from = max(from, max(hole.first, hole.last + 1))
+  }
+
+  if from <= span.last { gaps.push(Span { first: from, last: span.last }) }
+  gaps
+}
+
+pub fn without(spans: [Span], holes: [Span]) -> List<Span> {
+  claim every day: Int {
+    covers(result, day) == (covers(spans, day) and not covers(holes, day))
+  }
+
+  claim every span in result { span.first <= span.last }
+
+  sorted = holes.sorted_by(hole => hole.first)
+  var left = List<Span>()
+  for span in spans { left += gaps_in(span, sorted) }
+
+  left
+}
+
+pub fn earliest(spans: [Span]) -> Int? {
+  proved require every span in spans { span.first <= span.last }
+  claim if result is some(day) { covers(spans, day) }
+  claim every day: Int {
+    if covers(spans, day) { result is some(first) and first <= day }
+  }
+
+  spans.min_by(span => span.first)?.first
+}
