@@ -200,6 +200,7 @@ Engagements is tables.Shared {
 }
 
 pub fn Partner.engagements(self) -> sql.Writable<Engagements, sql.Everyone> { Engagements.rows() }
+pub fn Insider.engagements(self) -> sql.Rows<Engagements> { Engagements.rows().read_only() }
 
 // A scheduler who could read every engagement could tell from its days whose promise was in the
 // way.
@@ -224,6 +225,16 @@ pub fn Viewer.bookings(self) -> sql.Rows<Bookings> {
 pub fn Booker.bookings(self) -> sql.Writable<Bookings, sql.Everyone> {
   Bookings.rows().restrict_to("engagement_id in (select id from {@viewer.engagements()})")
 }
+
+pub type Waivers {}
+
+Waivers is tables.Shared {
+  name = "waiver"
+  fixed = ["engagement_id", "person_id", "company_id", "first_day", "last_day", "agreed_by"]
+}
+
+pub fn Partner.waivers(self) -> sql.Writable<Waivers, sql.Everyone> { Waivers.rows() }
+pub fn Insider.waivers(self) -> sql.Rows<Waivers> { Waivers.rows().read_only() }
 
 // ## Rows for the rules
 // These ask for no caller, so package.stet lets only facts.stet use them.

@@ -34,6 +34,8 @@ const permissions: List<(Text, Text)> = [
   ("POST /engagements/1/check", "spc"),
   ("POST /engagements/1/bookings", "sp"),
   ("POST /engagements/1/work", "p"),
+  ("POST /engagements/1/waivers", "p"),
+  ("GET /engagements/1/waivers", "pc"),
   ("GET /bookings", "spc"),
   ("POST /bookings/1/cancel", "sp"),
   ("PUT /bookings/1/work", "p"),

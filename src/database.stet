@@ -95,5 +95,21 @@ pub Migrations is db.Schema {
           add column rival_ids bigint[] not null default array[]::bigint[]
         """,
     ).block_rollback(),
+    db.step(
+      "create_waiver",
+      """
+        create table waiver (
+          id bigserial primary key,
+          engagement_id bigint not null references engagement,
+          person_id bigint not null references person,
+          company_id bigint not null references company,
+          first_day date not null,
+          last_day date not null check (last_day >= first_day),
+          agreed_by text not null,
+          is_withdrawn boolean not null default false);
+        create index waiver_by_engagement on waiver (engagement_id, id);
+        create index waiver_by_person on waiver (person_id, last_day)
+        """,
+    ),
   ]
 }

@@ -203,3 +203,19 @@ pub fn Firm.set_promise(self, engagement: Int, waiting_days: Int?, scope: Str? =
   if scope is some(sent) { body = body.raw("scope", sent) }
   @partner.put("/engagements/{engagement}/promise", body.finish())
 }
+
+pub fn Firm.waive(
+  self,
+  engagement: Int,
+  person: Int,
+  company: Int,
+  first: Int,
+  last: Int,
+  agreed_by: Str = "Gil",
+) -> Reply {
+  body = days(date(first), date(last))
+    .put("person_id", person)
+    .put("company_id", company)
+    .put("agreed_by", agreed_by)
+  @partner.post("/engagements/{engagement}/waivers", body.finish())
+}

@@ -20,6 +20,7 @@ import ./facts
 import ./people
 import ./records
 import ./teams
+import ./waivers
 import ./work
 
 // Whichever route saves a team, it was judged for that engagement in the same transaction.
@@ -58,6 +59,7 @@ fn add_routes(edit router: http.Router<Text>) {
   records.add_routes(edit router)
   people.add_routes(edit router)
   engagements.add_routes(edit router)
+  waivers.add_routes(edit router)
   work.add_routes(edit router)
 
   // These may compare hundreds of people's work, which can outlast the usual quarter of a second.
