@@ -11,6 +11,7 @@ limits src/main.stet
   only src/facts may use src/access.presences_for_rules
   only src/facts may use src/access.engagements_for_rules
   only src/facts may use src/access.bookings_for_rules
+  only src/facts may use src/access.waivers_for_rules
 
   // What it reads is about every client, so only the routes that apply the rules get to see it.
   only src/teams, src/amendments, src/breaches, src/records may use src/facts.stet

@@ -243,3 +243,4 @@ pub fn ownerships_for_rules() -> sql.Rows<Ownerships> { Ownerships.rows().read_o
 pub fn presences_for_rules() -> sql.Rows<Presences> { Presences.rows().read_only() }
 pub fn engagements_for_rules() -> sql.Rows<Engagements> { Engagements.rows().read_only() }
 pub fn bookings_for_rules() -> sql.Rows<Bookings> { Bookings.rows().read_only() }
+pub fn waivers_for_rules() -> sql.Rows<Waivers> { Waivers.rows().read_only() }

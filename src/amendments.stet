@@ -45,15 +45,24 @@ fn Change.may_widen(self, work: Work) -> Bool {
 }
 
 // Whether `other` would break the promise on this day after the change, and doesn't now.
-spec fn newly_breaks(other: Work, promised: Work, change: Change, day: Int) -> Bool {
-  breaks(other, change.applied_to(promised), day) and not breaks(other, promised, day)
+spec fn newly_breaks(
+  person_id: Int,
+  other: Work,
+  promised: Work,
+  change: Change,
+  day: Int,
+) -> Bool {
+  breaks(person_id, other, change.applied_to(promised), day)
+    and not breaks(person_id, other, promised, day)
 }
 
 // Whether the engagement could have this change without any of the member's work newly breaking it.
 spec fn can_keep(member: Member, engagement_id: Int, change: Change) -> Bool {
   every promised in member.schedule {
     promised.engagement_id != engagement_id or every other in member.schedule {
-      every day: Int { not newly_breaks(other.work, promised.work, change, day) }
+      every day: Int {
+        not newly_breaks(member.person_id, other.work, promised.work, change, day)
+      }
     }
   }
 }
@@ -62,7 +71,7 @@ spec fn can_keep(member: Member, engagement_id: Int, change: Change) -> Bool {
 spec fn is_new(breach: Breach, promised: Booked, member: Member, change: Change) -> Bool {
   any other in member.schedule {
     breach.names(member.person_id, promised, other)
-      and newly_breaks(other.work, promised.work, change, breach.day.day_number())
+      and newly_breaks(member.person_id, other.work, promised.work, change, breach.day.day_number())
   }
 }
 
@@ -70,7 +79,7 @@ spec fn is_new(breach: Breach, promised: Booked, member: Member, change: Change)
 spec fn has_all_new(listed: [Breach], promised: Booked, member: Member, change: Change) -> Bool {
   every other in member.schedule {
     every day: Int {
-      if newly_breaks(other.work, promised.work, change, day) {
+      if newly_breaks(member.person_id, other.work, promised.work, change, day) {
         any breach in listed {
           breach.names(member.person_id, promised, other) and breach.day.day_number() <= day
         }
@@ -95,7 +104,8 @@ fn new_breaches_of(promised: Booked, member: Member, change: Change) -> List<Bre
 
   var found = List<Breach>()
   for other in member.schedule {
-    day = first_new_breach(other.work, promised.work, amended, at_risk.first) else continue
+    day = first_new_breach(member.person_id, other.work, promised.work, amended, at_risk.first)
+      else continue
     found.push(Breach(member.person_id, day, promised, other))
   }
 

@@ -77,14 +77,15 @@ fn Breach.place(self) -> Place {
 spec fn Breach.is_real(self, promised: Booked, member: Member, since: Int) -> Bool {
   any other in member.schedule {
     @names(member.person_id, promised, other)
-      and first_breaks(other.work, promised.work, since, @day.day_number())
+      and first_breaks(member.person_id, other.work, promised.work, since, @day.day_number())
   }
 }
 
 // Work on one engagement is for one client, so it isn't compared.
-spec fn is_broken_by(promised: Booked, other: Booked, since: Int) -> Bool {
-  other.engagement_id != promised.engagement_id
-    and any day: Int { day >= since and breaks(other.work, promised.work, day) }
+spec fn is_broken_by(person_id: Int, promised: Booked, other: Booked, since: Int) -> Bool {
+  other.engagement_id != promised.engagement_id and any day: Int {
+    day >= since and breaks(person_id, other.work, promised.work, day)
+  }
 }
 
 spec fn is_by_id(schedule: [Booked]) -> Bool {
@@ -102,7 +103,7 @@ spec fn are_in_order(breaches: [Breach]) -> Bool {
 fn breaches_of(promised: Booked, member: Member, since: Int) -> List<Breach> {
   claim every breach in result { breach.is_real(promised, member, since) }
   claim every other in member.schedule {
-    if is_broken_by(promised, other, since) {
+    if is_broken_by(member.person_id, promised, other, since) {
       any breach in result { breach.names(member.person_id, promised, other) }
     }
   }
@@ -118,7 +119,7 @@ fn breaches_of(promised: Booked, member: Member, since: Int) -> List<Breach> {
     }
 
     if other.engagement_id == promised.engagement_id { continue }
-    day = first_breach(other.work, promised.work, since) else continue
+    day = first_breach(member.person_id, other.work, promised.work, since) else continue
     found.push(Breach(member.person_id, day, promised, other))
   }
 
@@ -153,7 +154,7 @@ fn breaches_after(
           broken_by_id: other.booking_id,
         }
 
-        if place > after and is_broken_by(promised, other, since) {
+        if place > after and is_broken_by(member.person_id, promised, other, since) {
           (any breach in result { breach.names(member.person_id, promised, other) })
             or (result.size == room
               and (not is_by_id(member.schedule)

@@ -7,7 +7,7 @@ import ./access { Ownerships }
 import ./availability { Booked, Member }
 import ./competition { Client, Scope, Stake }
 import ./history { Dated, History }
-import ./promises { WaitingDays, Work }
+import ./promises { WaitingDays, WaivedDays, Work, is_waived }
 import ./register { Register }
 import ./scopes { ScopeIds }
 import ./spans { Span }
@@ -195,6 +195,82 @@ fn scopes_of(edit tx: Tx, engagement_ids: [Int], since: Date) -> Map<Int, Frozen
   found
 }
 
+data WaiverRow is Row {
+  engagement_id: Int,
+  person_id: Int,
+  company_id: Int,
+  first_day: Date,
+  last_day: Date,
+}
+
+// Whether it excuses just what the rows do: each one's person, for its company, on its days.
+spec fn is_waived_by(waived: WaivedDays, rows: [WaiverRow]) -> Bool {
+  every person_id: Int {
+    every company_id: Int {
+      every day: Int {
+        is_waived(waived, person_id, company_id, day) == any row in rows {
+          row.person_id == person_id
+            and row.company_id == company_id
+            and row.first_day.day_number() <= day <= row.last_day.day_number()
+        }
+      }
+    }
+  }
+}
+
+fn waived_days(rows: [WaiverRow]) -> WaivedDays {
+  claim is_waived_by(result, rows)
+
+  var waived: WaivedDays = Map()
+  for row in rows {
+    days = Span { first: row.first_day.day_number(), last: row.last_day.day_number() }
+    waived.get_or_insert((row.person_id, row.company_id), []).push(days)
+  }
+
+  waived
+}
+
+fn standing_waivers(
+  edit tx: Tx,
+  engagement_ids: [Int],
+  person_ids: [Int],
+  since: Date,
+) -> List<WaiverRow> {
+  tx.all<WaiverRow>("""
+    select engagement_id, person_id, company_id, first_day, last_day from {access.waivers_for_rules()}
+    where person_id = any({person_ids}) and last_day >= {since}
+      and engagement_id = any({engagement_ids}) and not is_withdrawn
+    """)
+}
+
+// Returns what each engagement has waived for these people, from this day on.
+fn waivers_of(
+  edit tx: Tx,
+  engagement_ids: [Int],
+  person_ids: [Int],
+  since: Date,
+) -> Map<Int, Frozen<WaivedDays>> {
+  claim if succeeds {
+    any standing_waivers(_, engagements, people, from) returned rows {
+      engagements == engagement_ids
+        and people == person_ids
+        and from == since
+        and every id in engagement_ids {
+          result.has(id) and is_waived_by(result[id], rows.filter(row => row.engagement_id == id))
+        }
+    }
+  }
+
+  by_engagement =
+    standing_waivers(edit tx, engagement_ids, person_ids, since).group_by(row => row.engagement_id)
+  var found = Map<Int, Frozen<WaivedDays>>()
+  for id in engagement_ids {
+    found[id] = Frozen.of(waived_days(by_engagement.get(id) else []))
+  }
+
+  found
+}
+
 pub data WorkRow is Row {
   engagement_id: Int,
   client_id: Int,
@@ -204,9 +280,13 @@ pub data WorkRow is Row {
 }
 
 // What many rows of work may share. Clients are by their own ids, and the rest by engagement.
-pub data Background { clients: Map<Int, Frozen<Client>>, scopes: Map<Int, Frozen<Scope>> }
+pub data Background {
+  clients: Map<Int, Frozen<Client>>,
+  scopes: Map<Int, Frozen<Scope>>,
+  waived: Map<Int, Frozen<WaivedDays>>,
+}
 
-pub fn background_of(edit tx: Tx, rows: [WorkRow], since: Date) -> Background {
+pub fn background_of(edit tx: Tx, rows: [WorkRow], person_ids: [Int], since: Date) -> Background {
   claim if succeeds {
     any clients_of(_, _, from) returned clients {
       from == since and identical(result.clients, clients)
@@ -221,10 +301,17 @@ pub fn background_of(edit tx: Tx, rows: [WorkRow], since: Date) -> Background {
     }
   }
 
+  claim if succeeds {
+    any waivers_of(_, _, people, from) returned waived {
+      people == person_ids and from == since and identical(result.waived, waived)
+    }
+  }
+
   engagement_ids = Set.of(rows.map(row => row.engagement_id)).keys()
   Background {
     clients: clients_of(edit tx, rows.map(row => row.client_id), since),
     scopes: scopes_of(edit tx, engagement_ids, since),
+    waived: waivers_of(edit tx, engagement_ids, person_ids, since),
   }
 }
 
@@ -235,6 +322,8 @@ pub spec fn is_work_of(work: Work, row: WorkRow, background: Background) -> Bool
     and background.clients.has(row.client_id)
     and identical(work.client, background.clients[row.client_id])
     and identical(work.scope, background.scopes.get(row.engagement_id))
+    and background.waived.has(row.engagement_id)
+    and identical(work.waived, background.waived[row.engagement_id])
 }
 
 pub fn WorkRow.against(self, background: Background) -> Work {
@@ -245,6 +334,7 @@ pub fn WorkRow.against(self, background: Background) -> Work {
     waiting_days: @waiting_days,
     client: background.clients[@client_id],
     scope: background.scopes.get(@engagement_id),
+    waived: background.waived[@engagement_id],
   }
 }
 
@@ -285,8 +375,9 @@ pub fn schedules(edit tx: Tx, person_ids: [Int], since: Date) -> List<Member> {
   claim if succeeds { result.map(member => member.person_id) == person_ids }
   claim if succeeds {
     any Tx.all<BookingRow> returned rows {
-      any background_of(_, asked, from) returned background {
+      any background_of(_, asked, people, from) returned background {
         from == since
+          and people == person_ids
           and asked == rows.map(row => row.work)
           and are_read_from(result, rows, background)
       }
@@ -300,20 +391,25 @@ pub fn schedules(edit tx: Tx, person_ids: [Int], since: Date) -> List<Member> {
       and booking.last_day + coalesce(waiting_days, 0) >= {since}
     order by booking.id
     """)
-  members_of(person_ids, rows, background_of(edit tx, rows.map(row => row.work), since))
+  members_of(person_ids, rows, background_of(edit tx, rows.map(row => row.work), person_ids, since))
 }
 
 pub data Opportunity { engagement_id: Int, work: Work }
 
-// Returns the open engagements that nobody is booked on, with the days that they have left.
-pub fn opportunities(edit tx: Tx, today: Date) -> List<Opportunity> {
+// Returns the open engagements that nobody is booked on, with the days that they have left, and
+// what they've waived for these people.
+pub fn opportunities(edit tx: Tx, person_ids: [Int], today: Date) -> List<Opportunity> {
   claim if succeeds {
     any Tx.all<WorkRow> returned rows {
-      any background_of(_, asked, from) returned background {
-        from == today and asked == rows and result.size == rows.size and every at, row in rows {
-          result[at].engagement_id == row.engagement_id
-            and is_work_of(result[at].work, row, background)
-        }
+      any background_of(_, asked, people, from) returned background {
+        from == today
+          and people == person_ids
+          and asked == rows
+          and result.size == rows.size
+          and every at, row in rows {
+            result[at].engagement_id == row.engagement_id
+              and is_work_of(result[at].work, row, background)
+          }
       }
     }
   }
@@ -326,6 +422,6 @@ pub fn opportunities(edit tx: Tx, today: Date) -> List<Opportunity> {
       where engagement_id = engagement.id and status <> 'canceled')
     order by first_day, id
     """)
-  background = background_of(edit tx, rows, today)
+  background = background_of(edit tx, rows, person_ids, today)
   rows.map(row => Opportunity { engagement_id: row.engagement_id, work: row.against(background) })
 }

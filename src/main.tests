@@ -4,7 +4,7 @@ import keys
 import random { Rng }
 import server/scenarios { Reply, TestClient }
 import ./firm { Firm, date, with_server }
-import ./model { Books, Engagement, Job, Records, Scope }
+import ./model { Books, Engagement, Job, Records, Scope, Waiver }
 
 with scenarios
 with Keys, keys.KeyChecks = firm.fake_keys()
@@ -226,8 +226,33 @@ fn Play.expect_refusal(self, team: [Job], code: Str) {
   }
 }
 
+fn Play.waive(edit self, waiver: Waiver) {
+  Waiver { engagement, person, company, first, last } = waiver
+  @books.waivers.push_unique(waiver)
+  id = @staff.waive(engagement, person, company, first, last).int_at("id")
+  expect @books.waivers.find(waiver) == id - 1
+}
+
+// Has an engagement excuse some of the days around a job.
+fn Play.waive_around(edit self, engagement: Int, job: Job) {
+  first = job.first + @rng.below(5) - 2
+  company = @books.engagements[job.engagement - 1].client
+  @waive(Waiver { engagement, person: job.person, company, first, last: first + @rng.below(5) })
+}
+
+// A waiver that's drawn blindly would seldom matter. These are between a job and others that it may
+// clash with, in either direction.
+fn Play.waive_for(edit self, job: Job) {
+  in_the_way = @books.obstacles(job).map(obstacle => @books.jobs[obstacle.1 - 1])
+  for other in in_the_way + @books.opportunities(job.person, @today) {
+    if @rng.below(3) > 0 { @waive_around(other.engagement, job) }
+    if @rng.below(3) > 0 { @waive_around(job.engagement, other) }
+  }
+}
+
 fn Play.check_and_book(edit self, job: Job) {
   team = @team(job)
+  if @rng.below(4) == 0 { @waive_for(team[0]) }
   if not @books.engagements[team[0].engagement - 1].is_open {
     @expect_refusal(team, "closed")
   } else if not @books.is_classified(team[0]) {

@@ -66,11 +66,22 @@ pub data Engagement {
 pub type Status = booked | worked | canceled
 pub data Job { engagement: Int, person: Int, first: Int, last: Int, status: Status = :booked }
 
-// Engagements and jobs are numbered from 1, as the server's are.
+pub data Waiver { engagement: Int, person: Int, company: Int, first: Int, last: Int }
+
+// Engagements, jobs and waivers are numbered from 1, as the server's are.
 pub data Books {
   records: Records = Records {},
   engagements: List<Engagement> = [],
   jobs: List<Job> = [],
+  waivers: List<Waiver> = [],
+}
+
+fn Books.excuses(self, promised: Job, company: Int, day: Int) -> Bool {
+  @waivers.any(waiver => {
+    (waiver.engagement, waiver.person, waiver.company)
+        == (promised.engagement, promised.person, company)
+      and waiver.first <= day <= waiver.last
+  })
 }
 
 // The days on which `other` breaks the promise that came with `promised`.
@@ -81,6 +92,7 @@ pub fn Books.breach_days(self, promised: Job, other: Job) -> List<Int> {
   List.filled_by(other.last - other.first + 1, at => other.first + at).filter(day => {
     promised.first <= day <= promised.last + wait
       and @records.forbids(ours.client, ours.scope, theirs.client, day)
+      and not @excuses(promised, theirs.client, day)
   })
 }
 

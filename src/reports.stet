@@ -38,22 +38,27 @@ spec fn shows(report: MemberReport, found: [Obstacle]) -> Bool {
 }
 
 fn on_member(proposed: Work, member: Member, role: Role) -> MemberReport {
-  claim result.is_free == is_free(proposed, member.schedule)
-  claim result.free_from == date_of(proposed.days.first + shortest_delay(proposed, member.schedule))
+  claim result.is_free == is_free(member.person_id, proposed, member.schedule)
+  claim result.free_from
+    == date_of(proposed.days.first + shortest_delay(member.person_id, proposed, member.schedule))
 
   // A scheduler learns how long the person has to wait, and nothing else about their other work.
   claim if role == :scheduler {
     result == MemberReport {
       person_id: member.person_id,
-      is_free: shortest_delay(proposed, member.schedule) == 0,
-      free_from: date_of(proposed.days.first + shortest_delay(proposed, member.schedule)),
+      is_free: shortest_delay(member.person_id, proposed, member.schedule) == 0,
+      free_from: date_of(
+        proposed.days.first + shortest_delay(member.person_id, proposed, member.schedule)
+      ),
       obstacles: none,
     }
   }
 
-  claim if role is :partner | :compliance { shows(result, obstacles(proposed, member.schedule)) }
+  claim if role is :partner | :compliance {
+    shows(result, obstacles(member.person_id, proposed, member.schedule))
+  }
 
-  found = obstacles(proposed, member.schedule)
+  found = obstacles(member.person_id, proposed, member.schedule)
   shown = found.map(obstacle => ObstacleReport {
     reason: obstacle.reason,
     booking_id: obstacle.booking_id,
@@ -64,7 +69,9 @@ fn on_member(proposed: Work, member: Member, role: Role) -> MemberReport {
   MemberReport {
     person_id: member.person_id,
     is_free: found.is_empty(),
-    free_from: date_of(proposed.days.first + shortest_delay(proposed, member.schedule)),
+    free_from: date_of(
+      proposed.days.first + shortest_delay(member.person_id, proposed, member.schedule)
+    ),
     obstacles: if role.knows_every_client() { some(some(shown)) } else { none },
   }
 }
@@ -73,9 +80,10 @@ pub fn on_team(proposal: Proposal, role: Role) -> List<MemberReport> {
   claim result.size == proposal.team.size
   claim every at, member in proposal.team {
     result[at].person_id == member.person_id
-      and result[at].is_free == is_free(proposal.work, member.schedule)
-      and result[at].free_from
-        == date_of(proposal.work.days.first + shortest_delay(proposal.work, member.schedule))
+      and result[at].is_free == is_free(member.person_id, proposal.work, member.schedule)
+      and result[at].free_from == date_of(
+        proposal.work.days.first + shortest_delay(member.person_id, proposal.work, member.schedule)
+      )
   }
 
   claim every at, member in proposal.team { result[at] == on_member(proposal.work, member, role) }

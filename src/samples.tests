@@ -2,6 +2,8 @@ import ./competition { Client, Stake, Stakes }
 import ./promises { WaitingDays, Work }
 import ./spans { Span }
 
+pub const ann = 1
+
 // Work for the only company in this group, which is in market 1 from day `entered` on.
 pub fn work(
   group: Int,
@@ -14,5 +16,5 @@ pub fn work(
     Map.of_pairs([(1, [Stake { group, days: Span { first: entered, last: 1_000_000 } }])])
   groups: List<Stake> = [Stake { group, days: Span { first: 0, last: 1_000_000 } }]
   client = Frozen.of(Client { id: group, groups, stakes: Frozen.of(stakes) })
-  Work { days: Span { first, last }, waiting_days, client, scope: none }
+  Work { days: Span { first, last }, waiting_days, client, scope: none, waived: Frozen.of(Map()) }
 }

@@ -51,14 +51,15 @@ pub fn propose(
       and result.work.days.first >= today.day_number()
   }
 
-  // It has that engagement's promise and its client's stakes, and that client has been classified.
+  // It has that engagement's promise, waivers and client, and that client has been classified.
   claim if succeeds {
     any terms_of(_, _, id) returned terms {
       id == engagement_id
         and terms.is_open
         and facts.is_classified(_, terms.client_id, team.first_day) returned true
-        and any facts.background_of(_, rows, since) returned background {
+        and any facts.background_of(_, rows, people, since) returned background {
           since == today
+            and people == team.person_ids
             and rows.size == 1
             and rows[0].engagement_id == id
             and rows[0].client_id == terms.client_id
@@ -80,7 +81,7 @@ pub fn propose(
     terms_of failed _
       or Tx.all<Int> failed _
       or facts.is_classified failed _
-      or facts.clients_of failed _
+      or facts.background_of failed _
       or facts.schedules failed _
       or (any terms_of returned terms {
         not terms.is_open or facts.is_classified(_, terms.client_id, team.first_day) returned false
@@ -119,7 +120,7 @@ pub fn propose(
   }
 
   Proposal {
-    work: row.against(facts.background_of(edit tx, [row], today)),
+    work: row.against(facts.background_of(edit tx, [row], team.person_ids, today)),
     team: facts.schedules(edit tx, team.person_ids, today),
   }
 }
@@ -221,8 +222,10 @@ fn check_team(viewer: Viewer, edit tx: Tx, id: Int, team: Team) -> Report {
         and result.can_book == proposal.is_allowed()
         and result.team == reports.on_team(proposal, viewer.role)
         and result.warnings == warnings(proposal.work)
-        and any facts.opportunities(_, from) returned opportunities {
-          from == day and lists_losses(result.closes_off, proposal, opportunities)
+        and any facts.opportunities(_, people, from) returned opportunities {
+          people == team.person_ids
+            and from == day
+            and lists_losses(result.closes_off, proposal, opportunities)
         }
     }
   }
@@ -237,7 +240,7 @@ fn check_team(viewer: Viewer, edit tx: Tx, id: Int, team: Team) -> Report {
   Report {
     can_book: members.all(member => member.is_free),
     team: members,
-    closes_off: losses(proposal, facts.opportunities(edit tx, today)),
+    closes_off: losses(proposal, facts.opportunities(edit tx, team.person_ids, today)),
     warnings: warnings(proposal.work),
   }
 }

@@ -1,7 +1,7 @@
 import keys
 import tasks
 import server/scenarios
-import ./firm { Airlines, with_server }
+import ./firm { Airlines, date, with_server }
 
 with scenarios
 with Keys, keys.KeyChecks = firm.fake_keys()
@@ -62,5 +62,64 @@ test "waivers that differ in any way are all saved, and an engagement's are list
     rest = staff.partner.get("/engagements/{id}/waivers?after={first.text_at("next")}")
     expect [0, 1, 2].map(at => first.int_at("items.{at}.id")) == [1, 3, 4]
     expect [0, 1].map(at => rest.int_at("items.{at}.id")) == [5, 6] and not rest.contains("next")
+  })
+}
+
+test "a waiver excuses only its person, for its company, on its days, from its own promise" {
+  with_server(() => {
+    Airlines { staff, acme, bolt, ann, bo, .. } = Airlines()
+    cub = staff.add_company("Cub")
+    _ = staff.set_markets(cub, "2000-01-01", [])
+    _ = staff.set_owner(cub, "2000-01-01", bolt)
+    id = staff.has_served(ann, acme)
+    _ = staff.add_work(id, bo, date(-5), date(-3))
+
+    _ = staff.waive(id, ann, bolt, 10, 12)
+    expect staff.free_for(bolt, ann, 5, 6) == date(10)
+    expect staff.free_for(bolt, bo, 5, 6) == date(28)
+    expect staff.free_for(cub, ann, 10, 11) == date(28)
+    expect staff.free_for(bolt, ann, 12, 13) == date(28)
+
+    _ = staff.waive(id, ann, bolt, 13, 15)
+    expect staff.free_for(bolt, ann, 12, 13) == date(12)
+
+    _ = staff.add_work(staff.add_engagement(acme, 15), ann, date(-2), date(-2))
+    expect staff.free_for(bolt, ann, 10, 11) == date(14)
+  })
+}
+
+test "a promise can grow over work that it has waived, and its waivers stand" {
+  with_server(() => {
+    Airlines { staff, acme, corn, ann, .. } = Airlines()
+    id = staff.has_served(ann, acme)
+    _ = staff.book_one(staff.add_engagement(corn, none), ann, date(40), date(41))
+    wider = firm.scope_of(rivals: [corn])
+
+    _ = staff.waive(id, ann, corn, 39, 40)
+    expect staff.set_promise(id, 60, wider).text_at("breaches.0.day") == date(41)
+    _ = staff.waive(id, ann, corn, 41, 41)
+    expect staff.set_promise(id, 60, wider).status() == 204
+    expect staff.free_for(corn, ann, 1, 3) == date(39)
+  })
+}
+
+test "an opportunity stays open only for someone whom both promises excuse" {
+  with_server(() => {
+    Airlines { staff, acme, bolt, ann, bo, .. } = Airlines()
+    (first, last) = (date(20), date(21))
+    (ours, theirs) =
+      (staff.add_engagement(acme, 30, first, last), staff.add_engagement(bolt, 30, first, last))
+
+    _ = staff.waive(ours, ann, bolt, 20, 21)
+    before = firm.check(staff.partner, ours, [ann, bo], first, last)
+    expect before.json_at("closes_off.0.person_ids") == "[{ann},{bo}]"
+
+    _ = staff.waive(theirs, ann, acme, 20, 21)
+    after = firm.check(staff.partner, ours, [ann, bo], first, last)
+    expect after.json_at("closes_off.0.person_ids") == "[{bo}]"
+
+    expect firm.book(staff.scheduler, ours, [ann, bo], first, last).status() == 201
+    expect staff.free_from(theirs, ann, first, last) == first
+    expect staff.free_from(theirs, bo, first, last) == date(52)
   })
 }
