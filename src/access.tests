@@ -36,6 +36,7 @@ const permissions: List<(Text, Text)> = [
   ("POST /engagements/1/work", "p"),
   ("POST /engagements/1/waivers", "p"),
   ("GET /engagements/1/waivers", "pc"),
+  ("DELETE /waivers/1", "p"),
   ("GET /bookings", "spc"),
   ("POST /bookings/1/cancel", "sp"),
   ("PUT /bookings/1/work", "p"),

@@ -1,4 +1,4 @@
-// Partners change a promise after its engagement has been entered.
+// Partners change a promise after its engagement has been entered, or withdraw a waiver of it.
 import error
 import json { Json }
 import sql
@@ -10,14 +10,15 @@ import ./access { Engagements, Partner }
 import ./availability { Booked, Member }
 import ./breaches { Breach, max_listed }
 import ./competition { Scope, is_no_wider }
-import ./facts
+import ./facts { WaiverRow }
 import ./fields
-import ./promises { WaitingDays, Work, breaks, first_new_breach, is_promised }
+import ./promises { WaitingDays, WaivedDays, Work, breaks, first_new_breach, is_promised }
 import ./scopes { ScopeIds }
 import ./turns { Turn }
 
 pub fn add_routes(edit router: http.Router<Text>) {
   router.change("PUT /engagements/:id/promise", change_promise)
+  router.change("DELETE /waivers/:id", withdraw_waiver)
 }
 
 // A null wait withdraws the promise. A scope that's left out stays as it is.
@@ -27,12 +28,16 @@ type Refusal is Json { error: Literal, code: Literal, breaches: List<Breach> }
   claim @breaches.size <= max_listed
 
 // What a partner would change about an engagement's promise.
-type Change = wait(WaitingDays?) | wait_and_scope(WaitingDays?, Frozen<Scope>?)
+type Change =
+  | wait(WaitingDays?)
+  | wait_and_scope(WaitingDays?, Frozen<Scope>?)
+  | waivers(Frozen<WaivedDays>)
 
 fn Change.applied_to(self, work: Work) -> Work {
   match self {
     :wait(waiting_days) => Work { ..copy work, waiting_days }
     :wait_and_scope(waiting_days, scope) => Work { ..copy work, waiting_days, scope }
+    :waivers(waived) => Work { ..copy work, waived }
   }
 }
 
@@ -41,6 +46,7 @@ fn Change.may_widen(self, work: Work) -> Bool {
   match self {
     :wait(_) => false
     :wait_and_scope(_, scope) => not is_no_wider(scope, work.scope)
+    :waivers(_) => true
   }
 }
 
@@ -169,6 +175,18 @@ fn new_breaches(edit tx: Tx, team: [Member], engagement_id: Int, change: Change)
   found
 }
 
+fn refusal(take breaches: List<Breach>) -> http.Response {
+  proved require breaches.size <= max_listed
+
+  body = Refusal {
+    error: "Confirmed work would break that promise.",
+    code: "cooling_off",
+    breaches,
+  }
+
+  http.json(409, json.encode(body))
+}
+
 // Returns the confirmed work of everyone on the engagement, and the day that it's read from, which
 // is when any of them began on it.
 fn team_schedules(edit tx: Tx, partner: Partner, id: Int) -> (List<Member>, Date) {
@@ -211,6 +229,7 @@ spec fn is_asked_for(change: Change, new: NewPromise, since: Date) -> Bool {
       and any facts.resolve_scopes(_, named, from) returned resolved {
         named == [ids] and from == since and resolved.size == 1 and identical(scope, resolved[0])
       }
+    :waivers(_) => false
   }
 }
 
@@ -236,16 +255,49 @@ fn change_promise(partner: Partner, edit tx: Tx, id: Int, new: NewPromise) -> ht
   (members, since) = team_schedules(edit tx, partner, id)
   (change, columns) = read_change(edit tx, partner, id, waiting_days, new.scope, since)
   breaches = new_breaches(edit tx, members, id, change)
-  if not breaches.is_empty() {
-    refusal = Refusal {
-      error: "Confirmed work would break that promise.",
-      code: "cooling_off",
-      breaches,
-    }
-
-    return http.json(409, json.encode(refusal))
-  }
+  if not breaches.is_empty() { return refusal(breaches) }
 
   tx.must_change("update {partner.engagements()} set {columns} where id = {id}")
+  http.empty(204)
+}
+
+data SavedWaiver is sql.Row { waiver: WaiverRow, is_withdrawn: Bool }
+
+// It then excuses no day, so even past work can stand in the way.
+fn withdraw_waiver(partner: Partner, edit tx: Tx, id: Int) -> http.Response {
+  claim if succeeds {
+    any Tx.find<SavedWaiver> returned some(saved) {
+      if saved.is_withdrawn {
+        result.status == 204 and Tx.must_change never called
+      } else {
+        any facts.schedules(_, people, since) returned team {
+          any facts.waived_without(_, waiver) returned left {
+            waiver == saved.waiver
+              and people == [waiver.person_id]
+              and since == waiver.first_day
+              and if every member in team {
+                can_keep(member, waiver.engagement_id, :waivers(left))
+              } {
+                result.status == 204 and Tx.must_change called
+              } else {
+                result.status == 409 and Tx.must_change never called
+              }
+          }
+        }
+      }
+    }
+  }
+
+  claim never uses Db.write except [Tx.must_change]
+
+  SavedWaiver { waiver, is_withdrawn } = error.found(tx.find<SavedWaiver>(partner.waivers(), id))
+  if is_withdrawn { return http.empty(204) }
+
+  members = facts.schedules(edit tx, [waiver.person_id], waiver.first_day)
+  change = Change.waivers(facts.waived_without(edit tx, waiver))
+  breaches = new_breaches(edit tx, members, waiver.engagement_id, change)
+  if not breaches.is_empty() { return refusal(breaches) }
+
+  tx.must_change("update {partner.waivers()} set is_withdrawn = true where id = {id}")
   http.empty(204)
 }

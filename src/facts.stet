@@ -195,7 +195,8 @@ fn scopes_of(edit tx: Tx, engagement_ids: [Int], since: Date) -> Map<Int, Frozen
   found
 }
 
-data WaiverRow is Row {
+pub data WaiverRow is Row {
+  id: Int,
   engagement_id: Int,
   person_id: Int,
   company_id: Int,
@@ -237,7 +238,7 @@ fn standing_waivers(
   since: Date,
 ) -> List<WaiverRow> {
   tx.all<WaiverRow>("""
-    select engagement_id, person_id, company_id, first_day, last_day from {access.waivers_for_rules()}
+    select id, engagement_id, person_id, company_id, first_day, last_day from {access.waivers_for_rules()}
     where person_id = any({person_ids}) and last_day >= {since}
       and engagement_id = any({engagement_ids}) and not is_withdrawn
     """)
@@ -269,6 +270,22 @@ fn waivers_of(
   }
 
   found
+}
+
+// Returns what a waiver's engagement would still excuse for its person without it, from its first
+// day on.
+pub fn waived_without(edit tx: Tx, waiver: WaiverRow) -> Frozen<WaivedDays> {
+  claim if succeeds {
+    any standing_waivers(_, engagements, people, from) returned rows {
+      engagements == [waiver.engagement_id]
+        and people == [waiver.person_id]
+        and from == waiver.first_day
+        and is_waived_by(result, rows.filter(row => row.id != waiver.id))
+    }
+  }
+
+  rows = standing_waivers(edit tx, [waiver.engagement_id], [waiver.person_id], waiver.first_day)
+  Frozen.of(waived_days(rows.filter(row => row.id != waiver.id)))
 }
 
 pub data WorkRow is Row {

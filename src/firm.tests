@@ -219,3 +219,5 @@ pub fn Firm.waive(
     .put("agreed_by", agreed_by)
   @partner.post("/engagements/{engagement}/waivers", body.finish())
 }
+
+pub fn Firm.withdraw(self, waiver: Int) -> Reply { @partner.delete("/waivers/{waiver}") }

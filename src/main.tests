@@ -227,7 +227,7 @@ fn Play.expect_refusal(self, team: [Job], code: Str) {
 }
 
 fn Play.waive(edit self, waiver: Waiver) {
-  Waiver { engagement, person, company, first, last } = waiver
+  Waiver { engagement, person, company, first, last, is_withdrawn: _ } = waiver
   @books.waivers.push_unique(waiver)
   id = @staff.waive(engagement, person, company, first, last).int_at("id")
   expect @books.waivers.find(waiver) == id - 1
@@ -341,6 +341,19 @@ fn Play.change_promise(edit self) {
   @keep_unless_breached(changed, @staff.set_promise(id, wait, scope_json(scope)))
 }
 
+// Withdraws a few waivers, some perhaps for the second time, and sends some of them again.
+fn Play.withdraw_waivers(edit self) {
+  for _ in 0..min(@books.waivers.size, 3) {
+    id = @id_up_to(@books.waivers.size)
+    var changed = copy @books
+    changed.waivers[id - 1].is_withdrawn = true
+    @keep_unless_breached(changed, @staff.withdraw(id))
+    if @rng.below(3) == 0 {
+      @waive(Waiver { ..changed.waivers[id - 1], is_withdrawn: false })
+    }
+  }
+}
+
 // Returns the breaches on this page and those after it.
 fn Play.listed_breaches(self, since: Int, after: Str = "") -> List<(Int, Int, Text)> {
   listed = @staff.compliance.get("/breaches?since={date(since)}&after={after}")
@@ -356,7 +369,7 @@ fn Play.compare_breaches(self, since: Int) {
 
 fn Play.step(edit self) {
   (company, day) = (@id_up_to(company_count), @today + @rng.below(20) - 6)
-  match @rng.below(30) {
+  match @rng.below(32) {
     0 | 1 => @set_markets(company, day)
     2 => @remove_markets()
     3..=5 => @set_owner(company, day)
@@ -373,6 +386,7 @@ fn Play.step(edit self) {
       @today += 3
     }
     17..=20 => if @repeated_job() is some(job) { @check_and_book(job) }
+    23 | 24 => @withdraw_waivers()
     else => @check_and_book(@job(@today, 15))
   }
 }
@@ -394,7 +408,7 @@ test "the server agrees with a model that looks at one day at a time" {
     for _ in 0..4 { play.add_engagement() }
     play.add_past_work()
 
-    for _ in 0..113 { play.step() }
+    for _ in 0..120 { play.step() }
     ids = List.filled_by(play.books.jobs.size, at => at + 1)
     expect play.staff.partner.get("/bookings?limit=100").json_at("items") == play.bookings(ids)
     for since in -10..play.today + 15 { play.compare_breaches(since) }

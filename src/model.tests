@@ -66,7 +66,14 @@ pub data Engagement {
 pub type Status = booked | worked | canceled
 pub data Job { engagement: Int, person: Int, first: Int, last: Int, status: Status = :booked }
 
-pub data Waiver { engagement: Int, person: Int, company: Int, first: Int, last: Int }
+pub data Waiver {
+  engagement: Int,
+  person: Int,
+  company: Int,
+  first: Int,
+  last: Int,
+  is_withdrawn: Bool = false,
+}
 
 // Engagements, jobs and waivers are numbered from 1, as the server's are.
 pub data Books {
@@ -81,6 +88,7 @@ fn Books.excuses(self, promised: Job, company: Int, day: Int) -> Bool {
     (waiver.engagement, waiver.person, waiver.company)
         == (promised.engagement, promised.person, company)
       and waiver.first <= day <= waiver.last
+      and not waiver.is_withdrawn
   })
 }
 

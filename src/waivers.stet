@@ -1,5 +1,5 @@
 // A client may excuse one person's work for one company, on some days, from an engagement's
-// promise.
+// promise. Withdrawing that can put work in breach, so it's in amendments.stet.
 import error
 import json { Json }
 import sql { Row }

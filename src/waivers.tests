@@ -114,12 +114,88 @@ test "an opportunity stays open only for someone whom both promises excuse" {
     before = firm.check(staff.partner, ours, [ann, bo], first, last)
     expect before.json_at("closes_off.0.person_ids") == "[{ann},{bo}]"
 
-    _ = staff.waive(theirs, ann, acme, 20, 21)
+    waiver = staff.waive(theirs, ann, acme, 20, 21).int_at("id")
     after = firm.check(staff.partner, ours, [ann, bo], first, last)
     expect after.json_at("closes_off.0.person_ids") == "[{bo}]"
 
     expect firm.book(staff.scheduler, ours, [ann, bo], first, last).status() == 201
     expect staff.free_from(theirs, ann, first, last) == first
     expect staff.free_from(theirs, bo, first, last) == date(52)
+
+    expect staff.withdraw(waiver).status() == 204
+    report = firm.check(staff.partner, theirs, [ann], first, last)
+    expect report.text_at("team.0.free_from") == date(52)
+    expect report.json_at("team.0.obstacles")
+      == `[{"reason":"own_promise","booking_id":1,"engagement_id":1,"day":"2027-03-21"}]`
+  })
+}
+
+fn days_in_breach(staff: firm.Firm) -> List<Text> {
+  listed = staff.compliance.get("/breaches?since={date(-10)}")
+  List.filled_by(listed.int_at("items.size"), at => listed.text_at("items.{at}.day"))
+}
+
+test "waivers settle a past breach, and one can't be withdrawn while work relies on it" {
+  with_server(() => {
+    Airlines { staff, acme, bolt, ann, .. } = Airlines()
+    (id, rival) = (staff.has_served(ann, acme), staff.add_engagement(bolt, none))
+    for _ in 0..2 {
+      expect staff.add_work(rival, ann, date(-2), date(-1)).int_at("id") == 2
+    }
+
+    expect days_in_breach(staff) == [date(-2)]
+
+    _ = staff.waive(id, ann, bolt, -2, -2)
+    expect days_in_breach(staff) == [date(-1)]
+    for _ in 0..2 { expect staff.waive(id, ann, bolt, -1, 20).int_at("id") == 2 }
+
+    refused = staff.withdraw(2)
+    expect refused.status() == 409 and refused.text_at("code") == "cooling_off"
+    expect refused.int_at("breaches.size") == 1 and refused.text_at("breaches.0.day") == date(-1)
+    expect days_in_breach(staff).is_empty()
+
+    _ = staff.waive(id, ann, bolt, -1, -1)
+    expect [2, 2, 99].map(waiver => staff.withdraw(waiver).status()) == [204, 204, 404]
+    listed = staff.partner.get("/engagements/{id}/waivers")
+    expect [0, 1, 2].map(at => listed.json_at("items.{at}.is_withdrawn"))
+      == ["false", "true", "false"]
+    expect staff.free_for(bolt, ann, 11, 12) == date(28)
+    expect staff.waive(id, ann, bolt, -1, 20).int_at("id") == 4
+  })
+}
+
+test "a withdrawal is refused for the days that it adds to a breach that's already there" {
+  with_server(() => {
+    Airlines { staff, acme, bolt, ann, .. } = Airlines()
+    id = staff.has_served(ann, acme)
+    _ = staff.add_work(staff.add_engagement(bolt, none), ann, date(-2), date(0))
+    used = staff.waive(id, ann, bolt, -1, -1).int_at("id")
+    unused = staff.waive(id, ann, bolt, 1, 9).int_at("id")
+    expect staff.withdraw(used).text_at("breaches.0.day") == date(-1)
+    expect staff.withdraw(unused).status() == 204
+  })
+}
+
+test "of a withdrawal and a booking that relies on it, which arrive at once, just one succeeds" {
+  with_server(() => {
+    Airlines { staff, acme, bolt, ann, .. } = Airlines()
+    (id, rival) = (staff.has_served(ann, acme), staff.add_engagement(bolt, none))
+    waiver = staff.waive(id, ann, bolt, -1, 20).int_at("id")
+    statuses = tasks.map_index(2, i => {
+      if i == 0 { return staff.withdraw(waiver).status() }
+      firm.book(staff.scheduler, rival, [ann], date(11), date(12)).status()
+    })
+
+    expect statuses == [204, 409] or statuses == [409, 201]
+  })
+}
+
+test "two waivers that excuse the same work can't both be withdrawn at once" {
+  with_server(() => {
+    Airlines { staff, acme, bolt, ann, .. } = Airlines()
+    id = staff.has_served(ann, acme)
+    ids = [12, 13].map(last => staff.waive(id, ann, bolt, 11, last).int_at("id"))
+    _ = staff.book_one(staff.add_engagement(bolt, none), ann, date(11), date(12))
+    expect tasks.map_index(2, i => staff.withdraw(ids[i]).status()).sorted() == [204, 409]
   })
 }
