@@ -179,3 +179,30 @@ test "nothing tells a scheduler which purchase has made a client a competitor" {
     expect firm.book(staff.scheduler, own, [ann], "2027-03-13", "2027-03-14").status() == 201
   })
 }
+
+test "nothing tells a scheduler what a scope or a waiver says, even on their own engagement" {
+  set_time_limit(5m)
+  two_worlds.run(with_server, worlds => {
+    Airlines { staff, air, acme, bolt, corn, ann, .. } = Airlines()
+    (own, rival) = (staff.has_served(ann, acme), staff.add_engagement(bolt, none))
+
+    // Either way, Ann is kept from Bolt except on days 10 to 12.
+    _ = worlds.secretly_either(
+      owner: staff.partner,
+      outsiders: [staff.scheduler],
+      () => {
+        _ = staff.set_promise(own, 30, firm.scope_of(markets: [air]))
+        staff.waive(own, ann, bolt, 10, 12, "Gil")
+      },
+      () => {
+        _ = staff.set_promise(own, 30, firm.scope_of(rivals: [bolt, corn]))
+        staff.waive(own, ann, bolt, 10, 12, "Hal")
+      },
+    )
+    worlds.also_get(["/engagements/{own}", "/engagements/{own}/waivers"])
+
+    expect staff.free_from(rival, ann, "2027-03-02") == "2027-03-11"
+    expect firm.book(staff.scheduler, rival, [ann], "2027-03-02", "2027-03-03").status() == 409
+    expect firm.book(staff.scheduler, rival, [ann], "2027-03-11", "2027-03-12").status() == 201
+  })
+}

@@ -94,7 +94,43 @@ pub fn rival_days(ours: Stakes, theirs: Stakes, during: Span) -> List<Span> {
 }
 
 // Whom a contract names. A rival is kept as its groups, since the rest of a group counts with it.
-pub data Scope { market_ids: Set<Int>, rival_groups: List<Stake> }
+pub type Scope { pub readonly market_ids: Set<Int>, pub readonly rival_groups: List<Stake> }
+  // They're searched for each pair of a person's bookings, so they're kept in order.
+  claim every at, stake in @rival_groups {
+    every earlier in 0..at { @rival_groups[earlier].group <= stake.group }
+  }
+
+pub fn Scope.new(market_ids: [Int], rival_groups: [Stake]) -> Scope {
+  claim every market: Int { result.market_ids.has(market) == market_ids.has(market) }
+  claim every group: Int {
+    every day: Int {
+      names_group(result.rival_groups, group, day) == names_group(rival_groups, group, day)
+    }
+  }
+
+  Scope {
+    market_ids: Set.of(market_ids),
+    rival_groups: rival_groups.sorted_by(stake => stake.group),
+  }
+}
+
+// Adds the days of a stake on which its group includes a named rival.
+fn Scope.add_days_with_rival(self, own: Stake, edit found: List<Stake>) {
+  claim every group: Int {
+    every day: Int {
+      names_group(found, group, day)
+        == (names_group(old found, group, day)
+          or (group == own.group and own.days.has(day) and names_group(@rival_groups, group, day)))
+    }
+  }
+
+  first = @rival_groups.partition_point(rival => rival.group < own.group)
+  for at in first..@rival_groups.size {
+    rival = @rival_groups[at]
+    if rival.group != own.group { break }
+    found.push(Stake { ..own, days: own.days.overlap(rival.days) })
+  }
+}
 
 // Whether the company is in this group, and that's in a listed market or includes a named rival.
 pub spec fn Scope.takes_in(self, other: Client, group: Int, day: Int) -> Bool {
@@ -122,13 +158,7 @@ fn Scope.stakes_of(self, other: Client) -> List<Stake> {
     }
   }
 
-  for own in other.groups {
-    for rival in @rival_groups {
-      if rival.group == own.group {
-        found.push(Stake { ..own, days: own.days.overlap(rival.days) })
-      }
-    }
-  }
+  for own in other.groups { @add_days_with_rival(own, edit found) }
 
   found
 }
@@ -166,7 +196,6 @@ pub fn off_limits_days(
 
   claim every span in result { span.first <= span.last }
 
-  if during.is_empty() { return [] }
   named = scope else return rival_days(client.stakes, other.stakes, during)
   days_apart(client.groups, named.stakes_of(other), during)
 }

@@ -131,10 +131,7 @@ pub fn clients_of(edit tx: Tx, client_ids: [Int], since: Date) -> Map<Int, Froze
 }
 
 fn scope_from(ids: ScopeIds, groups: Map<Int, List<Stake>>) -> Scope {
-  Scope {
-    market_ids: Set.of(ids.market_ids),
-    rival_groups: ids.rival_ids.flat_map(id => groups[id]),
-  }
+  Scope(ids.market_ids, ids.rival_ids.flat_map(id => groups[id]))
 }
 
 // Follows each scope's rivals through their groups, from this day on.

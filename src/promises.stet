@@ -71,7 +71,7 @@ pub fn ruled_out_days(person_id: Int, other: Work, promised: Work, during: Span)
   claim every span in result { span.first <= span.last }
 
   days = off_limits_days(promised.client, promised.scope, other.client, during)
-  if days.is_empty() { return days }
+  if days.is_empty() { return [] }
   waived = promised.waived.get((person_id, other.client.id)) else return days
   without(days, waived.filter(span => not span.overlap(during).is_empty()))
 }
@@ -85,7 +85,8 @@ fn breach_days(person_id: Int, other: Work, promised: Work, since: Int) -> List<
 
   exposed = Span { first: max(other.days.first, since), last: other.days.last }
   covered = promised.promised_days() else return []
-  ruled_out_days(person_id, other, promised, covered.overlap(exposed))
+  during = covered.overlap(exposed)
+  if during.is_empty() { [] } else { ruled_out_days(person_id, other, promised, during) }
 }
 
 // Returns the first day, on or after `since`, on which `other` breaks the promise of `promised`.

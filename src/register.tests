@@ -18,10 +18,10 @@ fn days_competing(
   scope: model.Scope? = none,
 ) -> List<Int> {
   var register = register_of(records, since)
-  named = scope.map(ids => Frozen.of(Scope {
-    market_ids: Set.of(ids.market_ids),
-    rival_groups: register.groups_of_each(ids.rival_ids).values().flat_map(groups => groups),
-  }))
+  named = scope.map(ids => {
+    groups = register.groups_of_each(ids.rival_ids)
+    Frozen.of(Scope(ids.market_ids, ids.rival_ids.flat_map(id => groups[id])))
+  })
 
   spans =
     off_limits_days(register.client(one), named, register.client(other), Span { first: 0, last: 9 })

@@ -2,7 +2,6 @@
 import error
 import json { Json }
 import sql { Row }
-import tasks
 import time { Date }
 import server/db { Tx }
 import server/http
@@ -14,6 +13,7 @@ import ./fields { Day }
 import ./promises { WaitingDays, Work }
 import ./reports { MemberReport }
 import ./spans { first_gap }
+import ./turns { Turn }
 
 pub fn add_routes(edit router: http.Router<Text>) {
   router.query("POST /engagements/:id/check", check_team)
@@ -185,15 +185,15 @@ fn closed_off(proposal: Proposal, opportunity: Opportunity) -> ClosedOff? {
   }
 }
 
-fn losses(proposal: Proposal, opportunities: [Opportunity]) -> List<ClosedOff> {
+fn losses(edit tx: Tx, proposal: Proposal, opportunities: [Opportunity]) -> List<ClosedOff> {
   claim if succeeds { lists_losses(result, proposal, opportunities) }
 
-  var listed = List<ClosedOff>()
+  var listed = List<ClosedOff>(), turn = Turn()
   for opportunity in opportunities {
     if closed_off(proposal, opportunity) is some(lost) { listed.push(lost) }
 
     // There may be thousands, and other requests share this core.
-    if not tasks.yield_now() { fail error.stopped("the check was canceled") }
+    turn.give_way_if_over(edit tx)
   }
 
   listed
@@ -237,10 +237,11 @@ fn check_team(viewer: Viewer, edit tx: Tx, id: Int, team: Team) -> Report {
   today = fields.today()
   proposal = propose(edit tx, viewer, id, team, today)
   members = reports.on_team(proposal, viewer.role)
+  opportunities = facts.opportunities(edit tx, team.person_ids, today)
   Report {
     can_book: members.all(member => member.is_free),
     team: members,
-    closes_off: losses(proposal, facts.opportunities(edit tx, team.person_ids, today)),
+    closes_off: losses(edit tx, proposal, opportunities),
     warnings: warnings(proposal.work),
   }
 }

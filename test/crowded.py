@@ -67,7 +67,10 @@ with running(port):
     ok(port, compliance, "DELETE", "/companies/3/owners/2000-01-01")
     day = str(datetime.date.today() + datetime.timedelta(days=500))
     team = {"person_ids": [1, 2], "first_day": day, "last_day": day}
+    waiver = {"person_id": 1, "company_id": 2, "first_day": "2000-01-01", "last_day": day, "agreed_by": "Gil"}
+    added = ok(port, partner, "POST", "/engagements/1/waivers", waiver)
     stays_healthy_during(partner, "POST", "/engagements/1/check", team)
     stays_healthy_during(partner, "POST", "/engagements/1/bookings", team)
     stays_healthy_during(compliance, "GET", "/breaches")
     stays_healthy_during(partner, "PUT", "/engagements/1/promise", {"waiting_days": 120})
+    stays_healthy_during(partner, "DELETE", f"/waivers/{added['id']}")

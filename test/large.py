@@ -33,6 +33,17 @@ insert into engagement (client_id, title, first_day, last_day, waiting_days)
 analyze market, company, presence, ownership, person, engagement, booking
 """
 
+# Every engagement that's still to matter gets the largest scope, and each booking gets a waiver.
+CONTRACTS = """
+update engagement set
+  market_ids = array(select generate_series(id % 9000 + 1, id % 9000 + 200)),
+  rival_ids = array(select (client_id + n * 241) % 50000 + 1 from generate_series(1, 200) n order by 1)
+  where last_day + waiting_days >= current_date;
+insert into waiver (engagement_id, person_id, company_id, first_day, last_day, agreed_by)
+  select engagement_id, person_id, 20000, first_day, last_day + 100, id from booking;
+analyze engagement, waiver
+"""
+
 port = int(os.environ["PORT"])
 
 
@@ -80,4 +91,21 @@ with running(port):
     none_left = f"/breaches?since={in_days(800)['last_day']}"
     assert timed("a search with no breaches", 200, compliance, "GET", none_left) == {"items": []}
     for path in ["/engagements", "/bookings?person_id=7", "/companies?name=4999"]:
+        timed(path, 200, partner, "GET", path)
+
+    subprocess.run(["psql", os.environ["DATABASE_URL"], "-q", "-c", CONTRACTS], check=True)
+    scope = {"market_ids": everyone, "rival_ids": list(range(10801, 11001))}
+    path = "/engagements/%d" % timed("a scope", 201, partner, "POST", "/engagements", {**new, "scope": scope})["id"]
+    timed("checking 200 under scopes", 200, partner, "POST", f"{path}/check",
+          {"person_ids": everyone, **in_days(10)})
+    timed("booking 200 under scopes", 201, partner, "POST", f"{path}/bookings", team)
+    timed("dropping a scope over 200", 204, partner, "PUT", f"{path}/promise",
+          {"waiting_days": 36500, "scope": None})
+    timed("a scope over 200", 204, partner, "PUT", f"{path}/promise", {"waiting_days": 36500, "scope": scope})
+    waiver = {"person_id": 7, "company_id": 7, "first_day": "0001-01-01", "last_day": "9999-12-31",
+              "agreed_by": "x" * 200}
+    added = timed("a waiver for all time", 201, partner, "POST", f"{path}/waivers", waiver)
+    timed("withdrawing it", 204, partner, "DELETE", f"/waivers/{added['id']}")
+    assert timed("breaches under scopes", 200, compliance, "GET", "/breaches")["items"]
+    for path in ["/engagements", f"{path}/waivers"]:
         timed(path, 200, partner, "GET", path)

@@ -1,5 +1,5 @@
 #!/usr/bin/env python3
-"""Two copies of the server book the same people at once, for competitors and then for one client."""
+"""Two copies of the server book the same people at once, for competitors, for one client, and under a waiver."""
 import datetime
 import os
 import sys
@@ -56,3 +56,22 @@ with running(ports[0]), running(ports[1]):
 
     saved = ok(port, partner, "GET", "/bookings?limit=100")["items"][len(booked):]
     assert saved == sorted(replied.values(), key=lambda booking: booking["id"])
+
+    # A booking for Bolt relies on a waiver, which is withdrawn at the same moment.
+    def withdraw_and_book(pool, person):
+        waiver = {"person_id": person, "company_id": bolt, "agreed_by": "Gil", **days}
+        path = "/waivers/%d" % ok(port, partner, "POST", f"/engagements/{engagements[0]}/waivers", waiver)["id"]
+        withdrawal = pool.submit(call, ports[0], partner, "DELETE", path)
+        booking = pool.submit(book, person, 1)
+        return withdrawal.result()[0], booking.result()
+
+    later = str(datetime.date.today() + datetime.timedelta(days=1000))
+    days = {"first_day": later, "last_day": later}
+    bolt = ok(port, partner, "GET", f"/engagements/{engagements[1]}")["client_id"]
+    ok(port, partner, "PUT", f"/engagements/{engagements[1]}/promise", {"waiting_days": None})
+    book_team(people, days, 0)
+    with ThreadPoolExecutor(2) as pool:
+        for person in people:
+            statuses = withdraw_and_book(pool, person)
+            assert statuses in [(204, 409), (409, 201)], statuses
+    assert ok(port, compliance, "GET", "/breaches")["items"] == []
