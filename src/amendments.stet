@@ -58,8 +58,13 @@ spec fn newly_breaks(
   change: Change,
   day: Int,
 ) -> Bool {
-  breaks(person_id, other, change.applied_to(promised), day)
-    and not breaks(person_id, other, promised, day)
+  amended = match change {
+    :wait(waiting_days) => Work { ..promised, waiting_days }
+    :wait_and_scope(waiting_days, scope) => Work { ..promised, waiting_days, scope }
+    :waivers(waived) => Work { ..promised, waived }
+  }
+
+  breaks(person_id, other, amended, day) and not breaks(person_id, other, promised, day)
 }
 
 // Whether the engagement could have this change without any of the member's work newly breaking it.
@@ -120,10 +125,14 @@ fn new_breaches_of(promised: Booked, member: Member, change: Change) -> List<Bre
 
 spec fn lengthens_or_widens(member: Member, engagement_id: Int, change: Change) -> Bool {
   any promised in member.schedule {
-    promised.engagement_id == engagement_id
-      and change.applied_to(promised.work).waiting_days is some(wait)
-      and (change.may_widen(promised.work)
-        or not is_promised(promised.work, promised.work.days.last + wait))
+    work = promised.work
+    promised.engagement_id == engagement_id and match change {
+      :wait(none) | :wait_and_scope(none, _) => false
+      :wait(some(wait)) => not is_promised(work, work.days.last + wait)
+      :wait_and_scope(some(wait), scope) =>
+        not is_promised(work, work.days.last + wait) or not is_no_wider(scope, work.scope)
+      :waivers(_) => true
+    }
   }
 }
 
@@ -286,6 +295,10 @@ fn withdraw_waiver(partner: Partner, edit tx: Tx, id: Int) -> http.Response {
         }
       }
     }
+  }
+
+  claim before Tx.find<SavedWaiver, sql.Writable<access.Waivers, sql.Everyone>, Int>(_, _, wanted) {
+    wanted == id
   }
 
   claim never uses Db.write except [Tx.must_change]

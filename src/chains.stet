@@ -174,6 +174,33 @@ proof fn has_one_group(history: History, company_id: Int, day: Int) {
   }
 }
 
+proof fn share_a_group(history: History, one: Int, other: Int, owner_id: Int, day: Int) {
+  require history.is_under(one, owner_id, day), history.is_under(other, owner_id, day)
+  claim every ours: Int {
+    every theirs: Int {
+      if history.is_in_group(one, ours, day) and history.is_in_group(other, theirs, day) {
+        ours == theirs
+      }
+    }
+  }
+
+  // The first company's group is the owner's.
+  prove every group: Int {
+    if history.is_in_group(one, group, day) { history.is_in_group(owner_id, group, day) }
+  } by {
+    owner_shares_the_group(history, one, owner_id, group, day)
+  }
+
+  // So is the second's, and the owner has only one.
+  prove every group: Int {
+    if history.is_in_group(other, group, day) { history.is_in_group(owner_id, group, day) }
+  } by {
+    owner_shares_the_group(history, other, owner_id, group, day)
+  }
+
+  has_one_group(history, owner_id, day)
+}
+
 proof fn stakes_are_real(history: History, stakes: Stakes, company_id: Int, day: Int) {
   require history.are_stakes_of(stakes, company_id, day)
   claim every market, held in stakes {

@@ -139,6 +139,48 @@ pub spec fn Scope.takes_in(self, other: Client, group: Int, day: Int) -> Bool {
   }) or (names_group(other.groups, group, day) and names_group(@rival_groups, group, day))
 }
 
+// Returns a company's stakes in the listed markets.
+fn Scope.listed_stakes(self, stakes: Stakes) -> List<Stake> {
+  claim every group: Int {
+    every day: Int {
+      names_group(result, group, day) == any market: Int {
+        @market_ids.has(market) and has_stake(stakes, market, group, day)
+      }
+    }
+  }
+
+  var found = List<Stake>()
+
+  // Either may have hundreds of markets, so go through those of the narrower.
+  if @market_ids.size <= stakes.size {
+    for market in @market_ids {
+      invariant every group: Int {
+        every day: Int {
+          names_group(found, group, day) == any done: Int {
+            @market_ids.has(done) and not _rest.has(done) and has_stake(stakes, done, group, day)
+          }
+        }
+      }
+
+      found += stakes.get(market) else continue
+    }
+  } else {
+    for market, held in stakes {
+      invariant every group: Int {
+        every day: Int {
+          names_group(found, group, day) == any done: Int {
+            @market_ids.has(done) and not _rest.has(done) and has_stake(stakes, done, group, day)
+          }
+        }
+      }
+
+      if @market_ids.has(market) { found += held }
+    }
+  }
+
+  found
+}
+
 // Returns the company's stakes on the days when the scope takes in its group.
 fn Scope.stakes_of(self, other: Client) -> List<Stake> {
   claim every group: Int {
@@ -147,18 +189,20 @@ fn Scope.stakes_of(self, other: Client) -> List<Stake> {
     }
   }
 
-  var found = List<Stake>()
-
-  // Either may have hundreds of markets, so go through those of the narrower.
-  if @market_ids.size <= other.stakes.size {
-    for market in @market_ids { found += other.stakes.get(market) else continue }
-  } else {
-    for market, stakes in other.stakes {
-      if @market_ids.has(market) { found += stakes }
+  var found = @listed_stakes(other.stakes)
+  spec listed = found
+  for at, own in other.groups {
+    invariant every group: Int {
+      every day: Int {
+        names_group(found, group, day)
+          == (names_group(listed, group, day)
+            or (names_group(other.groups[..at], group, day)
+              and names_group(@rival_groups, group, day)))
+      }
     }
-  }
 
-  for own in other.groups { @add_days_with_rival(own, edit found) }
+    @add_days_with_rival(own, edit found)
+  }
 
   found
 }
@@ -197,5 +241,18 @@ pub fn off_limits_days(
   claim every span in result { span.first <= span.last }
 
   named = scope else return rival_days(client.stakes, other.stakes, during)
-  days_apart(client.groups, named.stakes_of(other), during)
+  theirs = named.stakes_of(other)
+  prove every day: Int {
+    every their in theirs {
+      if their.days.first <= day <= their.days.last { names_group(theirs, their.group, day) }
+    }
+  }
+
+  prove every day: Int {
+    every our in client.groups {
+      if our.days.first <= day <= our.days.last { names_group(client.groups, our.group, day) }
+    }
+  }
+
+  days_apart(client.groups, theirs, during)
 }

@@ -5,7 +5,7 @@ import time { Date, DayNumber }
 import server/db { Tx }
 import ./access { Ownerships }
 import ./availability { Booked, Member }
-import ./competition { Client, Scope, Stake }
+import ./competition { Client, Scope, Stake, names_group }
 import ./history { Dated, History }
 import ./promises { WaitingDays, WaivedDays, Work, is_waived }
 import ./register { Register }
@@ -131,7 +131,39 @@ pub fn clients_of(edit tx: Tx, client_ids: [Int], since: Date) -> Map<Int, Froze
 }
 
 fn scope_from(ids: ScopeIds, groups: Map<Int, List<Stake>>) -> Scope {
-  Scope(ids.market_ids, ids.rival_ids.flat_map(id => groups[id]))
+  proved require every id in ids.rival_ids { groups.has(id) }
+  claim every market: Int { result.market_ids.has(market) == ids.market_ids.has(market) }
+  claim every group: Int {
+    every day: Int {
+      names_group(result.rival_groups, group, day)
+        == any id in ids.rival_ids { names_group(groups[id], group, day) }
+    }
+  }
+
+  var rival_groups = List<Stake>()
+  for at, id in ids.rival_ids {
+    invariant every group: Int {
+      every day: Int {
+        names_group(rival_groups, group, day)
+          == any done in ids.rival_ids[..at] { names_group(groups[done], group, day) }
+      }
+    }
+
+    rival_groups += groups[id]
+  }
+
+  Scope(ids.market_ids, rival_groups)
+}
+
+fn rivals_in(named: [ScopeIds]) -> List<Int> {
+  claim every ids in named {
+    every id in ids.rival_ids { result.has(id) }
+  }
+
+  var rivals = Set<Int>()
+  for ids in named { rivals.extend(ids.rival_ids) }
+
+  rivals.keys()
 }
 
 // Follows each scope's rivals through their groups, from this day on.
@@ -155,12 +187,39 @@ pub fn resolve_scopes(edit tx: Tx, named: [ScopeIds], since: Date) -> List<Froze
 
   if named.is_empty() { return [] }
 
-  var rivals = Set<Int>()
-  for ids in named { rivals.extend(ids.rival_ids) }
+  rivals = rivals_in(named)
+  owners = owner_records(edit tx, with_owners(edit tx, rivals, since), since)
+  register = Register(since.day_number(), owners, [])
+  groups = register.groups_of_each(rivals)
+  prove identical(register.history, History { owners, markets: [] })
+  var resolved = List<Frozen<Scope>>()
+  for at, ids in named {
+    invariant resolved.size == at and every done in 0..at {
+      every day in register.known.first..=register.known.last {
+        register.history.is_scope_of(
+          resolved[done],
+          named[done].market_ids,
+          named[done].rival_ids,
+          day,
+        )
+      }
+    }
 
-  owners = owner_records(edit tx, with_owners(edit tx, rivals.keys(), since), since)
-  groups = Register(since.day_number(), owners, []).groups_of_each(rivals.keys())
-  named.map(ids => Frozen.of(scope_from(ids, groups)))
+    scope = scope_from(ids, groups)
+    prove every id in ids.rival_ids {
+      every day in register.known.first..=register.known.last {
+        register.history.are_groups_of(groups[id], id, day)
+      }
+    }
+
+    prove every day in register.known.first..=register.known.last {
+      register.history.is_scope_of(scope, ids.market_ids, ids.rival_ids, day)
+    }
+
+    resolved.push(Frozen.of(scope))
+  }
+
+  resolved
 }
 
 data ScopeRow is Row { id: Int, named: ScopeIds }
@@ -187,7 +246,14 @@ fn scopes_of(edit tx: Tx, engagement_ids: [Int], since: Date) -> Map<Int, Frozen
     """)
   resolved = resolve_scopes(edit tx, rows.map(row => row.named), since)
   var found = Map<Int, Frozen<Scope>>()
-  for at, row in rows { found[row.id] = resolved[at] }
+  for at, row in rows {
+    invariant every done in rows[..at] { found.has(done.id) }
+    invariant every id, scope in found {
+      any done in 0..at { rows[done].id == id and identical(scope, resolved[done]) }
+    }
+
+    found[row.id] = resolved[at]
+  }
 
   found
 }
@@ -259,10 +325,14 @@ fn waivers_of(
     }
   }
 
-  by_engagement =
-    standing_waivers(edit tx, engagement_ids, person_ids, since).group_by(row => row.engagement_id)
+  rows = standing_waivers(edit tx, engagement_ids, person_ids, since)
+  by_engagement = rows.group_by(row => row.engagement_id)
   var found = Map<Int, Frozen<WaivedDays>>()
-  for id in engagement_ids {
+  for at, id in engagement_ids {
+    invariant every done in engagement_ids[..at] {
+      found.has(done) and is_waived_by(found[done], rows.filter(row => row.engagement_id == done))
+    }
+
     found[id] = Frozen.of(waived_days(by_engagement.get(id) else []))
   }
 
@@ -316,8 +386,11 @@ pub fn background_of(edit tx: Tx, rows: [WorkRow], person_ids: [Int], since: Dat
   }
 
   claim if succeeds {
-    any waivers_of(_, _, people, from) returned waived {
-      people == person_ids and from == since and identical(result.waived, waived)
+    any waivers_of(_, ids, people, from) returned waived {
+      people == person_ids
+        and from == since
+        and identical(result.waived, waived)
+        and every row in rows { ids.has(row.engagement_id) }
     }
   }
 

@@ -2,7 +2,9 @@
 // proved against, so it's written to be obvious, and none of it is built.
 part chains
 
-import ./competition { Client, Scope, Stake, Stakes, compete, has_stake, names_group }
+import ./competition {
+  Client, Scope, Stake, Stakes, compete, has_stake, is_off_limits, names_group,
+}
 
 // A record holds from its day until the company's next record of that kind.
 pub data Dated<T> { company_id: Int, since: Int, value: T }
@@ -174,21 +176,7 @@ pub proof fn one_group_never_competes(
   require history.is_under(one, owner_id, day), history.is_under(other, owner_id, day)
   claim not history.are_rivals(one, other, day)
 
-  // The first company's group is the owner's.
-  prove every group: Int {
-    if history.is_in_group(one, group, day) { history.is_in_group(owner_id, group, day) }
-  } by {
-    owner_shares_the_group(history, one, owner_id, group, day)
-  }
-
-  // So is the second's, and the owner has only one.
-  prove every group: Int {
-    if history.is_in_group(other, group, day) { history.is_in_group(owner_id, group, day) }
-  } by {
-    owner_shares_the_group(history, other, owner_id, group, day)
-  }
-
-  has_one_group(history, owner_id, day)
+  share_a_group(history, one, other, owner_id, day)
 }
 
 // A client stays protected whoever buys it or its competitor, as long as the buyers differ.
@@ -206,4 +194,74 @@ pub proof fn a_sale_is_no_way_out(
   }
 
   claim history.are_rivals(client, rival, day)
+}
+
+// A scope is about any company outside the client's group, whose own group is in a listed market or
+// includes a named rival.
+pub spec fn History.is_in_scope(
+  self,
+  client: Int,
+  market_ids: [Int],
+  rival_ids: [Int],
+  other: Int,
+  day: Int,
+) -> Bool {
+  any ours: Int {
+    any theirs: Int {
+      @is_in_group(client, ours, day)
+        and @is_in_group(other, theirs, day)
+        and ours != theirs
+        and ((any market in market_ids { @reaches(theirs, market, day) })
+          or any rival in rival_ids { @is_in_group(rival, theirs, day) })
+    }
+  }
+}
+
+// This carries the test of a scope over to the records.
+pub proof fn a_scope_follows_the_records(
+  history: History,
+  client: Client,
+  scope: Frozen<Scope>,
+  market_ids: [Int],
+  rival_ids: [Int],
+  other: Client,
+  day: Int,
+) {
+  require history.describes(client, client.id, day), history.describes(other, other.id, day)
+  require history.is_scope_of(scope, market_ids, rival_ids, day)
+  claim is_off_limits(client, scope, other, day)
+    == history.is_in_scope(client.id, market_ids, rival_ids, other.id, day)
+}
+
+// Whatever a scope names, it keeps nobody from the client, or from a company with the same owner.
+pub proof fn no_scope_bars_the_clients_group(
+  history: History,
+  client: Int,
+  market_ids: [Int],
+  rival_ids: [Int],
+  other: Int,
+  owner_id: Int,
+  day: Int,
+) {
+  require history.is_under(client, owner_id, day), history.is_under(other, owner_id, day)
+  claim not history.is_in_scope(client, market_ids, rival_ids, other, day)
+
+  share_a_group(history, client, other, owner_id, day)
+}
+
+// A named rival can't get out of a scope by a change of market, or by a sale to a third party.
+pub proof fn a_named_rival_stays_in_scope(
+  history: History,
+  client: Int,
+  market_ids: [Int],
+  rival_ids: [Int],
+  rival: Int,
+  day: Int,
+) {
+  require rival_ids.has(rival), history.has_group(client, day), history.has_group(rival, day)
+  require every id: Int {
+    not (history.is_under(client, id, day) and history.is_under(rival, id, day))
+  }
+
+  claim history.is_in_scope(client, market_ids, rival_ids, rival, day)
 }

@@ -53,6 +53,9 @@ claim never uses access.Partner.bookings except [
   amendments.team_schedules,
 ]
 
+// A waiver is only changed by a withdrawal that has been judged.
+claim never uses access.Partner.waivers except [waivers.add_waiver, amendments.withdraw_waiver]
+
 fn add_routes(edit router: http.Router<Text>) {
   accounts.add_routes(edit router)
   companies.add_routes(edit router)

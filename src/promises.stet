@@ -159,6 +159,9 @@ pub fn Work.waives_all(self, person_id: Int, company_id: Int, days: [Span]) -> B
     not covers(days, day) or is_waived(@waived, person_id, company_id, day)
   }
 
+  prove every span in days { covers(days, span.first) }
   waived = @waived.get((person_id, company_id)) else return days.is_empty()
-  without(days, waived).is_empty()
+  left = without(days, waived)
+  prove every span in left { covers(left, span.first) }
+  left.is_empty()
 }
