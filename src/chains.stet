@@ -194,8 +194,6 @@ proof fn share_a_group(history: History, one: Int, other: Int, owner_id: Int, da
   // So is the second's, and the owner has only one.
   prove every group: Int {
     if history.is_in_group(other, group, day) { history.is_in_group(owner_id, group, day) }
-  } by {
-    owner_shares_the_group(history, other, owner_id, group, day)
   }
 
   has_one_group(history, owner_id, day)
