@@ -1,6 +1,6 @@
 # Cooling off between clients
 
-An HTTP service on Postgres that keeps workshop leaders away from a recent client's competitors. Partners enter engagements and promises, compliance staff keep dated records of ownership and markets, and schedulers check and book teams. NOTES.md says who counts as a competitor, and has the other rules.
+An HTTP service on Postgres that keeps workshop leaders away from a recent client's competitors. Partners enter engagements, promises and waivers, compliance staff keep dated records of ownership and markets, and schedulers check and book teams. NOTES.md says who counts as a competitor, and has the other rules.
 
 ## Running it
 Postgres 14 or later has to be installed. This builds the service, and runs it on a development database:
@@ -9,7 +9,7 @@ Postgres 14 or later has to be installed. This builds the service, and runs it o
     stet build
     kit/bin/with-database tmp/main &
 
-In production, set `DATABASE_URL` and `ADMIN_TOKEN`, and run the program itself. It listens on `HOST` and `PORT` (127.0.0.1:8080), and `HOSTS` lists the names that it answers to. Any number of copies can share a database.
+In production, set `DATABASE_URL` and `ADMIN_TOKEN`, and run the program itself. It listens on `HOST` and `PORT` (127.0.0.1:8080), and `HOSTS` lists the names that it answers to. Any number of copies can share a database. A build from before scopes would ignore them, so stop those when you upgrade. They won't start on that database again.
 
 Once it's ready, this sets up two airlines, books Ann for one, and tries to book her for the other. It needs curl and jq.
 
@@ -55,20 +55,25 @@ The roles are **a**dmin, **c**ompliance, **p**artner and **s**cheduler. A schedu
 | `GET /companies?name=`, `/markets`, `/companies/:id/owners`, `/companies/:id/markets` | c p | Lists them |
 | `POST /people` | p | `name` of a workshop leader |
 | `GET /schedulers` | p | Lists those whom an engagement can be handed to |
-| `POST /engagements` | p | `client_id`, `title`, the expected `first_day` and `last_day`, `waiting_days` (null for no promise), and optionally `scheduler_id` |
+| `POST /engagements` | p | `client_id`, `title`, the expected `first_day` and `last_day`, `waiting_days` (null for no promise), and optionally `scope` and `scheduler_id` |
 | `PATCH /engagements/:id` | p | Any of `title`, `first_day`, `last_day`, `scheduler_id`, `is_open` |
-| `PUT /engagements/:id/promise` | p | `waiting_days`. It's 409, with the first 100 `breaches`, if confirmed work would break the new promise |
+| `PUT /engagements/:id/promise` | p | `waiting_days`, and `scope` unless that's to stay as it is. It's 409 `cooling_off`, with the first 100 `breaches`, if confirmed work would newly break it |
+| `POST /engagements/:id/waivers` | p | `person_id`, `company_id`, `first_day`, `last_day`, and `agreed_by`, the name of whoever consented. Excuses that work from this engagement's promise |
+| `GET /engagements/:id/waivers` | c p | Lists them, each with `id` and `is_withdrawn` |
+| `DELETE /waivers/:id` | p | Withdraws one, or gets the same 409 as a change of promise |
 | `POST /engagements/:id/check` | c p s | `person_ids`, `first_day`, `last_day`. Says who is free, when the others will be and what would be closed off. It saves nothing |
 | `POST /engagements/:id/bookings` | p s | The same body. Books the whole team, or is 409 `cooling_off`. For anyone who already has that very booking, the 201 lists it, and no copy is made |
 | `POST /bookings/:id/cancel` | p s | Cancels a booking before its first day |
 | `PUT /bookings/:id/work` | p | The `first_day` and `last_day` actually worked. If that would release booked days from today on, it's 409 `days_to_come` unless `is_finished` is true. `DELETE` records that no work was done |
-| `POST /engagements/:id/work` | p | `person_id`, `first_day`, `last_day` of past work that had no booking |
+| `POST /engagements/:id/work` | p | `person_id`, `first_day`, `last_day` of past work that had no booking. It's saved once, however often it's sent |
 | `GET /people`, `/engagements`, `/engagements/:id`, `/bookings?engagement_id=&person_id=` | c p s | Shows them |
 | `GET /breaches?since=` | c p | Confirmed work that breaks a promise on or after that day, which is today by default, 100 to a page |
 
-A check or a booking is 409 `unclassified_client` until compliance staff have recorded the client's own markets, from the proposed first day or earlier. That doesn't cover everything: past work for a client whose group is in no market still protects nobody. Only a check of that client's own engagement warns of it, with `client_has_no_market`.
+A `scope` is what the contract names, as in `{"market_ids": [1], "rival_ids": [2, 3]}`. The promise then covers the groups that are in those markets or include those companies, apart from the client's own. With a null scope, it covers whoever competes with the client. Both lists have to be sent, and one may be empty. Partners and compliance staff see `scope` on each engagement, and a scheduler gets no such field.
 
-A scheduler is never shown the other client, but is given exact days. So `free_from` can fall on the day of a publicly known sale, or on the day that a company leaves a market, from which they might guess who it is.
+A check or a booking is 409 `unclassified_client` until compliance staff have recorded the client's own markets, from the proposed first day or earlier. That doesn't cover everything: past work for a client whose group is in no market still protects nobody, unless its promise has a scope. Only a check of that client's own engagement warns of it, with `client_has_no_market`, and it does so whatever the scope.
+
+A scheduler is never shown the other client, but is given exact days. So `free_from` can fall on the day of a publicly known sale, or on the day that a company leaves a market, from which they might guess who it is. Trying other days and clients can likewise show the effect of a waiver or a scope.
 
 A list has `items`, and `next` if there may be more. Pass that as `?after=` for the following page. A write that's repeated with the same `Idempotency-Key` header is done once. `GET /healthz` needs no token.
 
@@ -78,23 +83,28 @@ A proof can't see what a SQL statement does. So these hold for whichever rows th
 **Who competes** (src/history.stet defines it, for one day at a time)
 - On each day that the records were read for, two clients compete exactly when those records put them in different groups that share a market. That follows chains of owners of any length, and covers the register's caches.
 - Companies with one owner never compete. Two that are in one market do, whoever buys them, unless one owns the other or they have an owner in common.
+- On those days, a scope covers a company exactly when that's outside the client's group, and its own group is in a listed market or includes a named rival.
+- No scope covers a company that has the same owner as the client. A named rival stays covered whatever its markets and whoever buys it, unless it comes to share a group with the client.
 - The search for a loop of owners finds one exactly when there is one.
 
 **Checks and bookings**
-- What's judged is the people and days that were asked for, with the promise and the client that were read for that engagement. Each person's schedule has all of the bookings that were read for them, and nobody else's.
+- What's judged is the people and days that were asked for, with the wait, the scope, the waivers and the client that were read for that engagement. Each person's schedule has all of the bookings that were read for them, and nobody else's.
+- Of the waivers that were read, each excuses just its person's work for its company, on its days, from its engagement's promise. Wherever this page speaks of breaking a promise, that follows its scope and its waivers.
 - The booking route saves a team only if none of them would break an earlier promise, or has confirmed work that would break the new one. It gives a `cooling_off` refusal in no other case, and then writes no booking. It only fails for a closed engagement, for a client with no markets record by the first day, for days or people that aren't valid, or because a read or the save did. Judging and saving are in one transaction.
 - No team is saved, and no check is answered, unless a markets record of the client's own was read that's dated on or before the first day.
 - A check's `can_book` and `is_free` follow the same rule. A person's `free_from` is the first day, from the one proposed, on which work of the same length would break no promise.
 - Partners and compliance staff are shown every obstacle and no false one, each with the right reason, booking and first day.
 - Of the opportunities that were read, `closes_off` has just those that someone could take now and couldn't after the booking, with just those people. The warning is given exactly when the client's group is in no market on one of the days.
-- The order in which two bookings are entered makes no difference, and longer work or a longer promise never frees anyone.
+- The order in which two bookings are entered makes no difference, and longer work or a longer wait never frees anyone, with the same scope and waivers.
 - In the `team` of a check or a refusal, what a scheduler is told about a person depends only on how long that person has to wait.
+- Neither route that shows engagements gives a scheduler a `scope`.
 
 **Later changes**
 - Once a booking is found, canceling it is refused exactly when it has been worked, or is booked and its first day has come. Otherwise only its status is changed.
 - Only booking and canceling use a scheduler's right to write bookings. A record of actual work that ends after today is refused.
 - Once a booking is found, a record of valid days on it is refused exactly when it would release a booked day from today on, and doesn't say that the work has ended. Otherwise the booking is saved as worked, with the days that were sent.
-- A change of promise is accepted exactly when it puts none of the work that was read for its team newly in breach. A wait that doesn't grow is accepted without comparing any work.
+- A valid change of promise is accepted exactly when it puts none of the work that was read for its team newly in breach. A wait that doesn't grow is accepted without comparing any work, if no scope is sent.
+- A standing waiver is withdrawn exactly when, with only the others left, none of the work that was read for its person is newly in breach. Neither kind of refusal writes anything, and each breach in one is real, and has the first day that's new.
 - The breaches that are found for a person are real and have their first day, and none between two engagements is missed. If a page fills, the rest of theirs come after its last one, provided that their bookings were read in order of id.
 - No page or refused promise lists more than 100 breaches.
 - Each kind of caller, such as `Partner`, lets in just its own roles.
@@ -102,9 +112,9 @@ A proof can't see what a SQL statement does. So these hold for whichever rows th
 This is checked at run time, on every booking: the bookings that were found and those that the insert returns have the engagement and days that were judged, and between them have each person just once. If they don't, the request panics and is rolled back.
 
 These are only tested:
-- The SQL and the JSON. That includes which records, bookings and opportunities are read, that the promise which is saved is the one that was judged, that a loop of owners is refused, finding the bookings that a team already has, and gathering breaches into pages and refusals. Random histories compare the whole server's replies and bookings with a plain day-by-day model. They check and book teams in each role that may, send bookings again, add and remove records, edit and close engagements, change promises, cancel, and record work or that there was none.
-- That requests which arrive at once can't break a promise together, or save a booking twice. This rests on serializable transactions, and test/race.py tries it on two copies of the server.
+- The SQL and the JSON. That includes which records, bookings, scopes, waivers and opportunities are read, that the promise which is saved is the one that was judged, that a loop of owners is refused, which scopes and waivers are valid, finding the bookings, work or waiver that's already saved, and gathering breaches into pages and refusals. Random histories compare the whole server's replies and bookings with a plain day-by-day model. They check and book teams in each role that may, send bookings again, add and remove records, edit and close engagements, change waits and scopes, add and withdraw waivers, cancel, and record work or that there was none.
+- That requests which arrive at once can't break a promise together, or save a booking, past work or a waiver twice. This rests on serializable transactions, and test/race.py tries bookings and withdrawals on two copies of the server.
 - Signing in, which kind of caller each route takes, and which rows a scheduler reaches.
-- That no route tells a scheduler who another client is. Their replies are compared between worlds that differ in the client, in whether it competes itself or through its group, and in which purchase made it a competitor. How long a reply takes isn't compared.
-- Speed, which test/large.py prints but sets no target for. With 50,000 companies, 200,000 bookings and 3,000 opportunities, a check of 200 people takes about a second. Measured by hand, a search of such a firm that finds no breaches takes about five, or ten if it goes back ten years.
-- That a very full schedule doesn't hold up other callers. test/crowded.py gives one person 30,000 bookings. Listing breaches and lengthening a promise compare every pair of a person's bookings, which takes five to seven seconds for that many, and can run out of time for more.
+- That no route tells a scheduler who another client is. Their replies are compared between worlds that differ in the client, in whether it competes itself or through its group, in which purchase made it a competitor, and in how a scope is worded and who agreed to a waiver. How long a reply takes isn't compared.
+- Speed, which test/large.py prints but sets no target for. With 50,000 companies, 200,000 bookings and 3,000 opportunities, a check of 200 people takes about a second, or three if every engagement has the largest scope. Measured by hand, a search of such a firm that finds no breaches takes about five, or ten if it goes back ten years.
+- That a very full schedule doesn't hold up other callers. test/crowded.py gives one person 30,000 bookings. Listing breaches, lengthening or widening a promise and withdrawing a waiver compare every pair of a person's bookings, which takes five to seven seconds for that many. Measured by hand, it takes eleven for the largest scope, and nearly twenty if every pair needs a waiver. It can run out of time for more.
