@@ -97,11 +97,13 @@ test "a scope has to name known markets or rivals, once each, and never the clie
       scope_of(rivals: [bolt, bolt]),
       scope_of(rivals: [99]),
       scope_of(rivals: [acme]),
-      scope_of(rivals: List.filled_by(201, at => at + 2)),
     ] {
       expect staff.partner.post("/engagements", body.replace("SCOPE", scope)).status() == 400
     }
 
+    too_many = scope_of(rivals: List.filled_by(201, at => at + 2))
+    refused = staff.partner.post("/engagements", body.replace("SCOPE", too_many))
+    expect refused.status() == 400 and refused.contains("up to 200")
     expect staff.partner.post("/engagements", body.replace("SCOPE", "null")).status() == 201
   })
 }
