@@ -1,7 +1,8 @@
 # Notes
 
 ## Open questions
-1. **Is a second breach on the same day a new one?** Say that Ann has two bookings on one engagement, and her work for a rival already falls in the later one's wait. A longer wait would put it in the earlier one's too. Today that change is refused, since each booking has its own waiting period, and `GET /breaches` would gain an entry. It could be accepted, since that work already breaks the engagement's terms on that day.
+1. **May a scheduler move a booking whose first day has come?** The ticket for moves makes no exception for it, but rule 3 does. If Ann began at Acme yesterday, moving that booking to next year would free her for a rival today. So a scheduler gets 409 `begun` for any change to such a booking's days, even one that only adds days. They can still book the extra days.
+2. **Should a partner have to confirm such a move?** Today it's accepted, as the ticket says and rule 3 allows. The old days then count as never worked, and their wait goes with them. So any that were worked have to be entered as unbooked work, and nothing reminds the partner of that.
 
 ## Rules that must always hold
 1. Nobody is booked to serve a competitor of a client while a promise to that client covers them, unless a waiver excuses it. If the promise has a scope, that says who the competitors are.
@@ -17,6 +18,8 @@
 11. A waiver excuses only its person, for its company, on its days, from its engagement's promise.
 12. No change of promise or withdrawal of a waiver puts confirmed work newly in breach, even if a booking arrives at once.
 13. A scheduler is never shown a scope or a waiver.
+14. A move that's refused changes nothing, and one that's accepted changes only that booking's days.
+15. Nobody is moved to days that they couldn't be booked for, even if another booking arrives at once.
 
 ## Other rules
 - Days are calendar dates, both ends count, and today is the date in UTC.
@@ -38,12 +41,13 @@
 - "Free" is only about promises. A person may have overlapping bookings, since this isn't their calendar.
 - A booking that's sent again is judged afresh. If it's accepted, someone who has a `booked` booking on that engagement, with exactly those first and last days, keeps it and gets no other. Different days make a new booking, and so do the days of one that's canceled or worked. Copies that are already saved stay, and the reply lists the one with the lowest id.
 - There's no cap on a person's bookings.
-- A booking's days only change by a record of actual work. To move it, cancel it and book again.
+- A booking's days only change by a move or a record of actual work. The old days aren't kept, so booking them again makes a new booking.
+- A move is judged as a new booking of that person on that engagement would be, even if its days stay the same. Once its body has been read, the refusals come in this order: 404, `not_booked`, `closed`, 400 for days that are past or out of order, `unclassified_client`, `cooling_off`, `already_booked` and `begun`. A move to the same days never gets `begun`, so a move to today can be sent again.
 - A record of actual work replaces all of a booking's days. It needs `is_finished` if the booking is still `booked`, and its last day is today or later, and also after the recorded last day. A 400 or a 404 comes before that refusal.
 - An opportunity is an open engagement whose last day isn't past, and that nobody is booked on or has worked on. So one that's partly staffed isn't in `closes_off`, even if it needs more people. It's judged on the expected days that it has left, and doesn't block a booking.
 - A check lists what would be closed off for every proposed person, even one who isn't free.
 - A closed engagement takes no checks or bookings. Its bookings and its promise still stand.
-- A change of promise, or the withdrawal of a waiver, is refused exactly when confirmed work would then break a booking's promise on a day, past or future, on which it doesn't now. Each breach has the first such day. So a shorter wait can be refused if its scope is wider.
+- A change of promise, or the withdrawal of a waiver, is refused exactly when confirmed work would then break a booking's promise on a day, past or future, on which it doesn't now. Each breach has the first such day. So a shorter wait can be refused if its scope is wider. Breaking a second booking's promise on the same day is a new breach, even on the same engagement.
 - Any partner may shorten or withdraw any promise at any time. Its breaches then leave the list, even past ones, and the old terms aren't kept.
 - Partners and compliance staff are shown which bookings are in a person's way. A scheduler isn't, even for their own engagements, and sees only the id and days of an opportunity. Those days and `free_from` are exact, and a scheduler who once had an engagement can recognize its id in `closes_off`.
 - `free_from` is null if it would be after the year 9999.
