@@ -39,6 +39,7 @@ const permissions: List<(Text, Text)> = [
   ("DELETE /waivers/1", "p"),
   ("GET /bookings", "spc"),
   ("POST /bookings/1/cancel", "sp"),
+  ("POST /bookings/1/move", "sp"),
   ("PUT /bookings/1/work", "p"),
   ("DELETE /bookings/1/work", "p"),
   ("GET /breaches", "pc"),

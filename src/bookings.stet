@@ -32,9 +32,9 @@ pub data Booking is Json, Row {
   status: Status,
 }
 
-data Refusal is Json { error: Literal, code: Literal, team: List<MemberReport> }
+pub data Refusal is Json { error: Literal, code: Literal, team: List<MemberReport> }
 
-fn refusal(proposal: Proposal, role: Role) -> Refusal? {
+pub fn refusal(proposal: Proposal, role: Role) -> Refusal? {
   claim (result is none) == proposal.is_allowed()
   claim if result is some(refused) { refused.team == reports.on_team(proposal, role) }
 
@@ -134,7 +134,7 @@ fn save(edit tx: Tx, booker: Booker, engagement_id: Int, proposal: Proposal) -> 
 }
 
 // From its first day on, the person may have heard the client's plans.
-fn Booking.may_have_begun(self, today: Date) -> Bool {
+pub fn Booking.may_have_begun(self, today: Date) -> Bool {
   match @status {
     :booked => @first_day <= today
     :worked => true

@@ -17,6 +17,7 @@ import ./companies
 import ./database
 import ./engagements
 import ./facts
+import ./moves
 import ./people
 import ./records
 import ./teams
@@ -43,8 +44,9 @@ claim before bookings.save(_, _, engagement_id, proposal) inside db.change {
 }
 
 // These are the only ways to write a booking. A scheduler can only add one that has been judged, or
-// cancel one that hasn't begun, and a partner's other writes only record the past.
-claim never uses access.Booker.bookings except [bookings.save, bookings.cancel]
+// cancel or move one that hasn't begun. A move is judged too, and a partner's other writes only
+// record the past.
+claim never uses access.Booker.bookings except [bookings.save, bookings.cancel, moves.move_booking]
 
 claim never uses access.Partner.bookings except [
   work.record_work,
@@ -69,6 +71,7 @@ fn add_routes(edit router: http.Router<Text>) {
   router.with(http.Options { cpu: 5s }, group => {
     teams.add_routes(edit group)
     bookings.add_routes(edit group)
+    moves.add_routes(edit group)
     amendments.add_routes(edit group)
     breaches.add_routes(edit group)
   })

@@ -1,0 +1,185 @@
+import keys
+import server/scenarios { Reply }
+import ./firm { Airlines, Firm, date, with_server }
+
+with scenarios
+with Keys, keys.KeyChecks = firm.fake_keys()
+
+// Ann's booking is for Acme on days 10 to 11, with a wait of 30. Bolt was promised nothing.
+data Diary {
+  staff: Firm,
+  acme: Int,
+  bolt: Int,
+  for_acme: Int,
+  for_bolt: Int,
+  ann: Int,
+  bo: Int,
+  booking: Int,
+}
+
+fn Diary.new(is_with_bo: Bool = false) -> Diary {
+  Airlines { staff, acme, bolt, ann, bo, .. } = Airlines()
+  (for_acme, for_bolt) = (staff.add_engagement(acme, 30), staff.add_engagement(bolt, none))
+  team: List<Int> = if is_with_bo { [ann, bo] } else { [ann] }
+  booking = firm.book(staff.scheduler, for_acme, team, date(10), date(11)).int_at("bookings.0.id")
+  Diary { staff, acme, bolt, for_acme, for_bolt, ann, bo, booking }
+}
+
+fn is_on(staff: Firm, booking: Int, first: Int, last: Int) -> Bool {
+  listed = staff.partner.get("/bookings")
+  listed.text_at("items.{booking - 1}.first_day") == date(first)
+    and listed.text_at("items.{booking - 1}.last_day") == date(last)
+}
+
+fn conflict(reply: Reply) -> Text {
+  expect reply.status() == 409
+  reply.text_at("code")
+}
+
+test "a move keeps the booking's id, takes its wait along, and can be sent again" {
+  with_server(() => {
+    Diary { staff, for_bolt, ann, booking, .. } = Diary()
+    expect staff.free_from(for_bolt, ann, date(42), date(43)) == date(42)
+    for _ in 0..2 {
+      moved = firm.move(staff.scheduler, booking, 20, 22)
+      expect moved.status() == 200
+      expect moved.body
+        == `{"id":1,"engagement_id":1,"person_id":1,"first_day":"2027-03-21",`
+          + `"last_day":"2027-03-23","status":"booked"}`
+      expect staff.scheduler.get("/bookings").json_at("items") == "[{moved.body}]"
+    }
+
+    expect staff.free_from(for_bolt, ann, date(10), date(11)) == date(10)
+    expect staff.free_from(for_bolt, ann, date(42), date(43)) == date(53)
+  })
+}
+
+test "a move is refused if confirmed work would break its own promise" {
+  with_server(() => {
+    Diary { staff, for_bolt, ann, booking, .. } = Diary()
+    _ = staff.book_one(for_bolt, ann, date(50), date(51))
+
+    refused = firm.move(staff.scheduler, booking, 19, 20)
+    expect conflict(refused) == "cooling_off"
+    expect refused.json_at("team") == `[{"person_id":1,"is_free":false,"free_from":"2027-04-22"}]`
+
+    explained = firm.move(staff.partner, booking, 19, 20)
+    expect conflict(explained) == "cooling_off"
+      and explained.text_at("team.0.free_from") == date(52)
+    expect explained.json_at("team.0.obstacles")
+      == `[{"reason":"own_promise","booking_id":2,"engagement_id":2,"day":"2027-04-20"}]`
+    expect is_on(staff, booking, 10, 11)
+    expect firm.move(staff.scheduler, booking, 18, 19).status() == 200
+  })
+}
+
+test "a move into an earlier promise's wait needs a waiver, and then relies on it" {
+  with_server(() => {
+    Diary { staff, bolt, for_acme, for_bolt, ann, .. } = Diary()
+    later = staff.book_one(for_bolt, ann, date(50), date(51))
+    refused = firm.move(staff.scheduler, later, 41, 42)
+    expect conflict(refused) == "cooling_off" and refused.text_at("team.0.free_from") == date(42)
+
+    waiver = staff.waive(for_acme, ann, bolt, 41, 41).int_at("id")
+    expect firm.move(staff.scheduler, later, 41, 42).status() == 200
+    expect conflict(staff.withdraw(waiver)) == "cooling_off"
+  })
+}
+
+test "a move leaves the rest of the team, makes no copy, and revives nothing" {
+  with_server(() => {
+    Diary { staff, for_acme, ann, booking, .. } = Diary(is_with_bo: true)
+    engagements = staff.partner.get("/engagements").body
+    expect firm.move(staff.scheduler, booking, 9, 10).status() == 200
+    expect is_on(staff, booking, 9, 10) and is_on(staff, booking + 1, 10, 11)
+    expect staff.partner.get("/engagements").body == engagements
+
+    second = staff.book_one(for_acme, ann, date(20), date(21))
+    expect conflict(firm.move(staff.scheduler, booking, 20, 21)) == "already_booked"
+    expect is_on(staff, booking, 9, 10)
+    expect staff.scheduler.post("/bookings/{second}/cancel", "").status() == 204
+    expect firm.move(staff.scheduler, booking, 20, 21).status() == 200
+    expect conflict(firm.move(staff.scheduler, second, 30, 31)) == "not_booked"
+  })
+}
+
+test "a booking that differs in any way from the moved one isn't a copy" {
+  with_server(() => {
+    Diary { staff, acme, for_acme, ann, bo, booking, .. } = Diary()
+    _ = staff.book_one(for_acme, ann, date(19), date(21))
+    _ = staff.book_one(for_acme, ann, date(20), date(22))
+    _ = staff.book_one(for_acme, bo, date(20), date(21))
+    _ = staff.book_one(staff.add_engagement(acme, 30), ann, date(20), date(21))
+    expect firm.move(staff.scheduler, booking, 20, 21).status() == 200
+
+    expect staff.add_work(for_acme, ann, date(0), date(0)).status() == 201
+    expect firm.move(staff.scheduler, booking, 0, 0).status() == 200
+  })
+}
+
+test "a move needs valid days, the right caller, an open engagement and a classified client" {
+  with_server(() => {
+    Diary { staff, acme, for_acme, booking, .. } = Diary()
+    for (reply, field) in [
+      (firm.move(staff.scheduler, booking, -1, 5), "first_day"),
+      (firm.move(staff.scheduler, booking, 21, 20), "last_day"),
+      (staff.scheduler.post("/bookings/{booking}/move", `{"first_day":"2027-03-21"}`), "last_day"),
+    ] {
+      expect reply.status() == 400 and reply.text_at("field") == field
+    }
+
+    others = [staff.compliance, firm.admin(), firm.add_account("Sol", "scheduler").1]
+    expect others.map(by => firm.move(by, booking, 20, 21).status()) == [403, 403, 404]
+    expect firm.move(staff.scheduler, 99, 20, 21).status() == 404
+
+    _ = staff.partner.patch("/engagements/{for_acme}", `{"is_open":false}`)
+    expect conflict(firm.move(staff.scheduler, booking, 20, 21)) == "closed"
+    _ = staff.partner.patch("/engagements/{for_acme}", `{"is_open":true}`)
+    _ = staff.compliance.delete("/companies/{acme}/markets/2000-01-01")
+    expect conflict(firm.move(staff.scheduler, booking, 20, 21)) == "unclassified_client"
+    expect is_on(staff, booking, 10, 11)
+  })
+}
+
+test "of several reasons to refuse a move, the first in order is given" {
+  with_server(() => {
+    Diary { staff, acme, bolt, for_acme, ann, .. } = Diary()
+    begun = staff.book_one(for_acme, ann, date(0), date(0))
+    expect conflict(firm.move(staff.scheduler, begun, 10, 11)) == "already_booked"
+    _ = staff.has_served(ann, bolt)
+    expect conflict(firm.move(staff.scheduler, begun, 10, 11)) == "cooling_off"
+    _ = staff.compliance.delete("/companies/{acme}/markets/2000-01-01")
+    expect conflict(firm.move(staff.scheduler, begun, 10, 11)) == "unclassified_client"
+    _ = staff.partner.patch("/engagements/{for_acme}", `{"is_open":false}`)
+    expect conflict(firm.move(staff.scheduler, begun, 10, 11)) == "closed"
+    _ = staff.record_work(begun, date(0), date(0))
+    expect conflict(firm.move(staff.scheduler, begun, 10, 11)) == "not_booked"
+  })
+}
+
+test "once work has begun, only a partner can move it and its wait" {
+  with_server(() => {
+    Diary { staff, for_bolt, ann, booking, .. } = Diary()
+    firm.skip_days(each(10, 11, 12))
+    expect conflict(firm.move(staff.scheduler, booking, 100, 101)) == "begun"
+    expect staff.free_from(for_bolt, ann, date(20)) == date(42)
+
+    expect firm.move(staff.partner, booking, 100, 101).status() == 200
+    expect staff.free_from(for_bolt, ann, date(20)) == date(20)
+  })
+}
+
+test "a scheduler can move a booking to today and send that again, but can't then change its days" {
+  with_server(() => {
+    Diary { staff, booking, .. } = Diary()
+    for first in [1, 0, 0] {
+      expect firm.move(staff.scheduler, booking, first, 2).status() == 200
+    }
+
+    for (first, last) in [(0, 1), (1, 2), (0, 3)] {
+      expect conflict(firm.move(staff.scheduler, booking, first, last)) == "begun"
+    }
+
+    expect is_on(staff, booking, 0, 2)
+  })
+}
