@@ -200,6 +200,16 @@ fn Play.check(edit self, team: [Job]) {
       .finish()
 }
 
+fn Play.expect_cooling_off(self, reply: Reply, team: [Job], is_insider: Bool) {
+  expect reply.status() == 409
+  expect reply.body
+    == json.object()
+      .put("error", "That booking would break a promise.")
+      .put("code", "cooling_off")
+      .raw("team", list(team.map(job => @member_report(job, is_insider))))
+      .finish()
+}
+
 fn Play.book(edit self, team: [Job]) {
   is_insider = @rng.below(2) == 0
   reply = @ask("bookings", team, if is_insider { @staff.partner } else { @staff.scheduler })
@@ -207,13 +217,7 @@ fn Play.book(edit self, team: [Job]) {
     ids = team.map(job => @books.book(job))
     expect reply.status() == 201 and reply.json_at("bookings") == @bookings(ids)
   } else {
-    expect reply.status() == 409
-    expect reply.body
-      == json.object()
-        .put("error", "That booking would break a promise.")
-        .put("code", "cooling_off")
-        .raw("team", list(team.map(job => @member_report(job, is_insider))))
-        .finish()
+    @expect_cooling_off(reply, team, is_insider)
   }
 }
 
@@ -260,6 +264,30 @@ fn Play.check_and_book(edit self, job: Job) {
   } else {
     @check(team)
     @book(team)
+  }
+}
+
+// The new days may be the job's own, or those of the person's other work on that engagement.
+fn Play.move(edit self, id: Int) {
+  job = @books.jobs[id - 1]
+  fresh = @job(@today, 15)
+  taken = @books.jobs.filter(other => {
+    (other.engagement, other.person) == (job.engagement, job.person) and other.first >= @today
+  })
+
+  days = if @rng.below(2) == 0 { fresh } else { @rng.choice(taken) else fresh }
+  moved = Job { ..job, first: days.first, last: days.last }
+  if @rng.below(4) == 0 { @waive_for(moved) }
+
+  is_partner = @rng.below(2) == 0
+  by = if is_partner { @staff.partner } else { @staff.scheduler }
+  reply = firm.move(by, id, moved.first, moved.last)
+  if @books.move_refusal(id, moved, is_partner, @today) is some(code) {
+    expect reply.status() == 409 and reply.text_at("code") == code
+    if code == "cooling_off" { @expect_cooling_off(reply, [moved], is_partner) }
+  } else {
+    @books.jobs[id - 1] = moved
+    expect reply.status() == 200 and "[{reply.body}]" == @bookings([id])
   }
 }
 
@@ -369,7 +397,7 @@ fn Play.compare_breaches(self, since: Int) {
 
 fn Play.step(edit self) {
   (company, day) = (@id_up_to(company_count), @today + @rng.below(20) - 6)
-  match @rng.below(32) {
+  match @rng.below(38) {
     0 | 1 => @set_markets(company, day)
     2 => @remove_markets()
     3..=5 => @set_owner(company, day)
@@ -387,6 +415,7 @@ fn Play.step(edit self) {
     }
     17..=20 => if @repeated_job() is some(job) { @check_and_book(job) }
     23 | 24 => @withdraw_waivers()
+    25..=30 => @move(@id_up_to(@books.jobs.size))
     else => @check_and_book(@job(@today, 15))
   }
 }
@@ -408,7 +437,7 @@ test "the server agrees with a model that looks at one day at a time" {
     for _ in 0..4 { play.add_engagement() }
     play.add_past_work()
 
-    for _ in 0..120 { play.step() }
+    for _ in 0..145 { play.step() }
     ids = List.filled_by(play.books.jobs.size, at => at + 1)
     expect play.staff.partner.get("/bookings?limit=100").json_at("items") == play.bookings(ids)
     for since in -10..play.today + 15 { play.compare_breaches(since) }

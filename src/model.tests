@@ -169,6 +169,21 @@ pub fn Books.is_classified(self, job: Job) -> Bool {
   latest(@records.markets, @engagements[job.engagement - 1].client, job.first) is not none
 }
 
+// The code with which a move of job `id` to these days is refused.
+pub fn Books.move_refusal(self, id: Int, moved: Job, is_partner: Bool, today: Int) -> Text? {
+  job = @jobs[id - 1]
+  if job.status != :booked { return "not_booked" }
+  if not @engagements[job.engagement - 1].is_open { return "closed" }
+  if not @is_classified(moved) { return "unclassified_client" }
+
+  var rest = copy self
+  rest.jobs[id - 1].status = :canceled
+  if not rest.allows(moved) { return "cooling_off" }
+  if rest.jobs.has(moved) { return "already_booked" }
+  if job.first <= today and moved != job and not is_partner { return "begun" }
+  none
+}
+
 pub fn Books.lacks_a_market(self, job: Job) -> Bool {
   client = @engagements[job.engagement - 1].client
   any day in job.first..=job.last { @records.group_markets(client, day).is_empty() }
