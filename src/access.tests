@@ -151,6 +151,9 @@ test "nothing tells a scheduler whether a client competes itself or through its 
     }
 
     expect staff.scheduler.post("/bookings/{booking}/cancel", "").status() == 404
+    expect firm.move(staff.scheduler, booking, 9, 9).status() == 404
+    later = staff.book_one(own, bo, "2027-09-01", "2027-09-01")
+    expect firm.move(staff.scheduler, later, 9, 9).text_at("team.0.free_from") == "2027-05-04"
   })
 }
 
@@ -204,6 +207,9 @@ test "nothing tells a scheduler what a scope or a waiver says, even on their own
 
     expect staff.free_from(rival, ann, "2027-03-02") == "2027-03-11"
     expect firm.book(staff.scheduler, rival, [ann], "2027-03-02", "2027-03-03").status() == 409
-    expect firm.book(staff.scheduler, rival, [ann], "2027-03-11", "2027-03-12").status() == 201
+    booked = firm.book(staff.scheduler, rival, [ann], "2027-03-11", "2027-03-12")
+    expect booked.status() == 201
+    expect firm.move(staff.scheduler, booked.int_at("bookings.0.id"), 12, 13).status() == 409
+    expect firm.move(staff.scheduler, booked.int_at("bookings.0.id"), 11, 12).status() == 200
   })
 }

@@ -1,4 +1,5 @@
 import keys
+import tasks
 import server/scenarios { Reply }
 import ./firm { Airlines, Firm, date, with_server }
 
@@ -181,5 +182,42 @@ test "a scheduler can move a booking to today and send that again, but can't the
     }
 
     expect is_on(staff, booking, 0, 2)
+  })
+}
+
+test "of a move and a competitor's booking that arrive at once, just one succeeds" {
+  with_server(() => {
+    Diary { staff, for_bolt, ann, booking, .. } = Diary()
+    mover = each(0, 1)
+    statuses = tasks.map_index(2, i => {
+      if i == mover { return firm.move(staff.scheduler, booking, 20, 21).status() }
+      firm.book(staff.scheduler, for_bolt, [ann], date(45), date(46)).status()
+    })
+
+    expect (statuses[mover], statuses[1 - mover]) is (200, 409) | (409, 201)
+    expect staff.compliance.get("/breaches").int_at("items.size") == 0
+  })
+}
+
+test "two bookings can't both be moved to the same days at once" {
+  with_server(() => {
+    Diary { staff, for_acme, ann, booking, .. } = Diary()
+    ids = [booking, staff.book_one(for_acme, ann, date(30), date(31))]
+    statuses = tasks.map_index(2, i => firm.move(staff.scheduler, ids[i], 20, 21).status())
+    expect statuses.sorted() == [200, 409]
+  })
+}
+
+test "a move that arrives with a record of actual work doesn't replace its days" {
+  with_server(() => {
+    Diary { staff, booking, .. } = Diary()
+    mover = each(0, 1)
+    replies = tasks.map_index(2, i => {
+      if i == mover { return firm.move(staff.scheduler, booking, 20, 21) }
+      staff.record_work(booking, date(-1), date(0), is_finished: true)
+    })
+
+    expect replies[mover].status() == 200 or conflict(replies[mover]) == "not_booked"
+    expect replies[1 - mover].status() == 204 and is_on(staff, booking, -1, 0)
   })
 }

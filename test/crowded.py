@@ -71,6 +71,7 @@ with running(port):
     added = ok(port, partner, "POST", "/engagements/1/waivers", waiver)
     stays_healthy_during(partner, "POST", "/engagements/1/check", team)
     stays_healthy_during(partner, "POST", "/engagements/1/bookings", team)
+    stays_healthy_during(partner, "POST", f"/bookings/{first['id']}/move", {"first_day": day, "last_day": "9999-12-31"})
     stays_healthy_during(compliance, "GET", "/breaches")
     stays_healthy_during(partner, "PUT", "/engagements/1/promise", {"waiting_days": 120})
     stays_healthy_during(partner, "DELETE", f"/waivers/{added['id']}")

@@ -98,7 +98,10 @@ with running(port):
     path = "/engagements/%d" % timed("a scope", 201, partner, "POST", "/engagements", {**new, "scope": scope})["id"]
     timed("checking 200 under scopes", 200, partner, "POST", f"{path}/check",
           {"person_ids": everyone, **in_days(10)})
-    timed("booking 200 under scopes", 201, partner, "POST", f"{path}/bookings", team)
+    booked = timed("booking 200 under scopes", 201, partner, "POST", f"{path}/bookings", team)
+    move = f"/bookings/{booked['bookings'][0]['id']}/move"
+    timed("refusing a move for all time", 409, partner, "POST", move, {**in_days(10), "last_day": "9999-12-31"})
+    timed("a move for all time", 200, partner, "POST", move, {**in_days(900), "last_day": "9999-12-31"})
     timed("dropping a scope over 200", 204, partner, "PUT", f"{path}/promise",
           {"waiting_days": 36500, "scope": None})
     timed("a scope over 200", 204, partner, "PUT", f"{path}/promise", {"waiting_days": 36500, "scope": scope})

@@ -1,5 +1,5 @@
 #!/usr/bin/env python3
-"""Two copies of the server book the same people at once, for competitors, for one client, and under a waiver."""
+"""Two copies of the server book the same people at once, for competitors, for one client, under a waiver and during a move."""
 import datetime
 import os
 import sys
@@ -69,9 +69,24 @@ with running(ports[0]), running(ports[1]):
     days = {"first_day": later, "last_day": later}
     bolt = ok(port, partner, "GET", f"/engagements/{engagements[1]}")["client_id"]
     ok(port, partner, "PUT", f"/engagements/{engagements[1]}/promise", {"waiting_days": None})
-    book_team(people, days, 0)
+    for_acme = book_team(people, days, 0)
     with ThreadPoolExecutor(2) as pool:
         for person in people:
             statuses = withdraw_and_book(pool, person)
             assert statuses in [(204, 409), (409, 201)], statuses
+    assert ok(port, compliance, "GET", "/breaches")["items"] == []
+
+    # A booking for Acme is moved to the day before one for Bolt, which arrives at the same moment.
+    def move_and_book(pool, booking):
+        path = f"/bookings/{booking['id']}/move"
+        move = pool.submit(call, ports[0], partner, "POST", path, {"first_day": eve, "last_day": eve})
+        rival = pool.submit(book, booking["person_id"], 1)
+        return move.result()[0], rival.result()
+
+    eve, later = (str(datetime.date.today() + datetime.timedelta(days=n)) for n in [1999, 2000])
+    days = {"first_day": later, "last_day": later}
+    with ThreadPoolExecutor(2) as pool:
+        for booking in for_acme:
+            statuses = move_and_book(pool, booking)
+            assert statuses in [(200, 409), (409, 201)], statuses
     assert ok(port, compliance, "GET", "/breaches")["items"] == []
