@@ -143,7 +143,7 @@ pub fn Booking.may_have_begun(self, today: Date) -> Bool {
 }
 
 // Whether work is on record, or the first booked day has come.
-spec fn has_begun(booking: Booking, today: Date) -> Bool {
+pub spec fn has_begun(booking: Booking, today: Date) -> Bool {
   booking.status == :worked
     or (booking.status == :booked and booking.first_day.day_number() <= today.day_number())
 }

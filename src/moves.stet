@@ -1,12 +1,15 @@
 // Moves a booking to other days, which are judged as a new booking's would be.
 import error
 import json { Json }
-import server/db { Tx }
+import sql
+import server/db { Db, Tx }
 import server/http
 import server/verbs { Verbs }
-import ./access { Booker, Viewer }
-import ./bookings { Booking, Refusal }
+import ./access { Booker, Bookings, Viewer }
+import ./availability { Proposal }
+import ./bookings { Booking, Refusal, has_begun }
 import ./fields { Day }
+import ./reports
 import ./teams { Team }
 
 pub fn add_routes(edit router: http.Router<Text>) {
@@ -38,7 +41,81 @@ fn has_copy(edit tx: Tx, viewer: Viewer, booking: Booking) -> Bool {
   copy_id is not none
 }
 
+spec fn on_days(booking: Booking, days: NewDays) -> Booking {
+  Booking { ..booking, first_day: days.first_day, last_day: days.last_day }
+}
+
+// Whether this is the proposal that a new booking of that person, engagement and days would get.
+spec fn is_proposal_for(proposal: Proposal, booking: Booking) -> Bool {
+  any teams.propose(_, _, engagement_id, team, today) returned judged {
+    identical(judged, proposal)
+      and fields.today returned today
+      and engagement_id == booking.engagement_id
+      and team.person_ids == [booking.person_id]
+      and team.first_day == booking.first_day
+      and team.last_day == booking.last_day
+  }
+}
+
 fn move_booking(booker: Booker, edit tx: Tx, id: Int, days: NewDays) -> Outcome {
+  claim before Tx.find<Booking, sql.Writable<Bookings, sql.Everyone>, Int>(_, _, wanted) {
+    wanted == id
+  }
+
+  // It changes only the days, and only to ones that the person could be booked for.
+  claim before Tx.save<Bookings, sql.Everyone, Booking>(_, _, was, now) {
+    Tx.find<Booking> returned some(was)
+      and was.status == :booked
+      and now == on_days(was, days)
+      and has_copy(_, _, now) returned false
+      and any teams.propose returned proposal {
+        is_proposal_for(proposal, now) and proposal.is_allowed()
+      }
+  }
+
+  // A scheduler can't change what a client is owed for a day that may have been worked.
+  claim before Tx.save<Bookings, sql.Everyone, Booking>(_, _, was, now) {
+    booker.viewer.role == :partner
+      or now == was
+      or any fields.today returned today { today.day_number() < was.first_day.day_number() }
+  }
+
+  // A move is saved once, and a refusal of any kind writes nothing.
+  claim Tx.save.calls.size == if succeeds and result is :moved(_) { 1 } else { 0 }
+  claim never uses Db.write except [Tx.save]
+
+  claim if succeeds {
+    any Tx.find<Booking> returned some(booking) {
+      match result {
+        :moved(moved) => moved == on_days(booking, days)
+        :refused(refused) => booking.status == :booked and any teams.propose returned proposal {
+          is_proposal_for(proposal, on_days(booking, days))
+            and not proposal.is_allowed()
+            and refused.team == reports.on_team(proposal, booker.viewer.role)
+        }
+      }
+    }
+  }
+
+  claim if succeeds and booker.viewer.role == :scheduler and result is :refused(refused) {
+    every report in refused.team { report.obstacles is none }
+  }
+
+  // No other move is refused.
+  claim if fails {
+    Tx.find<Booking> failed _
+      or Tx.find<Booking> returned none
+      or teams.propose failed _
+      or has_copy failed _
+      or any Tx.find<Booking> returned some(booking) {
+        booking.status != :booked
+          or has_copy(_, _, on_days(booking, days)) returned true
+          or (booker.viewer.role != :partner
+            and on_days(booking, days) != booking
+            and any fields.today returned today { has_begun(booking, today) })
+      }
+  }
+
   booking = error.found(tx.find<Booking>(booker.bookings(), id))
   if booking.status != :booked {
     fail error.conflict("That booking has been worked or canceled.", code: "not_booked")
