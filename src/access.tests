@@ -211,5 +211,6 @@ test "nothing tells a scheduler what a scope or a waiver says, even on their own
     expect booked.status() == 201
     expect firm.move(staff.scheduler, booked.int_at("bookings.0.id"), 12, 13).status() == 409
     expect firm.move(staff.scheduler, booked.int_at("bookings.0.id"), 11, 12).status() == 200
+    expect staff.scheduler.delete("/waivers/1").status() == 403
   })
 }
