@@ -63,6 +63,7 @@ The roles are **a**dmin, **c**ompliance, **p**artner and **s**cheduler. A schedu
 | `DELETE /waivers/:id` | p | Withdraws one, or gets the same 409 as a change of promise |
 | `POST /engagements/:id/check` | c p s | `person_ids`, `first_day`, `last_day`. Says who is free, when the others will be and what would be closed off. It saves nothing |
 | `POST /engagements/:id/bookings` | p s | The same body. Books the whole team, or is 409 `cooling_off`. For anyone who already has that very booking, the 201 lists it, and no copy is made |
+| `POST /bookings/:id/move` | p s | The new `first_day` and `last_day`, which are judged as a new booking's would be. The 200 has the booking, with the same id. It's 409 `not_booked` if that's worked or canceled, and `already_booked` if it would copy another. Once its first day has come, a scheduler who changes its days gets 409 `begun` |
 | `POST /bookings/:id/cancel` | p s | Cancels a booking before its first day |
 | `PUT /bookings/:id/work` | p | The `first_day` and `last_day` actually worked. If that would release booked days from today on, it's 409 `days_to_come` unless `is_finished` is true. `DELETE` records that no work was done |
 | `POST /engagements/:id/work` | p | `person_id`, `first_day`, `last_day` of past work that had no booking. It's saved once, however often it's sent |
@@ -71,7 +72,9 @@ The roles are **a**dmin, **c**ompliance, **p**artner and **s**cheduler. A schedu
 
 A `scope` is what the contract names, as in `{"market_ids": [1], "rival_ids": [2, 3]}`. The promise then covers the groups that are in those markets or include those companies, apart from the client's own. With a null scope, it covers whoever competes with the client. Both lists have to be sent, and one may be empty. Partners and compliance staff see `scope` on each engagement, and a scheduler gets no such field.
 
-A check or a booking is 409 `unclassified_client` until compliance staff have recorded the client's own markets, from the proposed first day or earlier. That doesn't cover everything: past work for a client whose group is in no market still protects nobody, unless its promise has a scope. Only a check of that client's own engagement warns of it, with `client_has_no_market`, and it does so whatever the scope.
+A check, a booking or a move is 409 `unclassified_client` until compliance staff have recorded the client's own markets, from the proposed first day or earlier. That doesn't cover everything: past work for a client whose group is in no market still protects nobody, unless its promise has a scope. Only a check of that client's own engagement warns of it, with `client_has_no_market`, and it does so whatever the scope.
+
+A move releases the old days and their wait. So before a partner moves work that has begun, they should enter any days that were worked as unbooked work.
 
 A scheduler is never shown the other client, but is given exact days. So `free_from` can fall on the day of a publicly known sale, or on the day that a company leaves a market, from which they might guess who it is. Trying other days and clients can likewise show the effect of a waiver or a scope.
 
@@ -101,7 +104,10 @@ A proof can't see what a SQL statement does. So these hold for whichever rows th
 
 **Later changes**
 - Once a booking is found, canceling it is refused exactly when it has been worked, or is booked and its first day has come. Otherwise only its status is changed.
-- Only booking and canceling use a scheduler's right to write bookings. A record of actual work that ends after today is refused.
+- A move is saved only if the booking is `booked`, a new booking of that person on that engagement would be allowed on those days, and no copy was found. It saves that one booking, with only its days changed, and a refusal writes nothing.
+- Only a partner's move can change the days of a booking whose first day has come.
+- Once a booking is found, a move is refused only for one of those reasons, or because a read failed. Its `cooling_off` has the `team` that a new booking would get.
+- Only booking, moving and canceling use a scheduler's right to write bookings. A record of actual work that ends after today is refused.
 - Once a booking is found, a record of valid days on it is refused exactly when it would release a booked day from today on, and doesn't say that the work has ended. Otherwise the booking is saved as worked, with the days that were sent.
 - A valid change of promise is accepted exactly when it puts none of the work that was read for its team newly in breach. A wait that doesn't grow is accepted without comparing any work, if no scope is sent.
 - A standing waiver is withdrawn exactly when, with only the others left, none of the work that was read for its person is newly in breach. Neither kind of refusal writes anything, and each breach in one is real, and has the first day that's new.
@@ -112,8 +118,8 @@ A proof can't see what a SQL statement does. So these hold for whichever rows th
 This is checked at run time, on every booking: the bookings that were found and those that the insert returns have the engagement and days that were judged, and between them have each person just once. If they don't, the request panics and is rolled back.
 
 These are only tested:
-- The SQL and the JSON. That includes which records, bookings, scopes, waivers and opportunities are read, that the promise which is saved is the one that was judged, that a loop of owners is refused, which scopes and waivers are valid, finding the bookings, work or waiver that's already saved, and gathering breaches into pages and refusals. Random histories compare the whole server's replies and bookings with a plain day-by-day model. They check and book teams in each role that may, send bookings again, add and remove records, edit and close engagements, change waits and scopes, add and withdraw waivers, cancel, and record work or that there was none.
-- That requests which arrive at once can't break a promise together, or save a booking, past work or a waiver twice. This rests on serializable transactions, and test/race.py tries bookings and withdrawals on two copies of the server.
+- The SQL and the JSON. That includes which records, bookings, scopes, waivers and opportunities are read, that the promise which is saved is the one that was judged, that a loop of owners is refused, which scopes and waivers are valid, finding the bookings, work or waiver that's already saved, the code and order of a move's refusals, and gathering breaches into pages and refusals. Random histories compare the whole server's replies and bookings with a plain day-by-day model. They check and book teams in each role that may, send bookings again, move them, add and remove records, edit and close engagements, change waits and scopes, add and withdraw waivers, cancel, and record work or that there was none.
+- That requests which arrive at once can't break a promise together, or save a booking, past work or a waiver twice. This rests on serializable transactions, and test/race.py tries bookings, moves and withdrawals on two copies of the server.
 - Signing in, which kind of caller each route takes, and which rows a scheduler reaches.
 - That no route tells a scheduler who another client is. Their replies are compared between worlds that differ in the client, in whether it competes itself or through its group, in which purchase made it a competitor, and in how a scope is worded and who agreed to a waiver. How long a reply takes isn't compared.
 - Speed, which test/large.py prints but sets no target for. With 50,000 companies, 200,000 bookings and 3,000 opportunities, a check of 200 people takes about a second, or three if every engagement has the largest scope. Measured by hand, a search of such a firm that finds no breaches takes about five, or ten if it goes back ten years.
