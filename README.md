@@ -84,16 +84,17 @@ A list has `items`, and `next` if there may be more. Pass that as `?after=` for 
 A proof can't see what a SQL statement does. So these hold for whichever rows the database returned and whichever day was taken as today, and they stop short of the statements and the JSON. They cover the calls that return, and don't rule out a panic, which gets 500 and saves nothing.
 
 **Who competes** (src/history.stet defines it, for one day at a time)
-- On each day that the records were read for, two clients compete exactly when those records put them in different groups that share a market. That follows chains of owners of any length, and covers the register's caches.
+- On each day that the records were read for, two clients compete exactly when those records put them in different groups that share a market. That follows chains of owners of any length.
 - Companies with one owner never compete. Two that are in one market do, whoever buys them, unless one owns the other or they have an owner in common.
 - On those days, a scope covers a company exactly when that's outside the client's group, and its own group is in a listed market or includes a named rival.
 - No scope covers a company that has the same owner as the client. A named rival stays covered whatever its markets and whoever buys it, unless it comes to share a group with the client.
-- The search for a loop of owners finds one exactly when there is one.
+- The search for a loop among a company's owners finds one exactly when the records that were read have one.
 
 **Checks and bookings**
 - What's judged is the people and days that were asked for, with the wait, the scope, the waivers and the client that were read for that engagement. Each person's schedule has all of the bookings that were read for them, and nobody else's.
 - Of the waivers that were read, each excuses just its person's work for its company, on its days, from its engagement's promise. Wherever this page speaks of breaking a promise, that follows its scope and its waivers.
-- The booking route saves a team only if none of them would break an earlier promise, or has confirmed work that would break the new one. It gives a `cooling_off` refusal in no other case, and then writes no booking. It only fails for a closed engagement, for a client with no markets record by the first day, for days or people that aren't valid, or because a read or the save did. Judging and saving are in one transaction.
+- The booking route saves a team only if none of them would break an earlier promise, or has confirmed work that would break the new one. Judging and saving are in one transaction.
+- It gives a `cooling_off` refusal only if a promise would be broken, and then writes no booking. Any other error is for a closed engagement, a client with no markets record by the first day, days or people that aren't valid, or a read or a save that failed.
 - No team is saved, and no check is answered, unless a markets record of the client's own was read that's dated on or before the first day.
 - A check's `can_book` and `is_free` follow the same rule. A person's `free_from` is the first day, from the one proposed, on which work of the same length would break no promise.
 - Partners and compliance staff are shown every obstacle and no false one, each with the right reason, booking and first day.
@@ -104,23 +105,29 @@ A proof can't see what a SQL statement does. So these hold for whichever rows th
 
 **Later changes**
 - Once a booking is found, canceling it is refused exactly when it has been worked, or is booked and its first day has come. Otherwise only its status is changed.
-- A move is saved only if the booking is `booked`, a new booking of that person on that engagement would be allowed on those days, and no copy was found. It saves that one booking, with only its days changed, and a refusal writes nothing.
-- Only a partner's move can change the days of a booking whose first day has come.
-- Once a booking is found, a move is refused only for one of those reasons, or because a read failed. Its `cooling_off` has the `team` that a new booking would get.
-- Only booking, moving and canceling use a scheduler's right to write bookings. A record of actual work that ends after today is refused.
+- A move is saved only if the booking is `booked`, that person could be booked on that engagement for the new days, and no other such booking was found for exactly those days. A scheduler's move never changes the days of a booking whose first day has come. Once a booking is found, nothing else stops a move, unless a read fails.
+- A move changes only that one booking's days, and a refusal writes nothing. Its `cooling_off` has the `team` that a new booking would get.
+- Apart from booking, moving and canceling, it takes a partner to change a booking.
+- A record of actual work that ends after today is refused.
 - Once a booking is found, a record of valid days on it is refused exactly when it would release a booked day from today on, and doesn't say that the work has ended. Otherwise the booking is saved as worked, with the days that were sent.
-- A valid change of promise is accepted exactly when it puts none of the work that was read for its team newly in breach. A wait that doesn't grow is accepted without comparing any work, if no scope is sent.
-- A standing waiver is withdrawn exactly when, with only the others left, none of the work that was read for its person is newly in breach. Neither kind of refusal writes anything, and each breach in one is real, and has the first day that's new.
-- The breaches that are found for a person are real and have their first day, and none between two engagements is missed. If a page fills, the rest of theirs come after its last one, provided that their bookings were read in order of id.
+- A change of promise is accepted only if it puts none of the work that was read newly in breach. That this is the whole team's work is only tested.
+- A waiver is withdrawn only if, with just the others left, none of the work that was read for its person is newly in breach.
+- Either of those is refused with a list of breaches only if there would be a new one, and then writes nothing. So that never happens to a wait that doesn't grow, if no scope is sent. That a valid request isn't refused for some other reason is only tested.
+- The breaches that are found for such a refusal are real and new. If there are fewer than 100, none is missed, and each is listed with its first new day.
+- The breaches that are found for a person are real and have their first day, and none between two engagements is missed. If a page fills, the rest of theirs come after its last one, provided that their bookings were read in order of id. That `GET /breaches` goes through everyone is only tested.
 - No page or refused promise lists more than 100 breaches.
-- Each kind of caller, such as `Partner`, lets in just its own roles.
+- Each test of a caller's role, such as "partners only", lets in just the roles that it names.
 
 This is checked at run time, on every booking: the bookings that were found and those that the insert returns have the engagement and days that were judged, and between them have each person just once. If they don't, the request panics and is rolled back.
 
 These are only tested:
-- The SQL and the JSON. That includes which records, bookings, scopes, waivers and opportunities are read, that the promise which is saved is the one that was judged, that a loop of owners is refused, which scopes and waivers are valid, finding the bookings, work or waiver that's already saved, the code and order of a move's refusals, and gathering breaches into pages and refusals. Random histories compare the whole server's replies and bookings with a plain day-by-day model. They check and book teams in each role that may, send bookings again, move them, add and remove records, edit and close engagements, change waits and scopes, add and withdraw waivers, cancel, and record work or that there was none.
+- Reading the right records, bookings, scopes, waivers and opportunities, and handing the records of owners and markets to the rules unchanged.
+- Saving the promise that was judged, withdrawing the right waiver, and refusing a loop of owners, or a scope or a waiver that isn't valid.
+- Finding the booking, work or waiver that's already saved, when a request is sent again or a move would make a copy.
+- The code and order of a move's refusals, and gathering breaches into pages and refusals.
+- The rest of the SQL and the JSON. Random histories compare the whole server's replies and bookings with a plain day-by-day model. They check and book teams in each role that may, send bookings again, move them, add and remove records, edit and close engagements, change waits and scopes, add and withdraw waivers, cancel, and record work or that there was none.
 - That requests which arrive at once can't break a promise together, or save a booking, past work or a waiver twice. This rests on serializable transactions, and test/race.py tries bookings, moves and withdrawals on two copies of the server.
-- Signing in, which kind of caller each route takes, and which rows a scheduler reaches.
+- Signing in, which roles each route asks for, and which rows a scheduler reaches.
 - That no route tells a scheduler who another client is. Their replies are compared between worlds that differ in the client, in whether it competes itself or through its group, in which purchase made it a competitor, and in how a scope is worded and who agreed to a waiver. How long a reply takes isn't compared.
-- Speed, which test/large.py prints but sets no target for. With 50,000 companies, 200,000 bookings and 3,000 opportunities, a check of 200 people takes about a second, or three if every engagement has the largest scope. Measured by hand, a search of such a firm that finds no breaches takes about five, or ten if it goes back ten years.
+- Speed, which test/large.py prints but sets no target for. With 50,000 companies, 2,000 people, 200,000 bookings and 3,000 opportunities, a check of 200 people takes about a second, or three if every engagement has the largest scope. Measured by hand, a search of such a firm that finds no breaches takes about five, or ten if it goes back ten years. With 10,000 people, that search can run out of time (see REVIEWS.md).
 - That a very full schedule doesn't hold up other callers. test/crowded.py gives one person 30,000 bookings. Listing breaches, lengthening or widening a promise and withdrawing a waiver compare every pair of a person's bookings, which takes five to seven seconds for that many. Measured by hand, it takes eleven for the largest scope, and nearly twenty if every pair needs a waiver. It can run out of time for more.
