@@ -142,7 +142,16 @@ pub fn Firm.free_for(self, client: Int, person: Int, first: Int, last: Int) -> T
 }
 
 // A firm with two workshop leaders. Acme and Bolt are airlines, and Corn sells food.
-pub data Airlines { staff: Firm, air: Int, acme: Int, bolt: Int, corn: Int, ann: Int, bo: Int }
+pub data Airlines {
+  staff: Firm,
+  air: Int,
+  food: Int,
+  acme: Int,
+  bolt: Int,
+  corn: Int,
+  ann: Int,
+  bo: Int,
+}
 
 pub fn Airlines.new() -> Airlines {
   staff = Firm()
@@ -155,6 +164,7 @@ pub fn Airlines.new() -> Airlines {
 
   Airlines {
     air,
+    food,
     acme,
     bolt,
     corn,

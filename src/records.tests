@@ -1,7 +1,7 @@
 import keys
 import tasks
 import server/scenarios
-import ./firm { Firm, with_server }
+import ./firm { Airlines, Firm, date, with_server }
 
 with scenarios
 with Keys, keys.KeyChecks = firm.fake_keys()
@@ -67,5 +67,33 @@ test "a company's markets are listed by day, and have to exist" {
     expect staff.compliance.put("{markets}/2020-01-01", "\{}").status() == 400
     expect staff.compliance.delete("{markets}/2026-01-01").status() == 204
     expect staff.partner.get(markets).int_at("items.size") == 1
+  })
+}
+
+// Cora is in hotels, and is on record as adding food from day 10. Ann has to avoid airlines through
+// day 27.
+data Hotelier { staff: Firm, cora: Int, air: Int, food: Int, hotels: Int, ann: Int }
+
+fn Hotelier.new() -> Hotelier {
+  Airlines { staff, air, food, acme, ann, .. } = Airlines()
+  (cora, hotels) = (staff.add_company("Cora"), staff.add_market("Hotels"))
+  expect staff.set_markets(cora, "2000-01-01", [hotels]).status() == 204
+  expect staff.set_markets(cora, date(10), [hotels, food]).status() == 204
+  _ = staff.has_served(ann, acme)
+  Hotelier { staff, cora, air, food, hotels, ann }
+}
+
+test "a market can't be added until the company's next record has it too" {
+  with_server(() => {
+    Hotelier { staff, cora, air, food, hotels, ann } = Hotelier()
+    on_file = staff.partner.get("/companies/{cora}/markets").body
+    refused = staff.set_markets(cora, date(0), [hotels, air])
+    expect refused.status() == 409 and refused.text_at("code") == "later_record"
+    expect refused.text_at("since") == date(10) and refused.json_at("market_ids") == "[{air}]"
+    expect staff.partner.get("/companies/{cora}/markets").body == on_file
+
+    expect staff.set_markets(cora, date(10), [hotels, food, air]).status() == 204
+    expect staff.set_markets(cora, date(0), [hotels, air]).status() == 204
+    expect staff.free_for(cora, ann, 1, 1) == date(28)
   })
 }
