@@ -52,8 +52,26 @@ fn Play.job(edit self, earliest: Int, spread: Int) -> Job {
 
 fn Play.set_markets(edit self, company: Int, day: Int) {
   ids = List.filled_by(@rng.below(3), _ => @id_up_to(market_count))
-  expect @staff.set_markets(company, date(day), ids).status() == 204
-  @books.records.markets[(company, day)] = ids
+  var changed = copy @books.records
+  changed.markets[(company, day)] = ids
+  reply = @staff.set_markets(company, date(day), ids)
+  if @books.records.undoes(changed, company, day) is some((next, ended)) {
+    expect reply.status() == 409 and reply.text_at("code") == "later_record"
+    expect reply.text_at("since") == date(next)
+    expect reply.json_at("market_ids") == json.encode(ended)
+  } else {
+    expect reply.status() == 204
+    @books.records = changed
+  }
+}
+
+fn Play.compare_markets(self, company: Int) {
+  records = @books.records.markets.keys().filter(key => key.0 == company).sorted().map(key => {
+    ids = Set.of(@books.records.markets[key]).keys().sorted()
+    json.object().put("since", date(key.1)).put("market_ids", ids).finish()
+  })
+
+  expect @staff.partner.get("/companies/{company}/markets").json_at("items") == list(records)
 }
 
 fn Play.remove_markets(edit self) {
@@ -441,5 +459,21 @@ test "the server agrees with a model that looks at one day at a time" {
     ids = List.filled_by(play.books.jobs.size, at => at + 1)
     expect play.staff.partner.get("/bookings?limit=100").json_at("items") == play.bookings(ids)
     for since in -10..play.today + 15 { play.compare_breaches(since) }
+  })
+}
+
+// The histories above seldom enter one company's records out of order.
+test "in whatever order markets are recorded, the next record never silently ends a new one" {
+  seed = each(0..3)
+  with_server(() => {
+    var play = Play { staff: Firm(), rng: random.new(seed) }
+    for id in 1..=market_count { _ = play.staff.add_market("Market {id}") }
+    for id in 1..=2 { _ = play.staff.add_company("Company {id}") }
+    for _ in 0..60 {
+      company = play.id_up_to(2)
+      if play.rng.below(3) == 0 { play.remove_markets() }
+      play.set_markets(company, play.rng.below(6) - 2)
+      play.compare_markets(company)
+    }
   })
 }

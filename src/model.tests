@@ -28,6 +28,21 @@ pub fn Records.has_loop(self) -> Bool {
   @owners.keys().any(key => @owners.keys().any(other => @top(key.0, other.1) is none))
 }
 
+fn Records.is_in(self, company: Int, market: Int, day: Int) -> Bool {
+  (latest(@markets, company, day) else []).has(market)
+}
+
+// The day of the company's next record, and the markets that it would leave then, of those that
+// `changed` newly puts it in on this day.
+pub fn Records.undoes(self, changed: Records, company: Int, day: Int) -> (Int, List<Int>)? {
+  (_, next) = try @markets.keys().filter(key => key.0 == company and key.1 > day).min()
+  ended = Set.of(changed.markets[(company, day)]).keys().filter(market => {
+    not @is_in(company, market, day) and not changed.is_in(company, market, next)
+  })
+
+  if ended.is_empty() { none } else { (next, ended.sorted()) }
+}
+
 pub fn Records.group_markets(self, company: Int, day: Int) -> Set<Int> {
   var found = Set<Int>()
   for (member, _) in @markets.keys() {
