@@ -51,7 +51,7 @@ The roles are **a**dmin, **c**ompliance, **p**artner and **s**cheduler. A schedu
 | `POST`, `DELETE /accounts/:id/token` | a | Replaces or revokes the account's bearer token |
 | `POST /companies`, `POST /markets` | c | `name` |
 | `PUT`, `DELETE /companies/:id/owners/:since` | c | `owner_id` from that day on, or null for independent |
-| `PUT`, `DELETE /companies/:id/markets/:since` | c | All of its own `market_ids` from that day on |
+| `PUT`, `DELETE /companies/:id/markets/:since` | c | All of its own `market_ids`, from that day until its next record. If that record lacks a market that this one adds, it's 409 `later_record`, with that record's `since` and those `market_ids`, ascending. Correct that record first, or send `is_temporary` as true |
 | `GET /companies?name=`, `/markets`, `/companies/:id/owners`, `/companies/:id/markets` | c p | Lists them |
 | `POST /people` | p | `name` of a workshop leader |
 | `GET /schedulers` | p | Lists those whom an engagement can be handed to |

@@ -68,9 +68,16 @@ pub fn Firm.set_owner(self, company: Int, since: Str, owner: Int?) -> Reply {
   @compliance.put("/companies/{company}/owners/{since}", "\{\"owner_id\":{json.encode(owner)}}")
 }
 
-pub fn Firm.set_markets(self, company: Int, since: Str, markets: List<Int>) -> Reply {
-  body = json.object().put("market_ids", markets).finish()
-  @compliance.put("/companies/{company}/markets/{since}", body)
+pub fn Firm.set_markets(
+  self,
+  company: Int,
+  since: Str,
+  markets: List<Int>,
+  is_temporary: Bool? = none,
+) -> Reply {
+  var body = json.object().put("market_ids", markets)
+  if is_temporary is some(said) { body = body.put("is_temporary", said) }
+  @compliance.put("/companies/{company}/markets/{since}", body.finish())
 }
 
 pub fn Firm.add_person(self, name: Str) -> Int {

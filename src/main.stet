@@ -58,6 +58,9 @@ claim never uses access.Partner.bookings except [
 // A waiver is only changed by a withdrawal that has been judged.
 claim never uses access.Partner.waivers except [waivers.add_waiver, amendments.withdraw_waiver]
 
+// A markets record is only saved by the route that compares it with the company's next one.
+claim never uses access.Compliance.presences except [records.set_markets, records.remove_markets]
+
 fn add_routes(edit router: http.Router<Text>) {
   accounts.add_routes(edit router)
   companies.add_routes(edit router)

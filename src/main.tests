@@ -18,6 +18,11 @@ type Play { staff: Firm, rng: Rng, books: Books = Books {}, today: Int = 0 }
 
 fn Play.id_up_to(edit self, count: Int) -> Int { @rng.below(count) + 1 }
 
+// It's none for a field that's left out.
+fn Play.flag(edit self) -> Bool? {
+  if @rng.below(3) == 0 { none } else { @rng.below(2) == 0 }
+}
+
 fn Play.wait(edit self) -> Int? {
   if @rng.below(5) == 0 { none } else { @rng.below(12) }
 }
@@ -54,8 +59,9 @@ fn Play.set_markets(edit self, company: Int, day: Int) {
   ids = List.filled_by(@rng.below(3), _ => @id_up_to(market_count))
   var changed = copy @books.records
   changed.markets[(company, day)] = ids
-  reply = @staff.set_markets(company, date(day), ids)
-  if @books.records.undoes(changed, company, day) is some((next, ended)) {
+  is_temporary = @flag()
+  reply = @staff.set_markets(company, date(day), ids, is_temporary)
+  if is_temporary != true and @books.records.undoes(changed, company, day) is some((next, ended)) {
     expect reply.status() == 409 and reply.text_at("code") == "later_record"
     expect reply.text_at("since") == date(next)
     expect reply.json_at("market_ids") == json.encode(ended)
@@ -324,7 +330,7 @@ fn Play.add_past_work(edit self) {
 fn Play.record_work(edit self, id: Int) {
   Job { first, last, .. } = @job(@today - 4, 3)
   recorded = Job { ..@books.jobs[id - 1], first, last, status: :worked }
-  is_finished: Bool? = if @rng.below(3) == 0 { none } else { @rng.below(2) == 0 }
+  is_finished = @flag()
   reply = @staff.record_work(id, date(first), date(last), is_finished)
   if is_finished != true and @books.jobs[id - 1].loses_a_day_to(recorded, @today) {
     expect reply.status() == 409 and reply.text_at("code") == "days_to_come"

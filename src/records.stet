@@ -5,7 +5,7 @@ import error
 import json { Json }
 import sql { Row }
 import time { Date }
-import server/db { Page, Tx }
+import server/db { Db, Page, Tx }
 import server/http
 import server/verbs { Verbs }
 import ./access { Compliance, Insider }
@@ -59,9 +59,75 @@ fn list_owners(insider: Insider, edit tx: Tx, id: Int, paging: Paging) -> Page<O
 }
 
 // These are all of the company's own markets, and not just those that it's entering.
-data NewMarkets is Json { market_ids: List<Int> }
+data NewMarkets is Json { market_ids: List<Int>, is_temporary: Bool = false }
 
-fn set_markets(staff: Compliance, edit tx: Tx, id: Int, since: Day, new: NewMarkets) {
+data MarketRecord is Json, Row { since: Date, market_ids: List<Int> }
+
+// The markets that a company's own records put it in on some day, and its next record after that.
+data OnFile { market_ids: List<Int>, next: MarketRecord? }
+
+fn on_file(edit tx: Tx, staff: Compliance, company_id: Int, day: Date) -> OnFile {
+  own = staff.presences().where("company_id = {company_id}")
+  current =
+    tx.one<MarketRecord>("select * from {own} where since <= {day} order by since desc limit 1")
+  OnFile {
+    market_ids: current?.market_ids else [],
+    next: tx.one<MarketRecord>("select * from {own} where since > {day} order by since limit 1"),
+  }
+}
+
+// Whether a record that lists this market adds it, only for the next one to end it.
+spec fn OnFile.would_end(self, market: Int) -> Bool {
+  not @market_ids.has(market) and @next is some(next) and not next.market_ids.has(market)
+}
+
+data Refusal is Json { error: Literal, code: Literal, since: Date, market_ids: List<Int> }
+
+fn OnFile.refusal(self, market_ids: [Int]) -> Refusal? {
+  claim (result is none) == every id in market_ids { not @would_end(id) }
+  claim if result is some(refused) {
+    @next?.since == refused.since and every id: Int {
+      refused.market_ids.has(id) == (market_ids.has(id) and @would_end(id))
+    }
+  }
+
+  next = try @next
+  listed = Set.of(@market_ids + next.market_ids)
+  ended = market_ids.filter(id => not listed.has(id))
+  if ended.is_empty() { return none }
+  Refusal {
+    error: "The company's next record would end markets that this adds. Correct that record first, or send is_temporary as true.",
+    code: "later_record",
+    since: next.since,
+    market_ids: ended,
+  }
+}
+
+fn set_markets(
+  staff: Compliance,
+  edit tx: Tx,
+  id: Int,
+  since: Day,
+  new: NewMarkets,
+) -> http.Response {
+  // It's saved exactly when it's said to be temporary, or the next record ends nothing that it
+  // adds.
+  claim if succeeds {
+    any Tx.all<Int> returned markets {
+      any on_file(_, _, company_id, day) returned filed {
+        company_id == id
+          and day == since
+          and if new.is_temporary or every market in markets { not filed.would_end(market) } {
+            result.status == 204 and Tx.execute called
+          } else {
+            result.status == 409 and Tx.execute never called
+          }
+      }
+    }
+  }
+
+  claim never uses Db.write except [Tx.execute]
+
   _ = error.found(tx.find<Named>(staff.companies(), id))
   market_ids =
     tx.all<Int>("select id from {staff.markets()} where id = any({new.market_ids}) order by id")
@@ -69,18 +135,22 @@ fn set_markets(staff: Compliance, edit tx: Tx, id: Int, since: Day, new: NewMark
     fail fields.invalid("market_ids", "has an id that isn't a market's")
   }
 
+  if on_file(edit tx, staff, id, since).refusal(market_ids) is some(refused)
+      and not new.is_temporary {
+    return http.json(409, json.encode(refused))
+  }
+
   tx.execute("""
     insert into {staff.presences()} (company_id, since, market_ids)
     values ({id}, {since}, {market_ids}::bigint[])
     on conflict (company_id, since) do update set market_ids = excluded.market_ids
     """)
+  http.empty(204)
 }
 
 fn remove_markets(staff: Compliance, edit tx: Tx, id: Int, since: Day) {
   tx.must_change("delete from {staff.presences()} where company_id = {id} and since = {since}")
 }
-
-data MarketRecord is Json, Row { since: Date, market_ids: List<Int> }
 
 fn list_markets(insider: Insider, edit tx: Tx, id: Int, paging: Paging) -> Page<MarketRecord> {
   _ = error.found(tx.find<Named>(insider.companies(), id))

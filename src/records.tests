@@ -59,7 +59,8 @@ test "a company's markets are listed by day, and have to exist" {
       (staff.add_company("Acme"), staff.add_market("Air"), staff.add_market("Rail"))
     markets = "/companies/{acme}/markets"
     expect staff.set_markets(acme, "2026-01-01", []).status() == 204
-    expect staff.set_markets(acme, "2020-01-01", [rail, air, rail]).status() == 204
+    expect staff.set_markets(acme, "2020-01-01", [rail, air, rail], is_temporary: true).status()
+      == 204
     expect staff.set_markets(acme, "2020-01-01", [air, 99]).text_at("field") == "market_ids"
     expect staff.partner.get(markets).json_at("items")
       == `[{"since":"2020-01-01","market_ids":[1,2]},{"since":"2026-01-01","market_ids":[]}]`
@@ -95,5 +96,48 @@ test "a market can't be added until the company's next record has it too" {
     expect staff.set_markets(cora, date(10), [hotels, food, air]).status() == 204
     expect staff.set_markets(cora, date(0), [hotels, air]).status() == 204
     expect staff.free_for(cora, ann, 1, 1) == date(28)
+  })
+}
+
+test "a temporary market is saved as it is, and so is a record that adds none" {
+  with_server(() => {
+    Hotelier { staff, cora, air, food, hotels, ann } = Hotelier()
+    expect staff.set_markets(cora, date(0), [hotels, air], is_temporary: true).status() == 204
+    expect staff.free_for(cora, ann, 1, 1) == date(10)
+    expect staff.set_markets(cora, date(0), [hotels, air]).status() == 204
+
+    refused = staff.set_markets(cora, date(-20), [hotels, food])
+    expect refused.status() == 409 and refused.text_at("code") == "later_record"
+    expect refused.text_at("since") == date(0) and refused.json_at("market_ids") == "[{food}]"
+    expect staff.set_markets(cora, date(-20), []).status() == 204
+  })
+}
+
+test "a 400 or a 404 comes before the refusal for a later record" {
+  with_server(() => {
+    Hotelier { staff, cora, air, .. } = Hotelier()
+    expect staff.set_markets(cora, date(0), [air, 99]).status() == 400
+    expect staff.set_markets(cora, "0000-01-01", [air]).status() == 404
+    expect staff.set_markets(99, date(0), [air]).status() == 404
+    body = `{"market_ids":[1],"is_temporary":null}`
+    expect staff.compliance.put("/companies/{cora}/markets/{date(0)}", body).status() == 400
+  })
+}
+
+test "a refused markets record doesn't use up its idempotency key, and a saved one does" {
+  with_server(() => {
+    Hotelier { staff, cora, air, .. } = Hotelier()
+    keyed = Firm {
+      ..copy staff,
+      compliance: staff.compliance.with_header("idempotency-key", "one"),
+    }
+
+    expect keyed.set_markets(cora, date(0), [air]).status() == 409
+    _ = staff.set_markets(cora, date(10), [air])
+    expect keyed.set_markets(cora, date(0), [air]).status() == 204
+
+    _ = staff.compliance.delete("/companies/{cora}/markets/{date(0)}")
+    expect keyed.set_markets(cora, date(0), [air]).status() == 204
+    expect staff.partner.get("/companies/{cora}/markets").int_at("items.size") == 2
   })
 }
