@@ -151,3 +151,28 @@ test "a booking's last day is still to come until that day is over" {
     expect staff.record_work(bos, date(-1), date(-1)).status() == 204
   })
 }
+
+test "a record of preparation doesn't erase the wait for a workshop that has just ended" {
+  with_server(() => {
+    Airlines { staff, acme, bolt, ann, bo, .. } = Airlines()
+    (engagement, rival) = (staff.add_engagement(acme, 30), staff.add_engagement(bolt, none))
+    booking = staff.book_one(engagement, ann, date(0), date(1))
+    today = 2
+    firm.skip_days(today)
+
+    prepared = date(today - 40)
+    refused = staff.record_work(booking, prepared, prepared)
+    expect refused.status() == 409 and refused.text_at("code") == "ends_early"
+    expect refused.contains("is_finished") and refused.contains("unbooked work")
+    expect first_booking(staff) == ["booked", date(0), date(1)]
+    expect staff.free_from(rival, ann, date(today)) == date(today + 30)
+
+    expect staff.record_work(booking, prepared, date(today - 1)).status() == 204
+    expect staff.record_work(booking, prepared, prepared).body == refused.body
+    expect staff.record_work(booking, prepared, prepared, is_finished: true).status() == 204
+    expect staff.free_from(rival, ann, date(today)) == date(today)
+
+    bos = staff.book_one(engagement, bo, date(today), date(today + 5))
+    expect staff.record_work(bos, date(today), date(today)).text_at("code") == "days_to_come"
+  })
+}
