@@ -54,6 +54,13 @@ fn record_work(partner: Partner, edit tx: Tx, id: Int, days: WorkedDays) {
     days.is_finished or any fields.today returned today { keeps_days_to_come(days, was, today) }
   }
 
+  // Nor does it shorten a wait, which runs from the last day of any booking that isn't canceled.
+  claim before Tx.save<Bookings, sql.Everyone, Booking>(_, _, was, now) {
+    days.is_finished
+      or was.status == :canceled
+      or (now.status != :canceled and now.last_day.day_number() >= was.last_day.day_number())
+  }
+
   // It saves the days that were sent, on the booking that was asked for.
   claim before Tx.save<Bookings, sql.Everyone, Booking>(_, _, was, now) {
     Tx.find<Booking> returned some(was)
