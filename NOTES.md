@@ -12,7 +12,7 @@
 5. Someone who is said to be free can be booked, and the day given for anyone else is the first on which they could start.
 6. A refusal never tells a scheduler who the other client is.
 7. Only partners change engagements, promises and actual work, and only compliance staff change ownership and markets.
-8. A record of work never releases confirmed days that are still to come, unless a partner says that the work has ended or that none was done.
+8. A record of work never shortens a wait, or releases confirmed days that are still to come, unless a partner says that the work has ended or that none was done.
 9. Nobody is booked for a client before compliance has recorded its markets.
 10. Sending a booking again never adds a copy, even if both arrive at once.
 11. A waiver excuses only its person, for its company, on its days, from its engagement's promise.
@@ -46,7 +46,7 @@
 - There's no cap on a person's bookings.
 - A booking's days only change by a move or a record of actual work. The old days aren't kept, so booking them again makes a new booking.
 - A move is judged as a new booking of that person on that engagement would be, even if its days stay the same. Once its body has been read, the refusals come in this order: 404, `not_booked`, `closed`, 400 for days that are past or out of order, `unclassified_client`, `cooling_off`, `already_booked` and `begun`. A move to the same days never gets `begun`, so a move to today can be sent again.
-- A record of actual work replaces all of a booking's days. It needs `is_finished` if the booking is still `booked`, and its last day is today or later, and also after the recorded last day. A 400 or a 404 comes before that refusal.
+- A record of actual work replaces all of a booking's days. It needs no `is_finished` to make the first day later, or on a canceled booking. A 400 or a 404 comes before `days_to_come` or `ends_early`.
 - An opportunity is an open engagement whose last day isn't past, and that nobody is booked on or has worked on. So one that's partly staffed isn't in `closes_off`, even if it needs more people. It's judged on the expected days that it has left, and doesn't block a booking.
 - A check lists what would be closed off for every proposed person, even one who isn't free.
 - A closed engagement takes no checks or bookings. Its bookings and its promise still stand.

@@ -65,7 +65,7 @@ The roles are **a**dmin, **c**ompliance, **p**artner and **s**cheduler. A schedu
 | `POST /engagements/:id/bookings` | p s | The same body. Books the whole team, or is 409 `cooling_off`. For anyone who already has that very booking, the 201 lists it, and no copy is made |
 | `POST /bookings/:id/move` | p s | The new `first_day` and `last_day`, which are judged as a new booking's would be. The 200 has the booking, with the same id. It's 409 `not_booked` if that's worked or canceled, and `already_booked` if it would copy another. Once its first day has come, a scheduler who changes its days gets 409 `begun` |
 | `POST /bookings/:id/cancel` | p s | Cancels a booking before its first day |
-| `PUT /bookings/:id/work` | p | The `first_day` and `last_day` actually worked. If that would release booked days from today on, it's 409 `days_to_come` unless `is_finished` is true. `DELETE` records that no work was done |
+| `PUT /bookings/:id/work` | p | The `first_day` and `last_day` actually worked. To make the last day of a `booked` or `worked` booking earlier, `is_finished` has to be true. Otherwise it's 409 `days_to_come` if that would release booked days from today on, or else `ends_early`. `DELETE` records that no work was done |
 | `POST /engagements/:id/work` | p | `person_id`, `first_day`, `last_day` of past work that had no booking. It's saved once, however often it's sent |
 | `GET /people`, `/engagements`, `/engagements/:id`, `/bookings?engagement_id=&person_id=` | c p s | Shows them |
 | `GET /breaches?since=` | c p | Confirmed work that breaks a promise on or after that day, which is today by default, 100 to a page |
@@ -109,7 +109,7 @@ A proof can't see what a SQL statement does. So these hold for whichever rows th
 - A move changes only that one booking's days, and a refusal writes nothing. Its `cooling_off` has the `team` that a new booking would get.
 - Apart from booking, moving and canceling, it takes a partner to change a booking.
 - A record of actual work that ends after today is refused.
-- Once a booking is found, a record of valid days on it is refused exactly when it would release a booked day from today on, and doesn't say that the work has ended. Otherwise the booking is saved as worked, with the days that were sent.
+- Once a booking is found, a record of valid days on it is refused exactly when it would make the last day of a `booked` or `worked` booking earlier, and doesn't say that the work has ended. So without that, it shortens no wait and releases no day to come. If it's accepted, the booking is saved as worked, with the days that were sent.
 - A change of promise is accepted only if it puts none of the work that was read newly in breach. That this is the whole team's work is only tested.
 - A waiver is withdrawn only if, with just the others left, none of the work that was read for its person is newly in breach.
 - Either of those is refused with a list of breaches only if there would be a new one, and then writes nothing. So that never happens to a wait that doesn't grow, if no scope is sent. That a valid request isn't refused for some other reason is only tested.

@@ -334,6 +334,8 @@ fn Play.record_work(edit self, id: Int) {
   reply = @staff.record_work(id, date(first), date(last), is_finished)
   if is_finished != true and @books.jobs[id - 1].loses_a_day_to(recorded, @today) {
     expect reply.status() == 409 and reply.text_at("code") == "days_to_come"
+  } else if is_finished != true and @books.jobs[id - 1].ends_after(recorded) {
+    expect reply.status() == 409 and reply.text_at("code") == "ends_early"
   } else {
     expect reply.status() == 204
     @books.jobs[id - 1] = recorded

@@ -211,6 +211,10 @@ pub fn Job.loses_a_day_to(self, recorded: Job, today: Int) -> Bool {
   }
 }
 
+pub fn Job.ends_after(self, recorded: Job) -> Bool {
+  @status is :booked | :worked and @last > recorded.last
+}
+
 // Each is the job whose promise is broken, the job that breaks it, and a day on which it does.
 pub fn Books.breaches(self) -> List<(Int, Int, Int)> {
   var found = List<(Int, Int, Int)>()

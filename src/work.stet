@@ -41,9 +41,14 @@ spec fn keeps_days_to_come(days: WorkedDays, booking: Booking, today: Date) -> B
     }
 }
 
-// Whether the booking has confirmed days, today or later, that come after this one.
-fn has_days_to_come(booking: Booking, after: Date, today: Date) -> Bool {
-  booking.status == :booked and booking.last_day >= today and booking.last_day > after
+// The refusal for a record that ends a booking early, and doesn't say that the work has ended.
+fn unconfirmed_end(booking: Booking, today: Date) -> error.Error {
+  ways_out: Literal = "If the work has ended, send is_finished as true. Otherwise enter the days so far as unbooked work."
+  if booking.status == :booked and booking.last_day >= today {
+    error.conflict("That booking has days to come. {ways_out}", code: "days_to_come")
+  } else {
+    error.conflict("That would make the booking's last day earlier. {ways_out}", code: "ends_early")
+  }
 }
 
 // These days replace the booked ones, so with `is_finished` this also ends a booking early.
@@ -82,9 +87,9 @@ fn record_work(partner: Partner, edit tx: Tx, id: Int, days: WorkedDays) {
       or Tx.find<Booking> failed _
       or Tx.find<Booking> returned none
       or any Tx.find<Booking> returned some(booking) {
-        not days.is_finished and booking.status == :booked and any fields.today returned today {
-          booking.last_day.day_number() >= max(today.day_number(), days.last_day.day_number() + 1)
-        }
+        not days.is_finished
+          and booking.status != :canceled
+          and days.last_day.day_number() < booking.last_day.day_number()
       }
   }
 
@@ -92,11 +97,8 @@ fn record_work(partner: Partner, edit tx: Tx, id: Int, days: WorkedDays) {
   today = fields.today()
   check_worked_days(first_day, last_day, today)
   booking = error.found(tx.find<Booking>(partner.bookings(), id))
-  if has_days_to_come(booking, last_day, today) and not is_finished {
-    fail error.conflict(
-      "That booking has days to come. If the work has ended, send is_finished as true. Otherwise enter the days so far as unbooked work.",
-      code: "days_to_come",
-    )
+  if booking.status != :canceled and last_day < booking.last_day and not is_finished {
+    fail unconfirmed_end(booking, today)
   }
 
   tx.save(partner.bookings(), booking, Booking { ..booking, first_day, last_day, status: :worked })

@@ -78,7 +78,7 @@ test "the wait runs from the last day of actual work, whether that's early or la
 
     firm.skip_days(20)
     expect staff.free_from(rival, ann, "2027-03-21") == "2027-04-10"
-    expect staff.record_work(booking, "2027-03-02", "2027-03-03").status() == 204
+    expect staff.record_work(booking, "2027-03-02", "2027-03-03", is_finished: true).status() == 204
     expect staff.free_from(rival, ann, "2027-03-21") == "2027-04-03"
     expect staff.record_work(booking, "2027-03-02", "2027-03-20").status() == 204
     expect staff.free_from(rival, ann, "2027-03-21") == "2027-04-20"
@@ -145,9 +145,13 @@ test "a booking's last day is still to come until that day is over" {
       expect staff.partner.put("/bookings/{bos}/work", body.replace("SAID", said)).status() == 400
     }
 
-    // Ann's is no longer booked, so this is a correction.
-    expect staff.record_work(anns, date(-1), date(-1)).status() == 204
+    // Ann's is no longer booked, so it has no days to come.
+    expect staff.record_work(anns, date(-1), date(-1)).text_at("code") == "ends_early"
     firm.skip_days(1)
+    expect staff.record_work(bos, date(-1), date(-1)).text_at("code") == "ends_early"
+
+    // A canceled booking has no wait to lose.
+    expect staff.partner.delete("/bookings/{bos}/work").status() == 204
     expect staff.record_work(bos, date(-1), date(-1)).status() == 204
   })
 }
