@@ -170,6 +170,18 @@ test "once work has begun, only a partner can move it and its wait" {
   })
 }
 
+test "a partner's move doesn't erase a wait that's owed for today" {
+  with_server(() => {
+    Diary { staff, for_acme, for_bolt, bo, .. } = Diary()
+    booking = staff.book_one(for_acme, bo, date(0), date(1))
+    refused = firm.move(staff.partner, booking, 100, 101)
+    expect conflict(refused) == "begun"
+    expect refused.contains("unbooked work") and refused.contains("release_begun_days")
+    expect is_on(staff, booking, 0, 1)
+    expect staff.free_from(for_bolt, bo, date(1), date(2)) == date(32)
+  })
+}
+
 test "a scheduler can move a booking to today and send that again, but can't then change its days" {
   with_server(() => {
     Diary { staff, booking, .. } = Diary()
