@@ -2,6 +2,7 @@
 import error
 import json { Json }
 import sql
+import time { Date }
 import server/db { Db, Tx }
 import server/http
 import server/verbs { Verbs }
@@ -57,6 +58,12 @@ spec fn is_proposal_for(proposal: Proposal, booking: Booking) -> Bool {
   }
 }
 
+spec fn keeps_begun_days(was: Booking, now: Booking, today: Date) -> Bool {
+  every day in was.first_day.day_number()..=was.last_day.day_number() {
+    day > today.day_number() or now.first_day.day_number() <= day <= now.last_day.day_number()
+  }
+}
+
 fn move_booking(booker: Booker, edit tx: Tx, id: Int, days: NewDays) -> Outcome {
   claim before Tx.find<Booking, sql.Writable<Bookings, sql.Everyone>, Int>(_, _, wanted) {
     wanted == id
@@ -78,6 +85,11 @@ fn move_booking(booker: Booker, edit tx: Tx, id: Int, days: NewDays) -> Outcome 
     booker.viewer.role == :partner
       or now == was
       or any fields.today returned today { today.day_number() < was.first_day.day_number() }
+  }
+
+  // No day that has come is dropped.
+  claim before Tx.save<Bookings, sql.Everyone, Booking>(_, _, was, now) {
+    any fields.today returned today { keeps_begun_days(was, now, today) }
   }
 
   // A move is saved once, and a refusal of any kind writes nothing.
