@@ -1,8 +1,7 @@
 # Notes
 
 ## Open questions
-1. **May a scheduler move a booking whose first day has come?** The ticket for moves makes no exception for it, but rule 3 does. If Ann began at Acme yesterday, moving that booking to next year would free her for a rival today. So a scheduler gets 409 `begun` for any change to such a booking's days, even one that only adds days. They can still book the extra days.
-2. **Should a partner have to confirm such a move?** Today it's accepted, as the ticket says and rule 3 allows. The old days then count as never worked, and their wait goes with them. So any that were worked have to be entered as unbooked work, and nothing reminds the partner of that.
+None.
 
 ## Rules that must always hold
 1. Nobody is booked to serve a competitor of a client while a promise to that client covers them, unless a waiver excuses it. If the promise has a scope, that says who the competitors are.
@@ -22,6 +21,7 @@
 15. Nobody is moved to days that they couldn't be booked for, even if another booking arrives at once.
 16. A request that's refused changes nothing.
 17. A market that compliance adds is never ended by the company's next record, already on file, unless they say that it's temporary.
+18. A move never drops a day that has come, unless a partner says so.
 
 ## Other rules
 - Days are calendar dates, both ends count, and today is the date in UTC.
@@ -45,7 +45,7 @@
 - A booking that's sent again is judged afresh. If it's accepted, someone who has a `booked` booking on that engagement, with exactly those first and last days, keeps it and gets no other. Different days make a new booking, and so do the days of one that's canceled or worked. Copies that are already saved stay, and the reply lists the one with the lowest id.
 - There's no cap on a person's bookings.
 - A booking's days only change by a move or a record of actual work. The old days aren't kept, so booking them again makes a new booking.
-- A move is judged as a new booking of that person on that engagement would be, even if its days stay the same. Once its body has been read, the refusals come in this order: 404, `not_booked`, `closed`, 400 for days that are past or out of order, `unclassified_client`, `cooling_off`, `already_booked` and `begun`. A move to the same days never gets `begun`, so a move to today can be sent again.
+- A move is judged as a new booking of that person on that engagement would be, even if its days stay the same. Once its body has been read, the refusals come in this order: 404, `not_booked`, `closed`, 400 for days that are past or out of order, `unclassified_client`, `cooling_off`, `already_booked` and `begun`. A move to the same days never gets `begun`, so a move to today can be sent again. `release_begun_days` lifts a partner's `begun`, and changes no other answer.
 - A record of actual work replaces all of a booking's days. It needs no `is_finished` to make the first day later, or on a canceled booking. A 400 or a 404 comes before `days_to_come` or `ends_early`.
 - An opportunity is an open engagement whose last day isn't past, and that nobody is booked on or has worked on. So one that's partly staffed isn't in `closes_off`, even if it needs more people. It's judged on the expected days that it has left, and doesn't block a booking.
 - A check lists what would be closed off for every proposed person, even one who isn't free.

@@ -63,7 +63,7 @@ The roles are **a**dmin, **c**ompliance, **p**artner and **s**cheduler. A schedu
 | `DELETE /waivers/:id` | p | Withdraws one, or gets the same 409 as a change of promise |
 | `POST /engagements/:id/check` | c p s | `person_ids`, `first_day`, `last_day`. Says who is free, when the others will be and what would be closed off. It saves nothing |
 | `POST /engagements/:id/bookings` | p s | The same body. Books the whole team, or is 409 `cooling_off`. For anyone who already has that very booking, the 201 lists it, and no copy is made |
-| `POST /bookings/:id/move` | p s | The new `first_day` and `last_day`, which are judged as a new booking's would be. The 200 has the booking, with the same id. It's 409 `not_booked` if that's worked or canceled, and `already_booked` if it would copy another. Once its first day has come, a scheduler who changes its days gets 409 `begun` |
+| `POST /bookings/:id/move` | p s | The new `first_day` and `last_day`, which are judged as a new booking's would be. The 200 has the booking, with the same id. It's 409 `not_booked` if that's worked or canceled, and `already_booked` if it would copy another. Once its first day has come, a scheduler who changes its days gets 409 `begun`, even if they only add some. So does a partner who changes its first day, unless `release_begun_days` is true |
 | `POST /bookings/:id/cancel` | p s | Cancels a booking before its first day |
 | `PUT /bookings/:id/work` | p | The `first_day` and `last_day` actually worked. To make the last day of a `booked` or `worked` booking earlier, `is_finished` has to be true. Otherwise it's 409 `days_to_come` if that would release booked days from today on, or else `ends_early`. `DELETE` records that no work was done |
 | `POST /engagements/:id/work` | p | `person_id`, `first_day`, `last_day` of past work that had no booking. It's saved once, however often it's sent |
@@ -74,7 +74,7 @@ A `scope` is what the contract names, as in `{"market_ids": [1], "rival_ids": [2
 
 A check, a booking or a move is 409 `unclassified_client` until compliance staff have recorded the client's own markets, from the proposed first day or earlier. That doesn't cover everything: past work for a client whose group is in no market still protects nobody, unless its promise has a scope. Only a check of that client's own engagement warns of it, with `client_has_no_market`, and it does so whatever the scope.
 
-A move releases the old days and their wait. So before a partner moves work that has begun, they should enter any days that were worked as unbooked work.
+A move releases the old days and their wait. So before a partner sends `release_begun_days`, they should enter any days that were worked as unbooked work.
 
 A scheduler is never shown the other client, but is given exact days. So `free_from` can fall on the day of a publicly known sale, or on the day that a company leaves a market, from which they might guess who it is. Trying other days and clients can likewise show the effect of a waiver or a scope.
 
@@ -105,7 +105,7 @@ A proof can't see what a SQL statement does. So these hold for whichever rows th
 
 **Later changes**
 - Once a booking is found, canceling it is refused exactly when it has been worked, or is booked and its first day has come. Otherwise only its status is changed.
-- A move is saved only if the booking is `booked`, that person could be booked on that engagement for the new days, and no other such booking was found for exactly those days. A scheduler's move never changes the days of a booking whose first day has come. Once a booking is found, nothing else stops a move, unless a read fails.
+- A move is saved only if the booking is `booked`, that person could be booked on that engagement for the new days, and no other such booking was found for exactly those days. A scheduler's move never changes the days of a booking whose first day has come. Unless a partner sends `release_begun_days`, theirs drops no day that has come. Once a booking is found, nothing else stops a move, unless a read fails.
 - A move changes only that one booking's days, and a refusal writes nothing. Its `cooling_off` has the `team` that a new booking would get.
 - Apart from booking, moving and canceling, it takes a partner to change a booking.
 - A record of actual work that ends after today is refused.

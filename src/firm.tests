@@ -196,8 +196,16 @@ pub fn Firm.book_one(self, engagement: Int, person: Int, first_day: Str, last_da
   book(@scheduler, engagement, [person], first_day, last_day).int_at("bookings.0.id")
 }
 
-pub fn move(by: TestClient, booking: Int, first: Int, last: Int) -> Reply {
-  by.post("/bookings/{booking}/move", days(date(first), date(last)).finish())
+pub fn move(
+  by: TestClient,
+  booking: Int,
+  first: Int,
+  last: Int,
+  release_begun_days: Bool? = none,
+) -> Reply {
+  var body = days(date(first), date(last))
+  if release_begun_days is some(said) { body = body.put("release_begun_days", said) }
+  by.post("/bookings/{booking}/move", body.finish())
 }
 
 pub fn Firm.record_work(

@@ -305,8 +305,9 @@ fn Play.move(edit self, id: Int) {
 
   is_partner = @rng.below(2) == 0
   by = if is_partner { @staff.partner } else { @staff.scheduler }
-  reply = firm.move(by, id, moved.first, moved.last)
-  if @books.move_refusal(id, moved, is_partner, @today) is some(code) {
+  releases = @flag()
+  reply = firm.move(by, id, moved.first, moved.last, releases)
+  if @books.move_refusal(id, moved, is_partner, releases == true, @today) is some(code) {
     expect reply.status() == 409 and reply.text_at("code") == code
     if code == "cooling_off" { @expect_cooling_off(reply, [moved], is_partner) }
   } else {

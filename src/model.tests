@@ -185,7 +185,14 @@ pub fn Books.is_classified(self, job: Job) -> Bool {
 }
 
 // The code with which a move of job `id` to these days is refused.
-pub fn Books.move_refusal(self, id: Int, moved: Job, is_partner: Bool, today: Int) -> Text? {
+pub fn Books.move_refusal(
+  self,
+  id: Int,
+  moved: Job,
+  is_partner: Bool,
+  releases: Bool,
+  today: Int,
+) -> Text? {
   job = @jobs[id - 1]
   if job.status != :booked { return "not_booked" }
   if not @engagements[job.engagement - 1].is_open { return "closed" }
@@ -196,6 +203,7 @@ pub fn Books.move_refusal(self, id: Int, moved: Job, is_partner: Bool, today: In
   if not rest.allows(moved) { return "cooling_off" }
   if rest.jobs.has(moved) { return "already_booked" }
   if job.first <= today and moved != job and not is_partner { return "begun" }
+  if job.first <= today and moved.first != job.first and not releases { return "begun" }
   none
 }
 

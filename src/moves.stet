@@ -17,7 +17,7 @@ pub fn add_routes(edit router: http.Router<Text>) {
   router.change("POST /bookings/:id/move", move_booking)
 }
 
-data NewDays is Json { first_day: Day, last_day: Day }
+data NewDays is Json { first_day: Day, last_day: Day, release_begun_days: Bool = false }
 
 type Outcome = moved(Booking) | refused(Refusal)
 
@@ -87,9 +87,10 @@ fn move_booking(booker: Booker, edit tx: Tx, id: Int, days: NewDays) -> Outcome 
       or any fields.today returned today { today.day_number() < was.first_day.day_number() }
   }
 
-  // No day that has come is dropped.
+  // No day that has come is dropped, unless a partner says so.
   claim before Tx.save<Bookings, sql.Everyone, Booking>(_, _, was, now) {
-    any fields.today returned today { keeps_begun_days(was, now, today) }
+    (booker.viewer.role == :partner and days.release_begun_days)
+      or any fields.today returned today { keeps_begun_days(was, now, today) }
   }
 
   // A move is saved once, and a refusal of any kind writes nothing.
@@ -122,9 +123,14 @@ fn move_booking(booker: Booker, edit tx: Tx, id: Int, days: NewDays) -> Outcome 
       or any Tx.find<Booking> returned some(booking) {
         booking.status != :booked
           or has_copy(_, _, on_days(booking, days)) returned true
-          or (booker.viewer.role != :partner
-            and on_days(booking, days) != booking
-            and any fields.today returned today { has_begun(booking, today) })
+          or any fields.today returned today {
+            has_begun(booking, today)
+              and if booker.viewer.role == :partner {
+                days.first_day != booking.first_day and not days.release_begun_days
+              } else {
+                on_days(booking, days) != booking
+              }
+          }
       }
   }
 
@@ -134,7 +140,7 @@ fn move_booking(booker: Booker, edit tx: Tx, id: Int, days: NewDays) -> Outcome 
   }
 
   // The old days can stay in the schedule, since no promise keeps anyone from its own client.
-  NewDays { first_day, last_day } = days
+  NewDays { first_day, last_day, release_begun_days } = days
   team = Team { person_ids: [booking.person_id], first_day, last_day }
   today = fields.today()
   proposal = teams.propose(edit tx, booker.viewer, booking.engagement_id, team, today)
@@ -146,8 +152,17 @@ fn move_booking(booker: Booker, edit tx: Tx, id: Int, days: NewDays) -> Outcome 
   }
 
   // A wait may already be owed for the old days, and it would go with them.
-  if booking.may_have_begun(today) and moved != booking and booker.viewer.role != :partner {
-    fail error.conflict("That work has begun, so only a partner can move it.", code: "begun")
+  if booking.may_have_begun(today) and moved != booking {
+    if booker.viewer.role != :partner {
+      fail error.conflict("That work has begun, so only a partner can move it.", code: "begun")
+    }
+
+    if first_day != booking.first_day and not release_begun_days {
+      fail error.conflict(
+        "That work has begun. First enter any worked days as unbooked work, and then send release_begun_days as true.",
+        code: "begun",
+      )
+    }
   }
 
   tx.save(booker.bookings(), booking, moved)

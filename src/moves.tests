@@ -145,32 +145,34 @@ test "a move needs valid days, the right caller, an open engagement and a classi
 test "of several reasons to refuse a move, the first in order is given" {
   with_server(() => {
     Diary { staff, acme, bolt, for_acme, ann, .. } = Diary()
+    (by, releases) = ([staff.scheduler, staff.partner][each(0, 1)], each(false, true))
     begun = staff.book_one(for_acme, ann, date(0), date(0))
-    expect conflict(firm.move(staff.scheduler, begun, 10, 11)) == "already_booked"
+    expect conflict(firm.move(by, begun, 10, 11, releases)) == "already_booked"
     _ = staff.has_served(ann, bolt)
-    expect conflict(firm.move(staff.scheduler, begun, 10, 11)) == "cooling_off"
+    expect conflict(firm.move(by, begun, 10, 11, releases)) == "cooling_off"
     _ = staff.compliance.delete("/companies/{acme}/markets/2000-01-01")
-    expect conflict(firm.move(staff.scheduler, begun, 10, 11)) == "unclassified_client"
+    expect conflict(firm.move(by, begun, 10, 11, releases)) == "unclassified_client"
     _ = staff.partner.patch("/engagements/{for_acme}", `{"is_open":false}`)
-    expect conflict(firm.move(staff.scheduler, begun, 10, 11)) == "closed"
+    expect conflict(firm.move(by, begun, 10, 11, releases)) == "closed"
     _ = staff.record_work(begun, date(0), date(0))
-    expect conflict(firm.move(staff.scheduler, begun, 10, 11)) == "not_booked"
+    expect conflict(firm.move(by, begun, 10, 11, releases)) == "not_booked"
   })
 }
 
-test "once work has begun, only a partner can move it and its wait" {
+test "once work has begun, only a partner who says so can move it and its wait" {
   with_server(() => {
     Diary { staff, for_bolt, ann, booking, .. } = Diary()
     firm.skip_days(each(10, 11, 12))
     expect conflict(firm.move(staff.scheduler, booking, 100, 101)) == "begun"
+    expect conflict(firm.move(staff.partner, booking, 100, 101)) == "begun"
     expect staff.free_from(for_bolt, ann, date(20)) == date(42)
 
-    expect firm.move(staff.partner, booking, 100, 101).status() == 200
+    expect firm.move(staff.partner, booking, 100, 101, release_begun_days: true).status() == 200
     expect staff.free_from(for_bolt, ann, date(20)) == date(20)
   })
 }
 
-test "a partner's move doesn't erase a wait that's owed for today" {
+test "a partner's move doesn't erase a wait that's owed for today, unless they say so" {
   with_server(() => {
     Diary { staff, for_acme, for_bolt, bo, .. } = Diary()
     booking = staff.book_one(for_acme, bo, date(0), date(1))
@@ -179,6 +181,16 @@ test "a partner's move doesn't erase a wait that's owed for today" {
     expect refused.contains("unbooked work") and refused.contains("release_begun_days")
     expect is_on(staff, booking, 0, 1)
     expect staff.free_from(for_bolt, bo, date(1), date(2)) == date(32)
+    expect firm.move(staff.partner, booking, 1, 1, release_begun_days: false).body == refused.body
+
+    for (first, last) in [(100, 101), (0, 3)] {
+      reply = firm.move(staff.scheduler, booking, first, last, release_begun_days: true)
+      expect conflict(reply) == "begun"
+    }
+
+    expect firm.move(staff.partner, booking, 0, 3).status() == 200
+    expect firm.move(staff.partner, booking, 100, 101, release_begun_days: true).status() == 200
+    expect staff.free_from(for_bolt, bo, date(1), date(2)) == date(1)
   })
 }
 
