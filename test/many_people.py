@@ -1,0 +1,36 @@
+#!/usr/bin/env python3
+"""A firm has so many people that one request couldn't search them all for breaches."""
+import os
+import subprocess
+import sys
+import time
+
+sys.dont_write_bytecode = True
+from support.firms import large_firm
+from support.service import ok, running, token_for
+
+# Narrow scopes clear the firm's own breaches. Then its first and last people each serve two rivals.
+TWO_BREACHES = """
+update engagement set rival_ids = array[client_id % 20000 + 30001];
+insert into engagement (client_id, title, first_day, last_day, waiting_days) values
+  (30002, 'Rival', current_date + 1000, current_date + 1000, 30),
+  (30202, 'Rival', current_date + 1001, current_date + 1001, null);
+insert into booking (engagement_id, person_id, first_day, last_day, status)
+  select id, unnest(array[1, 15000]), first_day, last_day, 'booked' from engagement where title = 'Rival';
+analyze engagement, booking
+"""
+
+port = int(os.environ["PORT"])
+
+with running(port):
+    for statements in [large_firm(people=15000), TWO_BREACHES]:
+        subprocess.run(["psql", os.environ["DATABASE_URL"], "-q", "-c", statements], check=True)
+    compliance = token_for(port, "compliance")
+
+    found, page = [], {"next": ""}
+    while "next" in page:
+        began, path = time.monotonic(), f"/breaches?after={page['next']}"
+        page = ok(port, compliance, "GET", path)
+        print(f"{time.monotonic() - began:6.2f} s  {path}", flush=True)
+        found += page["items"]
+    assert [breach["person_id"] for breach in found] == [1, 15000], found
