@@ -1,4 +1,5 @@
 import keys
+import random
 import server/scenarios { Reply }
 import ./firm { Airlines, Firm, date, with_server }
 
@@ -93,6 +94,42 @@ test "pages list each breach once, 100 at a time, however they're spread over pe
     reversed = expected.map(((person, one, other)) => (person, other, one)).sorted()
     expect pairs_in(staff.set_promise(later, 0), "breaches") == reversed[..100]
   })
+}
+
+test "however long the search takes, following next reaches each breach once, in order" {
+  set_time_limit(120s)
+
+  // Unless a page fills, either delay makes the whole search outlast a request.
+  (delay, drawn) = (each(200ms, 1s), each(0, 3, 40))
+  firm.with_saved_rows(
+    ["insert into person (name) select n from generate_series(1, 1000) n"],
+    () => {
+      Airlines { staff, acme, bolt, .. } = Airlines()
+      engagements = [staff.add_engagement(acme, 30), staff.add_engagement(bolt, 30)]
+
+      // Those at either end of a read are the likeliest to be skipped or repeated.
+      var rng = random.new(drawn), expected = List<(Int, Int, Int)>()
+      people =
+        List.filled_by(drawn, _ => max(1, rng.below(21) * people_per_read + rng.below(4) - 1))
+      for person in Set.of(people) {
+        ids = engagements.map(id => staff.add_work(id, person, date(0), date(0)).int_at("id"))
+        expected += [(person, ids[0], ids[1]), (person, ids[1], ids[0])]
+      }
+
+      scenarios.set_peer("sql", :slow(delay))
+      var found = List<(Int, Int, Int)>(), after = ""
+      loop {
+        page = staff.compliance.get("/breaches?after={after}")
+        expect page.status() == 200
+        found += pairs_in(page, "items")
+        if not page.body.contains("next") { break }
+        expect page.text_at("next") != after
+        after = page.text_at("next")
+      }
+
+      expect found == expected.sorted()
+    },
+  )
 }
 
 // Returns the person and the id of each booking. They all begin on one day, and end on different

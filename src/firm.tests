@@ -2,6 +2,7 @@
 // clock. The clock starts on 2027-03-01.
 import json
 import keys { FakeKeys }
+import sql
 import time { Date }
 import server/db { Schema }
 import server/scenarios { Reply, TestClient, as_user }
@@ -17,6 +18,10 @@ pub fn fake_keys() -> FakeKeys {
 }
 
 pub fn with_server(scene: fn()) { test_db.run(main.main, database.Migrations.steps, scene) }
+
+pub fn with_saved_rows(inserts: [Sql], scene: fn()) {
+  test_db.run(main.main, database.Migrations.steps, inserts: inserts, scene)
+}
 
 // Day 0 is the day on which the scene starts.
 pub fn date(day: Int) -> Text {

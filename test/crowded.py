@@ -30,6 +30,17 @@ insert into booking (engagement_id, person_id, first_day, last_day, status)
 analyze engagement, booking
 """
 
+# Each of a dozen more people takes seconds to search, and all of them would outlast a request.
+COLLEAGUES = """
+insert into person (name) select n from generate_series(3, 14) n;
+insert into engagement (client_id, title, first_day, last_day, waiting_days)
+  select client_id, title, first_day, last_day, waiting_days from engagement order by id;
+insert into booking (engagement_id, person_id, first_day, last_day, status)
+  select id, n % 12 + 3, first_day, last_day, 'booked'
+  from engagement, generate_series(1, 150000) n where id > 2;
+analyze engagement, booking
+"""
+
 port = int(os.environ["PORT"])
 
 
@@ -63,8 +74,12 @@ with running(port):
     status, refusal = call(port, partner, "PUT", "/engagements/2/promise", {"waiting_days": 30})
     assert status == 409 and len(refusal["breaches"]) == 100, (status, refusal)
 
-    # These are all the routes that read a schedule. Without the sale, none has a breach to stop at.
+    # Without the sale, there's no breach to stop at.
     ok(port, compliance, "DELETE", "/companies/3/owners/2000-01-01")
+    subprocess.run(["psql", os.environ["DATABASE_URL"], "-q", "-c", COLLEAGUES], check=True)
+    assert ok(port, compliance, "GET", "/breaches?after=3.0.0")["items"] == []
+
+    # These are all the routes that read a schedule.
     day = str(datetime.date.today() + datetime.timedelta(days=500))
     team = {"person_ids": [1, 2], "first_day": day, "last_day": day}
     waiver = {"person_id": 1, "company_id": 2, "first_day": "2000-01-01", "last_day": day, "agreed_by": "Gil"}
