@@ -22,6 +22,7 @@ None.
 16. A request that's refused changes nothing.
 17. A market that compliance adds is never ended by the company's next record, already on file, unless they say that it's temporary.
 18. A move never drops a day that has come, unless a partner says so.
+19. However many people there are, following `next` reaches every breach once, in order of person, promised booking and breaking booking.
 
 ## Other rules
 - Days are calendar dates, both ends count, and today is the date in UTC.

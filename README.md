@@ -68,7 +68,7 @@ The roles are **a**dmin, **c**ompliance, **p**artner and **s**cheduler. A schedu
 | `PUT /bookings/:id/work` | p | The `first_day` and `last_day` actually worked. To make the last day of a `booked` or `worked` booking earlier, `is_finished` has to be true. Otherwise it's 409 `days_to_come` if that would release booked days from today on, or else `ends_early`. `DELETE` records that no work was done |
 | `POST /engagements/:id/work` | p | `person_id`, `first_day`, `last_day` of past work that had no booking. It's saved once, however often it's sent |
 | `GET /people`, `/engagements`, `/engagements/:id`, `/bookings?engagement_id=&person_id=` | c p s | Shows them |
-| `GET /breaches?since=` | c p | Confirmed work that breaks a promise on or after that day, which is today by default, 100 to a page |
+| `GET /breaches?since=` | c p | Confirmed work that breaks a promise on or after that day, which is today by default, up to 100 to a page |
 
 A `scope` is what the contract names, as in `{"market_ids": [1], "rival_ids": [2, 3]}`. The promise then covers the groups that are in those markets or include those companies, apart from the client's own. With a null scope, it covers whoever competes with the client. Both lists have to be sent, and one may be empty. Partners and compliance staff see `scope` on each engagement, and a scheduler gets no such field.
 
@@ -78,7 +78,9 @@ A move releases the old days and their wait. So before a partner sends `release_
 
 A scheduler is never shown the other client, but is given exact days. So `free_from` can fall on the day of a publicly known sale, or on the day that a company leaves a market, from which they might guess who it is. Trying other days and clients can likewise show the effect of a waiver or a scope.
 
-A list has `items`, and `next` if there may be more. Pass that as `?after=` for the following page. A write that's repeated with the same `Idempotency-Key` header is done once. `GET /healthz` needs no token.
+A list has `items`, and `next` if there may be more. Pass that as `?after=` for the following page. A long search for breaches ends its page early, after about three seconds, so a page may be short or even empty and still have a `next`. The search is only complete once a page has no `next`.
+
+A write that's repeated with the same `Idempotency-Key` header is done once. `GET /healthz` needs no token.
 
 ## What's proved, and what's tested
 A proof can't see what a SQL statement does. So these hold for whichever rows the database returned and whichever day was taken as today, and they stop short of the statements and the JSON. They cover the calls that return, and don't rule out a panic, which gets 500 and saves nothing.

@@ -189,16 +189,29 @@ type BreachPage is Json { items: List<Breach>, next: Place? }
 
 const people_per_read = 50
 
-// Every page but the last is full.
+// How long a page goes on to further reads, and how long it goes on through one read's people. Each
+// has its own clock, so that a slow read isn't thrown away. Both leave most of a request's 30 s for
+// the read and the person that are under way.
+const patience = 3s
+
+fn ended_after(person_id: Int, take items: List<Breach>) -> BreachPage {
+  proved require items.size <= max_listed
+
+  BreachPage { items, next: Place { ..start, person_id: person_id + 1 } }
+}
+
 fn list_breaches(insider: Insider, edit tx: Tx, wanted: Wanted) -> BreachPage {
   (since, after) = (wanted.since else fields.today(), wanted.after else start)
   var items = List<Breach>(), first_id = after.person_id, turn = Turn()
+  began = Clock.monotonic()
   loop {
     ids = tx.all<Int>(
       "select id from {insider.people()} where id >= {first_id} order by id limit {people_per_read}"
     )
     last_id = ids.last() else return BreachPage { items, next: none }
-    for member in facts.schedules(edit tx, ids, since) {
+    members = facts.schedules(edit tx, ids, since)
+    read_at = Clock.monotonic()
+    for member in members {
       items += breaches_after(
         edit tx,
         edit turn,
@@ -210,8 +223,11 @@ fn list_breaches(insider: Insider, edit tx: Tx, wanted: Wanted) -> BreachPage {
       if items.size == max_listed {
         return BreachPage { next: items[max_listed - 1].place(), items }
       }
+
+      if Clock.monotonic() - read_at > patience { return ended_after(member.person_id, items) }
     }
 
+    if Clock.monotonic() - began > patience { return ended_after(last_id, items) }
     first_id = last_id + 1
   }
 }

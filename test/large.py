@@ -8,7 +8,7 @@ import time
 
 sys.dont_write_bytecode = True
 from support.firms import large_firm
-from support.service import call, running, token_for
+from support.service import all_breaches, call, running, token_for
 
 # Every engagement that's still to matter gets the largest scope, and each booking gets a waiver.
 CONTRACTS = """
@@ -65,8 +65,9 @@ with running(port):
     timed("a promise over 200", 204, partner, "PUT", f"{path}/promise", {"waiting_days": 36499})
     assert timed("breaches", 200, compliance, "GET", "/breaches")["items"]
     assert timed("past breaches", 200, compliance, "GET", "/breaches?since=0001-01-01")["items"]
-    none_left = f"/breaches?since={in_days(800)['last_day']}"
-    assert timed("a search with no breaches", 200, compliance, "GET", none_left) == {"items": []}
+    none_left = in_days(800)["last_day"]
+    timed("a search with no breaches", 200, compliance, "GET", f"/breaches?since={none_left}")
+    assert all_breaches(port, compliance, since=none_left) == []
     for path in ["/engagements", "/bookings?person_id=7", "/companies?name=4999"]:
         timed(path, 200, partner, "GET", path)
 

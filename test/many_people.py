@@ -7,7 +7,7 @@ import time
 
 sys.dont_write_bytecode = True
 from support.firms import large_firm
-from support.service import ok, running, token_for
+from support.service import all_breaches, running, token_for
 
 # Narrow scopes clear the firm's own breaches. Then its first and last people each serve two rivals.
 TWO_BREACHES = """
@@ -27,10 +27,7 @@ with running(port):
         subprocess.run(["psql", os.environ["DATABASE_URL"], "-q", "-c", statements], check=True)
     compliance = token_for(port, "compliance")
 
-    found, page = [], {"next": ""}
-    while "next" in page:
-        began, path = time.monotonic(), f"/breaches?after={page['next']}"
-        page = ok(port, compliance, "GET", path)
-        print(f"{time.monotonic() - began:6.2f} s  {path}", flush=True)
-        found += page["items"]
+    began = time.monotonic()
+    found = all_breaches(port, compliance)
+    print(f"{time.monotonic() - began:6.2f} s  every page of breaches")
     assert [breach["person_id"] for breach in found] == [1, 15000], found

@@ -32,6 +32,15 @@ def ok(port, token, method, path, body=None):
     return reply
 
 
+def all_breaches(port, token, since=""):
+    """Follows `next` to the last page."""
+    found, page = [], {"next": ""}
+    while "next" in page:
+        page = ok(port, token, "GET", f"/breaches?since={since}&after={page['next']}")
+        found += page["items"]
+    return found
+
+
 def token_for(port, role):
     account = ok(port, ADMIN_TOKEN, "POST", "/accounts", {"name": role, "role": role})
     return ok(port, ADMIN_TOKEN, "POST", f"/accounts/{account['id']}/token")["token"]
