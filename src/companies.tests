@@ -1,5 +1,11 @@
+import json
 import keys
-import server/scenarios
+import sql
+import server/db { Schema }
+import server/scenarios { Reply }
+import server/test_db
+import ./database
+import ./main
 import ./firm { Firm, with_server }
 
 with scenarios
@@ -25,5 +31,58 @@ test "a company is found by part of its name" {
     found = staff.partner.get("/companies?name=BANK")
     expect found.int_at("items.size") == 1 and found.int_at("items.0.id") == id
     expect staff.partner.get("/companies?name=%25").int_at("items.size") == 0
+  })
+}
+
+fn is_taken(reply: Reply) -> Bool {
+  reply.status() == 409 and reply.text_at("code") == "name_taken"
+}
+
+fn search_for(staff: Firm, part: Str) -> List<Named> {
+  found = staff.partner.get("/companies?name={part.percent_encode()}&limit=100")
+  json.decode<List<Named>>(found.json_at("items"))
+}
+
+test "Turkish names that differ only in case are the same name" {
+  with_server(() => {
+    staff = Firm()
+    for (path, saved, again) in [
+      ("/markets", "Havacılık", "HAVACILIK"),
+      ("/markets", "İpek", "ipek"),
+      ("/companies", "Türk Hava Yolları", "TÜRK HAVA YOLLARI"),
+    ] {
+      expect staff.compliance.post(path, firm.named(saved)).status() == 201
+      expect is_taken(staff.compliance.post(path, firm.named(again)))
+    }
+
+    _ = staff.add_company("Turk Hava Yolları")
+    expect search_for(staff, "YOLLARI").map(found => found.name)
+      == ["Türk Hava Yolları", "Turk Hava Yolları"]
+  })
+}
+
+const saved_twice: Sql = """
+  insert into company (name, name_key) values
+    ('Türk Hava Yolları', 'türk hava yolları'), ('TÜRK HAVA YOLLARI', 'türk hava yollari');
+  insert into market (name, name_key) values
+    ('Havacılık', 'havacılık'), ('İpek', 'i\u{307}pek'), ('ipek', 'ipek'), ('ıpek', 'ıpek')
+  """
+
+test "names from an older build stay as typed, even those that now match, and are found" {
+  // That build's last migration was create_waiver.
+  test_db.run(main.main, database.Migrations.steps[..11], inserts: [saved_twice], () => {
+    staff = Firm()
+    expect search_for(staff, "yolları")
+      == [Named { id: 1, name: "Türk Hava Yolları" }, Named { id: 2, name: "TÜRK HAVA YOLLARI" }]
+    for name in ["Türk Hava Yolları", "TÜRK HAVA YOLLARI", "TÜRK HAVA YOLLARİ"] {
+      expect is_taken(staff.compliance.post("/companies", firm.named(name)))
+    }
+
+    for name in ["HAVACILIK", "IPEK"] {
+      expect is_taken(staff.compliance.post("/markets", firm.named(name)))
+    }
+
+    markets = json.decode<List<Named>>(staff.partner.get("/markets").json_at("items"))
+    expect markets.map(market => market.name) == ["Havacılık", "İpek", "ipek", "ıpek"]
   })
 }

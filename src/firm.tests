@@ -59,7 +59,7 @@ pub fn Firm.new() -> Firm {
   }
 }
 
-fn named(name: Str) -> Text { json.object().put("name", name).finish() }
+pub fn named(name: Str) -> Text { json.object().put("name", name).finish() }
 
 pub fn Firm.add_company(self, name: Str) -> Int {
   @compliance.post("/companies", named(name)).int_at("id")
