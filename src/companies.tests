@@ -1,6 +1,8 @@
 import json
 import keys
+import random
 import sql
+import tasks
 import server/db { Schema }
 import server/scenarios { Reply }
 import server/test_db
@@ -58,6 +60,50 @@ test "Turkish names that differ only in case are the same name" {
     _ = staff.add_company("Turk Hava Yolları")
     expect search_for(staff, "YOLLARI").map(found => found.name)
       == ["Türk Hava Yolları", "Turk Hava Yolları"]
+  })
+}
+
+// Each row has the ways to type one letter, which no other row's is the same as.
+const letters: List<List<Text>> = [
+  ["i", "I", "ı", "İ", "I\u{307}", "i\u{307}"],
+  ["î", "Î", "i\u{302}", "ı\u{302}", "İ\u{302}"],
+  ["ị", "Ị", "ı\u{323}", "İ\u{323}"],
+  ["z", "Z"],
+  ["ż", "Ż", "z\u{307}"],
+  ["σ", "ς", "Σ"],
+]
+
+fn spell(edit rng: random.Rng, word: [u8]) -> Text {
+  word.map(letter => copy letters[letter][rng.below(letters[letter].size)]).join("")
+}
+
+test "names match, and are found, exactly when they have the same letters" {
+  var rng = random.new(each(0..3))
+  with_server(() => {
+    staff = Firm()
+    var saved = List<(List<u8>, Text)>()
+    for _ in 0..60 {
+      word = List.filled_by(1 + rng.below(2), _ => u8(rng.below(letters.size)))
+      (name, is_new) = (spell(edit rng, word), saved.all(other => other.0 != word))
+      for path in ["/companies", "/markets"] {
+        reply = staff.compliance.post(path, firm.named(name))
+        expect if is_new { reply.status() == 201 } else { is_taken(reply) }
+      }
+
+      if is_new { saved.push((word, name)) }
+      expect search_for(staff, spell(edit rng, word)).map(found => found.name)
+        == saved.filter(other => other.0.contains(word)).map(other => other.1)
+    }
+  })
+}
+
+test "of several spellings that arrive at once, just one is saved" {
+  path = each("/companies", "/markets")
+  with_server(() => {
+    staff = Firm()
+    names = ["Işık", "IŞIK", "işik", "Işık"]
+    replies = tasks.map_index(names.size, at => staff.compliance.post(path, firm.named(names[at])))
+    expect replies.count(reply => reply.status() == 201) == 1 and replies.count(is_taken) == 3
   })
 }
 
