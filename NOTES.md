@@ -39,7 +39,7 @@ None.
 - An acquisition, a change of market or a record of actual work is never refused for putting confirmed work in breach, and cancels nothing. The breach is listed for partners and compliance staff to settle. Nobody is alerted, and one whose days are already past only shows if they ask with an earlier `since`.
 - A company has one owner at a time, and can never come to own itself. Before its first records, it's independent and in no market. Records may be dated in the past or the future.
 - A markets record *adds* each market that the company's own records didn't yet put it in on that day, counting one that it replaces. Only the very next record has to have those too, and a 400 or a 404 comes before `later_record`. Dropping a market, deleting a record and recording an owner are never refused for a later record. `is_temporary` isn't saved.
-- Two companies, or two markets, can't have names that differ only in case or in spaces at the ends. Spaces inside a name count, and so do invisible characters.
+- Two companies, or two markets, can't have names that differ only in case or in spaces at the ends. There, and in the search for a company, i, I, ı and İ are one letter. Other accents count, and so do spaces inside a name and invisible characters. Names that are already saved stay as typed, even two that match.
 - A check or a booking starts today or later, and needn't keep to the engagement's expected days. Actual work ends today or earlier.
 - A check or a booking needs a markets record of the client's own, dated on or before the proposed first day. An empty list counts, and a record of its owner or of a subsidiary doesn't. That refusal comes after 400, 404 and `closed`, and before `cooling_off`. Engagements, records of work and `closes_off` need no such record, and deleting one cancels nothing.
 - "Free" is only about promises. A person may have overlapping bookings, since this isn't their calendar.

@@ -9,7 +9,7 @@ Postgres 14 or later has to be installed. This builds the service, and runs it o
     stet build
     kit/bin/with-database tmp/main &
 
-In production, set `DATABASE_URL` and `ADMIN_TOKEN`, and run the program itself. It listens on `HOST` and `PORT` (127.0.0.1:8080), and `HOSTS` lists the names that it answers to. Any number of copies can share a database. A build from before scopes would ignore them, so stop those when you upgrade. They won't start on that database again.
+In production, create a database with the encoding UTF8, set `DATABASE_URL` and `ADMIN_TOKEN`, and run the program itself. It listens on `HOST` and `PORT` (127.0.0.1:8080), and `HOSTS` lists the names that it answers to. Any number of copies can share a database. A build from before scopes would ignore them, so stop those when you upgrade. They won't start on that database again.
 
 Once it's ready, this sets up two airlines, books Ann for one, and tries to book her for the other. It needs curl and jq.
 

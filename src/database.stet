@@ -111,5 +111,41 @@ pub Migrations is db.Schema {
         create index waiver_by_person on waiver (person_id, last_day)
         """,
     ),
+    // A name_key is in lower case, where İ is an i and then a dot above, U+0307. This makes both
+    // that and ı a plain i. Any accents below the letter come before its dot, and are kept.
+    db.step(
+      "create_fold_i",
+      """
+        create function fold_i(name_key text) returns text language sql immutable parallel safe
+        return case
+          when strpos(name_key, 'ı') = 0 and strpos(name_key, U&'\\0307') = 0 then name_key
+          else normalize(
+            regexp_replace(
+              replace(normalize(name_key, nfd), 'ı', 'i'), '(i[\\u0316-\\u0333]*)\\u0307+', '\\1', 'g'),
+            nfc)
+          end
+        """,
+    ),
+    // A twin was saved before names were compared by fold_i, and now matches an older row.
+    db.step(
+      "fold_company_names",
+      """
+        alter table company add column is_twin boolean not null default false;
+        update company set is_twin = true
+          from (select id, min(id) over (partition by fold_i(name_key)) as first_id from company) named
+          where named.id = company.id and named.id > named.first_id;
+        create unique index company_by_name on company (fold_i(name_key)) where not is_twin
+        """,
+    ),
+    db.step(
+      "fold_market_names",
+      """
+        alter table market add column is_twin boolean not null default false;
+        update market set is_twin = true
+          from (select id, min(id) over (partition by fold_i(name_key)) as first_id from market) named
+          where named.id = market.id and named.id > named.first_id;
+        create unique index market_by_name on market (fold_i(name_key)) where not is_twin
+        """,
+    ),
   ]
 }
