@@ -16,3 +16,37 @@ test "an error gives its field, and then the problem" {
       == "scope: has to name a market or a rival"
   })
 }
+
+test "however a field is found to be wrong, its error names it once" {
+  with_server(() => {
+    Airlines { staff, acme, ann, .. } = Airlines()
+    id = staff.add_engagement(acme, 30)
+    booking = staff.book_one(id, ann, date(5), date(5))
+    for reply in [
+      firm.check(staff.partner, id, [ann], date(1), date(0)),
+      firm.check(staff.partner, id, [ann, ann], date(0), date(0)),
+      firm.check(staff.partner, id, [], date(0), date(0)),
+      firm.check(staff.partner, id, [ann], "soon", date(0)),
+      firm.move(staff.partner, booking, -1, 0),
+      staff.record_work(booking, date(0), date(1)),
+      staff.add_work(id, 99, date(0), date(0)),
+      staff.waive(id, ann, 99, 0, 0),
+      staff.set_owner(acme, date(0), 99),
+      staff.set_markets(acme, date(0), [99]),
+      staff.set_promise(id, -1),
+      staff.set_promise(id, 30, firm.scope_of(markets: [99])),
+      staff.set_promise(id, 30, firm.scope_of(rivals: [99])),
+      staff.set_promise(id, 30, firm.scope_of(rivals: [acme])),
+      staff.partner.put("/engagements/{id}/promise", `{}`),
+      staff.partner.patch("/engagements/{id}", `{"scheduler_id":99}`),
+      staff.partner.patch("/engagements/{id}", `{"title":""}`),
+      staff.partner.post("/people", `{}`),
+      staff.partner.get("/people?limit=0"),
+      staff.partner.get("/breaches?after=x"),
+      staff.partner.get("/breaches?since=x"),
+    ] {
+      (field, message) = (reply.text_at("field"), reply.text_at("error"))
+      expect message.starts_with("{field}: ") and message.count(field) == 1
+    }
+  })
+}
