@@ -22,8 +22,9 @@ pub type Paging = owned.Wanted<100>
 // Postgres has no year 0.
 pub type Day = Date where it.year >= 1
 
+// The reply puts the field's name before the problem.
 pub fn invalid(field: Literal, problem: Literal) -> error.Error {
-  error.with_field(error.bad_request("{field} {problem}"), field)
+  error.with_field(error.bad_request("{problem}"), field)
 }
 
 // In UTC, so that every copy of the server agrees.
