@@ -112,6 +112,7 @@ A proof can't see what a SQL statement does. So these hold for whichever rows th
 - Apart from booking, moving and canceling, it takes a partner to change a booking.
 - A record of actual work that ends after today is refused.
 - Once a booking is found, a record of valid days on it is refused exactly when it would make the last day of a `booked` or `worked` booking earlier, and doesn't say that the work has ended. So without that, it shortens no wait and releases no day to come. If it's accepted, the booking is saved as worked, with the days that were sent.
+- A markets record is saved only if it has `is_temporary`, or the next record that was read has every market that it adds. It gets `later_record` only if neither is so, and then writes nothing. No other route saves one. That the right two records are read, and that a valid one isn't refused for some other reason, is only tested.
 - A change of promise is accepted only if it puts none of the work that was read newly in breach. That this is the whole team's work is only tested.
 - A waiver is withdrawn only if, with just the others left, none of the work that was read for its person is newly in breach.
 - Either of those is refused with a list of breaches only if there would be a new one, and then writes nothing. So that never happens to a wait that doesn't grow, if no scope is sent. That a valid request isn't refused for some other reason is only tested.
@@ -126,10 +127,16 @@ These are only tested:
 - Reading the right records, bookings, scopes, waivers and opportunities, and handing the records of owners and markets to the rules unchanged.
 - Saving the promise that was judged, withdrawing the right waiver, and refusing a loop of owners, or a scope or a waiver that isn't valid.
 - Finding the booking, work or waiver that's already saved, when a request is sent again or a move would make a copy.
-- The code and order of a move's refusals, and gathering breaches into pages and refusals.
+- The code and order of the refusals of a move or a record, and gathering breaches into pages and refusals, including pages that end early.
+- Which names count as the same, including those that an older build saved.
 - The rest of the SQL and the JSON. Random histories compare the whole server's replies and bookings with a plain day-by-day model. They check and book teams in each role that may, send bookings again, move them, add and remove records, edit and close engagements, change waits and scopes, add and withdraw waivers, cancel, and record work or that there was none.
 - That requests which arrive at once can't break a promise together, or save a booking, past work or a waiver twice. This rests on serializable transactions, and test/race.py tries bookings, moves and withdrawals on two copies of the server.
 - Signing in, which roles each route asks for, and which rows a scheduler reaches.
 - That no route tells a scheduler who another client is. Their replies are compared between worlds that differ in the client, in whether it competes itself or through its group, in which purchase made it a competitor, and in how a scope is worded and who agreed to a waiver. How long a reply takes isn't compared.
-- Speed, which test/large.py prints but sets no target for. With 50,000 companies, 2,000 people, 200,000 bookings and 3,000 opportunities, a check of 200 people takes about a second, or three if every engagement has the largest scope. Measured by hand, a search of such a firm that finds no breaches takes about five, or ten if it goes back ten years. With 10,000 people, that search can run out of time (see REVIEWS.md).
+- Speed, which test/large.py prints but sets no target for. With 50,000 companies, 2,000 people, 200,000 bookings and 3,000 opportunities, a check of 200 people takes about a second, or three if every engagement has the largest scope. Measured by hand, a search of such a firm that finds no breaches takes about five in all, or ten if it goes back ten years. If 15,000 people share those bookings, as in test/many_people.py, its pages take about half a minute in all.
 - That a very full schedule doesn't hold up other callers. test/crowded.py gives one person 30,000 bookings. Listing breaches, lengthening or widening a promise and withdrawing a waiver compare every pair of a person's bookings, which takes five to seven seconds for that many. Measured by hand, it takes eleven for the largest scope, and nearly twenty if every pair needs a waiver. It can run out of time for more.
+
+## Known faults at large sizes
+These are bugs 3 and 4 in REVIEWS.md, which has their exact inputs.
+- **The promise of a large, long engagement can't be changed, even to shorten or withdraw it.** In test/large.py's firm, with the largest scope on every engagement, that gets 500 for an engagement that has had 400 people over ten years. With 300 people it works on an idle server, but mostly gets 503 beside a steady stream of bookings. With 200 it always worked.
+- **A check times out if the only owner on record has very many subsidiaries.** With 25,000, a check of one person gets 504. With 5,000 it takes 2 seconds, or 16 if each has ten yearly records. Once three unrelated companies have other owners on record, even 25,000 take 0.2 seconds.
