@@ -141,3 +141,16 @@ test "a refused markets record doesn't use up its idempotency key, and a saved o
     expect staff.partner.get("/companies/{cora}/markets").int_at("items.size") == 2
   })
 }
+
+test "a record that arrives with the correction of the next one is either saved or refused whole" {
+  with_server(() => {
+    Hotelier { staff, cora, air, .. } = Hotelier()
+    adder = each(0, 1)
+    statuses = tasks.map_index(2, i => {
+      staff.set_markets(cora, date(if i == adder { 0 } else { 10 }), [air]).status()
+    })
+
+    count = staff.partner.get("/companies/{cora}/markets").int_at("items.size")
+    expect statuses[1 - adder] == 204 and (statuses[adder], count) is (204, 3) | (409, 2)
+  })
+}
