@@ -137,6 +137,6 @@ These are only tested:
 - That a very full schedule doesn't hold up other callers. test/crowded.py gives one person 30,000 bookings. Listing breaches, lengthening or widening a promise and withdrawing a waiver compare every pair of a person's bookings, which takes five to seven seconds for that many. Measured by hand, it takes eleven for the largest scope, and nearly twenty if every pair needs a waiver. It can run out of time for more.
 
 ## Known faults at large sizes
-These are bugs 3 and 4 in REVIEWS.md, which has their exact inputs.
+These are bugs 3 and 4 in REVIEWS.md, which has their exact inputs. What it calls `FIRM` is in test/support/firms.py.
 - **The promise of a large, long engagement can't be changed, even to shorten or withdraw it.** In test/large.py's firm, with the largest scope on every engagement, that gets 500 for an engagement that has had 400 people over ten years. With 300 people it works on an idle server, but mostly gets 503 beside a steady stream of bookings. With 200 it always worked.
 - **A check times out if the only owner on record has very many subsidiaries.** With 25,000, a check of one person gets 504. With 5,000 it takes 2 seconds, or 16 if each has ten yearly records. Once three unrelated companies have other owners on record, even 25,000 take 0.2 seconds.
