@@ -1,28 +1,21 @@
 # Notes
 
-## Open questions
-None.
-
 ## Rules that must always hold
-1. Nobody is booked to serve a competitor of a client while a promise to that client covers them, unless a waiver excuses it. If the promise has a scope, that says who the competitors are.
-2. Nobody is booked under a promise that their confirmed work would break, even if two bookings arrive at once.
-3. A waiting period runs from the person's last day of actual work, and only a partner can change that once the work has begun.
-4. A promise follows its client, and its client's competitors, through acquisitions and changes of market.
-5. Someone who is said to be free can be booked, and the day given for anyone else is the first on which they could start.
-6. A refusal never tells a scheduler who the other client is.
-7. Only partners change engagements, promises and actual work, and only compliance staff change ownership and markets.
-8. A record of work never shortens a wait, or releases confirmed days that are still to come, unless a partner says that the work has ended or that none was done.
-9. Nobody is booked for a client before compliance has recorded its markets.
-10. Sending a booking again never adds a copy, even if both arrive at once.
-11. A waiver excuses only its person, for its company, on its days, from its engagement's promise.
-12. No change of promise or withdrawal of a waiver puts confirmed work newly in breach, even if a booking arrives at once.
-13. A scheduler is never shown a scope or a waiver.
-14. A move that's refused changes nothing, and one that's accepted changes only that booking's days.
-15. Nobody is moved to days that they couldn't be booked for, even if another booking arrives at once.
-16. A request that's refused changes nothing.
-17. A market that compliance adds is never ended by the company's next record, already on file, unless they say that it's temporary.
-18. A move never drops a day that has come, unless a partner says so.
-19. However many people there are, following `next` reaches every breach once, in order of person, promised booking and breaking booking.
+1. No booking or move breaks an earlier promise, or makes one that the person's confirmed work would break.
+2. No change of promise or withdrawal of a waiver puts confirmed work newly in breach.
+3. A wait runs from the person's last day of actual work, and only a partner can change that once the work has begun. Unless a partner says so, a record of work never shortens a wait or releases confirmed days to come, and a move never drops a day that has come.
+4. A promise follows its client, and its client's competitors, through acquisitions and changes of market. If it has a scope, that says who the competitors are.
+5. A waiver excuses only its person, for its company, on its days, from its engagement's promise.
+6. Someone who is said to be free can be booked, and the day given for anyone else is the first on which they could start.
+7. Nobody is booked for a client before compliance has recorded its markets.
+8. A move changes only that booking's days, and only to ones that the person could be booked for.
+9. Sending a booking again never adds a copy.
+10. A market that compliance adds is never ended by the company's next record, already on file, unless they say that it's temporary.
+11. A refusal never tells a scheduler who the other client is, and a scheduler is never shown a scope or a waiver.
+12. Only partners change engagements, promises and actual work, and only compliance staff change ownership and markets.
+13. A request that's refused changes nothing.
+14. However many people there are, following `next` reaches every breach once, in order of person, promised booking and breaking booking.
+15. Requests that arrive at once can't break any of these rules together.
 
 ## Other rules
 - Days are calendar dates, both ends count, and today is the date in UTC.
