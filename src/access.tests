@@ -64,6 +64,16 @@ test "each route lets in just the roles that it should" {
   })
 }
 
+test "the health check needs no token, and doesn't look at the database" {
+  with_server(() => {
+    staff = Firm()
+    expect anonymous().get("/healthz").status() == 200
+    scenarios.set_peer("sql", :down)
+    expect staff.compliance.get("/breaches").status() == 503
+    expect anonymous().get("/healthz").status() == 200
+  })
+}
+
 test "nothing tells a scheduler which client a promise was made to" {
   set_time_limit(5m)
   two_worlds.run(with_server, worlds => {

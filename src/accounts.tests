@@ -33,3 +33,16 @@ test "a token ends when it's replaced or revoked" {
     expect admin().post("/accounts/99/token", "").status() == 404
   })
 }
+
+test "an admin sees no client, but can take over a partner's account by replacing its token" {
+  with_server(() => {
+    staff = firm.Firm()
+    path = "/engagements/{staff.add_engagement(staff.add_company("Acme"), 30)}"
+    (id, partner) = firm.add_account("Pia", "partner")
+    expect admin().get(path).status() == 403
+
+    token = admin().post("/accounts/{id}/token", "").text_at("token")
+    expect with_token("admin as Pia", token).get(path).status() == 200
+    expect partner.get(path).status() == 401
+  })
+}

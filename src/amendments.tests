@@ -133,3 +133,21 @@ test "a wider scope and a booking inside it that arrive at once aren't both acce
     expect statuses == [204, 409] or statuses == [409, 201]
   })
 }
+
+test "a past breach leaves the list with its promise, which then can't be restored" {
+  with_server(() => {
+    Airlines { staff, acme, bolt, ann, .. } = Airlines()
+    id = staff.add_engagement(acme, 30)
+    booking = staff.add_work(id, ann, date(-50), date(-49)).int_at("id")
+    _ = staff.add_work(staff.add_engagement(bolt, none), ann, date(-10), date(-9))
+    expect staff.record_work(booking, date(-50), date(-30)).status() == 204
+    expect staff.compliance.get("/breaches").int_at("items.size") == 0
+    listed = staff.compliance.get("/breaches?since={date(-60)}")
+    expect listed.int_at("items.size") == 1 and listed.text_at("items.0.day") == date(-10)
+
+    expect staff.set_promise(id, none).status() == 204
+    expect staff.compliance.get("/breaches?since={date(-60)}").int_at("items.size") == 0
+    refused = staff.set_promise(id, 30)
+    expect refused.status() == 409 and refused.text_at("code") == "cooling_off"
+  })
+}

@@ -45,6 +45,17 @@ fn search_for(staff: Firm, part: Str) -> List<Named> {
   json.decode<List<Named>>(found.json_at("items"))
 }
 
+test "spaces at the ends of a name don't count, and those inside it do" {
+  with_server(() => {
+    staff = Firm()
+    _ = staff.add_market("Air Freight")
+    expect is_taken(staff.compliance.post("/markets", firm.named(" air freight ")))
+    for name in ["air  freight", "air\u{a0}freight"] {
+      expect staff.compliance.post("/markets", firm.named(name)).status() == 201
+    }
+  })
+}
+
 test "Turkish names that differ only in case are the same name" {
   with_server(() => {
     staff = Firm()

@@ -245,3 +245,69 @@ test "a move that arrives with a record of actual work doesn't replace its days"
     expect replies[1 - mover].status() == 204 and is_on(staff, booking, -1, 0)
   })
 }
+
+test "work that's under way can only be moved to days from today on, which releases the rest" {
+  with_server(() => {
+    Diary { staff, for_acme, for_bolt, bo, .. } = Diary()
+    today = 2
+    booking = staff.book_one(for_acme, bo, date(today - 2), date(today + 5))
+    firm.skip_days(today)
+    for releases in [false, true] {
+      refused = firm.move(staff.partner, booking, today - 2, today + 8, releases)
+      expect refused.status() == 400 and refused.text_at("field") == "first_day"
+    }
+
+    _ = staff.partner.patch("/engagements/{for_acme}", `{"is_open":false}`)
+    expect conflict(firm.move(staff.partner, booking, today - 2, today + 8)) == "closed"
+    _ = staff.partner.patch("/engagements/{for_acme}", `{"is_open":true}`)
+    expect conflict(firm.move(staff.partner, booking, today, today + 8)) == "begun"
+    moved = firm.move(staff.partner, booking, today, today + 8, release_begun_days: true)
+    expect moved.status() == 200
+    expect staff.free_from(for_bolt, bo, date(today + 1)) == date(today + 39)
+  })
+}
+
+test "a partner can cut a booking that begins today down to today, since that drops no begun day" {
+  with_server(() => {
+    Diary { staff, for_acme, for_bolt, bo, .. } = Diary()
+    booking = staff.book_one(for_acme, bo, date(0), date(5))
+    expect staff.free_from(for_bolt, bo, date(1)) == date(36)
+    expect firm.move(staff.partner, booking, 0, 0).status() == 200
+    expect staff.free_from(for_bolt, bo, date(1)) == date(31)
+  })
+}
+
+test "a booking that's sent again after a move brings its old days back, unless it has its key" {
+  with_server(() => {
+    Airlines { staff, acme, bolt, ann, .. } = Airlines()
+    (id, rival) = (staff.add_engagement(acme, 30), staff.add_engagement(bolt, none))
+    keyed = staff.scheduler.with_header("idempotency-key", "one")
+    first = firm.book(keyed, id, [ann], date(10), date(11))
+    expect firm.move(staff.scheduler, first.int_at("bookings.0.id"), 100, 101).status() == 200
+
+    again = firm.book(keyed, id, [ann], date(10), date(11))
+    expect again.status() == 201 and again.body == first.body
+    expect staff.partner.get("/bookings").int_at("items.size") == 1
+    expect staff.free_from(rival, ann, date(20)) == date(20)
+
+    expect firm.book(staff.scheduler, id, [ann], date(10), date(11)).status() == 201
+    expect staff.partner.get("/bookings").int_at("items.size") == 2
+    expect staff.free_from(rival, ann, date(20)) == date(42)
+  })
+}
+
+test "a move that only lessens a breach is refused, and one that ends it isn't" {
+  with_server(() => {
+    Airlines { staff, acme, bolt, corn, ann, .. } = Airlines()
+    _ = staff.book_one(staff.add_engagement(acme, 30), ann, date(10), date(11))
+    booking = staff.book_one(staff.add_engagement(corn, none), ann, date(20), date(25))
+    _ = staff.set_owner(corn, date(15), bolt)
+    listed = staff.compliance.get("/breaches")
+    expect listed.int_at("items.size") == 1 and listed.text_at("items.0.day") == date(20)
+
+    refused = firm.move(staff.scheduler, booking, 20, 21)
+    expect conflict(refused) == "cooling_off" and refused.text_at("team.0.free_from") == date(42)
+    expect firm.move(staff.scheduler, booking, 13, 14).status() == 200
+    expect staff.compliance.get("/breaches").int_at("items.size") == 0
+  })
+}
