@@ -11,7 +11,6 @@ import ./availability { Booked, Member }
 import ./breaches { Breach, max_listed }
 import ./competition { Scope, is_no_wider }
 import ./facts { WaiverRow }
-import ./fields
 import ./promises { WaitingDays, WaivedDays, Work, breaks, first_new_breach, is_promised }
 import ./scopes { ScopeIds }
 import ./turns { Turn }
@@ -196,36 +195,46 @@ fn refusal(take breaches: List<Breach>) -> http.Response {
   http.json(409, json.encode(body))
 }
 
-// Returns the confirmed work of everyone on the engagement, and the day that it's read from, which
-// is when any of them began on it.
-fn team_schedules(edit tx: Tx, partner: Partner, id: Int) -> (List<Member>, Date) {
-  rows = partner.bookings().where("engagement_id = {id} and status <> 'canceled'")
-  since = tx.one<Date>("select first_day from {rows} order by first_day limit 1")
-    else return ([], fields.today())
-  person_ids = tx.all<Int>("select distinct person_id from {rows} order by person_id")
-  (facts.schedules(edit tx, person_ids, since), since)
+// An engagement's client, and everyone who has confirmed work on it.
+data Staffing is sql.Row {
+  client_id: Int,
+  person_ids: List<Int>,
+  first_day: Date?,  // The first day of that work, or none if there isn't any.
 }
 
-type Columns = sql.Assign<Engagements, sql.Everyone>
+fn read_staffing(edit tx: Tx, partner: Partner, id: Int) -> Staffing {
+  confirmed = partner.bookings().where("engagement_id = {id} and status <> 'canceled'")
+  error.found(tx.one<Staffing>("""
+    select client_id,
+      array(select distinct person_id from {confirmed} order by person_id) as person_ids,
+      (select min(booking.first_day) from {confirmed}) as first_day
+    from {partner.engagements()} where id = {id}
+    """))
+}
 
-// Tests the scope if one was sent, and returns the change, with the columns that save it.
-fn read_change(
+// Follows the rivals of any scope that was sent through their groups, from this day on.
+fn read_change(edit tx: Tx, waiting_days: WaitingDays?, scope: ScopeIds??, since: Date) -> Change {
+  match scope {
+    none => :wait(waiting_days)
+    some(none) => :wait_and_scope(waiting_days, none)
+    some(some(ids)) => :wait_and_scope(waiting_days, facts.resolve_scopes(edit tx, [ids], since)[0])
+  }
+}
+
+// Without `new_scope`, the one that's saved stays.
+fn save_promise(
   edit tx: Tx,
   partner: Partner,
   id: Int,
   waiting_days: WaitingDays?,
-  scope: ScopeIds??,
-  since: Date,
-) -> (Change, Columns) {
-  var columns: Columns = "waiting_days = {waiting_days}"
-  sent = scope else return (:wait(waiting_days), columns)
+  new_scope: ScopeIds?,
+) {
+  var columns: sql.Assign<Engagements, sql.Everyone> = "waiting_days = {waiting_days}"
+  if new_scope is some(ids) {
+    columns.add("market_ids = {ids.market_ids}::bigint[], rival_ids = {ids.rival_ids}::bigint[]")
+  }
 
-  client_id =
-    error.found(tx.one<Int>("select client_id from {partner.engagements()} where id = {id}"))
-  ids = scopes.checked(edit tx, partner, client_id, sent)
-  columns.add("market_ids = {ids.market_ids}::bigint[], rival_ids = {ids.rival_ids}::bigint[]")
-  named = sent else return (:wait_and_scope(waiting_days, none), columns)
-  (:wait_and_scope(waiting_days, facts.resolve_scopes(edit tx, [named], since)[0]), columns)
+  tx.must_change("update {partner.engagements()} set {columns} where id = {id}")
 }
 
 // Whether the change has the wait that was sent, and the scope if there was one.
@@ -245,28 +254,41 @@ spec fn is_asked_for(change: Change, new: NewPromise, since: Date) -> Bool {
 // As with a booking, a promise can't be made if confirmed work would break it.
 fn change_promise(partner: Partner, edit tx: Tx, id: Int, new: NewPromise) -> http.Response {
   claim if succeeds {
-    any team_schedules(_, _, engagement_id) returned found {
-      any read_change returned asked {
-        engagement_id == id
-          and is_asked_for(asked.0, new, found.1)
-          and if every member in found.0 { can_keep(member, id, asked.0) } {
-            result.status == 204 and Tx.must_change called
-          } else {
-            result.status == 409 and Tx.must_change never called
+    any read_staffing(_, _, engagement_id) returned staffing {
+      engagement_id == id
+        and if staffing.first_day is some(since) {
+          any facts.schedules(_, people, from) returned team {
+            any read_change returned change {
+              people == staffing.person_ids
+                and from == since
+                and is_asked_for(change, new, since)
+                and if every member in team { can_keep(member, id, change) } {
+                  result.status == 204 and Tx.must_change called
+                } else {
+                  result.status == 409 and Tx.must_change never called
+                }
+            }
           }
-      }
+        } else {
+          result.status == 204 and Tx.must_change called
+        }
     }
   }
 
   claim never uses Db.write except [Tx.must_change]
 
   waiting_days = error.check_field("waiting_days", new.waiting_days, "is needed, but may be null")
-  (members, since) = team_schedules(edit tx, partner, id)
-  (change, columns) = read_change(edit tx, partner, id, waiting_days, new.scope, since)
-  breaches = new_breaches(edit tx, members, id, change)
-  if not breaches.is_empty() { return refusal(breaches) }
+  staffing = read_staffing(edit tx, partner, id)
+  new_scope = new.scope.map(sent => scopes.checked(edit tx, partner, staffing.client_id, sent))
 
-  tx.must_change("update {partner.engagements()} set {columns} where id = {id}")
+  if staffing.first_day is some(since) {
+    team = facts.schedules(edit tx, staffing.person_ids, since)
+    change = read_change(edit tx, waiting_days, new.scope, since)
+    breaches = new_breaches(edit tx, team, id, change)
+    if not breaches.is_empty() { return refusal(breaches) }
+  }
+
+  save_promise(edit tx, partner, id, waiting_days, new_scope)
   http.empty(204)
 }
 

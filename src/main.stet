@@ -52,7 +52,7 @@ claim never uses access.Partner.bookings except [
   work.record_work,
   work.record_no_work,
   work.add_unbooked_work,
-  amendments.team_schedules,
+  amendments.read_staffing,
 ]
 
 // A waiver is only changed by a withdrawal that has been judged.
