@@ -217,7 +217,8 @@ fn read_change(edit tx: Tx, waiting_days: WaitingDays?, scope: ScopeIds??, since
   match scope {
     none => :wait(waiting_days)
     some(none) => :wait_and_scope(waiting_days, none)
-    some(some(ids)) => :wait_and_scope(waiting_days, facts.resolve_scopes(edit tx, [ids], since)[0])
+    some(some(ids)) =>
+      :wait_and_scope(waiting_days, facts.read_scopes_from_ids(edit tx, [ids], since)[0])
   }
 }
 
@@ -244,7 +245,7 @@ spec fn is_asked_for(change: Change, new: NewPromise, since: Date) -> Bool {
     :wait_and_scope(wait, none) => new.waiting_days == some(wait) and new.scope is some(none)
     :wait_and_scope(wait, some(scope)) => new.waiting_days == some(wait)
       and new.scope is some(some(ids))
-      and any facts.resolve_scopes(_, named, from) returned resolved {
+      and any facts.read_scopes_from_ids(_, named, from) returned resolved {
         named == [ids] and from == since and resolved.size == 1 and identical(scope, resolved[0])
       }
     :waivers(_) => false
@@ -257,7 +258,7 @@ fn change_promise(partner: Partner, edit tx: Tx, id: Int, new: NewPromise) -> ht
     any read_staffing(_, _, engagement_id) returned staffing {
       engagement_id == id
         and if staffing.first_day is some(since) {
-          any facts.schedules(_, people, from) returned team {
+          any facts.read_schedules(_, people, from) returned team {
             any read_change returned change {
               people == staffing.person_ids
                 and from == since
@@ -282,7 +283,7 @@ fn change_promise(partner: Partner, edit tx: Tx, id: Int, new: NewPromise) -> ht
   new_scope = new.scope.map(sent => scopes.checked(edit tx, partner, staffing.client_id, sent))
 
   if staffing.first_day is some(since) {
-    team = facts.schedules(edit tx, staffing.person_ids, since)
+    team = facts.read_schedules(edit tx, staffing.person_ids, since)
     change = read_change(edit tx, waiting_days, new.scope, since)
     breaches = new_breaches(edit tx, team, id, change)
     if not breaches.is_empty() { return refusal(breaches) }
@@ -301,8 +302,8 @@ fn withdraw_waiver(partner: Partner, edit tx: Tx, id: Int) -> http.Response {
       if saved.is_withdrawn {
         result.status == 204 and Tx.must_change never called
       } else {
-        any facts.schedules(_, people, since) returned team {
-          any facts.waived_without(_, waiver) returned left {
+        any facts.read_schedules(_, people, since) returned team {
+          any facts.read_waived_without(_, waiver) returned left {
             waiver == saved.waiver
               and people == [waiver.person_id]
               and since == waiver.first_day
@@ -328,8 +329,8 @@ fn withdraw_waiver(partner: Partner, edit tx: Tx, id: Int) -> http.Response {
   SavedWaiver { waiver, is_withdrawn } = error.found(tx.find<SavedWaiver>(partner.waivers(), id))
   if is_withdrawn { return http.empty(204) }
 
-  members = facts.schedules(edit tx, [waiver.person_id], waiver.first_day)
-  change = Change.waivers(facts.waived_without(edit tx, waiver))
+  members = facts.read_schedules(edit tx, [waiver.person_id], waiver.first_day)
+  change = Change.waivers(facts.read_waived_without(edit tx, waiver))
   breaches = new_breaches(edit tx, members, waiver.engagement_id, change)
   if not breaches.is_empty() { return refusal(breaches) }
 

@@ -209,7 +209,7 @@ fn list_breaches(insider: Insider, edit tx: Tx, wanted: Wanted) -> BreachPage {
       "select id from {insider.people()} where id >= {first_id} order by id limit {people_per_read}"
     )
     last_id = ids.last() else return BreachPage { items, next: none }
-    members = facts.schedules(edit tx, ids, since)
+    members = facts.read_schedules(edit tx, ids, since)
     read_at = Clock.monotonic()
     for member in members {
       items += breaches_after(

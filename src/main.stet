@@ -35,7 +35,7 @@ claim before bookings.save(_, _, engagement_id, proposal) inside db.change {
 // first day.
 claim before bookings.save(_, _, engagement_id, proposal) inside db.change {
   any teams.terms_of(_, _, id) returned terms {
-    id == engagement_id and any facts.market_records returned records {
+    id == engagement_id and any facts.read_market_records returned records {
       any record in records {
         record.company_id == terms.client_id and record.since <= proposal.work.days.first
       }

@@ -45,7 +45,7 @@ fn remove_owner(staff: Compliance, edit tx: Tx, id: Int, since: Day) {
 }
 
 fn refuse_loop(edit tx: Tx, company_id: Int, since: Date) {
-  if facts.has_loop_above(edit tx, company_id, since) {
+  if facts.read_has_loop_above(edit tx, company_id, since) {
     fail error.conflict("The company would own itself.", code: "ownership_loop")
   }
 }

@@ -56,8 +56,8 @@ pub fn propose(
     any terms_of(_, _, id) returned terms {
       id == engagement_id
         and terms.is_open
-        and facts.is_classified(_, terms.client_id, team.first_day) returned true
-        and any facts.background_of(_, rows, people, since) returned background {
+        and facts.read_is_classified(_, terms.client_id, team.first_day) returned true
+        and any facts.read_background(_, rows, people, since) returned background {
           since == today
             and people == team.person_ids
             and rows.size == 1
@@ -71,7 +71,7 @@ pub fn propose(
 
   // It has all of their work that could still matter.
   claim if succeeds {
-    any facts.schedules(_, _, since) returned members {
+    any facts.read_schedules(_, _, since) returned members {
       since == today and identical(result.team, members)
     }
   }
@@ -80,11 +80,12 @@ pub fn propose(
   claim if fails {
     terms_of failed _
       or Tx.all<Int> failed _
-      or facts.is_classified failed _
-      or facts.background_of failed _
-      or facts.schedules failed _
+      or facts.read_is_classified failed _
+      or facts.read_background failed _
+      or facts.read_schedules failed _
       or (any terms_of returned terms {
-        not terms.is_open or facts.is_classified(_, terms.client_id, team.first_day) returned false
+        not terms.is_open
+          or facts.read_is_classified(_, terms.client_id, team.first_day) returned false
       })
       or not (today.day_number() <= team.first_day.day_number() <= team.last_day.day_number())
       or any Tx.all<Int> returned known { known.size != team.person_ids.size }
@@ -104,7 +105,7 @@ pub fn propose(
   }
 
   // With no record it would be nobody's competitor, and so get past every promise.
-  if not facts.is_classified(edit tx, terms.client_id, team.first_day) {
+  if not facts.read_is_classified(edit tx, terms.client_id, team.first_day) {
     fail error.conflict(
       "Compliance staff have to record the client's markets first.",
       code: "unclassified_client",
@@ -120,8 +121,8 @@ pub fn propose(
   }
 
   Proposal {
-    work: row.against(facts.background_of(edit tx, [row], team.person_ids, today)),
-    team: facts.schedules(edit tx, team.person_ids, today),
+    work: row.against(facts.read_background(edit tx, [row], team.person_ids, today)),
+    team: facts.read_schedules(edit tx, team.person_ids, today),
   }
 }
 
@@ -222,7 +223,7 @@ fn check_team(viewer: Viewer, edit tx: Tx, id: Int, team: Team) -> Report {
         and result.can_book == proposal.is_allowed()
         and result.team == reports.on_team(proposal, viewer.role)
         and result.warnings == warnings(proposal.work)
-        and any facts.opportunities(_, people, from) returned opportunities {
+        and any facts.read_opportunities(_, people, from) returned opportunities {
           people == team.person_ids
             and from == day
             and lists_losses(result.closes_off, proposal, opportunities)
@@ -237,7 +238,7 @@ fn check_team(viewer: Viewer, edit tx: Tx, id: Int, team: Team) -> Report {
   today = fields.today()
   proposal = propose(edit tx, viewer, id, team, today)
   members = reports.on_team(proposal, viewer.role)
-  opportunities = facts.opportunities(edit tx, team.person_ids, today)
+  opportunities = facts.read_opportunities(edit tx, team.person_ids, today)
   Report {
     can_book: members.all(member => member.is_free),
     team: members,
