@@ -4,13 +4,15 @@ import json { Json }
 import sql
 import time { Date }
 import server/db { Db, Tx }
-import server/http
+import server/http { NoContent }
+import server/row_ids
 import server/verbs { Verbs }
 import ./access { Engagements, Partner }
 import ./availability { Booked, Member }
 import ./breaches { Breach, max_listed }
 import ./competition { Scope, is_no_wider }
 import ./facts { WaiverRow }
+import ./outcomes { Outcome }
 import ./promises { WaitingDays, WaivedDays, Work, breaks, first_new_breach, is_promised }
 import ./scopes { ScopeIds }
 import ./turns { Turn }
@@ -23,8 +25,11 @@ pub fn add_routes(edit router: http.Router<Text>) {
 // A null wait withdraws the promise. A scope that's left out stays as it is.
 data NewPromise is Json { waiting_days: WaitingDays??, scope: ScopeIds?? }
 
-type Refusal is Json { error: Literal, code: Literal, breaches: List<Breach> }
+type BreachRefusal is Json { error: Literal, code: Literal, breaches: List<Breach> }
   claim @breaches.size <= max_listed
+
+// Its fields are private, and the library has to see that they hold no text from a row.
+BreachRefusal is row_ids.Searchable { may read }
 
 // What a partner would change about an engagement's promise.
 type Change =
@@ -183,16 +188,10 @@ fn new_breaches(edit tx: Tx, team: [Member], engagement_id: Int, change: Change)
   found
 }
 
-fn refusal(take breaches: List<Breach>) -> http.Response {
+fn refusal(take breaches: List<Breach>) -> BreachRefusal {
   proved require breaches.size <= max_listed
 
-  body = Refusal {
-    error: "Confirmed work would break that promise.",
-    code: "cooling_off",
-    breaches,
-  }
-
-  http.json(409, json.encode(body))
+  BreachRefusal { error: "Confirmed work would break that promise.", code: "cooling_off", breaches }
 }
 
 // An engagement's client, and everyone who has confirmed work on it.
@@ -253,7 +252,12 @@ spec fn is_asked_for(change: Change, new: NewPromise, since: Date) -> Bool {
 }
 
 // As with a booking, a promise can't be made if confirmed work would break it.
-fn change_promise(partner: Partner, edit tx: Tx, id: Int, new: NewPromise) -> http.Response {
+fn change_promise(
+  partner: Partner,
+  edit tx: Tx,
+  id: Int,
+  new: NewPromise,
+) -> Outcome<NoContent, BreachRefusal> {
   claim if succeeds {
     any read_staffing(_, _, engagement_id) returned staffing {
       engagement_id == id
@@ -264,14 +268,14 @@ fn change_promise(partner: Partner, edit tx: Tx, id: Int, new: NewPromise) -> ht
                 and from == since
                 and is_asked_for(change, new, since)
                 and if every member in team { can_keep(member, id, change) } {
-                  result.status == 204 and Tx.must_change called
+                  result is :done(_) and Tx.must_change called
                 } else {
-                  result.status == 409 and Tx.must_change never called
+                  result is :refused(_) and Tx.must_change never called
                 }
             }
           }
         } else {
-          result.status == 204 and Tx.must_change called
+          result is :done(_) and Tx.must_change called
         }
     }
   }
@@ -286,21 +290,21 @@ fn change_promise(partner: Partner, edit tx: Tx, id: Int, new: NewPromise) -> ht
     team = facts.read_schedules(edit tx, staffing.person_ids, since)
     change = read_change(edit tx, waiting_days, new.scope, since)
     breaches = new_breaches(edit tx, team, id, change)
-    if not breaches.is_empty() { return refusal(breaches) }
+    if not breaches.is_empty() { return :refused(refusal(breaches)) }
   }
 
   save_promise(edit tx, partner, id, waiting_days, new_scope)
-  http.empty(204)
+  :done(())
 }
 
 data SavedWaiver is sql.Row { waiver: WaiverRow, is_withdrawn: Bool }
 
 // It then excuses no day, so even past work can stand in the way.
-fn withdraw_waiver(partner: Partner, edit tx: Tx, id: Int) -> http.Response {
+fn withdraw_waiver(partner: Partner, edit tx: Tx, id: Int) -> Outcome<NoContent, BreachRefusal> {
   claim if succeeds {
     any Tx.find<SavedWaiver> returned some(saved) {
       if saved.is_withdrawn {
-        result.status == 204 and Tx.must_change never called
+        result is :done(_) and Tx.must_change never called
       } else {
         any facts.read_schedules(_, people, since) returned team {
           any facts.read_waived_without(_, waiver) returned left {
@@ -310,9 +314,9 @@ fn withdraw_waiver(partner: Partner, edit tx: Tx, id: Int) -> http.Response {
               and if every member in team {
                 can_keep(member, waiver.engagement_id, :waivers(left))
               } {
-                result.status == 204 and Tx.must_change called
+                result is :done(_) and Tx.must_change called
               } else {
-                result.status == 409 and Tx.must_change never called
+                result is :refused(_) and Tx.must_change never called
               }
           }
         }
@@ -327,13 +331,13 @@ fn withdraw_waiver(partner: Partner, edit tx: Tx, id: Int) -> http.Response {
   claim never uses Db.write except [Tx.must_change]
 
   SavedWaiver { waiver, is_withdrawn } = error.found(tx.find<SavedWaiver>(partner.waivers(), id))
-  if is_withdrawn { return http.empty(204) }
+  if is_withdrawn { return :done(()) }
 
   members = facts.read_schedules(edit tx, [waiver.person_id], waiver.first_day)
   change = Change.waivers(facts.read_waived_without(edit tx, waiver))
   breaches = new_breaches(edit tx, members, waiver.engagement_id, change)
-  if not breaches.is_empty() { return refusal(breaches) }
+  if not breaches.is_empty() { return :refused(refusal(breaches)) }
 
   tx.must_change("update {partner.waivers()} set is_withdrawn = true where id = {id}")
-  http.empty(204)
+  :done(())
 }

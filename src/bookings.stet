@@ -4,11 +4,12 @@ import json { Json }
 import sql { Row }
 import time { Date }
 import server/db { Db, Page, Tx }
-import server/http
+import server/http { Created }
 import server/verbs { Verbs }
 import ./access { Booker, Bookings, Role, Viewer }
 import ./availability { Proposal }
 import ./fields { Paging }
+import ./outcomes { Outcome }
 import ./reports { MemberReport }
 import ./teams { Team }
 
@@ -32,28 +33,18 @@ pub data Booking is Json, Row {
   status: Status,
 }
 
-pub data Refusal is Json { error: Literal, code: Literal, team: List<MemberReport> }
+pub data TeamRefusal is Json { error: Literal, code: Literal, team: List<MemberReport> }
 
-pub fn refusal(proposal: Proposal, role: Role) -> Refusal? {
+pub fn refusal(proposal: Proposal, role: Role) -> TeamRefusal? {
   claim (result is none) == proposal.is_allowed()
   claim if result is some(refused) { refused.team == reports.on_team(proposal, role) }
 
   team = reports.on_team(proposal, role)
   if team.all(member => member.is_free) { return none }
-  Refusal { error: "That booking would break a promise.", code: "cooling_off", team }
+  TeamRefusal { error: "That booking would break a promise.", code: "cooling_off", team }
 }
 
 data Confirmed is Json { bookings: List<Booking> }
-type Outcome = confirmed(Confirmed) | refused(Refusal)
-
-Outcome is http.Reply {
-  fn respond(take self) -> http.Response {
-    match self {
-      :confirmed(confirmed) => http.json(201, json.encode(confirmed))
-      :refused(refused) => http.json(409, json.encode(refused))
-    }
-  }
-}
 
 // Whether these book each of the team in turn, on this engagement and for the team's days.
 spec fn are_for(saved: [Booking], engagement_id: Int, team: Team) -> Bool {
@@ -67,11 +58,16 @@ spec fn are_for(saved: [Booking], engagement_id: Int, team: Team) -> Bool {
 
 // Books the whole team, or none of it. The transaction is serializable, so the schedules that were
 // judged are still the current ones when it commits.
-fn book(booker: Booker, edit tx: Tx, id: Int, team: Team) -> Outcome {
+fn book(
+  booker: Booker,
+  edit tx: Tx,
+  id: Int,
+  team: Team,
+) -> Outcome<Created<Confirmed>, TeamRefusal> {
   claim if succeeds {
     any teams.propose(_, _, engagement_id, asked, day) returned proposal {
       engagement_id == id and asked == team and fields.today returned day and match result {
-        :confirmed(confirmed) => proposal.is_allowed() and are_for(confirmed.bookings, id, team)
+        :done(created) => proposal.is_allowed() and are_for(created.value.bookings, id, team)
         :refused(refused) => not proposal.is_allowed()
           and refused.team == reports.on_team(proposal, booker.viewer.role)
       }
@@ -82,10 +78,10 @@ fn book(booker: Booker, edit tx: Tx, id: Int, team: Team) -> Outcome {
 
   // A team is saved once, and not at all if it's refused.
   claim if succeeds {
-    save.calls.size == if result is :confirmed(_) { 1 } else { 0 }
+    save.calls.size == if result is :done(_) { 1 } else { 0 }
   }
 
-  claim if succeeds and result is :confirmed(confirmed) { save returned confirmed.bookings }
+  claim if succeeds and result is :done(created) { save returned created.value.bookings }
   claim never uses Db.write except [save]
 
   claim if succeeds and booker.viewer.role == :scheduler and result is :refused(refused) {
@@ -94,7 +90,7 @@ fn book(booker: Booker, edit tx: Tx, id: Int, team: Team) -> Outcome {
 
   proposal = teams.propose(edit tx, booker.viewer, id, team, fields.today())
   if refusal(proposal, booker.viewer.role) is some(refused) { return :refused(refused) }
-  :confirmed(Confirmed { bookings: save(edit tx, booker, id, proposal) })
+  :done(Created(Confirmed { bookings: save(edit tx, booker, id, proposal) }))
 }
 
 // Returns each member's booking, in the team's order. Anyone who already has this one keeps it.

@@ -8,8 +8,9 @@ import server/http
 import server/verbs { Verbs }
 import ./access { Booker, Bookings, Viewer }
 import ./availability { Proposal }
-import ./bookings { Booking, Refusal, has_begun }
+import ./bookings { Booking, TeamRefusal, has_begun }
 import ./fields { Day }
+import ./outcomes { Outcome }
 import ./reports
 import ./teams { Team }
 
@@ -18,17 +19,6 @@ pub fn add_routes(edit router: http.Router<Text>) {
 }
 
 data NewDays is Json { first_day: Day, last_day: Day, release_begun_days: Bool = false }
-
-type Outcome = moved(Booking) | refused(Refusal)
-
-Outcome is http.Reply {
-  fn respond(take self) -> http.Response {
-    match self {
-      :moved(booking) => http.json(200, json.encode(booking))
-      :refused(refused) => http.json(409, json.encode(refused))
-    }
-  }
-}
 
 // Whether another booking has the same person booked on that engagement, for exactly those days.
 fn has_copy(edit tx: Tx, viewer: Viewer, booking: Booking) -> Bool {
@@ -64,7 +54,12 @@ spec fn keeps_begun_days(was: Booking, now: Booking, today: Date) -> Bool {
   }
 }
 
-fn move_booking(booker: Booker, edit tx: Tx, id: Int, days: NewDays) -> Outcome {
+fn move_booking(
+  booker: Booker,
+  edit tx: Tx,
+  id: Int,
+  days: NewDays,
+) -> Outcome<Booking, TeamRefusal> {
   claim before Tx.find<Booking, sql.Writable<Bookings, sql.Everyone>, Int>(_, _, wanted) {
     wanted == id
   }
@@ -94,13 +89,13 @@ fn move_booking(booker: Booker, edit tx: Tx, id: Int, days: NewDays) -> Outcome 
   }
 
   // A move is saved once, and a refusal of any kind writes nothing.
-  claim Tx.save.calls.size == if succeeds and result is :moved(_) { 1 } else { 0 }
+  claim Tx.save.calls.size == if succeeds and result is :done(_) { 1 } else { 0 }
   claim never uses Db.write except [Tx.save]
 
   claim if succeeds {
     any Tx.find<Booking> returned some(booking) {
       match result {
-        :moved(moved) => moved == on_days(booking, days)
+        :done(moved) => moved == on_days(booking, days)
         :refused(refused) => booking.status == :booked and any teams.propose returned proposal {
           is_proposal_for(proposal, on_days(booking, days))
             and not proposal.is_allowed()
@@ -166,5 +161,5 @@ fn move_booking(booker: Booker, edit tx: Tx, id: Int, days: NewDays) -> Outcome 
   }
 
   tx.save(booker.bookings(), booking, moved)
-  :moved(moved)
+  :done(moved)
 }

@@ -6,11 +6,12 @@ import json { Json }
 import sql { Row }
 import time { Date }
 import server/db { Db, Page, Tx }
-import server/http
+import server/http { NoContent }
 import server/verbs { Verbs }
 import ./access { Compliance, Insider }
 import ./facts
 import ./fields { Day, Named, Paging }
+import ./outcomes { Outcome }
 
 pub fn add_routes(edit router: http.Router<Text>) {
   router.change("PUT /companies/:id/owners/:since", set_owner)
@@ -81,9 +82,9 @@ spec fn OnFile.would_end(self, market: Int) -> Bool {
   not @market_ids.has(market) and @next is some(next) and not next.market_ids.has(market)
 }
 
-data Refusal is Json { error: Literal, code: Literal, since: Date, market_ids: List<Int> }
+data MarketsRefusal is Json { error: Literal, code: Literal, since: Date, market_ids: List<Int> }
 
-fn OnFile.refusal(self, market_ids: [Int]) -> Refusal? {
+fn OnFile.refusal(self, market_ids: [Int]) -> MarketsRefusal? {
   claim (result is none) == every id in market_ids { not @would_end(id) }
   claim if result is some(refused) {
     @next?.since == refused.since and every id: Int {
@@ -95,7 +96,7 @@ fn OnFile.refusal(self, market_ids: [Int]) -> Refusal? {
   listed = Set.of(@market_ids + next.market_ids)
   ended = market_ids.filter(id => not listed.has(id))
   if ended.is_empty() { return none }
-  Refusal {
+  MarketsRefusal {
     error: "The company's next record would end markets that this adds. Correct that record first, or send is_temporary as true.",
     code: "later_record",
     since: next.since,
@@ -109,7 +110,7 @@ fn set_markets(
   id: Int,
   since: Day,
   new: NewMarkets,
-) -> http.Response {
+) -> Outcome<NoContent, MarketsRefusal> {
   // It's saved exactly when it's said to be temporary, or the next record ends nothing that it
   // adds.
   claim if succeeds {
@@ -118,9 +119,9 @@ fn set_markets(
         company_id == id
           and day == since
           and if new.is_temporary or every market in markets { not filed.would_end(market) } {
-            result.status == 204 and Tx.execute called
+            result is :done(_) and Tx.execute called
           } else {
-            result.status == 409 and Tx.execute never called
+            result is :refused(_) and Tx.execute never called
           }
       }
     }
@@ -137,7 +138,7 @@ fn set_markets(
 
   if on_file(edit tx, staff, id, since).refusal(market_ids) is some(refused)
       and not new.is_temporary {
-    return http.json(409, json.encode(refused))
+    return :refused(refused)
   }
 
   tx.execute("""
@@ -145,7 +146,7 @@ fn set_markets(
     values ({id}, {since}, {market_ids}::bigint[])
     on conflict (company_id, since) do update set market_ids = excluded.market_ids
     """)
-  http.empty(204)
+  :done(())
 }
 
 fn remove_markets(staff: Compliance, edit tx: Tx, id: Int, since: Day) {
