@@ -10,6 +10,7 @@ import server/row
 import server/verbs { Verbs }
 import ./access { Partner, Role, Viewer }
 import ./fields { Added, Day, Name, Named, Paging }
+import ./ids
 import ./promises { WaitingDays }
 import ./scopes { ScopeIds }
 
@@ -34,12 +35,8 @@ data NewEngagement is Json {
 fn add_engagement(partner: Partner, edit tx: Tx, new: NewEngagement) -> Created<Added> {
   waiting_days = error.check_field("waiting_days", new.waiting_days, "is needed, but may be null")
   _ = fields.span_of(new.first_day, new.last_day)
-  _ = error.check_field(
-    "client_id",
-    tx.find<Named>(partner.companies(), new.client_id),
-    "isn't a company",
-  )
-  check_scheduler(edit tx, partner, new.scheduler_id)
+  ids.check_company(edit tx, partner.companies(), "client_id", new.client_id)
+  if new.scheduler_id is some(scheduler) { ids.check_scheduler(edit tx, partner, scheduler) }
   scope = scopes.checked(edit tx, partner, new.client_id, new.scope)
   Created(row.required(tx.execute_one<Added>("""
     insert into {partner.engagements()}
@@ -48,15 +45,6 @@ fn add_engagement(partner: Partner, edit tx: Tx, new: NewEngagement) -> Created<
       {scope.market_ids}::bigint[], {scope.rival_ids}::bigint[])
     returning id
     """)))
-}
-
-fn check_scheduler(edit tx: Tx, partner: Partner, scheduler_id: Int?) {
-  id = scheduler_id else return
-  _ = error.check_field(
-    "scheduler_id",
-    tx.find<Named>(partner.schedulers(), id),
-    "isn't a scheduler",
-  )
 }
 
 // What can change without touching a promise. The days are only those expected, since each booking
@@ -75,7 +63,7 @@ fn edit_engagement(partner: Partner, edit tx: Tx, id: Int, patch: http.Patch<Pla
   current = error.found(tx.find<Editable>(partner.engagements(), id))
   plan = patch.applied_to(current.plan)
   _ = fields.span_of(plan.first_day, plan.last_day)
-  check_scheduler(edit tx, partner, plan.scheduler_id)
+  if plan.scheduler_id is some(scheduler) { ids.check_scheduler(edit tx, partner, scheduler) }
   tx.save(partner.engagements(), current, Editable { id, plan })
 }
 

@@ -10,7 +10,8 @@ import server/http { NoContent }
 import server/verbs { Verbs }
 import ./access { Compliance, Insider }
 import ./facts
-import ./fields { Day, Named, Paging }
+import ./fields { Day, Paging }
+import ./ids
 import ./outcomes { Outcome }
 
 pub fn add_routes(edit router: http.Router<Text>) {
@@ -26,10 +27,10 @@ pub fn add_routes(edit router: http.Router<Text>) {
 data NewOwner is Json { owner_id: Int?? }
 
 fn set_owner(staff: Compliance, edit tx: Tx, id: Int, since: Day, new: NewOwner) {
-  _ = error.found(tx.find<Named>(staff.companies(), id))
+  ids.check_in_path(edit tx, staff.companies(), id)
   owner_id = error.check_field("owner_id", new.owner_id, "is needed, but may be null")
   if owner_id is some(owner) {
-    _ = error.check_field("owner_id", tx.find<Named>(staff.companies(), owner), "isn't a company")
+    ids.check_company(edit tx, staff.companies().read_only(), "owner_id", owner)
   }
 
   tx.execute("""
@@ -55,7 +56,7 @@ data OwnerRecord is Row { since: Date, owner_id: Int? }
 OwnerRecord is Json { writes_null = true }
 
 fn list_owners(insider: Insider, edit tx: Tx, id: Int, paging: Paging) -> Page<OwnerRecord> {
-  _ = error.found(tx.find<Named>(insider.companies(), id))
+  ids.check_in_path(edit tx, insider.companies(), id)
   tx.page<OwnerRecord>(insider.ownerships().where("company_id = {id}"), "since", paging.page())
 }
 
@@ -129,7 +130,7 @@ fn set_markets(
 
   claim never uses Db.write except [Tx.execute]
 
-  _ = error.found(tx.find<Named>(staff.companies(), id))
+  ids.check_in_path(edit tx, staff.companies(), id)
   market_ids =
     tx.all<Int>("select id from {staff.markets()} where id = any({new.market_ids}) order by id")
   if market_ids.size != Set.of(new.market_ids).size {
@@ -154,6 +155,6 @@ fn remove_markets(staff: Compliance, edit tx: Tx, id: Int, since: Day) {
 }
 
 fn list_markets(insider: Insider, edit tx: Tx, id: Int, paging: Paging) -> Page<MarketRecord> {
-  _ = error.found(tx.find<Named>(insider.companies(), id))
+  ids.check_in_path(edit tx, insider.companies(), id)
   tx.page<MarketRecord>(insider.presences().where("company_id = {id}"), "since", paging.page())
 }

@@ -1,6 +1,5 @@
 // A client may excuse one person's work for one company, on some days, from an engagement's
 // promise. Withdrawing that can put work in breach, so it's in amendments.stet.
-import error
 import json { Json }
 import sql { Row }
 import time { Date }
@@ -9,7 +8,8 @@ import server/http { Created }
 import server/row
 import server/verbs { Verbs }
 import ./access { Insider, Partner }
-import ./fields { Added, Day, Name, Named, Paging }
+import ./fields { Added, Day, Name, Paging }
+import ./ids
 
 pub fn add_routes(edit router: http.Router<Text>) {
   router.change("POST /engagements/:id/waivers", add_waiver)
@@ -26,13 +26,9 @@ data NewWaiver is Json {
 
 fn add_waiver(partner: Partner, edit tx: Tx, id: Int, new: NewWaiver) -> Created<Added> {
   NewWaiver { person_id, company_id, first_day, last_day, agreed_by } = new
-  _ = error.found(tx.one<Int>("select id from {partner.engagements()} where id = {id}"))
-  _ = error.check_field("person_id", tx.find<Named>(partner.people(), person_id), "isn't a person")
-  _ = error.check_field(
-    "company_id",
-    tx.find<Named>(partner.companies(), company_id),
-    "isn't a company",
-  )
+  ids.check_in_path(edit tx, partner.engagements(), id)
+  ids.check_person(edit tx, partner, person_id)
+  ids.check_company(edit tx, partner.companies(), "company_id", company_id)
   _ = fields.span_of(first_day, last_day)
 
   // Being serializable keeps two requests from both finding nothing.
@@ -61,6 +57,6 @@ data Waiver is Json, Row {
 }
 
 fn list_waivers(insider: Insider, edit tx: Tx, id: Int, paging: Paging) -> Page<Waiver> {
-  _ = error.found(tx.one<Int>("select id from {insider.engagements()} where id = {id}"))
+  ids.check_in_path(edit tx, insider.engagements(), id)
   tx.page<Waiver>(insider.waivers().where("engagement_id = {id}"), "id", paging.page())
 }

@@ -10,7 +10,8 @@ import server/row
 import server/verbs { Verbs }
 import ./access { Bookings, Partner }
 import ./bookings { Booking }
-import ./fields { Added, Day, Named }
+import ./fields { Added, Day }
+import ./ids
 
 pub fn add_routes(edit router: http.Router<Text>) {
   router.change("PUT /bookings/:id/work", record_work)
@@ -116,12 +117,8 @@ fn add_unbooked_work(partner: Partner, edit tx: Tx, id: Int, work: UnbookedWork)
   claim before Tx.execute_one(_, _) { is_no_later_than_today(work.last_day) }
   claim if succeeds { is_no_later_than_today(work.last_day) }
 
-  _ = error.found(tx.one<Int>("select id from {partner.engagements()} where id = {id}"))
-  _ = error.check_field(
-    "person_id",
-    tx.find<Named>(partner.people(), work.person_id),
-    "isn't a person",
-  )
+  ids.check_in_path(edit tx, partner.engagements(), id)
+  ids.check_person(edit tx, partner, work.person_id)
   check_worked_days(work.first_day, work.last_day, fields.today())
 
   // As with a booking, a database may hold copies, so no unique index can do this.
