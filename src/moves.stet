@@ -6,7 +6,7 @@ import time { Date }
 import server/db { Db, Tx }
 import server/http
 import server/verbs { Verbs }
-import ./access { Booker, Bookings, Viewer }
+import ./access { Booker, Bookings, Role, Viewer }
 import ./availability { Proposal }
 import ./bookings { Booking, TeamRefusal, has_begun }
 import ./fields { Day }
@@ -30,6 +30,23 @@ fn has_copy(edit tx: Tx, viewer: Viewer, booking: Booking) -> Bool {
     limit 1
     """)
   copy_id is not none
+}
+
+// Once work has begun, a wait may be owed for the old days, and a move would take it with them.
+fn check_begun_days(booking: Booking, days: NewDays, role: Role, today: Date) {
+  if not booking.may_have_begun(today) { return }
+
+  moves_first_day = days.first_day != booking.first_day
+  if role != :partner and (moves_first_day or days.last_day != booking.last_day) {
+    fail error.conflict("That work has begun, so only a partner can move it.", code: "begun")
+  }
+
+  if moves_first_day and not days.release_begun_days {
+    fail error.conflict(
+      "That work has begun. First enter any worked days as unbooked work, and then send release_begun_days as true.",
+      code: "begun",
+    )
+  }
 }
 
 spec fn on_days(booking: Booking, days: NewDays) -> Booking {
@@ -135,7 +152,7 @@ fn move_booking(
   }
 
   // The old days can stay in the schedule, since no promise keeps anyone from its own client.
-  NewDays { first_day, last_day, release_begun_days } = days
+  NewDays { first_day, last_day, .. } = days
   team = Team { person_ids: [booking.person_id], first_day, last_day }
   today = fields.today()
   proposal = teams.propose(edit tx, booker.viewer, booking.engagement_id, team, today)
@@ -146,20 +163,7 @@ fn move_booking(
     fail error.conflict("That person is already booked for those days.", code: "already_booked")
   }
 
-  // A wait may already be owed for the old days, and it would go with them.
-  if booking.may_have_begun(today) and moved != booking {
-    if booker.viewer.role != :partner {
-      fail error.conflict("That work has begun, so only a partner can move it.", code: "begun")
-    }
-
-    if first_day != booking.first_day and not release_begun_days {
-      fail error.conflict(
-        "That work has begun. First enter any worked days as unbooked work, and then send release_begun_days as true.",
-        code: "begun",
-      )
-    }
-  }
-
+  check_begun_days(booking, days, booker.viewer.role, today)
   tx.save(booker.bookings(), booking, moved)
   :done(moved)
 }
