@@ -204,9 +204,9 @@ proof fn stakes_are_real(history: History, stakes: Stakes, company_id: Int, day:
   claim every market, held in stakes {
     every stake in held {
       if stake.days.first <= day <= stake.days.last {
-        has_stake(stakes, market, stake.group, day)
-          and history.is_in_group(company_id, stake.group, day)
-          and history.reaches(stake.group, market, day)
+        has_stake(stakes, market, stake.id, day)
+          and history.is_in_group(company_id, stake.id, day)
+          and history.reaches(stake.id, market, day)
       }
     }
   }

@@ -1,31 +1,22 @@
 // When two companies compete.
+import ./links { Link, is_linked }
 import ./spans { Span, covers }
 
-// On these days, a company belongs to this group. A group goes by the id of the company at its top.
-pub data Stake { group: Int, days: Span }
-
-// For each market's id, a company's stakes on the days when its group is in that market.
-pub type Stakes = Map<Int, List<Stake>>
+// A stake is a company's place in a market. For each market's id, these link the company to its
+// group, on the days when that group is in the market.
+pub type Stakes = Map<Int, List<Link>>
 
 // `groups` covers every day, whether or not the group is in a market.
-pub data Client { id: Int, groups: List<Stake>, stakes: Frozen<Stakes> }
-
-pub spec fn names_group(stakes: [Stake], group: Int, day: Int) -> Bool {
-  any stake in stakes {
-    stake.group == group and stake.days.first <= day <= stake.days.last
-  }
-}
+pub data Client { id: Int, groups: List<Link>, stakes: Frozen<Stakes> }
 
 pub spec fn has_stake(stakes: Stakes, market: Int, group: Int, day: Int) -> Bool {
-  stakes.has(market) and any stake in stakes[market] {
-    stake.group == group and stake.days.first <= day <= stake.days.last
-  }
+  stakes.has(market) and is_linked(stakes[market], group, day)
 }
 
-spec fn are_apart(ours: [Stake], theirs: [Stake], day: Int) -> Bool {
+spec fn are_apart(ours: [Link], theirs: [Link], day: Int) -> Bool {
   any our in ours {
     any their in theirs {
-      our.group != their.group
+      our.id != their.id
         and our.days.first <= day <= our.days.last
         and their.days.first <= day <= their.days.last
     }
@@ -39,7 +30,7 @@ pub spec fn compete(ours: Stakes, theirs: Stakes, day: Int) -> Bool {
   }
 }
 
-fn days_apart(ours: [Stake], theirs: [Stake], during: Span) -> List<Span> {
+fn days_apart(ours: [Link], theirs: [Link], during: Span) -> List<Span> {
   claim every day: Int {
     covers(result, day) == (during.has(day) and are_apart(ours, theirs, day))
   }
@@ -50,7 +41,7 @@ fn days_apart(ours: [Stake], theirs: [Stake], during: Span) -> List<Span> {
   for our in ours {
     for their in theirs {
       days = our.days.overlap(their.days).overlap(during)
-      if our.group != their.group and not days.is_empty() { found.push(days) }
+      if our.id != their.id and not days.is_empty() { found.push(days) }
     }
   }
 
@@ -94,41 +85,38 @@ pub fn rival_days(ours: Stakes, theirs: Stakes, during: Span) -> List<Span> {
 }
 
 // Whom a contract names. A rival is kept as its groups, since the rest of a group counts with it.
-pub type Scope { pub readonly market_ids: Set<Int>, pub readonly rival_groups: List<Stake> }
+pub type Scope { pub readonly market_ids: Set<Int>, pub readonly rival_groups: List<Link> }
   // They're searched for each pair of a person's bookings, so they're kept in order.
-  claim every at, stake in @rival_groups {
-    every earlier in 0..at { @rival_groups[earlier].group <= stake.group }
+  claim every at, rival in @rival_groups {
+    every earlier in 0..at { @rival_groups[earlier].id <= rival.id }
   }
 
-pub fn Scope.new(market_ids: [Int], rival_groups: [Stake]) -> Scope {
+pub fn Scope.new(market_ids: [Int], rival_groups: [Link]) -> Scope {
   claim every market: Int { result.market_ids.has(market) == market_ids.has(market) }
   claim every group: Int {
     every day: Int {
-      names_group(result.rival_groups, group, day) == names_group(rival_groups, group, day)
+      is_linked(result.rival_groups, group, day) == is_linked(rival_groups, group, day)
     }
   }
 
-  Scope {
-    market_ids: Set.of(market_ids),
-    rival_groups: rival_groups.sorted_by(stake => stake.group),
-  }
+  Scope { market_ids: Set.of(market_ids), rival_groups: rival_groups.sorted_by(rival => rival.id) }
 }
 
-// Adds the days of a stake on which its group includes a named rival.
-fn Scope.add_days_with_rival(self, own: Stake, edit found: List<Stake>) {
+// Adds one of a company's groups, for the days on which that includes a named rival.
+fn Scope.add_days_with_rival(self, own: Link, edit found: List<Link>) {
   claim every group: Int {
     every day: Int {
-      names_group(found, group, day)
-        == (names_group(old found, group, day)
-          or (group == own.group and own.days.has(day) and names_group(@rival_groups, group, day)))
+      is_linked(found, group, day)
+        == (is_linked(old found, group, day)
+          or (group == own.id and own.days.has(day) and is_linked(@rival_groups, group, day)))
     }
   }
 
-  first = @rival_groups.partition_point(rival => rival.group < own.group)
+  first = @rival_groups.partition_point(rival => rival.id < own.id)
   for at in first..@rival_groups.size {
     rival = @rival_groups[at]
-    if rival.group != own.group { break }
-    found.push(Stake { ..own, days: own.days.overlap(rival.days) })
+    if rival.id != own.id { break }
+    found.push(Link { ..own, days: own.days.overlap(rival.days) })
   }
 }
 
@@ -136,27 +124,27 @@ fn Scope.add_days_with_rival(self, own: Stake, edit found: List<Stake>) {
 pub spec fn Scope.takes_in(self, other: Client, group: Int, day: Int) -> Bool {
   (any market: Int {
     @market_ids.has(market) and has_stake(other.stakes, market, group, day)
-  }) or (names_group(other.groups, group, day) and names_group(@rival_groups, group, day))
+  }) or (is_linked(other.groups, group, day) and is_linked(@rival_groups, group, day))
 }
 
 // Returns a company's stakes in the listed markets.
-fn Scope.listed_stakes(self, stakes: Stakes) -> List<Stake> {
+fn Scope.listed_stakes(self, stakes: Stakes) -> List<Link> {
   claim every group: Int {
     every day: Int {
-      names_group(result, group, day) == any market: Int {
+      is_linked(result, group, day) == any market: Int {
         @market_ids.has(market) and has_stake(stakes, market, group, day)
       }
     }
   }
 
-  var found = List<Stake>()
+  var found = List<Link>()
 
   // Either may have hundreds of markets, so go through those of the narrower.
   if @market_ids.size <= stakes.size {
     for market in @market_ids {
       invariant every group: Int {
         every day: Int {
-          names_group(found, group, day) == any done: Int {
+          is_linked(found, group, day) == any done: Int {
             @market_ids.has(done) and not _rest.has(done) and has_stake(stakes, done, group, day)
           }
         }
@@ -168,7 +156,7 @@ fn Scope.listed_stakes(self, stakes: Stakes) -> List<Stake> {
     for market, held in stakes {
       invariant every group: Int {
         every day: Int {
-          names_group(found, group, day) == any done: Int {
+          is_linked(found, group, day) == any done: Int {
             @market_ids.has(done) and not _rest.has(done) and has_stake(stakes, done, group, day)
           }
         }
@@ -181,11 +169,11 @@ fn Scope.listed_stakes(self, stakes: Stakes) -> List<Stake> {
   found
 }
 
-// Returns the company's stakes on the days when the scope takes in its group.
-fn Scope.stakes_of(self, other: Client) -> List<Stake> {
+// Returns the company's groups, for the days on which the scope takes them in.
+fn Scope.groups_taken_in(self, other: Client) -> List<Link> {
   claim every group: Int {
     every day: Int {
-      names_group(result, group, day) == @takes_in(other, group, day)
+      is_linked(result, group, day) == @takes_in(other, group, day)
     }
   }
 
@@ -194,10 +182,9 @@ fn Scope.stakes_of(self, other: Client) -> List<Stake> {
   for at, own in other.groups {
     invariant every group: Int {
       every day: Int {
-        names_group(found, group, day)
-          == (names_group(listed, group, day)
-            or (names_group(other.groups[..at], group, day)
-              and names_group(@rival_groups, group, day)))
+        is_linked(found, group, day)
+          == (is_linked(listed, group, day)
+            or (is_linked(other.groups[..at], group, day) and is_linked(@rival_groups, group, day)))
       }
     }
 
@@ -212,9 +199,7 @@ pub spec fn is_off_limits(client: Client, scope: Frozen<Scope>?, other: Client, 
   named = scope else return compete(client.stakes, other.stakes, day)
   any ours: Int {
     any theirs: Int {
-      names_group(client.groups, ours, day)
-        and ours != theirs
-        and named.takes_in(other, theirs, day)
+      is_linked(client.groups, ours, day) and ours != theirs and named.takes_in(other, theirs, day)
     }
   }
 }
@@ -225,7 +210,7 @@ pub fn is_no_wider(scope: Frozen<Scope>?, current: Frozen<Scope>?) -> Bool {
   new = scope else return current is none
   current is some(named)
     and named.market_ids.has_all(new.market_ids)
-    and new.rival_groups.all(stake => named.rival_groups.has(stake))
+    and new.rival_groups.all(rival => named.rival_groups.has(rival))
 }
 
 pub fn off_limits_days(
@@ -241,16 +226,16 @@ pub fn off_limits_days(
   claim every span in result { span.first <= span.last }
 
   named = scope else return rival_days(client.stakes, other.stakes, during)
-  theirs = named.stakes_of(other)
+  theirs = named.groups_taken_in(other)
   prove every day: Int {
     every their in theirs {
-      if their.days.first <= day <= their.days.last { names_group(theirs, their.group, day) }
+      if their.days.first <= day <= their.days.last { is_linked(theirs, their.id, day) }
     }
   }
 
   prove every day: Int {
     every our in client.groups {
-      if our.days.first <= day <= our.days.last { names_group(client.groups, our.group, day) }
+      if our.days.first <= day <= our.days.last { is_linked(client.groups, our.id, day) }
     }
   }
 

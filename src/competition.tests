@@ -1,5 +1,5 @@
 fn stake(group: Int, market: Int, first: Int, last: Int) -> Stakes {
-  Map.of_pairs([(market, [Stake { group, days: Span { first, last } }])])
+  Map.of_pairs([(market, [Link { id: group, days: Span { first, last } }])])
 }
 
 test "companies compete while they share a market and not a group" {

@@ -10,8 +10,9 @@ import time { Date, DayNumber }
 import server/db { Tx }
 import ./access { Ownerships }
 import ./availability { Booked, Member }
-import ./competition { Client, Scope, Stake, names_group }
+import ./competition { Client, Scope }
 import ./history { Dated, History }
+import ./links { Link, is_linked }
 import ./promises { WaitingDays, WaivedDays, Work, is_waived }
 import ./register { Register }
 import ./scopes { ScopeIds }

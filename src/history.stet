@@ -2,9 +2,8 @@
 // proved against, so it's written to be obvious, and none of it is built.
 part chains
 
-import ./competition {
-  Client, Scope, Stake, Stakes, compete, has_stake, is_off_limits, names_group,
-}
+import ./competition { Client, Scope, Stakes, compete, has_stake, is_off_limits }
+import ./links { Link, is_linked }
 
 // A record holds from its day until the company's next record of that kind.
 pub data Dated<T> { company_id: Int, since: Int, value: T }
@@ -121,9 +120,9 @@ pub spec fn History.are_stakes_of(self, stakes: Stakes, company_id: Int, day: In
   }
 }
 
-pub spec fn History.are_groups_of(self, groups: [Stake], company_id: Int, day: Int) -> Bool {
+pub spec fn History.are_groups_of(self, groups: [Link], company_id: Int, day: Int) -> Bool {
   every group: Int {
-    names_group(groups, group, day) == @is_in_group(company_id, group, day)
+    is_linked(groups, group, day) == @is_in_group(company_id, group, day)
   }
 }
 
@@ -143,7 +142,7 @@ pub spec fn History.is_scope_of(
 ) -> Bool {
   (every market: Int { scope.market_ids.has(market) == market_ids.has(market) })
     and every group: Int {
-      names_group(scope.rival_groups, group, day)
+      is_linked(scope.rival_groups, group, day)
         == any rival in rival_ids { @is_in_group(rival, group, day) }
     }
 }

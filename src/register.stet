@@ -1,11 +1,12 @@
-// Follows dated records of ownership and markets, to find a company's stakes. A record holds from
-// its day until the company's next record of that kind. Before its first, a company has no owner
-// and is in no market.
-part register/links, register/periods, register/groups, register/markets
+// Follows dated records of ownership and markets, to find a company's groups and stakes. A record
+// holds from its day until the company's next record of that kind. Before its first, a company has
+// no owner and is in no market.
+part register/periods, register/groups, register/markets
 
 import time { DayNumber }
-import ./competition { Client, Stake, Stakes, has_stake, names_group }
+import ./competition { Client, Stakes, has_stake }
 import ./history { Dated, History, last_begun, value_on }
+import ./links { Link, add_link, are_within, is_linked, merged }
 import ./spans { Span }
 
 // It only answers for the days in `known`, so it needs no record that was replaced before them.
@@ -120,7 +121,7 @@ fn add_stakes(edit stakes: Stakes, group: Link, markets: [Link]) {
   for link in markets {
     days = link.days.overlap(group.days)
     if not days.is_empty() {
-      stakes.get_or_insert(link.id, []).push(Stake { group: group.id, days })
+      stakes.get_or_insert(link.id, []).push(Link { id: group.id, days })
     }
   }
 }
@@ -139,23 +140,13 @@ fn Register.stakes_in(edit self, groups: [Link]) -> Stakes {
   stakes
 }
 
-fn as_stakes(groups: [Link]) -> List<Stake> {
-  claim every group: Int {
-    every day: Int {
-      names_group(result, group, day) == is_linked(groups, group, day)
-    }
-  }
-
-  groups.map(link => Stake { group: link.id, days: link.days })
-}
-
 fn Register.client(edit self, id: Int) -> Client {
   claim identical(@history, old @history) and @known == old @known
   claim every day in @known.first..=@known.last { @history.describes(result, id, day) }
 
   groups = @groups_of(id) else panic("no loop of owners is ever saved")
   if not @stakes_by_groups.has(groups) { @stakes_by_groups[groups] = Frozen.of(@stakes_in(groups)) }
-  Client { id, groups: as_stakes(groups), stakes: @stakes_by_groups[groups] }
+  Client { id, groups, stakes: @stakes_by_groups[groups] }
 }
 
 pub fn Register.clients(edit self, company_ids: [Int]) -> Map<Int, Frozen<Client>> {
@@ -172,15 +163,15 @@ pub fn Register.clients(edit self, company_ids: [Int]) -> Map<Int, Frozen<Client
 }
 
 // Returns just each company's groups, for which no record of markets is needed.
-pub fn Register.groups_of_each(self, company_ids: [Int]) -> Map<Int, List<Stake>> {
+pub fn Register.groups_of_each(self, company_ids: [Int]) -> Map<Int, List<Link>> {
   claim every id in company_ids {
     result.has(id)
       and every day in @known.first..=@known.last { @history.are_groups_of(result[id], id, day) }
   }
 
-  var found = Map<Int, List<Stake>>()
+  var found = Map<Int, List<Link>>()
   for id in company_ids {
-    found[id] = as_stakes(@groups_of(id) else panic("no loop of owners is ever saved"))
+    found[id] = @groups_of(id) else panic("no loop of owners is ever saved")
   }
 
   found

@@ -1,4 +1,5 @@
-import ./competition { Client, Stake, Stakes }
+import ./competition { Client, Stakes }
+import ./links { Link }
 import ./promises { WaitingDays, Work }
 import ./spans { Span }
 
@@ -13,8 +14,8 @@ pub fn work(
   entered: Int = 0,
 ) -> Work {
   stakes: Stakes =
-    Map.of_pairs([(1, [Stake { group, days: Span { first: entered, last: 1_000_000 } }])])
-  groups: List<Stake> = [Stake { group, days: Span { first: 0, last: 1_000_000 } }]
+    Map.of_pairs([(1, [Link { id: group, days: Span { first: entered, last: 1_000_000 } }])])
+  groups: List<Link> = [Link { id: group, days: Span { first: 0, last: 1_000_000 } }]
   client = Frozen.of(Client { id: group, groups, stakes: Frozen.of(stakes) })
   Work { days: Span { first, last }, waiting_days, client, scope: none, waived: Frozen.of(Map()) }
 }

@@ -2,22 +2,22 @@
 part of facts
 
 // `groups` has each rival's groups, by its id.
-fn build_scope(ids: ScopeIds, groups: Map<Int, List<Stake>>) -> Scope {
+fn build_scope(ids: ScopeIds, groups: Map<Int, List<Link>>) -> Scope {
   proved require every id in ids.rival_ids { groups.has(id) }
   claim every market: Int { result.market_ids.has(market) == ids.market_ids.has(market) }
   claim every group: Int {
     every day: Int {
-      names_group(result.rival_groups, group, day)
-        == any id in ids.rival_ids { names_group(groups[id], group, day) }
+      is_linked(result.rival_groups, group, day)
+        == any id in ids.rival_ids { is_linked(groups[id], group, day) }
     }
   }
 
-  var rival_groups = List<Stake>()
+  var rival_groups = List<Link>()
   for at, id in ids.rival_ids {
     invariant every group: Int {
       every day: Int {
-        names_group(rival_groups, group, day)
-          == any done in ids.rival_ids[..at] { names_group(groups[done], group, day) }
+        is_linked(rival_groups, group, day)
+          == any done in ids.rival_ids[..at] { is_linked(groups[done], group, day) }
       }
     }
 

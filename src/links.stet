@@ -1,20 +1,21 @@
 // Lists of links, which are compared by the days that they cover.
-part of register
+import ./spans { Span }
 
-// The days on which a company is tied to an owner, a subsidiary or a market.
-data Link { id: Int, days: Span }
+// The days on which a company is tied to an owner, a subsidiary, a group or a market. A group goes
+// by the id of the company at its top.
+pub data Link { id: Int, days: Span }
 
-spec fn is_linked(links: [Link], id: Int, day: Int) -> Bool {
+pub spec fn is_linked(links: [Link], id: Int, day: Int) -> Bool {
   any link in links { link.id == id and link.days.first <= day <= link.days.last }
 }
 
 // Whether each link has some days, and all of them are in this span.
-spec fn are_within(links: [Link], span: Span) -> Bool {
+pub spec fn are_within(links: [Link], span: Span) -> Bool {
   every link in links { span.first <= link.days.first <= link.days.last <= span.last }
 }
 
 // Adds a link, unless it has no days.
-fn add_link(edit links: List<Link>, id: Int, days: Span) {
+pub fn add_link(edit links: List<Link>, id: Int, days: Span) {
   claim every other: Int {
     every day: Int {
       is_linked(links, other, day)
@@ -26,7 +27,7 @@ fn add_link(edit links: List<Link>, id: Int, days: Span) {
 }
 
 // Joins the links to one id whose days overlap or touch.
-fn merged(links: [Link]) -> List<Link> {
+pub fn merged(links: [Link]) -> List<Link> {
   claim every id: Int {
     every day: Int { is_linked(result, id, day) == is_linked(links, id, day) }
   }
