@@ -86,7 +86,7 @@ pub Insider is verbs.Caller<Text> {
   }
 }
 
-// Enters people, engagements, promises and actual work.
+// Enters people, engagements, promises, waivers and actual work.
 pub check Partner {}
 
 pub Partner is verbs.Caller<Text> {
@@ -124,7 +124,7 @@ pub Viewer is verbs.Caller<Text> {
   }
 }
 
-// May book teams and cancel bookings, on the engagements that they can see.
+// May book teams, and move or cancel bookings, on the engagements that they can see.
 pub check Booker { pub readonly viewer: Viewer }
 
 pub Booker is verbs.Caller<Text> {
@@ -237,7 +237,7 @@ pub fn Partner.waivers(self) -> sql.Writable<Waivers, sql.Everyone> { Waivers.ro
 pub fn Insider.waivers(self) -> sql.Rows<Waivers> { Waivers.rows().read_only() }
 
 // ## Rows for the rules
-// These ask for no caller, so package.stet lets only facts.stet use them.
+// These ask for no caller, so package.stet lets only facts.stet and its parts use them.
 
 pub fn ownerships_for_rules() -> sql.Rows<Ownerships> { Ownerships.rows().read_only() }
 pub fn presences_for_rules() -> sql.Rows<Presences> { Presences.rows().read_only() }

@@ -1,4 +1,5 @@
-// Types that several routes read or send.
+// What several routes share: the types that they read or send, the error for a bad field, and
+// today's date.
 import error
 import json { Json }
 import sql { Row }

@@ -1,6 +1,6 @@
 // What the dated records mean, for one day at a time. This is the standard that register.stet is
 // proved against, so it's written to be obvious, and none of it is built.
-part chains
+part history/chains
 
 import ./competition { Client, Scope, Stakes, compete, has_stake, is_off_limits }
 import ./links { Link, is_linked }

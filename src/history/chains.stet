@@ -1,4 +1,4 @@
-// Lemmas about chains of owners, for the proofs in register.stet.
+// Lemmas about chains of owners, for the proofs in history.stet and register.stet.
 part of history
 
 // Nobody is above the end of a chain.
