@@ -2,7 +2,7 @@ import json
 import keys
 import server/scenarios { Reply, anonymous }
 import server/two_worlds
-import ./firm { Airlines, Firm, admin, with_server }
+import ./firm { Airlines, Firm, admin, long_ago, with_server }
 
 with scenarios
 with Keys, keys.KeyChecks = firm.fake_keys()
@@ -79,7 +79,7 @@ test "nothing tells a scheduler which client a promise was made to" {
   two_worlds.run(with_server, worlds => {
     Airlines { staff, acme, bolt, ann, air, .. } = Airlines()
     dart = staff.add_company("Dart")
-    _ = staff.set_markets(dart, "2000-01-01", [air])
+    _ = staff.set_markets(dart, long_ago, [air])
     own = staff.add_engagement(bolt, 30)
     body = `{"client_id":CLIENT,"title":"For CLIENT","first_day":"2027-06-01",`
       + `"last_day":"2027-06-02","waiting_days":60}`
@@ -125,14 +125,14 @@ test "nothing tells a scheduler whether a client competes itself or through its 
     [ours, theirs, east, west, north] = ["Ours", "Theirs", "East", "West", "North"].map(
       name => staff.add_company(name)
     ) else panic("there are five")
-    for company in [east, west, north] { _ = staff.set_markets(company, "2000-01-01", [rail]) }
+    for company in [east, west, north] { _ = staff.set_markets(company, long_ago, [rail]) }
     for (company, owner) in [(bolt, ours), (east, ours), (corn, theirs), (west, theirs)] {
-      _ = staff.set_owner(company, "2010-01-01", owner)
+      _ = staff.set_owner(company, -6268, owner)
     }
 
-    _ = staff.set_owner(west, "2027-03-20", none)
-    _ = staff.set_owner(north, "2027-03-20", corn)
-    _ = staff.set_markets(acme, "2027-03-25", [air, rail])
+    _ = staff.set_owner(west, 19, none)
+    _ = staff.set_owner(north, 19, corn)
+    _ = staff.set_markets(acme, 24, [air, rail])
 
     own = staff.add_engagement(bolt, 30)
     other = worlds
@@ -147,12 +147,12 @@ test "nothing tells a scheduler whether a client competes itself or through its 
     // Ann's work had no booking. Bo's overruns, and he's booked again for later.
     report = firm.check(staff.scheduler, own, [ann, bo], "2027-03-10", "2027-03-11")
     expect report.json_at("closes_off.0.person_ids") == "[1,2]"
-    _ = staff.add_work(other, ann, "2027-02-01", "2027-02-02")
+    _ = staff.add_work(other, ann, -28, -27)
     booking =
       firm.book(staff.partner, other, [bo], "2027-03-01", "2027-03-01").int_at("bookings.0.id")
     _ = firm.book(staff.partner, other, [bo], "2027-07-01", "2027-07-01")
     scenarios.move_clock(24h * 3)
-    _ = staff.record_work(booking, "2027-03-01", "2027-03-04")
+    _ = staff.record_work(booking, 0, 3)
 
     for (day, free_from) in [("2027-03-10", "2027-05-04"), ("2027-06-10", "2027-08-31")] {
       expect firm.check(staff.scheduler, own, [ann, bo], day, day).status() == 200
@@ -172,19 +172,14 @@ test "nothing tells a scheduler which purchase has made a client a competitor" {
   two_worlds.run(with_server, worlds => {
     Airlines { staff, acme, bolt, corn, ann, air, .. } = Airlines()
     dart = staff.add_company("Dart")
-    _ = staff.set_markets(dart, "2000-01-01", [air])
+    _ = staff.set_markets(dart, long_ago, [air])
     own = staff.add_engagement(bolt, 30)
-    _ = staff.add_work(
-      add_hidden_engagement(staff, corn).int_at("id"),
-      ann,
-      "2027-02-20",
-      "2027-02-21",
-    )
+    _ = staff.add_work(add_hidden_engagement(staff, corn).int_at("id"), ann, -9, -8)
     _ = worlds.secretly_either(
       owner: staff.compliance,
       outsiders: [staff.scheduler],
-      () => staff.set_owner(corn, "2027-03-15", acme),
-      () => staff.set_owner(dart, "2027-03-15", corn),
+      () => staff.set_owner(corn, 14, acme),
+      () => staff.set_owner(dart, 14, corn),
     )
     worlds.also_get(["/companies/{corn}/owners"])
 

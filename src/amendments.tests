@@ -10,7 +10,7 @@ test "a promise can be lengthened up to a competitor's booking, and no further" 
   with_server(() => {
     Airlines { staff, acme, bolt, ann, .. } = Airlines()
     (id, rival) = (staff.add_engagement(acme, none), staff.add_engagement(bolt, none))
-    _ = staff.add_work(id, ann, "2027-02-01", "2027-02-01")
+    _ = staff.add_work(id, ann, -28, -28)
     _ = staff.book_one(rival, ann, "2027-04-01", "2027-04-01")
 
     refused = staff.set_promise(id, 59)
@@ -31,8 +31,8 @@ test "a breach that's already there doesn't stop a promise from changing" {
   with_server(() => {
     Airlines { staff, acme, bolt, ann, .. } = Airlines()
     id = staff.add_engagement(acme, 30)
-    _ = staff.add_work(id, ann, "2027-02-01", "2027-02-01")
-    _ = staff.add_work(staff.add_engagement(bolt, none), ann, "2027-02-10", "2027-02-10")
+    _ = staff.add_work(id, ann, -28, -28)
+    _ = staff.add_work(staff.add_engagement(bolt, none), ann, -19, -19)
     expect [20, 90, 5, 20].map(days => staff.set_promise(id, days).status()) == [204, 204, 204, 409]
   })
 }
@@ -41,7 +41,7 @@ test "a longer promise and a competitor's booking that arrive at once aren't bot
   with_server(() => {
     Airlines { staff, acme, bolt, ann, .. } = Airlines()
     (id, rival) = (staff.add_engagement(acme, 0), staff.add_engagement(bolt, none))
-    _ = staff.add_work(id, ann, "2027-02-01", "2027-02-01")
+    _ = staff.add_work(id, ann, -28, -28)
     statuses = tasks.map_index(2, i => {
       if i == 0 { return staff.set_promise(id, 365).status() }
       firm.book(staff.scheduler, rival, [ann], "2027-04-01", "2027-04-01").status()
@@ -100,9 +100,9 @@ test "work that's in breach on some days can't be put in breach on others" {
   with_server(() => {
     Airlines { staff, acme, bolt, corn, ann, .. } = Airlines()
     id = staff.has_served(ann, acme)
-    _ = staff.add_work(staff.add_engagement(corn, none), ann, date(-2), date(0))
-    _ = staff.set_owner(corn, date(-2), bolt)
-    _ = staff.set_owner(corn, date(-1), none)
+    _ = staff.add_work(staff.add_engagement(corn, none), ann, -2, 0)
+    _ = staff.set_owner(corn, -2, bolt)
+    _ = staff.set_owner(corn, -1, none)
     expect staff.set_promise(id, 30, scope_of(rivals: [corn])).text_at("breaches.0.day") == date(-1)
     expect staff.set_promise(id, 1, scope_of(rivals: [corn])).status() == 204
   })
@@ -112,8 +112,8 @@ test "work that breaks one booking's promise can't be made to break another's" {
   with_server(() => {
     Airlines { staff, acme, bolt, ann, .. } = Airlines()
     id = staff.has_served(ann, acme)
-    _ = staff.add_work(id, ann, date(-50), date(-50))
-    _ = staff.add_work(staff.add_engagement(bolt, none), ann, date(0), date(0))
+    _ = staff.add_work(id, ann, -50, -50)
+    _ = staff.add_work(staff.add_engagement(bolt, none), ann, 0, 0)
     expect [50, 49].map(days => staff.set_promise(id, days).status()) == [409, 204]
   })
 }
@@ -138,9 +138,9 @@ test "a past breach leaves the list with its promise, which then can't be restor
   with_server(() => {
     Airlines { staff, acme, bolt, ann, .. } = Airlines()
     id = staff.add_engagement(acme, 30)
-    booking = staff.add_work(id, ann, date(-50), date(-49)).int_at("id")
-    _ = staff.add_work(staff.add_engagement(bolt, none), ann, date(-10), date(-9))
-    expect staff.record_work(booking, date(-50), date(-30)).status() == 204
+    booking = staff.add_work(id, ann, -50, -49).int_at("id")
+    _ = staff.add_work(staff.add_engagement(bolt, none), ann, -10, -9)
+    expect staff.record_work(booking, -50, -30).status() == 204
     expect staff.compliance.get("/breaches").int_at("items.size") == 0
     listed = staff.compliance.get("/breaches?since={date(-60)}")
     expect listed.int_at("items.size") == 1 and listed.text_at("items.0.day") == date(-10)

@@ -112,12 +112,12 @@ test "a booking that's sent again is judged again, and work that's done isn't a 
     Airlines { staff, acme, bolt, corn, ann, bo, .. } = Airlines()
     (id, for_corn) = (staff.add_engagement(acme, 30), staff.add_engagement(corn, none))
     worked = staff.book_one(id, bo, date(0), date(0))
-    _ = staff.record_work(worked, date(0), date(0))
+    _ = staff.record_work(worked, 0, 0)
     expect staff.book_one(id, bo, date(0), date(0)) != worked
 
     _ = staff.book_one(id, ann, date(10), date(11))
     _ = staff.book_one(for_corn, ann, date(20), date(21))
-    _ = staff.set_owner(corn, date(0), bolt)
+    _ = staff.set_owner(corn, 0, bolt)
     expect firm.book(staff.scheduler, id, [ann], date(10), date(11)).text_at("code")
       == "cooling_off"
   })
@@ -172,7 +172,7 @@ test "canceling frees a person, but not once the work may have begun" {
 
     today = staff.book_one(engagement, bo, "2027-03-01", "2027-03-01")
     expect staff.scheduler.post("/bookings/{today}/cancel", "").text_at("code") == "begun"
-    _ = staff.record_work(today, "2027-03-01", "2027-03-01")
+    _ = staff.record_work(today, 0, 0)
     expect staff.partner.post("/bookings/{today}/cancel", "").text_at("code") == "begun"
     expect staff.free_from(rival, bo, "2027-03-02") == "2027-04-01"
   })
@@ -188,7 +188,7 @@ test "a cancel that arrives with a record of actual work doesn't wipe that out" 
         return staff.scheduler.post("/bookings/{booking}/cancel", "").status()
       }
 
-      staff.record_work(booking, "2027-03-01", "2027-03-01", is_finished: true).status()
+      staff.record_work(booking, 0, 0, is_finished: true).status()
     })
 
     expect statuses[1 - canceler] == 204 and statuses[canceler] is 204 | 409

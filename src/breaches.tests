@@ -13,7 +13,7 @@ test "an acquisition that puts a booking in breach is listed until that's settle
     later = staff.book_one(staff.add_engagement(corn, none), ann, "2027-04-01", "2027-04-09")
     expect staff.compliance.get("/breaches").body == `{"items":[]}`
 
-    expect staff.set_owner(bolt, "2027-04-05", corn).status() == 204
+    expect staff.set_owner(bolt, 35, corn).status() == 204
     expect staff.compliance.get("/breaches").json_at("items")
       == `[{"person_id":1,"day":"2027-04-05","promised":{"booking_id":1,"engagement_id":1},`
         + `"broken_by":{"booking_id":2,"engagement_id":2}}]`
@@ -26,10 +26,8 @@ test "an acquisition that puts a booking in breach is listed until that's settle
 test "past breaches are listed when they're asked for" {
   with_server(() => {
     Airlines { staff, acme, bolt, ann, .. } = Airlines()
-    _ = staff.add_work(staff.add_engagement(acme, 30), ann, "2026-01-05", "2026-01-05")
-    expect staff.add_work(staff.add_engagement(bolt, none), ann, "2026-01-20", "2026-01-20")
-        .status()
-      == 201
+    _ = staff.add_work(staff.add_engagement(acme, 30), ann, -420, -420)
+    expect staff.add_work(staff.add_engagement(bolt, none), ann, -405, -405).status() == 201
     expect staff.compliance.get("/breaches").int_at("items.size") == 0
     expect staff.compliance.get("/breaches?since=2026-01-20").text_at("items.0.day") == "2026-01-20"
     expect staff.compliance.get("/breaches?since=2026-01-21").int_at("items.size") == 0
@@ -45,7 +43,7 @@ test "pages of breaches miss nobody" {
         == 201
     }
 
-    _ = staff.set_owner(corn, "2027-03-01", bolt)
+    _ = staff.set_owner(corn, 0, bolt)
     first = staff.compliance.get("/breaches")
     second = staff.compliance.get("/breaches?after={first.text_at("next")}")
     expect first.int_at("items.size") == 100 and second.int_at("items.size") == 20
@@ -73,7 +71,7 @@ test "pages list each breach once, 100 at a time, however they're spread over pe
     promised = book_often(staff, staff.add_engagement(acme, 90), people, for_acme)
     later = staff.add_engagement(corn, none)
     breaking = book_often(staff, later, people, for_corn)
-    _ = staff.set_owner(corn, "2027-03-01", bolt)
+    _ = staff.set_owner(corn, 0, bolt)
 
     var expected = List<(Int, Int, Int)>()
     for (person, id) in promised.sorted() {
@@ -112,7 +110,7 @@ test "however long the search takes, following next reaches each breach once, in
       people =
         List.filled_by(drawn, _ => max(1, rng.below(21) * people_per_read + rng.below(4) - 1))
       for person in Set.of(people) {
-        ids = engagements.map(id => staff.add_work(id, person, date(0), date(0)).int_at("id"))
+        ids = engagements.map(id => staff.add_work(id, person, 0, 0).int_at("id"))
         expected += [(person, ids[0], ids[1]), (person, ids[1], ids[0])]
       }
 

@@ -28,11 +28,11 @@ test "however a field is found to be wrong, its error names it once" {
       firm.check(staff.partner, id, [], date(0), date(0)),
       firm.check(staff.partner, id, [ann], "soon", date(0)),
       firm.move(staff.partner, booking, -1, 0),
-      staff.record_work(booking, date(0), date(1)),
-      staff.add_work(id, 99, date(0), date(0)),
+      staff.record_work(booking, 0, 1),
+      staff.add_work(id, 99, 0, 0),
       staff.waive(id, ann, 99, 0, 0),
-      staff.set_owner(acme, date(0), 99),
-      staff.set_markets(acme, date(0), [99]),
+      staff.set_owner(acme, 0, 99),
+      staff.set_markets(acme, 0, [99]),
       staff.set_promise(id, -1),
       staff.set_promise(id, 30, firm.scope_of(markets: [99])),
       staff.set_promise(id, 30, firm.scope_of(rivals: [99])),

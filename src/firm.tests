@@ -1,5 +1,5 @@
 // Helpers for tests that run the real server beside an empty database, on a simulated network and
-// clock. The clock starts on 2027-03-01.
+// clock. A day is a number here, counted from day 0, on which the scene starts.
 import json
 import keys { FakeKeys }
 import sql
@@ -23,10 +23,19 @@ pub fn with_saved_rows(inserts: [Sql], scene: fn()) {
   test_db.run(main.main, database.Migrations.steps, inserts: inserts, scene)
 }
 
-// Day 0 is the day on which the scene starts.
+const day_zero = Date { year: 2027, month: 3, day: 1 }
+
+// The day of a company's first records.
+pub const long_ago = day_of(Date { year: 2000, month: 1, day: 1 })
+
+fn day_of(wanted: Date) -> Int { wanted.day_number() - day_zero.day_number() }
+
+// Spells a day for a path, or for JSON that a scene writes itself.
 pub fn date(day: Int) -> Text {
-  "{Date { year: 2027, month: 3, day: 1 }.plus_days(day) else panic("it's near 2027")}"
+  "{day_zero.plus_days(day) else panic("it's in the calendar")}"
 }
+
+expect [date(0), date(31), date(long_ago)] == ["2027-03-01", "2027-04-01", "2000-01-01"]
 
 pub fn with_token(name: Str, token: Str) -> TestClient {
   as_user(name).with_header("authorization", "Bearer {token}")
@@ -69,20 +78,23 @@ pub fn Firm.add_market(self, name: Str) -> Int {
   @compliance.post("/markets", named(name)).int_at("id")
 }
 
-pub fn Firm.set_owner(self, company: Int, since: Str, owner: Int?) -> Reply {
-  @compliance.put("/companies/{company}/owners/{since}", "\{\"owner_id\":{json.encode(owner)}}")
+pub fn Firm.set_owner(self, company: Int, since: Int, owner: Int?) -> Reply {
+  @compliance.put(
+    "/companies/{company}/owners/{date(since)}",
+    "\{\"owner_id\":{json.encode(owner)}}",
+  )
 }
 
 pub fn Firm.set_markets(
   self,
   company: Int,
-  since: Str,
+  since: Int,
   markets: List<Int>,
   is_temporary: Bool? = none,
 ) -> Reply {
   var body = json.object().put("market_ids", markets)
   if is_temporary is some(said) { body = body.put("is_temporary", said) }
-  @compliance.put("/companies/{company}/markets/{since}", body.finish())
+  @compliance.put("/companies/{company}/markets/{date(since)}", body.finish())
 }
 
 pub fn Firm.add_person(self, name: Str) -> Int {
@@ -98,15 +110,15 @@ pub fn Firm.add_engagement(
   self,
   client: Int,
   waiting_days: Int?,
-  first_day: Str = "2027-03-01",
-  last_day: Str = "2027-03-01",
+  first: Int = 0,
+  last: Int = 0,
   scope: Str? = none,
 ) -> Int {
   var body = json.object()
     .put("client_id", client)
     .put("title", "Workshop")
-    .put("first_day", first_day)
-    .put("last_day", last_day)
+    .put("first_day", date(first))
+    .put("last_day", date(last))
     .raw("waiting_days", json.encode(waiting_days))
     .put("scheduler_id", @scheduler_id)
   if scope is some(sent) { body = body.raw("scope", sent) }
@@ -117,15 +129,15 @@ fn days(first_day: Str, last_day: Str) -> json.Writer {
   json.object().put("first_day", first_day).put("last_day", last_day)
 }
 
-pub fn Firm.add_work(self, engagement: Int, person: Int, first_day: Str, last_day: Str) -> Reply {
-  body = days(first_day, last_day).put("person_id", person).finish()
+pub fn Firm.add_work(self, engagement: Int, person: Int, first: Int, last: Int) -> Reply {
+  body = days(date(first), date(last)).put("person_id", person).finish()
   @partner.post("/engagements/{engagement}/work", body)
 }
 
 // Records work on days -5 to -3 of a new engagement, whose wait ends on day 27. Returns its id.
 pub fn Firm.has_served(self, person: Int, client: Int, scope: Str? = none) -> Int {
   id = @add_engagement(client, 30, scope: scope)
-  expect @add_work(id, person, date(-5), date(-3)).status() == 201
+  expect @add_work(id, person, -5, -3).status() == 201
   id
 }
 
@@ -171,7 +183,7 @@ pub fn Airlines.new() -> Airlines {
   (acme, bolt, corn) =
     (staff.add_company("Acme"), staff.add_company("Bolt"), staff.add_company("Corn"))
   for (company, market) in [(acme, air), (bolt, air), (corn, food)] {
-    expect staff.set_markets(company, "2000-01-01", [market]).status() == 204
+    expect staff.set_markets(company, long_ago, [market]).status() == 204
   }
 
   Airlines {
@@ -216,11 +228,11 @@ pub fn move(
 pub fn Firm.record_work(
   self,
   booking: Int,
-  first_day: Str,
-  last_day: Str,
+  first: Int,
+  last: Int,
   is_finished: Bool? = none,
 ) -> Reply {
-  var body = days(first_day, last_day)
+  var body = days(date(first), date(last))
   if is_finished is some(said) { body = body.put("is_finished", said) }
   @partner.put("/bookings/{booking}/work", body.finish())
 }

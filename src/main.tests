@@ -60,7 +60,7 @@ fn Play.set_markets(edit self, company: Int, day: Int) {
   var changed = copy @books.records
   changed.markets[(company, day)] = ids
   is_temporary = @flag()
-  reply = @staff.set_markets(company, date(day), ids, is_temporary)
+  reply = @staff.set_markets(company, day, ids, is_temporary)
   if is_temporary != true and @books.records.undoes(changed, company, day) is some((next, ended)) {
     expect reply.status() == 409 and reply.text_at("code") == "later_record"
     expect reply.text_at("since") == date(next)
@@ -95,7 +95,7 @@ fn Play.set_owner(edit self, company: Int, day: Int) {
   owner: Int? = if @rng.below(3) == 0 { none } else { @id_up_to(company_count) }
   var changed = copy @books.records
   changed.owners[(company, day)] = owner
-  @keep_unless_looped(changed, @staff.set_owner(company, date(day), owner))
+  @keep_unless_looped(changed, @staff.set_owner(company, day, owner))
 }
 
 fn Play.remove_owner(edit self) {
@@ -115,13 +115,7 @@ fn Play.add_engagement(edit self) {
     scope: @scope(client),
   }
 
-  _ = @staff.add_engagement(
-    new.client,
-    new.wait,
-    date(new.first),
-    date(new.last),
-    scope_json(new.scope),
-  )
+  _ = @staff.add_engagement(new.client, new.wait, new.first, new.last, scope_json(new.scope))
   @books.engagements.push(new)
 }
 
@@ -322,7 +316,7 @@ fn Play.add_past_work(edit self) {
   earlier = @rng.choice(@books.jobs.filter(job => job.last <= @today)) else fresh
   for days in [fresh, earlier] {
     job = Job { ..days, status: :worked }
-    reply = @staff.add_work(job.engagement, job.person, date(job.first), date(job.last))
+    reply = @staff.add_work(job.engagement, job.person, job.first, job.last)
     id = @books.book(job)
     expect reply.status() == 201 and reply.int_at("id") == id
   }
@@ -332,7 +326,7 @@ fn Play.record_work(edit self, id: Int) {
   Job { first, last, .. } = @job(@today - 4, 3)
   recorded = Job { ..@books.jobs[id - 1], first, last, status: :worked }
   is_finished = @flag()
-  reply = @staff.record_work(id, date(first), date(last), is_finished)
+  reply = @staff.record_work(id, first, last, is_finished)
   if is_finished != true and @books.jobs[id - 1].loses_a_day_to(recorded, @today) {
     expect reply.status() == 409 and reply.text_at("code") == "days_to_come"
   } else if is_finished != true and @books.jobs[id - 1].ends_after(recorded) {

@@ -1,7 +1,7 @@
 import keys
 import tasks
 import server/scenarios { Reply }
-import ./firm { Airlines, Firm, date, with_server }
+import ./firm { Airlines, Firm, date, long_ago, with_server }
 
 with scenarios
 with Keys, keys.KeyChecks = firm.fake_keys()
@@ -113,7 +113,7 @@ test "a booking that differs in any way from the moved one isn't a copy" {
     _ = staff.book_one(staff.add_engagement(acme, 30), ann, date(20), date(21))
     expect firm.move(staff.scheduler, booking, 20, 21).status() == 200
 
-    expect staff.add_work(for_acme, ann, date(0), date(0)).status() == 201
+    expect staff.add_work(for_acme, ann, 0, 0).status() == 201
     expect firm.move(staff.scheduler, booking, 0, 0).status() == 200
   })
 }
@@ -136,7 +136,7 @@ test "a move needs valid days, the right caller, an open engagement and a classi
     _ = staff.partner.patch("/engagements/{for_acme}", `{"is_open":false}`)
     expect conflict(firm.move(staff.scheduler, booking, 20, 21)) == "closed"
     _ = staff.partner.patch("/engagements/{for_acme}", `{"is_open":true}`)
-    _ = staff.compliance.delete("/companies/{acme}/markets/2000-01-01")
+    _ = staff.compliance.delete("/companies/{acme}/markets/{date(long_ago)}")
     expect conflict(firm.move(staff.scheduler, booking, 20, 21)) == "unclassified_client"
     expect is_on(staff, booking, 10, 11)
   })
@@ -150,11 +150,11 @@ test "of several reasons to refuse a move, the first in order is given" {
     expect conflict(firm.move(by, begun, 10, 11, releases)) == "already_booked"
     _ = staff.has_served(ann, bolt)
     expect conflict(firm.move(by, begun, 10, 11, releases)) == "cooling_off"
-    _ = staff.compliance.delete("/companies/{acme}/markets/2000-01-01")
+    _ = staff.compliance.delete("/companies/{acme}/markets/{date(long_ago)}")
     expect conflict(firm.move(by, begun, 10, 11, releases)) == "unclassified_client"
     _ = staff.partner.patch("/engagements/{for_acme}", `{"is_open":false}`)
     expect conflict(firm.move(by, begun, 10, 11, releases)) == "closed"
-    _ = staff.record_work(begun, date(0), date(0))
+    _ = staff.record_work(begun, 0, 0)
     expect conflict(firm.move(by, begun, 10, 11, releases)) == "not_booked"
   })
 }
@@ -238,7 +238,7 @@ test "a move that arrives with a record of actual work doesn't replace its days"
     mover = each(0, 1)
     replies = tasks.map_index(2, i => {
       if i == mover { return firm.move(staff.scheduler, booking, 20, 21) }
-      staff.record_work(booking, date(-1), date(0), is_finished: true)
+      staff.record_work(booking, -1, 0, is_finished: true)
     })
 
     expect replies[mover].status() == 200 or conflict(replies[mover]) == "not_booked"
@@ -301,7 +301,7 @@ test "a move that only lessens a breach is refused, and one that ends it isn't" 
     Airlines { staff, acme, bolt, corn, ann, .. } = Airlines()
     _ = staff.book_one(staff.add_engagement(acme, 30), ann, date(10), date(11))
     booking = staff.book_one(staff.add_engagement(corn, none), ann, date(20), date(25))
-    _ = staff.set_owner(corn, date(15), bolt)
+    _ = staff.set_owner(corn, 15, bolt)
     listed = staff.compliance.get("/breaches")
     expect listed.int_at("items.size") == 1 and listed.text_at("items.0.day") == date(20)
 

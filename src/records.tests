@@ -1,7 +1,7 @@
 import keys
 import tasks
 import server/scenarios
-import ./firm { Airlines, Firm, date, with_server }
+import ./firm { Airlines, Firm, date, long_ago, with_server }
 
 with scenarios
 with Keys, keys.KeyChecks = firm.fake_keys()
@@ -11,20 +11,20 @@ test "a company's owners are listed by day, and a record can be replaced or remo
     staff = Firm()
     (acme, bolt) = (staff.add_company("Acme"), staff.add_company("Bolt"))
     owners = "/companies/{acme}/owners"
-    expect staff.set_owner(acme, "2028-01-01", bolt).status() == 204
-    expect staff.set_owner(acme, "2028-01-01", none).status() == 204
-    expect staff.set_owner(acme, "1899-05-01", bolt).status() == 204
+    expect staff.set_owner(acme, 306, bolt).status() == 204
+    expect staff.set_owner(acme, 306, none).status() == 204
+    expect staff.set_owner(acme, -46690, bolt).status() == 204
     expect staff.partner.get(owners).json_at("items")
       == `[{"since":"1899-05-01","owner_id":2},{"since":"2028-01-01","owner_id":null}]`
 
-    expect staff.compliance.delete("{owners}/2028-01-01").status() == 204
-    expect staff.compliance.delete("{owners}/2028-01-01").status() == 404
+    expect staff.compliance.delete("{owners}/{date(306)}").status() == 204
+    expect staff.compliance.delete("{owners}/{date(306)}").status() == 404
     expect staff.partner.get(owners).int_at("items.size") == 1
 
-    expect staff.compliance.put("{owners}/2028-01-01", "\{}").text_at("field") == "owner_id"
-    expect staff.set_owner(acme, "2028-01-01", 99).text_at("field") == "owner_id"
-    expect staff.set_owner(99, "2028-01-01", bolt).status() == 404
-    expect staff.set_owner(acme, "0000-01-01", bolt).status() == 404
+    expect staff.compliance.put("{owners}/{date(306)}", "\{}").text_at("field") == "owner_id"
+    expect staff.set_owner(acme, 306, 99).text_at("field") == "owner_id"
+    expect staff.set_owner(99, 306, bolt).status() == 404
+    expect staff.compliance.put("{owners}/0000-01-01", `{"owner_id":2}`).status() == 404
   })
 }
 
@@ -32,13 +32,13 @@ test "a company never owns itself, though two may own each other at different ti
   with_server(() => {
     staff = Firm()
     (acme, bolt) = (staff.add_company("Acme"), staff.add_company("Bolt"))
-    expect staff.set_owner(acme, "2020-01-01", acme).text_at("code") == "ownership_loop"
-    expect staff.set_owner(acme, "2025-01-01", bolt).status() == 204
-    expect staff.set_owner(bolt, "2020-01-01", acme).text_at("code") == "ownership_loop"
+    expect staff.set_owner(acme, -2616, acme).text_at("code") == "ownership_loop"
+    expect staff.set_owner(acme, -789, bolt).status() == 204
+    expect staff.set_owner(bolt, -2616, acme).text_at("code") == "ownership_loop"
 
-    expect staff.set_owner(acme, "2026-01-01", none).status() == 204
-    expect staff.set_owner(bolt, "2026-01-01", acme).status() == 204
-    expect staff.compliance.delete("/companies/{acme}/owners/2026-01-01").status() == 409
+    expect staff.set_owner(acme, -424, none).status() == 204
+    expect staff.set_owner(bolt, -424, acme).status() == 204
+    expect staff.compliance.delete("/companies/{acme}/owners/{date(-424)}").status() == 409
     expect staff.partner.get("/companies/{acme}/owners").int_at("items.size") == 2
   })
 }
@@ -47,7 +47,7 @@ test "two records that arrive at once can't make a loop" {
   with_server(() => {
     staff = Firm()
     ids = [staff.add_company("Acme"), staff.add_company("Bolt")]
-    statuses = tasks.map_index(2, i => staff.set_owner(ids[i], "2025-01-01", ids[1 - i]).status())
+    statuses = tasks.map_index(2, i => staff.set_owner(ids[i], -789, ids[1 - i]).status())
     expect statuses.sorted() == [204, 409]
   })
 }
@@ -58,15 +58,14 @@ test "a company's markets are listed by day, and have to exist" {
     (acme, air, rail) =
       (staff.add_company("Acme"), staff.add_market("Air"), staff.add_market("Rail"))
     markets = "/companies/{acme}/markets"
-    expect staff.set_markets(acme, "2026-01-01", []).status() == 204
-    expect staff.set_markets(acme, "2020-01-01", [rail, air, rail], is_temporary: true).status()
-      == 204
-    expect staff.set_markets(acme, "2020-01-01", [air, 99]).text_at("field") == "market_ids"
+    expect staff.set_markets(acme, -424, []).status() == 204
+    expect staff.set_markets(acme, -2616, [rail, air, rail], is_temporary: true).status() == 204
+    expect staff.set_markets(acme, -2616, [air, 99]).text_at("field") == "market_ids"
     expect staff.partner.get(markets).json_at("items")
       == `[{"since":"2020-01-01","market_ids":[1,2]},{"since":"2026-01-01","market_ids":[]}]`
 
-    expect staff.compliance.put("{markets}/2020-01-01", "\{}").status() == 400
-    expect staff.compliance.delete("{markets}/2026-01-01").status() == 204
+    expect staff.compliance.put("{markets}/{date(-2616)}", "\{}").status() == 400
+    expect staff.compliance.delete("{markets}/{date(-424)}").status() == 204
     expect staff.partner.get(markets).int_at("items.size") == 1
   })
 }
@@ -78,8 +77,8 @@ data Hotelier { staff: Firm, cora: Int, air: Int, food: Int, hotels: Int, ann: I
 fn Hotelier.new() -> Hotelier {
   Airlines { staff, air, food, acme, ann, .. } = Airlines()
   (cora, hotels) = (staff.add_company("Cora"), staff.add_market("Hotels"))
-  expect staff.set_markets(cora, "2000-01-01", [hotels]).status() == 204
-  expect staff.set_markets(cora, date(10), [hotels, food]).status() == 204
+  expect staff.set_markets(cora, long_ago, [hotels]).status() == 204
+  expect staff.set_markets(cora, 10, [hotels, food]).status() == 204
   _ = staff.has_served(ann, acme)
   Hotelier { staff, cora, air, food, hotels, ann }
 }
@@ -88,13 +87,13 @@ test "a market can't be added until the company's next record has it too" {
   with_server(() => {
     Hotelier { staff, cora, air, food, hotels, ann } = Hotelier()
     on_file = staff.partner.get("/companies/{cora}/markets").body
-    refused = staff.set_markets(cora, date(0), [hotels, air])
+    refused = staff.set_markets(cora, 0, [hotels, air])
     expect refused.status() == 409 and refused.text_at("code") == "later_record"
     expect refused.text_at("since") == date(10) and refused.json_at("market_ids") == "[{air}]"
     expect staff.partner.get("/companies/{cora}/markets").body == on_file
 
-    expect staff.set_markets(cora, date(10), [hotels, food, air]).status() == 204
-    expect staff.set_markets(cora, date(0), [hotels, air]).status() == 204
+    expect staff.set_markets(cora, 10, [hotels, food, air]).status() == 204
+    expect staff.set_markets(cora, 0, [hotels, air]).status() == 204
     expect staff.free_for(cora, ann, 1, 1) == date(28)
   })
 }
@@ -102,23 +101,24 @@ test "a market can't be added until the company's next record has it too" {
 test "a temporary market is saved as it is, and so is a record that adds none" {
   with_server(() => {
     Hotelier { staff, cora, air, food, hotels, ann } = Hotelier()
-    expect staff.set_markets(cora, date(0), [hotels, air], is_temporary: true).status() == 204
+    expect staff.set_markets(cora, 0, [hotels, air], is_temporary: true).status() == 204
     expect staff.free_for(cora, ann, 1, 1) == date(10)
-    expect staff.set_markets(cora, date(0), [hotels, air]).status() == 204
+    expect staff.set_markets(cora, 0, [hotels, air]).status() == 204
 
-    refused = staff.set_markets(cora, date(-20), [hotels, food])
+    refused = staff.set_markets(cora, -20, [hotels, food])
     expect refused.status() == 409 and refused.text_at("code") == "later_record"
     expect refused.text_at("since") == date(0) and refused.json_at("market_ids") == "[{food}]"
-    expect staff.set_markets(cora, date(-20), []).status() == 204
+    expect staff.set_markets(cora, -20, []).status() == 204
   })
 }
 
 test "a 400 or a 404 comes before the refusal for a later record" {
   with_server(() => {
     Hotelier { staff, cora, air, .. } = Hotelier()
-    expect staff.set_markets(cora, date(0), [air, 99]).status() == 400
-    expect staff.set_markets(cora, "0000-01-01", [air]).status() == 404
-    expect staff.set_markets(99, date(0), [air]).status() == 404
+    expect staff.set_markets(cora, 0, [air, 99]).status() == 400
+    year_zero = "/companies/{cora}/markets/0000-01-01"
+    expect staff.compliance.put(year_zero, `{"market_ids":[1]}`).status() == 404
+    expect staff.set_markets(99, 0, [air]).status() == 404
     body = `{"market_ids":[1],"is_temporary":null}`
     expect staff.compliance.put("/companies/{cora}/markets/{date(0)}", body).status() == 400
   })
@@ -132,12 +132,12 @@ test "a refused markets record doesn't use up its idempotency key, and a saved o
       compliance: staff.compliance.with_header("idempotency-key", "one"),
     }
 
-    expect keyed.set_markets(cora, date(0), [air]).status() == 409
-    _ = staff.set_markets(cora, date(10), [air])
-    expect keyed.set_markets(cora, date(0), [air]).status() == 204
+    expect keyed.set_markets(cora, 0, [air]).status() == 409
+    _ = staff.set_markets(cora, 10, [air])
+    expect keyed.set_markets(cora, 0, [air]).status() == 204
 
     _ = staff.compliance.delete("/companies/{cora}/markets/{date(0)}")
-    expect keyed.set_markets(cora, date(0), [air]).status() == 204
+    expect keyed.set_markets(cora, 0, [air]).status() == 204
     expect staff.partner.get("/companies/{cora}/markets").int_at("items.size") == 2
   })
 }
@@ -147,7 +147,7 @@ test "a record that arrives with the correction of the next one is either saved 
     Hotelier { staff, cora, air, .. } = Hotelier()
     adder = each(0, 1)
     statuses = tasks.map_index(2, i => {
-      staff.set_markets(cora, date(if i == adder { 0 } else { 10 }), [air]).status()
+      staff.set_markets(cora, if i == adder { 0 } else { 10 }, [air]).status()
     })
 
     count = staff.partner.get("/companies/{cora}/markets").int_at("items.size")

@@ -3,7 +3,7 @@ import server/db { Schema }
 import server/scenarios
 import server/test_db
 import ./database
-import ./firm { Airlines, Firm, date, scope_of, with_server }
+import ./firm { Airlines, Firm, date, long_ago, scope_of, with_server }
 import ./main
 
 with scenarios
@@ -11,7 +11,7 @@ with Keys, keys.KeyChecks = firm.fake_keys()
 
 fn add_company_in(staff: Firm, name: Str, markets: List<Int>) -> Int {
   id = staff.add_company(name)
-  expect staff.set_markets(id, "2000-01-01", markets).status() == 204
+  expect staff.set_markets(id, long_ago, markets).status() == 204
   id
 }
 
@@ -22,8 +22,8 @@ test "a scope of one market leaves out the rest of what the client's group does"
     (hotel, inn) =
       (add_company_in(staff, "Hotel", [hotels]), add_company_in(staff, "Inn", [hotels]))
     cement = add_company_in(staff, "Cement", [staff.add_market("Building")])
-    _ = staff.set_owner(hotel, "2000-01-01", acme)
-    _ = staff.set_owner(cement, "2000-01-01", bolt)
+    _ = staff.set_owner(hotel, long_ago, acme)
+    _ = staff.set_owner(cement, long_ago, bolt)
 
     _ = staff.has_served(bo, hotel)
     expect staff.free_for(cement, bo, 11, 12) == date(28)
@@ -33,7 +33,7 @@ test "a scope of one market leaves out the rest of what the client's group does"
     expect staff.free_for(bolt, ann, 11, 12) == date(11)
     expect staff.free_for(inn, ann, 11, 12) == date(28)
 
-    _ = staff.set_owner(inn, date(12), bolt)
+    _ = staff.set_owner(inn, 12, bolt)
     expect staff.free_for(cement, ann, 10, 11) == date(10)
     expect staff.free_for(cement, ann, 11, 12) == date(28)
   })
@@ -43,8 +43,8 @@ test "a listed market stays covered after the client has sold its business there
   with_server(() => {
     Airlines { staff, air, acme, bolt, ann, bo, .. } = Airlines()
     holding = add_company_in(staff, "Holding", [])
-    _ = staff.set_owner(acme, "2000-01-01", holding)
-    _ = staff.set_owner(acme, date(10), none)
+    _ = staff.set_owner(acme, long_ago, holding)
+    _ = staff.set_owner(acme, 10, none)
 
     _ = staff.has_served(bo, holding)
     expect staff.free_for(bolt, bo, 11, 12) == date(11)
@@ -63,10 +63,10 @@ test "a named rival brings in whoever buys it, unless that's the client" {
     expect staff.free_for(bolt, ann, 11, 12) == date(11)
     expect staff.free_for(corn, ann, 11, 12) == date(28)
 
-    _ = staff.set_owner(corn, date(12), bolt)
+    _ = staff.set_owner(corn, 12, bolt)
     expect staff.free_for(bolt, ann, 11, 12) == date(28)
 
-    _ = staff.set_owner(corn, date(20), acme)
+    _ = staff.set_owner(corn, 20, acme)
     expect staff.free_for(bolt, ann, 11, 12) == date(20)
     expect staff.free_for(corn, ann, 11, 12) == date(20)
   })

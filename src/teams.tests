@@ -1,6 +1,6 @@
 import keys
 import server/scenarios
-import ./firm { Airlines, date, with_server }
+import ./firm { Airlines, date, long_ago, with_server }
 
 with scenarios
 with Keys, keys.KeyChecks = firm.fake_keys()
@@ -9,7 +9,7 @@ test "a check says who is free and when the others will be, and tells only insid
   with_server(() => {
     Airlines { staff, acme, bolt, ann, bo, .. } = Airlines()
     (past, next) = (staff.add_engagement(acme, 30), staff.add_engagement(bolt, 30))
-    _ = staff.add_work(past, ann, "2027-02-10", "2027-02-12")
+    _ = staff.add_work(past, ann, -19, -17)
 
     expect firm.check(staff.scheduler, next, [bo, ann], "2027-03-05", "2027-03-06").json_at("team")
       == `[{"person_id":2,"is_free":true,"free_from":"2027-03-05"},`
@@ -32,7 +32,7 @@ test "a check says who is free and when the others will be, and tells only insid
 test "a promise that ends today still holds today" {
   with_server(() => {
     Airlines { staff, acme, bolt, ann, .. } = Airlines()
-    _ = staff.add_work(staff.add_engagement(acme, 28), ann, "2027-02-01", "2027-02-01")
+    _ = staff.add_work(staff.add_engagement(acme, 28), ann, -28, -28)
     expect staff.free_from(staff.add_engagement(bolt, none), ann, "2027-03-01") == "2027-03-02"
   })
 }
@@ -40,22 +40,22 @@ test "a promise that ends today still holds today" {
 test "a promise follows acquisitions and changes of industry" {
   with_server(() => {
     Airlines { staff, acme, bolt, corn, ann, air, .. } = Airlines()
-    _ = staff.add_work(staff.add_engagement(acme, 365), ann, "2027-02-01", "2027-02-01")
+    _ = staff.add_work(staff.add_engagement(acme, 365), ann, -28, -28)
     (holding, for_corn) = (staff.add_company("Holding"), staff.add_engagement(corn, none))
     expect staff.free_from(for_corn, ann, "2027-04-01") == "2027-04-01"
 
     // Corn becomes the sister of an airline, until that's sold.
-    _ = staff.set_owner(corn, "2020-01-01", holding)
-    _ = staff.set_owner(bolt, "2027-04-01", holding)
+    _ = staff.set_owner(corn, -2616, holding)
+    _ = staff.set_owner(bolt, 31, holding)
     expect staff.free_from(for_corn, ann, "2027-03-31") == "2027-03-31"
     expect staff.free_from(for_corn, ann, "2027-04-01") == "2028-02-02"
-    _ = staff.set_owner(bolt, "2027-06-01", none)
+    _ = staff.set_owner(bolt, 92, none)
     expect staff.free_from(for_corn, ann, "2027-04-01") == "2027-06-01"
 
     // Then it becomes an airline itself, until it buys the client.
-    _ = staff.set_markets(corn, "2027-05-01", [air])
+    _ = staff.set_markets(corn, 61, [air])
     expect staff.free_from(for_corn, ann, "2027-04-01") == "2028-02-02"
-    _ = staff.set_owner(acme, "2027-09-01", corn)
+    _ = staff.set_owner(acme, 184, corn)
     expect staff.free_from(for_corn, ann, "2027-04-01") == "2027-09-01"
   })
 }
@@ -63,9 +63,9 @@ test "a promise follows acquisitions and changes of industry" {
 test "an owner counts up to the day before it sells" {
   with_server(() => {
     Airlines { staff, acme, bolt, corn, ann, .. } = Airlines()
-    _ = staff.add_work(staff.add_engagement(acme, 365), ann, "2027-02-01", "2027-02-01")
-    _ = staff.set_owner(corn, "2020-01-01", bolt)
-    _ = staff.set_owner(corn, "2027-03-02", none)
+    _ = staff.add_work(staff.add_engagement(acme, 365), ann, -28, -28)
+    _ = staff.set_owner(corn, -2616, bolt)
+    _ = staff.set_owner(corn, 1, none)
     expect staff.free_from(staff.add_engagement(corn, none), ann, "2027-03-01") == "2027-03-02"
   })
 }
@@ -74,7 +74,7 @@ test "a check warns of a client that's in no market" {
   with_server(() => {
     Airlines { staff, acme, ann, .. } = Airlines()
     engagement = staff.add_engagement(acme, 30)
-    _ = staff.set_markets(acme, "2027-03-06", [])
+    _ = staff.set_markets(acme, 5, [])
     expect firm.check(staff.partner, engagement, [ann], "2027-03-04", "2027-03-05")
         .json_at("warnings")
       == "[]"
@@ -87,7 +87,7 @@ test "a check warns of a client that's in no market" {
 test "nobody is checked or booked for a client until compliance has recorded its markets" {
   with_server(() => {
     Airlines { staff, acme, ann, air, .. } = Airlines()
-    _ = staff.add_work(staff.add_engagement(acme, 30), ann, date(-5), date(-3))
+    _ = staff.add_work(staff.add_engagement(acme, 30), ann, -5, -3)
     nova = staff.add_company("Nova")
     (id, stranger) =
       (staff.add_engagement(nova, each(none, 30)), firm.add_account("Sol", "scheduler").1)
@@ -95,7 +95,7 @@ test "nobody is checked or booked for a client until compliance has recorded its
 
     // A record that begins after the first day is no better than none.
     for has_later_record in [false, true] {
-      if has_later_record { _ = staff.set_markets(nova, date(12), [air]) }
+      if has_later_record { _ = staff.set_markets(nova, 12, [air]) }
       for path in ["/engagements/{id}/check", "/engagements/{id}/bookings"] {
         for caller in [staff.partner, staff.scheduler] {
           refused = caller.post(path, team)
@@ -122,9 +122,9 @@ test "a client needs a markets record of its own, which may be empty" {
     Airlines { staff, acme, ann, .. } = Airlines()
     cub = staff.add_company("Cub")
     _ = if each(true, false) {
-      staff.set_owner(cub, "2000-01-01", acme)
+      staff.set_owner(cub, long_ago, acme)
     } else {
-      staff.set_owner(acme, "2000-01-01", cub)
+      staff.set_owner(acme, long_ago, cub)
     }
 
     id = staff.add_engagement(cub, 30)
@@ -133,9 +133,9 @@ test "a client needs a markets record of its own, which may be empty" {
     _ = staff.partner.patch("/engagements/{id}", `{"is_open":false}`)
     expect firm.check(staff.compliance, id, [ann], date(11), date(12)).text_at("code") == "closed"
     _ = staff.partner.patch("/engagements/{id}", `{"is_open":true}`)
-    expect staff.add_work(id, ann, date(-5), date(-3)).status() == 201
+    expect staff.add_work(id, ann, -5, -3).status() == 201
 
-    _ = staff.set_markets(cub, "2000-01-01", [])
+    _ = staff.set_markets(cub, long_ago, [])
     report = firm.check(staff.compliance, id, [ann], date(11), date(12))
     expect report.status() == 200 and report.json_at("warnings") == "[]"
   })
@@ -145,7 +145,7 @@ test "a client that compliance has put in no market can be booked, with a warnin
   with_server(() => {
     Airlines { staff, ann, .. } = Airlines()
     solo = staff.add_company("Solo")
-    _ = staff.set_markets(solo, "2000-01-01", [])
+    _ = staff.set_markets(solo, long_ago, [])
     id = staff.add_engagement(solo, 30)
     report = firm.check(staff.scheduler, id, [ann], date(11), date(12))
     expect report.status() == 200 and report.json_at("warnings") == `["client_has_no_market"]`
@@ -171,21 +171,21 @@ test "a check needs real people, days to come, and an open engagement of the cal
 test "a check lists the opportunities that it would close off, and for whom" {
   with_server(() => {
     Airlines { staff, acme, bolt, corn, ann, bo, .. } = Airlines()
-    id = staff.add_engagement(acme, 30, "2027-04-01", "2027-04-01")
-    after = staff.add_engagement(bolt, none, "2027-05-01", "2027-05-02")
-    under_way = staff.add_engagement(bolt, 60, "2027-02-01", "2027-03-02")
+    id = staff.add_engagement(acme, 30, 31, 31)
+    after = staff.add_engagement(bolt, none, 61, 62)
+    under_way = staff.add_engagement(bolt, 60, -28, 1)
 
     // These are too late, already over, not a competitor's, closed, and staffed.
-    _ = staff.add_engagement(bolt, none, "2027-05-02", "2027-05-02")
-    _ = staff.add_engagement(bolt, 90, "2027-02-01", "2027-02-28")
-    _ = staff.add_engagement(corn, 90, "2027-04-02", "2027-04-02")
-    closed = staff.add_engagement(bolt, none, "2027-04-02", "2027-04-02")
+    _ = staff.add_engagement(bolt, none, 62, 62)
+    _ = staff.add_engagement(bolt, 90, -28, -1)
+    _ = staff.add_engagement(corn, 90, 32, 32)
+    closed = staff.add_engagement(bolt, none, 32, 32)
     _ = staff.partner.patch("/engagements/{closed}", `{"is_open":false}`)
-    staffed = staff.add_engagement(bolt, none, "2027-04-02", "2027-04-02")
+    staffed = staff.add_engagement(bolt, none, 32, 32)
     booking = staff.book_one(staffed, staff.add_person("Cy"), "2027-04-02", "2027-04-02")
 
     // Bo is already kept from Bolt until the middle of March.
-    _ = staff.add_work(staff.add_engagement(acme, 30), bo, "2027-02-15", "2027-02-15")
+    _ = staff.add_work(staff.add_engagement(acme, 30), bo, -14, -14)
 
     expect firm.check(staff.scheduler, id, [ann, bo], "2027-04-01", "2027-04-01")
         .json_at("closes_off")

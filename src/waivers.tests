@@ -1,7 +1,7 @@
 import keys
 import tasks
 import server/scenarios
-import ./firm { Airlines, date, with_server }
+import ./firm { Airlines, date, long_ago, with_server }
 
 with scenarios
 with Keys, keys.KeyChecks = firm.fake_keys()
@@ -69,10 +69,10 @@ test "a waiver excuses only its person, for its company, on its days, from its o
   with_server(() => {
     Airlines { staff, acme, bolt, ann, bo, .. } = Airlines()
     cub = staff.add_company("Cub")
-    _ = staff.set_markets(cub, "2000-01-01", [])
-    _ = staff.set_owner(cub, "2000-01-01", bolt)
+    _ = staff.set_markets(cub, long_ago, [])
+    _ = staff.set_owner(cub, long_ago, bolt)
     id = staff.has_served(ann, acme)
-    _ = staff.add_work(id, bo, date(-5), date(-3))
+    _ = staff.add_work(id, bo, -5, -3)
 
     _ = staff.waive(id, ann, bolt, 10, 12)
     expect staff.free_for(bolt, ann, 5, 6) == date(10)
@@ -83,7 +83,7 @@ test "a waiver excuses only its person, for its company, on its days, from its o
     _ = staff.waive(id, ann, bolt, 13, 15)
     expect staff.free_for(bolt, ann, 12, 13) == date(12)
 
-    _ = staff.add_work(staff.add_engagement(acme, 15), ann, date(-2), date(-2))
+    _ = staff.add_work(staff.add_engagement(acme, 15), ann, -2, -2)
     expect staff.free_for(bolt, ann, 10, 11) == date(14)
   })
 }
@@ -108,7 +108,7 @@ test "an opportunity stays open only for someone whom both promises excuse" {
     Airlines { staff, acme, bolt, ann, bo, .. } = Airlines()
     (first, last) = (date(20), date(21))
     (ours, theirs) =
-      (staff.add_engagement(acme, 30, first, last), staff.add_engagement(bolt, 30, first, last))
+      (staff.add_engagement(acme, 30, 20, 21), staff.add_engagement(bolt, 30, 20, 21))
 
     _ = staff.waive(ours, ann, bolt, 20, 21)
     before = firm.check(staff.partner, ours, [ann, bo], first, last)
@@ -139,9 +139,7 @@ test "waivers settle a past breach, and one can't be withdrawn while work relies
   with_server(() => {
     Airlines { staff, acme, bolt, ann, .. } = Airlines()
     (id, rival) = (staff.has_served(ann, acme), staff.add_engagement(bolt, none))
-    for _ in 0..2 {
-      expect staff.add_work(rival, ann, date(-2), date(-1)).int_at("id") == 2
-    }
+    for _ in 0..2 { expect staff.add_work(rival, ann, -2, -1).int_at("id") == 2 }
 
     expect days_in_breach(staff) == [date(-2)]
 
@@ -168,7 +166,7 @@ test "a withdrawal is refused for the days that it adds to a breach that's alrea
   with_server(() => {
     Airlines { staff, acme, bolt, ann, .. } = Airlines()
     id = staff.has_served(ann, acme)
-    _ = staff.add_work(staff.add_engagement(bolt, none), ann, date(-2), date(0))
+    _ = staff.add_work(staff.add_engagement(bolt, none), ann, -2, 0)
     used = staff.waive(id, ann, bolt, -1, -1).int_at("id")
     unused = staff.waive(id, ann, bolt, 1, 9).int_at("id")
     expect staff.withdraw(used).text_at("breaches.0.day") == date(-1)

@@ -11,14 +11,11 @@ test "work that had no booking can be recorded up to today" {
     staff = Firm()
     (engagement, ann) =
       (staff.add_engagement(staff.add_company("Acme"), 90), staff.add_person("Ann"))
-    expect staff.add_work(engagement, ann, "2027-02-20", "2027-03-01").status() == 201
-    expect staff.add_work(engagement, ann, "2027-02-20", "2027-03-02").text_at("field")
-      == "last_day"
-    expect staff.add_work(engagement, ann, "2027-02-20", "2027-02-19").text_at("field")
-      == "last_day"
-    expect staff.add_work(engagement, 99, "2027-02-20", "2027-02-20").text_at("field")
-      == "person_id"
-    expect staff.add_work(99, ann, "2027-02-20", "2027-02-20").status() == 404
+    expect staff.add_work(engagement, ann, -9, 0).status() == 201
+    expect staff.add_work(engagement, ann, -9, 1).text_at("field") == "last_day"
+    expect staff.add_work(engagement, ann, -9, -10).text_at("field") == "last_day"
+    expect staff.add_work(engagement, 99, -9, -9).text_at("field") == "person_id"
+    expect staff.add_work(99, ann, -9, -9).status() == 404
     expect staff.compliance.get("/bookings?person_id={ann}").json_at("items")
       == `[{"id":1,"engagement_id":1,"person_id":1,"first_day":"2027-02-20",`
         + `"last_day":"2027-03-01","status":"worked"}]`
@@ -31,17 +28,17 @@ test "unbooked work is saved once, even if it's sent several times at once" {
   with_server(() => {
     Airlines { staff, acme, ann, bo, .. } = Airlines()
     (id, other) = (staff.add_engagement(acme, 30), staff.add_engagement(acme, 30))
-    replies = tasks.map_index(3, _ => staff.add_work(id, ann, date(-2), date(-1)))
+    replies = tasks.map_index(3, _ => staff.add_work(id, ann, -2, -1))
     first = staff.partner.get("/bookings").int_at("items.0.id")
     expect replies.all(reply => reply.status() == 201 and reply.int_at("id") == first)
 
     // Work that differs in any way is saved, and so is work that was taken back.
-    _ = staff.add_work(id, ann, date(-3), date(-1))
-    _ = staff.add_work(id, ann, date(-2), date(0))
-    _ = staff.add_work(id, bo, date(-2), date(-1))
-    _ = staff.add_work(other, ann, date(-2), date(-1))
+    _ = staff.add_work(id, ann, -3, -1)
+    _ = staff.add_work(id, ann, -2, 0)
+    _ = staff.add_work(id, bo, -2, -1)
+    _ = staff.add_work(other, ann, -2, -1)
     _ = staff.partner.delete("/bookings/{first}/work")
-    _ = staff.add_work(id, ann, date(-2), date(-1))
+    _ = staff.add_work(id, ann, -2, -1)
     expect staff.partner.get("/bookings").int_at("items.size") == 6
   })
 }
@@ -51,9 +48,9 @@ test "a booking isn't a copy of unbooked work until it's worked, and copies give
     Airlines { staff, acme, ann, .. } = Airlines()
     id = staff.add_engagement(acme, 30)
     booking = staff.book_one(id, ann, date(0), date(0))
-    expect staff.add_work(id, ann, date(0), date(0)).int_at("id") == booking + 1
-    _ = staff.record_work(booking, date(0), date(0))
-    expect staff.add_work(id, ann, date(0), date(0)).int_at("id") == booking
+    expect staff.add_work(id, ann, 0, 0).int_at("id") == booking + 1
+    _ = staff.record_work(booking, 0, 0)
+    expect staff.add_work(id, ann, 0, 0).int_at("id") == booking
     expect staff.partner.get("/bookings").int_at("items.size") == 2
   })
 }
@@ -63,7 +60,7 @@ test "a scheduler only sees the work on their own engagements" {
     staff = Firm()
     (engagement, ann) =
       (staff.add_engagement(staff.add_company("Acme"), 90), staff.add_person("Ann"))
-    _ = staff.add_work(engagement, ann, "2027-02-20", "2027-02-21")
+    _ = staff.add_work(engagement, ann, -9, -8)
     expect staff.scheduler.get("/bookings").int_at("items.size") == 1
     expect firm.add_account("Sol", "scheduler").1.get("/bookings").int_at("items.size") == 0
   })
@@ -74,18 +71,18 @@ test "the wait runs from the last day of actual work, whether that's early or la
     Airlines { staff, acme, bolt, ann, .. } = Airlines()
     booking = staff.book_one(staff.add_engagement(acme, 30), ann, "2027-03-02", "2027-03-10")
     rival = staff.add_engagement(bolt, none)
-    expect staff.record_work(booking, "2027-03-02", "2027-03-03").text_at("field") == "last_day"
+    expect staff.record_work(booking, 1, 2).text_at("field") == "last_day"
 
     firm.skip_days(20)
     expect staff.free_from(rival, ann, "2027-03-21") == "2027-04-10"
-    expect staff.record_work(booking, "2027-03-02", "2027-03-03", is_finished: true).status() == 204
+    expect staff.record_work(booking, 1, 2, is_finished: true).status() == 204
     expect staff.free_from(rival, ann, "2027-03-21") == "2027-04-03"
-    expect staff.record_work(booking, "2027-03-02", "2027-03-20").status() == 204
+    expect staff.record_work(booking, 1, 19).status() == 204
     expect staff.free_from(rival, ann, "2027-03-21") == "2027-04-20"
 
     expect staff.partner.delete("/bookings/{booking}/work").status() == 204
     expect staff.free_from(rival, ann, "2027-03-21") == "2027-03-21"
-    expect staff.record_work(99, "2027-03-02", "2027-03-03").status() == 404
+    expect staff.record_work(99, 1, 2).status() == 404
   })
 }
 
@@ -101,14 +98,14 @@ test "a record of preparation doesn't wipe out the workshop" {
     (engagement, rival) = (staff.add_engagement(acme, 30), staff.add_engagement(bolt, none))
     booking = staff.book_one(engagement, ann, date(40), date(41))
 
-    refused = staff.record_work(booking, date(-1), date(-1))
+    refused = staff.record_work(booking, -1, -1)
     expect refused.status() == 409 and refused.text_at("code") == "days_to_come"
     expect refused.contains("is_finished") and refused.contains("unbooked work")
-    expect staff.record_work(booking, date(-1), date(-1), is_finished: false).body == refused.body
+    expect staff.record_work(booking, -1, -1, is_finished: false).body == refused.body
     expect first_booking(staff) == ["booked", date(40), date(41)]
     expect staff.free_from(rival, ann, date(40), date(41)) == date(72)
 
-    expect staff.add_work(engagement, ann, date(-1), date(-1)).status() == 201
+    expect staff.add_work(engagement, ann, -1, -1).status() == 201
     expect staff.free_from(rival, ann, date(40), date(41)) == date(72)
   })
 }
@@ -118,16 +115,16 @@ test "a booking only ends early if a partner says that the work has ended" {
     Airlines { staff, acme, bolt, ann, .. } = Airlines()
     booking = staff.book_one(staff.add_engagement(acme, 30), ann, date(0), date(20))
     rival = staff.add_engagement(bolt, none)
-    expect staff.record_work(booking, date(0), date(0)).text_at("code") == "days_to_come"
+    expect staff.record_work(booking, 0, 0).text_at("code") == "days_to_come"
     expect staff.free_from(rival, ann, date(35), date(36)) == date(51)
-    expect staff.record_work(booking, date(0), date(1)).status() == 400
-    expect staff.record_work(booking, date(0), date(1), is_finished: true).status() == 400
-    expect staff.record_work(99, date(0), date(1)).status() == 400
+    expect staff.record_work(booking, 0, 1).status() == 400
+    expect staff.record_work(booking, 0, 1, is_finished: true).status() == 400
+    expect staff.record_work(99, 0, 1).status() == 400
 
-    expect staff.record_work(booking, date(0), date(0), is_finished: true).status() == 204
+    expect staff.record_work(booking, 0, 0, is_finished: true).status() == 204
     expect first_booking(staff) == ["worked", date(0), date(0)]
     expect staff.free_from(rival, ann, date(10), date(11)) == date(31)
-    expect staff.record_work(booking, date(-1), date(0)).status() == 204
+    expect staff.record_work(booking, -1, 0).status() == 204
     expect first_booking(staff) == ["worked", date(-1), date(0)]
   })
 }
@@ -138,21 +135,21 @@ test "a booking's last day is still to come until that day is over" {
     engagement = staff.add_engagement(acme, 30)
     anns = staff.book_one(engagement, ann, date(0), date(0))
     bos = staff.book_one(engagement, bo, date(0), date(0))
-    expect staff.record_work(anns, date(0), date(0)).status() == 204
-    expect staff.record_work(bos, date(-1), date(-1)).text_at("code") == "days_to_come"
+    expect staff.record_work(anns, 0, 0).status() == 204
+    expect staff.record_work(bos, -1, -1).text_at("code") == "days_to_come"
     for said in [`"yes"`, "null"] {
       body = `{"first_day":"2027-02-28","last_day":"2027-02-28","is_finished":SAID}`
       expect staff.partner.put("/bookings/{bos}/work", body.replace("SAID", said)).status() == 400
     }
 
     // Ann's is no longer booked, so it has no days to come.
-    expect staff.record_work(anns, date(-1), date(-1)).text_at("code") == "ends_early"
+    expect staff.record_work(anns, -1, -1).text_at("code") == "ends_early"
     firm.skip_days(1)
-    expect staff.record_work(bos, date(-1), date(-1)).text_at("code") == "ends_early"
+    expect staff.record_work(bos, -1, -1).text_at("code") == "ends_early"
 
     // A canceled booking has no wait to lose.
     expect staff.partner.delete("/bookings/{bos}/work").status() == 204
-    expect staff.record_work(bos, date(-1), date(-1)).status() == 204
+    expect staff.record_work(bos, -1, -1).status() == 204
   })
 }
 
@@ -164,19 +161,19 @@ test "a record of preparation doesn't erase the wait for a workshop that has jus
     today = 2
     firm.skip_days(today)
 
-    prepared = date(today - 40)
+    prepared = today - 40
     refused = staff.record_work(booking, prepared, prepared)
     expect refused.status() == 409 and refused.text_at("code") == "ends_early"
     expect refused.contains("is_finished") and refused.contains("unbooked work")
     expect first_booking(staff) == ["booked", date(0), date(1)]
     expect staff.free_from(rival, ann, date(today)) == date(today + 30)
 
-    expect staff.record_work(booking, prepared, date(today - 1)).status() == 204
+    expect staff.record_work(booking, prepared, today - 1).status() == 204
     expect staff.record_work(booking, prepared, prepared).body == refused.body
     expect staff.record_work(booking, prepared, prepared, is_finished: true).status() == 204
     expect staff.free_from(rival, ann, date(today)) == date(today)
 
     bos = staff.book_one(engagement, bo, date(today), date(today + 5))
-    expect staff.record_work(bos, date(today), date(today)).text_at("code") == "days_to_come"
+    expect staff.record_work(bos, today, today).text_at("code") == "days_to_come"
   })
 }
