@@ -93,13 +93,13 @@ test "nothing tells a scheduler which client a promise was made to" {
       .int_at("id")
 
     // It's first an opportunity that would be closed off, and then the reason for a refusal.
-    report = firm.check(staff.scheduler, own, [ann], "2027-06-10", "2027-06-11")
+    report = firm.check(staff.scheduler, own, [ann], 101, 102)
     expect report.int_at("closes_off.size") == 1
-    expect firm.book(staff.partner, other, [ann], "2027-06-01", "2027-06-02").status() == 201
-    expect firm.check(staff.scheduler, own, [ann], "2027-06-10", "2027-06-11").status() == 200
-    expect firm.book(staff.scheduler, own, [ann], "2027-06-10", "2027-06-11").status() == 409
-    expect firm.book(staff.scheduler, own, [ann], "2027-05-20", "2027-05-21").status() == 409
-    expect firm.book(staff.scheduler, other, [ann], "2027-06-10", "2027-06-11").status() == 404
+    expect firm.book(staff.partner, other, [ann], 92, 93).status() == 201
+    expect firm.check(staff.scheduler, own, [ann], 101, 102).status() == 200
+    expect firm.book(staff.scheduler, own, [ann], 101, 102).status() == 409
+    expect firm.book(staff.scheduler, own, [ann], 80, 81).status() == 409
+    expect firm.book(staff.scheduler, other, [ann], 101, 102).status() == 404
   })
 }
 
@@ -145,16 +145,15 @@ test "nothing tells a scheduler whether a client competes itself or through its 
       .int_at("id")
 
     // Ann's work had no booking. Bo's overruns, and he's booked again for later.
-    report = firm.check(staff.scheduler, own, [ann, bo], "2027-03-10", "2027-03-11")
+    report = firm.check(staff.scheduler, own, [ann, bo], 9, 10)
     expect report.json_at("closes_off.0.person_ids") == "[1,2]"
     _ = staff.add_work(other, ann, -28, -27)
-    booking =
-      firm.book(staff.partner, other, [bo], "2027-03-01", "2027-03-01").int_at("bookings.0.id")
-    _ = firm.book(staff.partner, other, [bo], "2027-07-01", "2027-07-01")
+    booking = firm.book(staff.partner, other, [bo], 0, 0).int_at("bookings.0.id")
+    _ = firm.book(staff.partner, other, [bo], 122, 122)
     scenarios.move_clock(24h * 3)
     _ = staff.record_work(booking, 0, 3)
 
-    for (day, free_from) in [("2027-03-10", "2027-05-04"), ("2027-06-10", "2027-08-31")] {
+    for (day, free_from) in [(9, "2027-05-04"), (101, "2027-08-31")] {
       expect firm.check(staff.scheduler, own, [ann, bo], day, day).status() == 200
       expect firm.book(staff.scheduler, own, [ann, bo], day, day).text_at("team.1.free_from")
         == free_from
@@ -162,7 +161,7 @@ test "nothing tells a scheduler whether a client competes itself or through its 
 
     expect staff.scheduler.post("/bookings/{booking}/cancel", "").status() == 404
     expect firm.move(staff.scheduler, booking, 9, 9).status() == 404
-    later = staff.book_one(own, bo, "2027-09-01", "2027-09-01")
+    later = staff.book_one(own, bo, 184, 184)
     expect firm.move(staff.scheduler, later, 9, 9).text_at("team.0.free_from") == "2027-05-04"
   })
 }
@@ -183,9 +182,9 @@ test "nothing tells a scheduler which purchase has made a client a competitor" {
     )
     worlds.also_get(["/companies/{corn}/owners"])
 
-    expect staff.free_from(own, ann, "2027-03-15") == "2027-04-23"
-    expect firm.book(staff.scheduler, own, [ann], "2027-03-14", "2027-03-15").status() == 409
-    expect firm.book(staff.scheduler, own, [ann], "2027-03-13", "2027-03-14").status() == 201
+    expect staff.free_from(own, ann, 14) == "2027-04-23"
+    expect firm.book(staff.scheduler, own, [ann], 13, 14).status() == 409
+    expect firm.book(staff.scheduler, own, [ann], 12, 13).status() == 201
   })
 }
 
@@ -210,9 +209,9 @@ test "nothing tells a scheduler what a scope or a waiver says, even on their own
     )
     worlds.also_get(["/engagements/{own}", "/engagements/{own}/waivers"])
 
-    expect staff.free_from(rival, ann, "2027-03-02") == "2027-03-11"
-    expect firm.book(staff.scheduler, rival, [ann], "2027-03-02", "2027-03-03").status() == 409
-    booked = firm.book(staff.scheduler, rival, [ann], "2027-03-11", "2027-03-12")
+    expect staff.free_from(rival, ann, 1) == "2027-03-11"
+    expect firm.book(staff.scheduler, rival, [ann], 1, 2).status() == 409
+    booked = firm.book(staff.scheduler, rival, [ann], 10, 11)
     expect booked.status() == 201
     expect firm.move(staff.scheduler, booked.int_at("bookings.0.id"), 12, 13).status() == 409
     expect firm.move(staff.scheduler, booked.int_at("bookings.0.id"), 11, 12).status() == 200

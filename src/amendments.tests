@@ -11,16 +11,16 @@ test "a promise can be lengthened up to a competitor's booking, and no further" 
     Airlines { staff, acme, bolt, ann, .. } = Airlines()
     (id, rival) = (staff.add_engagement(acme, none), staff.add_engagement(bolt, none))
     _ = staff.add_work(id, ann, -28, -28)
-    _ = staff.book_one(rival, ann, "2027-04-01", "2027-04-01")
+    _ = staff.book_one(rival, ann, 31, 31)
 
     refused = staff.set_promise(id, 59)
     expect refused.status() == 409 and refused.text_at("breaches.0.day") == "2027-04-01"
-    expect staff.free_from(rival, ann, "2027-03-01") == "2027-03-01"
+    expect staff.free_from(rival, ann, 0) == "2027-03-01"
 
     expect staff.set_promise(id, 58).status() == 204
-    expect staff.free_from(rival, ann, "2027-03-01") == "2027-04-01"
+    expect staff.free_from(rival, ann, 0) == "2027-04-01"
     expect staff.set_promise(id, none).status() == 204
-    expect staff.free_from(rival, ann, "2027-03-01") == "2027-03-01"
+    expect staff.free_from(rival, ann, 0) == "2027-03-01"
 
     expect staff.set_promise(99, 1).status() == 404
     expect staff.partner.put("/engagements/{id}/promise", "\{}").text_at("field") == "waiting_days"
@@ -44,7 +44,7 @@ test "a longer promise and a competitor's booking that arrive at once aren't bot
     _ = staff.add_work(id, ann, -28, -28)
     statuses = tasks.map_index(2, i => {
       if i == 0 { return staff.set_promise(id, 365).status() }
-      firm.book(staff.scheduler, rival, [ann], "2027-04-01", "2027-04-01").status()
+      firm.book(staff.scheduler, rival, [ann], 31, 31).status()
     })
 
     expect statuses == [204, 409] or statuses == [409, 201]
@@ -55,9 +55,9 @@ test "a promise can't be lengthened if any of its team would break it, whenever 
   with_server(() => {
     Airlines { staff, acme, bolt, ann, bo, .. } = Airlines()
     id = staff.add_engagement(acme, 0)
-    _ = staff.book_one(id, ann, "2027-06-01", "2027-06-01")
-    _ = staff.book_one(id, bo, "2027-04-01", "2027-04-01")
-    _ = staff.book_one(staff.add_engagement(bolt, none), bo, "2027-04-10", "2027-04-12")
+    _ = staff.book_one(id, ann, 92, 92)
+    _ = staff.book_one(id, bo, 31, 31)
+    _ = staff.book_one(staff.add_engagement(bolt, none), bo, 40, 42)
 
     expect staff.set_promise(id, 30).json_at("breaches")
       == `[{"person_id":2,"day":"2027-04-10","promised":{"booking_id":2,"engagement_id":1},`
@@ -69,7 +69,7 @@ test "a wider scope is refused if confirmed work would break it, even with a sho
   with_server(() => {
     Airlines { staff, air, acme, bolt, corn, ann, .. } = Airlines()
     id = staff.has_served(ann, acme, scope_of(rivals: [corn]))
-    _ = staff.book_one(staff.add_engagement(bolt, none), ann, date(11), date(12))
+    _ = staff.book_one(staff.add_engagement(bolt, none), ann, 11, 12)
 
     for refused in [staff.set_promise(id, 30, "null"), staff.set_promise(id, 14, scope_of([air]))] {
       expect refused.status() == 409 and refused.text_at("code") == "cooling_off"
@@ -127,7 +127,7 @@ test "a wider scope and a booking inside it that arrive at once aren't both acce
         return staff.set_promise(id, 30, scope_of(rivals: [corn])).status()
       }
 
-      firm.book(staff.scheduler, rival, [ann], date(11), date(12)).status()
+      firm.book(staff.scheduler, rival, [ann], 11, 12).status()
     })
 
     expect statuses == [204, 409] or statuses == [409, 201]

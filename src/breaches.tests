@@ -1,7 +1,7 @@
 import keys
 import random
 import server/scenarios { Reply }
-import ./firm { Airlines, Firm, date, with_server }
+import ./firm { Airlines, Firm, with_server }
 
 with scenarios
 with Keys, keys.KeyChecks = firm.fake_keys()
@@ -9,8 +9,8 @@ with Keys, keys.KeyChecks = firm.fake_keys()
 test "an acquisition that puts a booking in breach is listed until that's settled" {
   with_server(() => {
     Airlines { staff, acme, bolt, corn, ann, .. } = Airlines()
-    _ = staff.book_one(staff.add_engagement(acme, 90), ann, "2027-03-01", "2027-03-02")
-    later = staff.book_one(staff.add_engagement(corn, none), ann, "2027-04-01", "2027-04-09")
+    _ = staff.book_one(staff.add_engagement(acme, 90), ann, 0, 1)
+    later = staff.book_one(staff.add_engagement(corn, none), ann, 31, 39)
     expect staff.compliance.get("/breaches").body == `{"items":[]}`
 
     expect staff.set_owner(bolt, 35, corn).status() == 204
@@ -38,7 +38,7 @@ test "pages of breaches miss nobody" {
   with_server(() => {
     Airlines { staff, acme, bolt, corn, .. } = Airlines()
     people = List.filled_by(120, at => at).map(at => staff.add_person("Leader {at}"))
-    for (client, day) in [(acme, "2027-04-01"), (corn, "2027-04-02")] {
+    for (client, day) in [(acme, 31), (corn, 32)] {
       expect firm.book(staff.partner, staff.add_engagement(client, 90), people, day, day).status()
         == 201
     }
@@ -135,7 +135,7 @@ test "however long the search takes, following next reaches each breach once, in
 fn book_often(staff: Firm, engagement: Int, people: List<Int>, times: Int) -> List<(Int, Int)> {
   var booked = List<(Int, Int)>()
   for extra_days in 0..times {
-    reply = firm.book(staff.scheduler, engagement, people, date(31), date(31 + extra_days))
+    reply = firm.book(staff.scheduler, engagement, people, 31, 31 + extra_days)
     for at, person in people { booked.push((person, reply.int_at("bookings.{at}.id"))) }
   }
 

@@ -9,7 +9,7 @@ test "an error gives its field, and then the problem" {
   with_server(() => {
     Airlines { staff, acme, ann, .. } = Airlines()
     id = staff.add_engagement(acme, 30)
-    refused = firm.book(staff.scheduler, id, [ann], date(-1), date(1))
+    refused = firm.book(staff.scheduler, id, [ann], -1, 1)
     expect refused.status() == 400 and refused.text_at("field") == "first_day"
     expect refused.text_at("error") == "first_day: is in the past"
     expect staff.set_promise(id, 30, firm.scope_of()).text_at("error")
@@ -21,12 +21,15 @@ test "however a field is found to be wrong, its error names it once" {
   with_server(() => {
     Airlines { staff, acme, ann, .. } = Airlines()
     id = staff.add_engagement(acme, 30)
-    booking = staff.book_one(id, ann, date(5), date(5))
+    booking = staff.book_one(id, ann, 5, 5)
     for reply in [
-      firm.check(staff.partner, id, [ann], date(1), date(0)),
-      firm.check(staff.partner, id, [ann, ann], date(0), date(0)),
-      firm.check(staff.partner, id, [], date(0), date(0)),
-      firm.check(staff.partner, id, [ann], "soon", date(0)),
+      firm.check(staff.partner, id, [ann], 1, 0),
+      firm.check(staff.partner, id, [ann, ann], 0, 0),
+      firm.check(staff.partner, id, [], 0, 0),
+      staff.partner.post(
+        "/engagements/{id}/check",
+        firm.team([ann], 0, 1).replace(date(0), "soon"),
+      ),
       firm.move(staff.partner, booking, -1, 0),
       staff.record_work(booking, 0, 1),
       staff.add_work(id, 99, 0, 0),

@@ -28,6 +28,8 @@ const day_zero = Date { year: 2027, month: 3, day: 1 }
 // The day of a company's first records.
 pub const long_ago = day_of(Date { year: 2000, month: 1, day: 1 })
 
+pub const end_of_calendar = day_of(Date { year: 9999, month: 12, day: 31 })
+
 fn day_of(wanted: Date) -> Int { wanted.day_number() - day_zero.day_number() }
 
 // Spells a day for a path, or for JSON that a scene writes itself.
@@ -125,12 +127,12 @@ pub fn Firm.add_engagement(
   @partner.post("/engagements", body.finish()).int_at("id")
 }
 
-fn days(first_day: Str, last_day: Str) -> json.Writer {
-  json.object().put("first_day", first_day).put("last_day", last_day)
+fn days(first: Int, last: Int) -> json.Writer {
+  json.object().put("first_day", date(first)).put("last_day", date(last))
 }
 
 pub fn Firm.add_work(self, engagement: Int, person: Int, first: Int, last: Int) -> Reply {
-  body = days(date(first), date(last)).put("person_id", person).finish()
+  body = days(first, last).put("person_id", person).finish()
   @partner.post("/engagements/{engagement}/work", body)
 }
 
@@ -141,28 +143,22 @@ pub fn Firm.has_served(self, person: Int, client: Int, scope: Str? = none) -> In
   id
 }
 
-pub fn team(people: List<Int>, first_day: Str, last_day: Str) -> Text {
-  days(first_day, last_day).put("person_ids", people).finish()
+pub fn team(people: List<Int>, first: Int, last: Int) -> Text {
+  days(first, last).put("person_ids", people).finish()
 }
 
-pub fn check(
-  by: TestClient,
-  engagement: Int,
-  people: List<Int>,
-  first_day: Str,
-  last_day: Str,
-) -> Reply {
-  by.post("/engagements/{engagement}/check", team(people, first_day, last_day))
+pub fn check(by: TestClient, engagement: Int, people: List<Int>, first: Int, last: Int) -> Reply {
+  by.post("/engagements/{engagement}/check", team(people, first, last))
 }
 
-// When a person could start work of this length, which is one day unless `last_day` is given.
-pub fn Firm.free_from(self, engagement: Int, person: Int, day: Str, last_day: Str? = none) -> Text {
-  check(@scheduler, engagement, [person], day, last_day else day).text_at("team.0.free_from")
+// When a person could start work of this length, which is one day unless `last` is given.
+pub fn Firm.free_from(self, engagement: Int, person: Int, first: Int, last: Int? = none) -> Text {
+  check(@scheduler, engagement, [person], first, last else first).text_at("team.0.free_from")
 }
 
 // The same, for a new engagement that has no promise.
 pub fn Firm.free_for(self, client: Int, person: Int, first: Int, last: Int) -> Text {
-  @free_from(@add_engagement(client, none), person, date(first), date(last))
+  @free_from(@add_engagement(client, none), person, first, last)
 }
 
 // A firm with two workshop leaders. Acme and Bolt are airlines, and Corn sells food.
@@ -198,19 +194,13 @@ pub fn Airlines.new() -> Airlines {
   }
 }
 
-pub fn book(
-  by: TestClient,
-  engagement: Int,
-  people: List<Int>,
-  first_day: Str,
-  last_day: Str,
-) -> Reply {
-  by.post("/engagements/{engagement}/bookings", team(people, first_day, last_day))
+pub fn book(by: TestClient, engagement: Int, people: List<Int>, first: Int, last: Int) -> Reply {
+  by.post("/engagements/{engagement}/bookings", team(people, first, last))
 }
 
 // Has the scheduler book one person, and returns the booking's id.
-pub fn Firm.book_one(self, engagement: Int, person: Int, first_day: Str, last_day: Str) -> Int {
-  book(@scheduler, engagement, [person], first_day, last_day).int_at("bookings.0.id")
+pub fn Firm.book_one(self, engagement: Int, person: Int, first: Int, last: Int) -> Int {
+  book(@scheduler, engagement, [person], first, last).int_at("bookings.0.id")
 }
 
 pub fn move(
@@ -220,7 +210,7 @@ pub fn move(
   last: Int,
   release_begun_days: Bool? = none,
 ) -> Reply {
-  var body = days(date(first), date(last))
+  var body = days(first, last)
   if release_begun_days is some(said) { body = body.put("release_begun_days", said) }
   by.post("/bookings/{booking}/move", body.finish())
 }
@@ -232,7 +222,7 @@ pub fn Firm.record_work(
   last: Int,
   is_finished: Bool? = none,
 ) -> Reply {
-  var body = days(date(first), date(last))
+  var body = days(first, last)
   if is_finished is some(said) { body = body.put("is_finished", said) }
   @partner.put("/bookings/{booking}/work", body.finish())
 }
@@ -259,7 +249,7 @@ pub fn Firm.waive(
   last: Int,
   agreed_by: Str = "Gil",
 ) -> Reply {
-  body = days(date(first), date(last))
+  body = days(first, last)
     .put("person_id", person)
     .put("company_id", company)
     .put("agreed_by", agreed_by)

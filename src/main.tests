@@ -199,7 +199,7 @@ fn Play.team(edit self, job: Job) -> List<Job> {
 }
 
 fn Play.ask(self, route: Str, team: [Job], by: TestClient) -> Reply {
-  body = firm.team(team.map(job => job.person), date(team[0].first), date(team[0].last))
+  body = firm.team(team.map(job => job.person), team[0].first, team[0].last)
   by.post("/engagements/{team[0].engagement}/{route}", body)
 }
 

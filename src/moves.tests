@@ -22,7 +22,7 @@ fn Diary.new(is_with_bo: Bool = false) -> Diary {
   Airlines { staff, acme, bolt, ann, bo, .. } = Airlines()
   (for_acme, for_bolt) = (staff.add_engagement(acme, 30), staff.add_engagement(bolt, none))
   team: List<Int> = if is_with_bo { [ann, bo] } else { [ann] }
-  booking = firm.book(staff.scheduler, for_acme, team, date(10), date(11)).int_at("bookings.0.id")
+  booking = firm.book(staff.scheduler, for_acme, team, 10, 11).int_at("bookings.0.id")
   Diary { staff, acme, bolt, for_acme, for_bolt, ann, bo, booking }
 }
 
@@ -40,7 +40,7 @@ fn conflict(reply: Reply) -> Text {
 test "a move keeps the booking's id, takes its wait along, and can be sent again" {
   with_server(() => {
     Diary { staff, for_bolt, ann, booking, .. } = Diary()
-    expect staff.free_from(for_bolt, ann, date(42), date(43)) == date(42)
+    expect staff.free_from(for_bolt, ann, 42, 43) == date(42)
     for _ in 0..2 {
       moved = firm.move(staff.scheduler, booking, 20, 22)
       expect moved.status() == 200
@@ -50,15 +50,15 @@ test "a move keeps the booking's id, takes its wait along, and can be sent again
       expect staff.scheduler.get("/bookings").json_at("items") == "[{moved.body}]"
     }
 
-    expect staff.free_from(for_bolt, ann, date(10), date(11)) == date(10)
-    expect staff.free_from(for_bolt, ann, date(42), date(43)) == date(53)
+    expect staff.free_from(for_bolt, ann, 10, 11) == date(10)
+    expect staff.free_from(for_bolt, ann, 42, 43) == date(53)
   })
 }
 
 test "a move is refused if confirmed work would break its own promise" {
   with_server(() => {
     Diary { staff, for_bolt, ann, booking, .. } = Diary()
-    _ = staff.book_one(for_bolt, ann, date(50), date(51))
+    _ = staff.book_one(for_bolt, ann, 50, 51)
 
     refused = firm.move(staff.scheduler, booking, 19, 20)
     expect conflict(refused) == "cooling_off"
@@ -77,7 +77,7 @@ test "a move is refused if confirmed work would break its own promise" {
 test "a move into an earlier promise's wait needs a waiver, and then relies on it" {
   with_server(() => {
     Diary { staff, bolt, for_acme, for_bolt, ann, .. } = Diary()
-    later = staff.book_one(for_bolt, ann, date(50), date(51))
+    later = staff.book_one(for_bolt, ann, 50, 51)
     refused = firm.move(staff.scheduler, later, 41, 42)
     expect conflict(refused) == "cooling_off" and refused.text_at("team.0.free_from") == date(42)
 
@@ -95,7 +95,7 @@ test "a move leaves the rest of the team, makes no copy, and revives nothing" {
     expect is_on(staff, booking, 9, 10) and is_on(staff, booking + 1, 10, 11)
     expect staff.partner.get("/engagements").body == engagements
 
-    second = staff.book_one(for_acme, ann, date(20), date(21))
+    second = staff.book_one(for_acme, ann, 20, 21)
     expect conflict(firm.move(staff.scheduler, booking, 20, 21)) == "already_booked"
     expect is_on(staff, booking, 9, 10)
     expect staff.scheduler.post("/bookings/{second}/cancel", "").status() == 204
@@ -107,10 +107,10 @@ test "a move leaves the rest of the team, makes no copy, and revives nothing" {
 test "a booking that differs in any way from the moved one isn't a copy" {
   with_server(() => {
     Diary { staff, acme, for_acme, ann, bo, booking, .. } = Diary()
-    _ = staff.book_one(for_acme, ann, date(19), date(21))
-    _ = staff.book_one(for_acme, ann, date(20), date(22))
-    _ = staff.book_one(for_acme, bo, date(20), date(21))
-    _ = staff.book_one(staff.add_engagement(acme, 30), ann, date(20), date(21))
+    _ = staff.book_one(for_acme, ann, 19, 21)
+    _ = staff.book_one(for_acme, ann, 20, 22)
+    _ = staff.book_one(for_acme, bo, 20, 21)
+    _ = staff.book_one(staff.add_engagement(acme, 30), ann, 20, 21)
     expect firm.move(staff.scheduler, booking, 20, 21).status() == 200
 
     expect staff.add_work(for_acme, ann, 0, 0).status() == 201
@@ -146,7 +146,7 @@ test "of several reasons to refuse a move, the first in order is given" {
   with_server(() => {
     Diary { staff, acme, bolt, for_acme, ann, .. } = Diary()
     (by, releases) = ([staff.scheduler, staff.partner][each(0, 1)], each(false, true))
-    begun = staff.book_one(for_acme, ann, date(0), date(0))
+    begun = staff.book_one(for_acme, ann, 0, 0)
     expect conflict(firm.move(by, begun, 10, 11, releases)) == "already_booked"
     _ = staff.has_served(ann, bolt)
     expect conflict(firm.move(by, begun, 10, 11, releases)) == "cooling_off"
@@ -165,22 +165,22 @@ test "once work has begun, only a partner who says so can move it and its wait" 
     firm.skip_days(each(10, 11, 12))
     expect conflict(firm.move(staff.scheduler, booking, 100, 101)) == "begun"
     expect conflict(firm.move(staff.partner, booking, 100, 101)) == "begun"
-    expect staff.free_from(for_bolt, ann, date(20)) == date(42)
+    expect staff.free_from(for_bolt, ann, 20) == date(42)
 
     expect firm.move(staff.partner, booking, 100, 101, release_begun_days: true).status() == 200
-    expect staff.free_from(for_bolt, ann, date(20)) == date(20)
+    expect staff.free_from(for_bolt, ann, 20) == date(20)
   })
 }
 
 test "a partner's move doesn't erase a wait that's owed for today, unless they say so" {
   with_server(() => {
     Diary { staff, for_acme, for_bolt, bo, .. } = Diary()
-    booking = staff.book_one(for_acme, bo, date(0), date(1))
+    booking = staff.book_one(for_acme, bo, 0, 1)
     refused = firm.move(staff.partner, booking, 100, 101)
     expect conflict(refused) == "begun"
     expect refused.contains("unbooked work") and refused.contains("release_begun_days")
     expect is_on(staff, booking, 0, 1)
-    expect staff.free_from(for_bolt, bo, date(1), date(2)) == date(32)
+    expect staff.free_from(for_bolt, bo, 1, 2) == date(32)
     expect firm.move(staff.partner, booking, 1, 1, release_begun_days: false).body == refused.body
 
     for (first, last) in [(100, 101), (0, 3)] {
@@ -190,7 +190,7 @@ test "a partner's move doesn't erase a wait that's owed for today, unless they s
 
     expect firm.move(staff.partner, booking, 0, 3).status() == 200
     expect firm.move(staff.partner, booking, 100, 101, release_begun_days: true).status() == 200
-    expect staff.free_from(for_bolt, bo, date(1), date(2)) == date(1)
+    expect staff.free_from(for_bolt, bo, 1, 2) == date(1)
   })
 }
 
@@ -215,7 +215,7 @@ test "of a move and a competitor's booking that arrive at once, just one succeed
     mover = each(0, 1)
     statuses = tasks.map_index(2, i => {
       if i == mover { return firm.move(staff.scheduler, booking, 20, 21).status() }
-      firm.book(staff.scheduler, for_bolt, [ann], date(45), date(46)).status()
+      firm.book(staff.scheduler, for_bolt, [ann], 45, 46).status()
     })
 
     expect (statuses[mover], statuses[1 - mover]) is (200, 409) | (409, 201)
@@ -226,7 +226,7 @@ test "of a move and a competitor's booking that arrive at once, just one succeed
 test "two bookings can't both be moved to the same days at once" {
   with_server(() => {
     Diary { staff, for_acme, ann, booking, .. } = Diary()
-    ids = [booking, staff.book_one(for_acme, ann, date(30), date(31))]
+    ids = [booking, staff.book_one(for_acme, ann, 30, 31)]
     statuses = tasks.map_index(2, i => firm.move(staff.scheduler, ids[i], 20, 21).status())
     expect statuses.sorted() == [200, 409]
   })
@@ -250,7 +250,7 @@ test "work that's under way can only be moved to days from today on, which relea
   with_server(() => {
     Diary { staff, for_acme, for_bolt, bo, .. } = Diary()
     today = 2
-    booking = staff.book_one(for_acme, bo, date(today - 2), date(today + 5))
+    booking = staff.book_one(for_acme, bo, today - 2, today + 5)
     firm.skip_days(today)
     for releases in [false, true] {
       refused = firm.move(staff.partner, booking, today - 2, today + 8, releases)
@@ -263,17 +263,17 @@ test "work that's under way can only be moved to days from today on, which relea
     expect conflict(firm.move(staff.partner, booking, today, today + 8)) == "begun"
     moved = firm.move(staff.partner, booking, today, today + 8, release_begun_days: true)
     expect moved.status() == 200
-    expect staff.free_from(for_bolt, bo, date(today + 1)) == date(today + 39)
+    expect staff.free_from(for_bolt, bo, today + 1) == date(today + 39)
   })
 }
 
 test "a partner can cut a booking that begins today down to today, since that drops no begun day" {
   with_server(() => {
     Diary { staff, for_acme, for_bolt, bo, .. } = Diary()
-    booking = staff.book_one(for_acme, bo, date(0), date(5))
-    expect staff.free_from(for_bolt, bo, date(1)) == date(36)
+    booking = staff.book_one(for_acme, bo, 0, 5)
+    expect staff.free_from(for_bolt, bo, 1) == date(36)
     expect firm.move(staff.partner, booking, 0, 0).status() == 200
-    expect staff.free_from(for_bolt, bo, date(1)) == date(31)
+    expect staff.free_from(for_bolt, bo, 1) == date(31)
   })
 }
 
@@ -282,25 +282,25 @@ test "a booking that's sent again after a move brings its old days back, unless 
     Airlines { staff, acme, bolt, ann, .. } = Airlines()
     (id, rival) = (staff.add_engagement(acme, 30), staff.add_engagement(bolt, none))
     keyed = staff.scheduler.with_header("idempotency-key", "one")
-    first = firm.book(keyed, id, [ann], date(10), date(11))
+    first = firm.book(keyed, id, [ann], 10, 11)
     expect firm.move(staff.scheduler, first.int_at("bookings.0.id"), 100, 101).status() == 200
 
-    again = firm.book(keyed, id, [ann], date(10), date(11))
+    again = firm.book(keyed, id, [ann], 10, 11)
     expect again.status() == 201 and again.body == first.body
     expect staff.partner.get("/bookings").int_at("items.size") == 1
-    expect staff.free_from(rival, ann, date(20)) == date(20)
+    expect staff.free_from(rival, ann, 20) == date(20)
 
-    expect firm.book(staff.scheduler, id, [ann], date(10), date(11)).status() == 201
+    expect firm.book(staff.scheduler, id, [ann], 10, 11).status() == 201
     expect staff.partner.get("/bookings").int_at("items.size") == 2
-    expect staff.free_from(rival, ann, date(20)) == date(42)
+    expect staff.free_from(rival, ann, 20) == date(42)
   })
 }
 
 test "a move that only lessens a breach is refused, and one that ends it isn't" {
   with_server(() => {
     Airlines { staff, acme, bolt, corn, ann, .. } = Airlines()
-    _ = staff.book_one(staff.add_engagement(acme, 30), ann, date(10), date(11))
-    booking = staff.book_one(staff.add_engagement(corn, none), ann, date(20), date(25))
+    _ = staff.book_one(staff.add_engagement(acme, 30), ann, 10, 11)
+    booking = staff.book_one(staff.add_engagement(corn, none), ann, 20, 25)
     _ = staff.set_owner(corn, 15, bolt)
     listed = staff.compliance.get("/breaches")
     expect listed.int_at("items.size") == 1 and listed.text_at("items.0.day") == date(20)

@@ -75,10 +75,10 @@ test "a named rival brings in whoever buys it, unless that's the client" {
 test "a scope only binds the work that its own promise covers" {
   with_server(() => {
     Airlines { staff, acme, corn, ann, .. } = Airlines()
-    _ = staff.book_one(staff.add_engagement(corn, 30), ann, date(20), date(21))
+    _ = staff.book_one(staff.add_engagement(corn, 30), ann, 20, 21)
     for (wait, free_from) in [(some(30), 22), (none, 10)] {
       id = staff.add_engagement(acme, wait, scope: scope_of(rivals: [corn]))
-      expect staff.free_from(id, ann, date(10), date(20)) == date(free_from)
+      expect staff.free_from(id, ann, 10, 20) == date(free_from)
     }
   })
 }

@@ -11,21 +11,18 @@ test "a check says who is free and when the others will be, and tells only insid
     (past, next) = (staff.add_engagement(acme, 30), staff.add_engagement(bolt, 30))
     _ = staff.add_work(past, ann, -19, -17)
 
-    expect firm.check(staff.scheduler, next, [bo, ann], "2027-03-05", "2027-03-06").json_at("team")
+    expect firm.check(staff.scheduler, next, [bo, ann], 4, 5).json_at("team")
       == `[{"person_id":2,"is_free":true,"free_from":"2027-03-05"},`
         + `{"person_id":1,"is_free":false,"free_from":"2027-03-15"}]`
     for insider in [staff.partner, staff.compliance] {
-      report = firm.check(insider, next, [bo, ann], "2027-03-05", "2027-03-06")
+      report = firm.check(insider, next, [bo, ann], 4, 5)
       expect report.json_at("can_book") == "false"
       expect report.json_at("team.1.obstacles")
         == `[{"reason":"earlier_promise","booking_id":1,"engagement_id":1,"day":"2027-03-05"}]`
     }
 
-    expect firm.check(staff.scheduler, next, [bo, ann], "2027-03-15", "2027-03-16")
-        .json_at("can_book")
-      == "true"
-    expect firm.check(staff.scheduler, past, [ann], "2027-03-05", "2027-03-06").json_at("can_book")
-      == "true"
+    expect firm.check(staff.scheduler, next, [bo, ann], 14, 15).json_at("can_book") == "true"
+    expect firm.check(staff.scheduler, past, [ann], 4, 5).json_at("can_book") == "true"
   })
 }
 
@@ -33,7 +30,7 @@ test "a promise that ends today still holds today" {
   with_server(() => {
     Airlines { staff, acme, bolt, ann, .. } = Airlines()
     _ = staff.add_work(staff.add_engagement(acme, 28), ann, -28, -28)
-    expect staff.free_from(staff.add_engagement(bolt, none), ann, "2027-03-01") == "2027-03-02"
+    expect staff.free_from(staff.add_engagement(bolt, none), ann, 0) == "2027-03-02"
   })
 }
 
@@ -42,21 +39,21 @@ test "a promise follows acquisitions and changes of industry" {
     Airlines { staff, acme, bolt, corn, ann, air, .. } = Airlines()
     _ = staff.add_work(staff.add_engagement(acme, 365), ann, -28, -28)
     (holding, for_corn) = (staff.add_company("Holding"), staff.add_engagement(corn, none))
-    expect staff.free_from(for_corn, ann, "2027-04-01") == "2027-04-01"
+    expect staff.free_from(for_corn, ann, 31) == "2027-04-01"
 
     // Corn becomes the sister of an airline, until that's sold.
     _ = staff.set_owner(corn, -2616, holding)
     _ = staff.set_owner(bolt, 31, holding)
-    expect staff.free_from(for_corn, ann, "2027-03-31") == "2027-03-31"
-    expect staff.free_from(for_corn, ann, "2027-04-01") == "2028-02-02"
+    expect staff.free_from(for_corn, ann, 30) == "2027-03-31"
+    expect staff.free_from(for_corn, ann, 31) == "2028-02-02"
     _ = staff.set_owner(bolt, 92, none)
-    expect staff.free_from(for_corn, ann, "2027-04-01") == "2027-06-01"
+    expect staff.free_from(for_corn, ann, 31) == "2027-06-01"
 
     // Then it becomes an airline itself, until it buys the client.
     _ = staff.set_markets(corn, 61, [air])
-    expect staff.free_from(for_corn, ann, "2027-04-01") == "2028-02-02"
+    expect staff.free_from(for_corn, ann, 31) == "2028-02-02"
     _ = staff.set_owner(acme, 184, corn)
-    expect staff.free_from(for_corn, ann, "2027-04-01") == "2027-09-01"
+    expect staff.free_from(for_corn, ann, 31) == "2027-09-01"
   })
 }
 
@@ -66,7 +63,7 @@ test "an owner counts up to the day before it sells" {
     _ = staff.add_work(staff.add_engagement(acme, 365), ann, -28, -28)
     _ = staff.set_owner(corn, -2616, bolt)
     _ = staff.set_owner(corn, 1, none)
-    expect staff.free_from(staff.add_engagement(corn, none), ann, "2027-03-01") == "2027-03-02"
+    expect staff.free_from(staff.add_engagement(corn, none), ann, 0) == "2027-03-02"
   })
 }
 
@@ -75,11 +72,8 @@ test "a check warns of a client that's in no market" {
     Airlines { staff, acme, ann, .. } = Airlines()
     engagement = staff.add_engagement(acme, 30)
     _ = staff.set_markets(acme, 5, [])
-    expect firm.check(staff.partner, engagement, [ann], "2027-03-04", "2027-03-05")
-        .json_at("warnings")
-      == "[]"
-    expect firm.check(staff.partner, engagement, [ann], "2027-03-04", "2027-03-06")
-        .json_at("warnings")
+    expect firm.check(staff.partner, engagement, [ann], 3, 4).json_at("warnings") == "[]"
+    expect firm.check(staff.partner, engagement, [ann], 3, 5).json_at("warnings")
       == `["client_has_no_market"]`
   })
 }
@@ -91,7 +85,7 @@ test "nobody is checked or booked for a client until compliance has recorded its
     nova = staff.add_company("Nova")
     (id, stranger) =
       (staff.add_engagement(nova, each(none, 30)), firm.add_account("Sol", "scheduler").1)
-    team = firm.team([ann], date(11), date(12))
+    team = firm.team([ann], 11, 12)
 
     // A record that begins after the first day is no better than none.
     for has_later_record in [false, true] {
@@ -105,12 +99,12 @@ test "nobody is checked or booked for a client until compliance has recorded its
         }
 
         expect stranger.post(path, team).status() == 404
-        expect staff.partner.post(path, firm.team([99], date(11), date(12))).status() == 400
-        expect staff.partner.post(path, firm.team([ann], date(-1), date(12))).status() == 400
+        expect staff.partner.post(path, firm.team([99], 11, 12)).status() == 400
+        expect staff.partner.post(path, firm.team([ann], -1, 12)).status() == 400
       }
     }
 
-    cooling = firm.book(staff.scheduler, id, [ann], date(12), date(13))
+    cooling = firm.book(staff.scheduler, id, [ann], 12, 13)
     expect cooling.status() == 409 and cooling.text_at("code") == "cooling_off"
     expect cooling.text_at("team.0.free_from") == date(28)
     expect staff.partner.get("/bookings?engagement_id={id}").int_at("items.size") == 0
@@ -128,15 +122,14 @@ test "a client needs a markets record of its own, which may be empty" {
     }
 
     id = staff.add_engagement(cub, 30)
-    expect firm.check(staff.compliance, id, [ann], date(11), date(12)).text_at("code")
-      == "unclassified_client"
+    expect firm.check(staff.compliance, id, [ann], 11, 12).text_at("code") == "unclassified_client"
     _ = staff.partner.patch("/engagements/{id}", `{"is_open":false}`)
-    expect firm.check(staff.compliance, id, [ann], date(11), date(12)).text_at("code") == "closed"
+    expect firm.check(staff.compliance, id, [ann], 11, 12).text_at("code") == "closed"
     _ = staff.partner.patch("/engagements/{id}", `{"is_open":true}`)
     expect staff.add_work(id, ann, -5, -3).status() == 201
 
     _ = staff.set_markets(cub, long_ago, [])
-    report = firm.check(staff.compliance, id, [ann], date(11), date(12))
+    report = firm.check(staff.compliance, id, [ann], 11, 12)
     expect report.status() == 200 and report.json_at("warnings") == "[]"
   })
 }
@@ -147,21 +140,21 @@ test "a client that compliance has put in no market can be booked, with a warnin
     solo = staff.add_company("Solo")
     _ = staff.set_markets(solo, long_ago, [])
     id = staff.add_engagement(solo, 30)
-    report = firm.check(staff.scheduler, id, [ann], date(11), date(12))
+    report = firm.check(staff.scheduler, id, [ann], 11, 12)
     expect report.status() == 200 and report.json_at("warnings") == `["client_has_no_market"]`
-    expect firm.book(staff.scheduler, id, [ann], date(11), date(12)).status() == 201
+    expect firm.book(staff.scheduler, id, [ann], 11, 12).status() == 201
   })
 }
 
 test "a check needs real people, days to come, and an open engagement of the caller's" {
   with_server(() => {
     Airlines { staff, acme, ann, .. } = Airlines()
-    (id, day) = (staff.add_engagement(acme, 30), "2027-03-01")
+    (id, day) = (staff.add_engagement(acme, 30), 0)
     expect firm.check(staff.partner, id, [], day, day).text_at("field") == "person_ids"
     expect firm.check(staff.partner, id, [ann, ann], day, day).text_at("field") == "person_ids"
     expect firm.check(staff.partner, id, [ann, 99], day, day).text_at("field") == "person_ids"
-    expect firm.check(staff.partner, id, [ann], "2027-02-28", day).text_at("field") == "first_day"
-    expect firm.check(staff.partner, id, [ann], day, "2027-02-28").text_at("field") == "last_day"
+    expect firm.check(staff.partner, id, [ann], -1, day).text_at("field") == "first_day"
+    expect firm.check(staff.partner, id, [ann], day, -1).text_at("field") == "last_day"
     expect firm.check(firm.add_account("Sol", "scheduler").1, id, [ann], day, day).status() == 404
     _ = staff.partner.patch("/engagements/{id}", `{"is_open":false}`)
     expect firm.check(staff.partner, id, [ann], day, day).text_at("code") == "closed"
@@ -182,18 +175,17 @@ test "a check lists the opportunities that it would close off, and for whom" {
     closed = staff.add_engagement(bolt, none, 32, 32)
     _ = staff.partner.patch("/engagements/{closed}", `{"is_open":false}`)
     staffed = staff.add_engagement(bolt, none, 32, 32)
-    booking = staff.book_one(staffed, staff.add_person("Cy"), "2027-04-02", "2027-04-02")
+    booking = staff.book_one(staffed, staff.add_person("Cy"), 32, 32)
 
     // Bo is already kept from Bolt until the middle of March.
     _ = staff.add_work(staff.add_engagement(acme, 30), bo, -14, -14)
 
-    expect firm.check(staff.scheduler, id, [ann, bo], "2027-04-01", "2027-04-01")
-        .json_at("closes_off")
+    expect firm.check(staff.scheduler, id, [ann, bo], 31, 31).json_at("closes_off")
       == `[{"engagement_id":3,"first_day":"2027-03-01","last_day":"2027-03-02","person_ids":[1]},`
         + `{"engagement_id":2,"first_day":"2027-05-01","last_day":"2027-05-02","person_ids":[1,2]}]`
 
     _ = staff.scheduler.post("/bookings/{booking}/cancel", "")
-    report = firm.check(staff.scheduler, id, [ann], "2027-04-01", "2027-04-01")
+    report = firm.check(staff.scheduler, id, [ann], 31, 31)
     expect [0, 1, 2].map(at => report.int_at("closes_off.{at}.engagement_id"))
       == [under_way, staffed, after]
   })

@@ -92,7 +92,7 @@ test "a promise can grow over work that it has waived, and its waivers stand" {
   with_server(() => {
     Airlines { staff, acme, corn, ann, .. } = Airlines()
     id = staff.has_served(ann, acme)
-    _ = staff.book_one(staff.add_engagement(corn, none), ann, date(40), date(41))
+    _ = staff.book_one(staff.add_engagement(corn, none), ann, 40, 41)
     wider = firm.scope_of(rivals: [corn])
 
     _ = staff.waive(id, ann, corn, 39, 40)
@@ -106,9 +106,9 @@ test "a promise can grow over work that it has waived, and its waivers stand" {
 test "an opportunity stays open only for someone whom both promises excuse" {
   with_server(() => {
     Airlines { staff, acme, bolt, ann, bo, .. } = Airlines()
-    (first, last) = (date(20), date(21))
+    (first, last) = (20, 21)
     (ours, theirs) =
-      (staff.add_engagement(acme, 30, 20, 21), staff.add_engagement(bolt, 30, 20, 21))
+      (staff.add_engagement(acme, 30, first, last), staff.add_engagement(bolt, 30, first, last))
 
     _ = staff.waive(ours, ann, bolt, 20, 21)
     before = firm.check(staff.partner, ours, [ann, bo], first, last)
@@ -119,7 +119,7 @@ test "an opportunity stays open only for someone whom both promises excuse" {
     expect after.json_at("closes_off.0.person_ids") == "[{bo}]"
 
     expect firm.book(staff.scheduler, ours, [ann, bo], first, last).status() == 201
-    expect staff.free_from(theirs, ann, first, last) == first
+    expect staff.free_from(theirs, ann, first, last) == date(first)
     expect staff.free_from(theirs, bo, first, last) == date(52)
 
     expect staff.withdraw(waiver).status() == 204
@@ -181,7 +181,7 @@ test "of a withdrawal and a booking that relies on it, which arrive at once, jus
     waiver = staff.waive(id, ann, bolt, -1, 20).int_at("id")
     statuses = tasks.map_index(2, i => {
       if i == 0 { return staff.withdraw(waiver).status() }
-      firm.book(staff.scheduler, rival, [ann], date(11), date(12)).status()
+      firm.book(staff.scheduler, rival, [ann], 11, 12).status()
     })
 
     expect statuses == [204, 409] or statuses == [409, 201]
@@ -193,7 +193,7 @@ test "two waivers that excuse the same work can't both be withdrawn at once" {
     Airlines { staff, acme, bolt, ann, .. } = Airlines()
     id = staff.has_served(ann, acme)
     ids = [12, 13].map(last => staff.waive(id, ann, bolt, 11, last).int_at("id"))
-    _ = staff.book_one(staff.add_engagement(bolt, none), ann, date(11), date(12))
+    _ = staff.book_one(staff.add_engagement(bolt, none), ann, 11, 12)
     expect tasks.map_index(2, i => staff.withdraw(ids[i]).status()).sorted() == [204, 409]
   })
 }

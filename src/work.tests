@@ -47,7 +47,7 @@ test "a booking isn't a copy of unbooked work until it's worked, and copies give
   with_server(() => {
     Airlines { staff, acme, ann, .. } = Airlines()
     id = staff.add_engagement(acme, 30)
-    booking = staff.book_one(id, ann, date(0), date(0))
+    booking = staff.book_one(id, ann, 0, 0)
     expect staff.add_work(id, ann, 0, 0).int_at("id") == booking + 1
     _ = staff.record_work(booking, 0, 0)
     expect staff.add_work(id, ann, 0, 0).int_at("id") == booking
@@ -69,19 +69,19 @@ test "a scheduler only sees the work on their own engagements" {
 test "the wait runs from the last day of actual work, whether that's early or late" {
   with_server(() => {
     Airlines { staff, acme, bolt, ann, .. } = Airlines()
-    booking = staff.book_one(staff.add_engagement(acme, 30), ann, "2027-03-02", "2027-03-10")
+    booking = staff.book_one(staff.add_engagement(acme, 30), ann, 1, 9)
     rival = staff.add_engagement(bolt, none)
     expect staff.record_work(booking, 1, 2).text_at("field") == "last_day"
 
     firm.skip_days(20)
-    expect staff.free_from(rival, ann, "2027-03-21") == "2027-04-10"
+    expect staff.free_from(rival, ann, 20) == "2027-04-10"
     expect staff.record_work(booking, 1, 2, is_finished: true).status() == 204
-    expect staff.free_from(rival, ann, "2027-03-21") == "2027-04-03"
+    expect staff.free_from(rival, ann, 20) == "2027-04-03"
     expect staff.record_work(booking, 1, 19).status() == 204
-    expect staff.free_from(rival, ann, "2027-03-21") == "2027-04-20"
+    expect staff.free_from(rival, ann, 20) == "2027-04-20"
 
     expect staff.partner.delete("/bookings/{booking}/work").status() == 204
-    expect staff.free_from(rival, ann, "2027-03-21") == "2027-03-21"
+    expect staff.free_from(rival, ann, 20) == "2027-03-21"
     expect staff.record_work(99, 1, 2).status() == 404
   })
 }
@@ -96,34 +96,34 @@ test "a record of preparation doesn't wipe out the workshop" {
   with_server(() => {
     Airlines { staff, acme, bolt, ann, .. } = Airlines()
     (engagement, rival) = (staff.add_engagement(acme, 30), staff.add_engagement(bolt, none))
-    booking = staff.book_one(engagement, ann, date(40), date(41))
+    booking = staff.book_one(engagement, ann, 40, 41)
 
     refused = staff.record_work(booking, -1, -1)
     expect refused.status() == 409 and refused.text_at("code") == "days_to_come"
     expect refused.contains("is_finished") and refused.contains("unbooked work")
     expect staff.record_work(booking, -1, -1, is_finished: false).body == refused.body
     expect first_booking(staff) == ["booked", date(40), date(41)]
-    expect staff.free_from(rival, ann, date(40), date(41)) == date(72)
+    expect staff.free_from(rival, ann, 40, 41) == date(72)
 
     expect staff.add_work(engagement, ann, -1, -1).status() == 201
-    expect staff.free_from(rival, ann, date(40), date(41)) == date(72)
+    expect staff.free_from(rival, ann, 40, 41) == date(72)
   })
 }
 
 test "a booking only ends early if a partner says that the work has ended" {
   with_server(() => {
     Airlines { staff, acme, bolt, ann, .. } = Airlines()
-    booking = staff.book_one(staff.add_engagement(acme, 30), ann, date(0), date(20))
+    booking = staff.book_one(staff.add_engagement(acme, 30), ann, 0, 20)
     rival = staff.add_engagement(bolt, none)
     expect staff.record_work(booking, 0, 0).text_at("code") == "days_to_come"
-    expect staff.free_from(rival, ann, date(35), date(36)) == date(51)
+    expect staff.free_from(rival, ann, 35, 36) == date(51)
     expect staff.record_work(booking, 0, 1).status() == 400
     expect staff.record_work(booking, 0, 1, is_finished: true).status() == 400
     expect staff.record_work(99, 0, 1).status() == 400
 
     expect staff.record_work(booking, 0, 0, is_finished: true).status() == 204
     expect first_booking(staff) == ["worked", date(0), date(0)]
-    expect staff.free_from(rival, ann, date(10), date(11)) == date(31)
+    expect staff.free_from(rival, ann, 10, 11) == date(31)
     expect staff.record_work(booking, -1, 0).status() == 204
     expect first_booking(staff) == ["worked", date(-1), date(0)]
   })
@@ -133,8 +133,8 @@ test "a booking's last day is still to come until that day is over" {
   with_server(() => {
     Airlines { staff, acme, ann, bo, .. } = Airlines()
     engagement = staff.add_engagement(acme, 30)
-    anns = staff.book_one(engagement, ann, date(0), date(0))
-    bos = staff.book_one(engagement, bo, date(0), date(0))
+    anns = staff.book_one(engagement, ann, 0, 0)
+    bos = staff.book_one(engagement, bo, 0, 0)
     expect staff.record_work(anns, 0, 0).status() == 204
     expect staff.record_work(bos, -1, -1).text_at("code") == "days_to_come"
     for said in [`"yes"`, "null"] {
@@ -157,7 +157,7 @@ test "a record of preparation doesn't erase the wait for a workshop that has jus
   with_server(() => {
     Airlines { staff, acme, bolt, ann, bo, .. } = Airlines()
     (engagement, rival) = (staff.add_engagement(acme, 30), staff.add_engagement(bolt, none))
-    booking = staff.book_one(engagement, ann, date(0), date(1))
+    booking = staff.book_one(engagement, ann, 0, 1)
     today = 2
     firm.skip_days(today)
 
@@ -166,14 +166,14 @@ test "a record of preparation doesn't erase the wait for a workshop that has jus
     expect refused.status() == 409 and refused.text_at("code") == "ends_early"
     expect refused.contains("is_finished") and refused.contains("unbooked work")
     expect first_booking(staff) == ["booked", date(0), date(1)]
-    expect staff.free_from(rival, ann, date(today)) == date(today + 30)
+    expect staff.free_from(rival, ann, today) == date(today + 30)
 
     expect staff.record_work(booking, prepared, today - 1).status() == 204
     expect staff.record_work(booking, prepared, prepared).body == refused.body
     expect staff.record_work(booking, prepared, prepared, is_finished: true).status() == 204
-    expect staff.free_from(rival, ann, date(today)) == date(today)
+    expect staff.free_from(rival, ann, today) == date(today)
 
-    bos = staff.book_one(engagement, bo, date(today), date(today + 5))
+    bos = staff.book_one(engagement, bo, today, today + 5)
     expect staff.record_work(bos, today, today).text_at("code") == "days_to_come"
   })
 }
