@@ -2,7 +2,7 @@ import json
 import keys
 import server/scenarios { Reply, anonymous }
 import server/two_worlds
-import ./firm { Airlines, Firm, admin, long_ago, with_server }
+import ./firm { Airlines, Firm, admin, date, day_at, long_ago, with_dates, with_server }
 
 with scenarios
 with Keys, keys.KeyChecks = firm.fake_keys()
@@ -17,11 +17,11 @@ const permissions: List<(Text, Text)> = [
   ("GET /companies", "pc"),
   ("POST /markets", "c"),
   ("GET /markets", "pc"),
-  ("PUT /companies/1/owners/2027-01-01", "c"),
-  ("DELETE /companies/1/owners/2027-01-01", "c"),
+  ("PUT /companies/1/owners/{date(0)}", "c"),
+  ("DELETE /companies/1/owners/{date(0)}", "c"),
   ("GET /companies/1/owners", "pc"),
-  ("PUT /companies/1/markets/2027-01-01", "c"),
-  ("DELETE /companies/1/markets/2027-01-01", "c"),
+  ("PUT /companies/1/markets/{date(0)}", "c"),
+  ("DELETE /companies/1/markets/{date(0)}", "c"),
   ("GET /companies/1/markets", "pc"),
   ("POST /people", "p"),
   ("GET /people", "spc"),
@@ -81,8 +81,10 @@ test "nothing tells a scheduler which client a promise was made to" {
     dart = staff.add_company("Dart")
     _ = staff.set_markets(dart, long_ago, [air])
     own = staff.add_engagement(bolt, 30)
-    body = `{"client_id":CLIENT,"title":"For CLIENT","first_day":"2027-06-01",`
-      + `"last_day":"2027-06-02","waiting_days":60}`
+    body = with_dates(
+      `{"client_id":CLIENT,"title":"For CLIENT","first_day":"<day 92>",`
+        + `"last_day":"<day 93>","waiting_days":60}`
+    )
     other = worlds
       .secretly_either(
         owner: staff.partner,
@@ -108,8 +110,8 @@ fn add_hidden_engagement(staff: Firm, client: Int) -> Reply {
   body = json.object()
     .put("client_id", client)
     .put("title", "For {client}")
-    .put("first_day", "2027-04-01")
-    .put("last_day", "2027-04-02")
+    .put("first_day", date(31))
+    .put("last_day", date(32))
     .put("waiting_days", 60)
   staff.partner.post("/engagements", body.finish())
 }
@@ -153,16 +155,16 @@ test "nothing tells a scheduler whether a client competes itself or through its 
     scenarios.move_clock(24h * 3)
     _ = staff.record_work(booking, 0, 3)
 
-    for (day, free_from) in [(9, "2027-05-04"), (101, "2027-08-31")] {
+    for (day, free_from) in [(9, 64), (101, 183)] {
       expect firm.check(staff.scheduler, own, [ann, bo], day, day).status() == 200
-      expect firm.book(staff.scheduler, own, [ann, bo], day, day).text_at("team.1.free_from")
+      expect day_at(firm.book(staff.scheduler, own, [ann, bo], day, day), "team.1.free_from")
         == free_from
     }
 
     expect staff.scheduler.post("/bookings/{booking}/cancel", "").status() == 404
     expect firm.move(staff.scheduler, booking, 9, 9).status() == 404
     later = staff.book_one(own, bo, 184, 184)
-    expect firm.move(staff.scheduler, later, 9, 9).text_at("team.0.free_from") == "2027-05-04"
+    expect day_at(firm.move(staff.scheduler, later, 9, 9), "team.0.free_from") == 64
   })
 }
 
@@ -182,7 +184,7 @@ test "nothing tells a scheduler which purchase has made a client a competitor" {
     )
     worlds.also_get(["/companies/{corn}/owners"])
 
-    expect staff.free_from(own, ann, 14) == "2027-04-23"
+    expect staff.free_from(own, ann, 14) == 53
     expect firm.book(staff.scheduler, own, [ann], 13, 14).status() == 409
     expect firm.book(staff.scheduler, own, [ann], 12, 13).status() == 201
   })
@@ -209,7 +211,7 @@ test "nothing tells a scheduler what a scope or a waiver says, even on their own
     )
     worlds.also_get(["/engagements/{own}", "/engagements/{own}/waivers"])
 
-    expect staff.free_from(rival, ann, 1) == "2027-03-11"
+    expect staff.free_from(rival, ann, 1) == 10
     expect firm.book(staff.scheduler, rival, [ann], 1, 2).status() == 409
     booked = firm.book(staff.scheduler, rival, [ann], 10, 11)
     expect booked.status() == 201

@@ -1,7 +1,7 @@
 import keys
 import tasks
 import server/scenarios
-import ./firm { Airlines, date, scope_of, with_server }
+import ./firm { Airlines, date, day_at, scope_of, with_dates, with_server }
 
 with scenarios
 with Keys, keys.KeyChecks = firm.fake_keys()
@@ -14,13 +14,13 @@ test "a promise can be lengthened up to a competitor's booking, and no further" 
     _ = staff.book_one(rival, ann, 31, 31)
 
     refused = staff.set_promise(id, 59)
-    expect refused.status() == 409 and refused.text_at("breaches.0.day") == "2027-04-01"
-    expect staff.free_from(rival, ann, 0) == "2027-03-01"
+    expect refused.status() == 409 and day_at(refused, "breaches.0.day") == 31
+    expect staff.free_from(rival, ann, 0) == 0
 
     expect staff.set_promise(id, 58).status() == 204
-    expect staff.free_from(rival, ann, 0) == "2027-04-01"
+    expect staff.free_from(rival, ann, 0) == 31
     expect staff.set_promise(id, none).status() == 204
-    expect staff.free_from(rival, ann, 0) == "2027-03-01"
+    expect staff.free_from(rival, ann, 0) == 0
 
     expect staff.set_promise(99, 1).status() == 404
     expect staff.partner.put("/engagements/{id}/promise", "\{}").text_at("field") == "waiting_days"
@@ -59,9 +59,10 @@ test "a promise can't be lengthened if any of its team would break it, whenever 
     _ = staff.book_one(id, bo, 31, 31)
     _ = staff.book_one(staff.add_engagement(bolt, none), bo, 40, 42)
 
-    expect staff.set_promise(id, 30).json_at("breaches")
-      == `[{"person_id":2,"day":"2027-04-10","promised":{"booking_id":2,"engagement_id":1},`
+    expect staff.set_promise(id, 30).json_at("breaches") == with_dates(
+      `[{"person_id":2,"day":"<day 40>","promised":{"booking_id":2,"engagement_id":1},`
         + `"broken_by":{"booking_id":3,"engagement_id":2}}]`
+    )
   })
 }
 
@@ -73,7 +74,7 @@ test "a wider scope is refused if confirmed work would break it, even with a sho
 
     for refused in [staff.set_promise(id, 30, "null"), staff.set_promise(id, 14, scope_of([air]))] {
       expect refused.status() == 409 and refused.text_at("code") == "cooling_off"
-      expect refused.int_at("breaches.size") == 1 and refused.text_at("breaches.0.day") == date(11)
+      expect refused.int_at("breaches.size") == 1 and day_at(refused, "breaches.0.day") == 11
     }
 
     expect staff.partner.get("/engagements/{id}").json_at("scope") == scope_of(rivals: [corn])
@@ -103,7 +104,7 @@ test "work that's in breach on some days can't be put in breach on others" {
     _ = staff.add_work(staff.add_engagement(corn, none), ann, -2, 0)
     _ = staff.set_owner(corn, -2, bolt)
     _ = staff.set_owner(corn, -1, none)
-    expect staff.set_promise(id, 30, scope_of(rivals: [corn])).text_at("breaches.0.day") == date(-1)
+    expect day_at(staff.set_promise(id, 30, scope_of(rivals: [corn])), "breaches.0.day") == -1
     expect staff.set_promise(id, 1, scope_of(rivals: [corn])).status() == 204
   })
 }
@@ -143,7 +144,7 @@ test "a past breach leaves the list with its promise, which then can't be restor
     expect staff.record_work(booking, -50, -30).status() == 204
     expect staff.compliance.get("/breaches").int_at("items.size") == 0
     listed = staff.compliance.get("/breaches?since={date(-60)}")
-    expect listed.int_at("items.size") == 1 and listed.text_at("items.0.day") == date(-10)
+    expect listed.int_at("items.size") == 1 and day_at(listed, "items.0.day") == -10
 
     expect staff.set_promise(id, none).status() == 204
     expect staff.compliance.get("/breaches?since={date(-60)}").int_at("items.size") == 0

@@ -2,7 +2,7 @@ import keys
 import tasks
 import server/scenarios
 import server/test_db
-import ./firm { Airlines, date, end_of_calendar, with_server }
+import ./firm { Airlines, date, day_at, end_of_calendar, with_dates, with_server }
 
 with scenarios
 with Keys, keys.KeyChecks = firm.fake_keys()
@@ -15,17 +15,19 @@ test "a team is refused whole if one of them would break an earlier promise" {
 
     refused = firm.book(staff.scheduler, second, [bo, ann], 31, 32)
     expect refused.status() == 409
-    expect refused.body
-      == `{"error":"That booking would break a promise.","code":"cooling_off","team":[`
-        + `{"person_id":2,"is_free":true,"free_from":"2027-04-01"},`
-        + `{"person_id":1,"is_free":false,"free_from":"2027-04-02"}]}`
+    expect refused.body == with_dates(
+      `{"error":"That booking would break a promise.","code":"cooling_off","team":[`
+        + `{"person_id":2,"is_free":true,"free_from":"<day 31>"},`
+        + `{"person_id":1,"is_free":false,"free_from":"<day 32>"}]}`
+    )
     expect staff.partner.get("/bookings").int_at("items.size") == 1
 
     booked = firm.book(staff.scheduler, second, [bo, ann], 32, 33)
     expect booked.status() == 201 and booked.int_at("bookings.size") == 2
-    expect booked.json_at("bookings.1")
-      == `{"id":3,"engagement_id":2,"person_id":1,"first_day":"2027-04-02",`
-        + `"last_day":"2027-04-03","status":"booked"}`
+    expect booked.json_at("bookings.1") == with_dates(
+      `{"id":3,"engagement_id":2,"person_id":1,"first_day":"<day 32>",`
+        + `"last_day":"<day 33>","status":"booked"}`
+    )
   })
 }
 
@@ -37,9 +39,9 @@ test "a booking is refused if confirmed work would break its own promise" {
     _ = staff.book_one(staff.add_engagement(corn, 30), ann, 40, 40)
 
     refused = firm.book(staff.partner, early, [ann], 31, 31)
-    expect refused.status() == 409 and refused.text_at("team.0.free_from") == "2027-05-03"
+    expect refused.status() == 409 and day_at(refused, "team.0.free_from") == 63
     expect refused.json_at("team.0.obstacles")
-      == `[{"reason":"own_promise","booking_id":1,"engagement_id":2,"day":"2027-05-01"}]`
+      == with_dates(`[{"reason":"own_promise","booking_id":1,"engagement_id":2,"day":"<day 61>"}]`)
     expect firm.book(staff.partner, early, [ann], 30, 30).status() == 201
   })
 }
@@ -101,7 +103,7 @@ test "a booking that's sent twice is saved once, so one cancel frees the person"
     expect staff.partner.get("/bookings?engagement_id={id}").int_at("items.size") == 2
 
     expect staff.scheduler.post("/bookings/{first}/cancel", "").status() == 204
-    expect staff.free_from(rival, ann, 20, 21) == date(20)
+    expect staff.free_from(rival, ann, 20, 21) == 20
     expect staff.book_one(id, ann, 10, 11) == 3
     expect staff.book_one(id, ann, 10, 12) == 4
   })
@@ -146,7 +148,7 @@ test "copies that are already saved stay, and sending one again gives the first"
     with db.Pool = db.new_pool(), db.Db = test_db.of_scene() {
       db.transaction(tx => tx.execute("""
         insert into booking (id, engagement_id, person_id, first_day, last_day, status)
-        select unnest(array[9, 8]), {id}, {ann}, '2027-03-11', '2027-03-12', 'booked'
+        select unnest(array[9, 8]), {id}, {ann}, {date(10)}::date, {date(11)}::date, 'booked'
         """))
     }
 
@@ -167,13 +169,13 @@ test "canceling frees a person, but not once the work may have begun" {
     expect firm.add_account("Sol", "scheduler").1.post(tomorrow, "").status() == 404
     expect staff.scheduler.post(tomorrow, "").status() == 204
     expect staff.scheduler.post(tomorrow, "").status() == 204
-    expect staff.free_from(rival, ann, 1) == "2027-03-02"
+    expect staff.free_from(rival, ann, 1) == 1
 
     today = staff.book_one(engagement, bo, 0, 0)
     expect staff.scheduler.post("/bookings/{today}/cancel", "").text_at("code") == "begun"
     _ = staff.record_work(today, 0, 0)
     expect staff.partner.post("/bookings/{today}/cancel", "").text_at("code") == "begun"
-    expect staff.free_from(rival, bo, 1) == "2027-04-01"
+    expect staff.free_from(rival, bo, 1) == 31
   })
 }
 
@@ -191,7 +193,7 @@ test "a cancel that arrives with a record of actual work doesn't wipe that out" 
     })
 
     expect statuses[1 - canceler] == 204 and statuses[canceler] is 204 | 409
-    expect staff.free_from(staff.add_engagement(bolt, none), ann, 0) == "2027-04-01"
+    expect staff.free_from(staff.add_engagement(bolt, none), ann, 0) == 31
   })
 }
 

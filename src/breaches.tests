@@ -1,7 +1,7 @@
 import keys
 import random
 import server/scenarios { Reply }
-import ./firm { Airlines, Firm, with_server }
+import ./firm { Airlines, Firm, date, day_at, with_dates, with_server }
 
 with scenarios
 with Keys, keys.KeyChecks = firm.fake_keys()
@@ -14,9 +14,10 @@ test "an acquisition that puts a booking in breach is listed until that's settle
     expect staff.compliance.get("/breaches").body == `{"items":[]}`
 
     expect staff.set_owner(bolt, 35, corn).status() == 204
-    expect staff.compliance.get("/breaches").json_at("items")
-      == `[{"person_id":1,"day":"2027-04-05","promised":{"booking_id":1,"engagement_id":1},`
+    expect staff.compliance.get("/breaches").json_at("items") == with_dates(
+      `[{"person_id":1,"day":"<day 35>","promised":{"booking_id":1,"engagement_id":1},`
         + `"broken_by":{"booking_id":2,"engagement_id":2}}]`
+    )
 
     _ = staff.scheduler.post("/bookings/{later}/cancel", "")
     expect staff.partner.get("/breaches").int_at("items.size") == 0
@@ -29,8 +30,8 @@ test "past breaches are listed when they're asked for" {
     _ = staff.add_work(staff.add_engagement(acme, 30), ann, -420, -420)
     expect staff.add_work(staff.add_engagement(bolt, none), ann, -405, -405).status() == 201
     expect staff.compliance.get("/breaches").int_at("items.size") == 0
-    expect staff.compliance.get("/breaches?since=2026-01-20").text_at("items.0.day") == "2026-01-20"
-    expect staff.compliance.get("/breaches?since=2026-01-21").int_at("items.size") == 0
+    expect day_at(staff.compliance.get("/breaches?since={date(-405)}"), "items.0.day") == -405
+    expect staff.compliance.get("/breaches?since={date(-404)}").int_at("items.size") == 0
   })
 }
 

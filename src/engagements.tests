@@ -1,6 +1,6 @@
 import keys
 import server/scenarios
-import ./firm { Firm, with_server }
+import ./firm { Firm, date, day_at, with_dates, with_server }
 
 with scenarios
 with Keys, keys.KeyChecks = firm.fake_keys()
@@ -9,15 +9,18 @@ test "an engagement needs a client, days in order, and a word on its promise" {
   with_server(() => {
     staff = Firm()
     _ = staff.add_company("Acme")
-    body = `{"client_id":1,"title":"Plan","first_day":"2027-04-01","last_day":"2027-04-02","waiting_days":90}`
+    body = with_dates(
+      `{"client_id":1,"title":"Plan","first_day":"<day 31>","last_day":"<day 32>","waiting_days":90}`
+    )
     id = staff.partner.post("/engagements", body).int_at("id")
-    expect staff.compliance.get("/engagements/{id}").body
-      == `{"id":1,"client_id":1,"client_name":"Acme","title":"Plan","first_day":"2027-04-01",`
-        + `"last_day":"2027-04-02","waiting_days":90,"scheduler_id":null,"is_open":true,"scope":null}`
+    expect staff.compliance.get("/engagements/{id}").body == with_dates(
+      `{"id":1,"client_id":1,"client_name":"Acme","title":"Plan","first_day":"<day 31>",`
+        + `"last_day":"<day 32>","waiting_days":90,"scheduler_id":null,"is_open":true,"scope":null}`
+    )
 
     for (good, bad, field) in [
       (`"client_id":1`, `"client_id":2`, "client_id"),
-      ("04-02", "03-31", "last_day"),
+      (date(32), date(30), "last_day"),
       (":90", ":-1", "waiting_days"),
       (`,"waiting_days":90`, "", "waiting_days"),
       (":90", `:90,"scheduler_id":2`, "scheduler_id"),  // That's the partner's account.
@@ -48,12 +51,16 @@ test "editing an engagement can't change its client or its promise" {
   with_server(() => {
     staff = Firm()
     path = "/engagements/{staff.add_engagement(staff.add_company("Acme"), 90)}"
-    for body in [`{"client_id":1}`, `{"waiting_days":0}`, `{"last_day":"2020-01-01"}`] {
+    for body in [
+      `{"client_id":1}`,
+      `{"waiting_days":0}`,
+      with_dates(`{"last_day":"<day -2616>"}`),
+    ] {
       expect staff.partner.patch(path, body).status() == 400
     }
 
-    expect staff.partner.patch(path, `{"last_day":"2027-12-01"}`).status() == 204
-    expect staff.partner.get(path).text_at("last_day") == "2027-12-01"
+    expect staff.partner.patch(path, with_dates(`{"last_day":"<day 275>"}`)).status() == 204
+    expect day_at(staff.partner.get(path), "last_day") == 275
     expect staff.partner.get(path).int_at("waiting_days") == 90
   })
 }

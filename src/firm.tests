@@ -39,6 +39,21 @@ pub fn date(day: Int) -> Text {
 
 expect [date(0), date(31), date(long_ago)] == ["2027-03-01", "2027-04-01", "2000-01-01"]
 
+// Spells each day, such as <day 31>, in JSON that's written out.
+pub fn with_dates(text: Str) -> Text {
+  (before, marked) = text.cut_text("<day ")
+  (day, after) = (marked else return text).cut('>')
+  before
+    + date(day.to_int() else panic("a day is a number"))
+    + with_dates(after else panic("a day ends with >"))
+}
+
+expect with_dates(`["<day -1>","<day 31>"]`) == `["2027-02-28","2027-04-01"]`
+
+pub fn day_at(reply: Reply, path: Str) -> Int {
+  day_of(Date.parse(reply.text_at(path)) else panic("that field is a date"))
+}
+
 pub fn with_token(name: Str, token: Str) -> TestClient {
   as_user(name).with_header("authorization", "Bearer {token}")
 }
@@ -152,12 +167,12 @@ pub fn check(by: TestClient, engagement: Int, people: List<Int>, first: Int, las
 }
 
 // When a person could start work of this length, which is one day unless `last` is given.
-pub fn Firm.free_from(self, engagement: Int, person: Int, first: Int, last: Int? = none) -> Text {
-  check(@scheduler, engagement, [person], first, last else first).text_at("team.0.free_from")
+pub fn Firm.free_from(self, engagement: Int, person: Int, first: Int, last: Int? = none) -> Int {
+  day_at(check(@scheduler, engagement, [person], first, last else first), "team.0.free_from")
 }
 
 // The same, for a new engagement that has no promise.
-pub fn Firm.free_for(self, client: Int, person: Int, first: Int, last: Int) -> Text {
+pub fn Firm.free_for(self, client: Int, person: Int, first: Int, last: Int) -> Int {
   @free_from(@add_engagement(client, none), person, first, last)
 }
 

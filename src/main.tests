@@ -3,7 +3,7 @@ import json
 import keys
 import random { Rng }
 import server/scenarios { Reply, TestClient }
-import ./firm { Firm, date, with_server }
+import ./firm { Firm, date, day_at, with_server }
 import ./model { Books, Engagement, Job, Records, Scope, Waiver }
 
 with scenarios
@@ -63,7 +63,7 @@ fn Play.set_markets(edit self, company: Int, day: Int) {
   reply = @staff.set_markets(company, day, ids, is_temporary)
   if is_temporary != true and @books.records.undoes(changed, company, day) is some((next, ended)) {
     expect reply.status() == 409 and reply.text_at("code") == "later_record"
-    expect reply.text_at("since") == date(next)
+    expect day_at(reply, "since") == next
     expect reply.json_at("market_ids") == json.encode(ended)
   } else {
     expect reply.status() == 204
@@ -349,21 +349,21 @@ fn Play.cancel(edit self, id: Int) {
   if not has_begun { @books.jobs[id - 1].status = :canceled }
 }
 
-fn breaches_in(reply: Reply, field: Str) -> List<(Int, Int, Text)> {
+fn breaches_in(reply: Reply, field: Str) -> List<(Int, Int, Int)> {
   List.filled_by(
     reply.int_at("{field}.size"),
     at => (
       reply.int_at("{field}.{at}.promised.booking_id"),
       reply.int_at("{field}.{at}.broken_by.booking_id"),
-      reply.text_at("{field}.{at}.day"),
+      day_at(reply, "{field}.{at}.day"),
     ),
   )
 }
 
 // Keeps the first day for each pair of jobs.
-fn first_days(take breaches: List<(Int, Int, Int)>) -> List<(Int, Int, Text)> {
+fn first_days(take breaches: List<(Int, Int, Int)>) -> List<(Int, Int, Int)> {
   breaches.dedup_by(breach => (breach.0, breach.1))
-  breaches.map(breach => (breach.0, breach.1, date(breach.2)))
+  breaches
 }
 
 fn Play.keep_unless_breached(edit self, changed: Books, reply: Reply) {
@@ -404,7 +404,7 @@ fn Play.withdraw_waivers(edit self) {
 }
 
 // Returns the breaches on this page and those after it.
-fn Play.listed_breaches(self, since: Int, after: Str = "") -> List<(Int, Int, Text)> {
+fn Play.listed_breaches(self, since: Int, after: Str = "") -> List<(Int, Int, Int)> {
   listed = @staff.compliance.get("/breaches?since={date(since)}&after={after}")
   found = breaches_in(listed, "items")
   if not listed.contains("next") { return found }

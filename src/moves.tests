@@ -1,7 +1,7 @@
 import keys
 import tasks
 import server/scenarios { Reply }
-import ./firm { Airlines, Firm, date, long_ago, with_server }
+import ./firm { Airlines, Firm, date, day_at, long_ago, with_dates, with_server }
 
 with scenarios
 with Keys, keys.KeyChecks = firm.fake_keys()
@@ -28,8 +28,8 @@ fn Diary.new(is_with_bo: Bool = false) -> Diary {
 
 fn is_on(staff: Firm, booking: Int, first: Int, last: Int) -> Bool {
   listed = staff.partner.get("/bookings")
-  listed.text_at("items.{booking - 1}.first_day") == date(first)
-    and listed.text_at("items.{booking - 1}.last_day") == date(last)
+  day_at(listed, "items.{booking - 1}.first_day") == first
+    and day_at(listed, "items.{booking - 1}.last_day") == last
 }
 
 fn conflict(reply: Reply) -> Text {
@@ -40,18 +40,19 @@ fn conflict(reply: Reply) -> Text {
 test "a move keeps the booking's id, takes its wait along, and can be sent again" {
   with_server(() => {
     Diary { staff, for_bolt, ann, booking, .. } = Diary()
-    expect staff.free_from(for_bolt, ann, 42, 43) == date(42)
+    expect staff.free_from(for_bolt, ann, 42, 43) == 42
     for _ in 0..2 {
       moved = firm.move(staff.scheduler, booking, 20, 22)
       expect moved.status() == 200
-      expect moved.body
-        == `{"id":1,"engagement_id":1,"person_id":1,"first_day":"2027-03-21",`
-          + `"last_day":"2027-03-23","status":"booked"}`
+      expect moved.body == with_dates(
+        `{"id":1,"engagement_id":1,"person_id":1,"first_day":"<day 20>",`
+          + `"last_day":"<day 22>","status":"booked"}`
+      )
       expect staff.scheduler.get("/bookings").json_at("items") == "[{moved.body}]"
     }
 
-    expect staff.free_from(for_bolt, ann, 10, 11) == date(10)
-    expect staff.free_from(for_bolt, ann, 42, 43) == date(53)
+    expect staff.free_from(for_bolt, ann, 10, 11) == 10
+    expect staff.free_from(for_bolt, ann, 42, 43) == 53
   })
 }
 
@@ -62,13 +63,13 @@ test "a move is refused if confirmed work would break its own promise" {
 
     refused = firm.move(staff.scheduler, booking, 19, 20)
     expect conflict(refused) == "cooling_off"
-    expect refused.json_at("team") == `[{"person_id":1,"is_free":false,"free_from":"2027-04-22"}]`
+    expect refused.json_at("team")
+      == with_dates(`[{"person_id":1,"is_free":false,"free_from":"<day 52>"}]`)
 
     explained = firm.move(staff.partner, booking, 19, 20)
-    expect conflict(explained) == "cooling_off"
-      and explained.text_at("team.0.free_from") == date(52)
+    expect conflict(explained) == "cooling_off" and day_at(explained, "team.0.free_from") == 52
     expect explained.json_at("team.0.obstacles")
-      == `[{"reason":"own_promise","booking_id":2,"engagement_id":2,"day":"2027-04-20"}]`
+      == with_dates(`[{"reason":"own_promise","booking_id":2,"engagement_id":2,"day":"<day 50>"}]`)
     expect is_on(staff, booking, 10, 11)
     expect firm.move(staff.scheduler, booking, 18, 19).status() == 200
   })
@@ -79,7 +80,7 @@ test "a move into an earlier promise's wait needs a waiver, and then relies on i
     Diary { staff, bolt, for_acme, for_bolt, ann, .. } = Diary()
     later = staff.book_one(for_bolt, ann, 50, 51)
     refused = firm.move(staff.scheduler, later, 41, 42)
-    expect conflict(refused) == "cooling_off" and refused.text_at("team.0.free_from") == date(42)
+    expect conflict(refused) == "cooling_off" and day_at(refused, "team.0.free_from") == 42
 
     waiver = staff.waive(for_acme, ann, bolt, 41, 41).int_at("id")
     expect firm.move(staff.scheduler, later, 41, 42).status() == 200
@@ -124,7 +125,10 @@ test "a move needs valid days, the right caller, an open engagement and a classi
     for (reply, field) in [
       (firm.move(staff.scheduler, booking, -1, 5), "first_day"),
       (firm.move(staff.scheduler, booking, 21, 20), "last_day"),
-      (staff.scheduler.post("/bookings/{booking}/move", `{"first_day":"2027-03-21"}`), "last_day"),
+      (
+        staff.scheduler.post("/bookings/{booking}/move", with_dates(`{"first_day":"<day 20>"}`)),
+        "last_day",
+      ),
     ] {
       expect reply.status() == 400 and reply.text_at("field") == field
     }
@@ -165,10 +169,10 @@ test "once work has begun, only a partner who says so can move it and its wait" 
     firm.skip_days(each(10, 11, 12))
     expect conflict(firm.move(staff.scheduler, booking, 100, 101)) == "begun"
     expect conflict(firm.move(staff.partner, booking, 100, 101)) == "begun"
-    expect staff.free_from(for_bolt, ann, 20) == date(42)
+    expect staff.free_from(for_bolt, ann, 20) == 42
 
     expect firm.move(staff.partner, booking, 100, 101, release_begun_days: true).status() == 200
-    expect staff.free_from(for_bolt, ann, 20) == date(20)
+    expect staff.free_from(for_bolt, ann, 20) == 20
   })
 }
 
@@ -180,7 +184,7 @@ test "a partner's move doesn't erase a wait that's owed for today, unless they s
     expect conflict(refused) == "begun"
     expect refused.contains("unbooked work") and refused.contains("release_begun_days")
     expect is_on(staff, booking, 0, 1)
-    expect staff.free_from(for_bolt, bo, 1, 2) == date(32)
+    expect staff.free_from(for_bolt, bo, 1, 2) == 32
     expect firm.move(staff.partner, booking, 1, 1, release_begun_days: false).body == refused.body
 
     for (first, last) in [(100, 101), (0, 3)] {
@@ -190,7 +194,7 @@ test "a partner's move doesn't erase a wait that's owed for today, unless they s
 
     expect firm.move(staff.partner, booking, 0, 3).status() == 200
     expect firm.move(staff.partner, booking, 100, 101, release_begun_days: true).status() == 200
-    expect staff.free_from(for_bolt, bo, 1, 2) == date(1)
+    expect staff.free_from(for_bolt, bo, 1, 2) == 1
   })
 }
 
@@ -263,7 +267,7 @@ test "work that's under way can only be moved to days from today on, which relea
     expect conflict(firm.move(staff.partner, booking, today, today + 8)) == "begun"
     moved = firm.move(staff.partner, booking, today, today + 8, release_begun_days: true)
     expect moved.status() == 200
-    expect staff.free_from(for_bolt, bo, today + 1) == date(today + 39)
+    expect staff.free_from(for_bolt, bo, today + 1) == today + 39
   })
 }
 
@@ -271,9 +275,9 @@ test "a partner can cut a booking that begins today down to today, since that dr
   with_server(() => {
     Diary { staff, for_acme, for_bolt, bo, .. } = Diary()
     booking = staff.book_one(for_acme, bo, 0, 5)
-    expect staff.free_from(for_bolt, bo, 1) == date(36)
+    expect staff.free_from(for_bolt, bo, 1) == 36
     expect firm.move(staff.partner, booking, 0, 0).status() == 200
-    expect staff.free_from(for_bolt, bo, 1) == date(31)
+    expect staff.free_from(for_bolt, bo, 1) == 31
   })
 }
 
@@ -288,11 +292,11 @@ test "a booking that's sent again after a move brings its old days back, unless 
     again = firm.book(keyed, id, [ann], 10, 11)
     expect again.status() == 201 and again.body == first.body
     expect staff.partner.get("/bookings").int_at("items.size") == 1
-    expect staff.free_from(rival, ann, 20) == date(20)
+    expect staff.free_from(rival, ann, 20) == 20
 
     expect firm.book(staff.scheduler, id, [ann], 10, 11).status() == 201
     expect staff.partner.get("/bookings").int_at("items.size") == 2
-    expect staff.free_from(rival, ann, 20) == date(42)
+    expect staff.free_from(rival, ann, 20) == 42
   })
 }
 
@@ -303,10 +307,10 @@ test "a move that only lessens a breach is refused, and one that ends it isn't" 
     booking = staff.book_one(staff.add_engagement(corn, none), ann, 20, 25)
     _ = staff.set_owner(corn, 15, bolt)
     listed = staff.compliance.get("/breaches")
-    expect listed.int_at("items.size") == 1 and listed.text_at("items.0.day") == date(20)
+    expect listed.int_at("items.size") == 1 and day_at(listed, "items.0.day") == 20
 
     refused = firm.move(staff.scheduler, booking, 20, 21)
-    expect conflict(refused) == "cooling_off" and refused.text_at("team.0.free_from") == date(42)
+    expect conflict(refused) == "cooling_off" and day_at(refused, "team.0.free_from") == 42
     expect firm.move(staff.scheduler, booking, 13, 14).status() == 200
     expect staff.compliance.get("/breaches").int_at("items.size") == 0
   })

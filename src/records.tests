@@ -1,7 +1,7 @@
 import keys
 import tasks
 import server/scenarios
-import ./firm { Airlines, Firm, date, long_ago, with_server }
+import ./firm { Airlines, Firm, date, day_at, long_ago, with_dates, with_server }
 
 with scenarios
 with Keys, keys.KeyChecks = firm.fake_keys()
@@ -13,9 +13,11 @@ test "a company's owners are listed by day, and a record can be replaced or remo
     owners = "/companies/{acme}/owners"
     expect staff.set_owner(acme, 306, bolt).status() == 204
     expect staff.set_owner(acme, 306, none).status() == 204
+
+    // This is before 1900.
     expect staff.set_owner(acme, -46690, bolt).status() == 204
     expect staff.partner.get(owners).json_at("items")
-      == `[{"since":"1899-05-01","owner_id":2},{"since":"2028-01-01","owner_id":null}]`
+      == with_dates(`[{"since":"<day -46690>","owner_id":2},{"since":"<day 306>","owner_id":null}]`)
 
     expect staff.compliance.delete("{owners}/{date(306)}").status() == 204
     expect staff.compliance.delete("{owners}/{date(306)}").status() == 404
@@ -61,8 +63,9 @@ test "a company's markets are listed by day, and have to exist" {
     expect staff.set_markets(acme, -424, []).status() == 204
     expect staff.set_markets(acme, -2616, [rail, air, rail], is_temporary: true).status() == 204
     expect staff.set_markets(acme, -2616, [air, 99]).text_at("field") == "market_ids"
-    expect staff.partner.get(markets).json_at("items")
-      == `[{"since":"2020-01-01","market_ids":[1,2]},{"since":"2026-01-01","market_ids":[]}]`
+    expect staff.partner.get(markets).json_at("items") == with_dates(
+      `[{"since":"<day -2616>","market_ids":[1,2]},{"since":"<day -424>","market_ids":[]}]`
+    )
 
     expect staff.compliance.put("{markets}/{date(-2616)}", "\{}").status() == 400
     expect staff.compliance.delete("{markets}/{date(-424)}").status() == 204
@@ -89,12 +92,12 @@ test "a market can't be added until the company's next record has it too" {
     on_file = staff.partner.get("/companies/{cora}/markets").body
     refused = staff.set_markets(cora, 0, [hotels, air])
     expect refused.status() == 409 and refused.text_at("code") == "later_record"
-    expect refused.text_at("since") == date(10) and refused.json_at("market_ids") == "[{air}]"
+    expect day_at(refused, "since") == 10 and refused.json_at("market_ids") == "[{air}]"
     expect staff.partner.get("/companies/{cora}/markets").body == on_file
 
     expect staff.set_markets(cora, 10, [hotels, food, air]).status() == 204
     expect staff.set_markets(cora, 0, [hotels, air]).status() == 204
-    expect staff.free_for(cora, ann, 1, 1) == date(28)
+    expect staff.free_for(cora, ann, 1, 1) == 28
   })
 }
 
@@ -102,12 +105,12 @@ test "a temporary market is saved as it is, and so is a record that adds none" {
   with_server(() => {
     Hotelier { staff, cora, air, food, hotels, ann } = Hotelier()
     expect staff.set_markets(cora, 0, [hotels, air], is_temporary: true).status() == 204
-    expect staff.free_for(cora, ann, 1, 1) == date(10)
+    expect staff.free_for(cora, ann, 1, 1) == 10
     expect staff.set_markets(cora, 0, [hotels, air]).status() == 204
 
     refused = staff.set_markets(cora, -20, [hotels, food])
     expect refused.status() == 409 and refused.text_at("code") == "later_record"
-    expect refused.text_at("since") == date(0) and refused.json_at("market_ids") == "[{food}]"
+    expect day_at(refused, "since") == 0 and refused.json_at("market_ids") == "[{food}]"
     expect staff.set_markets(cora, -20, []).status() == 204
   })
 }

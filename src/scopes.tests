@@ -3,7 +3,7 @@ import server/db { Schema }
 import server/scenarios
 import server/test_db
 import ./database
-import ./firm { Airlines, Firm, date, long_ago, scope_of, with_server }
+import ./firm { Airlines, Firm, long_ago, scope_of, with_dates, with_server }
 import ./main
 
 with scenarios
@@ -26,16 +26,16 @@ test "a scope of one market leaves out the rest of what the client's group does"
     _ = staff.set_owner(cement, long_ago, bolt)
 
     _ = staff.has_served(bo, hotel)
-    expect staff.free_for(cement, bo, 11, 12) == date(28)
+    expect staff.free_for(cement, bo, 11, 12) == 28
 
     _ = staff.has_served(ann, hotel, scope_of(markets: [hotels]))
-    expect staff.free_for(cement, ann, 11, 12) == date(11)
-    expect staff.free_for(bolt, ann, 11, 12) == date(11)
-    expect staff.free_for(inn, ann, 11, 12) == date(28)
+    expect staff.free_for(cement, ann, 11, 12) == 11
+    expect staff.free_for(bolt, ann, 11, 12) == 11
+    expect staff.free_for(inn, ann, 11, 12) == 28
 
     _ = staff.set_owner(inn, 12, bolt)
-    expect staff.free_for(cement, ann, 10, 11) == date(10)
-    expect staff.free_for(cement, ann, 11, 12) == date(28)
+    expect staff.free_for(cement, ann, 10, 11) == 10
+    expect staff.free_for(cement, ann, 11, 12) == 28
   })
 }
 
@@ -47,12 +47,12 @@ test "a listed market stays covered after the client has sold its business there
     _ = staff.set_owner(acme, 10, none)
 
     _ = staff.has_served(bo, holding)
-    expect staff.free_for(bolt, bo, 11, 12) == date(11)
+    expect staff.free_for(bolt, bo, 11, 12) == 11
 
     _ = staff.has_served(ann, holding, scope_of(markets: [air]))
-    expect staff.free_for(bolt, ann, 11, 12) == date(28)
-    expect staff.free_for(acme, ann, 8, 9) == date(8)
-    expect staff.free_for(acme, ann, 9, 10) == date(28)
+    expect staff.free_for(bolt, ann, 11, 12) == 28
+    expect staff.free_for(acme, ann, 8, 9) == 8
+    expect staff.free_for(acme, ann, 9, 10) == 28
   })
 }
 
@@ -60,15 +60,15 @@ test "a named rival brings in whoever buys it, unless that's the client" {
   with_server(() => {
     Airlines { staff, acme, bolt, corn, ann, .. } = Airlines()
     _ = staff.has_served(ann, acme, scope_of(rivals: [corn]))
-    expect staff.free_for(bolt, ann, 11, 12) == date(11)
-    expect staff.free_for(corn, ann, 11, 12) == date(28)
+    expect staff.free_for(bolt, ann, 11, 12) == 11
+    expect staff.free_for(corn, ann, 11, 12) == 28
 
     _ = staff.set_owner(corn, 12, bolt)
-    expect staff.free_for(bolt, ann, 11, 12) == date(28)
+    expect staff.free_for(bolt, ann, 11, 12) == 28
 
     _ = staff.set_owner(corn, 20, acme)
-    expect staff.free_for(bolt, ann, 11, 12) == date(20)
-    expect staff.free_for(corn, ann, 11, 12) == date(20)
+    expect staff.free_for(bolt, ann, 11, 12) == 20
+    expect staff.free_for(corn, ann, 11, 12) == 20
   })
 }
 
@@ -78,7 +78,7 @@ test "a scope only binds the work that its own promise covers" {
     _ = staff.book_one(staff.add_engagement(corn, 30), ann, 20, 21)
     for (wait, free_from) in [(some(30), 22), (none, 10)] {
       id = staff.add_engagement(acme, wait, scope: scope_of(rivals: [corn]))
-      expect staff.free_from(id, ann, 10, 20) == date(free_from)
+      expect staff.free_from(id, ann, 10, 20) == free_from
     }
   })
 }
@@ -86,7 +86,9 @@ test "a scope only binds the work that its own promise covers" {
 test "a scope has to name known markets or rivals, once each, and never the client" {
   with_server(() => {
     Airlines { staff, air, acme, bolt, .. } = Airlines()
-    body = `{"client_id":1,"title":"Plan","first_day":"2027-04-01","last_day":"2027-04-02","waiting_days":9,"scope":SCOPE}`
+    body = with_dates(
+      `{"client_id":1,"title":"Plan","first_day":"<day 31>","last_day":"<day 32>","waiting_days":9,"scope":SCOPE}`
+    )
     for scope in [
       scope_of(),
       `{"market_ids":[1]}`,
@@ -126,22 +128,22 @@ test "a scope is shown in order, and not to the engagement's scheduler" {
   })
 }
 
-// Ann has served Acme, which competes with Bolt.
+// On days -5 to -3, Ann served Acme, which competes with Bolt.
 const old_rows: Sql = """
   insert into market (name, name_key) values ('Air', 'air');
   insert into company (name, name_key) values ('Acme', 'acme'), ('Bolt', 'bolt');
   insert into presence select id, '2000-01-01', array[1] from company;
   insert into person (name) values ('Ann');
   insert into engagement (client_id, title, first_day, last_day, waiting_days)
-    values (1, 'Routes', '2027-02-24', '2027-02-26', 30);
+    values (1, 'Routes', now()::date - 5, now()::date - 3, 30);
   insert into booking (engagement_id, person_id, first_day, last_day, status)
-    values (1, 1, '2027-02-24', '2027-02-26', 'worked')
+    values (1, 1, now()::date - 5, now()::date - 3, 'worked')
   """
 
 test "an engagement from before scopes has none, and keeps its rule" {
   test_db.run(main.main, database.Migrations.steps[..9], inserts: [old_rows], () => {
     staff = Firm()
     expect staff.partner.get("/engagements/1").json_at("scope") == "null"
-    expect staff.free_for(client: 2, person: 1, 11, 12) == date(28)
+    expect staff.free_for(client: 2, person: 1, 11, 12) == 28
   })
 }

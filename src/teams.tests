@@ -1,6 +1,6 @@
 import keys
 import server/scenarios
-import ./firm { Airlines, date, long_ago, with_server }
+import ./firm { Airlines, day_at, long_ago, with_dates, with_server }
 
 with scenarios
 with Keys, keys.KeyChecks = firm.fake_keys()
@@ -11,14 +11,16 @@ test "a check says who is free and when the others will be, and tells only insid
     (past, next) = (staff.add_engagement(acme, 30), staff.add_engagement(bolt, 30))
     _ = staff.add_work(past, ann, -19, -17)
 
-    expect firm.check(staff.scheduler, next, [bo, ann], 4, 5).json_at("team")
-      == `[{"person_id":2,"is_free":true,"free_from":"2027-03-05"},`
-        + `{"person_id":1,"is_free":false,"free_from":"2027-03-15"}]`
+    expect firm.check(staff.scheduler, next, [bo, ann], 4, 5).json_at("team") == with_dates(
+      `[{"person_id":2,"is_free":true,"free_from":"<day 4>"},`
+        + `{"person_id":1,"is_free":false,"free_from":"<day 14>"}]`
+    )
     for insider in [staff.partner, staff.compliance] {
       report = firm.check(insider, next, [bo, ann], 4, 5)
       expect report.json_at("can_book") == "false"
-      expect report.json_at("team.1.obstacles")
-        == `[{"reason":"earlier_promise","booking_id":1,"engagement_id":1,"day":"2027-03-05"}]`
+      expect report.json_at("team.1.obstacles") == with_dates(
+        `[{"reason":"earlier_promise","booking_id":1,"engagement_id":1,"day":"<day 4>"}]`
+      )
     }
 
     expect firm.check(staff.scheduler, next, [bo, ann], 14, 15).json_at("can_book") == "true"
@@ -30,7 +32,7 @@ test "a promise that ends today still holds today" {
   with_server(() => {
     Airlines { staff, acme, bolt, ann, .. } = Airlines()
     _ = staff.add_work(staff.add_engagement(acme, 28), ann, -28, -28)
-    expect staff.free_from(staff.add_engagement(bolt, none), ann, 0) == "2027-03-02"
+    expect staff.free_from(staff.add_engagement(bolt, none), ann, 0) == 1
   })
 }
 
@@ -39,21 +41,21 @@ test "a promise follows acquisitions and changes of industry" {
     Airlines { staff, acme, bolt, corn, ann, air, .. } = Airlines()
     _ = staff.add_work(staff.add_engagement(acme, 365), ann, -28, -28)
     (holding, for_corn) = (staff.add_company("Holding"), staff.add_engagement(corn, none))
-    expect staff.free_from(for_corn, ann, 31) == "2027-04-01"
+    expect staff.free_from(for_corn, ann, 31) == 31
 
     // Corn becomes the sister of an airline, until that's sold.
     _ = staff.set_owner(corn, -2616, holding)
     _ = staff.set_owner(bolt, 31, holding)
-    expect staff.free_from(for_corn, ann, 30) == "2027-03-31"
-    expect staff.free_from(for_corn, ann, 31) == "2028-02-02"
+    expect staff.free_from(for_corn, ann, 30) == 30
+    expect staff.free_from(for_corn, ann, 31) == 338
     _ = staff.set_owner(bolt, 92, none)
-    expect staff.free_from(for_corn, ann, 31) == "2027-06-01"
+    expect staff.free_from(for_corn, ann, 31) == 92
 
     // Then it becomes an airline itself, until it buys the client.
     _ = staff.set_markets(corn, 61, [air])
-    expect staff.free_from(for_corn, ann, 31) == "2028-02-02"
+    expect staff.free_from(for_corn, ann, 31) == 338
     _ = staff.set_owner(acme, 184, corn)
-    expect staff.free_from(for_corn, ann, 31) == "2027-09-01"
+    expect staff.free_from(for_corn, ann, 31) == 184
   })
 }
 
@@ -63,7 +65,7 @@ test "an owner counts up to the day before it sells" {
     _ = staff.add_work(staff.add_engagement(acme, 365), ann, -28, -28)
     _ = staff.set_owner(corn, -2616, bolt)
     _ = staff.set_owner(corn, 1, none)
-    expect staff.free_from(staff.add_engagement(corn, none), ann, 0) == "2027-03-02"
+    expect staff.free_from(staff.add_engagement(corn, none), ann, 0) == 1
   })
 }
 
@@ -106,7 +108,7 @@ test "nobody is checked or booked for a client until compliance has recorded its
 
     cooling = firm.book(staff.scheduler, id, [ann], 12, 13)
     expect cooling.status() == 409 and cooling.text_at("code") == "cooling_off"
-    expect cooling.text_at("team.0.free_from") == date(28)
+    expect day_at(cooling, "team.0.free_from") == 28
     expect staff.partner.get("/bookings?engagement_id={id}").int_at("items.size") == 0
   })
 }
@@ -180,9 +182,10 @@ test "a check lists the opportunities that it would close off, and for whom" {
     // Bo is already kept from Bolt until the middle of March.
     _ = staff.add_work(staff.add_engagement(acme, 30), bo, -14, -14)
 
-    expect firm.check(staff.scheduler, id, [ann, bo], 31, 31).json_at("closes_off")
-      == `[{"engagement_id":3,"first_day":"2027-03-01","last_day":"2027-03-02","person_ids":[1]},`
-        + `{"engagement_id":2,"first_day":"2027-05-01","last_day":"2027-05-02","person_ids":[1,2]}]`
+    expect firm.check(staff.scheduler, id, [ann, bo], 31, 31).json_at("closes_off") == with_dates(
+      `[{"engagement_id":3,"first_day":"<day 0>","last_day":"<day 1>","person_ids":[1]},`
+        + `{"engagement_id":2,"first_day":"<day 61>","last_day":"<day 62>","person_ids":[1,2]}]`
+    )
 
     _ = staff.scheduler.post("/bookings/{booking}/cancel", "")
     report = firm.check(staff.scheduler, id, [ann], 31, 31)

@@ -1,7 +1,7 @@
 import keys
 import tasks
 import server/scenarios
-import ./firm { Airlines, date, long_ago, with_server }
+import ./firm { Airlines, date, day_at, long_ago, with_dates, with_server }
 
 with scenarios
 with Keys, keys.KeyChecks = firm.fake_keys()
@@ -26,9 +26,10 @@ test "a waiver needs a person, a company, days in order and whoever agreed" {
     // The days are past, the engagement is closed, and Ann isn't on it.
     _ = staff.partner.patch("/engagements/{id}", `{"is_open":false}`)
     expect staff.waive(id, ann, bolt, -2, -1).status() == 201
-    expect staff.compliance.get("/engagements/{id}/waivers").json_at("items")
-      == `[{"id":1,"person_id":1,"company_id":2,"first_day":"2027-02-27","last_day":"2027-02-28",`
+    expect staff.compliance.get("/engagements/{id}/waivers").json_at("items") == with_dates(
+      `[{"id":1,"person_id":1,"company_id":2,"first_day":"<day -2>","last_day":"<day -1>",`
         + `"agreed_by":"Gil","is_withdrawn":false}]`
+    )
     expect staff.scheduler.get("/engagements/{id}/waivers").status() == 403
   })
 }
@@ -75,16 +76,16 @@ test "a waiver excuses only its person, for its company, on its days, from its o
     _ = staff.add_work(id, bo, -5, -3)
 
     _ = staff.waive(id, ann, bolt, 10, 12)
-    expect staff.free_for(bolt, ann, 5, 6) == date(10)
-    expect staff.free_for(bolt, bo, 5, 6) == date(28)
-    expect staff.free_for(cub, ann, 10, 11) == date(28)
-    expect staff.free_for(bolt, ann, 12, 13) == date(28)
+    expect staff.free_for(bolt, ann, 5, 6) == 10
+    expect staff.free_for(bolt, bo, 5, 6) == 28
+    expect staff.free_for(cub, ann, 10, 11) == 28
+    expect staff.free_for(bolt, ann, 12, 13) == 28
 
     _ = staff.waive(id, ann, bolt, 13, 15)
-    expect staff.free_for(bolt, ann, 12, 13) == date(12)
+    expect staff.free_for(bolt, ann, 12, 13) == 12
 
     _ = staff.add_work(staff.add_engagement(acme, 15), ann, -2, -2)
-    expect staff.free_for(bolt, ann, 10, 11) == date(14)
+    expect staff.free_for(bolt, ann, 10, 11) == 14
   })
 }
 
@@ -96,10 +97,10 @@ test "a promise can grow over work that it has waived, and its waivers stand" {
     wider = firm.scope_of(rivals: [corn])
 
     _ = staff.waive(id, ann, corn, 39, 40)
-    expect staff.set_promise(id, 60, wider).text_at("breaches.0.day") == date(41)
+    expect day_at(staff.set_promise(id, 60, wider), "breaches.0.day") == 41
     _ = staff.waive(id, ann, corn, 41, 41)
     expect staff.set_promise(id, 60, wider).status() == 204
-    expect staff.free_for(corn, ann, 1, 3) == date(39)
+    expect staff.free_for(corn, ann, 1, 3) == 39
   })
 }
 
@@ -119,20 +120,20 @@ test "an opportunity stays open only for someone whom both promises excuse" {
     expect after.json_at("closes_off.0.person_ids") == "[{bo}]"
 
     expect firm.book(staff.scheduler, ours, [ann, bo], first, last).status() == 201
-    expect staff.free_from(theirs, ann, first, last) == date(first)
-    expect staff.free_from(theirs, bo, first, last) == date(52)
+    expect staff.free_from(theirs, ann, first, last) == first
+    expect staff.free_from(theirs, bo, first, last) == 52
 
     expect staff.withdraw(waiver).status() == 204
     report = firm.check(staff.partner, theirs, [ann], first, last)
-    expect report.text_at("team.0.free_from") == date(52)
+    expect day_at(report, "team.0.free_from") == 52
     expect report.json_at("team.0.obstacles")
-      == `[{"reason":"own_promise","booking_id":1,"engagement_id":1,"day":"2027-03-21"}]`
+      == with_dates(`[{"reason":"own_promise","booking_id":1,"engagement_id":1,"day":"<day 20>"}]`)
   })
 }
 
-fn days_in_breach(staff: firm.Firm) -> List<Text> {
+fn days_in_breach(staff: firm.Firm) -> List<Int> {
   listed = staff.compliance.get("/breaches?since={date(-10)}")
-  List.filled_by(listed.int_at("items.size"), at => listed.text_at("items.{at}.day"))
+  List.filled_by(listed.int_at("items.size"), at => day_at(listed, "items.{at}.day"))
 }
 
 test "waivers settle a past breach, and one can't be withdrawn while work relies on it" {
@@ -141,15 +142,15 @@ test "waivers settle a past breach, and one can't be withdrawn while work relies
     (id, rival) = (staff.has_served(ann, acme), staff.add_engagement(bolt, none))
     for _ in 0..2 { expect staff.add_work(rival, ann, -2, -1).int_at("id") == 2 }
 
-    expect days_in_breach(staff) == [date(-2)]
+    expect days_in_breach(staff) == [-2]
 
     _ = staff.waive(id, ann, bolt, -2, -2)
-    expect days_in_breach(staff) == [date(-1)]
+    expect days_in_breach(staff) == [-1]
     for _ in 0..2 { expect staff.waive(id, ann, bolt, -1, 20).int_at("id") == 2 }
 
     refused = staff.withdraw(2)
     expect refused.status() == 409 and refused.text_at("code") == "cooling_off"
-    expect refused.int_at("breaches.size") == 1 and refused.text_at("breaches.0.day") == date(-1)
+    expect refused.int_at("breaches.size") == 1 and day_at(refused, "breaches.0.day") == -1
     expect days_in_breach(staff).is_empty()
 
     _ = staff.waive(id, ann, bolt, -1, -1)
@@ -157,7 +158,7 @@ test "waivers settle a past breach, and one can't be withdrawn while work relies
     listed = staff.partner.get("/engagements/{id}/waivers")
     expect [0, 1, 2].map(at => listed.json_at("items.{at}.is_withdrawn"))
       == ["false", "true", "false"]
-    expect staff.free_for(bolt, ann, 11, 12) == date(28)
+    expect staff.free_for(bolt, ann, 11, 12) == 28
     expect staff.waive(id, ann, bolt, -1, 20).int_at("id") == 4
   })
 }
@@ -169,7 +170,7 @@ test "a withdrawal is refused for the days that it adds to a breach that's alrea
     _ = staff.add_work(staff.add_engagement(bolt, none), ann, -2, 0)
     used = staff.waive(id, ann, bolt, -1, -1).int_at("id")
     unused = staff.waive(id, ann, bolt, 1, 9).int_at("id")
-    expect staff.withdraw(used).text_at("breaches.0.day") == date(-1)
+    expect day_at(staff.withdraw(used), "breaches.0.day") == -1
     expect staff.withdraw(unused).status() == 204
   })
 }

@@ -1,7 +1,7 @@
 import keys
 import tasks
 import server/scenarios
-import ./firm { Airlines, Firm, date, with_server }
+import ./firm { Airlines, Firm, date, with_dates, with_server }
 
 with scenarios
 with Keys, keys.KeyChecks = firm.fake_keys()
@@ -16,9 +16,10 @@ test "work that had no booking can be recorded up to today" {
     expect staff.add_work(engagement, ann, -9, -10).text_at("field") == "last_day"
     expect staff.add_work(engagement, 99, -9, -9).text_at("field") == "person_id"
     expect staff.add_work(99, ann, -9, -9).status() == 404
-    expect staff.compliance.get("/bookings?person_id={ann}").json_at("items")
-      == `[{"id":1,"engagement_id":1,"person_id":1,"first_day":"2027-02-20",`
-        + `"last_day":"2027-03-01","status":"worked"}]`
+    expect staff.compliance.get("/bookings?person_id={ann}").json_at("items") == with_dates(
+      `[{"id":1,"engagement_id":1,"person_id":1,"first_day":"<day -9>",`
+        + `"last_day":"<day 0>","status":"worked"}]`
+    )
     expect staff.compliance.get("/bookings?person_id=99").int_at("items.size") == 0
     expect staff.compliance.get("/bookings?engagement_id=99").int_at("items.size") == 0
   })
@@ -74,14 +75,14 @@ test "the wait runs from the last day of actual work, whether that's early or la
     expect staff.record_work(booking, 1, 2).text_at("field") == "last_day"
 
     firm.skip_days(20)
-    expect staff.free_from(rival, ann, 20) == "2027-04-10"
+    expect staff.free_from(rival, ann, 20) == 40
     expect staff.record_work(booking, 1, 2, is_finished: true).status() == 204
-    expect staff.free_from(rival, ann, 20) == "2027-04-03"
+    expect staff.free_from(rival, ann, 20) == 33
     expect staff.record_work(booking, 1, 19).status() == 204
-    expect staff.free_from(rival, ann, 20) == "2027-04-20"
+    expect staff.free_from(rival, ann, 20) == 50
 
     expect staff.partner.delete("/bookings/{booking}/work").status() == 204
-    expect staff.free_from(rival, ann, 20) == "2027-03-21"
+    expect staff.free_from(rival, ann, 20) == 20
     expect staff.record_work(99, 1, 2).status() == 404
   })
 }
@@ -103,10 +104,10 @@ test "a record of preparation doesn't wipe out the workshop" {
     expect refused.contains("is_finished") and refused.contains("unbooked work")
     expect staff.record_work(booking, -1, -1, is_finished: false).body == refused.body
     expect first_booking(staff) == ["booked", date(40), date(41)]
-    expect staff.free_from(rival, ann, 40, 41) == date(72)
+    expect staff.free_from(rival, ann, 40, 41) == 72
 
     expect staff.add_work(engagement, ann, -1, -1).status() == 201
-    expect staff.free_from(rival, ann, 40, 41) == date(72)
+    expect staff.free_from(rival, ann, 40, 41) == 72
   })
 }
 
@@ -116,14 +117,14 @@ test "a booking only ends early if a partner says that the work has ended" {
     booking = staff.book_one(staff.add_engagement(acme, 30), ann, 0, 20)
     rival = staff.add_engagement(bolt, none)
     expect staff.record_work(booking, 0, 0).text_at("code") == "days_to_come"
-    expect staff.free_from(rival, ann, 35, 36) == date(51)
+    expect staff.free_from(rival, ann, 35, 36) == 51
     expect staff.record_work(booking, 0, 1).status() == 400
     expect staff.record_work(booking, 0, 1, is_finished: true).status() == 400
     expect staff.record_work(99, 0, 1).status() == 400
 
     expect staff.record_work(booking, 0, 0, is_finished: true).status() == 204
     expect first_booking(staff) == ["worked", date(0), date(0)]
-    expect staff.free_from(rival, ann, 10, 11) == date(31)
+    expect staff.free_from(rival, ann, 10, 11) == 31
     expect staff.record_work(booking, -1, 0).status() == 204
     expect first_booking(staff) == ["worked", date(-1), date(0)]
   })
@@ -138,7 +139,7 @@ test "a booking's last day is still to come until that day is over" {
     expect staff.record_work(anns, 0, 0).status() == 204
     expect staff.record_work(bos, -1, -1).text_at("code") == "days_to_come"
     for said in [`"yes"`, "null"] {
-      body = `{"first_day":"2027-02-28","last_day":"2027-02-28","is_finished":SAID}`
+      body = with_dates(`{"first_day":"<day -1>","last_day":"<day -1>","is_finished":SAID}`)
       expect staff.partner.put("/bookings/{bos}/work", body.replace("SAID", said)).status() == 400
     }
 
@@ -166,12 +167,12 @@ test "a record of preparation doesn't erase the wait for a workshop that has jus
     expect refused.status() == 409 and refused.text_at("code") == "ends_early"
     expect refused.contains("is_finished") and refused.contains("unbooked work")
     expect first_booking(staff) == ["booked", date(0), date(1)]
-    expect staff.free_from(rival, ann, today) == date(today + 30)
+    expect staff.free_from(rival, ann, today) == today + 30
 
     expect staff.record_work(booking, prepared, today - 1).status() == 204
     expect staff.record_work(booking, prepared, prepared).body == refused.body
     expect staff.record_work(booking, prepared, prepared, is_finished: true).status() == 204
-    expect staff.free_from(rival, ann, today) == date(today)
+    expect staff.free_from(rival, ann, today) == today
 
     bos = staff.book_one(engagement, bo, today, today + 5)
     expect staff.record_work(bos, today, today).text_at("code") == "days_to_come"
