@@ -1,7 +1,7 @@
 import keys
 import tasks
 import server/scenarios
-import ./firm { Airlines, date, day_at, scope_of, with_dates, with_server }
+import ./firm { Airlines, day_at, scope_of, with_dates, with_server }
 
 with scenarios
 with Keys, keys.KeyChecks = firm.fake_keys()
@@ -142,12 +142,11 @@ test "a past breach leaves the list with its promise, which then can't be restor
     booking = staff.add_work(id, ann, -50, -49).int_at("id")
     _ = staff.add_work(staff.add_engagement(bolt, none), ann, -10, -9)
     expect staff.record_work(booking, -50, -30).status() == 204
-    expect staff.compliance.get("/breaches").int_at("items.size") == 0
-    listed = staff.compliance.get("/breaches?since={date(-60)}")
-    expect listed.int_at("items.size") == 1 and day_at(listed, "items.0.day") == -10
+    expect staff.breaches().is_empty()
+    expect staff.breaches(since: -60).map(breach => breach.day) == [-10]
 
     expect staff.set_promise(id, none).status() == 204
-    expect staff.compliance.get("/breaches?since={date(-60)}").int_at("items.size") == 0
+    expect staff.breaches(since: -60).is_empty()
     refused = staff.set_promise(id, 30)
     expect refused.status() == 409 and refused.text_at("code") == "cooling_off"
   })

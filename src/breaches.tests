@@ -1,7 +1,7 @@
 import keys
 import random
-import server/scenarios { Reply }
-import ./firm { Airlines, Firm, date, day_at, with_dates, with_server }
+import server/scenarios
+import ./firm { Airlines, Firm, ListedBreach, breaches_in, with_dates, with_server }
 
 with scenarios
 with Keys, keys.KeyChecks = firm.fake_keys()
@@ -29,9 +29,9 @@ test "past breaches are listed when they're asked for" {
     Airlines { staff, acme, bolt, ann, .. } = Airlines()
     _ = staff.add_work(staff.add_engagement(acme, 30), ann, -420, -420)
     expect staff.add_work(staff.add_engagement(bolt, none), ann, -405, -405).status() == 201
-    expect staff.compliance.get("/breaches").int_at("items.size") == 0
-    expect day_at(staff.compliance.get("/breaches?since={date(-405)}"), "items.0.day") == -405
-    expect staff.compliance.get("/breaches?since={date(-404)}").int_at("items.size") == 0
+    expect staff.breaches().is_empty()
+    expect staff.breaches(since: -405).map(breach => breach.day) == [-405]
+    expect staff.breaches(since: -404).is_empty()
   })
 }
 
@@ -74,24 +74,26 @@ test "pages list each breach once, 100 at a time, however they're spread over pe
     breaking = book_often(staff, later, people, for_corn)
     _ = staff.set_owner(corn, 0, bolt)
 
-    var expected = List<(Int, Int, Int)>()
+    var expected = List<ListedBreach>()
     for (person, id) in promised.sorted() {
-      expected += breaking.filter(other => other.0 == person).map(other => (person, id, other.1))
+      expected += breaking
+        .filter(other => other.0 == person)
+        .map(other => ListedBreach { person, promised: id, broken_by: other.1, day: 31 })
     }
 
-    var page = staff.compliance.get("/breaches")
-    for chunk in expected.chunks(100) {
-      expect pairs_in(page, "items") == chunk
-      if chunk.size == 100 {
-        page = staff.compliance.get("/breaches?after={page.text_at("next")}")
-      }
-    }
-
-    expect page.int_at("items.size") == expected.size % 100 and not page.body.contains("next")
+    // A full page always has a `next`, so the last one may be empty.
+    expect staff.breach_pages()
+      == List.filled_by(expected.size / 100 + 1, at => copy expected[at * 100..].first_items(100))
 
     // A promise to Corn would be broken by the same pairs, the other way round.
-    reversed = expected.map(((person, one, other)) => (person, other, one)).sorted()
-    expect pairs_in(staff.set_promise(later, 0), "breaches") == reversed[..100]
+    reversed = expected
+      .map(breach => ListedBreach {
+        ..breach,
+        promised: breach.broken_by,
+        broken_by: breach.promised,
+      })
+      .sorted()
+    expect breaches_in(staff.set_promise(later, 0), "breaches") == reversed[..100]
   })
 }
 
@@ -107,31 +109,23 @@ test "however long the search takes, following next reaches each breach once, in
       engagements = [staff.add_engagement(acme, 30), staff.add_engagement(bolt, 30)]
 
       // Those at either end of a read are the likeliest to be skipped or repeated.
-      var rng = random.new(drawn), expected = List<(Int, Int, Int)>()
+      var rng = random.new(drawn), expected = List<ListedBreach>()
       people =
         List.filled_by(drawn, _ => max(1, rng.below(21) * people_per_read + rng.below(4) - 1))
       for person in Set.of(people) {
         ids = engagements.map(id => staff.add_work(id, person, 0, 0).int_at("id"))
-        expected += [(person, ids[0], ids[1]), (person, ids[1], ids[0])]
+        for (promised, broken_by) in [(ids[0], ids[1]), (ids[1], ids[0])] {
+          expected.push(ListedBreach { person, promised, broken_by, day: 0 })
+        }
       }
 
       scenarios.set_peer("sql", :slow(delay))
-      var found = List<(Int, Int, Int)>(), after = ""
-      loop {
-        page = staff.compliance.get("/breaches?after={after}")
-        expect page.status() == 200
-        found += pairs_in(page, "items")
-        if not page.body.contains("next") { break }
-        expect page.text_at("next") != after
-        after = page.text_at("next")
-      }
-
-      expect found == expected.sorted()
+      expect staff.breaches() == expected.sorted()
     },
   )
 }
 
-// Returns the person and the id of each booking. They all begin on one day, and end on different
+// Returns the person and the id of each booking. They all begin on day 31, and end on different
 // ones.
 fn book_often(staff: Firm, engagement: Int, people: List<Int>, times: Int) -> List<(Int, Int)> {
   var booked = List<(Int, Int)>()
@@ -141,10 +135,4 @@ fn book_often(staff: Firm, engagement: Int, people: List<Int>, times: Int) -> Li
   }
 
   booked
-}
-
-// Returns each breach's person, the booking whose promise is broken, and the one that breaks it.
-fn pairs_in(reply: Reply, list: Str) -> List<(Int, Int, Int)> {
-  found = json.decode<List<Breach>>(reply.json_at(list))
-  found.map(breach => (breach.person_id, breach.promised.booking_id, breach.broken_by.booking_id))
 }

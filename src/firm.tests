@@ -272,3 +272,34 @@ pub fn Firm.waive(
 }
 
 pub fn Firm.withdraw(self, waiver: Int) -> Reply { @partner.delete("/waivers/{waiver}") }
+
+// `promised` and `broken_by` are bookings. These sort in the order that they're listed in.
+pub data ListedBreach { person: Int, promised: Int, broken_by: Int, day: Int }
+pub ListedBreach is Ordered
+
+pub fn breaches_in(reply: Reply, list: Str) -> List<ListedBreach> {
+  List.filled_by(reply.int_at("{list}.size"), at => ListedBreach {
+    person: reply.int_at("{list}.{at}.person_id"),
+    promised: reply.int_at("{list}.{at}.promised.booking_id"),
+    broken_by: reply.int_at("{list}.{at}.broken_by.booking_id"),
+    day: day_at(reply, "{list}.{at}.day"),
+  })
+}
+
+// Follows `next` until a page has none.
+pub fn Firm.breach_pages(self, since: Int? = none) -> List<List<ListedBreach>> {
+  search = if since is some(day) { "since={date(day)}&" } else { "" }
+  var pages = List<List<ListedBreach>>(), after = ""
+  loop {
+    page = @compliance.get("/breaches?{search}after={after}")
+    expect page.status() == 200
+    pages.push(breaches_in(page, "items"))
+    if not page.body.contains("next") { return pages }
+    expect page.text_at("next") != after
+    after = page.text_at("next")
+  }
+}
+
+pub fn Firm.breaches(self, since: Int? = none) -> List<ListedBreach> {
+  @breach_pages(since).flat_map(page => page)
+}

@@ -3,7 +3,7 @@ import json
 import keys
 import random { Rng }
 import server/scenarios { Reply, TestClient }
-import ./firm { Firm, date, day_at, with_server }
+import ./firm { Firm, ListedBreach, breaches_in, date, day_at, with_server }
 import ./model { Books, Engagement, Job, Records, Scope, Waiver }
 
 with scenarios
@@ -349,26 +349,19 @@ fn Play.cancel(edit self, id: Int) {
   if not has_begun { @books.jobs[id - 1].status = :canceled }
 }
 
-fn breaches_in(reply: Reply, field: Str) -> List<(Int, Int, Int)> {
-  List.filled_by(
-    reply.int_at("{field}.size"),
-    at => (
-      reply.int_at("{field}.{at}.promised.booking_id"),
-      reply.int_at("{field}.{at}.broken_by.booking_id"),
-      day_at(reply, "{field}.{at}.day"),
-    ),
-  )
-}
-
 // Keeps the first day for each pair of jobs.
-fn first_days(take breaches: List<(Int, Int, Int)>) -> List<(Int, Int, Int)> {
+fn Play.first_days(self, take breaches: List<(Int, Int, Int)>) -> List<ListedBreach> {
   breaches.dedup_by(breach => (breach.0, breach.1))
-  breaches
+  listed = breaches.map(((promised, broken_by, day)) => {
+    ListedBreach { person: @books.jobs[promised - 1].person, promised, broken_by, day }
+  })
+
+  listed.sorted()
 }
 
 fn Play.keep_unless_breached(edit self, changed: Books, reply: Reply) {
   current = Set.of(@books.breaches())
-  added = first_days(changed.breaches().filter(breach => not current.has(breach)))
+  added = @first_days(changed.breaches().filter(breach => not current.has(breach)))
   if added.is_empty() {
     expect reply.status() == 204
     @books = changed
@@ -403,17 +396,9 @@ fn Play.withdraw_waivers(edit self) {
   }
 }
 
-// Returns the breaches on this page and those after it.
-fn Play.listed_breaches(self, since: Int, after: Str = "") -> List<(Int, Int, Int)> {
-  listed = @staff.compliance.get("/breaches?since={date(since)}&after={after}")
-  found = breaches_in(listed, "items")
-  if not listed.contains("next") { return found }
-  found + @listed_breaches(since, listed.text_at("next"))
-}
-
 fn Play.compare_breaches(self, since: Int) {
-  expect @listed_breaches(since).sorted()
-    == first_days(@books.breaches().filter(breach => breach.2 >= since))
+  expect @staff.breaches(since)
+    == @first_days(@books.breaches().filter(breach => breach.2 >= since))
 }
 
 fn Play.step(edit self) {

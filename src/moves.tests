@@ -223,7 +223,7 @@ test "of a move and a competitor's booking that arrive at once, just one succeed
     })
 
     expect (statuses[mover], statuses[1 - mover]) is (200, 409) | (409, 201)
-    expect staff.compliance.get("/breaches").int_at("items.size") == 0
+    expect staff.breaches().is_empty()
   })
 }
 
@@ -306,12 +306,11 @@ test "a move that only lessens a breach is refused, and one that ends it isn't" 
     _ = staff.book_one(staff.add_engagement(acme, 30), ann, 10, 11)
     booking = staff.book_one(staff.add_engagement(corn, none), ann, 20, 25)
     _ = staff.set_owner(corn, 15, bolt)
-    listed = staff.compliance.get("/breaches")
-    expect listed.int_at("items.size") == 1 and day_at(listed, "items.0.day") == 20
+    expect staff.breaches().map(breach => breach.day) == [20]
 
     refused = firm.move(staff.scheduler, booking, 20, 21)
     expect conflict(refused) == "cooling_off" and day_at(refused, "team.0.free_from") == 42
     expect firm.move(staff.scheduler, booking, 13, 14).status() == 200
-    expect staff.compliance.get("/breaches").int_at("items.size") == 0
+    expect staff.breaches().is_empty()
   })
 }

@@ -1,7 +1,7 @@
 import keys
 import tasks
 import server/scenarios
-import ./firm { Airlines, date, day_at, long_ago, with_dates, with_server }
+import ./firm { Airlines, day_at, long_ago, with_dates, with_server }
 
 with scenarios
 with Keys, keys.KeyChecks = firm.fake_keys()
@@ -131,27 +131,22 @@ test "an opportunity stays open only for someone whom both promises excuse" {
   })
 }
 
-fn days_in_breach(staff: firm.Firm) -> List<Int> {
-  listed = staff.compliance.get("/breaches?since={date(-10)}")
-  List.filled_by(listed.int_at("items.size"), at => day_at(listed, "items.{at}.day"))
-}
-
 test "waivers settle a past breach, and one can't be withdrawn while work relies on it" {
   with_server(() => {
     Airlines { staff, acme, bolt, ann, .. } = Airlines()
     (id, rival) = (staff.has_served(ann, acme), staff.add_engagement(bolt, none))
     for _ in 0..2 { expect staff.add_work(rival, ann, -2, -1).int_at("id") == 2 }
 
-    expect days_in_breach(staff) == [-2]
+    expect staff.breaches(since: -10).map(breach => breach.day) == [-2]
 
     _ = staff.waive(id, ann, bolt, -2, -2)
-    expect days_in_breach(staff) == [-1]
+    expect staff.breaches(since: -10).map(breach => breach.day) == [-1]
     for _ in 0..2 { expect staff.waive(id, ann, bolt, -1, 20).int_at("id") == 2 }
 
     refused = staff.withdraw(2)
     expect refused.status() == 409 and refused.text_at("code") == "cooling_off"
     expect refused.int_at("breaches.size") == 1 and day_at(refused, "breaches.0.day") == -1
-    expect days_in_breach(staff).is_empty()
+    expect staff.breaches(since: -10).is_empty()
 
     _ = staff.waive(id, ann, bolt, -1, -1)
     expect [2, 2, 99].map(waiver => staff.withdraw(waiver).status()) == [204, 204, 404]
