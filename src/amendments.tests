@@ -1,7 +1,7 @@
 import keys
 import tasks
 import server/scenarios
-import ./firm { Airlines, day_at, scope_of, with_dates, with_server }
+import ./firm { Airlines, conflict, day_at, scope_of, with_dates, with_server }
 
 with scenarios
 with Keys, keys.KeyChecks = firm.fake_keys()
@@ -14,7 +14,7 @@ test "a promise can be lengthened up to a competitor's booking, and no further" 
     _ = staff.book_one(rival, ann, 31, 31)
 
     refused = staff.set_promise(id, 59)
-    expect refused.status() == 409 and day_at(refused, "breaches.0.day") == 31
+    expect conflict(refused) == "cooling_off" and day_at(refused, "breaches.0.day") == 31
     expect staff.free_from(rival, ann, 0) == 0
 
     expect staff.set_promise(id, 58).status() == 204
@@ -73,7 +73,7 @@ test "a wider scope is refused if confirmed work would break it, even with a sho
     _ = staff.book_one(staff.add_engagement(bolt, none), ann, 11, 12)
 
     for refused in [staff.set_promise(id, 30, "null"), staff.set_promise(id, 14, scope_of([air]))] {
-      expect refused.status() == 409 and refused.text_at("code") == "cooling_off"
+      expect conflict(refused) == "cooling_off"
       expect refused.int_at("breaches.size") == 1 and day_at(refused, "breaches.0.day") == 11
     }
 
@@ -148,6 +148,6 @@ test "a past breach leaves the list with its promise, which then can't be restor
     expect staff.set_promise(id, none).status() == 204
     expect staff.breaches(since: -60).is_empty()
     refused = staff.set_promise(id, 30)
-    expect refused.status() == 409 and refused.text_at("code") == "cooling_off"
+    expect conflict(refused) == "cooling_off"
   })
 }

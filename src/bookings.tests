@@ -2,7 +2,7 @@ import keys
 import tasks
 import server/scenarios
 import server/test_db
-import ./firm { Airlines, date, day_at, end_of_calendar, with_dates, with_server }
+import ./firm { Airlines, conflict, date, day_at, end_of_calendar, with_dates, with_server }
 
 with scenarios
 with Keys, keys.KeyChecks = firm.fake_keys()
@@ -39,7 +39,7 @@ test "a booking is refused if confirmed work would break its own promise" {
     _ = staff.book_one(staff.add_engagement(corn, 30), ann, 40, 40)
 
     refused = firm.book(staff.partner, early, [ann], 31, 31)
-    expect refused.status() == 409 and day_at(refused, "team.0.free_from") == 63
+    expect conflict(refused) == "cooling_off" and day_at(refused, "team.0.free_from") == 63
     expect refused.json_at("team.0.obstacles")
       == with_dates(`[{"reason":"own_promise","booking_id":1,"engagement_id":2,"day":"<day 61>"}]`)
     expect firm.book(staff.partner, early, [ann], 30, 30).status() == 201
@@ -120,7 +120,7 @@ test "a booking that's sent again is judged again, and work that's done isn't a 
     _ = staff.book_one(id, ann, 10, 11)
     _ = staff.book_one(for_corn, ann, 20, 21)
     _ = staff.set_owner(corn, 0, bolt)
-    expect firm.book(staff.scheduler, id, [ann], 10, 11).text_at("code") == "cooling_off"
+    expect conflict(firm.book(staff.scheduler, id, [ann], 10, 11)) == "cooling_off"
   })
 }
 
@@ -172,9 +172,9 @@ test "canceling frees a person, but not once the work may have begun" {
     expect staff.free_from(rival, ann, 1) == 1
 
     today = staff.book_one(engagement, bo, 0, 0)
-    expect staff.scheduler.post("/bookings/{today}/cancel", "").text_at("code") == "begun"
+    expect conflict(staff.scheduler.post("/bookings/{today}/cancel", "")) == "begun"
     _ = staff.record_work(today, 0, 0)
-    expect staff.partner.post("/bookings/{today}/cancel", "").text_at("code") == "begun"
+    expect conflict(staff.partner.post("/bookings/{today}/cancel", "")) == "begun"
     expect staff.free_from(rival, bo, 1) == 31
   })
 }

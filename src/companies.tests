@@ -4,11 +4,11 @@ import random
 import sql
 import tasks
 import server/db { Schema }
-import server/scenarios { Reply }
+import server/scenarios
 import server/test_db
 import ./database
 import ./main
-import ./firm { Firm, with_server }
+import ./firm { Firm, conflict, with_server }
 
 with scenarios
 with Keys, keys.KeyChecks = firm.fake_keys()
@@ -18,7 +18,7 @@ test "compliance staff add companies and markets, and partners can look them up"
     staff = Firm()
     for path in ["/companies", "/markets"] {
       expect staff.compliance.post(path, `{"name":"Café"}`).status() == 201
-      expect staff.compliance.post(path, `{"name":" CAFÉ"}`).text_at("code") == "name_taken"
+      expect conflict(staff.compliance.post(path, `{"name":" CAFÉ"}`)) == "name_taken"
       expect staff.partner.post(path, `{"name":"Tea"}`).status() == 403
       expect staff.partner.get(path).json_at("items") == `[{"id":1,"name":"Café"}]`
       expect staff.scheduler.get(path).status() == 403
@@ -36,10 +36,6 @@ test "a company is found by part of its name" {
   })
 }
 
-fn is_taken(reply: Reply) -> Bool {
-  reply.status() == 409 and reply.text_at("code") == "name_taken"
-}
-
 fn search_for(staff: Firm, part: Str) -> List<Named> {
   found = staff.partner.get("/companies?name={part.percent_encode()}&limit=100")
   json.decode<List<Named>>(found.json_at("items"))
@@ -49,7 +45,7 @@ test "spaces at the ends of a name don't count, and those inside it do" {
   with_server(() => {
     staff = Firm()
     _ = staff.add_market("Air Freight")
-    expect is_taken(staff.compliance.post("/markets", firm.named(" air freight ")))
+    expect conflict(staff.compliance.post("/markets", firm.named(" air freight "))) == "name_taken"
     for name in ["air  freight", "air\u{a0}freight"] {
       expect staff.compliance.post("/markets", firm.named(name)).status() == 201
     }
@@ -65,7 +61,7 @@ test "Turkish names that differ only in case are the same name" {
       ("/companies", "Türk Hava Yolları", "TÜRK HAVA YOLLARI"),
     ] {
       expect staff.compliance.post(path, firm.named(saved)).status() == 201
-      expect is_taken(staff.compliance.post(path, firm.named(again)))
+      expect conflict(staff.compliance.post(path, firm.named(again))) == "name_taken"
     }
 
     _ = staff.add_company("Turk Hava Yolları")
@@ -98,7 +94,7 @@ test "names match, and are found, exactly when they have the same letters" {
       (name, is_new) = (spell(edit rng, word), saved.all(other => other.0 != word))
       for path in ["/companies", "/markets"] {
         reply = staff.compliance.post(path, firm.named(name))
-        expect if is_new { reply.status() == 201 } else { is_taken(reply) }
+        expect if is_new { reply.status() == 201 } else { conflict(reply) == "name_taken" }
       }
 
       if is_new { saved.push((word, name)) }
@@ -114,7 +110,8 @@ test "of several spellings that arrive at once, just one is saved" {
     staff = Firm()
     names = ["Işık", "IŞIK", "işik", "Işık"]
     replies = tasks.map_index(names.size, at => staff.compliance.post(path, firm.named(names[at])))
-    expect replies.count(reply => reply.status() == 201) == 1 and replies.count(is_taken) == 3
+    refused = replies.filter(reply => reply.status() != 201)
+    expect refused.size == 3 and refused.all(reply => conflict(reply) == "name_taken")
   })
 }
 
@@ -132,11 +129,11 @@ test "names from an older build stay as typed, even those that now match, and ar
     expect search_for(staff, "yolları")
       == [Named { id: 1, name: "Türk Hava Yolları" }, Named { id: 2, name: "TÜRK HAVA YOLLARI" }]
     for name in ["Türk Hava Yolları", "TÜRK HAVA YOLLARI", "TÜRK HAVA YOLLARİ"] {
-      expect is_taken(staff.compliance.post("/companies", firm.named(name)))
+      expect conflict(staff.compliance.post("/companies", firm.named(name))) == "name_taken"
     }
 
     for name in ["HAVACILIK", "IPEK"] {
-      expect is_taken(staff.compliance.post("/markets", firm.named(name)))
+      expect conflict(staff.compliance.post("/markets", firm.named(name))) == "name_taken"
     }
 
     markets = json.decode<List<Named>>(staff.partner.get("/markets").json_at("items"))

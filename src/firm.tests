@@ -54,6 +54,12 @@ pub fn day_at(reply: Reply, path: Str) -> Int {
   day_of(Date.parse(reply.text_at(path)) else panic("that field is a date"))
 }
 
+// Returns the code of a reply that has to be a 409.
+pub fn conflict(reply: Reply) -> Text {
+  expect reply.status() == 409
+  reply.text_at("code")
+}
+
 pub fn with_token(name: Str, token: Str) -> TestClient {
   as_user(name).with_header("authorization", "Bearer {token}")
 }
@@ -216,6 +222,17 @@ pub fn book(by: TestClient, engagement: Int, people: List<Int>, first: Int, last
 // Has the scheduler book one person, and returns the booking's id.
 pub fn Firm.book_one(self, engagement: Int, person: Int, first: Int, last: Int) -> Int {
   book(@scheduler, engagement, [person], first, last).int_at("bookings.0.id")
+}
+
+// Returns a booking's status, and its first and last days.
+pub fn Firm.booking(self, id: Int) -> (Text, Int, Int) {
+  (listed, item) = (@partner.get("/bookings"), "items.{id - 1}")
+  expect listed.int_at("{item}.id") == id
+  (
+    listed.text_at("{item}.status"),
+    day_at(listed, "{item}.first_day"),
+    day_at(listed, "{item}.last_day"),
+  )
 }
 
 pub fn move(

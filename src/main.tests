@@ -3,7 +3,7 @@ import json
 import keys
 import random { Rng }
 import server/scenarios { Reply, TestClient }
-import ./firm { Firm, ListedBreach, breaches_in, date, day_at, with_server }
+import ./firm { Firm, ListedBreach, breaches_in, conflict, date, day_at, with_server }
 import ./model { Books, Engagement, Job, Records, Scope, Waiver }
 
 with scenarios
@@ -62,7 +62,7 @@ fn Play.set_markets(edit self, company: Int, day: Int) {
   is_temporary = @flag()
   reply = @staff.set_markets(company, day, ids, is_temporary)
   if is_temporary != true and @books.records.undoes(changed, company, day) is some((next, ended)) {
-    expect reply.status() == 409 and reply.text_at("code") == "later_record"
+    expect conflict(reply) == "later_record"
     expect day_at(reply, "since") == next
     expect reply.json_at("market_ids") == json.encode(ended)
   } else {
@@ -243,7 +243,7 @@ fn Play.expect_refusal(self, team: [Job], code: Str) {
   for route in ["check", "bookings"] {
     for caller in [@staff.partner, @staff.scheduler] {
       reply = @ask(route, team, caller)
-      expect reply.status() == 409 and reply.text_at("code") == code
+      expect conflict(reply) == code
     }
   }
 }
@@ -302,7 +302,7 @@ fn Play.move(edit self, id: Int) {
   releases = @flag()
   reply = firm.move(by, id, moved.first, moved.last, releases)
   if @books.move_refusal(id, moved, is_partner, releases == true, @today) is some(code) {
-    expect reply.status() == 409 and reply.text_at("code") == code
+    expect conflict(reply) == code
     if code == "cooling_off" { @expect_cooling_off(reply, [moved], is_partner) }
   } else {
     @books.jobs[id - 1] = moved
@@ -328,9 +328,9 @@ fn Play.record_work(edit self, id: Int) {
   is_finished = @flag()
   reply = @staff.record_work(id, first, last, is_finished)
   if is_finished != true and @books.jobs[id - 1].loses_a_day_to(recorded, @today) {
-    expect reply.status() == 409 and reply.text_at("code") == "days_to_come"
+    expect conflict(reply) == "days_to_come"
   } else if is_finished != true and @books.jobs[id - 1].ends_after(recorded) {
-    expect reply.status() == 409 and reply.text_at("code") == "ends_early"
+    expect conflict(reply) == "ends_early"
   } else {
     expect reply.status() == 204
     @books.jobs[id - 1] = recorded
@@ -366,7 +366,7 @@ fn Play.keep_unless_breached(edit self, changed: Books, reply: Reply) {
     expect reply.status() == 204
     @books = changed
   } else {
-    expect reply.status() == 409 and breaches_in(reply, "breaches").sorted() == added
+    expect conflict(reply) == "cooling_off" and breaches_in(reply, "breaches").sorted() == added
   }
 }
 

@@ -1,7 +1,7 @@
 import keys
 import tasks
-import server/scenarios { Reply }
-import ./firm { Airlines, Firm, date, day_at, long_ago, with_dates, with_server }
+import server/scenarios
+import ./firm { Airlines, Firm, conflict, date, day_at, long_ago, with_dates, with_server }
 
 with scenarios
 with Keys, keys.KeyChecks = firm.fake_keys()
@@ -24,17 +24,6 @@ fn Diary.new(is_with_bo: Bool = false) -> Diary {
   team: List<Int> = if is_with_bo { [ann, bo] } else { [ann] }
   booking = firm.book(staff.scheduler, for_acme, team, 10, 11).int_at("bookings.0.id")
   Diary { staff, acme, bolt, for_acme, for_bolt, ann, bo, booking }
-}
-
-fn is_on(staff: Firm, booking: Int, first: Int, last: Int) -> Bool {
-  listed = staff.partner.get("/bookings")
-  day_at(listed, "items.{booking - 1}.first_day") == first
-    and day_at(listed, "items.{booking - 1}.last_day") == last
-}
-
-fn conflict(reply: Reply) -> Text {
-  expect reply.status() == 409
-  reply.text_at("code")
 }
 
 test "a move keeps the booking's id, takes its wait along, and can be sent again" {
@@ -70,7 +59,7 @@ test "a move is refused if confirmed work would break its own promise" {
     expect conflict(explained) == "cooling_off" and day_at(explained, "team.0.free_from") == 52
     expect explained.json_at("team.0.obstacles")
       == with_dates(`[{"reason":"own_promise","booking_id":2,"engagement_id":2,"day":"<day 50>"}]`)
-    expect is_on(staff, booking, 10, 11)
+    expect staff.booking(booking) == ("booked", 10, 11)
     expect firm.move(staff.scheduler, booking, 18, 19).status() == 200
   })
 }
@@ -93,12 +82,13 @@ test "a move leaves the rest of the team, makes no copy, and revives nothing" {
     Diary { staff, for_acme, ann, booking, .. } = Diary(is_with_bo: true)
     engagements = staff.partner.get("/engagements").body
     expect firm.move(staff.scheduler, booking, 9, 10).status() == 200
-    expect is_on(staff, booking, 9, 10) and is_on(staff, booking + 1, 10, 11)
+    expect staff.booking(booking) == ("booked", 9, 10)
+      and staff.booking(booking + 1) == ("booked", 10, 11)
     expect staff.partner.get("/engagements").body == engagements
 
     second = staff.book_one(for_acme, ann, 20, 21)
     expect conflict(firm.move(staff.scheduler, booking, 20, 21)) == "already_booked"
-    expect is_on(staff, booking, 9, 10)
+    expect staff.booking(booking) == ("booked", 9, 10)
     expect staff.scheduler.post("/bookings/{second}/cancel", "").status() == 204
     expect firm.move(staff.scheduler, booking, 20, 21).status() == 200
     expect conflict(firm.move(staff.scheduler, second, 30, 31)) == "not_booked"
@@ -142,7 +132,7 @@ test "a move needs valid days, the right caller, an open engagement and a classi
     _ = staff.partner.patch("/engagements/{for_acme}", `{"is_open":true}`)
     _ = staff.compliance.delete("/companies/{acme}/markets/{date(long_ago)}")
     expect conflict(firm.move(staff.scheduler, booking, 20, 21)) == "unclassified_client"
-    expect is_on(staff, booking, 10, 11)
+    expect staff.booking(booking) == ("booked", 10, 11)
   })
 }
 
@@ -183,7 +173,7 @@ test "a partner's move doesn't erase a wait that's owed for today, unless they s
     refused = firm.move(staff.partner, booking, 100, 101)
     expect conflict(refused) == "begun"
     expect refused.contains("unbooked work") and refused.contains("release_begun_days")
-    expect is_on(staff, booking, 0, 1)
+    expect staff.booking(booking) == ("booked", 0, 1)
     expect staff.free_from(for_bolt, bo, 1, 2) == 32
     expect firm.move(staff.partner, booking, 1, 1, release_begun_days: false).body == refused.body
 
@@ -209,7 +199,7 @@ test "a scheduler can move a booking to today and send that again, but can't the
       expect conflict(firm.move(staff.scheduler, booking, first, last)) == "begun"
     }
 
-    expect is_on(staff, booking, 0, 2)
+    expect staff.booking(booking) == ("booked", 0, 2)
   })
 }
 
@@ -246,7 +236,7 @@ test "a move that arrives with a record of actual work doesn't replace its days"
     })
 
     expect replies[mover].status() == 200 or conflict(replies[mover]) == "not_booked"
-    expect replies[1 - mover].status() == 204 and is_on(staff, booking, -1, 0)
+    expect replies[1 - mover].status() == 204 and staff.booking(booking) == ("worked", -1, 0)
   })
 }
 

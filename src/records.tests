@@ -1,7 +1,7 @@
 import keys
 import tasks
 import server/scenarios
-import ./firm { Airlines, Firm, date, day_at, long_ago, with_dates, with_server }
+import ./firm { Airlines, Firm, conflict, date, day_at, long_ago, with_dates, with_server }
 
 with scenarios
 with Keys, keys.KeyChecks = firm.fake_keys()
@@ -34,9 +34,9 @@ test "a company never owns itself, though two may own each other at different ti
   with_server(() => {
     staff = Firm()
     (acme, bolt) = (staff.add_company("Acme"), staff.add_company("Bolt"))
-    expect staff.set_owner(acme, -2616, acme).text_at("code") == "ownership_loop"
+    expect conflict(staff.set_owner(acme, -2616, acme)) == "ownership_loop"
     expect staff.set_owner(acme, -789, bolt).status() == 204
-    expect staff.set_owner(bolt, -2616, acme).text_at("code") == "ownership_loop"
+    expect conflict(staff.set_owner(bolt, -2616, acme)) == "ownership_loop"
 
     expect staff.set_owner(acme, -424, none).status() == 204
     expect staff.set_owner(bolt, -424, acme).status() == 204
@@ -91,7 +91,7 @@ test "a market can't be added until the company's next record has it too" {
     Hotelier { staff, cora, air, food, hotels, ann } = Hotelier()
     on_file = staff.partner.get("/companies/{cora}/markets").body
     refused = staff.set_markets(cora, 0, [hotels, air])
-    expect refused.status() == 409 and refused.text_at("code") == "later_record"
+    expect conflict(refused) == "later_record"
     expect day_at(refused, "since") == 10 and refused.json_at("market_ids") == "[{air}]"
     expect staff.partner.get("/companies/{cora}/markets").body == on_file
 
@@ -109,7 +109,7 @@ test "a temporary market is saved as it is, and so is a record that adds none" {
     expect staff.set_markets(cora, 0, [hotels, air]).status() == 204
 
     refused = staff.set_markets(cora, -20, [hotels, food])
-    expect refused.status() == 409 and refused.text_at("code") == "later_record"
+    expect conflict(refused) == "later_record"
     expect day_at(refused, "since") == 0 and refused.json_at("market_ids") == "[{food}]"
     expect staff.set_markets(cora, -20, []).status() == 204
   })

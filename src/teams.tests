@@ -1,6 +1,6 @@
 import keys
 import server/scenarios
-import ./firm { Airlines, day_at, long_ago, with_dates, with_server }
+import ./firm { Airlines, conflict, day_at, long_ago, with_dates, with_server }
 
 with scenarios
 with Keys, keys.KeyChecks = firm.fake_keys()
@@ -95,7 +95,7 @@ test "nobody is checked or booked for a client until compliance has recorded its
       for path in ["/engagements/{id}/check", "/engagements/{id}/bookings"] {
         for caller in [staff.partner, staff.scheduler] {
           refused = caller.post(path, team)
-          expect refused.status() == 409 and refused.text_at("code") == "unclassified_client"
+          expect conflict(refused) == "unclassified_client"
           expect refused.text_at("error")
             == "Compliance staff have to record the client's markets first."
         }
@@ -107,7 +107,7 @@ test "nobody is checked or booked for a client until compliance has recorded its
     }
 
     cooling = firm.book(staff.scheduler, id, [ann], 12, 13)
-    expect cooling.status() == 409 and cooling.text_at("code") == "cooling_off"
+    expect conflict(cooling) == "cooling_off"
     expect day_at(cooling, "team.0.free_from") == 28
     expect staff.partner.get("/bookings?engagement_id={id}").int_at("items.size") == 0
   })
@@ -124,9 +124,9 @@ test "a client needs a markets record of its own, which may be empty" {
     }
 
     id = staff.add_engagement(cub, 30)
-    expect firm.check(staff.compliance, id, [ann], 11, 12).text_at("code") == "unclassified_client"
+    expect conflict(firm.check(staff.compliance, id, [ann], 11, 12)) == "unclassified_client"
     _ = staff.partner.patch("/engagements/{id}", `{"is_open":false}`)
-    expect firm.check(staff.compliance, id, [ann], 11, 12).text_at("code") == "closed"
+    expect conflict(firm.check(staff.compliance, id, [ann], 11, 12)) == "closed"
     _ = staff.partner.patch("/engagements/{id}", `{"is_open":true}`)
     expect staff.add_work(id, ann, -5, -3).status() == 201
 
@@ -159,7 +159,7 @@ test "a check needs real people, days to come, and an open engagement of the cal
     expect firm.check(staff.partner, id, [ann], day, -1).text_at("field") == "last_day"
     expect firm.check(firm.add_account("Sol", "scheduler").1, id, [ann], day, day).status() == 404
     _ = staff.partner.patch("/engagements/{id}", `{"is_open":false}`)
-    expect firm.check(staff.partner, id, [ann], day, day).text_at("code") == "closed"
+    expect conflict(firm.check(staff.partner, id, [ann], day, day)) == "closed"
   })
 }
 

@@ -1,7 +1,7 @@
 import keys
 import tasks
 import server/scenarios
-import ./firm { Airlines, day_at, long_ago, with_dates, with_server }
+import ./firm { Airlines, conflict, day_at, long_ago, with_dates, with_server }
 
 with scenarios
 with Keys, keys.KeyChecks = firm.fake_keys()
@@ -144,7 +144,7 @@ test "waivers settle a past breach, and one can't be withdrawn while work relies
     for _ in 0..2 { expect staff.waive(id, ann, bolt, -1, 20).int_at("id") == 2 }
 
     refused = staff.withdraw(2)
-    expect refused.status() == 409 and refused.text_at("code") == "cooling_off"
+    expect conflict(refused) == "cooling_off"
     expect refused.int_at("breaches.size") == 1 and day_at(refused, "breaches.0.day") == -1
     expect staff.breaches(since: -10).is_empty()
 

@@ -1,7 +1,7 @@
 import keys
 import tasks
 import server/scenarios
-import ./firm { Airlines, Firm, date, with_dates, with_server }
+import ./firm { Airlines, Firm, conflict, with_dates, with_server }
 
 with scenarios
 with Keys, keys.KeyChecks = firm.fake_keys()
@@ -87,12 +87,6 @@ test "the wait runs from the last day of actual work, whether that's early or la
   })
 }
 
-// The status and the days of the firm's first booking.
-fn first_booking(staff: Firm) -> List<Text> {
-  listed = staff.partner.get("/bookings")
-  ["status", "first_day", "last_day"].map(field => listed.text_at("items.0.{field}"))
-}
-
 test "a record of preparation doesn't wipe out the workshop" {
   with_server(() => {
     Airlines { staff, acme, bolt, ann, .. } = Airlines()
@@ -100,10 +94,10 @@ test "a record of preparation doesn't wipe out the workshop" {
     booking = staff.book_one(engagement, ann, 40, 41)
 
     refused = staff.record_work(booking, -1, -1)
-    expect refused.status() == 409 and refused.text_at("code") == "days_to_come"
+    expect conflict(refused) == "days_to_come"
     expect refused.contains("is_finished") and refused.contains("unbooked work")
     expect staff.record_work(booking, -1, -1, is_finished: false).body == refused.body
-    expect first_booking(staff) == ["booked", date(40), date(41)]
+    expect staff.booking(booking) == ("booked", 40, 41)
     expect staff.free_from(rival, ann, 40, 41) == 72
 
     expect staff.add_work(engagement, ann, -1, -1).status() == 201
@@ -116,17 +110,17 @@ test "a booking only ends early if a partner says that the work has ended" {
     Airlines { staff, acme, bolt, ann, .. } = Airlines()
     booking = staff.book_one(staff.add_engagement(acme, 30), ann, 0, 20)
     rival = staff.add_engagement(bolt, none)
-    expect staff.record_work(booking, 0, 0).text_at("code") == "days_to_come"
+    expect conflict(staff.record_work(booking, 0, 0)) == "days_to_come"
     expect staff.free_from(rival, ann, 35, 36) == 51
     expect staff.record_work(booking, 0, 1).status() == 400
     expect staff.record_work(booking, 0, 1, is_finished: true).status() == 400
     expect staff.record_work(99, 0, 1).status() == 400
 
     expect staff.record_work(booking, 0, 0, is_finished: true).status() == 204
-    expect first_booking(staff) == ["worked", date(0), date(0)]
+    expect staff.booking(booking) == ("worked", 0, 0)
     expect staff.free_from(rival, ann, 10, 11) == 31
     expect staff.record_work(booking, -1, 0).status() == 204
-    expect first_booking(staff) == ["worked", date(-1), date(0)]
+    expect staff.booking(booking) == ("worked", -1, 0)
   })
 }
 
@@ -137,16 +131,16 @@ test "a booking's last day is still to come until that day is over" {
     anns = staff.book_one(engagement, ann, 0, 0)
     bos = staff.book_one(engagement, bo, 0, 0)
     expect staff.record_work(anns, 0, 0).status() == 204
-    expect staff.record_work(bos, -1, -1).text_at("code") == "days_to_come"
+    expect conflict(staff.record_work(bos, -1, -1)) == "days_to_come"
     for said in [`"yes"`, "null"] {
       body = with_dates(`{"first_day":"<day -1>","last_day":"<day -1>","is_finished":SAID}`)
       expect staff.partner.put("/bookings/{bos}/work", body.replace("SAID", said)).status() == 400
     }
 
     // Ann's is no longer booked, so it has no days to come.
-    expect staff.record_work(anns, -1, -1).text_at("code") == "ends_early"
+    expect conflict(staff.record_work(anns, -1, -1)) == "ends_early"
     firm.skip_days(1)
-    expect staff.record_work(bos, -1, -1).text_at("code") == "ends_early"
+    expect conflict(staff.record_work(bos, -1, -1)) == "ends_early"
 
     // A canceled booking has no wait to lose.
     expect staff.partner.delete("/bookings/{bos}/work").status() == 204
@@ -164,9 +158,9 @@ test "a record of preparation doesn't erase the wait for a workshop that has jus
 
     prepared = today - 40
     refused = staff.record_work(booking, prepared, prepared)
-    expect refused.status() == 409 and refused.text_at("code") == "ends_early"
+    expect conflict(refused) == "ends_early"
     expect refused.contains("is_finished") and refused.contains("unbooked work")
-    expect first_booking(staff) == ["booked", date(0), date(1)]
+    expect staff.booking(booking) == ("booked", 0, 1)
     expect staff.free_from(rival, ann, today) == today + 30
 
     expect staff.record_work(booking, prepared, today - 1).status() == 204
@@ -175,6 +169,6 @@ test "a record of preparation doesn't erase the wait for a workshop that has jus
     expect staff.free_from(rival, ann, today) == today
 
     bos = staff.book_one(engagement, bo, today, today + 5)
-    expect staff.record_work(bos, today, today).text_at("code") == "days_to_come"
+    expect conflict(staff.record_work(bos, today, today)) == "days_to_come"
   })
 }
