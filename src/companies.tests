@@ -3,11 +3,7 @@ import keys
 import random
 import sql
 import tasks
-import server/db { Schema }
 import server/scenarios
-import server/test_db
-import ./database
-import ./main
 import ./firm { Firm, conflict, with_server }
 
 with scenarios
@@ -123,8 +119,7 @@ const saved_twice: Sql = """
   """
 
 test "names from an older build stay as typed, even those that now match, and are found" {
-  // That build's last migration was create_waiver.
-  test_db.run(main.main, database.Migrations.steps[..11], inserts: [saved_twice], () => {
+  firm.with_rows_from_before("create function fold_i", saved_twice, () => {
     staff = Firm()
     expect search_for(staff, "yolları")
       == [Named { id: 1, name: "Türk Hava Yolları" }, Named { id: 2, name: "TÜRK HAVA YOLLARI" }]

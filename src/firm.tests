@@ -23,6 +23,15 @@ pub fn with_saved_rows(inserts: [Sql], scene: fn()) {
   test_db.run(main.main, database.Migrations.steps, inserts: inserts, scene)
 }
 
+// Saves these rows before the first migration whose SQL has `words`. The server then runs that one
+// and the rest as it starts.
+pub fn with_rows_from_before(words: Str, rows: Sql, scene: fn()) {
+  steps = database.Migrations.steps
+  first_new = steps.find_where(step => step.statement().with_placeholders().contains(words))
+    else panic("some migration has those words")
+  test_db.run(main.main, steps[..first_new], inserts: [copy rows], scene)
+}
+
 const day_zero = Date { year: 2027, month: 3, day: 1 }
 
 // The day of a company's first records.

@@ -1,10 +1,6 @@
 import keys
-import server/db { Schema }
 import server/scenarios
-import server/test_db
-import ./database
 import ./firm { Airlines, Firm, long_ago, scope_of, with_dates, with_server }
-import ./main
 
 with scenarios
 with Keys, keys.KeyChecks = firm.fake_keys()
@@ -141,7 +137,7 @@ const old_rows: Sql = """
   """
 
 test "an engagement from before scopes has none, and keeps its rule" {
-  test_db.run(main.main, database.Migrations.steps[..9], inserts: [old_rows], () => {
+  firm.with_rows_from_before("add column market_ids", old_rows, () => {
     staff = Firm()
     expect staff.partner.get("/engagements/1").json_at("scope") == "null"
     expect staff.free_for(client: 2, person: 1, 11, 12) == 28
