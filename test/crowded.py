@@ -1,18 +1,16 @@
 #!/usr/bin/env python3
 """One person has so many bookings that no reply could hold every pair of them."""
 import contextlib
-import datetime
 import http.client
 import json
 import os
 import select
-import subprocess
 import sys
 import time
 import urllib.request
 
 sys.dont_write_bytecode = True
-from support.service import call, ok, running, token_for
+from support.service import call, date, ok, on_day, run_sql, running, token_for
 
 # Acme and Bolt are airlines. Ann is booked 15,000 times for Acme, and as often for Corn, during the
 # wait that Acme was promised. Bo is booked once for each. Ann's are copies, which a database may hold.
@@ -56,7 +54,7 @@ def stays_healthy_during(token, method, path, body=None):
 
 
 with running(port):
-    subprocess.run(["psql", os.environ["DATABASE_URL"], "-q", "-c", FIRM], check=True)
+    run_sql(FIRM)
     partner, compliance = token_for(port, "partner"), token_for(port, "compliance")
 
     ok(port, partner, "PUT", "/engagements/1/promise", {"waiting_days": 60})
@@ -76,17 +74,16 @@ with running(port):
 
     # Without the sale, there's no breach to stop at.
     ok(port, compliance, "DELETE", "/companies/3/owners/2000-01-01")
-    subprocess.run(["psql", os.environ["DATABASE_URL"], "-q", "-c", COLLEAGUES], check=True)
+    run_sql(COLLEAGUES)
     assert ok(port, compliance, "GET", "/breaches?after=3.0.0")["items"] == []
 
     # These are all the routes that read a schedule.
-    day = str(datetime.date.today() + datetime.timedelta(days=500))
-    team = {"person_ids": [1, 2], "first_day": day, "last_day": day}
-    waiver = {"person_id": 1, "company_id": 2, "first_day": "2000-01-01", "last_day": day, "agreed_by": "Gil"}
+    team = {"person_ids": [1, 2], **on_day(500)}
+    waiver = {"person_id": 1, "company_id": 2, "first_day": "2000-01-01", "last_day": date(500), "agreed_by": "Gil"}
     added = ok(port, partner, "POST", "/engagements/1/waivers", waiver)
     stays_healthy_during(partner, "POST", "/engagements/1/check", team)
     stays_healthy_during(partner, "POST", "/engagements/1/bookings", team)
-    stays_healthy_during(partner, "POST", f"/bookings/{first['id']}/move", {"first_day": day, "last_day": "9999-12-31"})
+    stays_healthy_during(partner, "POST", f"/bookings/{first['id']}/move", {"first_day": date(500), "last_day": "9999-12-31"})
     stays_healthy_during(compliance, "GET", "/breaches")
     stays_healthy_during(partner, "PUT", "/engagements/1/promise", {"waiting_days": 120})
     stays_healthy_during(partner, "DELETE", f"/waivers/{added['id']}")

@@ -1,14 +1,12 @@
 #!/usr/bin/env python3
 """Sends the largest requests to a large firm's service, and prints how long each takes."""
-import datetime
 import os
-import subprocess
 import sys
 import time
 
 sys.dont_write_bytecode = True
 from support.firms import large_firm
-from support.service import all_breaches, call, running, token_for
+from support.service import all_breaches, call, date, on_day, run_sql, running, token_for
 
 # Every engagement that's still to matter gets the largest scope, and each booking gets a waiver.
 CONTRACTS = """
@@ -32,13 +30,8 @@ def timed(what, expected, token, method, path, body=None):
     return reply
 
 
-def in_days(count):
-    day = str(datetime.date.today() + datetime.timedelta(days=count))
-    return {"first_day": day, "last_day": day}
-
-
 with running(port):
-    subprocess.run(["psql", os.environ["DATABASE_URL"], "-q", "-c", large_firm(people=2000)], check=True)
+    run_sql(large_firm(people=2000))
     partner, compliance = token_for(port, "partner"), token_for(port, "compliance")
     everyone = list(range(1, 201))
 
@@ -48,38 +41,38 @@ with running(port):
           "/companies/20000/markets/2001-01-01", {"market_ids": list(range(1, 10001))})
 
     for kind, client in [("a small client", 30001), ("a conglomerate", 7), ("every market", 20000)]:
-        new = {"client_id": client, "title": kind, "waiting_days": 36500, **in_days(10)}
+        new = {"client_id": client, "title": kind, "waiting_days": 36500, **on_day(10)}
         path = "/engagements/%d" % timed("an engagement", 201, partner, "POST", "/engagements", new)["id"]
         timed(f"checking 5 for {kind}", 200, partner, "POST", f"{path}/check",
-              {"person_ids": everyone[:5], **in_days(10)})
-        team = {"person_ids": everyone, **in_days(10)}
+              {"person_ids": everyone[:5], **on_day(10)})
+        team = {"person_ids": everyone, **on_day(10)}
         report = timed(f"checking 200 for {kind}", 200, partner, "POST", f"{path}/check", team)
         assert len(report["team"]) == 200 and not report["can_book"]
         timed(f"refusing 200 for {kind}", 409, partner, "POST", f"{path}/bookings", team)
 
-    team = {"person_ids": everyone, **in_days(900)}
+    team = {"person_ids": everyone, **on_day(900)}
     booked = timed("booking 200", 201, partner, "POST", f"{path}/bookings", team)
     assert timed("booking them again", 201, partner, "POST", f"{path}/bookings", team) == booked
     timed("recording work", 204, partner, "PUT", f"/bookings/{booked['bookings'][0]['id']}/work",
-          {"is_finished": True, **in_days(-1)})
+          {"is_finished": True, **on_day(-1)})
     timed("a promise over 200", 204, partner, "PUT", f"{path}/promise", {"waiting_days": 36499})
     assert timed("breaches", 200, compliance, "GET", "/breaches")["items"]
     assert timed("past breaches", 200, compliance, "GET", "/breaches?since=0001-01-01")["items"]
-    none_left = in_days(800)["last_day"]
+    none_left = date(800)
     timed("a search with no breaches", 200, compliance, "GET", f"/breaches?since={none_left}")
     assert all_breaches(port, compliance, since=none_left) == []
     for path in ["/engagements", "/bookings?person_id=7", "/companies?name=4999"]:
         timed(path, 200, partner, "GET", path)
 
-    subprocess.run(["psql", os.environ["DATABASE_URL"], "-q", "-c", CONTRACTS], check=True)
+    run_sql(CONTRACTS)
     scope = {"market_ids": everyone, "rival_ids": list(range(10801, 11001))}
     path = "/engagements/%d" % timed("a scope", 201, partner, "POST", "/engagements", {**new, "scope": scope})["id"]
     timed("checking 200 under scopes", 200, partner, "POST", f"{path}/check",
-          {"person_ids": everyone, **in_days(10)})
+          {"person_ids": everyone, **on_day(10)})
     booked = timed("booking 200 under scopes", 201, partner, "POST", f"{path}/bookings", team)
     move = f"/bookings/{booked['bookings'][0]['id']}/move"
-    timed("refusing a move for all time", 409, partner, "POST", move, {**in_days(10), "last_day": "9999-12-31"})
-    timed("a move for all time", 200, partner, "POST", move, {**in_days(900), "last_day": "9999-12-31"})
+    timed("refusing a move for all time", 409, partner, "POST", move, {**on_day(10), "last_day": "9999-12-31"})
+    timed("a move for all time", 200, partner, "POST", move, {**on_day(900), "last_day": "9999-12-31"})
     timed("dropping a scope over 200", 204, partner, "PUT", f"{path}/promise",
           {"waiting_days": 36500, "scope": None})
     timed("a scope over 200", 204, partner, "PUT", f"{path}/promise", {"waiting_days": 36500, "scope": scope})

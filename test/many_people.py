@@ -1,13 +1,12 @@
 #!/usr/bin/env python3
 """A firm has so many people that one request couldn't search them all for breaches."""
 import os
-import subprocess
 import sys
 import time
 
 sys.dont_write_bytecode = True
 from support.firms import large_firm
-from support.service import all_breaches, running, token_for
+from support.service import all_breaches, run_sql, running, token_for
 
 # Narrow scopes clear the firm's own breaches. Then its first and last people each serve two rivals.
 TWO_BREACHES = """
@@ -23,8 +22,8 @@ analyze engagement, booking
 port = int(os.environ["PORT"])
 
 with running(port):
-    for statements in [large_firm(people=15000), TWO_BREACHES]:
-        subprocess.run(["psql", os.environ["DATABASE_URL"], "-q", "-c", statements], check=True)
+    run_sql(large_firm(people=15000))
+    run_sql(TWO_BREACHES)
     compliance = token_for(port, "compliance")
 
     began = time.monotonic()

@@ -1,5 +1,6 @@
-"""Starts the built program for the scripts in test/, and calls it."""
+"""Starts the built program for the scripts in test/, and calls it and its database."""
 import contextlib
+import datetime
 import json
 import os
 import subprocess
@@ -8,6 +9,23 @@ import urllib.error
 import urllib.request
 
 ADMIN_TOKEN = "the-admin-token-for-scripts"
+
+
+def date(day):
+    """Spells a day, counted from the server's today, which is in UTC."""
+    today = datetime.datetime.now(datetime.timezone.utc).date()
+    return str(today + datetime.timedelta(days=day))
+
+
+def on_day(day):
+    """The fields for work that takes just this day."""
+    return dict.fromkeys(["first_day", "last_day"], date(day))
+
+
+def run_sql(statements):
+    """Their current_date is the server's today."""
+    settings = {**os.environ, "PGTZ": "UTC"}
+    subprocess.run(["psql", os.environ["DATABASE_URL"], "-q", "-c", statements], env=settings, check=True)
 
 
 def call(port, token, method, path, body=None):
