@@ -1,142 +1,203 @@
 # Cooling off between clients
 
-An HTTP service on Postgres that keeps workshop leaders away from a recent client's competitors. Partners enter engagements, promises and waivers, compliance staff keep dated records of ownership and markets, and schedulers check and book teams. NOTES.md says who counts as a competitor, and has the other rules.
+A consulting firm tells its clients that the people who lead their strategy workshops won't serve a rival business soon afterward. This HTTP service, on Postgres, helps the firm keep its word. Given a proposed team, it says who is free, when the others will be, and which upcoming engagements that team could then no longer take.
 
-## Running it
-Postgres 14 or later has to be installed. This builds the service, and runs it on a development database:
+## The words that it uses
+- An **engagement** is a job for one client. A **booking** is one person's days on it, and is `booked`, `worked` or `canceled`. Any that isn't canceled is **confirmed work**.
+- A company's **group** is its ultimate owner and everything that this owns. Another company is its **competitor** on any day when they're in different groups, and both groups are in one market, such as airlines.
+- An engagement may carry a **promise** that its people won't work for the client's competitors. That holds during each booking, and for the **wait** after it, which is a number of days counted from the person's last day of work.
+- A promise may have a **scope**, which lists markets and rival companies. The promise then covers the groups that are in those markets or include those rivals, in place of the usual competitors. It never covers the client's own group.
+- A **waiver** is a client's consent for one person to work for one company on certain days, despite an engagement's promise.
+- A **breach** is confirmed work that breaks a promise. A booking that would make one is refused, but an acquisition, a change of market or a record of actual work can still cause one.
+
+Partners enter engagements, promises, waivers and actual work. Compliance staff keep dated records of each company's owner and markets. Schedulers check and book teams, and admins manage accounts.
+
+## Booking a team
+You need Stet, Postgres 14 or later, openssl, curl and jq. In this folder, start the service on a development database, and wait until it answers. The first build takes a minute or two.
 
     export ADMIN_TOKEN=$(openssl rand -hex 16)
-    stet build
-    kit/bin/with-database tmp/main &
+    stet run &
+    SERVER=$!
+    until curl -sf 127.0.0.1:8080/healthz || ! kill -0 $SERVER; do sleep 1; done
 
-In production, create a database with the encoding UTF8, set `DATABASE_URL` and `ADMIN_TOKEN`, and run the program itself. It listens on `HOST` and `PORT` (127.0.0.1:8080), and `HOSTS` lists the names that it answers to. Any number of copies can share a database. A build from before scopes would ignore them, so stop those when you upgrade. They won't start on that database again.
-
-Once it's ready, this sets up two airlines, books Ann for one, and tries to book her for the other. It needs curl and jq.
+In the same shell, make accounts for a scheduler, a partner and a member of the compliance staff.
 
     api() { curl -s -X "$2" "127.0.0.1:8080$3" -H "Authorization: Bearer $1" ${4:+--json} ${4:+"$4"}; echo; }
-    hire() {
-      id=$(api $ADMIN_TOKEN POST /accounts "{\"name\": \"$1\", \"role\": \"$2\"}" | jq .id)
-      api $ADMIN_TOKEN POST /accounts/$id/token | jq -r .token
-    }
-    SAM=$(hire Sam scheduler); PAT=$(hire Pat partner); CAM=$(hire Cam compliance)
+    add() { api "$1" POST "$2" "$3" | jq .id; }
+    token() { api $ADMIN_TOKEN POST /accounts/$1/token | jq -r .token; }
+    SAM_ID=$(add $ADMIN_TOKEN /accounts '{"name": "Sam", "role": "scheduler"}')
+    PAT_ID=$(add $ADMIN_TOKEN /accounts '{"name": "Pat", "role": "partner"}')
+    CAM_ID=$(add $ADMIN_TOKEN /accounts '{"name": "Cam", "role": "compliance"}')
+    SAM=$(token $SAM_ID); PAT=$(token $PAT_ID); CAM=$(token $CAM_ID)
 
-    api $CAM POST /markets '{"name": "Airlines"}'
-    api $CAM POST /companies '{"name": "Acme Air"}'
-    api $CAM POST /companies '{"name": "Bolt Air"}'
-    api $CAM PUT /companies/1/markets/2000-01-01 '{"market_ids": [1]}'
-    api $CAM PUT /companies/2/markets/2000-01-01 '{"market_ids": [1]}'
+Cam records two airlines. A name can only be used once, so these get a random ending, which lets you run the example again.
 
-    api $PAT POST /people '{"name": "Ann"}'
-    api $PAT POST /engagements '{"client_id": 1, "title": "Routes", "waiting_days": 90,
-      "first_day": "2040-03-05", "last_day": "2040-03-06"}'
-    api $PAT POST /engagements '{"client_id": 2, "title": "Fares", "waiting_days": 30,
-      "first_day": "2040-04-02", "last_day": "2040-04-03", "scheduler_id": 1}'
+    RUN=$(openssl rand -hex 4)
+    AIR=$(add $CAM /markets '{"name": "Airlines '$RUN'"}')
+    ACME=$(add $CAM /companies '{"name": "Acme '$RUN'"}')
+    BOLT=$(add $CAM /companies '{"name": "Bolt '$RUN'"}')
+    api $CAM PUT /companies/$ACME/markets/2000-01-01 '{"market_ids": ['$AIR']}'
+    api $CAM PUT /companies/$BOLT/markets/2000-01-01 '{"market_ids": ['$AIR']}'
 
-    TEAM='{"person_ids": [1], "first_day": "2040-03-05", "last_day": "2040-03-06"}'
-    api $PAT POST /engagements/1/check "$TEAM"
-    api $PAT POST /engagements/1/bookings "$TEAM"
-    api $SAM POST /engagements/2/bookings '{"person_ids": [1], "first_day": "2040-04-02", "last_day": "2040-04-03"}'
+Pat enters a workshop leader, Ann, and an engagement for each airline. Acme is promised a wait of 90 days, and Bolt's engagement is handed to Sam.
 
-The check finds Ann free, and shows that booking her closes off the second engagement. Sam is then refused, and isn't told for whom:
+    MARCH='"first_day": "2040-03-05", "last_day": "2040-03-06"'
+    APRIL='"first_day": "2040-04-02", "last_day": "2040-04-03"'
+    ANN=$(add $PAT /people '{"name": "Ann"}')
+    ROUTES=$(add $PAT /engagements '{"client_id": '$ACME', "title": "Routes", "waiting_days": 90, '"$MARCH}")
+    FARES=$(add $PAT /engagements '{"client_id": '$BOLT', "title": "Fares", "waiting_days": 30,
+      "scheduler_id": '$SAM_ID', '"$APRIL}")
+
+Pat checks Ann for Acme and books her. Sam then tries to book her for Bolt.
+
+    api $PAT POST /engagements/$ROUTES/check '{"person_ids": ['$ANN'], '"$MARCH}"
+    api $PAT POST /engagements/$ROUTES/bookings '{"person_ids": ['$ANN'], '"$MARCH}"
+    api $SAM POST /engagements/$FARES/bookings '{"person_ids": ['$ANN'], '"$APRIL}"
+
+The check finds Ann free, and shows that booking her closes off Bolt's engagement. Sam is refused, and is told when she'll be free, but not who the other client is. These replies appear among the server's log lines, with higher ids on a later run:
 
     {"can_book":true,"team":[{"person_id":1,"is_free":true,"free_from":"2040-03-05","obstacles":[]}],"closes_off":[{"engagement_id":2,"first_day":"2040-04-02","last_day":"2040-04-03","person_ids":[1]}],"warnings":[]}
+    {"bookings":[{"id":1,"engagement_id":1,"person_id":1,"first_day":"2040-03-05","last_day":"2040-03-06","status":"booked"}]}
     {"error":"That booking would break a promise.","code":"cooling_off","team":[{"person_id":1,"is_free":false,"free_from":"2040-06-05"}]}
 
+When you've finished, stop the service.
+
+    kill $SERVER
+
+## In production
+Create a database with the encoding UTF8, set `DATABASE_URL` and `ADMIN_TOKEN`, and run the program that `stet release` writes to out/. It listens on `HOST` and `PORT`, which are 127.0.0.1 and 8080 by default, and `HOSTS` lists the names that it answers to. Any number of copies can share a database. A build from before scopes would ignore them, so stop those when you upgrade. They won't start on that database again.
+
+`GET /healthz` needs no token. It doesn't look at the database, so it still answers 200 while that's down and other routes get 503.
+
 ## Routes
-The roles are **a**dmin, **c**ompliance, **p**artner and **s**cheduler. A scheduler only reaches the engagements whose `scheduler_id` is theirs, and the bookings on those.
+The roles are **a**dmin, **c**ompliance, **p**artner and **s**cheduler. A scheduler only reaches the engagements whose `scheduler_id` is theirs, and the bookings on those. In a body, *days* stands for `first_day` and `last_day`, and fields in brackets may be left out.
 
-| Route | Who | Body, or what it does |
+| Route | Who | What it does | Body |
+|-|-|-|-|
+| `POST /accounts` | a | Adds an account | `name`, `role` |
+| `POST`, `DELETE /accounts/:id/token` | a | Replaces or revokes its bearer token | |
+| `POST /companies`, `/markets` | c | Adds a company or a market | `name` |
+| `PUT`, `DELETE /companies/:id/owners/:since` | c | Records its owner from that day | `owner_id`, or null for none |
+| `PUT`, `DELETE /companies/:id/markets/:since` | c | Records its markets from that day | `market_ids`, [`is_temporary`] |
+| `POST /people` | p | Adds a workshop leader | `name` |
+| `POST /engagements` | p | Adds an engagement | `client_id`, `title`, expected *days*, `waiting_days`, [`scope`, `scheduler_id`] |
+| `PATCH /engagements/:id` | p | Edits, closes or reopens it | [`title`, *days*, `scheduler_id`, `is_open`] |
+| `PUT /engagements/:id/promise` | p | Changes its promise | `waiting_days`, [`scope`] |
+| `POST /engagements/:id/waivers` | p | Adds a waiver | `person_id`, `company_id`, *days*, `agreed_by` |
+| `DELETE /waivers/:id` | p | Withdraws a waiver | |
+| `POST /engagements/:id/check` | c p s | Checks a team, and saves nothing | `person_ids`, *days* |
+| `POST /engagements/:id/bookings` | p s | Books a team | `person_ids`, *days* |
+| `POST /bookings/:id/move` | p s | Moves a booking | *days*, [`release_begun_days`] |
+| `POST /bookings/:id/cancel` | p s | Cancels it, before its first day | |
+| `PUT /bookings/:id/work` | p | Records the days actually worked | *days*, [`is_finished`] |
+| `DELETE /bookings/:id/work` | p | Records that no work was done | |
+| `POST /engagements/:id/work` | p | Records past, unbooked work | `person_id`, *days* |
+
+| `GET` | Who | What it shows |
 |-|-|-|
-| `POST`, `GET /accounts` | a | `name`, `role` |
-| `POST`, `DELETE /accounts/:id/token` | a | Replaces or revokes the account's bearer token |
-| `POST /companies`, `POST /markets` | c | `name` |
-| `PUT`, `DELETE /companies/:id/owners/:since` | c | `owner_id` from that day on, or null for independent |
-| `PUT`, `DELETE /companies/:id/markets/:since` | c | All of its own `market_ids`, from that day until its next record. If that record lacks a market that this one adds, it's 409 `later_record`, with that record's `since` and those `market_ids`, ascending. Correct that record first, or send `is_temporary` as true |
-| `GET /companies?name=`, `/markets`, `/companies/:id/owners`, `/companies/:id/markets` | c p | Lists them |
-| `POST /people` | p | `name` of a workshop leader |
-| `GET /schedulers` | p | Lists those whom an engagement can be handed to |
-| `POST /engagements` | p | `client_id`, `title`, the expected `first_day` and `last_day`, `waiting_days` (null for no promise), and optionally `scope` and `scheduler_id` |
-| `PATCH /engagements/:id` | p | Any of `title`, `first_day`, `last_day`, `scheduler_id`, `is_open` |
-| `PUT /engagements/:id/promise` | p | `waiting_days`, and `scope` unless that's to stay as it is. It's 409 `cooling_off`, with the first 100 `breaches`, if confirmed work would newly break it |
-| `POST /engagements/:id/waivers` | p | `person_id`, `company_id`, `first_day`, `last_day`, and `agreed_by`, the name of whoever consented. Excuses that work from this engagement's promise |
-| `GET /engagements/:id/waivers` | c p | Lists them, each with `id` and `is_withdrawn` |
-| `DELETE /waivers/:id` | p | Withdraws one, or gets the same 409 as a change of promise |
-| `POST /engagements/:id/check` | c p s | `person_ids`, `first_day`, `last_day`. Says who is free, when the others will be and what would be closed off. It saves nothing |
-| `POST /engagements/:id/bookings` | p s | The same body. Books the whole team, or is 409 `cooling_off`. For anyone who already has that very booking, the 201 lists it, and no copy is made |
-| `POST /bookings/:id/move` | p s | The new `first_day` and `last_day`, which are judged as a new booking's would be. The 200 has the booking, with the same id. It's 409 `not_booked` if that's worked or canceled, and `already_booked` if it would copy another. Once its first day has come, a scheduler who changes its days gets 409 `begun`, even if they only add some. So does a partner who changes its first day, unless `release_begun_days` is true |
-| `POST /bookings/:id/cancel` | p s | Cancels a booking before its first day |
-| `PUT /bookings/:id/work` | p | The `first_day` and `last_day` actually worked. To make the last day of a `booked` or `worked` booking earlier, `is_finished` has to be true. Otherwise it's 409 `days_to_come` if that would release booked days from today on, or else `ends_early`. `DELETE` records that no work was done |
-| `POST /engagements/:id/work` | p | `person_id`, `first_day`, `last_day` of past work that had no booking. It's saved once, however often it's sent |
-| `GET /people`, `/engagements`, `/engagements/:id`, `/bookings?engagement_id=&person_id=` | c p s | Shows them |
-| `GET /breaches?since=` | c p | Confirmed work that breaks a promise on or after that day, which is today by default, up to 100 to a page |
+| `/accounts` | a | Accounts |
+| `/schedulers` | p | Those whom an engagement can be handed to |
+| `/companies?name=`, `/markets` | c p | Companies, by part of a name, and markets |
+| `/companies/:id/owners`, `/companies/:id/markets` | c p | A company's dated records |
+| `/people` | c p s | Workshop leaders |
+| `/engagements`, `/engagements/:id` | c p s | Engagements, with no `scope` for a scheduler |
+| `/engagements/:id/waivers` | c p | Waivers, each with `id` and `is_withdrawn` |
+| `/bookings?engagement_id=&person_id=` | c p s | Bookings |
+| `/breaches?since=` | c p | Breaches from that day on, or from today |
 
-A `scope` is what the contract names, as in `{"market_ids": [1], "rival_ids": [2, 3]}`. The promise then covers the groups that are in those markets or include those companies, apart from the client's own. With a null scope, it covers whoever competes with the client. Both lists have to be sent, and one may be empty. Partners and compliance staff see `scope` on each engagement, and a scheduler gets no such field.
+A list has `items`, and has `next` if there may be more. Pass that as `?after=` for the following page. A page has up to 100 breaches, but a long search ends it after about three seconds, so it may be short or even empty. The search is only complete once a page has no `next`.
 
-A check, a booking or a move is 409 `unclassified_client` until compliance staff have recorded the client's own markets, from the proposed first day or earlier. That doesn't cover everything: past work for a client whose group is in no market still protects nobody, unless its promise has a scope. Only a check of that client's own engagement warns of it, with `client_has_no_market`, and it does so whatever the scope.
+A write that's repeated with the same `Idempotency-Key` header is done once. The sections below give the main refusals, and NOTES.md has the other rules.
 
-A move releases the old days and their wait. So before a partner sends `release_begun_days`, they should enter any days that were worked as unbooked work.
+### Checks and bookings
+A check, a booking or a move gets 409 `unclassified_client` until compliance staff have recorded the client's own markets, from the proposed first day or earlier. A check warns with `client_has_no_market` if the client's group is in no market on one of the days, whatever the scope.
 
-A scheduler is never shown the other client, but is given exact days. So `free_from` can fall on the day of a publicly known sale, or on the day that a company leaves a market, from which they might guess who it is. Trying other days and clients can likewise show the effect of a waiver or a scope.
+A booking takes the whole team, or gets 409 `cooling_off`. If someone already has that very booking, the 201 lists it, and no copy is made.
 
-A list has `items`, and `next` if there may be more. Pass that as `?after=` for the following page. A long search for breaches ends its page early, after about three seconds, so a page may be short or even empty and still have a `next`. The search is only complete once a page has no `next`.
+### Moves
+The new days are judged as a new booking's would be, and the 200 has the booking, with the same id. A move gets 409 `not_booked` if the booking is worked or canceled, and `already_booked` if it would copy another.
 
-A write that's repeated with the same `Idempotency-Key` header is done once. `GET /healthz` needs no token.
+Once the first day has come, a scheduler who changes the days gets 409 `begun`, even if they only add some. So does a partner who changes the first day, unless `release_begun_days` is true. A move releases the old days and their wait, so the partner should first enter any days that were worked as unbooked work.
 
-## What's proved, and what's tested
+### Actual work
+To make the last day of a `booked` or `worked` booking earlier, send `is_finished` as true. Otherwise the record gets 409 `days_to_come` if it would release booked days from today on, or else `ends_early`.
+
+### Promises and waivers
+A null `waiting_days` means that there's no promise. A `scope` looks like `{"market_ids": [1], "rival_ids": [2, 3]}`, where both lists have to be sent, and one may be empty. A null scope covers the client's competitors, and a change of promise that leaves `scope` out keeps the saved one. A waiver's `agreed_by` is the name of whoever consented.
+
+Changing a promise or withdrawing a waiver gets 409 `cooling_off`, with the first 100 `breaches`, if confirmed work would newly break the promise.
+
+### Markets records
+A record lists all of a company's own markets, from its day until the company's next record. If that next record lacks a market that this one adds, the reply is 409 `later_record`, with that record's `since` and those `market_ids`, ascending. Correct that record first, or send `is_temporary` as true.
+
+## What to watch for
+**A client can have less protection than you'd expect.**
+- Past work for a client whose group is in no market protects nobody, unless its promise has a scope. That includes a client whose markets were never recorded, and a check of the same person for another client gives no warning.
+- If a competitor buys the client, the client's leaders are free for that competitor from the day of the sale.
+- A late record of an overrun can make a breach that's wholly past. The reply doesn't mention it, and nor does `GET /breaches` without an earlier `since`. If a partner then withdraws the promise, nothing shows that it was broken.
+- Two markets can have names that look the same, such as `Air Freight` with a plain space and with the no-break space that pasted text may have. Companies that are split between them don't compete.
+- `closes_off` can miss a workshop that has no team yet. An engagement leaves that list once anyone has confirmed work on it, even a day of preparation. One whose client has no markets record is usually missing too, with no warning.
+
+**Moves have some awkward cases.**
+- A move can't start in the past, so it can't just give a new last day to work that began before today. A partner has to move the booking to start today or later, and enter the worked days separately.
+- A move that only lessens a breach is refused with `cooling_off`. It has to end that booking's breach altogether.
+- If a booking request is sent again after a move, without its `Idempotency-Key`, it makes a second booking on the old days, with their wait.
+
+**A client's identity can still get out.**
+- A scheduler is given exact days. So `free_from` can fall on the day of a sale, or the day that a company leaves a market. That points to the other client, and can give away the day of a sale that isn't public yet.
+- A scheduler with engagements for several competitors can check one person for each. The one that the person needn't wait for is the other client. Trying other days and clients can likewise show the effect of a waiver or a scope.
+- An admin sees no clients, but can make an account in any role, or act as an existing partner by replacing that partner's token.
+
+## What's proved, and what's only tested
+`stet prove` proves the claims in the source, and `stet test --scripts` runs the tests.
+
+### Proved
 A proof can't see what a SQL statement does. So these hold for whichever rows the database returned and whichever day was taken as today, and they stop short of the statements and the JSON. They cover the calls that return, and don't rule out a panic, which gets 500 and saves nothing.
 
-**Who competes** (src/history.stet defines it, for one day at a time)
-- On each day that the records were read for, two clients compete exactly when those records put them in different groups that share a market. That follows chains of owners of any length.
-- Companies with one owner never compete. Two that are in one market do, whoever buys them, unless one owns the other or they have an owner in common.
-- On those days, a scope covers a company exactly when that's outside the client's group, and its own group is in a listed market or includes a named rival.
-- No scope covers a company that has the same owner as the client. A named rival stays covered whatever its markets and whoever buys it, unless it comes to share a group with the client.
-- The search for a loop among a company's owners finds one exactly when the records that were read have one.
+- **Who is covered.** On each day that the records were read for, competitors and scopes are exactly as defined above, through chains of owners of any length. A waiver excuses only its person, for its company, on its days, from its engagement's promise.
+- **Bookings.** A team is saved only if the client's markets are on record, and nobody in it would break an earlier promise or has confirmed work that would break the new one. That's judged in the transaction that saves it. A `cooling_off` refusal is only given if a promise would be broken.
+- **Checks.** A check follows the same rule. A person's `free_from` is the first day, from the one proposed, on which work of that length would break no promise. Of the unstaffed engagements that were read, `closes_off` has just those that someone in the team could take now and couldn't after the booking.
+- **What each role is told.** Partners and compliance staff are shown every booking that's in a person's way, and no other. In the `team` of a check or a refusal, what a scheduler is told of a person depends only on how long they have to wait. Neither route that shows engagements gives a scheduler a scope.
+- **Moves and cancellations.** A move changes only that booking's days, and only to ones that the person could be booked for. It drops no day that has come, unless a partner sends `release_begun_days`. Once work has begun, a scheduler can't change its days, and the route that cancels refuses it.
+- **Actual work.** Only a partner records it, and it never ends after today. Without `is_finished`, a record of the days worked shortens no wait and releases no day to come.
+- **Changed promises and withdrawn waivers.** Either is accepted only if it puts none of the work that was read newly in breach. It's refused with a list of breaches only if there would be a new one.
+- **Records.** Without `is_temporary`, a markets record is saved only if the next record that was read has every market that it adds. The search for a loop among a company's owners finds one exactly when the records that were read have one.
+- **Breaches.** Those that are found for one person are real and have their first day. None between two of their engagements is missed while the page has room.
 
-**Checks and bookings**
-- What's judged is the people and days that were asked for, with the wait, the scope, the waivers and the client that were read for that engagement. Each person's schedule has all of the bookings that were read for them, and nobody else's.
-- Of the waivers that were read, each excuses just its person's work for its company, on its days, from its engagement's promise. Wherever this page speaks of breaking a promise, that follows its scope and its waivers.
-- The booking route saves a team only if none of them would break an earlier promise, or has confirmed work that would break the new one. Judging and saving are in one transaction.
-- It gives a `cooling_off` refusal only if a promise would be broken, and then writes no booking. Any other error is for a closed engagement, a client with no markets record by the first day, days or people that aren't valid, or a read or a save that failed.
-- No team is saved, and no check is answered, unless a markets record of the client's own was read that's dated on or before the first day.
-- A check's `can_book` and `is_free` follow the same rule. A person's `free_from` is the first day, from the one proposed, on which work of the same length would break no promise.
-- Partners and compliance staff are shown every obstacle and no false one, each with the right reason, booking and first day.
-- Of the opportunities that were read, `closes_off` has just those that someone could take now and couldn't after the booking, with just those people. The warning is given exactly when the client's group is in no market on one of the days.
-- The order in which two bookings are entered makes no difference, and longer work or a longer wait never frees anyone, with the same scope and waivers.
-- In the `team` of a check or a refusal, what a scheduler is told about a person depends only on how long that person has to wait.
-- Neither route that shows engagements gives a scheduler a `scope`.
+### Checked on every booking
+The rows that a booking request finds or saves have to have the engagement and days that were judged, and each person just once. If they don't, the request panics and is rolled back.
 
-**Later changes**
-- Once a booking is found, canceling it is refused exactly when it has been worked, or is booked and its first day has come. Otherwise only its status is changed.
-- A move is saved only if the booking is `booked`, that person could be booked on that engagement for the new days, and no other such booking was found for exactly those days. A scheduler's move never changes the days of a booking whose first day has come. Unless a partner sends `release_begun_days`, theirs drops no day that has come. Once a booking is found, nothing else stops a move, unless a read fails.
-- A move changes only that one booking's days, and a refusal writes nothing. Its `cooling_off` has the `team` that a new booking would get.
-- Apart from booking, moving and canceling, it takes a partner to change a booking.
-- A record of actual work that ends after today is refused.
-- Once a booking is found, a record of valid days on it is refused exactly when it would make the last day of a `booked` or `worked` booking earlier, and doesn't say that the work has ended. So without that, it shortens no wait and releases no day to come. If it's accepted, the booking is saved as worked, with the days that were sent.
-- A markets record is saved only if it has `is_temporary`, or the next record that was read has every market that it adds. It gets `later_record` only if neither is so, and then writes nothing. No other route saves one. That the right two records are read, and that a valid one isn't refused for some other reason, is only tested.
-- A change of promise is accepted only if it puts none of the work that was read newly in breach. That this is the whole team's work is only tested.
-- A waiver is withdrawn only if, with just the others left, none of the work that was read for its person is newly in breach.
-- Either of those is refused with a list of breaches only if there would be a new one, and then writes nothing. So that never happens to a wait that doesn't grow, if no scope is sent. That a valid request isn't refused for some other reason is only tested.
-- The breaches that are found for such a refusal are real and new. If there are fewer than 100, none is missed, and each is listed with its first new day.
-- The breaches that are found for a person are real and have their first day, and none between two engagements is missed. If a page fills, the rest of theirs come after its last one, provided that their bookings were read in order of id. That `GET /breaches` goes through everyone is only tested.
-- No page or refused promise lists more than 100 breaches.
-- Each test of a caller's role, such as "partners only", lets in just the roles that it names.
+### Only tested
+- **The SQL and the JSON.** Tests check that the right rows are read and handed to the rules, that what was judged is saved, and that a repeated request finds what's already there. Random histories compare the whole server with a plain day-by-day model, in src/model.tests.
+- **Other refusals.** Tests check the codes, words and order of errors, which names count as the same, and the refusal of a bad scope, a bad waiver or a loop of owners. They also check that a valid change of promise, withdrawal or markets record isn't refused for some other reason.
+- **Pages of breaches.** Tests check that following `next` goes through everyone, even when pages end early.
+- **Requests that arrive at once.** Serializable transactions keep them from breaking a promise together, or saving something twice. test/race.py tries bookings, moves and withdrawals on two copies of the server.
+- **Access.** Tests check signing in, which roles each route asks for, and which rows a scheduler reaches.
+- **That no route names another client to a scheduler.** Tests compare a scheduler's replies between worlds that differ in that client, in why it competes, or in the wording of a scope or a waiver. They don't compare how long a reply takes.
 
-This is checked at run time, on every booking: the bookings that were found and those that the insert returns have the engagement and days that were judged, and between them have each person just once. If they don't, the request panics and is rolled back.
+## Speed
+The scripts in test/ try large firms, but set no target for speed. These times are rough, and some were measured by hand.
 
-These are only tested:
-- Reading the right records, bookings, scopes, waivers and opportunities, and handing the records of owners and markets to the rules unchanged.
-- Saving the promise that was judged, withdrawing the right waiver, and refusing a loop of owners, or a scope or a waiver that isn't valid.
-- Finding the booking, work or waiver that's already saved, when a request is sent again or a move would make a copy.
-- The code and order of the refusals of a move or a record, and gathering breaches into pages and refusals, including pages that end early.
-- Which names count as the same, including those that an older build saved.
-- The rest of the SQL and the JSON. Random histories compare the whole server's replies and bookings with a plain day-by-day model. They check and book teams in each role that may, send bookings again, move them, add and remove records, edit and close engagements, change waits and scopes, add and withdraw waivers, cancel, and record work or that there was none.
-- That requests which arrive at once can't break a promise together, or save a booking, past work or a waiver twice. This rests on serializable transactions, and test/race.py tries bookings, moves and withdrawals on two copies of the server.
-- Signing in, which roles each route asks for, and which rows a scheduler reaches.
-- That no route tells a scheduler who another client is. Their replies are compared between worlds that differ in the client, in whether it competes itself or through its group, in which purchase made it a competitor, and in how a scope is worded and who agreed to a waiver. How long a reply takes isn't compared.
-- Speed, which test/large.py prints but sets no target for. With 50,000 companies, 2,000 people, 200,000 bookings and 3,000 opportunities, a check of 200 people takes about a second, or three if every engagement has the largest scope. Measured by hand, a search of such a firm that finds no breaches takes about five in all, or ten if it goes back ten years. If 15,000 people share those bookings, as in test/many_people.py, its pages take about half a minute in all.
-- That a very full schedule doesn't hold up other callers. test/crowded.py gives one person 30,000 bookings. Listing breaches, lengthening or widening a promise and withdrawing a waiver compare every pair of a person's bookings, which takes five to seven seconds for that many. Measured by hand, it takes eleven for the largest scope, and nearly twenty if every pair needs a waiver. It can run out of time for more.
+- test/large.py has 50,000 companies, 2,000 people, 200,000 bookings and 3,000 unstaffed engagements. A check of 200 people takes about a second, or three if every engagement has the largest scope. A search that finds no breaches takes about five seconds in all, or ten if it goes back ten years.
+- test/many_people.py shares those bookings among 15,000 people. Its pages of breaches take about half a minute in all.
+- test/crowded.py gives one person 30,000 bookings, and tests that other callers aren't held up. Listing breaches, lengthening or widening a promise and withdrawing a waiver compare every pair of those, which takes five to seven seconds. It takes eleven for the largest scope, and nearly twenty if every pair needs a waiver. With more bookings, it can run out of time.
 
-## Known faults at large sizes
-These are bugs 3 and 4 in REVIEWS.md, which has their exact inputs. What it calls `FIRM` is in test/support/firms.py.
-- **The promise of a large, long engagement can't be changed, even to shorten or withdraw it.** In test/large.py's firm, with the largest scope on every engagement, that gets 500 for an engagement that has had 400 people over ten years. With 300 people it works on an idle server, but mostly gets 503 beside a steady stream of bookings. With 200 it always worked.
-- **A check times out if the only owner on record has very many subsidiaries.** With 25,000, a check of one person gets 504. With 5,000 it takes 2 seconds, or 16 if each has ten yearly records. Once three unrelated companies have other owners on record, even 25,000 take 0.2 seconds.
+### Known faults at large sizes
+**The promise of a large, long engagement can't be changed, even to shorten or withdraw it.** To reproduce that:
+1. Run the SQL of `large_firm(people=2000)`, from test/support/firms.py. Then run `CONTRACTS`, from test/large.py, without its `where last_day + waiting_days >= current_date`, so that old engagements have scopes too.
+2. Add an engagement for company 30001, with a wait of 30. Enter a day of unbooked work on it for person 1, 3,600 days ago, and for people 2 to 400, five days ago.
+3. Send `PUT /engagements/:id/promise` with a `waiting_days` of 29 or null. It should get 204, but it passes a request's memory limit and gets 500.
+
+With 300 people it works on an idle server, but mostly gets 503 beside a steady stream of bookings. With 200 it has always worked.
+
+**A check times out if the only owner on record has very many subsidiaries.** To reproduce that:
+1. Start with three companies in one market, a person, and an engagement for company 1.
+2. Give that company 25,000 subsidiaries:
+
+       insert into company (name, name_key) select n, n from generate_series(4, 25003) n;
+       insert into ownership select n, '2000-01-01', 1 from generate_series(4, 25003) n;
+       analyze company, ownership;
+
+3. Check the person for the engagement. It should get 200 at once, but gets 504 after 30 seconds.
+
+With 5,000 subsidiaries it takes 2 seconds, or 16 if each has ten yearly records. Once three unrelated companies have other owners on record, even 25,000 take 0.2 seconds.
