@@ -18,35 +18,43 @@
 15. Requests that arrive at once can't break any of these rules together.
 
 ## Other rules
-- Days are calendar dates, both ends count, and today is the date in UTC.
-- A company's *group* is its ultimate owner and all that this owns. Two companies compete on a day if they're in different groups, and both groups are in one market. So a conglomerate's markets count for every one of its companies, and sister companies never compete. If a competitor buys the client, the client's leaders may serve that competitor from the day of the sale.
+README.md explains the words, and gives the rules that aren't here.
+
+### Companies and markets
+- A company has one owner at a time, and can never come to own itself. Before its first records, it's independent and in no market. Records may be dated in the past or the future.
+- A markets record *adds* each market that the company's own records didn't yet put it in on that day, counting one that it replaces. Only the very next record has to have those too, and a 400 or a 404 comes before `later_record`. Dropping a market, deleting a record and recording an owner are never refused for a later record. `is_temporary` isn't saved.
+- Two companies, or two markets, can't be given names that differ only in case or in spaces at the ends. There, and in the search for a company, i, I, ı and İ are one letter. Other accents count, and so do spaces inside a name and invisible characters. A name is shown as it was typed, and an older database may hold two that match.
+
+### Promises and waivers
 - Who competes is judged on each day of the later work. A promise with no scope therefore covers a market that the client enters during the wait, and stops covering one that the client has left or sold. So once a holding company sells its airline, such a promise no longer protects that airline.
-- A scope replaces that test, for its own promise alone. On each day, it forbids work for any company outside the client's group whose own group is in a listed market or includes a named rival. The client's markets don't matter, and a null wait still forbids nothing.
+- A scope is also judged on each day, and applies to its own promise alone. With a null wait, it forbids nothing.
+- Each booking has its own wait. So someone is free between two bookings for one client once the first one's wait is over, and later work for that client under no promise doesn't restart it. A wait of 0 only forbids a competitor's work during the booking.
+- Work is *newly* in breach exactly when it would break a booking's promise on a day, past or future, on which it doesn't now. Each breach in the refusal has the first such day. So a shorter wait can be refused if its scope is wider. Breaking a second booking's promise on the same day is a new breach, even on the same engagement.
+- Any partner may shorten or withdraw any promise at any time. Its breaches then leave the list, even past ones, and the old terms aren't kept.
 - A waiver doesn't excuse work for the rest of its company's group, or lift any other promise, even one to the same client or the one that comes with the excused work. Several waivers add up, so `free_from` may fall inside them, with later days barred again.
 - A waiver's days may be past, its engagement closed, and its person not yet booked. It stands through any change of promise. Once it's withdrawn, it excuses no day, even a past one.
 - A waiver that's sent again, with the same person, company and days as one that stands on that engagement, gets that one's id, and the first `agreed_by` is kept. A withdrawn one isn't revived.
-- Unbooked work is saved once. If the person already has a `worked` booking on that engagement with exactly those days, the reply has the lowest such id. Copies that are already saved stay.
-- A promise covers the work itself, and `waiting_days` days after its last day. So 0 only forbids a competitor's work during the booking.
-- Each booking has its own waiting period. So someone is free between two bookings for one client once the first one's wait is over, and later work for that client under no promise doesn't restart it.
-- Until actual work is recorded, the booked days stand in for it. An overrun only lengthens the wait once a partner records it.
-- An acquisition, a change of market or a record of actual work is never refused for putting confirmed work in breach, and cancels nothing. The breach is listed for partners and compliance staff to settle. Nobody is alerted, and one whose days are already past only shows if they ask with an earlier `since`.
-- A company has one owner at a time, and can never come to own itself. Before its first records, it's independent and in no market. Records may be dated in the past or the future.
-- A markets record *adds* each market that the company's own records didn't yet put it in on that day, counting one that it replaces. Only the very next record has to have those too, and a 400 or a 404 comes before `later_record`. Dropping a market, deleting a record and recording an owner are never refused for a later record. `is_temporary` isn't saved.
-- Two companies, or two markets, can't have names that differ only in case or in spaces at the ends. There, and in the search for a company, i, I, ı and İ are one letter. Other accents count, and so do spaces inside a name and invisible characters. Names that are already saved stay as typed, even two that match.
-- A check or a booking starts today or later, and needn't keep to the engagement's expected days. Actual work ends today or earlier.
-- A check or a booking needs a markets record of the client's own, dated on or before the proposed first day. An empty list counts, and a record of its owner or of a subsidiary doesn't. That refusal comes after 400, 404 and `closed`, and before `cooling_off`. Engagements, records of work and `closes_off` need no such record, and deleting one cancels nothing.
-- "Free" is only about promises. A person may have overlapping bookings, since this isn't their calendar.
-- A booking that's sent again is judged afresh. If it's accepted, someone who has a `booked` booking on that engagement, with exactly those first and last days, keeps it and gets no other. Different days make a new booking, and so do the days of one that's canceled or worked. Copies that are already saved stay, and the reply lists the one with the lowest id.
-- There's no cap on a person's bookings.
-- A booking's days only change by a move or a record of actual work. The old days aren't kept, so booking them again makes a new booking.
-- A move is judged as a new booking of that person on that engagement would be, even if its days stay the same. Once its body has been read, the refusals come in this order: 404, `not_booked`, `closed`, 400 for days that are past or out of order, `unclassified_client`, `cooling_off`, `already_booked` and `begun`. A move to the same days never gets `begun`, so a move to today can be sent again. `release_begun_days` lifts a partner's `begun`, and changes no other answer.
-- A record of actual work replaces all of a booking's days. It needs no `is_finished` to make the first day later, or on a canceled booking. A 400 or a 404 comes before `days_to_come` or `ends_early`.
-- An opportunity is an open engagement whose last day isn't past, and that nobody is booked on or has worked on. So one that's partly staffed isn't in `closes_off`, even if it needs more people. It's judged on the expected days that it has left, and doesn't block a booking.
-- A check lists what would be closed off for every proposed person, even one who isn't free.
+
+### Checks and bookings
+- A check or a booking starts today or later, and needn't keep to the engagement's expected days.
 - A closed engagement takes no checks or bookings. Its bookings and its promise still stand.
-- A change of promise, or the withdrawal of a waiver, is refused exactly when confirmed work would then break a booking's promise on a day, past or future, on which it doesn't now. Each breach has the first such day. So a shorter wait can be refused if its scope is wider. Breaking a second booking's promise on the same day is a new breach, even on the same engagement.
-- Any partner may shorten or withdraw any promise at any time. Its breaches then leave the list, even past ones, and the old terms aren't kept.
-- Partners and compliance staff are shown which bookings are in a person's way. A scheduler isn't, even for their own engagements, and sees only the id and days of an opportunity. Those days and `free_from` are exact, and a scheduler who once had an engagement can recognize its id in `closes_off`.
+- A markets record with an empty list is enough to lift `unclassified_client`, and a record of the client's owner or subsidiary isn't. That refusal comes after 400, 404 and `closed`, and before `cooling_off`. Deleting a markets record cancels nothing.
+- "Free" is only about promises. A person may have any number of bookings, and they may overlap, since this isn't their calendar.
 - `free_from` is null if it would be after the year 9999.
-- An account's role never changes. An admin sees no clients, but can make an account in any role.
+- A booking that's sent again is judged afresh. It only repeats a `booked` booking on that engagement with exactly those first and last days. Different days make a new booking, and so do the days of one that's canceled or worked. If the database holds copies, the reply lists the one with the lowest id.
+- `closes_off` draws on *opportunities*, which are the open engagements whose last day isn't past, and that have no confirmed work. Each is judged on the expected days that it has left, for every proposed person, even one who isn't free. An opportunity never blocks a booking.
+- A scheduler isn't shown which bookings are in a person's way, even on their own engagements. They see only the id and exact days of an opportunity, so one who once had that engagement can recognize it.
+
+### Moves and actual work
+- A booking's days only change by a move or a record of actual work, and the old days aren't kept.
+- A move is judged even if its days stay the same. Once its body has been read, the refusals come in this order: 404, `not_booked`, `closed`, 400 for days that are past or out of order, `unclassified_client`, `cooling_off`, `already_booked` and `begun`.
+- A move to the same days never gets `begun`, so a move to today can be sent again. `release_begun_days` lifts a partner's `begun`, and changes no other answer.
+- Until actual work is recorded, the booked days stand in for it. An overrun only lengthens the wait once a partner records it.
+- A record of actual work replaces all of a booking's days. It needs no `is_finished` to make the first day later, or on a canceled booking. A 400 or a 404 comes before `days_to_come` or `ends_early`.
+- Unbooked work is saved once. If the person already has a `worked` booking on that engagement with exactly those days, the reply has the lowest such id.
+- An acquisition, a change of market or a record of actual work is never refused for causing a breach, and cancels nothing. Nobody is alerted, so partners and compliance staff have to look in `GET /breaches`.
+
+### Days, accounts and limits
+- Days are calendar dates, both ends count, and today is the date in UTC.
+- An account's role never changes.
 - A team has up to 200 people, a scope up to 200 markets and 200 rivals, a wait up to 36,500 days, a name or a title up to 200 characters, and a body up to 64 KiB.
