@@ -179,7 +179,7 @@ test "a check lists the opportunities that it would close off, and for whom" {
     staffed = staff.add_engagement(bolt, none, 32, 32)
     booking = staff.book_one(staffed, staff.add_person("Cy"), 32, 32)
 
-    // Bo is already kept from Bolt until the middle of March.
+    // Bo is already kept from Bolt through day 16.
     _ = staff.add_work(staff.add_engagement(acme, 30), bo, -14, -14)
 
     expect firm.check(staff.scheduler, id, [ann, bo], 31, 31).json_at("closes_off") == with_dates(
