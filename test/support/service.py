@@ -10,11 +10,13 @@ import urllib.request
 
 ADMIN_TOKEN = "the-admin-token-for-scripts"
 
+# In UTC, as the server's is. It's read once, so that midnight can't shift a script's days.
+TODAY = datetime.datetime.now(datetime.timezone.utc).date()
+
 
 def date(day):
-    """Spells a day, counted from the server's today, which is in UTC."""
-    today = datetime.datetime.now(datetime.timezone.utc).date()
-    return str(today + datetime.timedelta(days=day))
+    """Spells a day, counted from today."""
+    return str(TODAY + datetime.timedelta(days=day))
 
 
 def on_day(day):
